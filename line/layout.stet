@@ -1,0 +1,78 @@
+// The fixed facts of a line: where its baths are, and how long the robot takes between them.
+
+// A length of time in milliseconds. A time on the caller's clock is an Int, in the same unit.
+pub type Millis = u32
+pub type Millimeters = u32
+
+// What a bath is filled with. The caller chooses the numbers, apart from `water`.
+pub type Chemistry = u32
+
+// Rinse water, where endangered racks are sent. Recipes may use it too.
+export const water: Chemistry = 0
+
+// Somewhere that the robot can stop. The entry and the exit hold any number of racks. A bath's
+// number is its index in the layout.
+pub type Place = entry | bath(Size) | exit
+
+// `position` is measured along the rail. Baths of one chemistry can stand in for each other.
+pub data Bath { chemistry: Chemistry, position: Millimeters }
+
+// Speeds are in millimeters per second. `lift_time` includes any time to drip.
+pub data Robot { empty_speed: u32, loaded_speed: u32, lift_time: Millis, lower_time: Millis }
+
+pub data Layout {
+  entry: Millimeters,
+  exit: Millimeters,
+  baths: List<Bath>,
+  robot: Robot,
+  // How long a rescued rack stays in water, at least, before it's unloaded.
+  rescue_rinse: Millis,
+}
+
+pub type BadLayout = no_rinse_bath | bad_speed
+
+BadLayout is Shown {
+  fn text(self) -> Text {
+    match self {
+      :no_rinse_bath => "the line needs a bath of water, to rescue racks in"
+      :bad_speed => "the loaded speed has to be above 0, and no higher than the empty speed"
+    }
+  }
+}
+
+pub fn Layout.validate(self) fails BadLayout {
+  if not @baths.any(bath => bath.chemistry == water) { fail :no_rinse_bath }
+
+  // The planner counts on empty travel being the quickest way to get anywhere.
+  if not 0 < @robot.loaded_speed <= @robot.empty_speed { fail :bad_speed }
+}
+
+// Returns how long the robot takes to get from one place to another with no rack.
+pub fn Layout.travel_time(self, from: Place, to: Place) -> Int {
+  time_to_cover(@distance(from, to), @robot.empty_speed)
+}
+
+// Returns how long a rack is out of the baths, from the start of its lift until it's set down.
+pub fn Layout.carry_time(self, from: Place, to: Place) -> Int {
+  time_to_cover(@distance(from, to), @robot.loaded_speed) + @robot.lift_time + @robot.lower_time
+}
+
+fn Layout.distance(self, from: Place, to: Place) -> Millimeters {
+  (a, b) = (@position(from), @position(to))
+  max(a, b) - min(a, b)
+}
+
+fn Layout.position(self, place: Place) -> Millimeters {
+  match place {
+    :entry => @entry
+    :bath(bath) => @baths[bath].position
+    :exit => @exit
+  }
+}
+
+fn time_to_cover(distance: Millimeters, speed: u32) -> Int {
+  // The robot is never given less time than it needs, nor a whole millisecond more.
+  claim (result - 1) * speed < distance * 1000 <= result * speed
+
+  (Int(distance) * 1000).ceil_div(speed)
+}

@@ -1,6 +1,8 @@
 // Small lines for the tests to share.
 
-import ./layout { Bath, Chemistry, Layout, Robot }
+import ./layout { Bath, Chemistry, Layout, Millis, Place, Robot }
+import ./line { Line }
+import ./rack { Move, Rack, RackId, Stage, Step }
 
 pub const acid: Chemistry = 1
 pub const etch: Chemistry = 2
@@ -18,4 +20,20 @@ pub fn row(chemistries: [Chemistry]) -> Layout {
     robot: Robot { empty_speed: 1000, loaded_speed: 500, lift_time: 6, lower_time: 4 },
     rescue_rinse: 50,
   }
+}
+
+pub fn step(chemistry: Chemistry, min_soak: Millis, max_soak: Millis) -> Step {
+  Step { chemistry, min_soak, max_soak }
+}
+
+// Returns a move that takes as long as the layout says.
+pub fn move(line: Line, rack: RackId, from: Place, to: Place, stage: Stage, lift_at: Int) -> Move {
+  Move { rack, from, to, stage, lift_at, down_at: lift_at + line.layout.carry_time(from, to) }
+}
+
+// Puts a new rack in a bath, for the first step of its recipe, with no time passing.
+pub fn put(edit line: Line, id: RackId, recipe: [Step], bath: Size) {
+  entering = move(line, id, :entry, :bath(bath), :step(0), line.now + 1000)
+  line.start_trip(entering, Rack { id, recipe, since: line.now })
+  _ = line.finish_trip(line.now)
 }

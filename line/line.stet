@@ -1,0 +1,123 @@
+// What's known to be true of the line now. It changes only by a move or by the caller's report, and
+// holds no plans.
+
+import ./layout { Chemistry, Layout, Place, water }
+import ./rack { Move, Overstay, Rack, RackId, Stage }
+
+// `completed` means that every soak of the recipe was within its limits, in a working bath. Any
+// other rack is `rinsed` if it comes from a full soak in working water, and otherwise `unrinsed`.
+pub type Outcome = completed | rinsed | unrinsed
+
+// A rack has reached the exit. It finished `steps_done` steps before anything went wrong.
+pub data Departure { rack: RackId, outcome: Outcome, steps_done: Size }
+
+// What came of one move.
+pub data Report { overstay: Overstay?, departure: Departure? }
+
+// A move that's under way, and its rack as it was before the move.
+pub data Trip { move: Move, rack: Rack, started_at: Int }
+
+pub type Line {
+  pub readonly layout: Layout,
+  pub readonly is_working: List<Bool>,
+  // The racks in the baths, apart from one that's on a trip.
+  pub readonly racks: List<Rack> = [],
+  pub readonly trip: Trip? = none,
+  // Where the last move ended.
+  pub readonly robot: Place = :entry,
+  pub readonly now: Int = 0,
+}
+
+pub fn Line.new(layout: Layout) -> Line {
+  Line { layout, is_working: List.filled(layout.baths.size, true) }
+}
+
+pub fn Line.set_clock(edit self, now: Int) {
+  require now >= @now
+
+  @now = now
+}
+
+// Returns whether this place is a working bath of this chemistry.
+pub fn Line.offers(self, place: Place, chemistry: Chemistry) -> Bool {
+  place is :bath(bath) and @is_working[bath] and @layout.baths[bath].chemistry == chemistry
+}
+
+// Returns the least time that a rack should spend at a stage.
+pub fn Line.min_soak(self, rack: Rack, stage: Stage) -> Int {
+  match stage {
+    :step(step) => rack.recipe[step].min_soak
+    :rescue => @layout.rescue_rinse
+    :waiting | :done | :withdrawn => 0
+  }
+}
+
+// Returns the last moment at which the idle robot can set off for a move.
+pub fn Line.set_off_time(self, move: Move) -> Int {
+  move.lift_at - @layout.travel_time(@robot, move.from)
+}
+
+// Starts a move of a rack that's in a bath.
+pub fn Line.start(edit self, move: Move) {
+  index = @racks.find_where(rack => rack.id == move.rack) else panic("a move's rack is inside")
+
+  // allow(slow-guard): it's one pass over the racks inside, for each move.
+  @start_trip(move, @racks.remove(index))
+}
+
+// Starts a move of a rack that isn't in `racks`. Every move passes these tests, whatever planned
+// it.
+pub fn Line.start_trip(edit self, move: Move, take rack: Rack) {
+  require @trip is none and rack.id == move.rack and rack.place == move.from
+  require @set_off_time(move) >= @now
+  require @racks.all(other => other.place != move.to)
+  require if move.to is :bath(bath) { @is_working[bath] } else { move.to is :exit }
+
+  @trip = Trip { move, rack, started_at: @now }
+}
+
+// Ends the trip now. Its lift began at `lifted_at`.
+pub fn Line.finish_trip(edit self, lifted_at: Int) -> Report {
+  trip = @trip.take() else panic("a move is under way")
+  move = trip.move
+  overstay = trip.rack.overstay_at(lifted_at)
+  var rack = trip.rack
+  rack.record(move, lifted_at, @now)
+  @robot = move.to
+
+  if move.to is :bath(bath) {
+    if not @is_working[bath] { rack.bath_failed_at = @now }
+    @racks.push(rack)
+    return Report { overstay, departure: none }
+  }
+
+  outcome: Outcome = if not rack.is_off_recipe {
+    :completed
+  } else if @was_rinsed(trip.rack, lifted_at) {
+    :rinsed
+  } else {
+    :unrinsed
+  }
+
+  Report { overstay, departure: Departure { rack: rack.id, outcome, steps_done: rack.steps_done } }
+}
+
+fn Line.was_rinsed(self, rack: Rack, lifted_at: Int) -> Bool {
+  rack.place is :bath(bath)
+    and @layout.baths[bath].chemistry == water
+    and rack.bath_worked_until(lifted_at)
+    and lifted_at - rack.since >= @min_soak(rack, rack.stage)
+}
+
+// Takes a bath out of use. A rack that's in it stays marked, even if the bath is soon repaired.
+pub fn Line.fail_bath(edit self, bath: Size) {
+  @is_working[bath] = false
+  for edit rack in @racks { mark_if_in(edit rack, bath, @now) }
+  if edit @trip is some(trip) { mark_if_in(edit trip.rack, bath, @now) }
+}
+
+fn mark_if_in(edit rack: Rack, bath: Size, now: Int) {
+  if rack.place == :bath(bath) and rack.bath_failed_at is none { rack.bath_failed_at = now }
+}
+
+pub fn Line.repair_bath(edit self, bath: Size) { @is_working[bath] = true }

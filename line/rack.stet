@@ -1,0 +1,82 @@
+// A rack, its recipe, and the verdict on each of its soaks.
+
+import ./layout { Chemistry, Millis, Place }
+
+pub type RackId = Int
+
+// One soak of a recipe. It lasts from when the rack is set down until its lift begins, and both
+// limits are allowed.
+pub data Step { chemistry: Chemistry, min_soak: Millis, max_soak: Millis }
+
+// How far a rack has got. `step` holds an index into its recipe, and `rescue` is a stay in water
+// that's not in the recipe. A rack ends at the exit, either `done` or `withdrawn` part way.
+pub type Stage = waiting | step(Size) | rescue | done | withdrawn
+
+// The robot travels empty to `from`, begins to lift the rack at `lift_at`, and has set it down at
+// `to` by `down_at`. The rack is then at `stage`.
+pub data Move { rack: RackId, from: Place, to: Place, stage: Stage, lift_at: Int, down_at: Int }
+
+// A rack stayed in a bath for `length` milliseconds more than that step of its recipe allows.
+pub data Overstay { rack: RackId, bath: Size, step: Size, length: Int }
+
+pub data Rack {
+  id: RackId,
+  recipe: List<Step>,
+  place: Place = :entry,
+  stage: Stage = :waiting,
+  // When it was set down at its place.
+  since: Int,
+  // How many steps it finished before anything went wrong.
+  steps_done: Size = 0,
+  // True once it has broken a limit or been diverted, so that it can't complete its recipe.
+  is_off_recipe: Bool = false,
+  // When the bath that it's in first failed during this stay.
+  bath_failed_at: Int? = none,
+}
+
+// Returns whether nothing has yet happened that stops the rack from completing its recipe.
+pub fn Rack.is_intact(self) -> Bool { not @is_off_recipe and @bath_failed_at is none }
+
+// Returns the stage that the recipe has after this one, if this one is in the recipe.
+pub fn Rack.stage_after(self, stage: Stage) -> Stage? {
+  next = match stage {
+    :waiting => 0
+    :step(step) => step + 1
+    :rescue | :done | :withdrawn => return none
+  }
+
+  if next < @recipe.size { :step(next) } else { :done }
+}
+
+// Returns the latest time at which the rack may be lifted, if its stay has a limit.
+pub fn Rack.deadline(self) -> Int? {
+  :step(step) = @stage else return none
+  @since + @recipe[step].max_soak
+}
+
+// Returns the overstay that the rack has if it stays until `time`.
+pub fn Rack.overstay_at(self, time: Int) -> Overstay? {
+  (:bath(bath), :step(step)) = (@place, @stage) else return none
+  length = time - try @deadline()
+  if length > 0 { Overstay { rack: @id, bath, step, length } } else { none }
+}
+
+// Returns whether the rack's bath worked for all of a stay that ends at `time`.
+pub fn Rack.bath_worked_until(self, time: Int) -> Bool {
+  if @bath_failed_at is some(failed_at) { time <= failed_at } else { true }
+}
+
+// Records a finished move, with the times at which it really happened.
+pub fn Rack.record(edit self, move: Move, lifted_at: Int, down_at: Int) {
+  if @stage is :step(step) and not @is_off_recipe {
+    limits = @recipe[step]
+    if limits.min_soak <= lifted_at - @since <= limits.max_soak and @bath_worked_until(lifted_at) {
+      @steps_done += 1
+    } else {
+      @is_off_recipe = true
+    }
+  }
+
+  if move.stage is :rescue | :withdrawn { @is_off_recipe = true }
+  (@place, @stage, @since, @bath_failed_at) = (move.to, move.stage, down_at, none)
+}

@@ -1,0 +1,74 @@
+// The check that a plan has to pass before a rack is admitted. It shares no timing code with the
+// search, which can therefore be changed freely.
+
+import ../line/layout { Place }
+import ../line/line { Line }
+import ../line/rack { Move, Rack, Stage }
+
+// Returns whether the moves take each of the racks through the rest of its recipe to the exit.
+pub fn is_safe(line: Line, racks: [Rack], moves: [Move]) -> Bool {
+  robot_keeps_up(line, moves)
+    and moves.all(move => racks.any(rack => rack.id == move.rack))
+    and racks.all(rack => rack.is_intact() and completes_recipe(line, rack, moves))
+}
+
+fn robot_keeps_up(line: Line, moves: [Move]) -> Bool {
+  var place = line.robot, free_at = line.now
+  for move in moves {
+    if move.lift_at < free_at + line.layout.travel_time(place, move.from) { return false }
+    if move.down_at != move.lift_at + line.layout.carry_time(move.from, move.to) { return false }
+    (place, free_at) = (move.to, move.down_at)
+  }
+
+  true
+}
+
+// A rack's time in one place, up to its next lift.
+data Stay { place: Place, stage: Stage, since: Int }
+
+fn completes_recipe(line: Line, rack: Rack, moves: [Move]) -> Bool {
+  present = Stay { place: rack.place, stage: rack.stage, since: rack.since }
+  if not ends_well(rack, present, moves, 0) { return false }
+
+  for i, move in moves {
+    if move.rack != rack.id { continue }
+    is_sound = match move.stage {
+      :step(step) => step < rack.recipe.size
+        and line.offers(move.to, rack.recipe[step].chemistry)
+        and ends_well(
+          rack,
+          Stay { place: move.to, stage: move.stage, since: move.down_at },
+          moves,
+          i + 1,
+        )
+      :done => move.to is :exit and moves[i + 1..].all(later => later.rack != rack.id)
+      :waiting | :rescue | :withdrawn => false
+    }
+
+    if not is_sound { return false }
+  }
+
+  true
+}
+
+// Returns whether the moves from `first` on lift the rack for its next step, within its limits, and
+// before any other rack is put in its place.
+fn ends_well(rack: Rack, stay: Stay, moves: [Move], first: Size) -> Bool {
+  for i in first..moves.size {
+    move = moves[i]
+    if move.rack == rack.id {
+      return move.from == stay.place
+        and rack.stage_after(stay.stage) == move.stage
+        and is_within_limits(rack, stay.stage, move.lift_at - stay.since)
+    }
+
+    if move.to == stay.place { return false }
+  }
+
+  false
+}
+
+fn is_within_limits(rack: Rack, stage: Stage, soak: Int) -> Bool {
+  :step(step) = stage else return true
+  rack.recipe[step].min_soak <= soak <= rack.recipe[step].max_soak
+}

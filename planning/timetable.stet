@@ -8,6 +8,8 @@ pub const origin = 0
 // The time of an event, plus an offset.
 pub data Bound { event: Size, offset: Int }
 
+pub fn Bound.plus(self, more: Int) -> Bound { Bound { event: @event, offset: @offset + more } }
+
 type Change = added_event | added_push(Size) | delayed(Size, Int)
 
 pub type Timetable {

@@ -1,0 +1,195 @@
+// Searches, depth first, for an order of moves that takes every rack to the exit. The search picks
+// the order and the baths, and a Timetable works out the times.
+
+import ../line/layout { Millis, Place }
+import ../line/line { Line }
+import ../line/rack { Move, Rack, Stage }
+import ./routes { Leg }
+import ./timetable { Bound, Timetable, origin }
+
+// What's asked for one rack, besides its soaking limits.
+pub data Goal {
+  rack: Rack,
+  // The latest times at which it may be lifted from the entry, and for the exit.
+  enter_by: Int? = none,
+  exit_by: Int? = none,
+}
+
+pub data Request {
+  // One for each rack inside, and for at most one at the entry, whose move then comes first.
+  goals: List<Goal>,
+  // Moves that keep their order and their baths, but not their times. A rack has all of its moves
+  // here or none, and those that have none are fitted in between.
+  kept: List<Move> = [],
+  // How long before its upper limit each soak should end, as far as its lower limit allows.
+  margin: Millis = 0,
+  // How many dead ends to try before giving up.
+  search_limit: u32,
+}
+
+// Returns the first plan that it finds. The robot has to be idle.
+pub fn find_moves(line: Line, request: Request) -> List<Move>? {
+  var draft = Draft.new(line, request), dead_ends = 0
+  var untried: List<List<Choice>> = [draft.choices()]
+  while not draft.is_complete() {
+    if untried[untried.size - 1].pop() is some(choice) {
+      if draft.add(choice) {
+        untried.push(draft.choices())
+        continue
+      }
+    } else {
+      _ = untried.pop()
+      if untried.is_empty() { return none }
+      draft.remove_last()
+    }
+
+    dead_ends += 1
+    if dead_ends > request.search_limit { return none }
+  }
+
+  draft.moves()
+}
+
+// Where a rack is after the draft's moves.
+data Spot { place: Place, stage: Stage, since: Bound }
+
+// A possible next move, for the rack of `goals[goal]`.
+data Choice { goal: Size, from: Spot, leg: Leg }
+
+// The start of a plan. The lift of `chosen[i]` is the timetable's event `i + 1`.
+type Draft {
+  line: read Line,
+  request: read Request,
+  // These two are indexed as the goals are.
+  spots: List<Spot>,
+  is_kept: List<Bool>,
+  kept_count: Size = 0,
+  chosen: List<Choice> = [],
+  timetable: Timetable,
+}
+
+fn Draft.new(line: Line, request: Request) -> Draft {
+  spots = request.goals.map(goal => Spot {
+    place: goal.rack.place,
+    stage: goal.rack.stage,
+    since: Bound { event: origin, offset: goal.rack.since - line.now },
+  })
+
+  is_kept = request.goals.map(goal => request.kept.any(move => move.rack == goal.rack.id))
+  Draft { line, request, spots, is_kept, timetable: Timetable.new(line.now) }
+}
+
+fn Draft.is_complete(self) -> Bool { @spots.all(spot => spot.place is :exit) }
+
+// Returns the moves that could come next, with the most promising last.
+fn Draft.choices(self) -> List<Choice> {
+  entering = @spots.find_where(spot => spot.place is :entry)
+  next_kept = @request.kept.get(@kept_count)
+  var choices = List<Choice>()
+  for goal, from in @spots {
+    rack = @request.goals[goal].rack
+    if from.place is :exit or (entering is some(first) and goal != first) { continue }
+    if @is_kept[goal] and next_kept?.rack != rack.id { continue }
+
+    for leg in routes.legs(@line, rack, from.stage) {
+      if @is_kept[goal] and not (next_kept is some(move) and leg.matches(move)) { continue }
+      if leg.to == from.place or @has_room(leg.to) { choices.push(Choice { goal, from, leg }) }
+    }
+  }
+
+  choices.sort_by(choice => @rank(choice))
+  choices.reverse()
+  choices
+}
+
+fn Draft.has_room(self, place: Place) -> Bool {
+  place is :exit or @spots.all(spot => spot.place != place)
+}
+
+// The move that can begin soonest is tried first, and then the one to the nearest bath.
+fn Draft.rank(self, choice: Choice) -> (Int, Int) {
+  (@timetable.earliest(@lower_bounds(choice)), @carry_time(choice))
+}
+
+fn Draft.carry_time(self, choice: Choice) -> Int {
+  @line.layout.carry_time(choice.from.place, choice.leg.to)
+}
+
+// A lift waits for the robot to get there, and for the soak to end.
+fn Draft.lower_bounds(self, choice: Choice) -> [Bound; 2] {
+  (robot, busy_for) = match @chosen.last() {
+    some(last) => (last.leg.to, @carry_time(last))
+    none => (@line.robot, 0)
+  }
+
+  travel = @line.layout.travel_time(robot, choice.from.place)
+  [
+    Bound { event: @chosen.size, offset: busy_for + travel },
+    choice.from.since.plus(choice.leg.min_soak),
+  ]
+}
+
+// A lift has to be in time for its own rack, and to leave the robot time to reach each of the
+// others.
+fn Draft.upper_bounds(self, choice: Choice) -> List<Bound> {
+  var bounds = List<Bound>()
+  carry = @carry_time(choice)
+  for goal, spot in @spots {
+    deadline = @deadline(goal) else continue
+    lead = if goal == choice.goal {
+      0
+    } else {
+      carry + @line.layout.travel_time(choice.leg.to, spot.place)
+    }
+
+    bounds.push(deadline.plus(-lead))
+  }
+
+  goal = @request.goals[choice.goal]
+  if choice.from.place is :entry and goal.enter_by is some(time) { bounds.push(@at(time)) }
+  if choice.leg.to is :exit and goal.exit_by is some(time) { bounds.push(@at(time)) }
+  bounds
+}
+
+fn Draft.deadline(self, goal: Size) -> Bound? {
+  spot = @spots[goal]
+  :step(index) = spot.stage else return none
+  step = @request.goals[goal].rack.recipe[index]
+  spot.since.plus(max(Int(step.max_soak) - @request.margin, step.min_soak))
+}
+
+fn Draft.at(self, time: Int) -> Bound { Bound { event: origin, offset: time - @line.now } }
+
+// Returns false, and changes nothing, if there's no time for this move.
+fn Draft.add(edit self, choice: Choice) -> Bool {
+  if not @timetable.add(@lower_bounds(choice), @upper_bounds(choice)) { return false }
+  @chosen.push(choice)
+  since = Bound { event: @chosen.size, offset: @carry_time(choice) }
+  @spots[choice.goal] = Spot { place: choice.leg.to, stage: choice.leg.stage, since }
+  if @is_kept[choice.goal] { @kept_count += 1 }
+  true
+}
+
+fn Draft.remove_last(edit self) {
+  choice = @chosen.pop() else panic("the draft has a move")
+  @timetable.remove_last()
+  @spots[choice.goal] = choice.from
+  if @is_kept[choice.goal] { @kept_count -= 1 }
+}
+
+fn Draft.moves(self) -> List<Move> {
+  var moves = List<Move>()
+  for i, choice in @chosen {
+    lift_at = @timetable.time_of(i + 1)
+    moves.push(Move {
+      rack: @request.goals[choice.goal].rack.id,
+      from: choice.from.place,
+      to: choice.leg.to,
+      stage: choice.leg.stage,
+      lift_at,
+      down_at: lift_at + @carry_time(choice),
+    })
+  }
+
+  moves
+}

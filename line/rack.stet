@@ -26,6 +26,8 @@ pub data Rack {
   stage: Stage = :waiting,
   // When it was set down at its place.
   since: Int,
+  // No later admission may put off its lift for the exit beyond this time.
+  due: Int = 0,
   // How many steps it finished before anything went wrong.
   steps_done: Size = 0,
   // True once it has broken a limit or been diverted, so that it can't complete its recipe.

@@ -32,8 +32,8 @@ pub fn move(line: Line, rack: RackId, from: Place, to: Place, stage: Stage, lift
 }
 
 // Puts a new rack in a bath, for the first step of its recipe, with no time passing.
-pub fn put(edit line: Line, id: RackId, recipe: [Step], bath: Size) {
+pub fn put(edit line: Line, id: RackId, recipe: [Step], bath: Size, due: Int = 0) {
   entering = move(line, id, :entry, :bath(bath), :step(0), line.now + 1000)
-  line.start_trip(entering, Rack { id, recipe, since: line.now })
+  line.start_trip(entering, Rack { id, recipe, since: line.now, due })
   _ = line.finish_trip(line.now)
 }

@@ -1,0 +1,50 @@
+// Fits a new rack among the robot's commitments.
+
+import ../line/line { Line }
+import ../line/rack { Move, Rack }
+import ./policy { Policy }
+import ./safety
+import ./search { Goal, Request }
+
+// Returns a plan that begins by taking the newcomer from the entry, and that keeps the order of the
+// planned moves. The robot has to be idle.
+pub fn plan_with(line: Line, planned: [Move], newcomer: Rack, policy: Policy) -> List<Move>? {
+  // A rescue has the robot and the rinse baths to itself.
+  if planned.any(move => move.stage is :rescue | :withdrawn) { return none }
+
+  var goals =
+    line.racks.map(rack => Goal { rack, exit_by: max(rack.due, exit_time(planned, rack)) })
+  goals.push(Goal { rack: newcomer, enter_by: last_chance_to_enter(line, planned) })
+  request = Request {
+    goals,
+    kept: planned,
+    margin: policy.margin,
+    search_limit: policy.search_limit,
+  }
+
+  moves = try search.find_moves(line, request)
+
+  if not safety.is_safe(line, line.racks + [newcomer], moves) {
+    panic("the search's plan is unsafe")
+  }
+
+  moves
+}
+
+// Returns how far later admissions may put off the exit of a rack that's admitted now: they can at
+// most double its time in the line. Without that, a stream of urgent racks could keep a patient one
+// inside until its very last moment.
+pub fn due_time(line: Line, planned: [Move], rack: Rack) -> Int {
+  exit = exit_time(planned, rack)
+  exit + (exit - line.now)
+}
+
+fn exit_time(planned: [Move], rack: Rack) -> Int {
+  last = planned.last_where(move => move.rack == rack.id) else panic("each rack has a plan")
+  last.lift_at
+}
+
+// The robot doesn't stand idle for a newcomer when it has a move to make.
+fn last_chance_to_enter(line: Line, planned: [Move]) -> Int? {
+  line.set_off_time(try planned.first()) + line.layout.travel_time(line.robot, :entry)
+}

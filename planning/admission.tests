@@ -1,0 +1,41 @@
+import ../line/layout { water }
+import ../line/samples { acid, etch, move, put, row, step }
+
+const careless = Policy { margin: 0, search_limit: 1000 }
+
+fn newcomer(min_soak: u32) -> Rack {
+  Rack { id: 9, recipe: [step(etch, min_soak, min_soak)], since: 0 }
+}
+
+fn lifts(moves: List<Move>?) -> List<(Int, Int)> {
+  (moves else []).map(move => (move.rack, move.lift_at))
+}
+
+test "a commitment is put off for a newcomer, within its limit and its due time" {
+  (limit, due, fits) = each((70, 70, true), (69, 70, false), (70, 69, false))
+  var line = Line.new(row([acid, etch, water]))
+  put(edit line, 1, [step(acid, 20, u32(limit))], 0, due)
+  planned = [move(line, 1, :bath(0), :exit, :done, 20)]
+  moves = plan_with(line, planned, newcomer(200), careless)
+  expect lifts(moves) == if fits { [(9, 10), (1, 70), (9, 260)] } else { [] }
+}
+
+test "a newcomer's whole recipe can fit before the next commitment" {
+  var line = Line.new(row([acid, etch, water]))
+  put(edit line, 1, [step(acid, 500, 500)], 0)
+  planned = [move(line, 1, :bath(0), :exit, :done, 500)]
+  moves = plan_with(line, planned, newcomer(10), careless)
+  expect lifts(moves) == [(9, 10), (9, 70), (1, 500)]
+  expect due_time(line, moves else [], newcomer(10)) == 140
+}
+
+test "nothing is admitted ahead of a rescue" {
+  var line = Line.new(row([acid, etch, water]))
+  put(edit line, 1, [step(acid, 500, 500), step(acid, 1, 1)], 0)
+  planned = [
+    move(line, 1, :bath(0), :bath(2), :rescue, 500),
+    move(line, 1, :bath(2), :exit, :withdrawn, 600),
+  ]
+
+  expect plan_with(line, planned, newcomer(10), careless) is none
+}

@@ -1,20 +1,64 @@
 // Where a rack may be taken next, leaving aside the time and the other racks.
 
-import ../line/layout { Chemistry, Place }
+import ../line/layout { Chemistry, Place, water }
 import ../line/line { Line }
 import ../line/rack { Move, Rack, Stage }
+
+// How much a plan does for a rack, from least to most. Each allows all the plans that the next
+// does.
+// - `salvage` takes it to water, however late.
+// - `protect` never lets it overstay, but may cut a soak short to take it to water.
+// - `whole_soaks` may also take it to water, but only at the end of a soak.
+// - `full` follows its recipe, as far as there are working baths for it.
+pub type Care = salvage | protect | whole_soaks | full
+
+pub fn Care.is_below(self, other: Care) -> Bool { Int(self) < Int(other) }
 
 // A way on for a rack, once it has spent `min_soak` where it is.
 pub data Leg { to: Place, stage: Stage, min_soak: Int }
 
 pub fn Leg.matches(self, move: Move) -> Bool { @to == move.to and @stage == move.stage }
 
-// Returns the ways on for a rack that has got to this stage.
-pub fn legs(line: Line, rack: Rack, stage: Stage) -> List<Leg> {
+pub fn Leg.is_diversion(self) -> Bool { @stage is :rescue | :withdrawn }
+
+// A rack's present stay, or one that's planned. `has_failed` says that the bath failed during it.
+pub data Stay { place: Place, stage: Stage, has_failed: Bool = false }
+
+pub fn present_stay(rack: Rack) -> Stay {
+  Stay { place: rack.place, stage: rack.stage, has_failed: rack.bath_failed_at is not none }
+}
+
+pub fn Stay.is_in_good_water(self, line: Line) -> Bool {
+  line.offers(@place, water) and not @has_failed
+}
+
+// Returns the ways on from a stay, of which there's always at least one.
+pub fn legs(line: Line, rack: Rack, care: Care, stay: Stay) -> List<Leg> {
+  may_go_on = rack.is_intact() and care is not :salvage
+  onward = if may_go_on { recipe_legs(line, rack, stay.stage) } else { [] }
+  if care is :full and not onward.is_empty() { return onward }
+
+  min_soak = line.min_soak(rack, stay.stage)
+  if not stay.is_in_good_water(line) {
+    return onward + rescue_legs(line, if care.is_below(:whole_soaks) { 0 } else { min_soak })
+  }
+
+  // A rack in good water needs no rescue. It finishes its rinse, and can then leave.
+  if onward.any(leg => leg.stage is :done) { return onward }
+  onward + [Leg { to: :exit, stage: :withdrawn, min_soak }]
+}
+
+fn recipe_legs(line: Line, rack: Rack, stage: Stage) -> List<Leg> {
   next = rack.stage_after(stage) else return []
   min_soak = line.min_soak(rack, stage)
   :step(step) = next else return [Leg { to: :exit, stage: next, min_soak }]
   baths_of(line, rack.recipe[step].chemistry).map(to => Leg { to, stage: next, min_soak })
+}
+
+fn rescue_legs(line: Line, min_soak: Int) -> List<Leg> {
+  rinses = baths_of(line, water)
+  if rinses.is_empty() { return [Leg { to: :exit, stage: :withdrawn, min_soak }] }
+  rinses.map(to => Leg { to, stage: :rescue, min_soak })
 }
 
 fn baths_of(line: Line, chemistry: Chemistry) -> List<Place> {

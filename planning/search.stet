@@ -3,13 +3,14 @@
 
 import ../line/layout { Millis, Place }
 import ../line/line { Line }
-import ../line/rack { Move, Rack, Stage }
-import ./routes { Leg }
+import ../line/rack { Move, Rack }
+import ./routes { Care, Leg, Stay }
 import ./timetable { Bound, Timetable, origin }
 
-// What's asked for one rack, besides its soaking limits.
+// What's asked for one rack.
 pub data Goal {
   rack: Rack,
+  care: Care = :full,
   // The latest times at which it may be lifted from the entry, and for the exit.
   enter_by: Int? = none,
   exit_by: Int? = none,
@@ -51,7 +52,7 @@ pub fn find_moves(line: Line, request: Request) -> List<Move>? {
 }
 
 // Where a rack is after the draft's moves.
-data Spot { place: Place, stage: Stage, since: Bound }
+data Spot { stay: Stay, since: Bound }
 
 // A possible next move, for the rack of `goals[goal]`.
 data Choice { goal: Size, from: Spot, leg: Leg }
@@ -70,8 +71,7 @@ type Draft {
 
 fn Draft.new(line: Line, request: Request) -> Draft {
   spots = request.goals.map(goal => Spot {
-    place: goal.rack.place,
-    stage: goal.rack.stage,
+    stay: routes.present_stay(goal.rack),
     since: Bound { event: origin, offset: goal.rack.since - line.now },
   })
 
@@ -79,21 +79,21 @@ fn Draft.new(line: Line, request: Request) -> Draft {
   Draft { line, request, spots, is_kept, timetable: Timetable.new(line.now) }
 }
 
-fn Draft.is_complete(self) -> Bool { @spots.all(spot => spot.place is :exit) }
+fn Draft.is_complete(self) -> Bool { @spots.all(spot => spot.stay.place is :exit) }
 
 // Returns the moves that could come next, with the most promising last.
 fn Draft.choices(self) -> List<Choice> {
-  entering = @spots.find_where(spot => spot.place is :entry)
+  entering = @spots.find_where(spot => spot.stay.place is :entry)
   next_kept = @request.kept.get(@kept_count)
   var choices = List<Choice>()
   for goal, from in @spots {
     rack = @request.goals[goal].rack
-    if from.place is :exit or (entering is some(first) and goal != first) { continue }
+    if from.stay.place is :exit or (entering is some(first) and goal != first) { continue }
     if @is_kept[goal] and next_kept?.rack != rack.id { continue }
 
-    for leg in routes.legs(@line, rack, from.stage) {
+    for leg in routes.legs(@line, rack, @request.goals[goal].care, from.stay) {
       if @is_kept[goal] and not (next_kept is some(move) and leg.matches(move)) { continue }
-      if leg.to == from.place or @has_room(leg.to) { choices.push(Choice { goal, from, leg }) }
+      if leg.to == from.stay.place or @has_room(leg.to) { choices.push(Choice { goal, from, leg }) }
     }
   }
 
@@ -103,16 +103,25 @@ fn Draft.choices(self) -> List<Choice> {
 }
 
 fn Draft.has_room(self, place: Place) -> Bool {
-  place is :exit or @spots.all(spot => spot.place != place)
+  place is :exit or @spots.all(spot => spot.stay.place != place)
 }
 
-// The move that can begin soonest is tried first, and then the one to the nearest bath.
-fn Draft.rank(self, choice: Choice) -> (Int, Int) {
-  (@timetable.earliest(@lower_bounds(choice)), @carry_time(choice))
+// A rack that's being harmed is tried first, and then the move that can begin soonest. If a rack
+// may be diverted, that comes before its recipe, since it asks less of the robot. Last, nearer is
+// better.
+fn Draft.rank(self, choice: Choice) -> (Bool, Int, Bool, Int) {
+  earliest = @timetable.earliest(@lower_bounds(choice))
+  (not @is_being_harmed(choice), earliest, not choice.leg.is_diversion(), @carry_time(choice))
+}
+
+fn Draft.is_being_harmed(self, choice: Choice) -> Bool {
+  goal = @request.goals[choice.goal]
+  (goal.care is :salvage or not goal.rack.is_intact())
+    and not choice.from.stay.is_in_good_water(@line)
 }
 
 fn Draft.carry_time(self, choice: Choice) -> Int {
-  @line.layout.carry_time(choice.from.place, choice.leg.to)
+  @line.layout.carry_time(choice.from.stay.place, choice.leg.to)
 }
 
 // A lift waits for the robot to get there, and for the soak to end.
@@ -122,7 +131,7 @@ fn Draft.lower_bounds(self, choice: Choice) -> [Bound; 2] {
     none => (@line.robot, 0)
   }
 
-  travel = @line.layout.travel_time(robot, choice.from.place)
+  travel = @line.layout.travel_time(robot, choice.from.stay.place)
   [
     Bound { event: @chosen.size, offset: busy_for + travel },
     choice.from.since.plus(choice.leg.min_soak),
@@ -139,21 +148,22 @@ fn Draft.upper_bounds(self, choice: Choice) -> List<Bound> {
     lead = if goal == choice.goal {
       0
     } else {
-      carry + @line.layout.travel_time(choice.leg.to, spot.place)
+      carry + @line.layout.travel_time(choice.leg.to, spot.stay.place)
     }
 
     bounds.push(deadline.plus(-lead))
   }
 
   goal = @request.goals[choice.goal]
-  if choice.from.place is :entry and goal.enter_by is some(time) { bounds.push(@at(time)) }
+  if choice.from.stay.place is :entry and goal.enter_by is some(time) { bounds.push(@at(time)) }
   if choice.leg.to is :exit and goal.exit_by is some(time) { bounds.push(@at(time)) }
   bounds
 }
 
 fn Draft.deadline(self, goal: Size) -> Bound? {
+  if @request.goals[goal].care is :salvage { return none }
   spot = @spots[goal]
-  :step(index) = spot.stage else return none
+  :step(index) = spot.stay.stage else return none
   step = @request.goals[goal].rack.recipe[index]
   spot.since.plus(max(Int(step.max_soak) - @request.margin, step.min_soak))
 }
@@ -165,7 +175,7 @@ fn Draft.add(edit self, choice: Choice) -> Bool {
   if not @timetable.add(@lower_bounds(choice), @upper_bounds(choice)) { return false }
   @chosen.push(choice)
   since = Bound { event: @chosen.size, offset: @carry_time(choice) }
-  @spots[choice.goal] = Spot { place: choice.leg.to, stage: choice.leg.stage, since }
+  @spots[choice.goal] = Spot { stay: Stay { place: choice.leg.to, stage: choice.leg.stage }, since }
   if @is_kept[choice.goal] { @kept_count += 1 }
   true
 }
@@ -183,7 +193,7 @@ fn Draft.moves(self) -> List<Move> {
     lift_at = @timetable.time_of(i + 1)
     moves.push(Move {
       rack: @request.goals[choice.goal].rack.id,
-      from: choice.from.place,
+      from: choice.from.stay.place,
       to: choice.leg.to,
       stage: choice.leg.stage,
       lift_at,

@@ -57,3 +57,17 @@ test "kept moves stay in their order" {
   request.kept = (find_moves(line, request) else []).reversed()
   expect lifts(line, request) == [(2, 300), (1, 380)]
 }
+
+test "racks can always be salvaged, with no dead end, even through one rinse bath" {
+  var line = Line.new(row([acid, etch, water]))
+  for bath, chemistry in [acid, etch, water] { put(edit line, bath, [step(chemistry, 5, 5)], bath) }
+  line.set_clock(1000)
+  request = Request {
+    goals: line.racks.map(rack => Goal { rack, care: :salvage }),
+    search_limit: 0,
+  }
+
+  moves = find_moves(line, request) else []
+  expect moves.map(move => (move.rack, move.to))
+    == [(2, :exit), (1, :bath(2)), (1, :exit), (0, :bath(2)), (0, :exit)]
+}

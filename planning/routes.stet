@@ -2,15 +2,18 @@
 
 import ../line/layout { Chemistry, Place, water }
 import ../line/line { Line }
-import ../line/rack { Move, Rack, Stage }
+import ../line/rack { Move, Rack, Stage, Step }
 
-// How much a plan does for a rack, from least to most. Each allows all the plans that the next
-// does.
-// - `salvage` takes it to water, however late.
-// - `protect` never lets it overstay, but may cut a soak short to take it to water.
-// - `whole_soaks` may also take it to water, but only at the end of a soak.
-// - `full` follows its recipe, as far as there are working baths for it.
-pub type Care = salvage | protect | whole_soaks | full
+// How much a plan does for a rack, from least to most.
+pub type Care =
+  // It's taken to water, however late.
+  | salvage
+  // It never overstays, but a soak may be cut short to take it to water.
+  | protect
+  // It may be taken to water, but only at the end of a soak.
+  | whole_soaks
+  // It follows its recipe, as far as there are working baths for it.
+  | full
 
 pub fn Care.is_below(self, other: Care) -> Bool { Int(self) < Int(other) }
 
@@ -46,6 +49,11 @@ pub fn legs(line: Line, rack: Rack, care: Care, stay: Stay) -> List<Leg> {
   // A rack in good water needs no rescue. It finishes its rinse, and can then leave.
   if onward.any(leg => leg.stage is :done) { return onward }
   onward + [Leg { to: :exit, stage: :withdrawn, min_soak }]
+}
+
+// Returns whether there's a working bath for each of these steps.
+pub fn has_baths_for(line: Line, steps: [Step]) -> Bool {
+  steps.all(step => not baths_of(line, step.chemistry).is_empty())
 }
 
 fn recipe_legs(line: Line, rack: Rack, stage: Stage) -> List<Leg> {

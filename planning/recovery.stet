@@ -1,0 +1,125 @@
+// Makes a new plan when the old one has been upset. It first avoids overstays, and then rescues as
+// few racks as it can find a way to.
+
+import ../line/line { Line }
+import ../line/rack { Move, Rack, RackId }
+import ./policy { Policy }
+import ./routes { Care, Stay }
+import ./search { Goal, Request }
+
+pub data Plan {
+  moves: List<Move> = [],
+  // The racks that get less than full care.
+  reduced: Map<RackId, Care> = Map(),
+}
+
+fn Plan.care_of(self, rack: Rack) -> Care { @reduced.get(rack.id) else :full }
+
+// Returns a plan for every rack inside, however bad things are. The robot has to be idle.
+pub fn replan(line: Line, previous: Plan, policy: Policy) -> Plan {
+  ideal = by_priority(line).map(rack => Goal { rack, care: best_care(line, rack) })
+  var plan = first_plan(line, previous, ideal, policy)
+
+  // Every rack gets its chance to be protected before any gets more.
+  for care in [Care.protect, :full, :whole_soaks] {
+    for i, goal in ideal {
+      if not plan.care_of(goal.rack).is_below(care) or goal.care.is_below(care) { continue }
+      var goals = limited_by(ideal, plan)
+      goals[i].care = care
+      if attempt(line, plan, goals, policy) is some(better) { plan = better }
+    }
+  }
+
+  plan.moves = with_margin(line, limited_by(ideal, plan), plan.moves, policy)
+  plan
+}
+
+// Racks that can still be completed come first, and of those, the ones with the most work in them.
+fn by_priority(line: Line) -> List<Rack> {
+  line.racks.sorted_by(rack => (rack.is_off_recipe, not can_complete(line, rack), -rack.steps_done))
+}
+
+fn can_complete(line: Line, rack: Rack) -> Bool {
+  rack.is_intact() and routes.has_baths_for(line, rack.recipe[rack.steps_done..])
+}
+
+// Returns the most that could be done for a rack if it were alone.
+fn best_care(line: Line, rack: Rack) -> Care {
+  reached_at = line.now + line.layout.travel_time(line.robot, rack.place)
+  if rack.overstay_at(reached_at) is not none { return :salvage }
+  if rack.is_intact() { :full } else { :protect }
+}
+
+// Asks for less and less, until there's a plan.
+fn first_plan(line: Line, previous: Plan, ideal: [Goal], policy: Policy) -> Plan {
+  as_before = limited_by(ideal, previous)
+  var offers: List<List<Goal>> = [copy ideal]
+  offers.push_unique(as_before)
+  for i in reverse 0..as_before.size {
+    var goals = copy as_before
+    goals[i] = at_most(goals[i], :protect)
+    offers.push_unique(goals)
+  }
+
+  for care in [Care.protect, :salvage] {
+    offers.push_unique(ideal.map(goal => at_most(goal, care)))
+  }
+
+  offers.sort_by(goals => goals.count(goal => goal.care is :salvage))
+  for goals in offers {
+    if attempt(line, previous, goals, policy) is some(plan) { return plan }
+  }
+
+  // With no deadlines, a rack can always leave a rinse bath, or else enter one.
+  panic("racks can always be salvaged")
+}
+
+fn at_most(goal: Goal, care: Care) -> Goal {
+  Goal { ..goal, care: if care.is_below(goal.care) { care } else { goal.care } }
+}
+
+fn limited_by(goals: [Goal], plan: Plan) -> List<Goal> {
+  goals.map(goal => at_most(goal, plan.care_of(goal.rack)))
+}
+
+// Looks for a plan that keeps what it can of the previous one, and failing that, for any at all.
+fn attempt(line: Line, previous: Plan, goals: [Goal], policy: Policy) -> Plan? {
+  settled = goals.filter(goal => is_settled(line, previous, goal)).map(goal => goal.rack.id)
+  kept = previous.moves.filter(move => settled.has(move.rack))
+  var request = Request { goals, kept, search_limit: policy.search_limit }
+  var moves = search.find_moves(line, request)
+  if moves is none and not request.kept.is_empty() {
+    request.kept = []
+    moves = search.find_moves(line, request)
+  }
+
+  reduced = goals.filter(goal => goal.care is not :full)
+  Plan { moves: try moves, reduced: Map.of(reduced, goal => (goal.rack.id, goal.care)) }
+}
+
+// Returns whether the plan's route for a rack still suits its goal.
+fn is_settled(line: Line, plan: Plan, goal: Goal) -> Bool {
+  if plan.care_of(goal.rack) != goal.care { return false }
+  var stay = routes.present_stay(goal.rack)
+  for move in plan.moves {
+    if move.rack != goal.rack.id { continue }
+    if not routes.legs(line, goal.rack, goal.care, stay).any(leg => leg.matches(move)) {
+      return false
+    }
+
+    stay = Stay { place: move.to, stage: move.stage }
+  }
+
+  stay.place is :exit
+}
+
+// Retimes the moves to win back the policy's margin, or half of it, or a quarter, and so on.
+fn with_margin(line: Line, goals: [Goal], moves: [Move], policy: Policy) -> List<Move> {
+  var request = Request { goals, kept: moves, margin: policy.margin, search_limit: 0 }
+  while request.margin > 0 {
+    if search.find_moves(line, request) is some(retimed) { return retimed }
+    request.margin /= 2
+  }
+
+  moves
+}

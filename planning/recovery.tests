@@ -1,0 +1,87 @@
+import ../line/layout { Place, water }
+import ../line/rack { Stage }
+import ../line/samples { acid, etch, put, row, step }
+
+const usual = Policy { margin: 0, search_limit: 1000 }
+
+fn Plan.route(self, rack: RackId) -> List<(Place, Stage, Int)> {
+  @moves.filter(move => move.rack == rack).map(move => (move.to, move.stage, move.lift_at))
+}
+
+// Rack 1 is in acid, with etch and water to come.
+fn one_rack(chemistries: [u32]) -> (Line, Plan) {
+  var line = Line.new(row(chemistries))
+  put(edit line, 1, [step(acid, 100, 120), step(etch, 10, 20), step(water, 70, 90)], 0)
+  plan = replan(line, Plan {}, usual)
+  (line, plan)
+}
+
+test "a rack in a failed bath goes to water at once" {
+  var (line, plan) = one_rack([acid, etch, water])
+  line.set_clock(30)
+  line.fail_bath(0)
+  expect replan(line, plan, usual).route(1) == [(:bath(2), :rescue, 30), (:exit, :withdrawn, 130)]
+}
+
+test "a failed bath's twin takes its place" {
+  var (line, plan) = one_rack([acid, etch, etch, water])
+  line.fail_bath(1)
+  expect replan(line, plan, usual).route(1)
+    == [(:bath(2), :step(1), 100), (:bath(3), :step(2), 160), (:exit, :done, 260)]
+}
+
+test "with no twin a rack is rescued after its soak, unless the bath is repaired by then" {
+  var (line, plan) = one_rack([acid, etch, water])
+  line.fail_bath(1)
+  rescue = replan(line, plan, usual)
+  expect rescue.route(1) == [(:bath(2), :rescue, 100), (:exit, :withdrawn, 200)]
+
+  line.repair_bath(1)
+  expect replan(line, rescue, usual) == plan
+}
+
+test "a delay shifts the plan, until the rack can't be reached in time" {
+  (now, stage) = each((120, Stage.step(1)), (121, Stage.rescue))
+  var (line, plan) = one_rack([acid, etch, water])
+  line.set_clock(now)
+  first = replan(line, plan, usual).moves[0]
+  expect first.stage == stage and first.lift_at == now
+}
+
+test "of two racks that are due together, one is lifted early so that neither overstays" {
+  var line = Line.new(row([acid, etch, water, water]))
+  put(edit line, 1, [step(acid, 500, 500), step(water, 50, 900)], 0)
+  put(edit line, 2, [step(etch, 500, 500), step(water, 50, 900)], 1)
+  plan = replan(line, Plan {}, usual)
+  expect plan.route(1) == [(:bath(2), :step(1), 500), (:exit, :done, 600)]
+  expect plan.route(2) == [(:bath(2), :rescue, 0), (:exit, :withdrawn, 80)]
+}
+
+test "a rack that can still be saved goes before one that can't" {
+  var line = Line.new(row([acid, etch, water, water]))
+  put(edit line, 1, [step(acid, 100, 210), step(water, 50, 900)], 0)
+  put(edit line, 2, [step(etch, 100, 150), step(water, 50, 900)], 1)
+  line.set_clock(200)
+  plan = replan(line, Plan {}, usual)
+  expect plan.route(1)[0] == (:bath(2), :step(1), 210)
+  expect plan.route(2)[0] == (:bath(3), :rescue, 270)
+}
+
+test "the rinse bath is cleared for a rescue" {
+  var line = Line.new(row([acid, water]))
+  put(edit line, 1, [step(acid, 100, 300), step(water, 50, 900)], 0)
+  put(edit line, 2, [step(water, 40, 900)], 1)
+  line.fail_bath(0)
+  plan = replan(line, Plan {}, usual)
+  expect plan.route(2) == [(:exit, :done, 40)]
+  expect plan.route(1) == [(:bath(1), :rescue, 90), (:exit, :withdrawn, 170)]
+}
+
+test "as much of the margin is kept as the racks allow" {
+  // Rack 1 can be lifted for the water at 550, and its etch should have lasted no more than 140.
+  (margin, lift_at) = each((0, 380), (16, 396), (40, 400))
+  var line = Line.new(row([acid, etch, water]))
+  put(edit line, 1, [step(acid, 0, 430), step(etch, 100, 140), step(water, 0, 900)], 0)
+  put(edit line, 2, [step(water, 500, 900)], 2)
+  expect replan(line, Plan {}, Policy { ..usual, margin: u32(margin) }).route(1)[0].2 == lift_at
+}

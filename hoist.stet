@@ -1,5 +1,175 @@
 // Directs one robot that carries wafer racks through timed baths.
+//
+// The caller keeps the clock and the machinery. It reports what happens, and calls `next` after
+// each report and at the end of each wait. Times are in milliseconds, and a call that fails changes
+// nothing.
 
-import ./line/layout
+import ./line/layout { BadLayout, Layout }
+import ./line/line { Line, Report }
+import ./line/rack { Move, Overstay, Rack, RackId, Step }
+import ./planning/admission
+import ./planning/policy { Policy }
+import ./planning/queue { Queue }
+import ./planning/recovery { Plan }
 
-pub type Layout = layout.Layout
+// The clock runs from 0 to this, which leaves room to plan ahead without overflow.
+export const max_time = 1_000_000_000_000_000_000
+
+pub type Instruction =
+  // Set off now. A move from the entry admits its rack.
+  | go(Move)
+  // Ask again at this time.
+  | wait_until(Int)
+  // A move is under way.
+  | busy
+  // There's nothing to do until something is reported.
+  | idle
+
+// Why a call was refused.
+pub type Problem =
+  | bad_time
+  | bad_lift_time
+  | no_move_under_way
+  | unknown_bath
+  | duplicate_rack
+  | empty_recipe
+  | crossed_limits
+  | unknown_chemistry
+
+export table describe(problem: Problem) -> Str {
+  :bad_time          => "the clock can't go back, or pass max_time"
+  :bad_lift_time     => "a lift has to be between the start of its move and now"
+  :no_move_under_way => "no move is under way"
+  :unknown_bath      => "the line has no bath with that number"
+  :duplicate_rack    => "a rack with that id is already waiting or inside"
+  :empty_recipe      => "a recipe needs at least one step"
+  :crossed_limits    => "a step's min_soak is above its max_soak"
+  :unknown_chemistry => "a step needs a chemistry that no bath has"
+}
+
+pub type Scheduler {
+  line: Line,
+  policy: Policy,
+  queue: Queue = Queue.new(),
+  // The racks that have arrived and not yet left.
+  present: Set<RackId> = Set(),
+  // The moves that haven't been issued.
+  plan: Plan = Plan {},
+  // Whether something has happened that the plan didn't expect.
+  is_upset: Bool = false,
+}
+
+// Begins at time 0, with every bath empty and working, and the robot at the entry.
+export fn Scheduler.new(layout: Layout, policy: Policy) -> Scheduler fails BadLayout {
+  layout.validate()
+  Scheduler { line: Line.new(layout), policy }
+}
+
+// Reports that a rack is waiting at the entry. Its id may be used again once it has left.
+export fn Scheduler.arrive(edit self, now: Int, id: RackId, recipe: [Step]) fails Problem {
+  @check_time(now)
+  if @present.has(id) { fail :duplicate_rack }
+  if recipe.is_empty() { fail :empty_recipe }
+  for step in recipe {
+    if step.min_soak > step.max_soak { fail :crossed_limits }
+    if not @line.layout.baths.any(bath => bath.chemistry == step.chemistry) {
+      fail :unknown_chemistry
+    }
+  }
+
+  @line.set_clock(now)
+  @present.add(id)
+  @queue.push(Rack { id, recipe, since: now })
+}
+
+// Returns what the robot should do now.
+export fn Scheduler.next(edit self, now: Int) -> Instruction fails Problem {
+  @check_time(now)
+  @line.set_clock(now)
+  if @line.trip is not none { return :busy }
+
+  is_late = @plan.moves.first() is some(first) and @line.set_off_time(first) < now
+  if @is_upset or is_late {
+    @plan = recovery.replan(@line, @plan, @policy)
+    @is_upset = false
+  }
+
+  @next_admission() else @next_planned()
+}
+
+// A rack is only admitted as the robot sets off for it, so an admission never has to be undone.
+fn Scheduler.next_admission(edit self) -> Instruction? {
+  var newcomer = try @queue.next_in_turn(@line)
+  var moves = try admission.plan_with(@line, @plan.moves, newcomer, @policy)
+  set_off = @line.set_off_time(moves[0])
+  if set_off > @line.now { return :wait_until(set_off) }
+
+  newcomer.due = admission.due_time(@line, moves, newcomer)
+  entering = moves.remove(0)
+
+  // allow(slow-guard): it's one pass over the racks inside, for each move.
+  @line.start_trip(entering, newcomer)
+  @queue.end_turn()
+  @plan = Plan { moves }
+  :go(entering)
+}
+
+fn Scheduler.next_planned(edit self) -> Instruction {
+  move = @plan.moves.first() else return :idle
+  set_off = @line.set_off_time(move)
+  if set_off > @line.now { return :wait_until(set_off) }
+
+  @line.start(move)
+  :go(@plan.moves.remove(0))
+}
+
+// Reports that the move's rack has just been set down, and when its lift really began.
+export fn Scheduler.move_done(edit self, now: Int, lifted_at: Int) -> Report fails Problem {
+  @check_time(now)
+  trip = @line.trip else fail :no_move_under_way
+  if not trip.started_at <= lifted_at <= now { fail :bad_lift_time }
+
+  if lifted_at != trip.move.lift_at or now != trip.move.down_at { @is_upset = true }
+  @line.set_clock(now)
+  report = @line.finish_trip(lifted_at)
+  if report.departure is some(departure) { _ = @present.swap_remove(departure.rack) }
+  report
+}
+
+// Reports that a bath can't be used. Reporting it twice does no harm.
+export fn Scheduler.bath_failed(edit self, now: Int, bath: Int) fails Problem {
+  @check_time(now)
+  if not 0 <= bath < @line.layout.baths.size { fail :unknown_bath }
+
+  @line.set_clock(now)
+  @line.fail_bath(bath)
+  @is_upset = true
+}
+
+// Reports that a bath can be used again.
+export fn Scheduler.bath_repaired(edit self, now: Int, bath: Int) fails Problem {
+  @check_time(now)
+  if not 0 <= bath < @line.layout.baths.size { fail :unknown_bath }
+
+  @line.set_clock(now)
+  @line.repair_bath(bath)
+  @queue.release_held()
+  @is_upset = true
+}
+
+// Returns the moves that are yet to be issued, as `next` last planned them.
+export fn Scheduler.planned_moves(self) -> List<Move> { @plan.moves }
+
+// Returns the racks at the entry that haven't been admitted, in the order of their arrival.
+export fn Scheduler.waiting_racks(self) -> List<RackId> { @queue.ids() }
+
+// Returns the overstays that are still growing, with their lengths so far. It leaves out the rack
+// of a move that's under way, since only `move_done` says when that one was lifted.
+export fn Scheduler.overstays(self, now: Int) -> List<Overstay> fails Problem {
+  @check_time(now)
+  @line.racks.filter_map(rack => rack.overstay_at(now))
+}
+
+fn Scheduler.check_time(self, now: Int) fails Problem {
+  if not @line.now <= now <= max_time { fail :bad_time }
+}

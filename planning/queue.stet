@@ -1,0 +1,36 @@
+// The racks that wait at the entry. They're admitted in the order of their arrival, except that a
+// rack which needs a failed bath lets the others by.
+
+import ../line/line { Line }
+import ../line/rack { Rack, RackId }
+import ./routes
+
+pub type Queue {
+  // Racks that were passed over. They arrived before all of the others.
+  held: List<Rack> = [],
+  others: Deque<Rack> = Deque(),
+}
+
+pub fn Queue.new() -> Queue { Queue {} }
+
+pub fn Queue.push(edit self, take rack: Rack) { @others.push_back(rack) }
+
+// Returns the rack whose turn it is, and leaves it in the queue.
+pub fn Queue.next_in_turn(edit self, line: Line) -> Rack? {
+  while @others.first() is some(rack) {
+    if routes.has_baths_for(line, rack.recipe) { return rack }
+    @held.push(@others.remove(0))
+  }
+
+  none
+}
+
+// Removes the rack that `next_in_turn` returned.
+pub fn Queue.end_turn(edit self) { @others.remove(0) }
+
+// Gives the racks that were passed over their places back, for when a bath has been repaired.
+pub fn Queue.release_held(edit self) {
+  while @held.pop() is some(rack) { @others.push_front(rack) }
+}
+
+pub fn Queue.ids(self) -> List<RackId> { @held.map(rack => rack.id) + @others.map(rack => rack.id) }

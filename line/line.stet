@@ -15,7 +15,14 @@ pub data Departure { rack: RackId, outcome: Outcome, steps_done: Size }
 pub data Report { overstay: Overstay?, departure: Departure? }
 
 // A move that's under way, and its rack as it was before the move.
-pub data Trip { move: Move, rack: Rack, started_at: Int }
+pub data Trip {
+  move: Move,
+  rack: Rack,
+  started_at: Int,
+  // When the bath that the rack comes from failed, if it did. Only the time of the lift will show
+  // whether the rack was still in it.
+  source_failed_at: Int? = none,
+}
 
 pub type Line {
   pub readonly layout: Layout,
@@ -80,20 +87,22 @@ pub fn Line.start_trip(edit self, move: Move, take rack: Rack) {
 pub fn Line.finish_trip(edit self, lifted_at: Int) -> Report {
   trip = @trip.take() else panic("a move is under way")
   move = trip.move
-  overstay = trip.rack.overstay_at(lifted_at)
   var rack = trip.rack
+  if trip.source_failed_at is some(time) and time < lifted_at { rack.has_bath_failed = true }
+  overstay = rack.overstay_at(lifted_at)
+  is_rinsed = @is_rinsed_by(rack, lifted_at)
   rack.record(move, lifted_at, @now)
   @robot = move.to
 
   if move.to is :bath(bath) {
-    if not @is_working[bath] { rack.bath_failed_at = @now }
+    rack.has_bath_failed = not @is_working[bath]
     @racks.push(rack)
     return Report { overstay, departure: none }
   }
 
   outcome: Outcome = if not rack.is_off_recipe {
     :completed
-  } else if @was_rinsed(trip.rack, lifted_at) {
+  } else if is_rinsed {
     :rinsed
   } else {
     :unrinsed
@@ -102,22 +111,23 @@ pub fn Line.finish_trip(edit self, lifted_at: Int) -> Report {
   Report { overstay, departure: Departure { rack: rack.id, outcome, steps_done: rack.steps_done } }
 }
 
-fn Line.was_rinsed(self, rack: Rack, lifted_at: Int) -> Bool {
+fn Line.is_rinsed_by(self, rack: Rack, lifted_at: Int) -> Bool {
   rack.place is :bath(bath)
     and @layout.baths[bath].chemistry == water
-    and rack.bath_worked_until(lifted_at)
+    and not rack.has_bath_failed
     and lifted_at - rack.since >= @min_soak(rack, rack.stage)
 }
 
 // Takes a bath out of use. A rack that's in it stays marked, even if the bath is soon repaired.
 pub fn Line.fail_bath(edit self, bath: Size) {
   @is_working[bath] = false
-  for edit rack in @racks { mark_if_in(edit rack, bath, @now) }
-  if edit @trip is some(trip) { mark_if_in(edit trip.rack, bath, @now) }
-}
+  for edit rack in @racks {
+    if rack.place == :bath(bath) { rack.has_bath_failed = true }
+  }
 
-fn mark_if_in(edit rack: Rack, bath: Size, now: Int) {
-  if rack.place == :bath(bath) and rack.bath_failed_at is none { rack.bath_failed_at = now }
+  if edit @trip is some(trip) and trip.move.from == :bath(bath) and trip.source_failed_at is none {
+    trip.source_failed_at = @now
+  }
 }
 
 pub fn Line.repair_bath(edit self, bath: Size) { @is_working[bath] = true }

@@ -65,3 +65,12 @@ test "a bath that fails during a move only harms a rack that's in it" {
   _ = line.finish_trip(100)
   expect line.racks[0].is_intact() == is_intact
 }
+
+test "even an instant in a failed bath doesn't count as a soak" {
+  var line = Line.new(row([acid, water]))
+  put(edit line, 7, [step(acid, 0, 10), step(water, 0, 10)], 0)
+  line.start(move(line, 7, :bath(0), :bath(1), :step(1), 0))
+  line.fail_bath(1)
+  _ = line.finish_trip(0)
+  expect line.carry(:exit, :withdrawn, 0).departure == departure(:unrinsed, 1)
+}

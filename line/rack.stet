@@ -32,12 +32,12 @@ pub data Rack {
   steps_done: Size = 0,
   // True once it has broken a limit or been diverted, so that it can't complete its recipe.
   is_off_recipe: Bool = false,
-  // When the bath that it's in first failed during this stay.
-  bath_failed_at: Int? = none,
+  // Whether its bath has been out of order at any time during this stay.
+  has_bath_failed: Bool = false,
 }
 
 // Returns whether nothing has yet happened that stops the rack from completing its recipe.
-pub fn Rack.is_intact(self) -> Bool { not @is_off_recipe and @bath_failed_at is none }
+pub fn Rack.is_intact(self) -> Bool { not @is_off_recipe and not @has_bath_failed }
 
 // Returns the stage that the recipe has after this one, if this one is in the recipe.
 pub fn Rack.stage_after(self, stage: Stage) -> Stage? {
@@ -63,16 +63,11 @@ pub fn Rack.overstay_at(self, time: Int) -> Overstay? {
   if length > 0 { Overstay { rack: @id, bath, step, length } } else { none }
 }
 
-// Returns whether the rack's bath worked for all of a stay that ends at `time`.
-pub fn Rack.bath_worked_until(self, time: Int) -> Bool {
-  if @bath_failed_at is some(failed_at) { time <= failed_at } else { true }
-}
-
 // Records a finished move, with the times at which it really happened.
 pub fn Rack.record(edit self, move: Move, lifted_at: Int, down_at: Int) {
   if @stage is :step(step) and not @is_off_recipe {
     limits = @recipe[step]
-    if limits.min_soak <= lifted_at - @since <= limits.max_soak and @bath_worked_until(lifted_at) {
+    if limits.min_soak <= lifted_at - @since <= limits.max_soak and not @has_bath_failed {
       @steps_done += 1
     } else {
       @is_off_recipe = true
@@ -80,5 +75,5 @@ pub fn Rack.record(edit self, move: Move, lifted_at: Int, down_at: Int) {
   }
 
   if move.stage is :rescue | :withdrawn { @is_off_recipe = true }
-  (@place, @stage, @since, @bath_failed_at) = (move.to, move.stage, down_at, none)
+  (@place, @stage, @since, @has_bath_failed) = (move.to, move.stage, down_at, false)
 }

@@ -28,7 +28,7 @@ pub fn Leg.is_diversion(self) -> Bool { @stage is :rescue | :withdrawn }
 pub data Stay { place: Place, stage: Stage, has_failed: Bool = false }
 
 pub fn present_stay(rack: Rack) -> Stay {
-  Stay { place: rack.place, stage: rack.stage, has_failed: rack.bath_failed_at is not none }
+  Stay { place: rack.place, stage: rack.stage, has_failed: rack.has_bath_failed }
 }
 
 pub fn Stay.is_in_good_water(self, line: Line) -> Bool {

@@ -1,0 +1,144 @@
+// A plain model of the machinery, written from the spec. It uses the library's data types and none
+// of its code, and expects each move to be one that a real line could make.
+
+import ../line/layout { Layout, Place, water }
+import ../line/line { Departure, Outcome, Report }
+import ../line/rack { Move, Overstay, Step }
+
+// A rack in the model. `step` is none at the entry and in a rescue's rinse.
+pub data Load {
+  recipe: List<Step>,
+  place: Place = :entry,
+  step: Size? = none,
+  since: Int = 0,
+  good_soaks: Size = 0,
+  is_spoiled: Bool = false,
+  is_in_bad_bath: Bool = false,
+}
+
+pub data Plant {
+  layout: Layout,
+  failed: Set<Int> = Set(),
+  loads: Map<Int, Load> = Map(),
+  robot: Place = :entry,
+  now: Int = 0,
+}
+
+fn Plant.millis(self, from: Place, to: Place, speed: u32) -> Int {
+  [a, b] = [from, to].map(place => match place {
+    :entry => Int(@layout.entry)
+    :bath(bath) => Int(@layout.baths[bath].position)
+    :exit => Int(@layout.exit)
+  }) else panic("there are two places")
+
+  ((a - b).abs() * 1000 + speed - 1) / speed
+}
+
+pub fn Plant.travel(self, to: Place) -> Int { @millis(@robot, to, @layout.robot.empty_speed) }
+
+pub fn Plant.is_water_working(self) -> Bool {
+  for i, bath in @layout.baths {
+    if bath.chemistry == water and not @failed.has(i) { return true }
+  }
+
+  false
+}
+
+pub fn Plant.fail_bath(edit self, bath: Size) {
+  @failed.add(bath)
+  for _, edit load in @loads {
+    if load.place == :bath(bath) { load.is_in_bad_bath = true }
+  }
+}
+
+pub fn Plant.expect_possible(self, move: Move) {
+  robot = @layout.robot
+  load = @loads[move.rack]
+  expect load.place == move.from
+  expect move.lift_at >= @now + @travel(move.from)
+  expect move.down_at - move.lift_at
+    == @millis(move.from, move.to, robot.loaded_speed) + robot.lift_time + robot.lower_time
+
+  if move.to is :bath(bath) {
+    expect not @failed.has(bath)
+    expect @loads.all((id, other) => id == move.rack or other.place != move.to)
+  }
+
+  next_step = if load.step is some(step) { step + 1 } else { 0 }
+  chemistry = if move.to is :bath(bath) { some(@layout.baths[bath].chemistry) } else { none }
+  match move.stage {
+    :step(step) => expect step == next_step and chemistry == load.recipe[step].chemistry
+    :done => expect next_step == load.recipe.size and move.to is :exit
+    :rescue => expect chemistry == water
+    :withdrawn => expect move.to is :exit and (@is_in_water(load) or not @is_water_working())
+    :waiting => expect false
+  }
+
+  // A rack that has come to harm goes no further with its recipe.
+  if load.is_spoiled or load.is_in_bad_bath { expect move.stage is :rescue | :withdrawn }
+}
+
+fn Plant.is_in_water(self, load: Load) -> Bool {
+  load.place is :bath(bath) and @layout.baths[bath].chemistry == water and not load.is_in_bad_bath
+}
+
+// Lifts the move's rack now, and returns the report that's due when it's set down.
+pub fn Plant.lift(edit self, move: Move) -> Report {
+  is_in_water = @is_in_water(@loads[move.rack])
+  edit load = @loads[move.rack]
+  var overstay: Overstay? = none, rinse = Int(@layout.rescue_rinse)
+  soak = @now - load.since
+  if load.step is some(step) and load.place is :bath(bath) {
+    Step { min_soak, max_soak, .. } = load.recipe[step]
+    if soak > max_soak {
+      overstay = Overstay { rack: move.rack, bath, step, length: soak - max_soak }
+    }
+
+    if soak < min_soak or soak > max_soak or load.is_in_bad_bath { load.is_spoiled = true }
+    if not load.is_spoiled { load.good_soaks += 1 }
+    rinse = min_soak
+  }
+
+  if move.stage is :rescue | :withdrawn { load.is_spoiled = true }
+  var outcome = Outcome.completed
+  if load.is_spoiled {
+    outcome = if is_in_water and soak >= rinse { :rinsed } else { :unrinsed }
+  }
+
+  load.place = :exit  // It's in the air, where no fault can reach it.
+  departure = Departure { rack: move.rack, outcome, steps_done: load.good_soaks }
+  Report { overstay, departure: if move.to is :exit { departure } else { none } }
+}
+
+// Sets the move's rack down now.
+pub fn Plant.lower(edit self, move: Move) {
+  @robot = move.to
+  :bath(bath) = move.to else {
+    _ = @loads.swap_remove(move.rack)
+    return
+  }
+
+  step = if move.stage is :step(step) { some(step) } else { none }
+  @loads[move.rack] = Load {
+    ..@loads[move.rack],
+    place: move.to,
+    step,
+    since: @now,
+    is_in_bad_bath: @failed.has(bath),
+  }
+}
+
+// Makes the moves on a copy of the plant, and expects them to empty the baths.
+pub fn Plant.rehearse(self, moves: [Move]) -> List<Report> {
+  var plant = copy self, reports = List<Report>()
+  for move in moves {
+    plant.expect_possible(move)
+    plant.now = move.lift_at
+    reports.push(plant.lift(move))
+    plant.now = move.down_at
+    plant.lower(move)
+  }
+
+  expect plant.loads.all((_, load) => load.place is :entry)
+  reports
+}

@@ -1,0 +1,142 @@
+// Runs the scheduler against the model, on random lines with random recipes and mishaps.
+
+import random { Rng }
+import ../hoist { Scheduler }
+import ../line/layout { Bath, Layout, Robot, water }
+import ../line/line { Report }
+import ../line/rack { Move, Step }
+import ../planning/policy { Policy }
+import ./plant { Load, Plant }
+
+type Shift {
+  hoist: Scheduler,
+  plant: Plant,
+  rng: Rng,
+  has_mishaps: Bool,
+  reports: List<Report> = [],
+}
+
+// The places are in any order along the rail, and may coincide.
+fn Shift.new(seed: Int, has_mishaps: Bool) -> Shift {
+  var rng = random.new(seed)
+  var baths = List.filled_by(rng.between(1, 7), _ => {
+    Bath { chemistry: u32(rng.below(4)), position: u32(rng.below(30)) }
+  })
+
+  baths[0].chemistry = water
+  loaded_speed = u32(rng.between(700, 3000))
+  robot = Robot {
+    empty_speed: 3000,
+    loaded_speed,
+    lift_time: u32(rng.below(5)),
+    lower_time: u32(rng.below(3)),
+  }
+
+  layout = Layout {
+    entry: u32(rng.below(30)),
+    exit: u32(rng.below(30)),
+    baths,
+    robot,
+    rescue_rinse: u32(rng.below(60)),
+  }
+
+  policy = Policy { margin: u32(rng.below(3) * 7), search_limit: u32(rng.below(3) * 100) }
+  Shift { hoist: Scheduler.new(layout, policy), plant: Plant { layout }, rng, has_mishaps }
+}
+
+fn Shift.arrive(edit self, id: Int) {
+  var recipe = List<Step>()
+  for _ in 0..@rng.between(1, 5) {
+    bath = @plant.layout.baths[@rng.below(@plant.layout.baths.size)]
+    min_soak = u32(@rng.below(300))
+    slack = [0, 5, 40, 1000][@rng.below(4)]
+    recipe.push(Step { chemistry: bath.chemistry, min_soak, max_soak: u32(min_soak + slack) })
+  }
+
+  @hoist.arrive(@plant.now, id, recipe)
+  @plant.loads[id] = Load { recipe }
+}
+
+// Lets time pass until `due`, or with mishaps, until some other time. A bath may fail or be
+// repaired.
+fn Shift.pass_time(edit self, due: Int) {
+  var until = max(due, @plant.now)
+  if @has_mishaps and @rng.chance(0.1) { until = max(@plant.now, until + @rng.between(-10, 60)) }
+  if @has_mishaps and until > @plant.now and @rng.chance(0.1) {
+    @plant.now = @rng.between(@plant.now, until - 1)
+    bath = @rng.below(@plant.layout.baths.size)
+    if @rng.chance(0.3) {
+      @hoist.bath_failed(@plant.now, bath)
+      @plant.fail_bath(bath)
+    } else {
+      @repair(bath)
+    }
+  }
+
+  @plant.now = until
+}
+
+fn Shift.repair(edit self, bath: Size) {
+  @hoist.bath_repaired(@plant.now, bath)
+  _ = @plant.failed.swap_remove(bath)
+}
+
+fn is_flawless(report: Report) -> Bool {
+  report.overstay is none and (report.departure is none or report.departure?.outcome == :completed)
+}
+
+fn Shift.make(edit self, move: Move) {
+  rehearsal = @plant.rehearse([move] + @hoist.planned_moves())
+  if move.from is :entry { expect rehearsal.all(is_flawless) }
+  expect move.lift_at == @plant.now + @plant.travel(move.from)
+
+  @pass_time(move.lift_at)
+  lifted_at = @plant.now
+  report = @plant.lift(move)
+  @pass_time(lifted_at + move.down_at - move.lift_at)
+  @plant.lower(move)
+  expect @hoist.move_done(@plant.now, lifted_at) == report
+  @reports.push(report)
+}
+
+// Runs until all the racks have left.
+fn Shift.run(edit self, racks: Size) {
+  var arrived = 0
+  while arrived < racks or not @plant.loads.is_empty() {
+    if arrived < racks and @rng.chance(0.4) {
+      @arrive(arrived)
+      arrived += 1
+    }
+
+    match @hoist.next(@plant.now) {
+      :go(move) => @make(move)
+      :wait_until(time) => {
+        expect time > @plant.now
+        @pass_time(time)
+      }
+      :idle => {
+        // Only a failed bath can keep a rack out of an empty line.
+        expect @plant.loads.all((_, load) => load.place is :entry)
+        expect @plant.loads.is_empty() or not @plant.failed.is_empty()
+        for bath in @plant.failed.keys() { @repair(bath) }
+      }
+      :busy => expect false
+    }
+  }
+
+  departed = @reports.filter_map(report => report.departure?.rack)
+  expect departed.sorted() == List.filled_by(racks, id => id)
+}
+
+test "with no mishaps, every rack is completed" (seed: Int) {
+  var shift = Shift.new(seed, has_mishaps: false)
+  shift.run(12)
+  expect shift.reports.all(is_flawless)
+}
+
+test "whatever goes wrong, each move is possible, each report is exact and each rack leaves" (
+  seed: Int,
+) {
+  var shift = Shift.new(seed, has_mishaps: true)
+  shift.run(12)
+}

@@ -36,7 +36,7 @@ pub type Problem =
   | crossed_limits
   | unknown_chemistry
 
-export table describe(problem: Problem) -> Str {
+export table describe_problem(problem: Problem) -> Str {
   :bad_time          => "the clock can't go back, or pass max_time"
   :bad_lift_time     => "a lift has to be between the start of its move and now"
   :no_move_under_way => "no move is under way"

@@ -31,13 +31,9 @@ pub data Layout {
 
 pub type BadLayout = no_rinse_bath | bad_speed
 
-BadLayout is Shown {
-  fn text(self) -> Text {
-    match self {
-      :no_rinse_bath => "the line needs a bath of water, to rescue racks in"
-      :bad_speed => "the loaded speed has to be above 0, and no higher than the empty speed"
-    }
-  }
+export table describe_bad_layout(reason: BadLayout) -> Str {
+  :no_rinse_bath => "the line needs a bath of water, to rescue racks in"
+  :bad_speed     => "the loaded speed has to be above 0, and no higher than the empty speed"
 }
 
 pub fn Layout.validate(self) fails BadLayout {

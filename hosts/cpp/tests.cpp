@@ -1,0 +1,73 @@
+// Tests the built library from C++.
+#include <cstdio>
+#include <cstdlib>
+
+#include "scheduler.hpp"
+
+#define CHECK(condition)                                                     \
+  do {                                                                       \
+    if (!(condition)) {                                                      \
+      std::fprintf(stderr, "%s:%d: %s\n", __FILE__, __LINE__, #condition);   \
+      std::exit(1);                                                          \
+    }                                                                        \
+  } while (false)
+
+namespace {
+
+// One bath of acid and one of water. A carry to the next place takes 3 s.
+const hoist::Layout small_line{
+    .entry = 0,
+    .exit = 1500,
+    .baths = {{.chemistry = 1, .position = 500}, {.chemistry = hoist_water, .position = 1000}},
+    .robot = {.empty_speed = 1000, .loaded_speed = 500, .lift_time = 1000, .lower_time = 1000},
+    .rescue_rinse = 10'000,
+};
+const hoist_Policy no_margin{.margin = 0, .search_limit = hoist_usual_search_limit};
+
+template <class Call>
+std::string refusal(Call call) {
+  try {
+    call();
+  } catch (const std::invalid_argument& error) {
+    return error.what();
+  }
+  return "";
+}
+
+void an_overstay_is_reported_exactly() {
+  hoist::Scheduler scheduler(small_line, no_margin);
+  scheduler.arrive(0, 7, {{1, 20'000, 25'000}, {hoist_water, 10'000, 60'000}});
+  scheduler.arrive(0, 8, {{1, 20'000, 25'000}});
+  CHECK(scheduler.next(0).go.down_at == 3000);
+  CHECK(scheduler.waiting_racks() == std::vector<hoist::RackId>{8});
+  CHECK(scheduler.planned_moves().size() == 2);
+  CHECK(!scheduler.move_done(3000, 0).overstay.is_some);
+  CHECK(scheduler.next(3000).wait_until == 23'000);
+
+  CHECK(scheduler.overstays(28'000).empty());
+  CHECK(scheduler.overstays(28'001).at(0).length == 1);
+  CHECK(scheduler.next(30'000).go.stage.kind == hoist_Stage_rescue);
+  auto overstay = scheduler.move_done(34'000, 30'123).overstay;
+  CHECK(overstay.is_some && overstay.value.rack == 7 && overstay.value.length == 2123);
+}
+
+void a_refusal_is_an_exception() {
+  CHECK(refusal([] { hoist::Scheduler({}, no_margin); }) ==
+        "the line needs a bath of water, to rescue racks in");
+
+  hoist::Scheduler scheduler(small_line, no_margin);
+  CHECK(refusal([&] { scheduler.arrive(0, 1, {}); }) == "a recipe needs at least one step");
+  CHECK(refusal([&] { scheduler.bath_failed(0, -1); }) == "the line has no bath with that number");
+  CHECK(refusal([&] { (void)scheduler.move_done(0, 0); }) == "no move is under way");
+  CHECK(refusal([&] { scheduler.next(INT64_MAX); }) == "the clock can't go back, or pass max_time");
+  CHECK(refusal([&] { scheduler.overstays(-1); }) == "the clock can't go back, or pass max_time");
+  CHECK(scheduler.next(0).kind == hoist_Instruction_idle);
+}
+
+}  // namespace
+
+int main() {
+  an_overstay_is_reported_exactly();
+  a_refusal_is_an_exception();
+  std::puts("The C++ tests passed.");
+}

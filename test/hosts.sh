@@ -1,0 +1,12 @@
+#!/bin/sh
+# Builds the library and its C++ callers, and runs them. It runs in the project's folder.
+set -eu
+
+stet build --lib c hoist.stet -o dist/c
+compile() {
+  c++ -std=c++20 -O2 -Wall -Wextra -Werror -isystem dist/c "hosts/cpp/$1.cpp" dist/c/libhoist.a \
+    -pthread -o "dist/$1"
+}
+
+compile tests
+dist/tests

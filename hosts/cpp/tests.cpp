@@ -1,8 +1,10 @@
 // Tests the built library from C++.
 #include <cstdio>
 #include <cstdlib>
+#include <random>
 
-#include "scheduler.hpp"
+#include "foundry.hpp"
+#include "simulator.hpp"
 
 #define CHECK(condition)                                                     \
   do {                                                                       \
@@ -64,10 +66,57 @@ void a_refusal_is_an_exception() {
   CHECK(scheduler.next(0).kind == hoist_Instruction_idle);
 }
 
+// Returns racks that are all waiting at the start, with a mix of recipes.
+std::vector<hoist::Event> backlog(int racks, const std::vector<hoist::Recipe>& recipes) {
+  std::mt19937 random(1);
+  std::vector<hoist::Event> events;
+  for (int rack = 0; rack < racks; ++rack) {
+    events.push_back({hoist::Event::arrival, 0, rack, recipes[random() % recipes.size()]});
+  }
+  return events;
+}
+
+void a_long_backlog_is_completed_with_many_racks_inside() {
+  auto events = backlog(100'000, {foundry::clean, foundry::etch});
+  hoist::Totals totals = hoist::Simulator(foundry::bench, foundry::policy, events).run();
+  CHECK(totals.completed == 100'000 && totals.overstays == 0);
+  CHECK(totals.most_inside >= 6);
+
+  // The one SC-1 bath is needed for 3 minutes a rack, on average.
+  CHECK(totals.finished_at < hoist::Time{100'000} * 4 * foundry::minute);
+}
+
+void failed_baths_cause_rescues_but_no_overstays() {
+  auto events = backlog(2000, {foundry::clean, foundry::etch});
+  for (int outage = 0; outage < 200; ++outage) {
+    hoist::Time time = hoist::Time{outage} * 31 * foundry::minute;
+    events.push_back({hoist::Event::failure, time, outage % 8});
+    events.push_back({hoist::Event::repair, time + 10 * foundry::minute, outage % 8});
+  }
+
+  hoist::Totals totals = hoist::Simulator(foundry::bench, foundry::policy, events).run();
+  CHECK(totals.completed + totals.rinsed == 2000 && totals.overstays == 0);
+  CHECK(0 < totals.rinsed && totals.rinsed < 200);
+}
+
+void jams_cause_overstays_but_every_rack_leaves_rinsed() {
+  hoist::Simulator simulator(foundry::bench, foundry::policy, backlog(2000, {foundry::clean, foundry::etch}));
+  int moves = 0;
+  simulator.delay_of = [&](const hoist_Move&) {
+    return hoist::Delay{.carry = ++moves % 97 == 0 ? 2 * foundry::minute : 0};
+  };
+
+  hoist::Totals totals = simulator.run();
+  CHECK(totals.completed + totals.rinsed == 2000 && totals.overstays > 0);
+}
+
 }  // namespace
 
 int main() {
   an_overstay_is_reported_exactly();
   a_refusal_is_an_exception();
+  a_long_backlog_is_completed_with_many_racks_inside();
+  failed_baths_cause_rescues_but_no_overstays();
+  jams_cause_overstays_but_every_rack_leaves_rinsed();
   std::puts("The C++ tests passed.");
 }

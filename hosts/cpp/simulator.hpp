@@ -1,0 +1,188 @@
+// Keeps the clock and the machinery of a line, and does what the scheduler says. It times each soak
+// for itself, and throws std::logic_error if a move is impossible or a report disagrees with it.
+#pragma once
+
+#include <algorithm>
+#include <chrono>
+#include <cstdlib>
+#include <functional>
+#include <map>
+#include <optional>
+#include <set>
+
+#include "scheduler.hpp"
+
+namespace hoist {
+
+// Something that happens to the line from outside.
+struct Event {
+  enum Kind { arrival, failure, repair } kind;
+  Time time;
+  std::int64_t subject;  // a rack for an arrival, and otherwise a bath
+  Recipe recipe = {};
+};
+
+// How much longer than planned a move takes, before its lift and after it.
+struct Delay {
+  Time lift = 0;
+  Time carry = 0;
+};
+
+struct Totals {
+  int completed = 0, rinsed = 0, unrinsed = 0, overstays = 0;
+  std::size_t most_inside = 0;
+  Time finished_at = 0;
+  std::chrono::duration<double, std::milli> slowest_decision{};
+};
+
+class Simulator {
+ public:
+  std::function<Delay(const hoist_Move&)> delay_of = [](const hoist_Move&) { return Delay{}; };
+  std::function<void(const Event&)> on_event = [](const Event&) {};
+  // This is given the move with the times at which it really happened.
+  std::function<void(const hoist_Move&, const hoist_Report&)> on_move = [](auto&, auto&) {};
+
+  Simulator(const Layout& layout, hoist_Policy policy, std::vector<Event> events)
+      : layout_(layout), scheduler_(layout, policy), events_(std::move(events)) {
+    std::ranges::stable_sort(events_, {}, &Event::time);
+  }
+
+  // Runs until the robot is idle and no events are left.
+  Totals run() {
+    for (;;) {
+      hoist_Instruction instruction = timed_next();
+      std::optional<Time> next_event;
+      if (events_done_ < events_.size()) next_event = events_[events_done_].time;
+
+      if (instruction.kind == hoist_Instruction_go) {
+        make_move(instruction.go);
+      } else if (instruction.kind == hoist_Instruction_wait_until) {
+        advance_to(std::min(instruction.wait_until, next_event.value_or(instruction.wait_until)));
+      } else if (next_event) {
+        advance_to(*next_event);
+      } else {
+        require(occupants_.empty(), "a rack was left in a bath");
+        return totals_;
+      }
+    }
+  }
+
+ private:
+  struct Occupant {
+    RackId rack;
+    Time since;
+    std::optional<hoist_Step> step;  // none in a rescue's rinse
+  };
+
+  static void require(bool condition, const char* otherwise) {
+    if (!condition) throw std::logic_error(otherwise);
+  }
+
+  hoist_Instruction timed_next() {
+    auto began = std::chrono::steady_clock::now();
+    hoist_Instruction instruction = scheduler_.next(now_);
+    decltype(totals_.slowest_decision) took = std::chrono::steady_clock::now() - began;
+    totals_.slowest_decision = std::max(totals_.slowest_decision, took);
+    return instruction;
+  }
+
+  // Moves the clock on, and reports the events on the way.
+  void advance_to(Time time) {
+    for (; events_done_ < events_.size() && events_[events_done_].time <= time; ++events_done_) {
+      const Event& event = events_[events_done_];
+      on_event(event);
+      if (event.kind == Event::arrival) {
+        recipes_[event.subject] = &event.recipe;
+        scheduler_.arrive(event.time, event.subject, event.recipe);
+      } else if (event.kind == Event::failure) {
+        failed_.insert(event.subject);
+        scheduler_.bath_failed(event.time, event.subject);
+      } else {
+        failed_.erase(event.subject);
+        scheduler_.bath_repaired(event.time, event.subject);
+      }
+    }
+    now_ = time;
+  }
+
+  // Moves the robot along the rail, and returns how long that takes.
+  Time drive_to(hoist_Place place, Time speed) {
+    Time target = place.kind == hoist_Place_entry  ? layout_.entry
+                  : place.kind == hoist_Place_exit ? layout_.exit
+                                                   : layout_.baths.at(place.bath).position;
+    Time distance = std::abs(target - robot_position_);
+    robot_position_ = target;
+    return (distance * 1000 + speed - 1) / speed;
+  }
+
+  void make_move(hoist_Move move) {
+    const hoist_Robot& robot = layout_.robot;
+    const Delay delay = delay_of(move);
+    require(move.to.kind != hoist_Place_bath || !failed_.contains(move.to.bath),
+            "a rack was sent to a failed bath");
+    require(now_ + drive_to(move.from, robot.empty_speed) <= move.lift_at,
+            "the robot can't reach the lift in time");
+
+    move.lift_at += delay.lift;
+    advance_to(move.lift_at);
+    Time overstay = lift(move);
+    move.down_at = now_ + robot.lift_time + drive_to(move.to, robot.loaded_speed) +
+                   robot.lower_time + delay.carry;
+    advance_to(move.down_at);
+    lower(move);
+
+    hoist_Report report = scheduler_.move_done(now_, move.lift_at);
+    require(report.overstay.is_some == (overstay > 0), "an overstay was missed or made up");
+    require(overstay <= 0 || report.overstay.value.length == overstay, "an overstay is inexact");
+    count(report);
+    on_move(move, report);
+  }
+
+  // Returns how far past its upper limit the rack was, which is negative if it was early.
+  Time lift(const hoist_Move& move) {
+    if (move.from.kind != hoist_Place_bath) return 0;
+    Occupant occupant = occupants_.at(move.from.bath);
+    occupants_.erase(move.from.bath);
+    require(occupant.rack == move.rack, "the rack isn't in that bath");
+    if (!occupant.step) return 0;
+
+    Time soak = now_ - occupant.since;
+    require(soak >= occupant.step->min_soak || move.stage.kind == hoist_Stage_rescue ||
+                move.stage.kind == hoist_Stage_withdrawn,
+            "a soak was cut short, and not for a rescue");
+    return soak - occupant.step->max_soak;
+  }
+
+  void lower(const hoist_Move& move) {
+    if (move.to.kind != hoist_Place_bath) return;
+    Occupant occupant{move.rack, now_, std::nullopt};
+    if (move.stage.kind == hoist_Stage_step) occupant.step = recipes_.at(move.rack)->at(move.stage.step);
+    std::uint32_t wanted = occupant.step ? occupant.step->chemistry : std::uint32_t{hoist_water};
+    require(layout_.baths.at(move.to.bath).chemistry == wanted, "a rack is in the wrong chemistry");
+    require(occupants_.emplace(move.to.bath, occupant).second, "two racks are in one bath");
+    totals_.most_inside = std::max(totals_.most_inside, occupants_.size());
+  }
+
+  void count(const hoist_Report& report) {
+    totals_.overstays += report.overstay.is_some;
+    if (!report.departure.is_some) return;
+    hoist_Outcome outcome = report.departure.value.outcome;
+    totals_.completed += outcome == hoist_Outcome_completed;
+    totals_.rinsed += outcome == hoist_Outcome_rinsed;
+    totals_.unrinsed += outcome == hoist_Outcome_unrinsed;
+    totals_.finished_at = now_;
+  }
+
+  Layout layout_;
+  Scheduler scheduler_;
+  std::vector<Event> events_;
+  std::size_t events_done_ = 0;
+  Time now_ = 0;
+  Time robot_position_ = layout_.entry;
+  std::map<RackId, const Recipe*> recipes_;
+  std::map<std::int64_t, Occupant> occupants_;  // by bath
+  std::set<std::int64_t> failed_;
+  Totals totals_;
+};
+
+}  // namespace hoist

@@ -78,8 +78,9 @@ test "the rinse bath is cleared for a rescue" {
 }
 
 test "as much of the margin is kept as the racks allow" {
-  // Rack 1 can be lifted for the water at 550, and its etch should have lasted no more than 140.
-  (margin, lift_at) = each((0, 380), (16, 396), (40, 400))
+  // Rack 1's etch can't end until 550 plus the margin, and may last 140 less the margin. So it
+  // leaves its acid at 380 plus twice the margin, which has to be by 430 less the margin.
+  (margin, lift_at) = each((0, 380), (16, 412), (17, 396), (40, 400))
   var line = Line.new(row([acid, etch, water]))
   put(edit line, 1, [step(acid, 0, 430), step(etch, 100, 140), step(water, 0, 900)], 0)
   put(edit line, 2, [step(water, 500, 900)], 2)

@@ -3,7 +3,7 @@
 
 import ../line/layout { Millis, Place }
 import ../line/line { Line }
-import ../line/rack { Move, Rack }
+import ../line/rack { Move, Rack, Step }
 import ./routes { Care, Leg, Stay }
 import ./timetable { Bound, Timetable, origin }
 
@@ -22,7 +22,7 @@ pub data Request {
   // Moves that keep their order and their baths, but not their times. A rack has all of its moves
   // here or none, and those that have none are fitted in between.
   kept: List<Move> = [],
-  // How long before its upper limit each soak should end, as far as its lower limit allows.
+  // How late each move may be without upsetting the ones that follow.
   margin: Millis = 0,
   // How many dead ends to try before giving up.
   search_limit: u32,
@@ -127,14 +127,20 @@ fn Draft.carry_time(self, choice: Choice) -> Int {
 // A lift waits for the robot to get there, and for the soak to end.
 fn Draft.lower_bounds(self, choice: Choice) -> [Bound; 2] {
   (robot, busy_for) = match @chosen.last() {
-    some(last) => (last.leg.to, @carry_time(last))
+    // If it's the same rack again, the soak's own margin covers a delay.
+    some(last) if last.goal == choice.goal => (last.leg.to, @carry_time(last))
+    some(last) => (last.leg.to, @carry_time(last) + @request.margin)
     none => (@line.robot, 0)
   }
 
   travel = @line.layout.travel_time(robot, choice.from.stay.place)
+
+  // A soak that's still to come may begin late.
+  since = choice.from.since
+  late_start = if since.event == origin { 0 } else { @soak_margin(choice.goal) }
   [
     Bound { event: @chosen.size, offset: busy_for + travel },
-    choice.from.since.plus(choice.leg.min_soak),
+    since.plus(late_start + choice.leg.min_soak),
   ]
 }
 
@@ -142,13 +148,13 @@ fn Draft.lower_bounds(self, choice: Choice) -> [Bound; 2] {
 // others.
 fn Draft.upper_bounds(self, choice: Choice) -> List<Bound> {
   var bounds = List<Bound>()
-  carry = @carry_time(choice)
+  busy_for = @carry_time(choice) + @request.margin
   for goal, spot in @spots {
     deadline = @deadline(goal) else continue
     lead = if goal == choice.goal {
       0
     } else {
-      carry + @line.layout.travel_time(choice.leg.to, spot.stay.place)
+      busy_for + @line.layout.travel_time(choice.leg.to, spot.stay.place)
     }
 
     bounds.push(deadline.plus(-lead))
@@ -162,10 +168,20 @@ fn Draft.upper_bounds(self, choice: Choice) -> List<Bound> {
 
 fn Draft.deadline(self, goal: Size) -> Bound? {
   if @request.goals[goal].care is :salvage { return none }
-  spot = @spots[goal]
-  :step(index) = spot.stay.stage else return none
-  step = @request.goals[goal].rack.recipe[index]
-  spot.since.plus(max(Int(step.max_soak) - @request.margin, step.min_soak))
+  step = try @step_of(goal)
+  @spots[goal].since.plus(step.max_soak - @soak_margin(goal))
+}
+
+// Returns how far to stay inside each limit of a rack's soak. Limits that are close together leave
+// room for less than the whole margin.
+fn Draft.soak_margin(self, goal: Size) -> Int {
+  step = @step_of(goal) else return @request.margin
+  min(@request.margin, (step.max_soak - step.min_soak) / 2)
+}
+
+fn Draft.step_of(self, goal: Size) -> Step? {
+  :step(index) = @spots[goal].stay.stage else return none
+  @request.goals[goal].rack.recipe[index]
 }
 
 fn Draft.at(self, time: Int) -> Bound { Bound { event: origin, offset: time - @line.now } }

@@ -27,10 +27,11 @@ test "a rack enters later so that its next bath is free in time" {
   var request = request_for(line, [step(acid, 100, 120), step(water, 50, 60)])
   expect lifts(line, request) == [(9, 400), (1, 500), (9, 550), (9, 630)]
 
-  request.margin = 15
-  expect lifts(line, request) == [(9, 415), (1, 500), (9, 550), (9, 630)]
+  // The robot gets 4 ms more after rack 1, and rack 9's soaks stay 4 ms inside their limits.
+  request.margin = 4
+  expect lifts(line, request) == [(9, 408), (1, 500), (9, 554), (9, 638)]
 
-  request.goals[1].enter_by = 414
+  request.goals[1].enter_by = 407
   expect lifts(line, request) is none
 }
 

@@ -8,16 +8,20 @@ import ../line/rack { Move, Step }
 import ../planning/policy { Policy }
 import ./plant { Load, Plant }
 
+// A `slow` robot is late by up to the margin, and no step's limits are closer than twice that.
+type Luck = perfect | slow | bad
+
 type Shift {
   hoist: Scheduler,
   plant: Plant,
   rng: Rng,
-  has_mishaps: Bool,
+  luck: Luck,
+  margin: u32,
   reports: List<Report> = [],
 }
 
 // The places are in any order along the rail, and may coincide.
-fn Shift.new(seed: Int, has_mishaps: Bool) -> Shift {
+fn Shift.new(seed: Int, luck: Luck) -> Shift {
   var rng = random.new(seed)
   var baths = List.filled_by(rng.between(1, 7), _ => {
     Bath { chemistry: u32(rng.below(4)), position: u32(rng.below(30)) }
@@ -41,7 +45,13 @@ fn Shift.new(seed: Int, has_mishaps: Bool) -> Shift {
   }
 
   policy = Policy { margin: u32(rng.below(3) * 7), search_limit: u32(rng.below(3) * 100) }
-  Shift { hoist: Scheduler.new(layout, policy), plant: Plant { layout }, rng, has_mishaps }
+  Shift {
+    hoist: Scheduler.new(layout, policy),
+    plant: Plant { layout },
+    rng,
+    luck,
+    margin: policy.margin,
+  }
 }
 
 fn Shift.arrive(edit self, id: Int) {
@@ -49,7 +59,7 @@ fn Shift.arrive(edit self, id: Int) {
   for _ in 0..@rng.between(1, 5) {
     bath = @plant.layout.baths[@rng.below(@plant.layout.baths.size)]
     min_soak = u32(@rng.below(300))
-    slack = [0, 5, 40, 1000][@rng.below(4)]
+    slack = [0, 5, 40, 1000][@rng.below(4)] + if @luck is :slow { 2 * @margin } else { 0 }
     recipe.push(Step { chemistry: bath.chemistry, min_soak, max_soak: u32(min_soak + slack) })
   }
 
@@ -57,12 +67,12 @@ fn Shift.arrive(edit self, id: Int) {
   @plant.loads[id] = Load { recipe }
 }
 
-// Lets time pass until `due`, or with mishaps, until some other time. A bath may fail or be
+// Lets time pass until `due`, or with bad luck, until some other time. A bath may fail or be
 // repaired.
 fn Shift.pass_time(edit self, due: Int) {
   var until = max(due, @plant.now)
-  if @has_mishaps and @rng.chance(0.1) { until = max(@plant.now, until + @rng.between(-10, 60)) }
-  if @has_mishaps and until > @plant.now and @rng.chance(0.1) {
+  if @luck is :bad and @rng.chance(0.1) { until = max(@plant.now, until + @rng.between(-10, 60)) }
+  if @luck is :bad and until > @plant.now and @rng.chance(0.1) {
     @plant.now = @rng.between(@plant.now, until - 1)
     bath = @rng.below(@plant.layout.baths.size)
     if @rng.chance(0.3) {
@@ -90,10 +100,12 @@ fn Shift.make(edit self, move: Move) {
   if move.from is :entry { expect rehearsal.all(is_flawless) }
   expect move.lift_at == @plant.now + @plant.travel(move.from)
 
-  @pass_time(move.lift_at)
+  delay = if @luck is :slow { min(@margin, @rng.below(20)) } else { 0 }
+  lift_delay = @rng.between(0, delay)
+  @pass_time(move.lift_at + lift_delay)
   lifted_at = @plant.now
   report = @plant.lift(move)
-  @pass_time(lifted_at + move.down_at - move.lift_at)
+  @pass_time(lifted_at + move.down_at - move.lift_at + delay - lift_delay)
   @plant.lower(move)
   expect @hoist.move_done(@plant.now, lifted_at) == report
   @reports.push(report)
@@ -129,7 +141,13 @@ fn Shift.run(edit self, racks: Size) {
 }
 
 test "with no mishaps, every rack is completed" (seed: Int) {
-  var shift = Shift.new(seed, has_mishaps: false)
+  var shift = Shift.new(seed, luck: :perfect)
+  shift.run(12)
+  expect shift.reports.all(is_flawless)
+}
+
+test "with delays within the margin, every rack is completed" (seed: Int) {
+  var shift = Shift.new(seed, luck: :slow)
   shift.run(12)
   expect shift.reports.all(is_flawless)
 }
@@ -137,6 +155,6 @@ test "with no mishaps, every rack is completed" (seed: Int) {
 test "whatever goes wrong, each move is possible, each report is exact and each rack leaves" (
   seed: Int,
 ) {
-  var shift = Shift.new(seed, has_mishaps: true)
+  var shift = Shift.new(seed, luck: :bad)
   shift.run(12)
 }

@@ -19,7 +19,7 @@ inline const hoist::Layout bench{
     .rescue_rinse = minute,
 };
 
-inline const hoist_Policy policy{.margin = 3 * second, .search_limit = hoist_usual_search_limit};
+inline const hoist_Policy policy{.margin = second, .search_limit = hoist_usual_search_limit};
 
 inline const hoist::Recipe clean{
     {piranha, 8 * minute, 10 * minute},

@@ -86,6 +86,33 @@ void a_long_backlog_is_completed_with_many_racks_inside() {
   CHECK(totals.finished_at < hoist::Time{100'000} * 4 * foundry::minute);
 }
 
+void delays_within_the_margin_harm_no_rack_on_a_long_line() {
+  // Ten chemistries have two baths each, and there's water after every bath.
+  hoist::Layout line = foundry::bench;
+  line.baths.clear();
+  for (std::uint32_t i = 0; i < 40; ++i) line.baths.push_back({i % 2 ? 0 : 1 + i / 4, 400 * (i + 1)});
+  line.exit = 400 * 41;
+
+  std::mt19937 random(2);
+  std::vector<hoist::Recipe> recipes(6);
+  for (hoist::Recipe& recipe : recipes) {
+    for (std::uint32_t chemistry = 1; chemistry <= 10; ++chemistry) {
+      std::uint32_t soak = (2 + random() % 12) * foundry::minute;
+      recipe.push_back({chemistry, soak, soak + soak / 10});
+      recipe.push_back({hoist_water, foundry::minute, 10 * foundry::minute});
+    }
+  }
+
+  hoist::Simulator simulator(line, foundry::policy, backlog(60, recipes));
+  simulator.delay_of = [&](const hoist_Move&) {
+    hoist::Time margin = foundry::policy.margin, lift = random() % (margin + 1);
+    return hoist::Delay{.lift = lift, .carry = margin - lift};
+  };
+
+  hoist::Totals totals = simulator.run();
+  CHECK(totals.completed == 60 && totals.overstays == 0 && totals.most_inside >= 10);
+}
+
 void failed_baths_cause_rescues_but_no_overstays() {
   auto events = backlog(2000, {foundry::clean, foundry::etch});
   for (int outage = 0; outage < 200; ++outage) {
@@ -116,6 +143,7 @@ int main() {
   an_overstay_is_reported_exactly();
   a_refusal_is_an_exception();
   a_long_backlog_is_completed_with_many_racks_inside();
+  delays_within_the_margin_harm_no_rack_on_a_long_line();
   failed_baths_cause_rescues_but_no_overstays();
   jams_cause_overstays_but_every_rack_leaves_rinsed();
   std::puts("The C++ tests passed.");

@@ -10,3 +10,7 @@ compile() {
 
 compile tests
 dist/tests
+
+compile demo
+dist/demo > dist/demo.txt
+tail -n 1 dist/demo.txt | grep -Fx 'Completed: 6. Rinsed: 2. Unrinsed: 0. Overstays: 1.'

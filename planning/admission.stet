@@ -4,11 +4,14 @@ import ../line/line { Line }
 import ../line/rack { Move, Rack }
 import ./policy { Policy }
 import ./safety
+import ./safety_rules { is_safe_plan }
 import ./search { Goal, Request }
 
 // Returns a plan that begins by taking the newcomer from the entry, and that keeps the order of the
 // planned moves. The robot has to be idle.
 pub fn plan_with(line: Line, planned: [Move], newcomer: Rack, policy: Policy) -> List<Move>? {
+  claim if result is some(plan) { is_safe_plan(line, line.racks + [newcomer], plan) }
+
   // A rescue has the robot and the rinse baths to itself.
   if planned.any(move => move.stage is :rescue | :withdrawn) { return none }
 

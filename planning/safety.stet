@@ -4,17 +4,31 @@
 import ../line/layout { Place }
 import ../line/line { Line }
 import ../line/rack { Move, Rack, Stage }
+import ./safety_rules as rules
 
 // Returns whether the moves take each of the racks through the rest of its recipe to the exit.
 pub fn is_safe(line: Line, racks: [Rack], moves: [Move]) -> Bool {
+  claim if result { rules.is_safe_plan(line, racks, moves) }
+
   robot_keeps_up(line, moves)
     and moves.all(move => racks.any(rack => rack.id == move.rack))
     and racks.all(rack => rack.is_intact() and completes_recipe(line, rack, moves))
 }
 
 fn robot_keeps_up(line: Line, moves: [Move]) -> Bool {
+  claim if result {
+    every i in 0..moves.size { rules.robot_can_make(line, moves, i) }
+  }
+
   var place = line.robot, free_at = line.now
-  for move in moves {
+  for i, move in moves {
+    invariant every j in 0..i { rules.robot_can_make(line, moves, j) }
+    invariant if i == 0 {
+      place == line.robot and free_at == line.now
+    } else {
+      place == moves[i - 1].to and free_at == moves[i - 1].down_at
+    }
+
     if move.lift_at < free_at + line.layout.travel_time(place, move.from) { return false }
     if move.down_at != move.lift_at + line.layout.carry_time(move.from, move.to) { return false }
     (place, free_at) = (move.to, move.down_at)
@@ -27,10 +41,16 @@ fn robot_keeps_up(line: Line, moves: [Move]) -> Bool {
 data Stay { place: Place, stage: Stage, since: Int }
 
 fn completes_recipe(line: Line, rack: Rack, moves: [Move]) -> Bool {
+  claim if result { rules.is_seen_through(line, rack, moves) }
+
   present = Stay { place: rack.place, stage: rack.stage, since: rack.since }
   if not ends_well(rack, present, moves, 0) { return false }
 
   for i, move in moves {
+    invariant every j in 0..i {
+      moves[j].rack != rack.id or rules.leads_on(line, rack, moves, j)
+    }
+
     if move.rack != rack.id { continue }
     is_sound = match move.stage {
       :step(step) => step < rack.recipe.size
@@ -54,7 +74,13 @@ fn completes_recipe(line: Line, rack: Rack, moves: [Move]) -> Bool {
 // Returns whether the moves from `first` on lift the rack for its next step, within its limits, and
 // before any other rack is put in its place.
 fn ends_well(rack: Rack, stay: Stay, moves: [Move], first: Size) -> Bool {
+  claim if result {
+    rules.stay_ends_well(rack, stay.place, stay.stage, stay.since, moves, first)
+  }
+
   for i in first..moves.size {
+    invariant every j in first..i { moves[j].rack != rack.id and moves[j].to != stay.place }
+
     move = moves[i]
     if move.rack == rack.id {
       return move.from == stay.place

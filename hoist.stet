@@ -11,6 +11,7 @@ import ./planning/admission
 import ./planning/policy { Policy }
 import ./planning/queue { Queue }
 import ./planning/recovery { Plan }
+import ./planning/safety_rules { is_safe_plan }
 
 // The clock runs from 0 to this, which leaves room to plan ahead without overflow.
 export const max_time = 1_000_000_000_000_000_000
@@ -84,6 +85,8 @@ export fn Scheduler.arrive(edit self, now: Int, id: RackId, recipe: [Step]) fail
 
 // Returns what the robot should do now.
 export fn Scheduler.next(edit self, now: Int) -> Instruction fails Problem {
+  claim if succeeds and result is :go(move) { @line.now == now and @has_issued(move) }
+
   @check_time(now)
   @line.set_clock(now)
   if @line.trip is not none { return :busy }
@@ -97,8 +100,25 @@ export fn Scheduler.next(edit self, now: Int) -> Instruction fails Problem {
   @next_admission() else @next_planned()
 }
 
+// The move is under way. The robot can reach its lift, and its bath works and is empty. If it
+// admits a rack, then it's the start of a safe plan for that rack and all those inside.
+spec fn Scheduler.has_issued(self, move: Move) -> Bool {
+  trip = @line.trip else return false
+  trip.move == move
+    and trip.rack.id == move.rack
+    and trip.rack.place == move.from
+    and move.lift_at >= @line.now + @line.layout.travel_time(@line.robot, move.from)
+    and (every rack in @line.racks { rack.place != move.to })
+    and (if move.to is :bath(bath) { @line.is_working.get(bath) == true } else { move.to is :exit })
+    and (move.from is not :entry
+      or is_safe_plan(@line, @line.racks + [trip.rack], [move] + @plan.moves))
+}
+
 // A rack is only admitted as the robot sets off for it, so an admission never has to be undone.
 fn Scheduler.next_admission(edit self) -> Instruction? {
+  claim if result is some(:go(move)) { @has_issued(move) }
+  claim @line.now == old @line.now
+
   var newcomer = try @queue.next_in_turn(@line)
   var moves = try admission.plan_with(@line, @plan.moves, newcomer, @policy)
   set_off = @line.set_off_time(moves[0])
@@ -115,6 +135,9 @@ fn Scheduler.next_admission(edit self) -> Instruction? {
 }
 
 fn Scheduler.next_planned(edit self) -> Instruction {
+  claim if result is :go(move) { @has_issued(move) }
+  claim @line.now == old @line.now
+
   move = @plan.moves.first() else return :idle
   set_off = @line.set_off_time(move)
   if set_off > @line.now { return :wait_until(set_off) }

@@ -34,6 +34,14 @@ pub type Line {
   pub readonly robot: Place = :entry,
   pub readonly now: Int = 0,
 }
+  // A bath holds one rack at a time, and the one that the robot is heading for is empty.
+  claim every rack in @racks { rack.place is :bath(_) }
+  claim every i in 0..@racks.size {
+    every j in 0..i { @racks[i].place != @racks[j].place }
+  }
+  claim if @trip is some(trip) {
+    every rack in @racks { rack.place != trip.move.to }
+  }
 
 pub fn Line.new(layout: Layout) -> Line {
   Line { layout, is_working: List.filled(layout.baths.size, true) }

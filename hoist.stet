@@ -7,6 +7,7 @@
 import ./line/layout { BadLayout, Layout }
 import ./line/line { Line, Report }
 import ./line/rack { Move, Overstay, Rack, RackId, Step }
+import ./line/report_rules { is_exact, is_harmed, is_set_down }
 import ./planning/admission
 import ./planning/policy { Policy }
 import ./planning/queue { Queue }
@@ -148,6 +149,29 @@ fn Scheduler.next_planned(edit self) -> Instruction {
 
 // Reports that the move's rack has just been set down, and when its lift really began.
 export fn Scheduler.move_done(edit self, now: Int, lifted_at: Int) -> Report fails Problem {
+  // Any report that could be true is accepted.
+  claim succeeds
+    == (old @line.trip is some(was)
+      and old @line.now <= now <= max_time
+      and was.started_at <= lifted_at <= now)
+
+  claim if succeeds and old @line.trip is some(was) {
+    is_exact(result.overstay, was.rack, lifted_at)
+      and not (is_harmed(was.rack, lifted_at) and result.departure?.outcome == :completed)
+  }
+
+  // The rack is either reported as gone, or joins the others, which are left as they were.
+  claim if succeeds and old @line.trip is some(was) {
+    if was.move.to is :bath(_) {
+      result.departure is none
+        and @line.racks.last() is some(rack)
+        and @line.racks == old @line.racks + [rack]
+        and is_set_down(rack, was.rack, was.move, lifted_at, now)
+    } else {
+      result.departure?.rack == was.rack.id and @line.racks == old @line.racks
+    }
+  }
+
   @check_time(now)
   trip = @line.trip else fail :no_move_under_way
   if not trip.started_at <= lifted_at <= now { fail :bad_lift_time }

@@ -5,7 +5,7 @@ import ./layout { Chemistry, Layout, Place, water }
 import ./rack { Move, Overstay, Rack, RackId, Stage }
 
 // `completed` means that every soak of the recipe was within its limits, in a working bath. Any
-// other rack is `rinsed` if it comes from a full soak in working water, and otherwise `unrinsed`.
+// other rack is `rinsed` if it comes from a rinse in working water, and otherwise `unrinsed`.
 pub type Outcome = completed | rinsed | unrinsed
 
 // A rack has reached the exit. It finished `steps_done` steps before anything went wrong.
@@ -67,6 +67,12 @@ pub fn Line.min_soak(self, rack: Rack, stage: Stage) -> Int {
   }
 }
 
+// Returns how long a rack needs in water to count as rinsed. A recipe's own rinse is enough, if
+// that's shorter than a rescue's.
+pub fn Line.min_rinse(self, rack: Rack, stage: Stage) -> Int {
+  min(@min_soak(rack, stage), @layout.rescue_rinse)
+}
+
 // Returns the last moment at which the idle robot can set off for a move.
 pub fn Line.set_off_time(self, move: Move) -> Int {
   move.lift_at - @layout.travel_time(@robot, move.from)
@@ -123,7 +129,7 @@ fn Line.is_rinsed_by(self, rack: Rack, lifted_at: Int) -> Bool {
   rack.place is :bath(bath)
     and @layout.baths[bath].chemistry == water
     and not rack.has_bath_failed
-    and lifted_at - rack.since >= @min_soak(rack, rack.stage)
+    and lifted_at - rack.since >= @min_rinse(rack, rack.stage)
 }
 
 // Takes a bath out of use. A rack that's in it stays marked, even if the bath is soon repaired.

@@ -77,6 +77,15 @@ test "the rinse bath is cleared for a rescue" {
   expect plan.route(1) == [(:bath(1), :rescue, 90), (:exit, :withdrawn, 170)]
 }
 
+test "a long rinse is cut short only if another rack would overstay" {
+  (limit, way_out) = each((950, (Stage.done, 900)), (949, (Stage.withdrawn, 50)))
+  var line = Line.new(row([acid, water]))
+  put(edit line, 1, [step(acid, 100, u32(limit)), step(water, 50, 900)], 0)
+  put(edit line, 2, [step(water, 900, 2000)], 1)
+  line.fail_bath(0)
+  expect replan(line, Plan {}, usual).route(2) == [(:exit, way_out.0, way_out.1)]
+}
+
 test "as much of the margin is kept as the racks allow" {
   // Rack 1's etch can't end until 550 plus the margin, and may last 140 less the margin. So it
   // leaves its acid at 380 plus twice the margin, which has to be by 430 less the margin.

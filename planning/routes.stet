@@ -8,7 +8,7 @@ import ../line/rack { Move, Rack, Stage, Step }
 pub type Care =
   // It's taken to water, however late.
   | salvage
-  // It never overstays, but a soak may be cut short to take it to water.
+  // It never overstays, but a soak may be cut short to take it to water, or to free that water.
   | protect
   // It may be taken to water, but only at the end of a soak.
   | whole_soaks
@@ -41,13 +41,15 @@ pub fn legs(line: Line, rack: Rack, care: Care, stay: Stay) -> List<Leg> {
   onward = if may_go_on { recipe_legs(line, rack, stay.stage) } else { [] }
   if care is :full and not onward.is_empty() { return onward }
 
-  min_soak = line.min_soak(rack, stay.stage)
+  whole_soak = line.min_soak(rack, stay.stage)
+  may_cut_short = care.is_below(:whole_soaks)
   if not stay.is_in_good_water(line) {
-    return onward + rescue_legs(line, if care.is_below(:whole_soaks) { 0 } else { min_soak })
+    return onward + rescue_legs(line, if may_cut_short { 0 } else { whole_soak })
   }
 
-  // A rack in good water needs no rescue. It finishes its rinse, and can then leave.
-  if onward.any(leg => leg.stage is :done) { return onward }
+  // A rack in good water needs no rescue, and can leave once it's rinsed.
+  min_soak = if may_cut_short { line.min_rinse(rack, stay.stage) } else { whole_soak }
+  if min_soak == whole_soak and onward.any(leg => leg.stage is :done) { return onward }
   onward + [Leg { to: :exit, stage: :withdrawn, min_soak }]
 }
 

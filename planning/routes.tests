@@ -35,10 +35,11 @@ test "a rack whose bath failed can't go on" {
   expect ways_on(line, :protect) == [to_water(0)]
 }
 
-test "a rack in water finishes its rinse, and gets a new one if that bath failed" {
+test "a rack in water leaves once it's rinsed, and gets a new rinse if that bath failed" {
   var line = Line.new(row([acid, etch, water]))
   put(edit line, 1, [step(water, 70, 90), step(acid, 100, 120)], 2)
-  expect ways_on(line, :salvage) == [Leg { to: :exit, stage: :withdrawn, min_soak: 70 }]
+  expect ways_on(line, :whole_soaks).last() == Leg { to: :exit, stage: :withdrawn, min_soak: 70 }
+  expect ways_on(line, :salvage) == [Leg { to: :exit, stage: :withdrawn, min_soak: 50 }]
 
   line.fail_bath(2)
   line.repair_bath(2)

@@ -96,7 +96,7 @@ pub fn Plant.lift(edit self, move: Move) -> Report {
 
     if soak < min_soak or soak > max_soak or load.is_in_bad_bath { load.is_spoiled = true }
     if not load.is_spoiled { load.good_soaks += 1 }
-    rinse = min_soak
+    rinse = min(rinse, min_soak)
   }
 
   if move.stage is :rescue | :withdrawn { load.is_spoiled = true }

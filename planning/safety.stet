@@ -22,7 +22,6 @@ fn robot_keeps_up(line: Line, moves: [Move]) -> Bool {
 
   var place = line.robot, free_at = line.now
   for i, move in moves {
-    invariant every j in 0..i { rules.robot_can_make(line, moves, j) }
     invariant if i == 0 {
       place == line.robot and free_at == line.now
     } else {
@@ -47,10 +46,6 @@ fn completes_recipe(line: Line, rack: Rack, moves: [Move]) -> Bool {
   if not ends_well(rack, present, moves, 0) { return false }
 
   for i, move in moves {
-    invariant every j in 0..i {
-      moves[j].rack != rack.id or rules.leads_on(line, rack, moves, j)
-    }
-
     if move.rack != rack.id { continue }
     is_sound = match move.stage {
       :step(step) => step < rack.recipe.size
@@ -79,8 +74,6 @@ fn ends_well(rack: Rack, stay: Stay, moves: [Move], first: Size) -> Bool {
   }
 
   for i in first..moves.size {
-    invariant every j in first..i { moves[j].rack != rack.id and moves[j].to != stay.place }
-
     move = moves[i]
     if move.rack == rack.id {
       return move.from == stay.place

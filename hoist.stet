@@ -88,6 +88,15 @@ export fn Scheduler.arrive(edit self, now: Int, id: RackId, recipe: [Step]) fail
 export fn Scheduler.next(edit self, now: Int) -> Instruction fails Problem {
   claim if succeeds and result is :go(move) { @line.now == now and @has_issued(move) }
 
+  // No rack inside is forgotten or changed, so an admission's plan has to cover them all.
+  claim if succeeds and result is :go(move) and move.from is not :entry {
+    @line.trip is some(trip)
+      and (old @line.racks).has(trip.rack)
+      and @line.racks.size == old @line.racks.size - 1
+  } else {
+    @line.racks == old @line.racks
+  }
+
   @check_time(now)
   @line.set_clock(now)
   if @line.trip is not none { return :busy }
@@ -117,7 +126,7 @@ spec fn Scheduler.has_issued(self, move: Move) -> Bool {
 
 // A rack is only admitted as the robot sets off for it, so an admission never has to be undone.
 fn Scheduler.next_admission(edit self) -> Instruction? {
-  claim if result is some(:go(move)) { @has_issued(move) }
+  claim if result is some(:go(move)) { @has_issued(move) and move.from is :entry }
   claim @line.now == old @line.now
 
   var newcomer = try @queue.next_in_turn(@line)

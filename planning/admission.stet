@@ -10,6 +10,7 @@ import ./search { Goal, Request }
 // Returns a plan that begins by taking the newcomer from the entry, and that keeps the order of the
 // planned moves. The robot has to be idle.
 pub fn plan_with(line: Line, planned: [Move], newcomer: Rack, policy: Policy) -> List<Move>? {
+  require newcomer.place is :entry
   claim if result is some(plan) { is_safe_plan(line, line.racks + [newcomer], plan) }
 
   // A rescue has the robot and the rinse baths to itself.

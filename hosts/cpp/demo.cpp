@@ -42,10 +42,13 @@ void print_move(const hoist_Move& move, const hoist_Report& report) {
   std::printf("rack %" PRId64 ": %s -> %s", move.rack, place_name(move.from).c_str(),
               place_name(move.to).c_str());
   if (move.stage.kind == hoist_Stage_rescue) std::printf(", RESCUE");
-  if (report.overstay.is_some) std::printf(", OVERSTAYED by %" PRId64 " ms", report.overstay.value.length);
+  if (report.overstay.is_some) {
+    std::printf(", OVERSTAYED by %" PRId64 " ms", report.overstay.value.length);
+  }
   if (report.departure.is_some) {
     const hoist_Departure& departure = report.departure.value;
-    std::printf(", %s (steps done: %" PRId64 ")", outcomes[departure.outcome], departure.steps_done);
+    std::printf(", %s (steps done: %" PRId64 ")", outcomes[departure.outcome],
+                departure.steps_done);
   }
   std::puts("");
 }

@@ -37,7 +37,9 @@ class Scheduler {
         .rescue_rinse = layout.rescue_rinse,
     };
     auto made = hoist_Scheduler_new(&borrowed, &policy);
-    if (made.kind == hoist_SchedulerOrBadLayout_failed) refuse(hoist_describe_bad_layout(made.failed));
+    if (made.kind == hoist_SchedulerOrBadLayout_failed) {
+      refuse(hoist_describe_bad_layout(made.failed));
+    }
     handle_ = made.ok;
   }
 

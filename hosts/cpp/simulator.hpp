@@ -156,7 +156,9 @@ class Simulator {
   void lower(const hoist_Move& move) {
     if (move.to.kind != hoist_Place_bath) return;
     Occupant occupant{move.rack, now_, std::nullopt};
-    if (move.stage.kind == hoist_Stage_step) occupant.step = recipes_.at(move.rack)->at(move.stage.step);
+    if (move.stage.kind == hoist_Stage_step) {
+      occupant.step = recipes_.at(move.rack)->at(move.stage.step);
+    }
     std::uint32_t wanted = occupant.step ? occupant.step->chemistry : std::uint32_t{hoist_water};
     require(layout_.baths.at(move.to.bath).chemistry == wanted, "a rack is in the wrong chemistry");
     require(occupants_.emplace(move.to.bath, occupant).second, "two racks are in one bath");

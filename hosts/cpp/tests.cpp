@@ -90,7 +90,9 @@ void delays_within_the_margin_harm_no_rack_on_a_long_line() {
   // Ten chemistries have two baths each, and there's water after every bath.
   hoist::Layout line = foundry::bench;
   line.baths.clear();
-  for (std::uint32_t i = 0; i < 40; ++i) line.baths.push_back({i % 2 ? 0 : 1 + i / 4, 400 * (i + 1)});
+  for (std::uint32_t i = 0; i < 40; ++i) {
+    line.baths.push_back({i % 2 ? 0 : 1 + i / 4, 400 * (i + 1)});
+  }
   line.exit = 400 * 41;
 
   std::mt19937 random(2);
@@ -127,7 +129,8 @@ void failed_baths_cause_rescues_but_no_overstays() {
 }
 
 void jams_cause_overstays_but_every_rack_leaves_rinsed() {
-  hoist::Simulator simulator(foundry::bench, foundry::policy, backlog(2000, {foundry::clean, foundry::etch}));
+  auto events = backlog(2000, {foundry::clean, foundry::etch});
+  hoist::Simulator simulator(foundry::bench, foundry::policy, events);
   int moves = 0;
   simulator.delay_of = [&](const hoist_Move&) {
     return hoist::Delay{.carry = ++moves % 97 == 0 ? 2 * foundry::minute : 0};

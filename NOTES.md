@@ -16,5 +16,24 @@
 3. A bath holds one rack at a time, and no rack is sent to a bath that's known to have failed.
 4. Every overstay is reported, with its exact length.
 5. After a fault or a late move there's still a plan for every rack inside, and one that can't
-   finish its recipe leaves by way of rinse water.
+   finish its recipe leaves by way of rinse water, if any works.
 6. No rack is lost, and none is called completed unless each of its soaks was within its limits.
+
+## Other rules
+- A soak lasts from when the rack is set down until its lift begins. Either limit is allowed.
+- The entry and the exit hold any number of racks, and have no time limit.
+- Baths of one chemistry stand in for each other. Two steps in a row may use the same bath.
+- Racks are admitted in the order of their arrival, but one that needs a failed bath lets others by.
+- A rack is admitted when the move that takes it from the entry is issued.
+- An admission keeps the order and the baths of the planned moves. It may put them off, but never so
+  far as to more than double the time that a rack was first planned to be inside.
+- No rack is admitted while a plan has any rack to rescue or withdraw.
+- Replanning happens at the first call of `next` when the robot is free. It puts avoiding overstays
+  ahead of completing recipes, and then favors the racks with the most steps done.
+- A rack that overstayed, was lifted early or was in a bath that failed goes no further with its
+  recipe, even if the bath is repaired. Its stay there keeps its upper limit.
+- A rack whose later step has no working bath goes on as far as it can, and is only rescued if the
+  bath is still out by then.
+- To prevent an overstay, another rack's soak may be cut short. A rinse is never cut to less than
+  `rescue_rinse`. A rescue's own rinse has no upper limit.
+- A line needs a bath of water, and its robot can't be faster loaded than empty.

@@ -37,6 +37,8 @@ struct Totals {
 
 class Simulator {
  public:
+  // How long after the end of each wait it asks for the next move.
+  Time ask_delay = 0;
   std::function<Delay(const hoist_Move&)> delay_of = [](const hoist_Move&) { return Delay{}; };
   std::function<void(const Event&)> on_event = [](const Event&) {};
   // This is given the move with the times at which it really happened.
@@ -57,7 +59,8 @@ class Simulator {
       if (instruction.kind == hoist_Instruction_go) {
         make_move(instruction.go);
       } else if (instruction.kind == hoist_Instruction_wait_until) {
-        advance_to(std::min(instruction.wait_until, next_event.value_or(instruction.wait_until)));
+        Time ask_at = instruction.wait_until + ask_delay;
+        advance_to(std::min(ask_at, next_event.value_or(ask_at)));
       } else if (next_event) {
         advance_to(*next_event);
       } else {

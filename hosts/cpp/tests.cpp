@@ -115,6 +115,59 @@ void delays_within_the_margin_harm_no_rack_on_a_long_line() {
   CHECK(totals.completed == 60 && totals.overstays == 0 && totals.most_inside >= 10);
 }
 
+// Returns whether the sample bench completes racks with these recipes, which all arrive at time 0.
+bool completes_all(const std::vector<hoist::Recipe>& recipes, hoist::Time ask_delay,
+                   hoist::Delay delay = {}) {
+  std::vector<hoist::Event> events;
+  for (const hoist::Recipe& recipe : recipes) {
+    events.push_back({hoist::Event::arrival, 0, std::ssize(events) + 1, recipe});
+  }
+
+  hoist::Simulator simulator(foundry::bench, foundry::policy, events);
+  simulator.ask_delay = ask_delay;
+  simulator.delay_of = [&](const hoist_Move&) { return delay; };
+  hoist::Totals totals = simulator.run();
+  return totals.completed == std::ssize(recipes) && totals.overstays == 0;
+}
+
+void asking_late_within_the_margin_harms_no_rack() {
+  using foundry::clean, foundry::etch;
+  CHECK(completes_all({etch, clean, etch, etch, etch, etch}, 900));
+  CHECK(completes_all({clean, clean, clean, clean, etch, etch}, 900));
+  CHECK(completes_all({clean, etch, etch, clean, etch, etch}, 1000));
+  CHECK(completes_all({clean, etch, etch, clean, etch, etch}, 800, {.lift = 100, .carry = 100}));
+
+  for (int mix = 0; mix < 256; ++mix) {
+    std::vector<hoist::Recipe> recipes;
+    for (int rack = 0; rack < 8; ++rack) recipes.push_back((mix >> rack) & 1 ? etch : clean);
+    CHECK(completes_all(recipes, 900));
+  }
+}
+
+void asking_far_too_late_brings_a_rescue() {
+  // This is the README's example.
+  hoist::Layout line = small_line;
+  line.robot.lift_time = 4000;
+  line.robot.lower_time = 3000;
+  line.rescue_rinse = 60'000;
+  hoist::Scheduler scheduler(line, {.margin = 1000, .search_limit = hoist_usual_search_limit});
+  scheduler.arrive(0, 7, {{1, 45'000, 50'000}, {hoist_water, 60'000, 600'000}});
+  CHECK(scheduler.next(0).go.down_at == 8000);
+  CHECK(!scheduler.move_done(8000, 0).overstay.is_some);
+  CHECK(scheduler.next(8000).wait_until == 54'000);
+
+  hoist_Move rescue = scheduler.next(60'000).go;
+  CHECK(rescue.stage.kind == hoist_Stage_rescue && rescue.to.bath == 1);
+  CHECK(rescue.lift_at == 60'000 && rescue.down_at == 68'000);
+  auto overstay = scheduler.move_done(68'000, 60'000).overstay;
+  CHECK(overstay.is_some && overstay.value.length == 2000);
+
+  hoist_Move out = scheduler.next(scheduler.next(68'000).wait_until).go;
+  auto departure = scheduler.move_done(out.down_at, out.lift_at).departure;
+  CHECK(departure.is_some && departure.value.outcome == hoist_Outcome_rinsed);
+  CHECK(departure.value.steps_done == 0);
+}
+
 void failed_baths_cause_rescues_but_no_overstays() {
   auto events = backlog(2000, {foundry::clean, foundry::etch});
   for (int outage = 0; outage < 200; ++outage) {
@@ -147,6 +200,8 @@ int main() {
   a_refusal_is_an_exception();
   a_long_backlog_is_completed_with_many_racks_inside();
   delays_within_the_margin_harm_no_rack_on_a_long_line();
+  asking_late_within_the_margin_harms_no_rack();
+  asking_far_too_late_brings_a_rescue();
   failed_baths_cause_rescues_but_no_overstays();
   jams_cause_overstays_but_every_rack_leaves_rinsed();
   std::puts("The C++ tests passed.");

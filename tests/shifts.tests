@@ -8,7 +8,8 @@ import ../line/rack { Move, Step }
 import ../planning/policy { Policy }
 import ./plant { Load, Plant }
 
-// A `slow` robot is late by up to the margin, and no step's limits are closer than twice that.
+// In a `slow` shift, the caller and the robot together make each move late by up to the margin, and
+// no step's limits are closer than twice that.
 type Luck = perfect | slow | bad
 
 type Shift {
@@ -17,6 +18,8 @@ type Shift {
   rng: Rng,
   luck: Luck,
   margin: u32,
+  // How much of the margin a slow shift has used since its last move.
+  lateness: Int = 0,
   reports: List<Report> = [],
 }
 
@@ -91,6 +94,23 @@ fn Shift.repair(edit self, bath: Size) {
   _ = @plant.failed.swap_remove(bath)
 }
 
+// Returns a slow shift's next delay, which is none, some or all of what's left of the margin.
+fn Shift.small_delay(edit self) -> Int {
+  if @luck is not :slow { return 0 }
+  left = @margin - @lateness
+  delay = [0, @rng.between(0, left), left][@rng.below(3)]
+  @lateness += delay
+  delay
+}
+
+// Lets time pass until the caller asks for a move, which it ought to do at `due`.
+fn Shift.wait_to_ask(edit self, due: Int) {
+  @pass_time(due + @small_delay())
+
+  // No bath has failed, but this report upsets the plan.
+  if @luck is :slow and @rng.chance(0.05) { @repair(0) }
+}
+
 fn is_flawless(report: Report) -> Bool {
   report.overstay is none and (report.departure is none or report.departure?.outcome == :completed)
 }
@@ -100,15 +120,14 @@ fn Shift.make(edit self, move: Move) {
   if move.from is :entry { expect rehearsal.all(is_flawless) }
   expect move.lift_at == @plant.now + @plant.travel(move.from)
 
-  delay = if @luck is :slow { min(@margin, @rng.below(20)) } else { 0 }
-  lift_delay = @rng.between(0, delay)
-  @pass_time(move.lift_at + lift_delay)
+  @pass_time(move.lift_at + @small_delay())
   lifted_at = @plant.now
   report = @plant.lift(move)
-  @pass_time(lifted_at + move.down_at - move.lift_at + delay - lift_delay)
+  @pass_time(lifted_at + move.down_at - move.lift_at + @small_delay())
   @plant.lower(move)
   expect @hoist.move_done(@plant.now, lifted_at) == report
   @reports.push(report)
+  @lateness = 0
 }
 
 // Runs until all the racks have left.
@@ -121,10 +140,13 @@ fn Shift.run(edit self, racks: Size) {
     }
 
     match @hoist.next(@plant.now) {
-      :go(move) => @make(move)
+      :go(move) => {
+        @make(move)
+        if @rng.chance(0.3) { @wait_to_ask(@plant.now) }
+      }
       :wait_until(time) => {
         expect time > @plant.now
-        @pass_time(time)
+        @wait_to_ask(time)
       }
       :idle => {
         // Only a failed bath can keep a rack out of an empty line.

@@ -12,12 +12,16 @@
 ## Rules that must always hold
 1. A rack is admitted only with a complete plan that keeps it, and every rack already inside,
    within its soaking limits.
-2. The robot is never asked for a move that it can't reach in time, counting its empty travel.
+2. The robot is never asked for a move that it can't reach in time, counting its empty travel,
+   however late the caller asks.
 3. A bath holds one rack at a time, and no rack is sent to a bath that's known to have failed.
 4. Every overstay is reported, with its exact length.
 5. After a fault or a late move there's still a plan for every rack inside, and one that can't
    finish its recipe leaves by way of rinse water, if any works.
 6. No rack is lost, and none is called completed unless each of its soaks was within its limits.
+7. Lateness within the margin never harms a rack, whether it's the robot's or the caller's, if no
+   bath fails and each step's limits are at least twice the margin apart. README.md says how it adds
+   up.
 
 ## Other rules
 - A soak lasts from when the rack is set down until its lift begins. Either limit is allowed.

@@ -65,6 +65,20 @@ Faults are reported by `bath_failed` and `bath_repaired`. `planned_moves`, `wait
 throws, and changes nothing. If one of the library's own checks fails, that's a bug, and it aborts
 the process.
 
+## Being late
+
+Asking late, after a wait or after a completed move, counts as lateness of the move that follows.
+No rack comes to harm so long as no bath fails, each step's limits are at least twice the margin
+apart, and for each move these add up to no more than the margin:
+- how late you asked,
+- how late its lift then was,
+- and how much longer its carry took.
+
+That holds however many moves in a row are late. The margin doesn't cover a move that's early.
+
+However late you ask, the robot is never given a move that it can't reach in time, and any overstay
+is reported with its exact length. Beyond the margin, a rack may overstay or have to be rescued.
+
 ## How sure you can be
 
 **Checked on every call.** The planner's search isn't proved, so its answers are checked. It's proved
@@ -84,8 +98,8 @@ that no move is issued without passing, and that passing means the following.
 simulator:
 - The distances that travel times come from, the queue at the entry, the marking of failed baths
   and the racks in them, and the list that `overstays` gives.
-- That every rack gets in and out, and that all are completed if no bath fails and no move is later
-  than the margin. Each step's limits have to be at least twice the margin apart for that.
+- That every rack gets in and out, and that lateness within the margin, yours or the robot's, harms
+  none, on the terms above.
 - Replanning and rescues. The search is bounded by `search_limit`, so it can miss a plan that would
   have admitted a rack sooner, rescued fewer, or avoided an overstay after a fault.
 

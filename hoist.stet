@@ -59,6 +59,8 @@ pub type Scheduler {
   plan: Plan = Plan {},
   // Whether something has happened that the plan didn't expect.
   is_upset: Bool = false,
+  // When a caller that's on time asks for a move: at the end of the latest wait or move.
+  ask_at: Int = 0,
 }
 
 // Begins at time 0, with every bath empty and working, and the robot at the entry.
@@ -104,10 +106,16 @@ export fn Scheduler.next(edit self, now: Int) -> Instruction fails Problem {
   is_late = @plan.moves.first() is some(first) and @line.set_off_time(first) < now
   if @is_upset or is_late {
     @plan = recovery.replan(@line, @plan, @policy)
-    @is_upset = false
+
+    // Asking late uses up some of the next move's margin, and the new plan may have cut every later
+    // move's to match. So it stays upset, as after a late lift, and is made again when that move is
+    // done. That gives the others their whole margin back.
+    @is_upset = is_late and 0 < now - @ask_at <= @policy.margin
   }
 
-  @next_admission() else @next_planned()
+  instruction = @next_admission() else @next_planned()
+  if instruction is :wait_until(time) { @ask_at = time }
+  instruction
 }
 
 // The move is under way. The robot can reach its lift, and its bath works and is empty. If it
@@ -187,6 +195,7 @@ export fn Scheduler.move_done(edit self, now: Int, lifted_at: Int) -> Report fai
 
   if lifted_at != trip.move.lift_at or now != trip.move.down_at { @is_upset = true }
   @line.set_clock(now)
+  @ask_at = now
   report = @line.finish_trip(lifted_at)
   if report.departure is some(departure) { _ = @present.swap_remove(departure.rack) }
   report

@@ -4,8 +4,8 @@ import ./line/samples { acid, etch, row, step }
 
 const clean: List<Step> = [step(acid, 100, 120), step(water, 50, 500)]
 
-fn scheduler() -> Scheduler {
-  Scheduler.new(row([acid, etch, water]), Policy { margin: 0, search_limit: 1000 })
+fn scheduler(margin: u32 = 0) -> Scheduler {
+  Scheduler.new(row([acid, etch, water]), Policy { margin, search_limit: 1000 })
 }
 
 // Waits for the next move, and returns it once it's been issued.
@@ -82,6 +82,41 @@ test "an overstay shows while it grows, and holds up admissions" {
   expect hoist.make_move().overstay?.length == 50
   expect hoist.make_move().departure?.outcome == :rinsed
   expect hoist.issue().rack == 2
+}
+
+// Returns how long the plan's last soak is. Its last two moves have to be of one rack.
+fn Scheduler.last_soak(self) -> Int {
+  [into, out] = @plan.moves.last_items(2) else panic("the plan has two moves")
+  out.lift_at - into.down_at
+}
+
+test "later moves get their margin back if the caller was late by no more than it" {
+  (lateness, margin_after) = each((0, 8), (5, 8), (8, 8), (9, 2))
+  var hoist = scheduler(margin: 8)
+  hoist.arrive(0, 1, clean + [step(water, 50, 500)])
+  _ = hoist.make_move()
+  expect hoist.next(30) == :wait_until(138)
+
+  hoist.line.set_clock(138 + lateness)
+  expect hoist.make_move().overstay is none
+  expect hoist.next(hoist.line.now) is :wait_until(_)
+  expect hoist.last_soak() == 50 + margin_after
+}
+
+test "a slow carry doesn't count as the caller asking late" {
+  var hoist = scheduler(margin: 8)
+  hoist.arrive(0, 1, [step(acid, 60, 86), step(water, 50, 500)])
+  hoist.arrive(0, 2, [step(etch, 1000, 2000)])
+  _ = hoist.make_move()
+  entering = hoist.issue()
+  _ = hoist.move_done(entering.down_at + 12, entering.lift_at)
+
+  // Rack 1's move is 4 ms overdue, and the plan that's made for it still stands afterward.
+  expect hoist.line.set_off_time(hoist.planned_moves()[0]) == hoist.line.now - 4
+  _ = hoist.make_move()
+  planned = hoist.planned_moves()
+  expect hoist.next(hoist.line.now) is :wait_until(_)
+  expect hoist.planned_moves() == planned
 }
 
 test "a rack that's set down early is lifted early" {

@@ -2,8 +2,9 @@ import ../line/layout { Millis }
 
 // The caller's choices about how to plan.
 pub data Policy {
-  // How late any move may lift, and may end, with no harm to a rack. That holds if each step's
-  // limits are at least twice this far apart. A larger margin admits fewer racks.
+  // How late any move may be with no harm to a rack, adding up how late it was asked for, how late
+  // it then lifted and how much longer its carry took. That holds if each step's limits are at
+  // least twice this far apart. A larger margin admits fewer racks.
   margin: Millis,
   // How many dead ends one search may try. A lower limit answers sooner, but may keep a rack
   // waiting or rescue one when there was no need. It never makes an unsafe admission.

@@ -1,13 +1,7 @@
 # Notes
 
 ## Open questions
-- **May a rescued rack resume its recipe?** Half an etch can't safely be repeated without a
-  person's say. So a rescued rack is rinsed and unloaded, with a count of the steps that it
-  finished, and the caller may send it in again with the rest.
-- **Can a move be called back?** The spec has only completed moves, so it can't. If a bath fails
-  while a rack is on its way there, the rack is lowered into it, and then rescued.
-- **What if no rinse bath works?** An endangered rack is then unloaded wet, and reported as
-  unrinsed, rather than left to be ruined.
+None.
 
 ## Rules that must always hold
 1. A rack is admitted only with a complete plan that keeps it, and every rack already inside,
@@ -40,4 +34,9 @@
   bath is still out by then.
 - To prevent an overstay, another rack's soak may be cut short. A rinse is never cut to less than
   `rescue_rinse`. A rescue's own rinse has no upper limit.
+- A rescued rack doesn't resume its recipe. It's rinsed and unloaded, with a count of the steps that
+  it finished, and the caller may send it in again with the rest.
+- An issued move can't be called back. If a bath fails while a rack is on its way there, the rack is
+  lowered into it, and then rescued.
+- With no working rinse bath, an endangered rack is unloaded, and reported as unrinsed.
 - A line needs a bath of water, and its robot can't be faster loaded than empty.

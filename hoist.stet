@@ -7,7 +7,7 @@
 import ./line/layout { BadLayout, Layout }
 import ./line/line { Line, Report }
 import ./line/rack { Move, Overstay, Rack, RackId, Step }
-import ./line/report_rules { is_exact, is_harmed, is_set_down }
+import ./line/report_rules { are_marked, is_exact, is_noted, is_set_down, is_spoiled }
 import ./planning/admission
 import ./planning/policy { Policy }
 import ./planning/queue { Queue }
@@ -62,6 +62,14 @@ pub type Scheduler {
   // When a caller that's on time asks for a move: at the end of the latest wait or move.
   ask_at: Int = 0,
 }
+  // Only the caller's word takes a bath out of use, or puts it back.
+  claim every method except [bath_failed, bath_repaired] {
+    @line.is_working == old @line.is_working
+  }
+  // No other call changes the record of a rack inside, so none can clear its marks.
+  claim every pub method except [next, move_done, bath_failed] {
+    @line.racks == old @line.racks and @line.trip == old @line.trip
+  }
 
 // Begins at time 0, with every bath empty and working, and the robot at the entry.
 export fn Scheduler.new(layout: Layout, policy: Policy) -> Scheduler fails BadLayout {
@@ -174,16 +182,20 @@ export fn Scheduler.move_done(edit self, now: Int, lifted_at: Int) -> Report fai
 
   claim if succeeds and old @line.trip is some(was) {
     is_exact(result.overstay, was.rack, lifted_at)
-      and not (is_harmed(was.rack, lifted_at) and result.departure?.outcome == :completed)
+  }
+
+  claim if succeeds and old @line.trip is some(was) and result.departure is some(departure) {
+    (departure.outcome is :completed) == not is_spoiled(was, lifted_at)
   }
 
   // The rack is either reported as gone, or joins the others, which are left as they were.
   claim if succeeds and old @line.trip is some(was) {
-    if was.move.to is :bath(_) {
+    if was.move.to is :bath(bath) {
       result.departure is none
         and @line.racks.last() is some(rack)
         and @line.racks == old @line.racks + [rack]
-        and is_set_down(rack, was.rack, was.move, lifted_at, now)
+        and is_set_down(rack, was, lifted_at, now)
+        and @line.is_working.get(bath) == not rack.has_bath_failed
     } else {
       result.departure?.rack == was.rack.id and @line.racks == old @line.racks
     }
@@ -203,6 +215,15 @@ export fn Scheduler.move_done(edit self, now: Int, lifted_at: Int) -> Report fai
 
 // Reports that a bath can't be used. Reporting it twice does no harm.
 export fn Scheduler.bath_failed(edit self, now: Int, bath: Int) fails Problem {
+  claim succeeds == (old @line.now <= now <= max_time and 0 <= bath < @line.layout.baths.size)
+  claim if succeeds {
+    @line.is_working == (old @line.is_working).with_item_at(bath, false)
+      and are_marked(@line.racks, old @line.racks, bath)
+      and is_noted(@line.trip, old @line.trip, bath, now)
+  } else {
+    identical(self, old self)
+  }
+
   @check_time(now)
   if not 0 <= bath < @line.layout.baths.size { fail :unknown_bath }
 
@@ -213,6 +234,13 @@ export fn Scheduler.bath_failed(edit self, now: Int, bath: Int) fails Problem {
 
 // Reports that a bath can be used again.
 export fn Scheduler.bath_repaired(edit self, now: Int, bath: Int) fails Problem {
+  claim succeeds == (old @line.now <= now <= max_time and 0 <= bath < @line.layout.baths.size)
+  claim if succeeds {
+    @line.is_working == (old @line.is_working).with_item_at(bath, true)
+  } else {
+    identical(self, old self)
+  }
+
   @check_time(now)
   if not 0 <= bath < @line.layout.baths.size { fail :unknown_bath }
 

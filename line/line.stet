@@ -35,12 +35,17 @@ pub type Line {
   pub readonly now: Int = 0,
 }
   // A bath holds one rack at a time, and the one that the robot is heading for is empty.
-  claim every rack in @racks { rack.place is :bath(_) }
+  claim every rack in @racks { rack.place is :bath(bath) and bath < @is_working.size }
   claim every i in 0..@racks.size {
     every j in 0..i { @racks[i].place != @racks[j].place }
   }
   claim if @trip is some(trip) {
     every rack in @racks { rack.place != trip.move.to }
+  }
+  // Each bath either works or doesn't, and a rack that's in one which doesn't is marked.
+  claim @is_working.size == @layout.baths.size
+  claim every rack in @racks {
+    if rack.place is :bath(bath) { @is_working.get(bath) == true or rack.has_bath_failed }
   }
 
 pub fn Line.new(layout: Layout) -> Line {

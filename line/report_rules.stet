@@ -1,6 +1,7 @@
 // What a report has to say, in the spec's terms. These are only used in claims.
 
-import ./rack { Move, Overstay, Rack }
+import ./line { Trip }
+import ./rack { Overstay, Rack }
 
 // A rack that's in its bath until `time` has just this overstay.
 pub spec fn is_exact(overstay: Overstay?, rack: Rack, time: Int) -> Bool {
@@ -15,20 +16,41 @@ pub spec fn is_exact(overstay: Overstay?, rack: Rack, time: Int) -> Bool {
     and it.length == excess
 }
 
-// The rack has come to harm, before or by a lift at this time.
-pub spec fn is_harmed(rack: Rack, lifted_at: Int) -> Bool {
-  if rack.is_off_recipe { return true }
+// The trip's rack has been diverted, or has come to harm before or by a lift at this time.
+pub spec fn is_spoiled(trip: Trip, lifted_at: Int) -> Bool {
+  rack = trip.rack
+  if rack.is_off_recipe or trip.move.stage is :rescue | :withdrawn { return true }
   :step(step) = rack.stage else return false
   limits = rack.recipe.get(step) else return true
-  rack.has_bath_failed or not limits.min_soak <= lifted_at - rack.since <= limits.max_soak
+  rack.has_bath_failed
+    or (trip.source_failed_at is some(time) and time < lifted_at)
+    or not limits.min_soak <= lifted_at - rack.since <= limits.max_soak
 }
 
-// The move has begun a new stay for the rack, which is timed from `now`. Any harm is remembered.
-pub spec fn is_set_down(after: Rack, before: Rack, move: Move, lifted_at: Int, now: Int) -> Bool {
-  after.id == before.id
-    and after.recipe == before.recipe
-    and after.place == move.to
-    and after.stage == move.stage
+// The trip has begun a new stay for the rack, which is timed from `now`. Any harm is remembered,
+// and none is made up.
+pub spec fn is_set_down(after: Rack, trip: Trip, lifted_at: Int, now: Int) -> Bool {
+  after.id == trip.rack.id
+    and after.recipe == trip.rack.recipe
+    and after.place == trip.move.to
+    and after.stage == trip.move.stage
     and after.since == now
-    and (after.is_off_recipe or not is_harmed(before, lifted_at))
+    and after.is_off_recipe == is_spoiled(trip, lifted_at)
+}
+
+// The rack in this bath is marked as having been in it when it failed, and nothing else changes.
+pub spec fn are_marked(after: [Rack], before: [Rack], bath: Int) -> Bool {
+  after.size == before.size and every i, rack in before {
+    is_in_it = rack.place is :bath(its_bath) and its_bath == bath
+    after[i] == Rack { ..rack, has_bath_failed: rack.has_bath_failed or is_in_it }
+  }
+}
+
+// A trip from this bath keeps the time at which it first failed, and nothing else changes.
+pub spec fn is_noted(after: Trip?, before: Trip?, bath: Int, now: Int) -> Bool {
+  was = before else return after is none
+  trip = after else return false
+  if not (was.move.from is :bath(source) and source == bath) { return trip == was }
+  trip.source_failed_at == (was.source_failed_at else now)
+    and trip == Trip { ..was, source_failed_at: trip.source_failed_at }
 }

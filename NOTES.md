@@ -30,6 +30,8 @@ None.
   ahead of completing recipes, and then favors the racks with the most steps done.
 - A rack that overstayed, was lifted early or was in a bath that failed goes no further with its
   recipe, even if the bath is repaired. Its stay there keeps its upper limit.
+- A bath that fails in the very millisecond of a lift does the rack no harm, if that move was already
+  under way. If the failure is reported before the move is issued, the rack is rescued.
 - A rack whose later step has no working bath goes on as far as it can, and is only rescued if the
   bath is still out by then.
 - To prevent an overstay, another rack's soak may be cut short. A rinse is never cut to less than

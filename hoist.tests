@@ -1,5 +1,5 @@
 import ./line/layout { water }
-import ./line/line { Departure }
+import ./line/line { Departure, Outcome }
 import ./line/samples { acid, etch, row, step }
 
 const clean: List<Step> = [step(acid, 100, 120), step(water, 50, 500)]
@@ -82,6 +82,20 @@ test "an overstay shows while it grows, and holds up admissions" {
   expect hoist.make_move().overstay?.length == 50
   expect hoist.make_move().departure?.outcome == :rinsed
   expect hoist.issue().rack == 2
+}
+
+test "a bath that fails as its rack is lifted harms it only if the move wasn't yet under way" {
+  (is_under_way, outcome, steps_done) =
+    each((true, Outcome.completed, 2), (false, Outcome.rinsed, 0))
+  var hoist = scheduler()
+  hoist.arrive(0, 1, clean)
+  _ = hoist.make_move()
+
+  if is_under_way { expect hoist.next(130) is :go(_) }
+  hoist.bath_failed(130, 0)
+  if not is_under_way { expect hoist.next(130) is :go(_) }
+  _ = hoist.move_done(180, 130)
+  expect hoist.run_until_idle() == [Departure { rack: 1, outcome, steps_done: Size(steps_done) }]
 }
 
 // Returns how long the plan's last soak is. Its last two moves have to be of one rack.

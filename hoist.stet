@@ -7,7 +7,7 @@
 import ./line/layout { BadLayout, Layout }
 import ./line/line { Line, Report }
 import ./line/rack { Move, Overstay, Rack, RackId, Step }
-import ./line/report_rules { are_marked, is_exact, is_noted, is_set_down, is_spoiled }
+import ./line/report_rules { are_exact, are_marked, is_exact, is_noted, is_set_down, is_spoiled }
 import ./planning/admission
 import ./planning/policy { Policy }
 import ./planning/queue { Queue }
@@ -259,6 +259,9 @@ export fn Scheduler.waiting_racks(self) -> List<RackId> { @queue.ids() }
 // Returns the overstays that are still growing, with their lengths so far. It leaves out the rack
 // of a move that's under way, since only `move_done` says when that one was lifted.
 export fn Scheduler.overstays(self, now: Int) -> List<Overstay> fails Problem {
+  claim succeeds == (@line.now <= now <= max_time)
+  claim if succeeds { are_exact(result, @line.racks, now) }
+
   @check_time(now)
   @line.racks.filter_map(rack => rack.overstay_at(now))
 }

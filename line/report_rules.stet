@@ -16,6 +16,13 @@ pub spec fn is_exact(overstay: Overstay?, rack: Rack, time: Int) -> Bool {
     and it.length == excess
 }
 
+// The list has the exact overstay of each rack that's past its limit, once, and nothing else.
+pub spec fn are_exact(overstays: [Overstay], racks: [Rack], time: Int) -> Bool {
+  overstays.size == racks.count(rack => not is_exact(none, rack, time)) and every rack in racks {
+    is_exact(none, rack, time) or any overstay in overstays { is_exact(overstay, rack, time) }
+  }
+}
+
 // The trip's rack has been diverted, or has come to harm before or by a lift at this time.
 pub spec fn is_spoiled(trip: Trip, lifted_at: Int) -> Bool {
   rack = trip.rack

@@ -12,7 +12,17 @@ pub fn is_safe(line: Line, racks: [Rack], moves: [Move]) -> Bool {
 
   robot_keeps_up(line, moves)
     and moves.all(move => racks.any(rack => rack.id == move.rack))
-    and racks.all(rack => rack.is_intact() and completes_recipe(line, rack, moves))
+    and racks.all(rack => is_unharmed(line, rack) and completes_recipe(line, rack, moves))
+}
+
+fn is_unharmed(line: Line, rack: Rack) -> Bool {
+  claim result == rules.is_sound_so_far(line, rack)
+
+  rack.is_intact() and match rack.stage {
+    :waiting => rack.place is :entry
+    :step(step) => step < rack.recipe.size and line.offers(rack.place, rack.recipe[step].chemistry)
+    :rescue | :done | :withdrawn => false
+  }
 }
 
 fn robot_keeps_up(line: Line, moves: [Move]) -> Bool {

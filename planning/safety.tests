@@ -75,3 +75,20 @@ test "a rack that isn't there can't be moved" {
   case.moves.push(move(case.line, each(1, 3), :bath(2), :exit, :done, 1000))
   expect not case.passes()
 }
+
+test "a rack has to be unharmed so far, and in the right bath now" {
+  var case = sound_case()
+  match each(0..3) {
+    0 => case.racks[0].is_off_recipe = true
+    1 => case.racks[0].has_bath_failed = true
+    else => case.racks[0].recipe[0].chemistry = water
+  }
+
+  expect not case.passes()
+}
+
+test "a rack's present bath has to work, whether or not the rack is marked" {
+  var case = sound_case()
+  case.line.fail_bath(0)
+  expect not is_safe(case.line, case.racks[..1], case.moves.filter(move => move.rack == 1))
+}

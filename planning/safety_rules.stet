@@ -7,7 +7,30 @@ import ../line/rack { Move, Rack, Stage }
 // The robot can make all of the moves, and they take each of the racks through its recipe.
 pub spec fn is_safe_plan(line: Line, racks: [Rack], moves: [Move]) -> Bool {
   (every i in 0..moves.size { robot_can_make(line, moves, i) })
-    and (every rack in racks { is_seen_through(line, rack, moves) })
+    and (every rack in racks {
+      is_sound_so_far(line, rack) and is_seen_through(line, rack, moves)
+    })
+}
+
+// The rack has come to no harm. It's either at the entry, or in a working bath that suits its step.
+pub spec fn is_sound_so_far(line: Line, rack: Rack) -> Bool {
+  not rack.is_off_recipe
+    and not rack.has_bath_failed
+    and if rack.stage is :waiting {
+      rack.place is :entry
+    } else {
+      is_right_bath(line, rack, rack.stage, rack.place)
+    }
+}
+
+// The stage is a step of the rack's recipe, and the place is a working bath of its chemistry.
+pub spec fn is_right_bath(line: Line, rack: Rack, stage: Stage, place: Place) -> Bool {
+  (:step(step), :bath(bath)) = (stage, place) else return false
+  step < rack.recipe.size
+    and bath < line.is_working.size
+    and bath < line.layout.baths.size
+    and line.is_working[bath]
+    and line.layout.baths[bath].chemistry == rack.recipe[step].chemistry
 }
 
 // The robot has time to travel empty from its previous move, and to carry the rack.
@@ -35,12 +58,7 @@ pub spec fn leads_on(line: Line, rack: Rack, moves: [Move], i: Int) -> Bool {
   if not 0 <= i < moves.size { return false }
   move = moves[i]
   if move.stage is :done { return move.to is :exit }
-  (:step(step), :bath(bath)) = (move.stage, move.to) else return false
-  step < rack.recipe.size
-    and bath < line.is_working.size
-    and bath < line.layout.baths.size
-    and line.is_working[bath]
-    and line.layout.baths[bath].chemistry == rack.recipe[step].chemistry
+  is_right_bath(line, rack, move.stage, move.to)
     and stay_ends_well(rack, move.to, move.stage, move.down_at, moves, i + 1)
 }
 

@@ -25,6 +25,8 @@ None.
 - A rack is admitted when the move that takes it from the entry is issued.
 - An admission keeps the order and the baths of the planned moves. It may put them off, but never so
   far as to more than double the time that a rack was first planned to be inside.
+- The robot sets off for a rack at the soonest time that the search finds a plan for. It never stands
+  idle for one when a planned move is due.
 - No rack is admitted while a plan has any rack to rescue or withdraw.
 - Replanning happens at the first call of `next` when the robot is free. It puts avoiding overstays
   ahead of completing recipes, and then favors the racks with the most steps done.

@@ -7,8 +7,8 @@ import ./safety
 import ./safety_rules { is_safe_plan }
 import ./search { Goal, Request }
 
-// Returns a plan that begins by taking the newcomer from the entry, and that keeps the order of the
-// planned moves. The robot has to be idle.
+// Returns a plan that begins by taking the newcomer from the entry as soon as it can, and that
+// keeps the order of the planned moves. The robot has to be idle.
 pub fn plan_with(line: Line, planned: [Move], newcomer: Rack, policy: Policy) -> List<Move>? {
   require newcomer.place is :entry
   claim if result is some(plan) { is_safe_plan(line, line.racks + [newcomer], plan) }
@@ -19,14 +19,20 @@ pub fn plan_with(line: Line, planned: [Move], newcomer: Rack, policy: Policy) ->
   var goals =
     line.racks.map(rack => Goal { rack, exit_by: max(rack.due, exit_time(planned, rack)) })
   goals.push(Goal { rack: newcomer, enter_by: last_chance_to_enter(line, planned) })
-  request = Request {
+  var request = Request {
     goals,
     kept: planned,
     margin: policy.margin,
     search_limit: policy.search_limit,
   }
 
-  moves = try search.find_moves(line, request)
+  var moves = try search.find_moves(line, request)
+
+  // The first plan that's found may hold the newcomer back, when another order of moves wouldn't.
+  while line.set_off_time(moves[0]) > line.now {
+    request.goals[line.racks.size].enter_by = moves[0].lift_at - 1
+    moves = search.find_moves(line, request) else break
+  }
 
   if not safety.is_safe(line, line.racks + [newcomer], moves) {
     panic("the search's plan is unsafe")

@@ -29,6 +29,15 @@ test "a newcomer's whole recipe can fit before the next commitment" {
   expect due_time(line, moves else [], newcomer(10)) == 140
 }
 
+test "a newcomer isn't held back when a farther bath would let it in now" {
+  // From the nearer water it would be due out too soon after rack 1, unless it entered 20 ms later.
+  var line = Line.new(row([acid, etch, water, water]))
+  put(edit line, 1, [step(acid, 200, 200)], 0)
+  planned = [move(line, 1, :bath(0), :exit, :done, 200)]
+  rack = Rack { id: 9, recipe: [step(etch, 50, 50), step(water, 150, 150)], since: 0 }
+  expect lifts(plan_with(line, planned, rack, careless)) == [(9, 10), (9, 110), (1, 200), (9, 310)]
+}
+
 test "nothing is admitted ahead of a rescue" {
   var line = Line.new(row([acid, etch, water]))
   put(edit line, 1, [step(acid, 500, 500), step(acid, 1, 1)], 0)

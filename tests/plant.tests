@@ -1,7 +1,7 @@
 // A plain model of the machinery, written from the spec. It uses the library's data types and none
 // of its code, and expects each move to be one that a real line could make.
 
-import ../line/layout { Layout, Place, water }
+import ../line/layout { Chemistry, Layout, Place, water }
 import ../line/line { Departure, Outcome, Report }
 import ../line/rack { Move, Overstay, Step }
 
@@ -36,9 +36,14 @@ fn Plant.millis(self, from: Place, to: Place, speed: u32) -> Int {
 
 pub fn Plant.travel(self, to: Place) -> Int { @millis(@robot, to, @layout.robot.empty_speed) }
 
-pub fn Plant.is_water_working(self) -> Bool {
+pub fn Plant.carry(self, from: Place, to: Place) -> Int {
+  robot = @layout.robot
+  @millis(from, to, robot.loaded_speed) + robot.lift_time + robot.lower_time
+}
+
+pub fn Plant.has_working(self, chemistry: Chemistry) -> Bool {
   for i, bath in @layout.baths {
-    if bath.chemistry == water and not @failed.has(i) { return true }
+    if bath.chemistry == chemistry and not @failed.has(i) { return true }
   }
 
   false
@@ -52,12 +57,10 @@ pub fn Plant.fail_bath(edit self, bath: Size) {
 }
 
 pub fn Plant.expect_possible(self, move: Move) {
-  robot = @layout.robot
   load = @loads[move.rack]
   expect load.place == move.from
   expect move.lift_at >= @now + @travel(move.from)
-  expect move.down_at - move.lift_at
-    == @millis(move.from, move.to, robot.loaded_speed) + robot.lift_time + robot.lower_time
+  expect move.down_at - move.lift_at == @carry(move.from, move.to)
 
   if move.to is :bath(bath) {
     expect not @failed.has(bath)
@@ -70,7 +73,7 @@ pub fn Plant.expect_possible(self, move: Move) {
     :step(step) => expect step == next_step and chemistry == load.recipe[step].chemistry
     :done => expect next_step == load.recipe.size and move.to is :exit
     :rescue => expect chemistry == water
-    :withdrawn => expect move.to is :exit and (@is_in_water(load) or not @is_water_working())
+    :withdrawn => expect move.to is :exit and (@is_in_water(load) or not @has_working(water))
     :waiting => expect false
   }
 
@@ -78,7 +81,7 @@ pub fn Plant.expect_possible(self, move: Move) {
   if load.is_spoiled or load.is_in_bad_bath { expect move.stage is :rescue | :withdrawn }
 }
 
-fn Plant.is_in_water(self, load: Load) -> Bool {
+pub fn Plant.is_in_water(self, load: Load) -> Bool {
   load.place is :bath(bath) and @layout.baths[bath].chemistry == water and not load.is_in_bad_bath
 }
 
@@ -128,15 +131,21 @@ pub fn Plant.lower(edit self, move: Move) {
   }
 }
 
+// Makes the move at its planned times.
+pub fn Plant.make(edit self, move: Move) -> Report {
+  @now = move.lift_at
+  report = @lift(move)
+  @now = move.down_at
+  @lower(move)
+  report
+}
+
 // Makes the moves on a copy of the plant, and expects them to empty the baths.
 pub fn Plant.rehearse(self, moves: [Move]) -> List<Report> {
   var plant = copy self, reports = List<Report>()
   for move in moves {
     plant.expect_possible(move)
-    plant.now = move.lift_at
-    reports.push(plant.lift(move))
-    plant.now = move.down_at
-    plant.lower(move)
+    reports.push(plant.make(move))
   }
 
   expect plant.loads.all((_, load) => load.place is :entry)

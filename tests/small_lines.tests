@@ -1,0 +1,165 @@
+// Runs the scheduler on lines so small that every schedule can be tried, and expects it to do as
+// well as the best of them. Its search has no limit here.
+
+import random { Rng }
+import ../hoist { Instruction, Scheduler }
+import ../line/layout { Bath, Layout, Robot, water }
+import ../line/rack { Move, Step }
+import ../planning/policy { Policy }
+import ./exhaustive { Demand }
+import ./plant { Load, Plant }
+
+const shifts_per_seed = 10
+
+type Shift {
+  hoist: Scheduler,
+  plant: Plant,
+  rng: Rng,
+  // Whether anything has gone wrong, or been repaired, since the last call of `next`.
+  is_upset: Bool = false,
+  // For each admitted rack, when it will have been inside for twice as long as was first planned.
+  due: Map<Int, Int> = Map(),
+}
+
+// Eight racks wait at the entry. A millimeter takes the robot a millisecond.
+fn Shift.new(take rng: Rng, margin: u32) -> Shift {
+  var baths = List.filled_by(rng.between(3, 5), _ => {
+    Bath { chemistry: u32(rng.below(3)), position: u32(rng.below(3)) }
+  })
+
+  baths[0].chemistry = water
+  layout = Layout {
+    entry: u32(rng.below(3)),
+    exit: u32(rng.below(6)),
+    baths,
+    robot: Robot {
+      empty_speed: 1000,
+      loaded_speed: 1000,
+      lift_time: u32(rng.below(2)),
+      lower_time: 0,
+    },
+    rescue_rinse: u32(rng.below(6)),
+  }
+
+  hoist = Scheduler.new(layout, Policy { margin, search_limit: u32.max_value() })
+  var shift = Shift { hoist, plant: Plant { layout }, rng }
+  for id in 0..8 { shift.arrive(id) }
+  shift
+}
+
+fn Shift.arrive(edit self, id: Int) {
+  var recipe = List<Step>()
+  for _ in 0..@rng.between(1, 3) {
+    bath = @plant.layout.baths[@rng.below(@plant.layout.baths.size)]
+    min_soak = u32(@rng.below(14))
+    slack = [0, 2, 6][@rng.below(3)]
+    recipe.push(Step { chemistry: bath.chemistry, min_soak, max_soak: u32(min_soak + slack) })
+  }
+
+  @hoist.arrive(0, id, recipe)
+  @plant.loads[id] = Load { recipe }
+}
+
+fn Shift.perhaps_dawdle(edit self) {
+  if not @rng.chance(0.1) { return }
+  @plant.now += @rng.between(1, 8)
+  @is_upset = true
+}
+
+fn Shift.fail_or_repair(edit self, bath: Size) {
+  if @plant.failed.has(bath) {
+    @hoist.bath_repaired(@plant.now, bath)
+    _ = @plant.failed.swap_remove(bath)
+  } else {
+    @hoist.bath_failed(@plant.now, bath)
+    @plant.fail_bath(bath)
+  }
+
+  @is_upset = true
+}
+
+// Does as the scheduler says, and goes on until it's time to ask again.
+fn Shift.follow(edit self, instruction: Instruction) {
+  @is_upset = false
+  match instruction {
+    :go(move) => @make(move)
+    :wait_until(time) => @plant.now = time
+    :idle => @fail_or_repair(@plant.failed.keys()[0])
+    :busy => expect false
+  }
+
+  @perhaps_dawdle()
+  if @rng.chance(0.1) { @fail_or_repair(@rng.below(@plant.layout.baths.size)) }
+}
+
+fn Shift.make(edit self, move: Move) {
+  if move.from is :entry {
+    [.., last] =
+      @hoist.planned_moves().filter(it => it.rack == move.rack) else panic("it has a plan")
+    @due[move.rack] = @plant.now + 2 * (last.lift_at - @plant.now)
+  }
+
+  @plant.now = move.lift_at
+  report = @plant.lift(move)
+  @plant.now = move.down_at
+  @perhaps_dawdle()
+  @plant.lower(move)
+  expect @hoist.move_done(@plant.now, move.lift_at) == report
+}
+
+fn Shift.set_off_time(self, move: Move) -> Int { move.lift_at - @plant.travel(move.from) }
+
+// Returns the rack whose turn it is, and the soonest time to set off for it, if it can be admitted
+// before the next planned move.
+fn Shift.best_admission(self) -> (Int, Int)? {
+  planned = @hoist.planned_moves()
+  if planned.any(move => move.stage is :rescue | :withdrawn) { return none }
+
+  waiting = @plant.loads.keys().filter(id => @plant.loads[id].place is :entry).sorted()
+  rack = try waiting.first_where(
+    id => @plant.loads[id].recipe.all(step => @plant.has_working(step.chemistry))
+  )
+
+  racks = Set.of(planned.map(move => move.rack) + [rack])
+  exits = planned.filter(move => move.to is :exit)
+  exit_by = Map.of(exits, move => (move.rack, max(move.lift_at, @due[move.rack])))
+  demand = Demand { protected: racks, completed: racks, kept: planned, exit_by }
+  last_chance = planned.first().map(move => @set_off_time(move)) else @plant.now
+  (rack, try exhaustive.soonest_admission(@plant, rack, demand, last_chance))
+}
+
+// Asks for an instruction, and expects just the one that the rules of admission call for.
+fn Shift.ask_and_judge_admission(edit self) -> Instruction {
+  (best, first) = (@best_admission(), @hoist.planned_moves().first())
+  instruction = @hoist.next(@plant.now)
+  if best is some((rack, time)) {
+    if time > @plant.now {
+      expect instruction == :wait_until(time)
+    } else {
+      expect instruction is :go(move) and move.rack == rack
+    }
+  } else if first is some(move) {
+    time = @set_off_time(move)
+    expect instruction == if time > @plant.now { :wait_until(time) } else { :go(move) }
+  } else {
+    expect instruction is :idle
+  }
+
+  instruction
+}
+
+test "a rack is admitted as soon as any schedule allows" (seed: Int) {
+  for index in 0..shifts_per_seed {
+    var shift = Shift.new(random.stream(seed, index), margin: 0)
+    while not shift.plant.loads.is_empty() {
+      // After an upset, the moves that an admission has to keep are yet to be planned.
+      instruction = if shift.is_upset {
+        shift.hoist.next(shift.plant.now)
+      } else {
+        shift.ask_and_judge_admission()
+      }
+
+      shift.follow(instruction)
+    }
+  }
+}

@@ -1,7 +1,9 @@
 # Notes
 
 ## Open questions
-None.
+- May a rack be moved from one bath of working water to another, outside its recipe? Today it never
+  is. If the exit is far off, that short move would now and then leave the robot time to prevent an
+  overstay. But it would also replace a rinse that has an upper limit with one that has none.
 
 ## Rules that must always hold
 1. A rack is admitted only with a complete plan that keeps it, and every rack already inside,
@@ -30,14 +32,18 @@ None.
 - No rack is admitted while a plan has any rack to rescue or withdraw.
 - Replanning happens at the first call of `next` when the robot is free. It puts avoiding overstays
   ahead of completing recipes, and then favors the racks with the most steps done.
+- One rack may be given up to complete several that have fewer steps done. A choice between two
+  isn't reopened just because the one that lost has since done more steps.
+- No rack is put into a soak that it's planned to overstay.
 - A rack that overstayed, was lifted early or was in a bath that failed goes no further with its
   recipe, even if the bath is repaired. Its stay there keeps its upper limit.
 - A bath that fails in the very millisecond of a lift does the rack no harm, if that move was already
   under way. If the failure is reported before the move is issued, the rack is rescued.
 - A rack whose later step has no working bath goes on as far as it can, and is only rescued if the
   bath is still out by then.
-- To prevent an overstay, another rack's soak may be cut short. A rinse is never cut to less than
-  `rescue_rinse`. A rescue's own rinse has no upper limit.
+- To prevent an overstay, another rack's soak may be cut short. So may the soak of a rack that won't
+  be completed anyway, for one that can be. A rinse is never cut to less than `rescue_rinse`. A
+  rescue's own rinse has no upper limit.
 - A rescued rack doesn't resume its recipe. It's rinsed and unloaded, with a count of the steps that
   it finished, and the caller may send it in again with the rest.
 - An issued move can't be called back. If a bath fails while a rack is on its way there, the rack is

@@ -26,7 +26,15 @@ pub fn replan(line: Line, previous: Plan, policy: Policy) -> Plan {
       if not plan.care_of(goal.rack).is_below(care) or goal.care.is_below(care) { continue }
       var goals = limited_by(ideal, plan)
       goals[i].care = care
-      if attempt(line, plan, goals, policy) is some(better) { plan = better }
+
+      // Others give way if they have less at stake, and a later pass gives back what it can.
+      var offers: List<List<Goal>> = [copy goals]
+      if care is :protect {
+        offers.push_unique(goals.map(other => at_most(other, :protect)))
+      }
+
+      if is_to_complete(line, goals[i]) { offers.push_unique(making_way(line, goals)) }
+      if first_attempt(line, plan, offers, policy) is some(better) { plan = better }
     }
   }
 
@@ -43,6 +51,15 @@ fn can_complete(line: Line, rack: Rack) -> Bool {
   rack.is_intact() and routes.has_baths_for(line, rack.recipe[rack.steps_done..])
 }
 
+fn is_to_complete(line: Line, goal: Goal) -> Bool {
+  goal.care is :full and can_complete(line, goal.rack)
+}
+
+// A rack that won't be completed anyway may have its soak cut short, for one that could be.
+fn making_way(line: Line, goals: [Goal]) -> List<Goal> {
+  goals.map(goal => if is_to_complete(line, goal) { goal } else { at_most(goal, :protect) })
+}
+
 // Returns the most that could be done for a rack if it were alone.
 fn best_care(line: Line, rack: Rack) -> Care {
   reached_at = line.now + line.layout.travel_time(line.robot, rack.place)
@@ -56,7 +73,7 @@ fn first_plan(line: Line, previous: Plan, ideal: [Goal], policy: Policy) -> Plan
   var offers: List<List<Goal>> = [copy ideal]
   offers.push_unique(as_before)
   for i in reverse 0..as_before.size {
-    var goals = copy as_before
+    var goals = making_way(line, as_before)
     goals[i] = at_most(goals[i], :protect)
     offers.push_unique(goals)
   }
@@ -66,12 +83,17 @@ fn first_plan(line: Line, previous: Plan, ideal: [Goal], policy: Policy) -> Plan
   }
 
   offers.sort_by(goals => goals.count(goal => goal.care is :salvage))
+
+  // With no deadlines, a rack can always leave a rinse bath, or else enter one.
+  first_attempt(line, previous, offers, policy) else panic("racks can always be salvaged")
+}
+
+fn first_attempt(line: Line, previous: Plan, offers: [List<Goal>], policy: Policy) -> Plan? {
   for goals in offers {
     if attempt(line, previous, goals, policy) is some(plan) { return plan }
   }
 
-  // With no deadlines, a rack can always leave a rinse bath, or else enter one.
-  panic("racks can always be salvaged")
+  none
 }
 
 fn at_most(goal: Goal, care: Care) -> Goal {

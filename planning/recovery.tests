@@ -1,6 +1,6 @@
 import ../line/layout { Place, water }
 import ../line/rack { Stage }
-import ../line/samples { acid, etch, put, row, step }
+import ../line/samples { acid, etch, move, put, row, step }
 
 const usual = Policy { margin: 0, search_limit: 1000 }
 
@@ -94,4 +94,44 @@ test "as much of the margin is kept as the racks allow" {
   put(edit line, 1, [step(acid, 0, 430), step(etch, 100, 140), step(water, 0, 900)], 0)
   put(edit line, 2, [step(water, 500, 900)], 2)
   expect replan(line, Plan {}, Policy { ..usual, margin: u32(margin) }).route(1)[0].2 == lift_at
+}
+
+test "a rack that can't be completed gives way to one that an earlier plan gave up" {
+  var line = Line.new(row([acid, etch, water, water]))
+  put(edit line, 1, [step(water, 500, 500), step(acid, 10, 20)], 2)
+  put(edit line, 2, [step(water, 500, 500)], 3)
+  earlier = replan(line, Plan {}, usual)
+  expect earlier.route(2) == [(:exit, :withdrawn, 50)]
+
+  line.fail_bath(0)
+  plan = replan(line, earlier, usual)
+  expect plan.route(1) == [(:exit, :withdrawn, 50)]
+  expect plan.route(2) == [(:exit, :done, 500)]
+}
+
+test "a rack that can't be completed doesn't decide which of two others is" {
+  // Only one of racks 1 and 2 can be lifted at 500, and rack 1's next lift would clash with rack
+  // 3's.
+  var line = Line.new(row([acid, etch, water, water, water]))
+  put(edit line, 1, [step(water, 0, 0), step(water, 500, 500), step(etch, 100, 100)], 2)
+  line.start(move(line, 1, :bath(2), :bath(2), :step(1), 0))
+  _ = line.finish_trip(0)
+  put(edit line, 2, [step(water, 500, 500)], 3)
+  put(edit line, 3, [step(water, 630, 630), step(acid, 10, 20)], 4)
+  line.fail_bath(0)
+  done = replan(line, Plan {}, usual).moves.filter(move => move.stage is :done)
+  expect done.map(move => move.rack) == [1]
+}
+
+test "a recipe is given up to prevent an overstay that an earlier plan had accepted" {
+  // Racks 1 and 2 can't both be lifted in time, and neither can be if rack 3 is lifted at 165.
+  var line = Line.new(row([acid, etch, acid, water, water]))
+  put(edit line, 1, [step(acid, 0, 160)], 0)
+  put(edit line, 2, [step(etch, 0, 160)], 1)
+  put(edit line, 3, [step(acid, 165, 165)], 2)
+  line.set_clock(100)
+  earlier = Plan { reduced: Map.of_pairs([(1, Care.salvage), (2, Care.salvage)]) }
+  plan = replan(line, earlier, usual)
+  expect plan.route(3)[0] == (:bath(3), :rescue, 100)
+  expect plan.route(1)[0].2 == 160
 }

@@ -163,3 +163,49 @@ test "a rack is admitted as soon as any schedule allows" (seed: Int) {
     }
   }
 }
+
+// Expects that no schedule does better by one rack than these moves do, and as well by the others.
+// `given_up` has the racks that the previous plan was already going to withdraw.
+fn judge_plan(plant: Plant, moves: [Move], given_up: [Int]) {
+  reports = plant.rehearse(moves)
+  departures = reports.filter_map(report => report.departure)
+  overstayed = reports.filter_map(report => report.overstay?.rack)
+  racks = departures.map(departure => departure.rack)
+  protected = racks.filter(rack => not overstayed.has(rack))
+  completed = departures.filter(it => it.outcome is :completed).map(it => it.rack)
+  expect departures.all(it => it.outcome is not :unrinsed) or not plant.has_working(water)
+
+  // An overstay is worth avoiding at the cost of any number of recipes.
+  for rack in overstayed { expect schedule_for(plant, protected + [rack], []) is none }
+
+  for rack in protected.filter(rack => not completed.has(rack)) {
+    expect schedule_for(plant, protected, completed + [rack]) is none
+    if given_up.has(rack) { continue }
+
+    // Nor could it be completed in place of a rack that has fewer steps done.
+    for other in completed {
+      if plant.loads[other].good_soaks >= plant.loads[rack].good_soaks { continue }
+      expect schedule_for(plant, protected, completed.filter(it => it != other) + [rack]) is none
+    }
+  }
+}
+
+fn schedule_for(plant: Plant, protected: [Int], completed: [Int]) -> List<Move>? {
+  demand = Demand { protected: Set.of(protected), completed: Set.of(completed) }
+  exhaustive.find_schedule(plant, demand)
+}
+
+test "no plan has a needless overstay or rescue, or gives up the wrong rack" (seed: Int) {
+  for index in 0..shifts_per_seed {
+    var shift = Shift.new(random.stream(seed, index), margin: u32(index % 3))
+    while not shift.plant.loads.is_empty() {
+      withdrawals = shift.hoist.planned_moves().filter(move => move.stage is :withdrawn)
+      instruction = shift.hoist.next(shift.plant.now)
+      var moves = shift.hoist.planned_moves()
+      if instruction is :go(move) { moves.insert(0, move) }
+
+      judge_plan(shift.plant, moves, withdrawals.map(move => move.rack))
+      shift.follow(instruction)
+    }
+  }
+}

@@ -25,7 +25,7 @@ fn is_unharmed(line: Line, rack: Rack) -> Bool {
   }
 }
 
-fn robot_keeps_up(line: Line, moves: [Move]) -> Bool {
+pub fn robot_keeps_up(line: Line, moves: [Move]) -> Bool {
   claim if result {
     every i in 0..moves.size { rules.robot_can_make(line, moves, i) }
   }
@@ -97,7 +97,7 @@ fn ends_well(rack: Rack, stay: Stay, moves: [Move], first: Size) -> Bool {
   false
 }
 
-fn is_within_limits(rack: Rack, stage: Stage, soak: Int) -> Bool {
+pub fn is_within_limits(rack: Rack, stage: Stage, soak: Int) -> Bool {
   :step(step) = stage else return true
   rack.recipe[step].min_soak <= soak <= rack.recipe[step].max_soak
 }

@@ -1,4 +1,6 @@
 // The fixed facts of a line: where its baths are, and how long the robot takes between them.
+//
+// The functions that work out times are inline, so that a caller can prove that they never panic.
 
 // A length of time in milliseconds. A time on the caller's clock is an Int, in the same unit.
 pub type Millis = u32
@@ -43,22 +45,27 @@ pub fn Layout.validate(self) fails BadLayout {
   if not 0 < @robot.loaded_speed <= @robot.empty_speed { fail :bad_speed }
 }
 
+// The place is on this line.
+pub spec fn Layout.has(self, place: Place) -> Bool {
+  if place is :bath(bath) { bath < @baths.size } else { true }
+}
+
 // Returns how long the robot takes to get from one place to another with no rack.
-pub fn Layout.travel_time(self, from: Place, to: Place) -> Int {
+pub inline fn Layout.travel_time(self, from: Place, to: Place) -> Int {
   time_to_cover(@distance(from, to), @robot.empty_speed)
 }
 
 // Returns how long a rack is out of the baths, from the start of its lift until it's set down.
-pub fn Layout.carry_time(self, from: Place, to: Place) -> Int {
+pub inline fn Layout.carry_time(self, from: Place, to: Place) -> Int {
   time_to_cover(@distance(from, to), @robot.loaded_speed) + @robot.lift_time + @robot.lower_time
 }
 
-fn Layout.distance(self, from: Place, to: Place) -> Millimeters {
+inline fn Layout.distance(self, from: Place, to: Place) -> Millimeters {
   (a, b) = (@position(from), @position(to))
   max(a, b) - min(a, b)
 }
 
-fn Layout.position(self, place: Place) -> Millimeters {
+inline fn Layout.position(self, place: Place) -> Millimeters {
   match place {
     :entry => @entry
     :bath(bath) => @baths[bath].position
@@ -66,7 +73,7 @@ fn Layout.position(self, place: Place) -> Millimeters {
   }
 }
 
-fn time_to_cover(distance: Millimeters, speed: u32) -> Int {
+inline fn time_to_cover(distance: Millimeters, speed: u32) -> Int {
   // The robot is never given less time than it needs, nor a whole millisecond more.
   claim (result - 1) * speed < distance * 1000 <= result * speed
 

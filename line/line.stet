@@ -42,6 +42,17 @@ pub type Line {
   claim if @trip is some(trip) {
     every rack in @racks { rack.place != trip.move.to }
   }
+  // No rack is recorded twice.
+  claim every i in 0..@racks.size {
+    every j in 0..i { @racks[i].id != @racks[j].id }
+  }
+  claim if @trip is some(trip) {
+    every rack in @racks { rack.id != trip.rack.id }
+  }
+  // The robot can move, and is only ever at a place on the line.
+  claim @layout.robot.empty_speed > 0 and @layout.robot.loaded_speed > 0
+  claim @layout.has(@robot)
+  claim if @trip is some(trip) { @layout.has(trip.move.to) }
   // Each bath either works or doesn't, and a rack that's in one which doesn't is marked.
   claim @is_working.size == @layout.baths.size
   claim every rack in @racks {
@@ -49,6 +60,8 @@ pub type Line {
   }
 
 pub fn Line.new(layout: Layout) -> Line {
+  proved require layout.robot.empty_speed > 0 and layout.robot.loaded_speed > 0
+
   Line { layout, is_working: List.filled(layout.baths.size, true) }
 }
 
@@ -59,7 +72,7 @@ pub fn Line.set_clock(edit self, now: Int) {
 }
 
 // Returns whether this place is a working bath of this chemistry.
-pub fn Line.offers(self, place: Place, chemistry: Chemistry) -> Bool {
+pub inline fn Line.offers(self, place: Place, chemistry: Chemistry) -> Bool {
   place is :bath(bath) and @is_working[bath] and @layout.baths[bath].chemistry == chemistry
 }
 
@@ -96,7 +109,7 @@ pub fn Line.start(edit self, move: Move) {
 pub fn Line.start_trip(edit self, move: Move, take rack: Rack) {
   require @trip is none and rack.id == move.rack and rack.place == move.from
   require @set_off_time(move) >= @now
-  require @racks.all(other => other.place != move.to)
+  require @racks.all(other => other.id != rack.id and other.place != move.to)
   require if move.to is :bath(bath) { @is_working[bath] } else { move.to is :exit }
 
   @trip = Trip { move, rack, started_at: @now }

@@ -3,9 +3,12 @@
 
 import ../line/line { Line }
 import ../line/rack { Move, Rack, RackId }
+import ./evacuation
 import ./policy { Policy }
 import ./routes { Care, Stay }
 import ./search { Goal, Request }
+import ./way_out
+import ./way_out_rules { is_way_out }
 
 pub data Plan {
   moves: List<Move> = [],
@@ -17,8 +20,20 @@ fn Plan.care_of(self, rack: Rack) -> Care { @reduced.get(rack.id) else :full }
 
 // Returns a plan for every rack inside, however bad things are. The robot has to be idle.
 pub fn replan(line: Line, previous: Plan, policy: Policy) -> Plan {
+  claim is_way_out(line, line.racks, result.moves)
+
+  if best_plan(line, previous, policy) is some(plan) and way_out.is_way_out(line, plan.moves) {
+    return plan
+  }
+
+  // Only a bug in the search leads here. A panic would abort the caller with racks still in acid.
+  reduced = Map.of(line.racks, rack => (rack.id, Care.salvage))
+  Plan { moves: evacuation.evacuate(line), reduced }
+}
+
+fn best_plan(line: Line, previous: Plan, policy: Policy) -> Plan? {
   ideal = by_priority(line).map(rack => Goal { rack, care: best_care(line, rack) })
-  var plan = first_plan(line, previous, ideal, policy)
+  var plan = try first_plan(line, previous, ideal, policy)
 
   // Every rack gets its chance to be protected before any gets more.
   for care in [Care.protect, :full, :whole_soaks] {
@@ -67,8 +82,9 @@ fn best_care(line: Line, rack: Rack) -> Care {
   if rack.is_intact() { :full } else { :protect }
 }
 
-// Asks for less and less, until there's a plan.
-fn first_plan(line: Line, previous: Plan, ideal: [Goal], policy: Policy) -> Plan {
+// Asks for less and less, until there's a plan. With no deadlines there should be one, since a rack
+// can always leave a rinse bath, or else enter one.
+fn first_plan(line: Line, previous: Plan, ideal: [Goal], policy: Policy) -> Plan? {
   as_before = limited_by(ideal, previous)
   var offers: List<List<Goal>> = [copy ideal]
   offers.push_unique(as_before)
@@ -83,9 +99,7 @@ fn first_plan(line: Line, previous: Plan, ideal: [Goal], policy: Policy) -> Plan
   }
 
   offers.sort_by(goals => goals.count(goal => goal.care is :salvage))
-
-  // With no deadlines, a rack can always leave a rinse bath, or else enter one.
-  first_attempt(line, previous, offers, policy) else panic("racks can always be salvaged")
+  first_attempt(line, previous, offers, policy)
 }
 
 fn first_attempt(line: Line, previous: Plan, offers: [List<Goal>], policy: Policy) -> Plan? {

@@ -1,3 +1,4 @@
+import random
 import ../line/layout { Place, water }
 import ../line/rack { Stage }
 import ../line/samples { acid, etch, move, put, row, step }
@@ -134,4 +135,35 @@ test "a recipe is given up to prevent an overstay that an earlier plan had accep
   plan = replan(line, earlier, usual)
   expect plan.route(3)[0] == (:bath(3), :rescue, 100)
   expect plan.route(1)[0].2 == 160
+}
+
+test "the search always finds a way out, so the evacuation is never needed" (seed: Int) {
+  var rng = random.new(seed)
+  chemistries = List.filled_by(rng.between(1, 7), _ => u32(rng.below(3)))
+  policy = Policy { margin: u32(rng.below(3) * 7), search_limit: u32(rng.below(3) * 20) }
+
+  // No admission would crowd the line like this.
+  var line = Line.new(row(chemistries)), plan = Plan {}
+  for bath, first in chemistries {
+    later = List.filled_by(rng.below(3), _ => chemistries[rng.below(chemistries.size)])
+    recipe = ([first] + later).map(chemistry => {
+      min_soak = u32(rng.below(500))
+      step(chemistry, min_soak, min_soak + u32(rng.below(3) * 200))
+    })
+
+    if rng.chance(0.8) { put(edit line, bath, recipe, bath) }
+  }
+
+  while not line.racks.is_empty() {
+    if rng.chance(0.3) { line.fail_bath(rng.below(chemistries.size)) }
+    if rng.chance(0.5) { line.repair_bath(rng.below(chemistries.size)) }
+    found = best_plan(line, plan, policy)
+    plan = replan(line, plan, policy)
+    expect found == plan
+
+    next = plan.moves.remove(0)
+    line.start(next)
+    line.set_clock(next.down_at + rng.below(2) * 100)
+    _ = line.finish_trip(next.lift_at)
+  }
 }

@@ -12,7 +12,8 @@ import ./planning/admission
 import ./planning/policy { Policy }
 import ./planning/queue { Queue }
 import ./planning/recovery { Plan }
-import ./planning/safety_rules { is_safe_plan }
+import ./planning/safety_rules { has_exit, is_safe_plan }
+import ./planning/way_out_rules { is_way_out }
 
 // The clock runs from 0 to this, which leaves room to plan ahead without overflow.
 export const max_time = 1_000_000_000_000_000_000
@@ -66,7 +67,14 @@ pub type Scheduler {
   claim every method except [bath_failed, bath_repaired] {
     @line.is_working == old @line.is_working
   }
-  // No other call changes the record of a rack inside, so none can clear its marks.
+  // Whatever has happened, the plan takes each rack inside to the exit.
+  claim every rack in @line.racks { has_exit(@plan.moves, rack.id) }
+  claim if @line.trip is some(trip) { trip.move.to is :exit or has_exit(@plan.moves, trip.rack.id) }
+  // Only `next` changes the plan, or forgets that it was upset.
+  claim every pub method except [next] {
+    @plan.moves == old @plan.moves and (@is_upset or not old @is_upset)
+  }
+  // Only these calls change the record of a rack inside, so no other can clear its marks.
   claim every pub method except [next, move_done, bath_failed] {
     @line.racks == old @line.racks and @line.trip == old @line.trip
   }
@@ -96,13 +104,49 @@ export fn Scheduler.arrive(edit self, now: Int, id: RackId, recipe: [Step]) fail
 
 // Returns what the robot should do now.
 export fn Scheduler.next(edit self, now: Int) -> Instruction fails Problem {
+  claim succeeds == (old @line.now <= now <= max_time)
+  claim if fails { identical(self, old self) }
   claim if succeeds and result is :go(move) { @line.now == now and @has_issued(move) }
+
+  // It's only busy during a move, and only idle when the baths are empty. A wait is a real one, and
+  // ends in time for the next planned move.
+  claim if succeeds {
+    match result {
+      :busy => old @line.trip is not none
+      :idle => @line.racks.is_empty() and @plan.moves.is_empty()
+      :wait_until(time) => now < time and @leaves_time(time)
+      :go(_) => true
+    }
+  }
+
+  claim if succeeds and old @line.trip is not none {
+    result is :busy and @plan.moves == old @plan.moves and @is_upset == old @is_upset
+  }
+
+  claim if succeeds and result is not :go(_) { @line.trip == old @line.trip }
+
+  // A plan that still stands is followed, unless an admission takes its place.
+  claim if succeeds
+      and old @line.trip is none
+      and (old self).stands_at(now)
+      and not admits(result) {
+    moves_from(result, @plan.moves) == old @plan.moves
+  }
+
+  // Otherwise there's a new one, which takes every rack out.
+  claim if succeeds
+      and old @line.trip is none
+      and not (old self).stands_at(now)
+      and not admits(result) {
+    is_way_out(@line, old @line.racks, moves_from(result, @plan.moves))
+  }
 
   // No rack inside is forgotten or changed, so an admission's plan has to cover them all.
   claim if succeeds and result is :go(move) and move.from is not :entry {
     @line.trip is some(trip)
       and (old @line.racks).has(trip.rack)
       and @line.racks.size == old @line.racks.size - 1
+      and every rack in old @line.racks { rack == trip.rack or @line.racks.has(rack) }
   } else {
     @line.racks == old @line.racks
   }
@@ -126,11 +170,29 @@ export fn Scheduler.next(edit self, now: Int) -> Instruction fails Problem {
   instruction
 }
 
+// The robot can set off at this time, and still reach the next planned move.
+spec fn Scheduler.leaves_time(self, time: Int) -> Bool {
+  move = @plan.moves.first() else return true
+  time + @line.layout.travel_time(@line.robot, move.from) <= move.lift_at
+}
+
+spec fn Scheduler.stands_at(self, time: Int) -> Bool { not @is_upset and @leaves_time(time) }
+
+spec fn admits(instruction: Instruction) -> Bool {
+  instruction is :go(move) and move.from is :entry
+}
+
+spec fn moves_from(instruction: Instruction, planned: [Move]) -> [Move] {
+  if instruction is :go(move) { [move] + planned } else { planned }
+}
+
 // The move is under way. The robot can reach its lift, and its bath works and is empty. If it
 // admits a rack, then it's the start of a safe plan for that rack and all those inside.
 spec fn Scheduler.has_issued(self, move: Move) -> Bool {
   trip = @line.trip else return false
   trip.move == move
+    and trip.started_at == @line.now
+    and trip.source_failed_at is none
     and trip.rack.id == move.rack
     and trip.rack.place == move.from
     and move.lift_at >= @line.now + @line.layout.travel_time(@line.robot, move.from)
@@ -144,6 +206,7 @@ spec fn Scheduler.has_issued(self, move: Move) -> Bool {
 fn Scheduler.next_admission(edit self) -> Instruction? {
   claim if result is some(:go(move)) { @has_issued(move) and move.from is :entry }
   claim @line.now == old @line.now
+  claim if result is some(:wait_until(time)) { @line.now < time and @leaves_time(time) }
 
   var newcomer = try @queue.next_in_turn(@line)
   var moves = try admission.plan_with(@line, @plan.moves, newcomer, @policy)
@@ -188,6 +251,11 @@ export fn Scheduler.move_done(edit self, now: Int, lifted_at: Int) -> Report fai
     (departure.outcome is :completed) == not is_spoiled(was, lifted_at)
   }
 
+  // A move that didn't keep to its times upsets the plan.
+  claim if succeeds and old @line.trip is some(was) {
+    @is_upset or (lifted_at == was.move.lift_at and now == was.move.down_at)
+  }
+
   // The rack is either reported as gone, or joins the others, which are left as they were.
   claim if succeeds and old @line.trip is some(was) {
     if was.move.to is :bath(bath) {
@@ -218,6 +286,7 @@ export fn Scheduler.bath_failed(edit self, now: Int, bath: Int) fails Problem {
   claim succeeds == (old @line.now <= now <= max_time and 0 <= bath < @line.layout.baths.size)
   claim if succeeds {
     @line.is_working == (old @line.is_working).with_item_at(bath, false)
+      and @is_upset
       and are_marked(@line.racks, old @line.racks, bath)
       and is_noted(@line.trip, old @line.trip, bath, now)
   } else {
@@ -236,7 +305,7 @@ export fn Scheduler.bath_failed(edit self, now: Int, bath: Int) fails Problem {
 export fn Scheduler.bath_repaired(edit self, now: Int, bath: Int) fails Problem {
   claim succeeds == (old @line.now <= now <= max_time and 0 <= bath < @line.layout.baths.size)
   claim if succeeds {
-    @line.is_working == (old @line.is_working).with_item_at(bath, true)
+    @line.is_working == (old @line.is_working).with_item_at(bath, true) and @is_upset
   } else {
     identical(self, old self)
   }

@@ -47,7 +47,7 @@ pub type Line {
     every j in 0..i { @racks[i].id != @racks[j].id }
   }
   claim if @trip is some(trip) {
-    every rack in @racks { rack.id != trip.rack.id }
+    trip.rack.id == trip.move.rack and every rack in @racks { rack.id != trip.rack.id }
   }
   // The robot can move, and is only ever at a place on the line.
   claim @layout.robot.empty_speed > 0 and @layout.robot.loaded_speed > 0

@@ -4,7 +4,7 @@ import ../line/line { Line }
 import ../line/rack { Move, Rack }
 import ./policy { Policy }
 import ./safety
-import ./safety_rules { is_safe_plan }
+import ./safety_rules { has_exit, is_safe_plan }
 import ./search { Goal, Request }
 
 // Returns a plan that begins by taking the newcomer from the entry as soon as it can, and that
@@ -12,6 +12,13 @@ import ./search { Goal, Request }
 pub fn plan_with(line: Line, planned: [Move], newcomer: Rack, policy: Policy) -> List<Move>? {
   require newcomer.place is :entry
   claim if result is some(plan) { is_safe_plan(line, line.racks + [newcomer], plan) }
+  claim if result is some(plan) {
+    has_exit(plan, newcomer.id) and every rack in line.racks { has_exit(plan, rack.id) }
+  }
+
+  claim if result is some(plan) and planned.first() is some(first) {
+    plan.first() is some(entering) and line.set_off_time(entering) <= line.set_off_time(first)
+  }
 
   // A rescue has the robot and the rinse baths to itself.
   if planned.any(move => move.stage is :rescue | :withdrawn) { return none }
@@ -36,6 +43,13 @@ pub fn plan_with(line: Line, planned: [Move], newcomer: Rack, policy: Policy) ->
 
   if not safety.is_safe(line, line.racks + [newcomer], moves) {
     panic("the search's plan is unsafe")
+  }
+
+  proof safety_rules.safe_plan_has_exits(line, line.racks + [newcomer], moves)
+
+  // The search was asked for this too, but isn't proved.
+  if planned.first() is some(first) and line.set_off_time(moves[0]) > line.set_off_time(first) {
+    return none
   }
 
   moves

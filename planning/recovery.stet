@@ -6,6 +6,7 @@ import ../line/rack { Move, Rack, RackId }
 import ./evacuation
 import ./policy { Policy }
 import ./routes { Care, Stay }
+import ./safety_rules { has_exit }
 import ./search { Goal, Request }
 import ./way_out
 import ./way_out_rules { is_way_out }
@@ -21,6 +22,9 @@ fn Plan.care_of(self, rack: Rack) -> Care { @reduced.get(rack.id) else :full }
 // Returns a plan for every rack inside, however bad things are. The robot has to be idle.
 pub fn replan(line: Line, previous: Plan, policy: Policy) -> Plan {
   claim is_way_out(line, line.racks, result.moves)
+  claim every rack in line.racks { has_exit(result.moves, rack.id) } by {
+    way_out_rules.only_moves_reach_the_exit(line.racks, result.moves)
+  }
 
   if best_plan(line, previous, policy) is some(plan) and way_out.is_way_out(line, plan.moves) {
     return plan

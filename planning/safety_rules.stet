@@ -2,7 +2,7 @@
 
 import ../line/layout { Place }
 import ../line/line { Line }
-import ../line/rack { Move, Rack, Stage }
+import ../line/rack { Move, Rack, RackId, Stage }
 
 // The robot can make all of the moves, and they take each of the racks through its recipe.
 pub spec fn is_safe_plan(line: Line, racks: [Rack], moves: [Move]) -> Bool {
@@ -93,4 +93,20 @@ pub spec fn is_right_lift(rack: Rack, stage: Stage, soak: Int, next: Stage) -> B
 
 spec fn is_step(rack: Rack, stage: Stage, wanted: Int) -> Bool {
   if wanted == rack.recipe.size { stage is :done } else { stage is :step(step) and step == wanted }
+}
+
+// One of the moves takes the rack to the exit.
+pub spec fn has_exit(moves: [Move], rack: RackId) -> Bool {
+  any move in moves { move.rack == rack and move.to is :exit }
+}
+
+pub proof fn safe_plan_has_exits(line: Line, racks: [Rack], moves: [Move]) {
+  require is_safe_plan(line, racks, moves)
+  claim every rack in racks { has_exit(moves, rack.id) } by {
+    // Its last move can't begin another stay.
+    if moves.find_last_where(move => move.rack == rack.id) is some(last) {
+      prove leads_on(line, rack, moves, last)
+      prove moves[last].to is :exit
+    }
+  }
 }

@@ -3,7 +3,7 @@
 import ../line/layout { Place, water }
 import ../line/line { Line }
 import ../line/rack { Move, Rack }
-import ./safety_rules { is_right_bath, is_right_lift, robot_can_make }
+import ./safety_rules { has_exit, is_right_bath, is_right_lift, robot_can_make }
 
 // The robot can make all of the moves, and they leave each of the racks at the exit.
 pub spec fn is_way_out(line: Line, racks: [Rack], moves: [Move]) -> Bool {
@@ -73,4 +73,13 @@ pub spec fn is_working_water(line: Line, place: Place) -> Bool {
 
 pub spec fn has_working_water(line: Line) -> Bool {
   any i, bath in line.layout.baths { bath.chemistry == water and line.is_working.get(i) == true }
+}
+
+pub proof fn only_moves_reach_the_exit(racks: [Rack], moves: [Move]) {
+  claim every i, rack in racks_after(racks, moves) {
+    rack.id == racks[i].id
+      and (rack.place == racks[i].place or rack.place is not :exit or has_exit(moves, rack.id))
+  }
+
+  if not moves.is_empty() { only_moves_reach_the_exit(racks, moves[..moves.size - 1]) }
 }

@@ -67,6 +67,9 @@ pub type Scheduler {
   claim every method except [bath_failed, bath_repaired] {
     @line.is_working == old @line.is_working
   }
+  // The layout never changes, and the robot stays where its last move ended.
+  claim every method { @line.layout == old @line.layout }
+  claim every method except [move_done] { @line.robot == old @line.robot }
   // Whatever has happened, the plan takes each rack inside to the exit.
   claim every rack in @line.racks { has_exit(@plan.moves, rack.id) }
   claim if @line.trip is some(trip) { trip.move.to is :exit or has_exit(@plan.moves, trip.rack.id) }
@@ -81,6 +84,13 @@ pub type Scheduler {
 
 // Begins at time 0, with every bath empty and working, and the robot at the entry.
 export fn Scheduler.new(layout: Layout, policy: Policy) -> Scheduler fails BadLayout {
+  claim if succeeds {
+    result.line.layout == layout
+      and result.line.robot is :entry
+      and result.line.racks.is_empty()
+      and result.line.is_working.all(works => works)
+  }
+
   layout.validate()
   Scheduler { line: Line.new(layout), policy }
 }
@@ -165,7 +175,17 @@ export fn Scheduler.next(edit self, now: Int) -> Instruction fails Problem {
     @is_upset = is_late and 0 < now - @ask_at <= @policy.margin
   }
 
+  spec before = @line
   instruction = @next_admission() else @next_planned()
+  spec moves = moves_from(instruction, @plan.moves)
+  prove if (old self).is_upset or is_late {
+    admits(instruction) or is_way_out(@line, before.racks, moves)
+  } by {
+    if not admits(instruction) {
+      way_out_rules.ignores_the_trip(before, @line, before.racks, moves)
+    }
+  }
+
   if instruction is :wait_until(time) { @ask_at = time }
   instruction
 }
@@ -225,6 +245,7 @@ fn Scheduler.next_admission(edit self) -> Instruction? {
 
 fn Scheduler.next_planned(edit self) -> Instruction {
   claim if result is :go(move) { @has_issued(move) }
+  claim moves_from(result, @plan.moves) == old @plan.moves
   claim @line.now == old @line.now
 
   move = @plan.moves.first() else return :idle
@@ -249,6 +270,12 @@ export fn Scheduler.move_done(edit self, now: Int, lifted_at: Int) -> Report fai
 
   claim if succeeds and old @line.trip is some(was) and result.departure is some(departure) {
     (departure.outcome is :completed) == not is_spoiled(was, lifted_at)
+  }
+
+  claim if succeeds and old @line.trip is some(was) {
+    @line.trip is none and @line.robot == was.move.to and @line.now == now
+  } else {
+    identical(self, old self)
   }
 
   // A move that didn't keep to its times upsets the plan.

@@ -52,12 +52,35 @@ pub spec fn Layout.has(self, place: Place) -> Bool {
 
 // Returns how long the robot takes to get from one place to another with no rack.
 pub inline fn Layout.travel_time(self, from: Place, to: Place) -> Int {
+  claim is_time_between(self, from, to, @robot.empty_speed, result)
+
   time_to_cover(@distance(from, to), @robot.empty_speed)
 }
 
 // Returns how long a rack is out of the baths, from the start of its lift until it's set down.
 pub inline fn Layout.carry_time(self, from: Place, to: Place) -> Int {
+  claim is_time_between(
+    self,
+    from,
+    to,
+    @robot.loaded_speed,
+    result - @robot.lift_time - @robot.lower_time,
+  )
+
   time_to_cover(@distance(from, to), @robot.loaded_speed) + @robot.lift_time + @robot.lower_time
+}
+
+// This is the first whole millisecond by which the robot can have gone along the rail from one
+// place to the other.
+spec fn is_time_between(layout: Layout, from: Place, to: Place, speed: Int, time: Int) -> Bool {
+  opaque
+  gap = (mark_on_rail(layout, to) - mark_on_rail(layout, from)).abs()
+  (time - 1) * speed < gap * 1000 <= time * speed
+}
+
+spec fn mark_on_rail(layout: Layout, place: Place) -> Int {
+  if place is :bath(bath) { return layout.baths.get(bath)?.position else 0 }
+  if place is :entry { layout.entry } else { layout.exit }
 }
 
 inline fn Layout.distance(self, from: Place, to: Place) -> Millimeters {

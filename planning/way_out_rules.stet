@@ -83,3 +83,11 @@ pub proof fn only_moves_reach_the_exit(racks: [Rack], moves: [Move]) {
 
   if not moves.is_empty() { only_moves_reach_the_exit(racks, moves[..moves.size - 1]) }
 }
+
+// A way out is still one after its first move has been issued.
+pub proof fn ignores_the_trip(before: Line, after: Line, racks: [Rack], moves: [Move]) {
+  require after.layout == before.layout and after.is_working == before.is_working
+  require after.robot == before.robot and after.now == before.now
+  require is_way_out(before, racks, moves)
+  claim is_way_out(after, racks, moves)
+}

@@ -73,6 +73,8 @@ pub type Scheduler {
   // Whatever has happened, the plan takes each rack inside to the exit.
   claim every rack in @line.racks { has_exit(@plan.moves, rack.id) }
   claim if @line.trip is some(trip) { trip.move.to is :exit or has_exit(@plan.moves, trip.rack.id) }
+  // A rack keeps its place at the entry until it's admitted.
+  claim every pub method except [arrive, next] { @queue.racks() == (old self).queue.racks() }
   // Only `next` changes the plan, or forgets that it was upset.
   claim every pub method except [next] {
     @plan.moves == old @plan.moves and (@is_upset or not old @is_upset)
@@ -97,6 +99,16 @@ export fn Scheduler.new(layout: Layout, policy: Policy) -> Scheduler fails BadLa
 
 // Reports that a rack is waiting at the entry. Its id may be used again once it has left.
 export fn Scheduler.arrive(edit self, now: Int, id: RackId, recipe: [Step]) fails Problem {
+  claim if succeeds {
+    @queue.racks().last() is some(rack)
+      and @queue.racks() == (old self).queue.racks() + [rack]
+      and rack.id == id
+      and rack.recipe == recipe
+      and rack.stage is :waiting
+  } else {
+    identical(self, old self)
+  }
+
   @check_time(now)
   if @present.has(id) { fail :duplicate_rack }
   if recipe.is_empty() { fail :empty_recipe }
@@ -149,6 +161,12 @@ export fn Scheduler.next(edit self, now: Int) -> Instruction fails Problem {
       and not (old self).stands_at(now)
       and not admits(result) {
     is_way_out(@line, old @line.racks, moves_from(result, @plan.moves))
+  }
+
+  claim if succeeds and admits(result) {
+    @has_taken_from((old self).queue.racks())
+  } else {
+    @queue.racks() == (old self).queue.racks()
   }
 
   // No rack inside is forgotten or changed, so an admission's plan has to cover them all.
@@ -206,6 +224,14 @@ spec fn moves_from(instruction: Instruction, planned: [Move]) -> [Move] {
   if instruction is :go(move) { [move] + planned } else { planned }
 }
 
+// The trip's rack is one of those that were waiting, as it arrived, and the others still wait.
+spec fn Scheduler.has_taken_from(self, waiting: [Rack]) -> Bool {
+  trip = @line.trip else return false
+  any i, rack in waiting {
+    trip.rack == Rack { ..rack, due: trip.rack.due } and @queue.racks() == waiting.without(i)
+  }
+}
+
 // The move is under way. The robot can reach its lift, and its bath works and is empty. If it
 // admits a rack, then it's the start of a safe plan for that rack and all those inside.
 spec fn Scheduler.has_issued(self, move: Move) -> Bool {
@@ -227,6 +253,11 @@ fn Scheduler.next_admission(edit self) -> Instruction? {
   claim if result is some(:go(move)) { @has_issued(move) and move.from is :entry }
   claim @line.now == old @line.now
   claim if result is some(:wait_until(time)) { @line.now < time and @leaves_time(time) }
+  claim if result is some(:go(_)) {
+    @has_taken_from((old self).queue.racks())
+  } else {
+    @queue.racks() == (old self).queue.racks()
+  }
 
   var newcomer = try @queue.next_in_turn(@line)
   var moves = try admission.plan_with(@line, @plan.moves, newcomer, @policy)
@@ -245,7 +276,7 @@ fn Scheduler.next_admission(edit self) -> Instruction? {
 
 fn Scheduler.next_planned(edit self) -> Instruction {
   claim if result is :go(move) { @has_issued(move) }
-  claim moves_from(result, @plan.moves) == old @plan.moves
+  claim moves_from(result, @plan.moves) == old @plan.moves and not admits(result)
   claim @line.now == old @line.now
 
   move = @plan.moves.first() else return :idle
@@ -350,7 +381,11 @@ export fn Scheduler.bath_repaired(edit self, now: Int, bath: Int) fails Problem 
 export fn Scheduler.planned_moves(self) -> List<Move> { @plan.moves }
 
 // Returns the racks at the entry that haven't been admitted, in the order of their arrival.
-export fn Scheduler.waiting_racks(self) -> List<RackId> { @queue.ids() }
+export fn Scheduler.waiting_racks(self) -> List<RackId> {
+  claim result == @queue.racks().map(rack => rack.id)
+
+  @queue.ids()
+}
 
 // Returns the overstays that are still growing, with their lengths so far. It leaves out the rack
 // of a move that's under way, since only `move_done` says when that one was lifted.

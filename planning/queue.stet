@@ -13,11 +13,22 @@ pub type Queue {
 
 pub fn Queue.new() -> Queue { Queue {} }
 
+// The waiting racks, in the order of their arrival.
+pub spec fn Queue.racks(self) -> [Rack] { @held + @others.items() }
+
+// The position in `racks` of the rack whose turn it is.
+pub spec fn Queue.turn(self) -> Int { @held.size }
+
 pub fn Queue.push(edit self, take rack: Rack) { @others.push_back(rack) }
 
 // Returns the rack whose turn it is, and leaves it in the queue.
 pub fn Queue.next_in_turn(edit self, line: Line) -> Rack? {
+  claim @racks() == (old self).racks()
+  claim result == @racks().get(@turn())
+
   while @others.first() is some(rack) {
+    invariant @racks() == (old self).racks()
+
     if routes.has_baths_for(line, rack.recipe) { return rack }
     @held.push(@others.remove(0))
   }
@@ -30,7 +41,13 @@ pub fn Queue.end_turn(edit self) { @others.remove(0) }
 
 // Gives the racks that were passed over their places back, for when a bath has been repaired.
 pub fn Queue.release_held(edit self) {
-  while @held.pop() is some(rack) { @others.push_front(rack) }
+  claim @racks() == (old self).racks() and @turn() == 0
+
+  while @held.pop() is some(rack) {
+    invariant @racks() == (old self).racks()
+
+    @others.push_front(rack)
+  }
 }
 
 pub fn Queue.ids(self) -> List<RackId> { @held.map(rack => rack.id) + @others.map(rack => rack.id) }

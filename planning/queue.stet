@@ -43,11 +43,7 @@ pub fn Queue.end_turn(edit self) { @others.remove(0) }
 pub fn Queue.release_held(edit self) {
   claim @racks() == (old self).racks() and @turn() == 0
 
-  while @held.pop() is some(rack) {
-    invariant @racks() == (old self).racks()
-
-    @others.push_front(rack)
-  }
+  while @held.pop() is some(rack) { @others.push_front(rack) }
 }
 
 pub fn Queue.ids(self) -> List<RackId> { @held.map(rack => rack.id) + @others.map(rack => rack.id) }

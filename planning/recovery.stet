@@ -89,11 +89,13 @@ fn best_care(line: Line, rack: Rack) -> Care {
 // Asks for less and less, until there's a plan. With no deadlines there should be one, since a rack
 // can always leave a rinse bath, or else enter one.
 fn first_plan(line: Line, previous: Plan, ideal: [Goal], policy: Policy) -> Plan? {
+  if attempt(line, previous, ideal, policy) is some(plan) { return plan }
+
   as_before = limited_by(ideal, previous)
-  var offers: List<List<Goal>> = [copy ideal]
-  offers.push_unique(as_before)
-  for i in reverse 0..as_before.size {
-    var goals = making_way(line, as_before)
+  var offers: List<List<Goal>> = [copy as_before]
+  essential = making_way(line, as_before)
+  for i in reverse 0..essential.size {
+    var goals = copy essential
     goals[i] = at_most(goals[i], :protect)
     offers.push_unique(goals)
   }
@@ -102,6 +104,7 @@ fn first_plan(line: Line, previous: Plan, ideal: [Goal], policy: Policy) -> Plan
     offers.push_unique(ideal.map(goal => at_most(goal, care)))
   }
 
+  offers.retain(goals => goals != ideal)
   offers.sort_by(goals => goals.count(goal => goal.care is :salvage))
   first_attempt(line, previous, offers, policy)
 }

@@ -105,6 +105,7 @@ export fn Scheduler.arrive(edit self, now: Int, id: RackId, recipe: [Step]) fail
       and rack.id == id
       and rack.recipe == recipe
       and rack.stage is :waiting
+      and @is_upset == old @is_upset
   } else {
     identical(self, old self)
   }
@@ -152,7 +153,7 @@ export fn Scheduler.next(edit self, now: Int) -> Instruction fails Problem {
       and old @line.trip is none
       and (old self).stands_at(now)
       and not admits(result) {
-    moves_from(result, @plan.moves) == old @plan.moves
+    moves_from(result, @plan.moves) == old @plan.moves and not @is_upset
   }
 
   // Otherwise there's a new one, which takes every rack out.
@@ -309,9 +310,9 @@ export fn Scheduler.move_done(edit self, now: Int, lifted_at: Int) -> Report fai
     identical(self, old self)
   }
 
-  // A move that didn't keep to its times upsets the plan.
+  // A move upsets the plan if it didn't keep to its times, and not otherwise.
   claim if succeeds and old @line.trip is some(was) {
-    @is_upset or (lifted_at == was.move.lift_at and now == was.move.down_at)
+    @is_upset == (old @is_upset or lifted_at != was.move.lift_at or now != was.move.down_at)
   }
 
   // The rack is either reported as gone, or joins the others, which are left as they were.

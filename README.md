@@ -63,7 +63,7 @@ int main() {
 Faults are reported by `bath_failed` and `bath_repaired`. `planned_moves`, `waiting_racks` and
 `overstays` show how things stand. out/hoist.h describes every call and type. A call with bad input
 throws, and changes nothing. If one of the library's own checks fails, that's a bug, and it aborts
-the process.
+the process, unless "How sure you can be" says otherwise.
 
 ## Being late
 
@@ -83,25 +83,57 @@ is reported with its exact length. Beyond the margin, a rack may overstay or hav
 
 **Checked on every call.** The planner's search isn't proved, so its answers are checked. It's proved
 that no move is issued without passing, and that passing means the following.
-- A rack is admitted only with a plan that takes it, and every rack inside, through each remaining
-  step in order and within its limits, in working baths that no other rack is in, with time for the
-  robot's empty travel.
+- A rack is admitted only if it and every rack inside are unharmed so far, and those inside are in
+  working baths. Its plan takes them all through each remaining step in order and within its limits,
+  in working baths that no other rack is in, with time for the robot's empty travel.
 - A bath holds one rack at a time. No move goes to a bath that's in use or out of order, or has a
   lift that the robot can't reach in time.
+- A wait for an admission ends in time for the next planned move.
 
-**Proved.**
+**Proved,** for calls that return.
+- After a failure, a repair, a move that missed its times or an ask that's too late for the next
+  move, `next` makes a plan for every rack inside, once the robot is free. The robot can make its
+  moves, in working baths that no other rack is in. Only an unharmed rack goes on with its recipe,
+  and any other leaves rinsed, if any water works.
+- That holds even if the search finds no plan, or a bad one. The racks are then evacuated one at a
+  time, which gives up their recipes and may let them overstay. Working out those moves always ends,
+  and can only panic if they'd run millions of years past `max_time`.
+- `next` is only busy during a move, and only idle when the baths are empty. It never waits past the
+  time to set off for the next planned move. Until something upsets a plan or a rack is admitted, it
+  issues that plan's moves in order.
 - `move_done` reports an overstay exactly when the lift is past the step's limit, with its exact
-  length. It times the rack's next soak from the reported set-down.
-- `move_done` marks a rack that broke a limit, keeps that mark, and never calls such a rack completed.
+  length. It times the rack's next soak from the reported set-down. `overstays` lists just the racks
+  that are past their limits, with exact lengths, leaving out one whose move is under way.
+- A bath is out of use from `bath_failed` until `bath_repaired`. A rack that's in it meanwhile is
+  marked, even if its move had been issued, unless its lift had begun.
+- A rack that reaches the exit is called completed exactly if it was never diverted, and each of its
+  soaks was within its limits, in a bath that didn't fail.
+- No rack is lost. One that arrives keeps its recipe, and waits until it's admitted. It then stays
+  on record, with a move to the exit in the plan or under way, until `move_done` says that it has
+  left.
+- Travel and carry times follow from the positions and speeds, rounded up to a millisecond.
+
+The proofs stop at the search. It isn't proved to end, and its indexes and sums are checked as it
+runs, so a bug there could still abort the process. They also believe what the caller reports, and
+don't cover the C++ class.
+
+**Only tested, against an exhaustive search** of every schedule, on random lines of 3 to 5 baths with
+no `search_limit`:
+- A rack is admitted, in its turn, as soon as any schedule allows that keeps NOTES.md's rules of
+  admission. This is only compared with a margin of 0, and while the plan hasn't just been upset.
+- No overstay could be avoided, except by causing another, and no rescue, except by harming another
+  rack. The comparison keeps NOTES.md's rules too, such as never rescuing a rack from working water.
+  It doesn't ask that an overstay be as short as possible.
+
+With a `search_limit`, the search can miss a plan that would have admitted a rack sooner, rescued
+fewer, or avoided an overstay after a fault.
 
 **Only tested,** by examples, against a separate model of the plant on random lines, and by the C++
 simulator:
-- The distances that travel times come from, the queue at the entry, the marking of failed baths
-  and the racks in them, and the list that `overstays` gives.
 - That every rack gets in and out, and that lateness within the margin, yours or the robot's, harms
   none, on the terms above.
-- Replanning and rescues. The search is bounded by `search_limit`, so it can miss a plan that would
-  have admitted a rack sooner, rescued fewer, or avoided an overstay after a fault.
+- That the search passes its checks, so that the evacuation is never needed.
+- Which arrivals are refused, whether a departure says rinsed or unrinsed, and its count of steps.
 
 On the demo's 8 baths, a decision took up to about 1 ms. On 40 baths with 17 racks inside, it took up
 to 10 ms, or 80 ms after a fault.
@@ -112,7 +144,7 @@ to 10 ms, or 80 ms after a fault.
 |-|-|
 | hoist.stet | The calls that C++ makes |
 | line/ | The layout, the racks, and what has happened to them |
-| planning/ | The search, admission, recovery, and the safety check |
-| tests/ | The model of the plant, and random shifts on it |
+| planning/ | The search, admission, recovery, the evacuation, and the checks of their plans |
+| tests/ | The model of the plant, random shifts on it, and the exhaustive search |
 | hosts/cpp/ | The C++ class, the simulator, the demo and their tests, which test/hosts.sh runs |
 | NOTES.md | Open questions, and the rules that the spec leaves out |

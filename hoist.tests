@@ -117,6 +117,22 @@ test "later moves get their margin back if the caller was late by no more than i
   expect hoist.last_soak() == 50 + margin_after
 }
 
+test "asking late after a move, when that move was asked for late, harms no rack" {
+  var hoist = scheduler(margin: 8)
+  hoist.arrive(0, 1, [step(etch, 90, 120), step(etch, 150, 170)])
+  hoist.arrive(0, 2, [step(acid, 50, 70), step(water, 30, 530), step(water, 90, 110)])
+
+  // For each move, how late the caller asks after the move before it, and then after its wait.
+  for (after_move, after_wait) in [(0, 0), (0, 0), (0, 8), (4, 0), (0, 0), (0, 0), (0, 8)] {
+    var instruction = hoist.next(hoist.line.now + after_move)
+    if instruction is :wait_until(time) { instruction = hoist.next(time + after_wait) }
+    :go(move) = instruction else panic("each move has one wait at most")
+    expect hoist.move_done(move.down_at, move.lift_at).overstay is none
+  }
+
+  expect hoist.next(hoist.line.now) == :idle
+}
+
 test "a slow carry doesn't count as the caller asking late" {
   var hoist = scheduler(margin: 8)
   hoist.arrive(0, 1, [step(acid, 60, 86), step(water, 50, 500)])

@@ -9,8 +9,11 @@ import ../planning/policy { Policy }
 import ./plant { Load, Plant }
 
 // In a `slow` shift, the caller and the robot together make each move late by up to the margin, and
-// no step's limits are closer than twice that.
-type Luck = perfect | slow | bad
+// no step's limits are closer than twice that. With a `slow_caller`, the robot has no part in that,
+// so it's never a late move that brings a new plan.
+type Luck = perfect | slow | slow_caller | bad
+
+fn Luck.is_slow(self) -> Bool { self is :slow | :slow_caller }
 
 type Shift {
   hoist: Scheduler,
@@ -62,7 +65,7 @@ fn Shift.arrive(edit self, id: Int) {
   for _ in 0..@rng.between(1, 5) {
     bath = @plant.layout.baths[@rng.below(@plant.layout.baths.size)]
     min_soak = u32(@rng.below(300))
-    slack = [0, 5, 40, 1000][@rng.below(4)] + if @luck is :slow { 2 * @margin } else { 0 }
+    slack = [0, 5, 40, 1000][@rng.below(4)] + if @luck.is_slow() { 2 * @margin } else { 0 }
     recipe.push(Step { chemistry: bath.chemistry, min_soak, max_soak: u32(min_soak + slack) })
   }
 
@@ -96,11 +99,15 @@ fn Shift.repair(edit self, bath: Size) {
 
 // Returns a slow shift's next delay, which is none, some or all of what's left of the margin.
 fn Shift.small_delay(edit self) -> Int {
-  if @luck is not :slow { return 0 }
+  if not @luck.is_slow() { return 0 }
   left = @margin - @lateness
   delay = [0, @rng.between(0, left), left][@rng.below(3)]
   @lateness += delay
   delay
+}
+
+fn Shift.robot_delay(edit self) -> Int {
+  if @luck is :slow_caller { 0 } else { @small_delay() }
 }
 
 // Lets time pass until the caller asks for a move, which it ought to do at `due`.
@@ -108,22 +115,40 @@ fn Shift.wait_to_ask(edit self, due: Int) {
   @pass_time(due + @small_delay())
 
   // No bath has failed, but this report upsets the plan.
-  if @luck is :slow and @rng.chance(0.05) { @repair(0) }
+  if @luck.is_slow() and @rng.chance(0.05) { @repair(0) }
 }
 
 fn is_flawless(report: Report) -> Bool {
   report.overstay is none and (report.departure is none or report.departure?.outcome == :completed)
 }
 
+// Expects that any one of the moves could use up the whole margin, in its lift or in its carry, and
+// the others still keep their times and harm no rack. So a plan that's too tight shows at once, and
+// not only when a delay happens to find its weak spot.
+fn Shift.expect_margin(self, moves: [Move]) {
+  var plant = copy @plant
+  for i, move in moves {
+    for lift_at in [move.lift_at, move.lift_at + @margin] {
+      var late = copy plant
+      expect is_flawless(late.make(Move { ..move, lift_at, down_at: move.down_at + @margin }))
+      expect late.rehearse(moves[i + 1..]).all(is_flawless)
+    }
+
+    _ = plant.make(move)
+  }
+}
+
 fn Shift.make(edit self, move: Move) {
-  rehearsal = @plant.rehearse([move] + @hoist.planned_moves())
+  moves = [move] + @hoist.planned_moves()
+  rehearsal = @plant.rehearse(moves)
   if move.from is :entry { expect rehearsal.all(is_flawless) }
+  if @luck.is_slow() and @lateness == 0 { @expect_margin(moves) }
   expect move.lift_at == @plant.now + @plant.travel(move.from)
 
-  @pass_time(move.lift_at + @small_delay())
+  @pass_time(move.lift_at + @robot_delay())
   lifted_at = @plant.now
   report = @plant.lift(move)
-  @pass_time(lifted_at + move.down_at - move.lift_at + @small_delay())
+  @pass_time(lifted_at + move.down_at - move.lift_at + @robot_delay())
   @plant.lower(move)
   expect @hoist.move_done(@plant.now, lifted_at) == report
   @reports.push(report)
@@ -142,10 +167,11 @@ fn Shift.run(edit self, racks: Size) {
     match @hoist.next(@plant.now) {
       :go(move) => {
         @make(move)
-        if @rng.chance(0.3) { @wait_to_ask(@plant.now) }
+        if @luck is :slow_caller or @rng.chance(0.3) { @wait_to_ask(@plant.now) }
       }
       :wait_until(time) => {
         expect time > @plant.now
+        if @luck.is_slow() { @expect_margin(@hoist.planned_moves()) }
         @wait_to_ask(time)
       }
       :idle => {
@@ -170,6 +196,12 @@ test "with no mishaps, every rack is completed" (seed: Int) {
 
 test "with delays within the margin, every rack is completed" (seed: Int) {
   var shift = Shift.new(seed, luck: :slow)
+  shift.run(12)
+  expect shift.reports.all(is_flawless)
+}
+
+test "with a caller that's late within the margin, every rack is completed" (seed: Int) {
+  var shift = Shift.new(seed, luck: :slow_caller)
   shift.run(12)
   expect shift.reports.all(is_flawless)
 }

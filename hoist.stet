@@ -190,8 +190,9 @@ export fn Scheduler.next(edit self, now: Int) -> Instruction fails Problem {
 
     // Asking late uses up some of the next move's margin, and the new plan may have cut every later
     // move's to match. So it stays upset, as after a late lift, and is made again when that move is
-    // done. That gives the others their whole margin back.
-    @is_upset = is_late and 0 < now - @ask_at <= @policy.margin
+    // done. That gives the others their whole margin back. The caller's lateness counts even if the
+    // move wasn't overdue, since the plan that it's measured by may itself have been put off.
+    @is_upset = not @plan.moves.is_empty() and 0 < now - @ask_at <= @policy.margin
   }
 
   spec before = @line

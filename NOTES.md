@@ -1,6 +1,21 @@
 # Notes
 
 ## Open questions
+- Should a harmed rack always get `rescue_rinse` in water? Today, if it's in a rinse of its own
+  recipe, that step's minimum is enough. So with a step of 0 to 10 minutes, a rack that overstayed
+  in acid can leave after 0 ms in water, and be reported as rinsed. Keeping it longer would tie up
+  the water, and a step with a low upper limit would need a second dip (see the last question).
+- After a fault, should a new plan look for an order of moves that keeps the margin? Today it takes
+  the first order that works with none, and fits in what it can. On a line of 40 baths with frequent
+  failures, 800 racks had no overstay with the robot on time, but 64 with each lift 900 ms late and
+  a margin of 1000. A trial that searched again with the margin had 8, and completed more racks. It
+  would change the plans that follow a fault, even for a caller that's on time.
+- Should another rack's recipe be given up to shorten an overstay that can't be prevented? Today it
+  isn't. With one bath of water, a rack that's 1 ms over its limit can stay in acid for the whole of
+  another's 30-minute rinse.
+- Should `overstays` list the rack of a move that's under way? Today it doesn't, since only
+  `move_done` says when the lift was. So if the robot jams on its way to a rack, that rack's
+  overstay isn't shown until the move ends. The caller would have to report each lift as it begins.
 - May a rack be moved from one bath of working water to another, outside its recipe? Today it never
   is. If the exit is far off, that short move would now and then leave the robot time to prevent an
   overstay. But it would also replace a rinse that has an upper limit with one that has none.
@@ -13,7 +28,8 @@
 3. A bath holds one rack at a time, and no rack is sent to a bath that's known to have failed.
 4. Every overstay is reported, with its exact length.
 5. After a fault or a late move there's still a plan for every rack inside, and one that can't
-   finish its recipe leaves by way of rinse water, if any works.
+   finish its recipe leaves by way of rinse water, if any works, unless its move to the exit had
+   already been issued.
 6. No rack is lost, and none is called completed unless each of its soaks was within its limits.
 7. Lateness within the margin never harms a rack, whether it's the robot's or the caller's, if no
    bath fails and each step's limits are at least twice the margin apart. README.md says how it adds
@@ -34,6 +50,8 @@
   ahead of completing recipes, and then favors the racks with the most steps done.
 - One rack may be given up to complete several that have fewer steps done. A choice between two
   isn't reopened just because the one that lost has since done more steps.
+- A new plan keeps the whole margin if its order of moves allows, or else half, a quarter and so on.
+- An overstay that can't be prevented isn't shortened at the cost of another rack's recipe.
 - No rack is put into a soak that it's planned to overstay.
 - A rack that overstayed, was lifted early or was in a bath that failed goes no further with its
   recipe, even if the bath is repaired. Its stay there keeps its upper limit.
@@ -44,6 +62,8 @@
 - To prevent an overstay, another rack's soak may be cut short. So may the soak of a rack that won't
   be completed anyway, for one that can be. A rinse is never cut to less than `rescue_rinse`. A
   rescue's own rinse has no upper limit.
+- A rack that leaves its recipe during a rinse is unloaded from there. If that step's minimum is
+  less than `rescue_rinse`, it's enough for the rack to be reported as rinsed.
 - A rescued rack doesn't resume its recipe. It's rinsed and unloaded, with a count of the steps that
   it finished, and the caller may send it in again with the rest.
 - An issued move can't be called back. If a bath fails while a rack is on its way there, the rack is

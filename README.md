@@ -79,6 +79,9 @@ That holds however many moves in a row are late. The margin doesn't cover a move
 However late you ask, the robot is never given a move that it can't reach in time, and any overstay
 is reported with its exact length. Beyond the margin, a rack may overstay or have to be rescued.
 
+After a bath fails, or a delay beyond the margin, the racks that are inside may be left with less
+margin, or none. Until they've left, even a small delay can harm them.
+
 ## How sure you can be
 
 **Checked on every call.** The planner's search isn't proved, so its answers are checked. It's proved
@@ -94,7 +97,10 @@ that no move is issued without passing, and that passing means the following.
 - After a failure, a repair, a move that missed its times or an ask that's too late for the next
   move, `next` makes a plan for every rack inside, once the robot is free. The robot can make its
   moves, in working baths that no other rack is in. Only an unharmed rack goes on with its recipe,
-  and any other leaves rinsed, if any water works.
+  and any other is planned to leave by way of water, if any works. How soon it gets there isn't
+  proved. Its rinse lasts at least `rescue_rinse`, or for a rinse in its own recipe, that step's
+  minimum if it's shorter. A rack that's harmed once its move to the exit has been issued can still
+  leave unrinsed.
 - That holds even if the search finds no plan, or a bad one. The racks are then evacuated one at a
   time, which gives up their recipes and may let them overstay. Working out those moves always ends,
   and can only panic if they'd run millions of years past `max_time`.
@@ -131,7 +137,7 @@ fewer, or avoided an overstay after a fault.
 **Only tested,** by examples, against a separate model of the plant on random lines, and by the C++
 simulator:
 - That every rack gets in and out, and that lateness within the margin, yours or the robot's, harms
-  none, on the terms above.
+  none, on the terms above. The plans are tried with each move late by the whole margin.
 - That the search passes its checks, so that the evacuation is never needed.
 - Which arrivals are refused, whether a departure says rinsed or unrinsed, and its count of steps.
 

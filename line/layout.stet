@@ -27,7 +27,8 @@ pub data Layout {
   exit: Millimeters,
   baths: List<Bath>,
   robot: Robot,
-  // How long a rescued rack stays in water, at least, before it's unloaded.
+  // How long a rescued rack stays in water, at least, before it's unloaded. If it's already in a
+  // rinse of its own recipe, that step's `min_soak` is enough, even if it's shorter.
   rescue_rinse: Millis,
 }
 

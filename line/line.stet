@@ -4,8 +4,9 @@
 import ./layout { Chemistry, Layout, Place, water }
 import ./rack { Move, Overstay, Rack, RackId, Stage }
 
-// `completed` means that every soak of the recipe was within its limits, in a working bath. Any
-// other rack is `rinsed` if it comes from a rinse in working water, and otherwise `unrinsed`.
+// `completed` means that the rack was never diverted, and every soak of the recipe was within its
+// limits, in a working bath. Any other rack is `rinsed` if it comes from a rinse in working water,
+// and otherwise `unrinsed`. The layout's `rescue_rinse` says how long that rinse has to be.
 pub type Outcome = completed | rinsed | unrinsed
 
 // A rack has reached the exit. It finished `steps_done` steps before anything went wrong.

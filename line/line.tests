@@ -48,6 +48,23 @@ test "a rescued rack has no limit on its rinse" {
   expect report == Report { overstay: none, departure: departure(:rinsed, 1) }
 }
 
+test "a rack that was harmed before its rinse needs a rescue's, and an unharmed one its step's" {
+  (lifted_at, rinse, outcome) = each(
+    (99, 49, Outcome.unrinsed),
+    (99, 50, Outcome.rinsed),
+    (121, 49, Outcome.unrinsed),
+    (121, 50, Outcome.rinsed),
+    (100, 9, Outcome.unrinsed),
+    (100, 10, Outcome.rinsed),
+  )
+
+  var line = Line.new(row([acid, water]))
+  put(edit line, 7, [step(acid, 100, 120), step(water, 10, 20)], 0)
+  _ = line.carry(:bath(1), :step(1), lifted_at)
+  report = line.carry(:exit, :withdrawn, line.now + rinse)
+  expect report.overstay is none and report.departure?.outcome == outcome
+}
+
 test "a repair doesn't clear the rack that was in the bath" {
   var line = soaking()
   line.fail_bath(0)

@@ -7,7 +7,9 @@
 import ./line/layout { BadLayout, Layout }
 import ./line/line { Line, Report }
 import ./line/rack { Move, Overstay, Rack, RackId, Step }
-import ./line/report_rules { are_exact, are_marked, is_exact, is_noted, is_set_down, is_spoiled }
+import ./line/report_rules {
+  are_exact, are_marked, has_had_its_rinse, is_exact, is_noted, is_set_down, is_spoiled,
+}
 import ./planning/admission
 import ./planning/policy { Policy }
 import ./planning/queue { Queue }
@@ -305,6 +307,11 @@ export fn Scheduler.move_done(edit self, now: Int, lifted_at: Int) -> Report fai
     (departure.outcome is :completed) == not is_spoiled(was, lifted_at)
   }
 
+  claim if succeeds and old @line.trip is some(was) and result.departure is some(departure) {
+    (departure.outcome is :rinsed)
+      == (is_spoiled(was, lifted_at) and has_had_its_rinse(@line.layout, was, lifted_at))
+  }
+
   claim if succeeds and old @line.trip is some(was) {
     @line.trip is none and @line.robot == was.move.to and @line.now == now
   } else {
@@ -322,7 +329,7 @@ export fn Scheduler.move_done(edit self, now: Int, lifted_at: Int) -> Report fai
       result.departure is none
         and @line.racks.last() is some(rack)
         and @line.racks == old @line.racks + [rack]
-        and is_set_down(rack, was, lifted_at, now)
+        and is_set_down(@line.layout, rack, was, lifted_at, now)
         and @line.is_working.get(bath) == not rack.has_bath_failed
     } else {
       result.departure?.rack == was.rack.id and @line.racks == old @line.racks

@@ -1,5 +1,6 @@
 // What a report has to say, in the spec's terms. These are only used in claims.
 
+import ./layout { Layout, Place, water }
 import ./line { Trip }
 import ./rack { Overstay, Rack }
 
@@ -34,13 +35,33 @@ pub spec fn is_spoiled(trip: Trip, lifted_at: Int) -> Bool {
     or not limits.min_soak <= lifted_at - rack.since <= limits.max_soak
 }
 
+// By a lift at this time, the trip's rack has had a rescue's rinse, in water that didn't fail. Its
+// step's minimum is enough only if it was unharmed when it went in.
+pub spec fn has_had_its_rinse(layout: Layout, trip: Trip, lifted_at: Int) -> Bool {
+  rack = trip.rack
+  soak = lifted_at - rack.since
+  is_water(layout, rack.place)
+    and not rack.has_bath_failed
+    and not (trip.source_failed_at is some(time) and time < lifted_at)
+    and (soak >= layout.rescue_rinse
+      or (not rack.is_off_recipe
+        and rack.stage is :step(step)
+        and rack.recipe.get(step) is some(limits)
+        and soak >= limits.min_soak))
+}
+
+spec fn is_water(layout: Layout, place: Place) -> Bool {
+  place is :bath(bath) and layout.baths.get(bath)?.chemistry == water
+}
+
 // The trip has begun a new stay for the rack, which is timed from `now`. Any harm is remembered,
-// and none is made up.
-pub spec fn is_set_down(after: Rack, trip: Trip, lifted_at: Int, now: Int) -> Bool {
+// and none is made up. In water, a harmed rack is on a rescue's rinse.
+pub spec fn is_set_down(layout: Layout, after: Rack, trip: Trip, lifted_at: Int, now: Int) -> Bool {
+  is_rescued = is_spoiled(trip, lifted_at) and is_water(layout, trip.move.to)
   after.id == trip.rack.id
     and after.recipe == trip.rack.recipe
     and after.place == trip.move.to
-    and after.stage == trip.move.stage
+    and after.stage == (if is_rescued { :rescue } else { trip.move.stage })
     and after.since == now
     and after.is_off_recipe == is_spoiled(trip, lifted_at)
 }

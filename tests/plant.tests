@@ -121,7 +121,9 @@ pub fn Plant.lower(edit self, move: Move) {
     return
   }
 
-  step = if move.stage is :step(step) { some(step) } else { none }
+  // A rack that's already harmed when it's set down in water is on a rescue's rinse.
+  is_rescued = @loads[move.rack].is_spoiled and @layout.baths[bath].chemistry == water
+  step = if move.stage is :step(step) and not is_rescued { some(step) } else { none }
   @loads[move.rack] = Load {
     ..@loads[move.rack],
     place: move.to,

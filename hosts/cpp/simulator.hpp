@@ -75,6 +75,13 @@ class Simulator {
     RackId rack;
     Time since;
     std::optional<hoist_Step> step;  // none in a rescue's rinse
+    std::optional<Time> failed_at;   // when its bath first failed during this stay
+  };
+
+  // What a soak did to its rack. `overstay` is negative if the lift was before the upper limit.
+  struct Lift {
+    Time overstay = 0;
+    bool is_harmed = false;
   };
 
   static void require(bool condition, const char* otherwise) {
@@ -99,6 +106,10 @@ class Simulator {
         scheduler_.arrive(event.time, event.subject, event.recipe);
       } else if (event.kind == Event::failure) {
         failed_.insert(event.subject);
+        auto in_it = occupants_.find(event.subject);
+        if (in_it != occupants_.end() && !in_it->second.failed_at) {
+          in_it->second.failed_at = event.time;
+        }
         scheduler_.bath_failed(event.time, event.subject);
       } else {
         failed_.erase(event.subject);
@@ -128,42 +139,48 @@ class Simulator {
 
     move.lift_at += delay.lift;
     advance_to(move.lift_at);
-    Time overstay = lift(move);
+    Lift lifted = lift(move);
     move.down_at = now_ + robot.lift_time + drive_to(move.to, robot.loaded_speed) +
                    robot.lower_time + delay.carry;
     advance_to(move.down_at);
-    lower(move);
+    lower(move, lifted.is_harmed);
 
     hoist_Report report = scheduler_.move_done(now_, move.lift_at);
+    Time overstay = lifted.overstay;
     require(report.overstay.is_some == (overstay > 0), "an overstay was missed or made up");
     require(overstay <= 0 || report.overstay.value.length == overstay, "an overstay is inexact");
     count(report);
     on_move(move, report);
   }
 
-  // Returns how far past its upper limit the rack was, which is negative if it was early.
-  Time lift(const hoist_Move& move) {
-    if (move.from.kind != hoist_Place_bath) return 0;
+  Lift lift(const hoist_Move& move) {
+    if (move.from.kind != hoist_Place_bath) return {};
     Occupant occupant = occupants_.at(move.from.bath);
     occupants_.erase(move.from.bath);
     require(occupant.rack == move.rack, "the rack isn't in that bath");
-    if (!occupant.step) return 0;
-
     Time soak = now_ - occupant.since;
+    if (!occupant.step) {
+      require(soak >= layout_.rescue_rinse || occupant.failed_at, "a rescue's rinse was cut short");
+      return {};
+    }
+
     require(soak >= occupant.step->min_soak || move.stage.kind == hoist_Stage_rescue ||
                 move.stage.kind == hoist_Stage_withdrawn,
             "a soak was cut short, and not for a rescue");
-    return soak - occupant.step->max_soak;
+    Time overstay = soak - occupant.step->max_soak;
+    return {overstay, overstay > 0 || occupant.failed_at.value_or(now_) < now_};
   }
 
-  void lower(const hoist_Move& move) {
+  void lower(const hoist_Move& move, bool is_harmed) {
     if (move.to.kind != hoist_Place_bath) return;
-    Occupant occupant{move.rack, now_, std::nullopt};
+    Occupant occupant{move.rack, now_, std::nullopt, std::nullopt};
+    if (failed_.contains(move.to.bath)) occupant.failed_at = now_;
     if (move.stage.kind == hoist_Stage_step) {
       occupant.step = recipes_.at(move.rack)->at(move.stage.step);
     }
     std::uint32_t wanted = occupant.step ? occupant.step->chemistry : std::uint32_t{hoist_water};
     require(layout_.baths.at(move.to.bath).chemistry == wanted, "a rack is in the wrong chemistry");
+    if (is_harmed && wanted == hoist_water) occupant.step.reset();
     require(occupants_.emplace(move.to.bath, occupant).second, "two racks are in one bath");
     totals_.most_inside = std::max(totals_.most_inside, occupants_.size());
   }

@@ -1,10 +1,6 @@
 # Notes
 
 ## Open questions
-- Should a harmed rack always get `rescue_rinse` in water? Today, if it's in a rinse of its own
-  recipe, that step's minimum is enough. So with a step of 0 to 10 minutes, a rack that overstayed
-  in acid can leave after 0 ms in water, and be reported as rinsed. Keeping it longer would tie up
-  the water, and a step with a low upper limit would need a second dip (see the last question).
 - After a fault, should a new plan look for an order of moves that keeps the margin? Today it takes
   the first order that works with none, and fits in what it can. On a line of 40 baths with frequent
   failures, 800 racks had no overstay with the robot on time, but 64 with each lift 900 ms late and
@@ -34,6 +30,9 @@
 7. Lateness within the margin never harms a rack, whether it's the robot's or the caller's, if no
    bath fails and each step's limits are at least twice the margin apart. README.md says how it adds
    up.
+8. A rack that was harmed before it went into water is never reported as rinsed after less than
+   `rescue_rinse` there. Harmed means that it overstayed, was lifted early or was in a bath that
+   failed.
 
 ## Other rules
 - A soak lasts from when the rack is set down until its lift begins. Either limit is allowed.
@@ -53,8 +52,10 @@
 - A new plan keeps the whole margin if its order of moves allows, or else half, a quarter and so on.
 - An overstay that can't be prevented isn't shortened at the cost of another rack's recipe.
 - No rack is put into a soak that it's planned to overstay.
-- A rack that overstayed, was lifted early or was in a bath that failed goes no further with its
-  recipe, even if the bath is repaired. Its stay there keeps its upper limit.
+- A harmed rack goes no further with its recipe, even if its bath is repaired. Its stay there keeps
+  its upper limit.
+- A rack that's already harmed when it's set down in water is on a rescue's rinse, even if the move
+  was issued for a step of its recipe. That step's limits don't apply.
 - A bath that fails in the very millisecond of a lift does the rack no harm, if that move was already
   under way. If the failure is reported before the move is issued, the rack is rescued.
 - A rack whose later step has no working bath goes on as far as it can, and is only rescued if the
@@ -62,8 +63,8 @@
 - To prevent an overstay, another rack's soak may be cut short. So may the soak of a rack that won't
   be completed anyway, for one that can be. A rinse is never cut to less than `rescue_rinse`. A
   rescue's own rinse has no upper limit.
-- A rack that leaves its recipe during a rinse is unloaded from there. If that step's minimum is
-  less than `rescue_rinse`, it's enough for the rack to be reported as rinsed.
+- A rack that goes into its recipe's rinse unharmed, and then leaves the recipe, is unloaded from
+  there. If that step's minimum is less than `rescue_rinse`, it's enough to be reported as rinsed.
 - A rescued rack doesn't resume its recipe. It's rinsed and unloaded, with a count of the steps that
   it finished, and the caller may send it in again with the rest.
 - An issued move can't be called back. If a bath fails while a rack is on its way there, the rack is

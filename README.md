@@ -98,9 +98,9 @@ that no move is issued without passing, and that passing means the following.
   move, `next` makes a plan for every rack inside, once the robot is free. The robot can make its
   moves, in working baths that no other rack is in. Only an unharmed rack goes on with its recipe,
   and any other is planned to leave by way of water, if any works. How soon it gets there isn't
-  proved. Its rinse lasts at least `rescue_rinse`, or for a rinse in its own recipe, that step's
-  minimum if it's shorter. A rack that's harmed once its move to the exit has been issued can still
-  leave unrinsed.
+  proved. Its rinse lasts at least `rescue_rinse`, or if it went into its recipe's rinse unharmed,
+  that step's minimum if it's shorter. A rack that's harmed once its move to the exit has been issued
+  can still leave unrinsed.
 - That holds even if the search finds no plan, or a bad one. The racks are then evacuated one at a
   time, which gives up their recipes and may let them overstay. Working out those moves always ends,
   and can only panic if they'd run millions of years past `max_time`.
@@ -114,6 +114,9 @@ that no move is issued without passing, and that passing means the following.
   marked, even if its move had been issued, unless its lift had begun.
 - A rack that reaches the exit is called completed exactly if it was never diverted, and each of its
   soaks was within its limits, in a bath that didn't fail.
+- Any other is called rinsed exactly if it comes from a rinse of that length, in water that didn't
+  fail. A rack that's already harmed when it's set down in water always needs `rescue_rinse`, and
+  can't overstay there, even if the move was issued for its recipe's rinse.
 - No rack is lost. One that arrives keeps its recipe, and waits until it's admitted. It then stays
   on record, with a move to the exit in the plan or under way, until `move_done` says that it has
   left.
@@ -139,7 +142,7 @@ simulator:
 - That every rack gets in and out, and that lateness within the margin, yours or the robot's, harms
   none, on the terms above. The plans are tried with each move late by the whole margin.
 - That the search passes its checks, so that the evacuation is never needed.
-- Which arrivals are refused, whether a departure says rinsed or unrinsed, and its count of steps.
+- Which arrivals are refused, and a departure's count of steps.
 
 On the demo's 8 baths, a decision took up to about 1 ms. On 40 baths with 17 racks inside, it took up
 to 10 ms, or 80 ms after a fault.

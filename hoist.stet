@@ -291,7 +291,8 @@ fn Scheduler.next_planned(edit self) -> Instruction {
   :go(@plan.moves.remove(0))
 }
 
-// Reports that the move's rack has just been set down, and when its lift really began.
+// Reports that the move's rack has just been set down, and when its lift really began. A rack that
+// has come to harm and is now in water is on a rescue's rinse, whatever the move's `stage` said.
 export fn Scheduler.move_done(edit self, now: Int, lifted_at: Int) -> Report fails Problem {
   // Any report that could be true is accepted.
   claim succeeds

@@ -27,8 +27,9 @@ pub data Layout {
   exit: Millimeters,
   baths: List<Bath>,
   robot: Robot,
-  // How long a rescued rack stays in water, at least, before it's unloaded. If it's already in a
-  // rinse of its own recipe, that step's `min_soak` is enough, even if it's shorter.
+  // How long a rescued rack stays in water, at least, before it's unloaded. That includes one that
+  // comes to harm on the way to its recipe's rinse. For a rack that was unharmed when it went into
+  // that rinse, the step's `min_soak` is enough, even if it's shorter.
   rescue_rinse: Millis,
 }
 
@@ -49,6 +50,11 @@ pub fn Layout.validate(self) fails BadLayout {
 // The place is on this line.
 pub spec fn Layout.has(self, place: Place) -> Bool {
   if place is :bath(bath) { bath < @baths.size } else { true }
+}
+
+// Returns whether this place is a bath of water, working or not.
+pub fn Layout.is_water(self, place: Place) -> Bool {
+  place is :bath(bath) and @baths[bath].chemistry == water
 }
 
 // Returns how long the robot takes to get from one place to another with no rack.

@@ -1,8 +1,9 @@
 // What's known to be true of the line now. It changes only by a move or by the caller's report, and
 // holds no plans.
 
-import ./layout { Chemistry, Layout, Place, water }
+import ./layout { Chemistry, Layout, Place }
 import ./rack { Move, Overstay, Rack, RackId, Stage }
+import ./report_rules { is_rescued_if_harmed }
 
 // `completed` means that the rack was never diverted, and every soak of the recipe was within its
 // limits, in a working bath. Any other rack is `rinsed` if it comes from a rinse in working water,
@@ -59,6 +60,9 @@ pub type Line {
   claim every rack in @racks {
     if rack.place is :bath(bath) { @is_working.get(bath) == true or rack.has_bath_failed }
   }
+  // No step's limits apply to a rack that was harmed before it went into water.
+  claim every rack in @racks { is_rescued_if_harmed(@layout, rack) }
+  claim if @trip is some(trip) { is_rescued_if_harmed(@layout, trip.rack) }
 
 pub fn Line.new(layout: Layout) -> Line {
   proved require layout.robot.empty_speed > 0 and layout.robot.loaded_speed > 0
@@ -89,7 +93,8 @@ pub fn Line.min_soak(self, rack: Rack, stage: Stage) -> Int {
 // Returns how long a rack needs in water to count as rinsed. A recipe's own rinse is enough, if
 // that's shorter than a rescue's.
 pub fn Line.min_rinse(self, rack: Rack, stage: Stage) -> Int {
-  min(@min_soak(rack, stage), @layout.rescue_rinse)
+  :step(step) = stage else return @layout.rescue_rinse
+  min(rack.recipe[step].min_soak, @layout.rescue_rinse)
 }
 
 // Returns the last moment at which the idle robot can set off for a move.
@@ -108,6 +113,7 @@ pub fn Line.start(edit self, move: Move) {
 // Starts a move of a rack that isn't in `racks`. Every move passes these tests, whatever planned
 // it.
 pub fn Line.start_trip(edit self, move: Move, take rack: Rack) {
+  proved require is_rescued_if_harmed(@layout, rack)
   require @trip is none and rack.id == move.rack and rack.place == move.from
   require @set_off_time(move) >= @now
   require @racks.all(other => other.id != rack.id and other.place != move.to)
@@ -128,6 +134,8 @@ pub fn Line.finish_trip(edit self, lifted_at: Int) -> Report {
   @robot = move.to
 
   if move.to is :bath(bath) {
+    // The move may have been issued for the recipe's rinse, before the rack came to harm.
+    if rack.is_off_recipe and @layout.is_water(move.to) { rack.stage = :rescue }
     rack.has_bath_failed = not @is_working[bath]
     @racks.push(rack)
     return Report { overstay, departure: none }
@@ -145,8 +153,7 @@ pub fn Line.finish_trip(edit self, lifted_at: Int) -> Report {
 }
 
 fn Line.is_rinsed_by(self, rack: Rack, lifted_at: Int) -> Bool {
-  rack.place is :bath(bath)
-    and @layout.baths[bath].chemistry == water
+  @layout.is_water(rack.place)
     and not rack.has_bath_failed
     and lifted_at - rack.since >= @min_rinse(rack, rack.stage)
 }

@@ -1,3 +1,4 @@
+import ./layout { water }
 import ./samples { acid, move, put, row, step }
 
 // Returns a line where rack 7 went into acid at time 0, for 100 to 120 ms.

@@ -50,6 +50,10 @@ pub spec fn has_had_its_rinse(layout: Layout, trip: Trip, lifted_at: Int) -> Boo
         and soak >= limits.min_soak))
 }
 
+pub spec fn is_rescued_if_harmed(layout: Layout, rack: Rack) -> Bool {
+  not (rack.is_off_recipe and is_water(layout, rack.place)) or rack.stage is :rescue
+}
+
 spec fn is_water(layout: Layout, place: Place) -> Bool {
   place is :bath(bath) and layout.baths.get(bath)?.chemistry == water
 }

@@ -68,12 +68,7 @@ fn is_right_move(line: Line, rack: Rack, move: Move) -> Bool {
 }
 
 fn is_rinsed(line: Line, rack: Rack, soak: Int) -> Bool {
-  needed = if rack.stage is :step(_) {
-    line.min_rinse(rack, rack.stage)
-  } else {
-    line.layout.rescue_rinse
-  }
-
+  needed = line.min_rinse(rack, rack.stage)
   line.offers(rack.place, water) and not rack.has_bath_failed and soak >= needed
 }
 

@@ -115,18 +115,23 @@ void delays_within_the_margin_harm_no_rack_on_a_long_line() {
   CHECK(totals.completed == 60 && totals.overstays == 0 && totals.most_inside >= 10);
 }
 
-// Returns whether the sample bench completes racks with these recipes, which all arrive at time 0.
-bool completes_all(const std::vector<hoist::Recipe>& recipes, hoist::Time ask_delay,
-                   hoist::Delay delay = {}) {
-  std::vector<hoist::Event> events;
+// Runs the sample bench with racks that have these recipes, and all arrive at time 0.
+hoist::Totals run_bench(const std::vector<hoist::Recipe>& recipes, hoist::Time ask_delay,
+                        hoist::Delay delay, std::vector<hoist::Event> events = {}) {
+  hoist::RackId rack = 0;
   for (const hoist::Recipe& recipe : recipes) {
-    events.push_back({hoist::Event::arrival, 0, std::ssize(events) + 1, recipe});
+    events.push_back({hoist::Event::arrival, 0, ++rack, recipe});
   }
 
   hoist::Simulator simulator(foundry::bench, foundry::policy, events);
   simulator.ask_delay = ask_delay;
   simulator.delay_of = [&](const hoist_Move&) { return delay; };
-  hoist::Totals totals = simulator.run();
+  return simulator.run();
+}
+
+bool completes_all(const std::vector<hoist::Recipe>& recipes, hoist::Time ask_delay,
+                   hoist::Delay delay = {}) {
+  hoist::Totals totals = run_bench(recipes, ask_delay, delay);
   return totals.completed == std::ssize(recipes) && totals.overstays == 0;
 }
 
@@ -142,6 +147,17 @@ void asking_late_within_the_margin_harms_no_rack() {
     for (int rack = 0; rack < 8; ++rack) recipes.push_back((mix >> rack) & 1 ? etch : clean);
     CHECK(completes_all(recipes, 900));
   }
+}
+
+void late_lifts_after_a_failure_harm_no_other_rack() {
+  using foundry::clean, foundry::etch;
+  hoist::Totals totals =
+      run_bench({etch, etch}, 0, {.lift = 900}, {{hoist::Event::failure, 251'000, 3}});
+  CHECK(totals.completed == 1 && totals.rinsed == 1 && totals.overstays == 0);
+
+  totals = run_bench({clean, clean, clean, clean, etch, etch}, 0, {.lift = 900},
+                     {{hoist::Event::failure, 1'060'000, 7}});
+  CHECK(totals.completed == 6 && totals.overstays == 0);
 }
 
 void asking_far_too_late_brings_a_rescue() {
@@ -201,6 +217,7 @@ int main() {
   a_long_backlog_is_completed_with_many_racks_inside();
   delays_within_the_margin_harm_no_rack_on_a_long_line();
   asking_late_within_the_margin_harms_no_rack();
+  late_lifts_after_a_failure_harm_no_other_rack();
   asking_far_too_late_brings_a_rescue();
   failed_baths_cause_rescues_but_no_overstays();
   jams_cause_overstays_but_every_rack_leaves_rinsed();

@@ -21,8 +21,9 @@ type Shift {
   due: Map<Int, Int> = Map(),
 }
 
-// Eight racks wait at the entry. A millimeter takes the robot a millisecond.
-fn Shift.new(take rng: Rng, margin: u32) -> Shift {
+// Eight racks wait at the entry. A millimeter takes the robot a millisecond, and each step's limits
+// are at least `min_slack` apart.
+fn Shift.new(take rng: Rng, margin: u32, min_slack: u32 = 0) -> Shift {
   var baths = List.filled_by(rng.between(3, 5), _ => {
     Bath { chemistry: u32(rng.below(3)), position: u32(rng.below(3)) }
   })
@@ -43,16 +44,16 @@ fn Shift.new(take rng: Rng, margin: u32) -> Shift {
 
   hoist = Scheduler.new(layout, Policy { margin, search_limit: u32.max_value() })
   var shift = Shift { hoist, plant: Plant { layout }, rng }
-  for id in 0..8 { shift.arrive(id) }
+  for id in 0..8 { shift.arrive(id, min_slack) }
   shift
 }
 
-fn Shift.arrive(edit self, id: Int) {
+fn Shift.arrive(edit self, id: Int, min_slack: u32) {
   var recipe = List<Step>()
   for _ in 0..@rng.between(1, 3) {
     bath = @plant.layout.baths[@rng.below(@plant.layout.baths.size)]
     min_soak = u32(@rng.below(14))
-    slack = [0, 2, 6][@rng.below(3)]
+    slack = [0, 2, 6][@rng.below(3)] + min_slack
     recipe.push(Step { chemistry: bath.chemistry, min_soak, max_soak: u32(min_soak + slack) })
   }
 
@@ -108,6 +109,11 @@ fn Shift.make(edit self, move: Move) {
 }
 
 fn Shift.set_off_time(self, move: Move) -> Int { move.lift_at - @plant.travel(move.from) }
+
+fn Shift.moves_from(self, instruction: Instruction) -> List<Move> {
+  planned = @hoist.planned_moves()
+  if instruction is :go(move) { [move] + planned } else { planned }
+}
 
 // Returns the rack whose turn it is, and the soonest time to set off for it, if it can be admitted
 // before the next planned move.
@@ -201,10 +207,58 @@ test "no plan has a needless overstay or rescue, or gives up the wrong rack" (se
     while not shift.plant.loads.is_empty() {
       withdrawals = shift.hoist.planned_moves().filter(move => move.stage is :withdrawn)
       instruction = shift.hoist.next(shift.plant.now)
-      var moves = shift.hoist.planned_moves()
-      if instruction is :go(move) { moves.insert(0, move) }
+      judge_plan(shift.plant, shift.moves_from(instruction), withdrawals.map(move => move.rack))
+      shift.follow(instruction)
+    }
+  }
+}
 
-      judge_plan(shift.plant, moves, withdrawals.map(move => move.rack))
+// Returns a plant whose schedules are those that have this margin on the real one. Each carry takes
+// that much longer, and each upper limit allows for a late lift, even if the carry was on time.
+fn with_delays(take plant: Plant, margin: u32) -> Plant {
+  plant.layout.robot.lower_time += margin
+  for _, edit load in plant.loads {
+    for i, edit step in load.recipe {
+      step.max_soak -= if load.step == i { margin } else { 2 * margin }
+    }
+  }
+
+  plant
+}
+
+// Expects the moves to have the first of these margins that any schedule has. It passes over a plan
+// with an overstay, or that gives up an unharmed rack, since more schedules would then count than
+// the planner may choose from.
+fn judge_margin(plant: Plant, moves: [Move], margins: [u32]) {
+  reports = plant.rehearse(moves)
+  departures = reports.filter_map(report => report.departure)
+  racks = departures.map(departure => departure.rack)
+  unharmed =
+    racks.filter(id => not plant.loads[id].is_spoiled and not plant.loads[id].is_in_bad_bath)
+  if reports.any(report => report.overstay is not none) { return }
+  if departures.any(it => unharmed.has(it.rack) and it.outcome is not :completed) { return }
+
+  for margin in margins {
+    slow = with_delays(plant, margin)
+    if schedule_for(slow, racks, unharmed) is none { continue }
+    expect slow.rehearse(moves.map(move => Move { ..move, down_at: move.down_at + margin }))
+      == reports
+    return
+  }
+}
+
+test "a new plan keeps as much of the margin as any order of moves can" (seed: Int) {
+  for index in 0..shifts_per_seed {
+    var shift = Shift.new(random.stream(seed, index), margin: 4, min_slack: 8)
+    while not shift.plant.loads.is_empty() {
+      // Any report about a bath brings a new plan, even if it's no news.
+      if not shift.plant.failed.has(0) { shift.hoist.bath_repaired(shift.plant.now, 0) }
+      instruction = shift.hoist.next(shift.plant.now)
+      is_admission = instruction is :go(move) and move.from is :entry
+      if not shift.plant.failed.has(0) and not is_admission {
+        judge_margin(shift.plant, shift.moves_from(instruction), [4, 2, 1])
+      }
+
       shift.follow(instruction)
     }
   }

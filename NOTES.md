@@ -1,11 +1,10 @@
 # Notes
 
 ## Open questions
-- After a fault, should a new plan look for an order of moves that keeps the margin? Today it takes
-  the first order that works with none, and fits in what it can. On a line of 40 baths with frequent
-  failures, 800 racks had no overstay with the robot on time, but 64 with each lift 900 ms late and
-  a margin of 1000. A trial that searched again with the margin had 8, and completed more racks. It
-  would change the plans that follow a fault, even for a caller that's on time.
+- How much longer may an overstay that can't be prevented become, so that the others keep their
+  margin? Today another order of moves may leave that rack until `rescue_rinse` after the robot could
+  first reach it, or for one margin more for each move that was already ahead of it. If the whole
+  margin needs more than that, the plan keeps less. With no bound, it could be half an hour in acid.
 - Should another rack's recipe be given up to shorten an overstay that can't be prevented? Today it
   isn't. With one bath of water, a rack that's 1 ms over its limit can stay in acid for the whole of
   another's 30-minute rinse.
@@ -33,6 +32,7 @@
 8. A rack that was harmed before it went into water is never reported as rinsed after less than
    `rescue_rinse` there. Harmed means that it overstayed, was lifted early or was in a bath that
    failed.
+9. Keeping the margin never costs a recipe, or puts a new overstay in the plan.
 
 ## Other rules
 - A soak lasts from when the rack is set down until its lift begins. Either limit is allowed.
@@ -49,7 +49,8 @@
   ahead of completing recipes, and then favors the racks with the most steps done.
 - One rack may be given up to complete several that have fewer steps done. A choice between two
   isn't reopened just because the one that lost has since done more steps.
-- A new plan keeps the whole margin if its order of moves allows, or else half, a quarter and so on.
+- A new plan keeps the whole margin if any order of moves can, or else half, a quarter and so on. A
+  rack in a failed bath may wait longer for this, within its upper limit.
 - An overstay that can't be prevented isn't shortened at the cost of another rack's recipe.
 - No rack is put into a soak that it's planned to overstay.
 - A harmed rack goes no further with its recipe, even if its bath is repaired. Its stay there keeps

@@ -79,8 +79,11 @@ That holds however many moves in a row are late. The margin doesn't cover a move
 However late you ask, the robot is never given a move that it can't reach in time, and any overstay
 is reported with its exact length. Beyond the margin, a rack may overstay or have to be rescued.
 
-After a bath fails, or a delay beyond the margin, the racks that are inside may be left with less
-margin, or none. Until they've left, even a small delay can harm them.
+After a bath fails, or a delay beyond the margin, the new plan keeps the whole margin if any order
+of moves can, as far as `search_limit` lets it look. Otherwise it keeps half, a quarter and so on, or
+none, and then even a small delay can harm a rack. It never gives up a recipe or plans a new overstay
+to gain margin. A rack in a failed bath may wait longer for it, within its upper limit, and an
+overstay that can't be prevented may grow a little, as NOTES.md says.
 
 ## How sure you can be
 
@@ -133,14 +136,17 @@ no `search_limit`:
 - No overstay could be avoided, except by causing another, and no rescue, except by harming another
   rack. The comparison keeps NOTES.md's rules too, such as never rescuing a rack from working water.
   It doesn't ask that an overstay be as short as possible.
+- A new plan keeps the whole margin if any schedule does, or else half, or a quarter. This is only
+  compared for plans that have no overstay and give up no unharmed rack.
 
 With a `search_limit`, the search can miss a plan that would have admitted a rack sooner, rescued
-fewer, or avoided an overstay after a fault.
+fewer, kept more margin, or avoided an overstay after a fault.
 
 **Only tested,** by examples, against a separate model of the plant on random lines, and by the C++
 simulator:
 - That every rack gets in and out, and that lateness within the margin, yours or the robot's, harms
   none, on the terms above. The plans are tried with each move late by the whole margin.
+- That keeping the margin never costs a recipe or adds an overstay, whatever the `search_limit`.
 - That the search passes its checks, so that the evacuation is never needed.
 - Which arrivals are refused, and a departure's count of steps.
 

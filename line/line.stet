@@ -102,6 +102,9 @@ pub fn Line.set_off_time(self, move: Move) -> Int {
   move.lift_at - @layout.travel_time(@robot, move.from)
 }
 
+// Returns the soonest time at which the idle robot could lift a rack.
+pub fn Line.reach_time(self, rack: Rack) -> Int { @now + @layout.travel_time(@robot, rack.place) }
+
 // Starts a move of a rack that's in a bath.
 pub fn Line.start(edit self, move: Move) {
   index = @racks.find_where(rack => rack.id == move.rack) else panic("a move's rack is inside")

@@ -63,6 +63,11 @@ pub fn Rack.overstay_at(self, time: Int) -> Overstay? {
   if length > 0 { Overstay { rack: @id, bath, step, length } } else { none }
 }
 
+// Returns where the rack's next move is in a plan.
+pub fn Rack.next_move_in(self, moves: [Move]) -> Size {
+  moves.find_where(move => move.rack == @id) else panic("each rack has a plan")
+}
+
 // Records a finished move, with the times at which it really happened.
 pub fn Rack.record(edit self, move: Move, lifted_at: Int, down_at: Int) {
   if @stage is :step(step) and not @is_off_recipe {

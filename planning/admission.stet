@@ -25,7 +25,7 @@ pub fn plan_with(line: Line, planned: [Move], newcomer: Rack, policy: Policy) ->
 
   var goals =
     line.racks.map(rack => Goal { rack, exit_by: max(rack.due, exit_time(planned, rack)) })
-  goals.push(Goal { rack: newcomer, enter_by: last_chance_to_enter(line, planned) })
+  goals.push(Goal { rack: newcomer, lift_by: last_chance_to_enter(line, planned) })
   var request = Request {
     goals,
     kept: planned,
@@ -37,7 +37,7 @@ pub fn plan_with(line: Line, planned: [Move], newcomer: Rack, policy: Policy) ->
 
   // The first plan that's found may hold the newcomer back, when another order of moves wouldn't.
   while line.set_off_time(moves[0]) > line.now {
-    request.goals[line.racks.size].enter_by = moves[0].lift_at - 1
+    request.goals[line.racks.size].lift_by = moves[0].lift_at - 1
     moves = search.find_moves(line, request) else break
   }
 

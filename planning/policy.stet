@@ -4,11 +4,13 @@ import ../line/layout { Millis }
 pub data Policy {
   // How late any move may be with no harm to a rack, adding up how late it was asked for, how late
   // it then lifted and how much longer its carry took. That holds if each step's limits are at
-  // least twice this far apart. A failed bath or a longer delay can leave the racks that are inside
-  // with less margin, or none. A larger margin admits fewer racks.
+  // least twice this far apart. After a failed bath or a longer delay, the new plan keeps all of it
+  // if any order of moves can, or else half, a quarter and so on, or none. It never gives up a
+  // recipe or plans a new overstay for that. A larger margin admits fewer racks.
   margin: Millis,
   // How many dead ends one search may try. A lower limit answers sooner, but may keep a rack
-  // waiting or rescue one when there was no need. It never makes an unsafe admission.
+  // waiting, rescue one or give up margin when there was no need. It never makes an unsafe
+  // admission.
   search_limit: u32,
 }
 

@@ -1,6 +1,7 @@
-// Makes a new plan when the old one has been upset. It first avoids overstays, and then rescues as
-// few racks as it can find a way to.
+// Makes a new plan when the old one has been upset. It first avoids overstays, then rescues as few
+// racks as it can find a way to, and last keeps what it can of the margin.
 
+import ../line/layout { Millis }
 import ../line/line { Line }
 import ../line/rack { Move, Rack, RackId }
 import ./evacuation
@@ -15,6 +16,11 @@ pub data Plan {
   moves: List<Move> = [],
   // The racks that get less than full care.
   reduced: Map<RackId, Care> = Map(),
+}
+
+fn Plan.new(goals: [Goal], take moves: List<Move>) -> Plan {
+  reduced = goals.filter(goal => goal.care is not :full)
+  Plan { moves, reduced: Map.of(reduced, goal => (goal.rack.id, goal.care)) }
 }
 
 fn Plan.care_of(self, rack: Rack) -> Care { @reduced.get(rack.id) else :full }
@@ -57,8 +63,8 @@ fn best_plan(line: Line, previous: Plan, policy: Policy) -> Plan? {
     }
   }
 
-  plan.moves = with_margin(line, limited_by(ideal, plan), plan.moves, policy)
-  plan
+  met = ideal.map(goal => goal_met(line, goal.rack, plan.moves))
+  Plan.new(met, with_margin(line, previous, met, plan.moves, policy))
 }
 
 // Racks that can still be completed come first, and of those, the ones with the most work in them.
@@ -81,8 +87,7 @@ fn making_way(line: Line, goals: [Goal]) -> List<Goal> {
 
 // Returns the most that could be done for a rack if it were alone.
 fn best_care(line: Line, rack: Rack) -> Care {
-  reached_at = line.now + line.layout.travel_time(line.robot, rack.place)
-  if rack.overstay_at(reached_at) is not none { return :salvage }
+  if rack.overstay_at(line.reach_time(rack)) is not none { return :salvage }
   if rack.is_intact() { :full } else { :protect }
 }
 
@@ -125,19 +130,12 @@ fn limited_by(goals: [Goal], plan: Plan) -> List<Goal> {
   goals.map(goal => at_most(goal, plan.care_of(goal.rack)))
 }
 
-// Looks for a plan that keeps what it can of the previous one, and failing that, for any at all.
-fn attempt(line: Line, previous: Plan, goals: [Goal], policy: Policy) -> Plan? {
+// Looks for a plan that meets the goals, and keeps what it can of the previous one.
+fn attempt(line: Line, previous: Plan, goals: [Goal], policy: Policy, margin: Millis = 0) -> Plan? {
   settled = goals.filter(goal => is_settled(line, previous, goal)).map(goal => goal.rack.id)
   kept = previous.moves.filter(move => settled.has(move.rack))
-  var request = Request { goals, kept, search_limit: policy.search_limit }
-  var moves = search.find_moves(line, request)
-  if moves is none and not request.kept.is_empty() {
-    request.kept = []
-    moves = search.find_moves(line, request)
-  }
-
-  reduced = goals.filter(goal => goal.care is not :full)
-  Plan { moves: try moves, reduced: Map.of(reduced, goal => (goal.rack.id, goal.care)) }
+  request = Request { goals, kept, margin, search_limit: policy.search_limit }
+  Plan.new(goals, try search.find_any_moves(line, request))
 }
 
 // Returns whether the plan's route for a rack still suits its goal.
@@ -156,13 +154,67 @@ fn is_settled(line: Line, plan: Plan, goal: Goal) -> Bool {
   stay.place is :exit
 }
 
-// Retimes the moves to win back the policy's margin, or half of it, or a quarter, and so on.
-fn with_margin(line: Line, goals: [Goal], moves: [Move], policy: Policy) -> List<Move> {
+// Returns the most that these moves do for a rack. A search limit may have made a plan ask for less
+// than it then got, and what it got mustn't be lost to a later search.
+fn goal_met(line: Line, rack: Rack, moves: [Move]) -> Goal {
+  if rack.overstay_at(moves[rack.next_move_in(moves)].lift_at) is not none {
+    return Goal { rack, care: :salvage }
+  }
+
+  for care in [Care.full, :whole_soaks] {
+    goal = Goal { rack, care }
+    if rack.is_intact() and is_met(line, goal, moves) { return goal }
+  }
+
+  Goal { rack, care: :protect }
+}
+
+// Returns whether the moves take the rack by a way that its goal allows, and lift it no sooner.
+fn is_met(line: Line, goal: Goal, moves: [Move]) -> Bool {
+  var stay = routes.present_stay(goal.rack), since = goal.rack.since
+  for move in moves {
+    if move.rack != goal.rack.id { continue }
+    legs = routes.legs(line, goal.rack, goal.care, stay)
+    if not legs.any(leg => leg.matches(move) and leg.min_soak <= move.lift_at - since) {
+      return false
+    }
+
+    (stay, since) = (Stay { place: move.to, stage: move.stage }, move.down_at)
+  }
+
+  true
+}
+
+// Returns moves that meet the same goals with the policy's margin, or else half of it, a quarter
+// and so on. They keep their order unless another has more.
+//
+// A caller that's late within the margin can count on the old order, which gets its whole margin
+// back after one move. Only an order with the whole margin can displace it, since until then it
+// still has half, or else all that its first lift's own limit allows.
+fn with_margin(
+  line: Line,
+  previous: Plan,
+  goals: [Goal],
+  moves: [Move],
+  policy: Policy,
+) -> List<Move> {
   var request = Request { goals, kept: moves, margin: policy.margin, search_limit: 0 }
   while request.margin > 0 {
     if search.find_moves(line, request) is some(retimed) { return retimed }
+
+    margin = request.margin
+    bounded = goals.map(goal => Goal { ..goal, lift_by: latest_lift(line, goal, moves, margin) })
+    if attempt(line, previous, bounded, policy, margin) is some(plan) { return plan.moves }
     request.margin /= 2
   }
 
   moves
+}
+
+// Returns how long another order may leave a rack that overstays. It may wait for the margins of
+// the moves that are ahead of it, or for as long as a rescue's rinse in all.
+fn latest_lift(line: Line, goal: Goal, moves: [Move], margin: Millis) -> Int? {
+  if goal.care is not :salvage { return none }
+  ahead = goal.rack.next_move_in(moves)
+  max(moves[ahead].lift_at + ahead * margin, line.reach_time(goal.rack) + line.layout.rescue_rinse)
 }

@@ -1,5 +1,5 @@
 import random
-import ../line/layout { Place, water }
+import ../line/layout { Layout, Place, water }
 import ../line/rack { Stage }
 import ../line/samples { acid, etch, move, put, row, step }
 
@@ -137,12 +137,35 @@ test "a recipe is given up to prevent an overstay that an earlier plan had accep
   expect plan.route(1)[0].2 == 160
 }
 
-test "the search always finds a way out, so the evacuation is never needed" (seed: Int) {
+test "the order changes if another keeps more of the margin" {
+  // Rack 1's bath has failed. If it goes first, rack 2 can only be lifted just at its limit.
+  (margin, first) = each((0, 1), (8, 2))
+  var line = Line.new(row([acid, etch, water]))
+  put(edit line, 1, [step(acid, 0, 900)], 0)
+  put(edit line, 2, [step(etch, 0, 70)], 1)
+  line.fail_bath(0)
+  plan = replan(line, Plan {}, Policy { ..usual, margin: u32(margin) })
+  expect plan.moves[0].rack == first and plan.route(2).last()?.1 == Stage.done
+}
+
+test "another order may only leave a rack that overstays for as long as a rescue's rinse" {
+  // The robot could reach rack 1 at 20. Any margin needs rack 2 to go first, and then it's 90 plus
+  // that margin.
+  (rescue_rinse, lift_at) = each((78, 98), (77, 94), (70, 20))
+  var line = Line.new(Layout { ..row([acid, etch, water]), rescue_rinse: u32(rescue_rinse) })
+  put(edit line, 1, [step(acid, 0, 0)], 0)
+  put(edit line, 2, [step(etch, 0, 80)], 1)
+  line.set_clock(10)
+  expect replan(line, Plan {}, Policy { ..usual, margin: 8 }).route(1)[0].2 == lift_at
+}
+
+// Replans after each move on a random line, with failures and delays, and shows each plan to
+// `check` along with the one before it. No admission would crowd the line like this.
+fn run_crowded_line(seed: Int, check: fn(Line, Plan, Policy, Plan)) {
   var rng = random.new(seed)
   chemistries = List.filled_by(rng.between(1, 7), _ => u32(rng.below(3)))
   policy = Policy { margin: u32(rng.below(3) * 7), search_limit: u32(rng.below(3) * 20) }
 
-  // No admission would crowd the line like this.
   var line = Line.new(row(chemistries)), plan = Plan {}
   for bath, first in chemistries {
     later = List.filled_by(rng.below(3), _ => chemistries[rng.below(chemistries.size)])
@@ -157,13 +180,36 @@ test "the search always finds a way out, so the evacuation is never needed" (see
   while not line.racks.is_empty() {
     if rng.chance(0.3) { line.fail_bath(rng.below(chemistries.size)) }
     if rng.chance(0.5) { line.repair_bath(rng.below(chemistries.size)) }
-    found = best_plan(line, plan, policy)
-    plan = replan(line, plan, policy)
-    expect found == plan
+    previous = plan
+    plan = replan(line, previous, policy)
+    check(line, previous, policy, plan)
 
     next = plan.moves.remove(0)
     line.start(next)
     line.set_clock(next.down_at + rng.below(2) * 100)
     _ = line.finish_trip(next.lift_at)
   }
+}
+
+test "the search always finds a way out, so the evacuation is never needed" (seed: Int) {
+  run_crowded_line(seed, (line, previous, policy, plan) => {
+    expect best_plan(line, previous, policy) == plan
+  })
+}
+
+fn Plan.completed(self) -> Set<RackId> {
+  Set.of(@moves.filter(move => move.stage is :done).map(move => move.rack))
+}
+
+fn Plan.overstayed(self, line: Line) -> Set<RackId> {
+  late = line.racks.filter(rack => rack.overstay_at(@route(rack.id)[0].2) is not none)
+  Set.of(late.map(rack => rack.id))
+}
+
+test "the margin never costs a recipe or an overstay, whatever the search limit" (seed: Int) {
+  run_crowded_line(seed, (line, previous, policy, plan) => {
+    tight = replan(line, previous, Policy { ..policy, margin: 0 })
+    expect plan.completed().has_all(tight.completed())
+    expect tight.overstayed(line).has_all(plan.overstayed(line))
+  })
 }

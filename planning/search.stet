@@ -11,8 +11,9 @@ import ./timetable { Bound, Timetable, origin }
 pub data Goal {
   rack: Rack,
   care: Care = :full,
-  // The latest times at which it may be lifted from the entry, and for the exit.
-  enter_by: Int? = none,
+  // The latest time at which it may be lifted from where it is now, in place of any step's limit.
+  lift_by: Int? = none,
+  // The latest time at which it may be lifted for the exit.
   exit_by: Int? = none,
 }
 
@@ -49,6 +50,14 @@ pub fn find_moves(line: Line, request: Request) -> List<Move>? {
   }
 
   draft.moves()
+}
+
+// Looks for a plan that has the request's kept moves, and failing that, for any at all.
+pub fn find_any_moves(line: Line, take request: Request) -> List<Move>? {
+  moves = find_moves(line, request)
+  if moves is not none or request.kept.is_empty() { return moves }
+  request.kept = []
+  find_moves(line, request)
 }
 
 // Where a rack is after the draft's moves.
@@ -161,12 +170,13 @@ fn Draft.upper_bounds(self, choice: Choice) -> List<Bound> {
   }
 
   goal = @request.goals[choice.goal]
-  if choice.from.stay.place is :entry and goal.enter_by is some(time) { bounds.push(@at(time)) }
   if choice.leg.to is :exit and goal.exit_by is some(time) { bounds.push(@at(time)) }
   bounds
 }
 
 fn Draft.deadline(self, goal: Size) -> Bound? {
+  is_unmoved = @spots[goal].since.event == origin
+  if is_unmoved and @request.goals[goal].lift_by is some(time) { return @at(time) }
   if @request.goals[goal].care is :salvage { return none }
   step = try @step_of(goal)
   @spots[goal].since.plus(step.max_soak - @soak_margin(goal))

@@ -31,7 +31,7 @@ test "a rack enters later so that its next bath is free in time" {
   request.margin = 4
   expect lifts(line, request) == [(9, 408), (1, 500), (9, 554), (9, 638)]
 
-  request.goals[1].enter_by = 407
+  request.goals[1].lift_by = 407
   expect lifts(line, request) is none
 }
 

@@ -4,7 +4,7 @@ import ../hoist { Scheduler }
 import ../line/layout { Bath, Chemistry, Layout, Robot, water }
 import ../line/line { Departure, Report }
 import ../line/rack { Move, Overstay }
-import ../line/samples { acid, step }
+import ../line/samples { acid, etch, step }
 import ../planning/policy { Policy, usual_search_limit }
 
 const minute: u32 = 60_000
@@ -72,4 +72,46 @@ test "so does a rack whose bath fails just before its lift" {
 
   (move, report) = make_move(edit hoist, 62_500)
   expect move.lift_at == 122_500 and report == rinsed(7)
+}
+
+// Rack 1 has the only water, and rack 2 is 1 ms over its limit when the caller asks, at 69501.
+// Returns the moves and the reports from then on.
+fn overstay_behind_rinse(min_rinse: u32) -> List<(Move, Report)> {
+  var hoist = scheduler([acid, etch, water])
+  hoist.arrive(0, 1, [step(water, min_rinse, 40 * minute)])
+  hoist.arrive(0, 2, [
+    step(acid, 45_000, 50_000),
+    step(etch, 30 * minute, 40 * minute),
+    step(water, minute, 10 * minute),
+  ])
+
+  expect make_move(edit hoist, 0).0.down_at == 10_000
+  expect make_move(edit hoist, 10_000).0.down_at == 19_500
+  expect hoist.next(19_500) == :wait_until(65_500)
+
+  var made = List<(Move, Report)>(), now = 69_501
+  while not hoist.planned_moves().is_empty() {
+    (move, report) = make_move(edit hoist, now)
+    made.push((move, report))
+    now = move.down_at
+  }
+
+  made
+}
+
+test "a rinse is cut short if that ends an overstay more than a rescue's rinse sooner" {
+  made = overstay_behind_rinse(each(30 * minute, u32(120_502)))
+  expect made.size == 3
+  expect made[0].0.lift_at == 70_501 and made[0].1 == rinsed(1)
+  expect made[1].0.stage is :rescue and made[1].1.overstay?.length == 11_501
+  expect made[2].1 == rinsed(2)
+}
+
+test "for a smaller gain, the recipe is kept" {
+  (min_rinse, overstay) = each((u32(90_000), 41_000), (u32(120_501), 71_501))
+  made = overstay_behind_rinse(min_rinse)
+  expect made.size == 3
+  expect made[0].1.departure == Departure { rack: 1, outcome: :completed, steps_done: 1 }
+  expect made[1].1.overstay?.length == overstay
+  expect made[2].1 == rinsed(2)
 }

@@ -2,6 +2,7 @@
 // shares nothing with the planner, and is only quick enough for very small lines.
 
 import ../line/layout { Chemistry, Place, water }
+import ../line/line { Report }
 import ../line/rack { Move, Stage }
 import ./plant { Load, Plant }
 
@@ -10,13 +11,18 @@ pub data Demand {
   // The racks that mustn't overstay, and those that have to be completed.
   protected: Set<Int>,
   completed: Set<Int>,
+  // The racks that mustn't be rescued, though they may be withdrawn from a rinse.
+  undisturbed: Set<Int> = Set(),
+  // How many steps some racks have to finish, at least.
+  steps_done: Map<Int, Size> = Map(),
   // Moves that have to keep their order and their baths.
   kept: List<Move> = [],
-  // The latest times at which some racks may be lifted for the exit.
+  // The latest times at which some racks may be lifted from where they are, and for the exit.
+  lift_by: Map<Int, Int> = Map(),
   exit_by: Map<Int, Int> = Map(),
 }
 
-// All that matters from here on: the robot's place, the time if there are times to exit by, and
+// All that matters from here on: the robot's place, the time if there are times to keep to, and
 // each rack's id, place, step, time in that place, and whether it's spoiled or in a bad bath.
 type Position = (Place, Int, List<LoadPosition>)
 type LoadPosition = (Int, Place, Size?, Int, Bool, Bool)
@@ -58,10 +64,11 @@ fn explore(
         if is_kept and (kept[0].rack, kept[0].to) != (rack, move.to) { continue }
 
         var after = copy plant
-        if not meets(demand, move, after.make(move).overstay is not none) { continue }
+        if not meets(demand, move, after.make(move)) { continue }
 
         // No rack is put into a soak that it's known to overstay.
         var rest = copy demand
+        _ = rest.lift_by.swap_remove(rack)
         if move.stage is :step(_) { rest.protected.add(rack) }
         left = if is_kept { kept[1..] } else { kept }
         if explore(after, rest, left, edit seen) is some(moves) { return [move] + moves }
@@ -74,14 +81,18 @@ fn explore(
   none
 }
 
-fn meets(demand: Demand, move: Move, is_overstay: Bool) -> Bool {
-  not (is_overstay and demand.protected.has(move.rack))
+fn meets(demand: Demand, move: Move, report: Report) -> Bool {
+  not (report.overstay is not none and demand.protected.has(move.rack))
+    and not (report.departure is some(it)
+      and it.steps_done < (demand.steps_done.get(it.rack) else 0))
     and not (move.stage is :rescue | :withdrawn and demand.completed.has(move.rack))
+    and not (move.stage is :rescue and demand.undisturbed.has(move.rack))
+    and not (demand.lift_by.get(move.rack) is some(latest) and move.lift_at > latest)
     and not (demand.exit_by.get(move.rack) is some(time) and move.lift_at > time)
 }
 
 fn has_missed(plant: Plant, demand: Demand) -> Bool {
-  plant.loads.any((rack, load) => {
+  demand.lift_by.any((_, latest) => plant.now > latest) or plant.loads.any((rack, load) => {
     demand.protected.has(rack)
       and load.step is some(step)
       and plant.now - load.since > load.recipe[step].max_soak
@@ -96,7 +107,7 @@ fn position(plant: Plant, demand: Demand) -> Position {
     (rack, load.place, load.step, age, load.is_spoiled, load.is_in_bad_bath)
   })
 
-  now = if demand.exit_by.is_empty() { 0 } else { plant.now }
+  now = if demand.exit_by.is_empty() and demand.lift_by.is_empty() { 0 } else { plant.now }
   (plant.robot, now, loads.sorted_by(load => load.0))
 }
 

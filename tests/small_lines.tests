@@ -170,19 +170,63 @@ test "a rack is admitted as soon as any schedule allows" (seed: Int) {
   }
 }
 
-// Expects that no schedule does better by one rack than these moves do, and as well by the others.
-// `given_up` has the racks that the previous plan was already going to withdraw.
-fn judge_plan(plant: Plant, moves: [Move], given_up: [Int]) {
+// What comes of a plan, if it's followed on time.
+data Result {
+  // The racks that have come to no harm so far.
+  unharmed: List<Int>,
+  protected: List<Int>,
+  overstayed: List<Int>,
+  completed: List<Int>,
+  steps_done: Map<Int, Size>,
+  // When each rack that overstays outside water is lifted.
+  late_lifts: Map<Int, Int>,
+}
+
+fn result_of(plant: Plant, moves: [Move]) -> Result {
   reports = plant.rehearse(moves)
   departures = reports.filter_map(report => report.departure)
-  overstayed = reports.filter_map(report => report.overstay?.rack)
-  racks = departures.map(departure => departure.rack)
-  protected = racks.filter(rack => not overstayed.has(rack))
-  completed = departures.filter(it => it.outcome is :completed).map(it => it.rack)
   expect departures.all(it => it.outcome is not :unrinsed) or not plant.has_working(water)
 
+  var late_lifts = Map<Int, Int>()
+  for i, report in reports {
+    overstay = report.overstay else continue
+    if plant.layout.baths[overstay.bath].chemistry == water { continue }
+    late_lifts[overstay.rack] = moves[i].lift_at
+  }
+
+  racks = departures.map(departure => departure.rack)
+  overstayed = reports.filter_map(report => report.overstay?.rack)
+  unharmed =
+    racks.filter(id => not plant.loads[id].is_spoiled and not plant.loads[id].is_in_bad_bath)
+  Result {
+    unharmed,
+    protected: racks.filter(rack => not overstayed.has(rack)),
+    overstayed,
+    completed: departures.filter(it => it.outcome is :completed).map(it => it.rack),
+    steps_done: Map.of(departures, it => (it.rack, it.steps_done)),
+    late_lifts,
+  }
+}
+
+// Expects that no schedule does better by one rack than these moves do, and as well by the others.
+// `given_up` has the racks that the previous plan was already going to withdraw.
+fn judge_plan(plant: Plant, moves: [Move], given_up: [Int], margin: u32) {
+  result = result_of(plant, moves)
+  Result { protected, completed, .. } = copy result
+
   // An overstay is worth avoiding at the cost of any number of recipes.
-  for rack in overstayed { expect schedule_for(plant, protected + [rack], []) is none }
+  for rack in result.overstayed { expect schedule_for(plant, protected + [rack], []) is none }
+
+  if not result.late_lifts.is_empty() {
+    // A cut's gain is measured before margins are added, so it can't be told from a plan with them.
+    if margin > 0 { return }
+
+    rescued_or_done = moves.filter(move => move.stage is :rescue | :done).map(move => move.rack)
+    if result.unharmed.any(rack => not rescued_or_done.has(rack)) {
+      judge_cuts(plant, result, given_up)
+      return
+    }
+  }
 
   for rack in protected.filter(rack => not completed.has(rack)) {
     expect schedule_for(plant, protected, completed + [rack]) is none
@@ -196,21 +240,70 @@ fn judge_plan(plant: Plant, moves: [Move], given_up: [Int]) {
   }
 }
 
+// Expects the same of a plan that cuts a rinse, but a schedule has to end the overstays as soon,
+// and may not cut a soak outside water to do so.
+fn judge_cuts(plant: Plant, result: Result, given_up: [Int]) {
+  for rack in result.protected.filter(rack => not result.completed.has(rack)) {
+    var demand = result.as_demand()
+    demand.completed.add(rack)
+
+    // A recipe is worth as much more overstay as a rescue's rinse.
+    var patient = copy demand
+    if result.late_lifts.keys() is [late] { patient.lift_by[late] += plant.layout.rescue_rinse }
+    expect exhaustive.find_schedule(plant, patient) is none
+    if given_up.has(rack) { continue }
+
+    for other in result.completed {
+      if plant.loads[other].good_soaks >= plant.loads[rack].good_soaks { continue }
+      expect exhaustive.find_schedule(plant, with_cut_rinse(demand, other)) is none
+    }
+  }
+}
+
+// Returns the demand that a schedule do as well by each rack. So that no soak outside water is cut
+// short, it may only rescue a rack that's harmed or that overstays.
+fn Result.as_demand(self) -> Demand {
+  Demand {
+    protected: Set.of(@protected),
+    completed: Set.of(@completed),
+    undisturbed: Set.of(@unharmed).intersection(Set.of(@protected)),
+    steps_done: @steps_done,
+    lift_by: @late_lifts,
+  }
+}
+
+// Lets a rack be withdrawn from any of its rinses.
+fn with_cut_rinse(take demand: Demand, rack: Int) -> Demand {
+  _ = demand.completed.swap_remove(rack)
+  demand.steps_done[rack] = 0
+  demand
+}
+
 fn schedule_for(plant: Plant, protected: [Int], completed: [Int]) -> List<Move>? {
   demand = Demand { protected: Set.of(protected), completed: Set.of(completed) }
   exhaustive.find_schedule(plant, demand)
 }
 
-test "no plan has a needless overstay or rescue, or gives up the wrong rack" (seed: Int) {
+fn judge_shifts(seed: Int) {
   for index in 0..shifts_per_seed {
-    var shift = Shift.new(random.stream(seed, index), margin: u32(index % 3))
+    margin = u32(index % 3)
+    var shift = Shift.new(random.stream(seed, index), margin)
     while not shift.plant.loads.is_empty() {
       withdrawals = shift.hoist.planned_moves().filter(move => move.stage is :withdrawn)
+      given_up = withdrawals.map(move => move.rack)
       instruction = shift.hoist.next(shift.plant.now)
-      judge_plan(shift.plant, shift.moves_from(instruction), withdrawals.map(move => move.rack))
+      judge_plan(shift.plant, shift.moves_from(instruction), given_up, margin)
       shift.follow(instruction)
     }
   }
+}
+
+test "no plan has a needless overstay or rescue, or gives up the wrong rack" (seed: Int) {
+  judge_shifts(seed)
+}
+
+test "a cut that another order makes needless isn't kept for a small gain to a second overstay" {
+  judge_shifts(-228_939_321)
 }
 
 // Returns a plant whose schedules are those that have this margin on the real one. Each carry takes
@@ -230,19 +323,14 @@ fn with_delays(take plant: Plant, margin: u32) -> Plant {
 // with an overstay, or that gives up an unharmed rack, since more schedules would then count than
 // the planner may choose from.
 fn judge_margin(plant: Plant, moves: [Move], margins: [u32]) {
-  reports = plant.rehearse(moves)
-  departures = reports.filter_map(report => report.departure)
-  racks = departures.map(departure => departure.rack)
-  unharmed =
-    racks.filter(id => not plant.loads[id].is_spoiled and not plant.loads[id].is_in_bad_bath)
-  if reports.any(report => report.overstay is not none) { return }
-  if departures.any(it => unharmed.has(it.rack) and it.outcome is not :completed) { return }
+  result = result_of(plant, moves)
+  if not result.overstayed.is_empty() or result.completed.size < result.unharmed.size { return }
 
   for margin in margins {
     slow = with_delays(plant, margin)
-    if schedule_for(slow, racks, unharmed) is none { continue }
+    if schedule_for(slow, result.protected, result.completed) is none { continue }
     expect slow.rehearse(moves.map(move => Move { ..move, down_at: move.down_at + margin }))
-      == reports
+      == plant.rehearse(moves)
     return
   }
 }
@@ -257,6 +345,33 @@ test "a new plan keeps as much of the margin as any order of moves can" (seed: I
       is_admission = instruction is :go(move) and move.from is :entry
       if not shift.plant.failed.has(0) and not is_admission {
         judge_margin(shift.plant, shift.moves_from(instruction), [4, 2, 1])
+      }
+
+      shift.follow(instruction)
+    }
+  }
+}
+
+// Expects that cutting one more rinse short wouldn't end an overstay outside water more than a
+// rescue's rinse sooner, unless it caused another or made another longer.
+fn judge_overstays(plant: Plant, moves: [Move]) {
+  result = result_of(plant, moves)
+  for late in result.late_lifts.keys() {
+    for other in result.unharmed.filter(rack => result.protected.has(rack)) {
+      var demand = with_cut_rinse(result.as_demand(), other)
+      demand.lift_by[late] -= plant.layout.rescue_rinse + 1
+      expect exhaustive.find_schedule(plant, demand) is none
+    }
+  }
+}
+
+test "no rack overstays for much longer than it would if another's rinse were cut" (seed: Int) {
+  for index in 0..shifts_per_seed {
+    var shift = Shift.new(random.stream(seed, index), margin: 0)
+    while not shift.plant.loads.is_empty() {
+      instruction = shift.hoist.next(shift.plant.now)
+      if shift.plant.has_working(water) {
+        judge_overstays(shift.plant, shift.moves_from(instruction))
       }
 
       shift.follow(instruction)

@@ -5,15 +5,10 @@
   margin? Today another order of moves may leave that rack until `rescue_rinse` after the robot could
   first reach it, or for one margin more for each move that was already ahead of it. If the whole
   margin needs more than that, the plan keeps less. With no bound, it could be half an hour in acid.
-- Should another rack's recipe be given up to shorten an overstay that can't be prevented? Today it
-  isn't. With one bath of water, a rack that's 1 ms over its limit can stay in acid for the whole of
-  another's 30-minute rinse.
-- Should `overstays` list the rack of a move that's under way? Today it doesn't, since only
-  `move_done` says when the lift was. So if the robot jams on its way to a rack, that rack's
-  overstay isn't shown until the move ends. The caller would have to report each lift as it begins.
-- May a rack be moved from one bath of working water to another, outside its recipe? Today it never
-  is. If the exit is far off, that short move would now and then leave the robot time to prevent an
-  overstay. But it would also replace a rinse that has an upper limit with one that has none.
+- Should several rinses be cut for an overstay, if none gains more than `rescue_rinse` by itself but
+  together they do? Today they aren't, since each would cost a recipe.
+- Should a rinse be cut for a rack that overstays in water that has failed? Today it isn't, since
+  that rack is still in water.
 
 ## Rules that must always hold
 1. A rack is admitted only with a complete plan that keeps it, and every rack already inside,
@@ -32,7 +27,8 @@
 8. A rack that was harmed before it went into water is never reported as rinsed after less than
    `rescue_rinse` there. Harmed means that it overstayed, was lifted early or was in a bath that
    failed.
-9. Keeping the margin never costs a recipe, or puts a new overstay in the plan.
+9. Keeping the margin never costs a recipe, and neither that nor shortening an overstay puts a new
+   overstay in the plan.
 
 ## Other rules
 - A soak lasts from when the rack is set down until its lift begins. Either limit is allowed.
@@ -51,7 +47,11 @@
   isn't reopened just because the one that lost has since done more steps.
 - A new plan keeps the whole margin if any order of moves can, or else half, a quarter and so on. A
   rack in a failed bath may wait longer for this, within its upper limit.
-- An overstay that can't be prevented isn't shortened at the cost of another rack's recipe.
+- If an overstay outside water can't be prevented, another rack's rinse is cut short if that gets the
+  lift made more than `rescue_rinse` sooner. The gain is measured before margins are added, and
+  without making another such overstay longer. No soak outside water is cut short for this.
+- If several rinses would do about as well, the one that's cut is of the rack with the fewest steps
+  done. It may be a rinse that's still to come, or one in which a rack is waiting for its next bath.
 - No rack is put into a soak that it's planned to overstay.
 - A harmed rack goes no further with its recipe, even if its bath is repaired. Its stay there keeps
   its upper limit.
@@ -62,10 +62,12 @@
 - A rack whose later step has no working bath goes on as far as it can, and is only rescued if the
   bath is still out by then.
 - To prevent an overstay, another rack's soak may be cut short. So may the soak of a rack that won't
-  be completed anyway, for one that can be. A rinse is never cut to less than `rescue_rinse`. A
-  rescue's own rinse has no upper limit.
+  be completed anyway, for one that can be. A rinse is never cut so short that the rack would
+  be reported as unrinsed. A rescue's own rinse has no upper limit.
 - A rack that goes into its recipe's rinse unharmed, and then leaves the recipe, is unloaded from
   there. If that step's minimum is less than `rescue_rinse`, it's enough to be reported as rinsed.
+- A rack is never moved from working water to other water outside its recipe, since that would only
+  hide an overstay.
 - A rescued rack doesn't resume its recipe. It's rinsed and unloaded, with a count of the steps that
   it finished, and the caller may send it in again with the rest.
 - An issued move can't be called back. If a bath fails while a rack is on its way there, the rack is

@@ -65,7 +65,7 @@ Faults are reported by `bath_failed` and `bath_repaired`. `planned_moves`, `wait
 throws, and changes nothing. If one of the library's own checks fails, that's a bug, and it aborts
 the process, unless "How sure you can be" says otherwise.
 
-## Being late
+## Being late, and faults
 
 Asking late, after a wait or after a completed move, counts as lateness of the move that follows.
 No rack comes to harm so long as no bath fails, each step's limits are at least twice the margin
@@ -84,6 +84,15 @@ of moves can, as far as `search_limit` lets it look. Otherwise it keeps half, a 
 none, and then even a small delay can harm a rack. It never gives up a recipe or plans a new overstay
 to gain margin. A rack in a failed bath may wait longer for it, within its upper limit, and an
 overstay that can't be prevented may grow a little, as NOTES.md says.
+
+If a rack can't be kept from overstaying outside water, another rack's rinse is cut short when that
+gets it lifted more than `rescue_rinse` sooner. The other rack is withdrawn, with enough water to be
+reported as rinsed. For a smaller gain, its recipe is kept. This never causes another overstay or
+cuts a soak outside water short, and `search_limit` applies here too.
+
+A rack that's already harmed when it's set down in water stays for at least `rescue_rinse`, even if
+its move was issued for a rinse in its recipe. Harmed means that it overstayed, was lifted early or
+was in a bath that failed.
 
 ## How sure you can be
 
@@ -135,23 +144,26 @@ no `search_limit`:
   admission. This is only compared with a margin of 0, and while the plan hasn't just been upset.
 - No overstay could be avoided, except by causing another, and no rescue, except by harming another
   rack. The comparison keeps NOTES.md's rules too, such as never rescuing a rack from working water.
-  It doesn't ask that an overstay be as short as possible.
+- Cutting one more rinse wouldn't end an overstay outside water more than `rescue_rinse` sooner, and
+  no rinse is cut for less. Plans with such an overstay are only compared with a margin of 0, for
+  this and for their rescues, and only with schedules that rescue no other unharmed rack.
 - A new plan keeps the whole margin if any schedule does, or else half, or a quarter. This is only
   compared for plans that have no overstay and give up no unharmed rack.
 
 With a `search_limit`, the search can miss a plan that would have admitted a rack sooner, rescued
-fewer, kept more margin, or avoided an overstay after a fault.
+fewer, kept more margin, or avoided or shortened an overstay after a fault.
 
 **Only tested,** by examples, against a separate model of the plant on random lines, and by the C++
 simulator:
 - That every rack gets in and out, and that lateness within the margin, yours or the robot's, harms
   none, on the terms above. The plans are tried with each move late by the whole margin.
-- That keeping the margin never costs a recipe or adds an overstay, whatever the `search_limit`.
+- That keeping the margin never costs a recipe, and that neither it nor cutting a rinse adds an
+  overstay, whatever the `search_limit`.
 - That the search passes its checks, so that the evacuation is never needed.
 - Which arrivals are refused, and a departure's count of steps.
 
 On the demo's 8 baths, a decision took up to about 1 ms. On 40 baths with 17 racks inside, it took up
-to 10 ms, or 80 ms after a fault.
+to 10 ms, or about 120 ms after a fault.
 
 ## Where things are
 
@@ -159,7 +171,7 @@ to 10 ms, or 80 ms after a fault.
 |-|-|
 | hoist.stet | The calls that C++ makes |
 | line/ | The layout, the racks, and what has happened to them |
-| planning/ | The search, admission, recovery, the evacuation, and the checks of their plans |
+| planning/ | The search, admission, recovery, the cutting of rinses, the evacuation, and the checks of their plans |
 | tests/ | The model of the plant, random shifts on it, and the exhaustive search |
 | hosts/cpp/ | The C++ class, the simulator, the demo and their tests, which test/hosts.sh runs |
 | NOTES.md | Open questions, and the rules that the spec leaves out |

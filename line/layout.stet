@@ -30,6 +30,9 @@ pub data Layout {
   // How long a rescued rack stays in water, at least, before it's unloaded. That includes one that
   // comes to harm on the way to its recipe's rinse. For a rack that was unharmed when it went into
   // that rinse, the step's `min_soak` is enough, even if it's shorter.
+  //
+  // If a rack can't be kept from overstaying outside water, another's rinse is cut short when that
+  // gets it lifted more than this much sooner. The other rack is withdrawn, and leaves as rinsed.
   rescue_rinse: Millis,
 }
 

@@ -9,8 +9,8 @@ pub data Policy {
   // recipe or plans a new overstay for that. A larger margin admits fewer racks.
   margin: Millis,
   // How many dead ends one search may try. A lower limit answers sooner, but may keep a rack
-  // waiting, rescue one or give up margin when there was no need. It never makes an unsafe
-  // admission.
+  // waiting, rescue one, give up margin or leave an overstay long when there was no need. It never
+  // makes an unsafe admission.
   search_limit: u32,
 }
 

@@ -1,5 +1,6 @@
 // Makes a new plan when the old one has been upset. It first avoids overstays, then rescues as few
-// racks as it can find a way to, and last keeps what it can of the margin.
+// racks as it can find a way to. Then it shortens any overstays that are left, and last keeps what
+// it can of the margin.
 
 import ../line/layout { Millis }
 import ../line/line { Line }
@@ -9,6 +10,7 @@ import ./policy { Policy }
 import ./routes { Care, Stay }
 import ./safety_rules { has_exit }
 import ./search { Goal, Request }
+import ./shortening
 import ./way_out
 import ./way_out_rules { is_way_out }
 
@@ -19,7 +21,8 @@ pub data Plan {
 }
 
 fn Plan.new(goals: [Goal], take moves: List<Move>) -> Plan {
-  reduced = goals.filter(goal => goal.care is not :full)
+  cares = goals.map(goal => if goal.may_cut_rinse { at_most(goal, :protect) } else { goal })
+  reduced = cares.filter(goal => goal.care is not :full)
   Plan { moves, reduced: Map.of(reduced, goal => (goal.rack.id, goal.care)) }
 }
 
@@ -63,7 +66,12 @@ fn best_plan(line: Line, previous: Plan, policy: Policy) -> Plan? {
     }
   }
 
-  met = ideal.map(goal => goal_met(line, goal.rack, plan.moves))
+  var met = ideal.map(goal => goal_met(line, goal.rack, plan.moves))
+  if met.any(goal => goal.care is :salvage) {
+    plan.moves = shortening.shorten_overstays(line, met, plan.moves, policy.search_limit)
+    met = ideal.map(goal => goal_met(line, goal.rack, plan.moves))
+  }
+
   Plan.new(met, with_margin(line, previous, met, plan.moves, policy))
 }
 
@@ -144,10 +152,7 @@ fn is_settled(line: Line, plan: Plan, goal: Goal) -> Bool {
   var stay = routes.present_stay(goal.rack)
   for move in plan.moves {
     if move.rack != goal.rack.id { continue }
-    if not routes.legs(line, goal.rack, goal.care, stay).any(leg => leg.matches(move)) {
-      return false
-    }
-
+    if not goal.legs(line, stay).any(leg => leg.matches(move)) { return false }
     stay = Stay { place: move.to, stage: move.stage }
   }
 
@@ -161,9 +166,11 @@ fn goal_met(line: Line, rack: Rack, moves: [Move]) -> Goal {
     return Goal { rack, care: :salvage }
   }
 
-  for care in [Care.full, :whole_soaks] {
-    goal = Goal { rack, care }
-    if rack.is_intact() and is_met(line, goal, moves) { return goal }
+  for may_cut_rinse in [false, true] {
+    for care in [Care.full, :whole_soaks] {
+      goal = Goal { rack, care, may_cut_rinse }
+      if rack.is_intact() and is_met(line, goal, moves) { return goal }
+    }
   }
 
   Goal { rack, care: :protect }
@@ -174,8 +181,8 @@ fn is_met(line: Line, goal: Goal, moves: [Move]) -> Bool {
   var stay = routes.present_stay(goal.rack), since = goal.rack.since
   for move in moves {
     if move.rack != goal.rack.id { continue }
-    legs = routes.legs(line, goal.rack, goal.care, stay)
-    if not legs.any(leg => leg.matches(move) and leg.min_soak <= move.lift_at - since) {
+    if not goal.legs(line, stay)
+        .any(leg => leg.matches(move) and leg.min_soak <= move.lift_at - since) {
       return false
     }
 

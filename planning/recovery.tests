@@ -159,6 +159,46 @@ test "another order may only leave a rack that overstays for as long as a rescue
   expect replan(line, Plan {}, Policy { ..usual, margin: 8 }).route(1)[0].2 == lift_at
 }
 
+// Racks 1 and 2 have the two baths of water until these times, and rack 3 is over its limit in
+// acid. Rack 1 has the higher priority.
+fn behind_rinses(first: u32, second: u32) -> Line {
+  var line = Line.new(row([acid, water, water]))
+  put(edit line, 1, [step(water, first, 9000)], 1)
+  put(edit line, 2, [step(water, second, 9000)], 2)
+  put(edit line, 3, [step(acid, 0, 0)], 0)
+  line.set_clock(100)
+  line
+}
+
+test "only one rinse is cut for an overstay, and only if waiting for another costs too much" {
+  // Cutting rack 2's rinse gets rack 3 lifted at 180, and rack 1 frees its bath 80 after it's
+  // lifted.
+  (first, completed, lift_at) =
+    each((5000, List.filled(1, 1), 180), (151, [1], 180), (150, [1, 2], 230))
+  plan = replan(behind_rinses(u32(first), 5000), Plan {}, usual)
+  expect plan.completed() == Set.of(completed) and plan.route(3)[0].2 == lift_at
+}
+
+test "a rinse that's still to come is cut for an overstay, but not the soak before it" {
+  // Rack 1 needs the only water before rack 2 could be out of it.
+  var line = Line.new(row([acid, etch, water]))
+  put(edit line, 1, [step(acid, 150, 160), step(water, 5000, 9000)], 0)
+  put(edit line, 2, [step(etch, 0, 0)], 1)
+  line.set_clock(100)
+  plan = replan(line, Plan {}, usual)
+  expect plan.route(1) == [(:bath(2), :step(1), 150), (:exit, :withdrawn, 250)]
+  expect plan.route(2)[0] == (:bath(2), :rescue, 300)
+}
+
+test "a rinse isn't cut for an overstay in water" {
+  var line = Line.new(row([water, water]))
+  put(edit line, 1, [step(water, 5000, 9000)], 0)
+  put(edit line, 2, [step(water, 0, 0)], 1)
+  line.set_clock(100)
+  line.fail_bath(1)
+  expect replan(line, Plan {}, usual).completed() == Set.of([1])
+}
+
 // Replans after each move on a random line, with failures and delays, and shows each plan to
 // `check` along with the one before it. No admission would crowd the line like this.
 fn run_crowded_line(seed: Int, check: fn(Line, Plan, Policy, Plan)) {
@@ -211,5 +251,32 @@ test "the margin never costs a recipe or an overstay, whatever the search limit"
     tight = replan(line, previous, Policy { ..policy, margin: 0 })
     expect plan.completed().has_all(tight.completed())
     expect tight.overstayed(line).has_all(plan.overstayed(line))
+  })
+}
+
+test "shortening an overstay adds none, lengthens none outside water and cuts only rinses" (
+  seed: Int,
+) {
+  run_crowded_line(seed, (line, previous, policy, _) => {
+    ideal = by_priority(line).map(rack => Goal { rack, care: best_care(line, rack) })
+    before = first_plan(line, previous, ideal, policy) else panic("there's always a plan")
+    goals = ideal.map(goal => goal_met(line, goal.rack, before.moves))
+    after = Plan {
+      moves: shortening.shorten_overstays(line, goals, before.moves, policy.search_limit),
+    }
+
+    expect way_out.is_way_out(line, after.moves)
+    expect before.overstayed(line).has_all(after.overstayed(line))
+
+    for rack in line.racks {
+      if line.layout.is_water(rack.place) { continue }
+      (was, now) = (before.route(rack.id)[0].2, after.route(rack.id)[0].2)
+      if rack.overstay_at(was) is not none {
+        expect now <= was
+      } else if before.completed().has(rack.id) {
+        expect now - rack.since >= line.min_soak(rack, rack.stage)
+        expect after.route(rack.id).all(((_, stage, _)) => stage is not :rescue)
+      }
+    }
   })
 }

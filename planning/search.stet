@@ -11,10 +11,18 @@ import ./timetable { Bound, Timetable, origin }
 pub data Goal {
   rack: Rack,
   care: Care = :full,
+  // Whether it may also be withdrawn from any rinse, once it would count as rinsed.
+  may_cut_rinse: Bool = false,
   // The latest time at which it may be lifted from where it is now, in place of any step's limit.
   lift_by: Int? = none,
   // The latest time at which it may be lifted for the exit.
   exit_by: Int? = none,
+}
+
+// Returns the ways on from a stay that this goal allows.
+pub fn Goal.legs(self, line: Line, stay: Stay) -> List<Leg> {
+  care = if @may_cut_rinse and stay.is_in_good_water(line) { Care.protect } else { @care }
+  routes.legs(line, @rack, care, stay)
 }
 
 pub data Request {
@@ -53,11 +61,10 @@ pub fn find_moves(line: Line, request: Request) -> List<Move>? {
 }
 
 // Looks for a plan that has the request's kept moves, and failing that, for any at all.
-pub fn find_any_moves(line: Line, take request: Request) -> List<Move>? {
+pub fn find_any_moves(line: Line, request: Request) -> List<Move>? {
   moves = find_moves(line, request)
   if moves is not none or request.kept.is_empty() { return moves }
-  request.kept = []
-  find_moves(line, request)
+  find_moves(line, Request { ..request, kept: [] })
 }
 
 // Where a rack is after the draft's moves.
@@ -100,7 +107,7 @@ fn Draft.choices(self) -> List<Choice> {
     if from.stay.place is :exit or (entering is some(first) and goal != first) { continue }
     if @is_kept[goal] and next_kept?.rack != rack.id { continue }
 
-    for leg in routes.legs(@line, rack, @request.goals[goal].care, from.stay) {
+    for leg in @request.goals[goal].legs(@line, from.stay) {
       if @is_kept[goal] and not (next_kept is some(move) and leg.matches(move)) { continue }
       if leg.to == from.stay.place or @has_room(leg.to) { choices.push(Choice { goal, from, leg }) }
     }

@@ -86,16 +86,18 @@ void a_long_backlog_is_completed_with_many_racks_inside() {
   CHECK(totals.finished_at < hoist::Time{100'000} * 4 * foundry::minute);
 }
 
-void delays_within_the_margin_harm_no_rack_on_a_long_line() {
-  // Ten chemistries have two baths each, and there's water after every bath.
+// Ten chemistries have two baths each, and there's water after every bath.
+hoist::Layout long_line() {
   hoist::Layout line = foundry::bench;
   line.baths.clear();
   for (std::uint32_t i = 0; i < 40; ++i) {
     line.baths.push_back({i % 2 ? 0 : 1 + i / 4, 400 * (i + 1)});
   }
   line.exit = 400 * 41;
+  return line;
+}
 
-  std::mt19937 random(2);
+std::vector<hoist::Recipe> long_recipes(std::mt19937& random) {
   std::vector<hoist::Recipe> recipes(6);
   for (hoist::Recipe& recipe : recipes) {
     for (std::uint32_t chemistry = 1; chemistry <= 10; ++chemistry) {
@@ -104,8 +106,12 @@ void delays_within_the_margin_harm_no_rack_on_a_long_line() {
       recipe.push_back({hoist_water, foundry::minute, 10 * foundry::minute});
     }
   }
+  return recipes;
+}
 
-  hoist::Simulator simulator(line, foundry::policy, backlog(60, recipes));
+void delays_within_the_margin_harm_no_rack_on_a_long_line() {
+  std::mt19937 random(2);
+  hoist::Simulator simulator(long_line(), foundry::policy, backlog(60, long_recipes(random)));
   simulator.delay_of = [&](const hoist_Move&) {
     hoist::Time margin = foundry::policy.margin, lift = random() % (margin + 1);
     return hoist::Delay{.lift = lift, .carry = margin - lift};
@@ -113,6 +119,26 @@ void delays_within_the_margin_harm_no_rack_on_a_long_line() {
 
   hoist::Totals totals = simulator.run();
   CHECK(totals.completed == 60 && totals.overstays == 0 && totals.most_inside >= 10);
+}
+
+void decisions_after_faults_are_quick_on_a_long_line() {
+  std::mt19937 random(3);
+  auto events = backlog(60, long_recipes(random));
+  for (int outage = 0; outage < 40; ++outage) {
+    hoist::Time time = hoist::Time{outage} * 23 * foundry::minute;
+    events.push_back({hoist::Event::failure, time, outage * 7 % 40});
+    events.push_back({hoist::Event::repair, time + 10 * foundry::minute, outage * 7 % 40});
+  }
+
+  hoist::Simulator simulator(long_line(), foundry::policy, events);
+  int moves = 0;
+  simulator.delay_of = [&](const hoist_Move&) {
+    return hoist::Delay{.lift = 900, .carry = ++moves % 211 == 0 ? 5 * foundry::minute : 0};
+  };
+
+  hoist::Totals totals = simulator.run();
+  CHECK(totals.completed + totals.rinsed == 60 && totals.overstays > 0 && totals.most_inside >= 10);
+  CHECK(totals.slowest_decision < std::chrono::seconds(1));
 }
 
 // Runs the sample bench with racks that have these recipes, and all arrive at time 0.
@@ -216,6 +242,7 @@ int main() {
   a_refusal_is_an_exception();
   a_long_backlog_is_completed_with_many_racks_inside();
   delays_within_the_margin_harm_no_rack_on_a_long_line();
+  decisions_after_faults_are_quick_on_a_long_line();
   asking_late_within_the_margin_harms_no_rack();
   late_lifts_after_a_failure_harm_no_other_rack();
   asking_far_too_late_brings_a_rescue();

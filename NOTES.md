@@ -47,11 +47,12 @@
   isn't reopened just because the one that lost has since done more steps.
 - A new plan keeps the whole margin if any order of moves can, or else half, a quarter and so on. A
   rack in a failed bath may wait longer for this, within its upper limit.
-- If an overstay outside water can't be prevented, another rack's rinse is cut short if that gets the
-  lift made more than `rescue_rinse` sooner. The gain is measured before margins are added, and
-  without making another such overstay longer. No soak outside water is cut short for this.
-- If several rinses would do about as well, the one that's cut is of the rack with the fewest steps
-  done. It may be a rinse that's still to come, or one in which a rack is waiting for its next bath.
+- If an overstay outside water can't be prevented, another rack's rinse is cut short if that gets
+  the first rack lifted more than `rescue_rinse` sooner. The gain is measured before margins are
+  added, and without making another such overstay longer. No soak outside water is cut short for it.
+- If several rinses would do about as well, the one that's cut is of a rack that can't be completed
+  anyway, or else of the one with the fewest steps done. It may be a rinse that's still to come, or
+  one in which a rack is waiting for its next bath.
 - No rack is put into a soak that it's planned to overstay.
 - A harmed rack goes no further with its recipe, even if its bath is repaired. Its stay there keeps
   its upper limit.

@@ -126,9 +126,9 @@ that no move is issued without passing, and that passing means the following.
   marked, even if its move had been issued, unless its lift had begun.
 - A rack that reaches the exit is called completed exactly if it was never diverted, and each of its
   soaks was within its limits, in a bath that didn't fail.
-- Any other is called rinsed exactly if it comes from a rinse of that length, in water that didn't
-  fail. A rack that's already harmed when it's set down in water always needs `rescue_rinse`, and
-  can't overstay there, even if the move was issued for its recipe's rinse.
+- Any other is called rinsed exactly if it comes from water that didn't fail, after `rescue_rinse`
+  there, or after its step's minimum if it went in unharmed. A rack that's already harmed when it's
+  set down in water can't overstay there, even if the move was issued for its recipe's rinse.
 - No rack is lost. One that arrives keeps its recipe, and waits until it's admitted. It then stays
   on record, with a move to the exit in the plan or under way, until `move_done` says that it has
   left.

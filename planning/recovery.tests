@@ -254,9 +254,7 @@ test "the margin never costs a recipe or an overstay, whatever the search limit"
   })
 }
 
-test "shortening an overstay adds none, lengthens none outside water and cuts only rinses" (
-  seed: Int,
-) {
+fn judge_shortening(seed: Int) {
   run_crowded_line(seed, (line, previous, policy, _) => {
     ideal = by_priority(line).map(rack => Goal { rack, care: best_care(line, rack) })
     before = first_plan(line, previous, ideal, policy) else panic("there's always a plan")
@@ -279,4 +277,14 @@ test "shortening an overstay adds none, lengthens none outside water and cuts on
       }
     }
   })
+}
+
+test "shortening an overstay adds none, lengthens none outside water and cuts only rinses" (
+  seed: Int,
+) {
+  judge_shortening(seed)
+}
+
+test "giving recipes back after a cut doesn't leave the overstay longer than it was" {
+  judge_shortening(-5_654_888_439_958_764_544)
 }

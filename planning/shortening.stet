@@ -64,13 +64,14 @@ fn Outline.cut_rinse(edit self, line: Line, late: Size, other: Size, search_limi
 }
 
 // Looks for an outline that does more for one rack than `cut` does, and has the late one lifted no
-// more than `rescue_rinse` later.
+// more than `rescue_rinse` later. However many racks get that, it's never later than in this one.
 fn Outline.give_back(self, line: Line, cut: Outline, late: Size, search_limit: u32) -> Outline? {
+  delay = min(@lift_time(late) - cut.lift_time(late), line.layout.rescue_rinse)
   for i, goal in cut.goals {
     if not is_on_recipe(goal) { continue }
     for care in Set.of([Care.full, goal.care]) {
       if care == goal.care and not goal.may_cut_rinse { continue }
-      var goals = cut.with_delay(late, line.layout.rescue_rinse)
+      var goals = cut.with_delay(late, delay)
       goals[i] = Goal { rack: goal.rack, care }
       if @soonest(line, goals, late, search_limit) is some(better) { return better }
     }
@@ -79,10 +80,14 @@ fn Outline.give_back(self, line: Line, cut: Outline, late: Size, search_limit: u
   none
 }
 
+fn Outline.lift_time(self, late: Size) -> Int {
+  @moves[@goals[late].rack.next_move_in(@moves)].lift_at
+}
+
 // Returns the goals, with this much more time to lift the late rack.
 fn Outline.with_delay(self, late: Size, delay: Int) -> List<Goal> {
   var goals = copy @goals
-  goals[late].lift_by = goals[late].lift_by.map(time => time + delay)
+  goals[late].lift_by = @lift_time(late) + delay
   goals
 }
 

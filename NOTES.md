@@ -53,6 +53,8 @@
 - If several rinses would do about as well, the one that's cut is of a rack that can't be completed
   anyway, or else of the one with the fewest steps done. It may be a rinse that's still to come, or
   one in which a rack is waiting for its next bath.
+- A rack that had been given up for the one whose rinse is cut gets its recipe back in that plan,
+  unless that would make the overstay more than `rescue_rinse` longer, or undo the cut's gain.
 - No rack is put into a soak that it's planned to overstay.
 - A harmed rack goes no further with its recipe, even if its bath is repaired. Its stay there keeps
   its upper limit.

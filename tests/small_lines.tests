@@ -229,7 +229,10 @@ fn judge_plan(plant: Plant, moves: [Move], given_up: [Int], margin: u32) {
   }
 
   for rack in protected.filter(rack => not completed.has(rack)) {
-    expect schedule_for(plant, protected, completed + [rack]) is none
+    // It may have given way to a rack whose rinse was then cut, and that has since left.
+    var demand = Demand { protected: Set.of(protected), completed: Set.of(completed + [rack]) }
+    if given_up.has(rack) { demand.lift_by = result.late_lifts }
+    expect exhaustive.find_schedule(plant, demand) is none
     if given_up.has(rack) { continue }
 
     // Nor could it be completed in place of a rack that has fewer steps done.
@@ -304,6 +307,10 @@ test "no plan has a needless overstay or rescue, or gives up the wrong rack" (se
 
 test "a cut that another order makes needless isn't kept for a small gain to a second overstay" {
   judge_shifts(-228_939_321)
+}
+
+test "a rack that had given way to the one that's cut isn't completed at an overstay's cost" {
+  judge_shifts(-980_166_231_567)
 }
 
 // Returns a plant whose schedules are those that have this margin on the real one. Each carry takes

@@ -1,14 +1,8 @@
 # Notes
 
 ## Open questions
-- How much longer may an overstay that can't be prevented become, so that the others keep their
-  margin? Today another order of moves may leave that rack until `rescue_rinse` after the robot could
-  first reach it, or for one margin more for each move that was already ahead of it. If the whole
-  margin needs more than that, the plan keeps less. With no bound, it could be half an hour in acid.
-- Should several rinses be cut for an overstay, if none gains more than `rescue_rinse` by itself but
-  together they do? Today they aren't, since each would cost a recipe.
-- Should a rinse be cut for a rack that overstays in water that has failed? Today it isn't, since
-  that rack is still in water.
+- If one water has been handed over and the only other then fails, should a rack in acid wait for the
+  refill? Today it's unloaded, and reported as unrinsed, since the refill may take any time.
 
 ## Rules that must always hold
 1. A rack is admitted only with a complete plan that keeps it, and every rack already inside,
@@ -18,8 +12,8 @@
 3. A bath holds one rack at a time, and no rack is sent to a bath that's known to have failed.
 4. Every overstay is reported, with its exact length.
 5. After a fault or a late move there's still a plan for every rack inside, and one that can't
-   finish its recipe leaves by way of rinse water, if any works, unless its move to the exit had
-   already been issued.
+   finish its recipe leaves by way of rinse water, if any works and isn't handed over, unless its
+   move to the exit had already been issued.
 6. No rack is lost, and none is called completed unless each of its soaks was within its limits.
 7. Lateness within the margin never harms a rack, whether it's the robot's or the caller's, if no
    bath fails and each step's limits are at least twice the margin apart. README.md says how it adds
@@ -29,12 +23,17 @@
    failed.
 9. Keeping the margin never costs a recipe, and neither that nor shortening an overstay puts a new
    overstay in the plan.
+10. No fill takes more racks than its life, whatever fails or runs late.
+11. A bath is only handed over empty, and no rack is sent there until it's refilled.
+12. If no bath fails and lateness is within the margin, on the terms of rule 7, changes of chemistry
+    cost no rack its recipe, however long they take.
 
 ## Other rules
 - A soak lasts from when the rack is set down until its lift begins. Either limit is allowed.
 - The entry and the exit hold any number of racks, and have no time limit.
 - Baths of one chemistry stand in for each other. Two steps in a row may use the same bath.
-- Racks are admitted in the order of their arrival, but one that needs a failed bath lets others by.
+- Racks are admitted in the order of their arrival, but one that needs a failed bath or has to wait
+  for a refill lets others by, and keeps its place.
 - A rack is admitted when the move that takes it from the entry is issued.
 - An admission keeps the order and the baths of the planned moves. It may put them off, but never so
   far as to more than double the time that a rack was first planned to be inside.
@@ -47,9 +46,14 @@
   isn't reopened just because the one that lost has since done more steps.
 - A new plan keeps the whole margin if any order of moves can, or else half, a quarter and so on. A
   rack in a failed bath may wait longer for this, within its upper limit.
+- For the others' margin, a rack that can't be kept from overstaying may be left until
+  `rescue_rinse` after the robot could first reach it, or for one margin more for each move that was
+  already ahead of it. If the whole margin needs more than that, the plan keeps less.
 - If an overstay outside water can't be prevented, another rack's rinse is cut short if that gets
   the first rack lifted more than `rescue_rinse` sooner. The gain is measured before margins are
   added, and without making another such overstay longer. No soak outside water is cut short for it.
+- Each rinse that's cut has to gain that much by itself. None is cut for a rack that overstays in
+  water, even water that has failed.
 - If several rinses would do about as well, the one that's cut is of a rack that can't be completed
   anyway, or else of the one with the fewest steps done. It may be a rinse that's still to come, or
   one in which a rack is waiting for its next bath.
@@ -75,5 +79,30 @@
   it finished, and the caller may send it in again with the rest.
 - An issued move can't be called back. If a bath fails while a rack is on its way there, the rack is
   lowered into it, and then rescued.
-- With no working rinse bath, an endangered rack is unloaded, and reported as unrinsed.
+- With no working rinse bath in use, an endangered rack is unloaded, and reported as unrinsed.
 - A line needs a bath of water, and its robot can't be faster loaded than empty.
+
+### Changing a bath's chemistry
+- A rack counts against a fill when it's first set down there, even in a rescue or a failed bath. One
+  that's sent in again counts again. Baths with no life are counted too. Water can't have a life.
+- A bath is due once its life is used, or from its asked time. Asking again replaces that time.
+  Asking and cancelling don't alter the planned moves.
+- An asked time has to be from 0 to `max_time`. It's kept as it was given, even if it had passed.
+- When the robot is free, `next` first makes any new plan. Then it hands over a bath that's due,
+  empty and not in the plan, ahead of any move or wait, lowest number first. That may be a failed one.
+- No wait passes an asked time that lies ahead, and `next` isn't idle until then. That holds even for
+  a bath that was handed over sooner, because its life was used.
+- A refill clears the count and the request, and brings a new plan. It isn't a repair, and a repair
+  isn't a refill.
+- A new plan may use a due bath that hasn't been handed over, whatever its asked time, but not beyond
+  its life. A step with no fill left for it is like one with no working bath.
+- If there are too few places left in the fills for the racks inside, they go to racks that can be
+  completed, and first to those with the most steps done. The others go on as far as they can.
+- An admission never counts on a refill, and counts the racks that are planned into a fill. It plans
+  no new soak whose lift is after the bath's asked time, and puts off no lift there beyond that time.
+  A lift that's already planned for later isn't put off at all.
+- A rack has to wait for a refill once the fills that it needs are used, promised or handed over, or
+  once it couldn't meet the asked times on an empty line, with the margin, and with the robot setting
+  off from where it is. That's judged at each call of `next`, and no wait is cut short for it.
+- The last working water in use is only handed over when no rack is inside. While some water works
+  but all of that is due or handed over, no rack is admitted.

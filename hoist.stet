@@ -30,6 +30,12 @@ pub type Instruction =
   // There's nothing to do until something is reported.
   | idle
 
+// How things stand with the chemistry in one bath.
+pub data BathStatus {
+  // How many racks have been set down in this fill. Each counts once, unless it's sent in again.
+  count: Int,
+}
+
 // Why a call was refused.
 pub type Problem =
   | bad_time
@@ -405,6 +411,12 @@ export fn Scheduler.overstays(self, now: Int) -> List<Overstay> fails Problem {
 
   @check_time(now)
   @line.racks.filter_map(rack => rack.overstay_at(now))
+}
+
+// Returns how things stand with a bath's chemistry.
+export fn Scheduler.bath_status(self, bath: Int) -> BathStatus fails Problem {
+  fill = @line.fills.get(bath) else fail :unknown_bath
+  BathStatus { count: fill.count }
 }
 
 fn Scheduler.check_time(self, now: Int) fails Problem {

@@ -50,6 +50,21 @@ test "a rack goes through its recipe" {
   hoist.arrive(1000, 1, clean)
 }
 
+test "a rack counts once in a fill, and again if it's sent in again" {
+  var hoist = scheduler()
+  for count in 1..=2 {
+    hoist.arrive(hoist.line.now, 1, clean + clean)
+    entering = hoist.issue()
+    expect hoist.bath_status(0).count == count - 1
+    _ = hoist.move_done(entering.down_at, entering.lift_at)
+    expect hoist.bath_status(0).count == count
+    _ = hoist.run_until_idle()
+    expect [0, 1, 2].map(bath => hoist.bath_status(bath).count) == [count, 0, count]
+  }
+
+  expect hoist.bath_status(each(-1, 3)) fails :unknown_bath
+}
+
 test "a rack that needs a failed bath lets others by, and keeps its place" {
   var hoist = scheduler()
   hoist.bath_failed(0, 0)

@@ -1,6 +1,7 @@
 // What's known to be true of the line now. It changes only by a move or by the caller's report, and
 // holds no plans.
 
+import ./fill { Fill }
 import ./layout { Chemistry, Layout, Place }
 import ./rack { Move, Overstay, Rack, RackId, Stage }
 import ./report_rules { is_rescued_if_harmed }
@@ -29,6 +30,7 @@ pub data Trip {
 pub type Line {
   pub readonly layout: Layout,
   pub readonly is_working: List<Bool>,
+  pub readonly fills: List<Fill>,
   // The racks in the baths, apart from one that's on a trip.
   pub readonly racks: List<Rack> = [],
   pub readonly trip: Trip? = none,
@@ -60,6 +62,8 @@ pub type Line {
   claim every rack in @racks {
     if rack.place is :bath(bath) { @is_working.get(bath) == true or rack.has_bath_failed }
   }
+  // Each bath has a fill.
+  claim @fills.size == @layout.baths.size
   // No step's limits apply to a rack that was harmed before it went into water.
   claim every rack in @racks { is_rescued_if_harmed(@layout, rack) }
   claim if @trip is some(trip) { is_rescued_if_harmed(@layout, trip.rack) }
@@ -67,7 +71,8 @@ pub type Line {
 pub fn Line.new(layout: Layout) -> Line {
   proved require layout.robot.empty_speed > 0 and layout.robot.loaded_speed > 0
 
-  Line { layout, is_working: List.filled(layout.baths.size, true) }
+  size = layout.baths.size
+  Line { layout, is_working: List.filled(size, true), fills: List.filled(size, Fill {}) }
 }
 
 pub fn Line.set_clock(edit self, now: Int) {
@@ -140,9 +145,12 @@ pub fn Line.finish_trip(edit self, lifted_at: Int) -> Report {
     // The move may have been issued for the recipe's rinse, before the rack came to harm.
     if rack.is_off_recipe and @layout.is_water(move.to) { rack.stage = :rescue }
     rack.has_bath_failed = not @is_working[bath]
+    @fills[bath].receive(rack.id)
     @racks.push(rack)
     return Report { overstay, departure: none }
   }
+
+  for edit fill in @fills { fill.forget(rack.id) }
 
   outcome: Outcome = if not rack.is_off_recipe {
     :completed

@@ -8,6 +8,8 @@ import ../line/rack { Move, Overstay, Step }
 // A rack in the model. `step` is none at the entry and in a rescue's rinse.
 pub data Load {
   recipe: List<Step>,
+  // The baths whose present fill it has been in.
+  fills: Set<Int> = Set(),
   place: Place = :entry,
   step: Size? = none,
   since: Int = 0,
@@ -19,6 +21,8 @@ pub data Load {
 pub data Plant {
   layout: Layout,
   failed: Set<Int> = Set(),
+  // How many racks each bath's fill has taken, if any.
+  counts: Map<Int, Int> = Map(),
   loads: Map<Int, Load> = Map(),
   robot: Place = :entry,
   now: Int = 0,
@@ -48,6 +52,8 @@ pub fn Plant.has_working(self, chemistry: Chemistry) -> Bool {
 
   false
 }
+
+pub fn Plant.count(self, bath: Size) -> Int { @counts.get(bath) else 0 }
 
 pub fn Plant.fail_bath(edit self, bath: Size) {
   @failed.add(bath)
@@ -120,6 +126,8 @@ pub fn Plant.lower(edit self, move: Move) {
     _ = @loads.swap_remove(move.rack)
     return
   }
+
+  if @loads[move.rack].fills.add(bath) { @counts.increment(bath) }
 
   // A rack that's already harmed when it's set down in water is on a rescue's rinse.
   is_rescued = @loads[move.rack].is_spoiled and @layout.baths[bath].chemistry == water

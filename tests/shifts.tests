@@ -1,7 +1,7 @@
 // Runs the scheduler against the model, on random lines with random recipes and mishaps.
 
 import random { Rng }
-import ../hoist { Scheduler }
+import ../hoist { BathStatus, Scheduler }
 import ../line/layout { Bath, Layout, Robot, water }
 import ../line/line { Report }
 import ../line/rack { Move, Step }
@@ -155,6 +155,12 @@ fn Shift.make(edit self, move: Move) {
   @lateness = 0
 }
 
+fn Shift.expect_statuses(self) {
+  for bath in 0..@plant.layout.baths.size {
+    expect @hoist.bath_status(bath) == BathStatus { count: @plant.count(bath) }
+  }
+}
+
 // Runs until all the racks have left.
 fn Shift.run(edit self, racks: Size) {
   var arrived = 0
@@ -164,6 +170,7 @@ fn Shift.run(edit self, racks: Size) {
       arrived += 1
     }
 
+    @expect_statuses()
     match @hoist.next(@plant.now) {
       :go(move) => {
         @make(move)

@@ -11,6 +11,7 @@ import ./line/report_rules {
   are_exact, are_marked, has_had_its_rinse, is_exact, is_noted, is_set_down, is_spoiled,
 }
 import ./planning/admission
+import ./planning/changes
 import ./planning/policy { Policy }
 import ./planning/queue { Queue }
 import ./planning/recovery { Plan }
@@ -29,11 +30,16 @@ pub type Instruction =
   | busy
   // There's nothing to do until something is reported.
   | idle
+  // This bath is empty, and out of use until it's reported refilled. It's said once. Ask again.
+  | hand_over(Size)
 
 // How things stand with the chemistry in one bath.
 pub data BathStatus {
   // How many racks have been set down in this fill. Each counts once, unless it's sent in again.
   count: Int,
+  // The time that `request_change` was given, unless that's been canceled or the bath refilled.
+  asked_time: Int?,
+  is_handed_over: Bool,
 }
 
 // Why a call was refused.
@@ -46,6 +52,8 @@ pub type Problem =
   | empty_recipe
   | crossed_limits
   | unknown_chemistry
+  | handed_over
+  | not_handed_over
 
 export table describe_problem(problem: Problem) -> Str {
   :bad_time          => "the clock can't go back, or pass max_time"
@@ -56,6 +64,8 @@ export table describe_problem(problem: Problem) -> Str {
   :empty_recipe      => "a recipe needs at least one step"
   :crossed_limits    => "a step's min_soak is above its max_soak"
   :unknown_chemistry => "a step needs a chemistry that no bath has"
+  :handed_over       => "that bath is already handed over"
+  :not_handed_over   => "only a bath that's handed over can be refilled"
 }
 
 pub type Scheduler {
@@ -146,7 +156,7 @@ export fn Scheduler.next(edit self, now: Int) -> Instruction fails Problem {
       :busy => old @line.trip is not none
       :idle => @line.racks.is_empty() and @plan.moves.is_empty()
       :wait_until(time) => now < time and @leaves_time(time)
-      :go(_) => true
+      :go(_) | :hand_over(_) => true
     }
   }
 
@@ -204,7 +214,7 @@ export fn Scheduler.next(edit self, now: Int) -> Instruction fails Problem {
   }
 
   spec before = @line
-  instruction = @next_admission() else @next_planned()
+  var instruction = @next_handover() else @next_admission() else @next_planned()
   spec moves = moves_from(instruction, @plan.moves)
   prove if (old self).is_upset or is_late {
     admits(instruction) or is_way_out(@line, before.racks, moves)
@@ -214,8 +224,19 @@ export fn Scheduler.next(edit self, now: Int) -> Instruction fails Problem {
     }
   }
 
+  instruction = @until_asked_time(instruction)
   if instruction is :wait_until(time) { @ask_at = time }
   instruction
+}
+
+// Has the caller ask again by the next asked time, when there may be a bath to hand over.
+fn Scheduler.until_asked_time(self, instruction: Instruction) -> Instruction {
+  asked_time = changes.next_asked_time(@line) else return instruction
+  match instruction {
+    :wait_until(time) => :wait_until(min(time, asked_time))
+    :idle => :wait_until(asked_time)
+    :go(_) | :busy | :hand_over(_) => instruction
+  }
 }
 
 // The robot can set off at this time, and still reach the next planned move.
@@ -258,6 +279,14 @@ spec fn Scheduler.has_issued(self, move: Move) -> Bool {
       or is_safe_plan(@line, @line.racks + [trip.rack], [move] + @plan.moves))
 }
 
+fn Scheduler.next_handover(edit self) -> Instruction? {
+  proved require @line.trip is none
+
+  bath = try changes.next_to_hand_over(@line, @plan.moves)
+  @line.hand_over(bath)
+  :hand_over(bath)
+}
+
 // A rack is only admitted as the robot sets off for it, so an admission never has to be undone.
 fn Scheduler.next_admission(edit self) -> Instruction? {
   claim if result is some(:go(move)) { @has_issued(move) and move.from is :entry }
@@ -269,6 +298,7 @@ fn Scheduler.next_admission(edit self) -> Instruction? {
     @queue.racks() == (old self).queue.racks()
   }
 
+  if changes.is_short_of_water(@line) { return none }
   var newcomer = try @queue.next_in_turn(@line)
   var moves = try admission.plan_with(@line, @plan.moves, newcomer, @policy)
   set_off = @line.set_off_time(moves[0])
@@ -393,6 +423,40 @@ export fn Scheduler.bath_repaired(edit self, now: Int, bath: Int) fails Problem 
   @is_upset = true
 }
 
+// Asks for a bath to be handed over from a given time, which may have passed. It replaces any time
+// that was asked before. The planned moves stay as they are, and the change waits for them.
+export fn Scheduler.request_change(edit self, now: Int, bath: Int, from: Int) fails Problem {
+  if not 0 <= from <= max_time { fail :bad_time }
+  @set_asked_time(now, bath, from)
+}
+
+// Takes back the request for a change, if there is one.
+export fn Scheduler.cancel_change(edit self, now: Int, bath: Int) fails Problem {
+  @set_asked_time(now, bath, none)
+}
+
+fn Scheduler.set_asked_time(edit self, now: Int, bath: Int, time: Int?) fails Problem {
+  @check_time(now)
+  fill = @line.fills.get(bath) else fail :unknown_bath
+  if fill.is_handed_over { fail :handed_over }
+
+  @line.set_clock(now)
+  @line.set_asked_time(bath, time)
+}
+
+// Reports that a bath that was handed over has a new fill. That clears its count and any request,
+// but doesn't repair it.
+export fn Scheduler.bath_refilled(edit self, now: Int, bath: Int) fails Problem {
+  @check_time(now)
+  fill = @line.fills.get(bath) else fail :unknown_bath
+  if not fill.is_handed_over { fail :not_handed_over }
+
+  @line.set_clock(now)
+  @line.refill(bath)
+  @queue.release_held()
+  @is_upset = true
+}
+
 // Returns the moves that are yet to be issued, as `next` last planned them.
 export fn Scheduler.planned_moves(self) -> List<Move> { @plan.moves }
 
@@ -416,7 +480,7 @@ export fn Scheduler.overstays(self, now: Int) -> List<Overstay> fails Problem {
 // Returns how things stand with a bath's chemistry.
 export fn Scheduler.bath_status(self, bath: Int) -> BathStatus fails Problem {
   fill = @line.fills.get(bath) else fail :unknown_bath
-  BathStatus { count: fill.count }
+  BathStatus { count: fill.count, asked_time: fill.asked_time, is_handed_over: fill.is_handed_over }
 }
 
 fn Scheduler.check_time(self, now: Int) fails Problem {

@@ -14,7 +14,7 @@ fn Scheduler.issue(edit self) -> Move {
     match @next(@line.now) {
       :go(move) => return move
       :wait_until(time) => @line.set_clock(time)
-      :busy | :idle => panic("there's a move to issue")
+      :busy | :idle | :hand_over(_) => panic("there's a move to issue")
     }
   }
 }

@@ -7,7 +7,13 @@ pub data Fill {
   count: Int = 0,
   // Those of them that are still inside, and so don't count again if they come back.
   racks: List<RackId> = [],
+  // When the caller has asked for it to be changed.
+  asked_time: Int? = none,
+  // Whether it's out of use until it's refilled.
+  is_handed_over: Bool = false,
 }
+
+pub fn Fill.is_due(self, now: Int) -> Bool { @asked_time is some(time) and time <= now }
 
 // Records that a rack has been set down in it.
 pub fn Fill.receive(edit self, rack: RackId) {

@@ -4,6 +4,7 @@
 import ./fill { Fill }
 import ./layout { Chemistry, Layout, Place }
 import ./rack { Move, Overstay, Rack, RackId, Stage }
+import ./change_rules { is_handed_over }
 import ./report_rules { is_rescued_if_harmed }
 
 // `completed` means that the rack was never diverted, and every soak of the recipe was within its
@@ -64,6 +65,9 @@ pub type Line {
   }
   // Each bath has a fill.
   claim @fills.size == @layout.baths.size
+  // One that's handed over is empty, and no rack is on its way there.
+  claim every rack in @racks { not is_handed_over(@fills, rack.place) }
+  claim if @trip is some(trip) { not is_handed_over(@fills, trip.move.to) }
   // No step's limits apply to a rack that was harmed before it went into water.
   claim every rack in @racks { is_rescued_if_harmed(@layout, rack) }
   claim if @trip is some(trip) { is_rescued_if_harmed(@layout, trip.rack) }
@@ -81,9 +85,12 @@ pub fn Line.set_clock(edit self, now: Int) {
   @now = now
 }
 
-// Returns whether this place is a working bath of this chemistry.
+// Returns whether this place is a bath of this chemistry that works, and isn't handed over.
 pub inline fn Line.offers(self, place: Place, chemistry: Chemistry) -> Bool {
-  place is :bath(bath) and @is_working[bath] and @layout.baths[bath].chemistry == chemistry
+  place is :bath(bath)
+    and @is_working[bath]
+    and @layout.baths[bath].chemistry == chemistry
+    and not @fills[bath].is_handed_over
 }
 
 // Returns the least time that a rack should spend at a stage.
@@ -126,6 +133,7 @@ pub fn Line.start_trip(edit self, move: Move, take rack: Rack) {
   require @set_off_time(move) >= @now
   require @racks.all(other => other.id != rack.id and other.place != move.to)
   require if move.to is :bath(bath) { @is_working[bath] } else { move.to is :exit }
+  require if move.to is :bath(bath) { not @fills[bath].is_handed_over }
 
   @trip = Trip { move, rack, started_at: @now }
 }
@@ -182,3 +190,14 @@ pub fn Line.fail_bath(edit self, bath: Size) {
 }
 
 pub fn Line.repair_bath(edit self, bath: Size) { @is_working[bath] = true }
+
+pub fn Line.set_asked_time(edit self, bath: Size, time: Int?) { @fills[bath].asked_time = time }
+
+// Takes an empty bath out of use until it's refilled.
+pub fn Line.hand_over(edit self, bath: Size) {
+  proved require @trip is none and every rack in @racks { rack.place != :bath(bath) }
+
+  @fills[bath].is_handed_over = true
+}
+
+pub fn Line.refill(edit self, bath: Size) { @fills[bath] = Fill {} }

@@ -39,7 +39,8 @@ pub fn Queue.next_in_turn(edit self, line: Line) -> Rack? {
 // Removes the rack that `next_in_turn` returned.
 pub fn Queue.end_turn(edit self) { @others.remove(0) }
 
-// Gives the racks that were passed over their places back, for when a bath has been repaired.
+// Gives the racks that were passed over their places back, for when a bath has been repaired or
+// refilled.
 pub fn Queue.release_held(edit self) {
   claim @racks() == (old self).racks() and @turn() == 0
 

@@ -1,5 +1,6 @@
 // What it means for a plan to be safe, in the spec's terms. These are only used in claims.
 
+import ../line/change_rules { is_handed_over }
 import ../line/layout { Place }
 import ../line/line { Line }
 import ../line/rack { Move, Rack, RackId, Stage }
@@ -23,13 +24,15 @@ pub spec fn is_sound_so_far(line: Line, rack: Rack) -> Bool {
     }
 }
 
-// The stage is a step of the rack's recipe, and the place is a working bath of its chemistry.
+// The stage is a step of the rack's recipe, and the place is a working bath of its chemistry that
+// isn't handed over.
 pub spec fn is_right_bath(line: Line, rack: Rack, stage: Stage, place: Place) -> Bool {
   (:step(step), :bath(bath)) = (stage, place) else return false
   step < rack.recipe.size
     and bath < line.is_working.size
     and bath < line.layout.baths.size
     and line.is_working[bath]
+    and not is_handed_over(line.fills, place)
     and line.layout.baths[bath].chemistry == rack.recipe[step].chemistry
 }
 

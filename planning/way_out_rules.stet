@@ -1,5 +1,6 @@
 // What any plan has to do after a fault, in the spec's terms. These are only used in claims.
 
+import ../line/change_rules { is_handed_over }
 import ../line/layout { Place, water }
 import ../line/line { Line }
 import ../line/rack { Move, Rack }
@@ -65,14 +66,20 @@ pub spec fn is_rinsed(line: Line, rack: Rack, soak: Int) -> Bool {
       or (rack.stage is :step(step) and rack.recipe.get(step) is some(it) and soak >= it.min_soak))
 }
 
+// Water that's handed over doesn't count.
 pub spec fn is_working_water(line: Line, place: Place) -> Bool {
   place is :bath(bath)
     and line.is_working.get(bath) == true
+    and not is_handed_over(line.fills, place)
     and line.layout.baths.get(bath)?.chemistry == water
 }
 
 pub spec fn has_working_water(line: Line) -> Bool {
-  any i, bath in line.layout.baths { bath.chemistry == water and line.is_working.get(i) == true }
+  any i, bath in line.layout.baths {
+    bath.chemistry == water
+      and line.is_working.get(i) == true
+      and not (line.fills.get(i) is some(fill) and fill.is_handed_over)
+  }
 }
 
 pub proof fn only_moves_reach_the_exit(racks: [Rack], moves: [Move]) {

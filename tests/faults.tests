@@ -30,7 +30,7 @@ fn issue(edit hoist: Scheduler, now: Int) -> Move {
   match hoist.next(now) {
     :go(move) => move
     :wait_until(time) => issue(edit hoist, time)
-    :busy | :idle => panic("there's a move to issue")
+    :busy | :idle | :hand_over(_) => panic("there's a move to issue")
   }
 }
 

@@ -157,7 +157,8 @@ fn Shift.make(edit self, move: Move) {
 
 fn Shift.expect_statuses(self) {
   for bath in 0..@plant.layout.baths.size {
-    expect @hoist.bath_status(bath) == BathStatus { count: @plant.count(bath) }
+    expect @hoist.bath_status(bath)
+      == BathStatus { count: @plant.count(bath), asked_time: none, is_handed_over: false }
   }
 }
 
@@ -187,7 +188,7 @@ fn Shift.run(edit self, racks: Size) {
         expect @plant.loads.is_empty() or not @plant.failed.is_empty()
         for bath in @plant.failed.keys() { @repair(bath) }
       }
-      :busy => expect false
+      :busy | :hand_over(_) => expect false
     }
   }
 

@@ -86,7 +86,7 @@ fn Shift.follow(edit self, instruction: Instruction) {
     :go(move) => @make(move)
     :wait_until(time) => @plant.now = time
     :idle => @fail_or_repair(@plant.failed.keys()[0])
-    :busy => expect false
+    :busy | :hand_over(_) => expect false
   }
 
   @perhaps_dawdle()

@@ -1,0 +1,185 @@
+// Changes of chemistry, with the robot and the policy of the README's example.
+
+import ../hoist { BathStatus, Scheduler }
+import ../line/layout { Bath, Chemistry, Layout, Robot, water }
+import ../line/line { Outcome }
+import ../line/rack { Move, Step }
+import ../line/samples { acid, etch, step }
+import ../planning/policy { Policy, usual_search_limit }
+
+const minute: u32 = 60_000
+const dip = step(acid, 45_000, 50_000)
+const rinse = step(water, minute, 10 * minute)
+
+// A caller that asks at once after each report and wait, and makes each move on time.
+type Caller {
+  hoist: Scheduler,
+  now: Int = 0,
+  moves: List<Move> = [],
+  // The time, the bath and its count.
+  handed: List<(Int, Int, Int)> = [],
+  // The time, the rack, its outcome and its steps done.
+  left: List<(Int, Int, Outcome, Int)> = [],
+}
+
+// The baths and the exit are 500 mm apart. The racks are numbered from 1, and arrive at time 0.
+fn Caller.new(chemistries: [Chemistry], recipes: [List<Step>]) -> Caller {
+  var baths = List<Bath>()
+  for i, chemistry in chemistries { baths.push(Bath { chemistry, position: u32(500 * (i + 1)) }) }
+
+  layout = Layout {
+    entry: 0,
+    exit: u32(500 * (baths.size + 1)),
+    baths,
+    robot: Robot { empty_speed: 1000, loaded_speed: 500, lift_time: 4000, lower_time: 3000 },
+    rescue_rinse: minute,
+  }
+
+  var hoist = Scheduler.new(layout, Policy { margin: 1000, search_limit: usual_search_limit })
+  for i, recipe in recipes { hoist.arrive(0, i + 1, recipe) }
+  Caller { hoist }
+}
+
+// Does as it's told until this time, at which no move may be under way.
+fn Caller.run_until(edit self, end: Int) {
+  while @now < end {
+    match @hoist.next(@now) {
+      :go(move) => @make(move)
+      :wait_until(time) => @now = min(time, end)
+      :hand_over(bath) => @handed.push((@now, bath, @hoist.bath_status(bath).count))
+      :idle => @now = end
+      :busy => expect false
+    }
+  }
+
+  expect @now == end
+}
+
+fn Caller.make(edit self, move: Move) {
+  @moves.push(move)
+  @now = move.down_at
+  report = @hoist.move_done(@now, move.lift_at)
+  expect report.overstay is none
+  if report.departure is some(it) { @left.push((@now, it.rack, it.outcome, it.steps_done)) }
+}
+
+fn Caller.finish(edit self) {
+  @run_until(@now + 100 * minute)
+  expect @hoist.next(@now) == :idle
+}
+
+fn Caller.refill_at(edit self, time: Int, bath: Size) {
+  @run_until(time)
+  @hoist.bath_refilled(time, bath)
+}
+
+// Returns each rack that was admitted, with the time of its first lift.
+fn Caller.admitted(self) -> List<(Int, Int)> {
+  @moves.filter(move => move.from is :entry).map(move => (move.rack, move.lift_at))
+}
+
+test "a change waits for the rack inside, and the next rack waits for the refill" {
+  var caller = Caller.new([acid, water], [[dip, rinse], [dip, rinse]])
+  caller.run_until(20_000)
+  planned = caller.hoist.planned_moves()
+  caller.hoist.request_change(20_000, 0, 20_000)
+  expect caller.hoist.planned_moves() == planned
+
+  caller.run_until(131_000)
+  expect caller.moves[1].lift_at == 54_000 and caller.moves[1].down_at == 62_000
+  expect caller.handed == [(62_000, 0, 1)] and caller.left == [(131_000, 1, :completed, 2)]
+  expect caller.hoist.next(131_000) == :idle and caller.hoist.waiting_racks() == [2]
+
+  // The robot sets off at 900000, from the exit.
+  caller.refill_at(900_000, 0)
+  caller.finish()
+  expect caller.admitted()[1] == (2, 901_500) and caller.left[1] == (1_032_500, 2, :completed, 2)
+}
+
+test "the last water is kept until no rack is inside, and none is admitted meanwhile" {
+  (acid_fails, time, outcome, steps_done, count) =
+    each((false, 133_000, Outcome.completed, 2, 1), (true, 177_000, Outcome.rinsed, 1, 1))
+  var caller = Caller.new([acid, water], [[rinse, dip]])
+  caller.run_until(20_000)
+  caller.hoist.request_change(20_000, 1, 20_000)
+  caller.run_until(30_000)
+  caller.hoist.arrive(30_000, 2, [dip])
+  caller.run_until(100_000)
+  expect caller.moves[1].down_at == 78_000
+  if acid_fails { caller.hoist.bath_failed(100_000, 0) }
+
+  caller.refill_at(300_000, 1)
+  expect caller.handed == [(time, 1, count)] and caller.left == [(time, 1, outcome, steps_done)]
+  expect caller.hoist.waiting_racks() == [2]
+  expect (caller.hoist.next(300_000) is :go(_)) == not acid_fails
+}
+
+test "a change can be asked for and canceled, and is separate from a repair" {
+  var hoist = Caller.new([acid, water], []).hoist
+  expect hoist.bath_refilled(0, 0) fails :not_handed_over
+  expect hoist.request_change(0, 2, 0) fails :unknown_bath
+  hoist.request_change(0, 0, 5000)
+  expect hoist.next(0) == :wait_until(5000)
+  hoist.cancel_change(1000, 0)
+  expect hoist.next(1000) == :idle
+
+  hoist.request_change(2000, 0, 0)
+  expect hoist.next(2000) == :hand_over(0)
+  expect hoist.cancel_change(2000, 0) fails :handed_over
+  expect hoist.request_change(2000, 0, 9000) fails :handed_over
+  expect hoist.bath_status(0) == BathStatus { count: 0, asked_time: 0, is_handed_over: true }
+
+  hoist.bath_failed(3000, 0)
+  hoist.arrive(4000, 1, [dip, rinse])
+  if each(true, false) {
+    hoist.bath_refilled(5000, 0)
+    expect hoist.next(5000) == :idle
+    hoist.bath_repaired(6000, 0)
+  } else {
+    hoist.bath_repaired(5000, 0)
+    expect hoist.next(5000) == :idle
+    hoist.bath_refilled(6000, 0)
+  }
+
+  expect hoist.bath_status(0) == BathStatus { count: 0, asked_time: none, is_handed_over: false }
+  expect hoist.next(6000) is :go(move) and move.lift_at == 6000
+}
+
+test "a bad time or an unknown bath is refused, and changes nothing" {
+  var hoist = Caller.new([acid, water], []).hoist
+  hoist.request_change(10, 0, 500)
+  expect hoist.request_change(20, 0, each(-1, 1_000_000_000_000_000_001)) fails :bad_time
+  expect hoist.request_change(9, 0, 600) fails :bad_time
+  expect hoist.cancel_change(9, 0) fails :bad_time
+  expect hoist.bath_refilled(9, 0) fails :bad_time
+  expect hoist.cancel_change(20, -1) fails :unknown_bath
+  expect hoist.bath_refilled(20, 2) fails :unknown_bath
+  hoist.cancel_change(10, 1)
+  expect hoist.next(10) == :wait_until(500)
+}
+
+test "baths are handed over lowest first, even failed ones, and only once the robot is free" {
+  var hoist = Caller.new([acid, etch, water, water, water], [[dip]]).hoist
+  :go(move) = hoist.next(0) else panic("rack 1 is admitted")
+  for bath in reverse 0..5 { hoist.request_change(0, bath, 0) }
+  hoist.bath_failed(0, 4)
+  expect hoist.next(0) == :busy
+
+  // The acid has the rack, and bath 3 is then the last working water.
+  _ = hoist.move_done(move.down_at, move.lift_at)
+  for bath in [1, 2, 4] { expect hoist.next(8000) == :hand_over(Size(bath)) }
+  expect hoist.next(8000) == :wait_until(53_000)
+}
+
+test "water that's handed over isn't used, even for a rescue when the rest has failed" {
+  var caller = Caller.new([acid, water, water], [[dip, rinse]])
+  caller.hoist.request_change(0, 1, 0)
+  caller.run_until(20_000)
+  caller.hoist.bath_failed(20_000, 2)
+  caller.run_until(30_000)
+
+  is_refilled = each(false, true)
+  if is_refilled { caller.hoist.bath_refilled(30_000, 1) }
+  caller.finish()
+  expect caller.left[0].2 == if is_refilled { Outcome.completed } else { Outcome.unrinsed }
+}

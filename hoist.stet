@@ -12,6 +12,7 @@ import ./line/report_rules {
 }
 import ./planning/admission
 import ./planning/changes
+import ./planning/openings { Openings }
 import ./planning/policy { Policy }
 import ./planning/queue { Queue }
 import ./planning/recovery { Plan }
@@ -299,7 +300,7 @@ fn Scheduler.next_admission(edit self) -> Instruction? {
   }
 
   if changes.is_short_of_water(@line) { return none }
-  var newcomer = try @queue.next_in_turn(@line)
+  var newcomer = try @queue.next_in_turn(@line, Openings.new(@line, @policy.margin))
   var moves = try admission.plan_with(@line, @plan.moves, newcomer, @policy)
   set_off = @line.set_off_time(moves[0])
   if set_off > @line.now { return :wait_until(set_off) }
@@ -419,7 +420,6 @@ export fn Scheduler.bath_repaired(edit self, now: Int, bath: Int) fails Problem 
 
   @line.set_clock(now)
   @line.repair_bath(bath)
-  @queue.release_held()
   @is_upset = true
 }
 
@@ -453,7 +453,6 @@ export fn Scheduler.bath_refilled(edit self, now: Int, bath: Int) fails Problem 
 
   @line.set_clock(now)
   @line.refill(bath)
-  @queue.release_held()
   @is_upset = true
 }
 

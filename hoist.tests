@@ -25,9 +25,13 @@ fn Scheduler.make_move(edit self) -> Report {
   @move_done(move.down_at, move.lift_at)
 }
 
+fn Scheduler.has_rack_in_turn(edit self) -> Bool {
+  @queue.next_in_turn(@line, Openings.new(@line, @policy.margin)) is not none
+}
+
 fn Scheduler.run_until_idle(edit self) -> List<Departure> {
   var departures = List<Departure>()
-  while not @plan.moves.is_empty() or @queue.next_in_turn(@line) is not none {
+  while not @plan.moves.is_empty() or @has_rack_in_turn() {
     if @make_move().departure is some(departure) { departures.push(departure) }
   }
 

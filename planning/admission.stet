@@ -2,7 +2,9 @@
 
 import ../line/line { Line }
 import ../line/rack { Move, Rack }
+import ./openings { Openings }
 import ./policy { Policy }
+import ./routes { Stay }
 import ./safety
 import ./safety_rules { has_exit, is_safe_plan }
 import ./search { Goal, Request }
@@ -23,9 +25,18 @@ pub fn plan_with(line: Line, planned: [Move], newcomer: Rack, policy: Policy) ->
   // A rescue has the robot and the rinse baths to itself.
   if planned.any(move => move.stage is :rescue | :withdrawn) { return none }
 
-  var goals =
-    line.racks.map(rack => Goal { rack, exit_by: max(rack.due, exit_time(planned, rack)) })
-  goals.push(Goal { rack: newcomer, lift_by: last_chance_to_enter(line, planned) })
+  var goals = line.racks.map(rack => Goal {
+    rack,
+    exit_by: max(rack.due, exit_time(planned, rack)),
+    leave_by: asked_limits(line, planned, rack),
+  })
+
+  goals.push(Goal {
+    rack: newcomer,
+    lift_by: last_chance_to_enter(line, planned),
+    leave_by: Map.of_pairs(Openings.new(line, policy.margin).deadlines(line, newcomer.recipe)),
+  })
+
   var request = Request {
     goals,
     kept: planned,
@@ -66,6 +77,21 @@ pub fn due_time(line: Line, planned: [Move], rack: Rack) -> Int {
 fn exit_time(planned: [Move], rack: Rack) -> Int {
   last = planned.last_where(move => move.rack == rack.id) else panic("each rack has a plan")
   last.lift_at
+}
+
+// A planned lift may only be put off as far as its bath's asked time.
+fn asked_limits(line: Line, planned: [Move], rack: Rack) -> Map<Stay, Int> {
+  var limits = Map<Stay, Int>(), stage = rack.stage
+  for move in planned {
+    if move.rack != rack.id { continue }
+    if move.from is :bath(bath) and line.fills[bath].asked_time is some(time) {
+      limits[Stay { place: move.from, stage }] = max(time, move.lift_at)
+    }
+
+    stage = move.stage
+  }
+
+  limits
 }
 
 // The robot doesn't stand idle for a newcomer when it has a move to make.

@@ -48,3 +48,31 @@ test "nothing is admitted ahead of a rescue" {
 
   expect plan_with(line, planned, newcomer(10), careless) is none
 }
+
+test "a commitment isn't put off beyond its bath's asked time, but may already be past it" {
+  (asked_time, lift_at, fits) = each((70, 20, true), (69, 20, false), (0, 70, true), (0, 69, false))
+  var line = Line.new(row([acid, etch, water]))
+  put(edit line, 1, [step(acid, u32(lift_at), 500)], 0, due: 500)
+  line.set_asked_time(0, asked_time)
+  planned = [move(line, 1, :bath(0), :exit, :done, lift_at)]
+  moves = plan_with(line, planned, newcomer(200), careless)
+  expect lifts(moves) == if fits { [(9, 10), (1, 70), (9, 260)] } else { [] }
+}
+
+test "on an empty line, the only way to meet an asked time is found with no dead end" {
+  // The nearer etch is away from the water, and would have the rack there 40 ms later.
+  var layout = row([etch, acid, water, etch, water])
+  layout.entry = 20
+  var line = Line.new(layout)
+  line.fail_bath(2)
+  line.set_asked_time(4, 120)
+  rack = Rack {
+    id: 9,
+    recipe: [step(acid, 10, 10), step(etch, 10, 10), step(water, 10, 10)],
+    since: 0,
+  }
+
+  moves = plan_with(line, [], rack, Policy { margin: 0, search_limit: 0 }) else []
+  expect moves.map(move => move.to) == [:bath(1), :bath(3), :bath(4), :exit]
+  expect moves[3].lift_at == 120
+}

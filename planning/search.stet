@@ -17,6 +17,8 @@ pub data Goal {
   lift_by: Int? = none,
   // The latest time at which it may be lifted for the exit.
   exit_by: Int? = none,
+  // The latest times at which it may be lifted from some stays, besides any step's limit.
+  leave_by: Map<Stay, Int> = Map(),
 }
 
 // Returns the ways on from a stay that this goal allows.
@@ -109,7 +111,9 @@ fn Draft.choices(self) -> List<Choice> {
 
     for leg in @request.goals[goal].legs(@line, from.stay) {
       if @is_kept[goal] and not (next_kept is some(move) and leg.matches(move)) { continue }
-      if leg.to == from.stay.place or @has_room(leg.to) { choices.push(Choice { goal, from, leg }) }
+      if leg.to != from.stay.place and not @has_room(leg.to) { continue }
+      choice = Choice { goal, from, leg }
+      if not @is_too_late(choice) { choices.push(choice) }
     }
   }
 
@@ -120,6 +124,16 @@ fn Draft.choices(self) -> List<Choice> {
 
 fn Draft.has_room(self, place: Place) -> Bool {
   place is :exit or @spots.all(spot => spot.stay.place != place)
+}
+
+// Returns whether the soak that this move begins couldn't end in time.
+fn Draft.is_too_late(self, choice: Choice) -> Bool {
+  goal = @request.goals[choice.goal]
+  :step(index) = choice.leg.stage else return false
+  time = goal.leave_by.get(Stay { place: choice.leg.to, stage: choice.leg.stage }) else return false
+  step = goal.rack.recipe[index]
+  down_at = @timetable.earliest(@lower_bounds(choice)) + @carry_time(choice)
+  down_at + step.min_soak + soak_margin(step, @request.margin) > time
 }
 
 // A rack that's being harmed is tried first, and then the move that can begin soonest. If a rack
@@ -166,14 +180,16 @@ fn Draft.upper_bounds(self, choice: Choice) -> List<Bound> {
   var bounds = List<Bound>()
   busy_for = @carry_time(choice) + @request.margin
   for goal, spot in @spots {
-    deadline = @deadline(goal) else continue
+    (deadline, leave_by) = (@deadline(goal), @request.goals[goal].leave_by.get(spot.stay))
+    if deadline is none and leave_by is none { continue }
     lead = if goal == choice.goal {
       0
     } else {
       busy_for + @line.layout.travel_time(choice.leg.to, spot.stay.place)
     }
 
-    bounds.push(deadline.plus(-lead))
+    if deadline is some(bound) { bounds.push(bound.plus(-lead)) }
+    if leave_by is some(time) { bounds.push(@at(time - lead)) }
   }
 
   goal = @request.goals[choice.goal]
@@ -189,11 +205,14 @@ fn Draft.deadline(self, goal: Size) -> Bound? {
   @spots[goal].since.plus(step.max_soak - @soak_margin(goal))
 }
 
-// Returns how far to stay inside each limit of a rack's soak. Limits that are close together leave
-// room for less than the whole margin.
 fn Draft.soak_margin(self, goal: Size) -> Int {
-  step = @step_of(goal) else return @request.margin
-  min(@request.margin, (step.max_soak - step.min_soak) / 2)
+  soak_margin(@step_of(goal) else return @request.margin, @request.margin)
+}
+
+// Returns how far to stay inside each limit of a soak. Limits that are close together leave room
+// for less than the whole margin.
+pub fn soak_margin(step: Step, margin: Millis) -> Int {
+  min(margin, (step.max_soak - step.min_soak) / 2)
 }
 
 fn Draft.step_of(self, goal: Size) -> Step? {

@@ -183,3 +183,38 @@ test "water that's handed over isn't used, even for a rescue when the rest has f
   caller.finish()
   expect caller.left[0].2 == if is_refilled { Outcome.completed } else { Outcome.unrinsed }
 }
+
+test "a rack is admitted if its lift is no later than the asked time" {
+  var caller = Caller.new([acid, water], [[dip, rinse], [rinse]])
+  caller.hoist.request_change(0, 0, 54_000)
+  caller.finish()
+  expect caller.admitted()[0] == (1, 0) and caller.handed == [(62_000, 0, 1)]
+}
+
+test "a rack that can't meet an asked time lets others by" {
+  var caller = Caller.new([acid, water], [[dip, rinse], [rinse]])
+  caller.hoist.request_change(0, 0, 53_999)
+  caller.run_until(9000)
+  expect caller.admitted() == [(2, 0)] and caller.hoist.next(9000) == :wait_until(53_999)
+
+  caller.refill_at(300_000, 0)
+  caller.finish()
+  expect caller.handed == [(53_999, 0, 0)]
+  expect caller.left == [(78_000, 2, :completed, 1), (432_500, 1, :completed, 2)]
+}
+
+test "a rack gets its turn back if the change is canceled or put off" {
+  var hoist = Caller.new([acid, water], [[dip]]).hoist
+  hoist.request_change(0, 0, 53_999)
+  expect hoist.next(0) == :wait_until(53_999)
+  hoist.arrive(10, 2, [rinse])
+  if each(true, false) { hoist.cancel_change(10, 0) } else { hoist.request_change(10, 0, 54_010) }
+  expect hoist.next(10) is :go(move) and move.rack == 1
+}
+
+test "another bath of the chemistry stands in for one that's soon to be changed" {
+  var caller = Caller.new([acid, acid, water], [[dip, rinse]])
+  caller.hoist.request_change(0, 0, 53_999)
+  caller.finish()
+  expect caller.admitted() == [(1, 0)] and caller.moves[0].to == :bath(1)
+}

@@ -1,0 +1,97 @@
+// What the baths offer a new rack, leaving aside the moves of the racks inside.
+
+import ../line/layout { Millis, Place }
+import ../line/line { Line }
+import ../line/rack { Step }
+import ./routes { Stay }
+import ./search
+
+const no_limit = Int.max_value()
+
+pub type Openings {
+  // For each bath, the latest time for a new soak's lift, or none if it can't take another rack.
+  last_lifts: List<Int?>,
+  // The soonest time at which the robot could lift a rack from the entry.
+  first_lift: Int,
+  margin: Millis,
+}
+
+// The robot has to be idle.
+pub fn Openings.new(line: Line, margin: Millis) -> Openings {
+  var last_lifts = List<Int?>()
+  for bath, fill in line.fills {
+    is_open = line.is_working[bath] and not fill.is_handed_over
+    last_lifts.push(if is_open { fill.asked_time else no_limit } else { none })
+  }
+
+  first_lift = line.now + line.layout.travel_time(line.robot, :entry)
+  Openings { last_lifts, first_lift, margin }
+}
+
+// Returns whether a rack could follow this recipe on an empty line, with no repair or refill.
+pub fn Openings.suit(self, line: Line, recipe: [Step]) -> Bool {
+  recipe.all(step => not @baths_for(line, step).is_empty())
+    and @deadlines(line, recipe)
+      .all(((stay, time)) => stay.place is not :entry or time >= @first_lift)
+}
+
+// Returns whether these might suit a recipe that the earlier ones didn't.
+pub fn Openings.improve_on(self, earlier: Openings) -> Bool {
+  for bath, last_lift in @last_lifts {
+    time = last_lift else continue
+    if not (earlier.last_lifts[bath] is some(was) and was >= time) { return true }
+  }
+
+  // Only a move that ends early can do this.
+  @first_lift < earlier.first_lift and @has_limits()
+}
+
+// Returns the latest lift from each stay on a recipe's way, the entry included, that still lets it
+// meet every asked time. With these, the search needn't try a way that only fails many steps later.
+pub fn Openings.deadlines(self, line: Line, recipe: [Step]) -> List<(Stay, Int)> {
+  var deadlines = List<(Stay, Int)>()
+  if not @has_limits() { return deadlines }
+
+  // Where the rack could go next, and by when it would have to be set down there.
+  var onward: List<(Place, Int)> = [(:exit, no_limit)]
+  for index, step in reverse recipe {
+    soak = step.min_soak + search.soak_margin(step, @margin)
+    var here = List<(Place, Int)>()
+    for (place, last_lift) in @baths_for(line, step) {
+      lift_by = min(last_lift, latest_lift(line, place, onward) else return deadlines)
+      if lift_by != no_limit {
+        deadlines.push((Stay { place, stage: :step(index) }, lift_by))
+      }
+
+      here.push((place, if lift_by == no_limit { no_limit } else { lift_by - soak }))
+    }
+
+    onward = here
+  }
+
+  if latest_lift(line, :entry, onward) is some(time) and time != no_limit {
+    deadlines.push((Stay { place: :entry, stage: :waiting }, time))
+  }
+
+  deadlines
+}
+
+fn latest_lift(line: Line, from: Place, onward: [(Place, Int)]) -> Int? {
+  if onward.any(((_, down_by)) => down_by == no_limit) { return no_limit }
+  onward.map(((to, down_by)) => down_by - line.layout.carry_time(from, to)).max()
+}
+
+fn Openings.has_limits(self) -> Bool {
+  @last_lifts.any(it => it is some(time) and time != no_limit)
+}
+
+// Returns the open baths of a step's chemistry, with their last lifts.
+fn Openings.baths_for(self, line: Line, step: Step) -> List<(Place, Int)> {
+  var baths = List<(Place, Int)>()
+  for bath, last_lift in @last_lifts {
+    if line.layout.baths[bath].chemistry != step.chemistry { continue }
+    if last_lift is some(time) { baths.push((:bath(bath), time)) }
+  }
+
+  baths
+}

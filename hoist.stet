@@ -112,8 +112,17 @@ export fn Scheduler.new(layout: Layout, policy: Policy) -> Scheduler fails BadLa
       and result.line.is_working.all(works => works)
   }
 
+  Scheduler.with_lives(layout, [], policy)
+}
+
+// Begins as `new` does, with a life for each bath, by its number. A life is how many racks one fill
+// can take. 0 means no limit, as for any bath past the end of the list. Water can't have one.
+export fn Scheduler.with_lives(layout: Layout, lives: [u32], policy: Policy) -> Scheduler
+    fails BadLayout {
+  // The lives aren't in the layout, since a new field there would make C callers fill it in.
   layout.validate()
-  Scheduler { line: Line.new(layout), policy }
+  layout.validate_lives(lives)
+  Scheduler { line: Line.new(layout, lives), policy }
 }
 
 // Reports that a rack is waiting at the entry. Its id may be used again once it has left.
@@ -300,7 +309,7 @@ fn Scheduler.next_admission(edit self) -> Instruction? {
   }
 
   if changes.is_short_of_water(@line) { return none }
-  var newcomer = try @queue.next_in_turn(@line, Openings.new(@line, @policy.margin))
+  var newcomer = try @queue.next_in_turn(@line, Openings.new(@line, @plan.moves, @policy.margin))
   var moves = try admission.plan_with(@line, @plan.moves, newcomer, @policy)
   set_off = @line.set_off_time(moves[0])
   if set_off > @line.now { return :wait_until(set_off) }
@@ -430,7 +439,7 @@ export fn Scheduler.request_change(edit self, now: Int, bath: Int, from: Int) fa
   @set_asked_time(now, bath, from)
 }
 
-// Takes back the request for a change, if there is one.
+// Takes back the request for a change, if there is one. A bath whose life is used is still due.
 export fn Scheduler.cancel_change(edit self, now: Int, bath: Int) fails Problem {
   @set_asked_time(now, bath, none)
 }

@@ -26,7 +26,7 @@ fn Scheduler.make_move(edit self) -> Report {
 }
 
 fn Scheduler.has_rack_in_turn(edit self) -> Bool {
-  @queue.next_in_turn(@line, Openings.new(@line, @policy.margin)) is not none
+  @queue.next_in_turn(@line, Openings.new(@line, @plan.moves, @policy.margin)) is not none
 }
 
 fn Scheduler.run_until_idle(edit self) -> List<Departure> {

@@ -3,6 +3,8 @@
 import ./rack { RackId }
 
 pub data Fill {
+  // How many racks it can take, or 0 for any number.
+  life: u32,
   // How many racks it has taken.
   count: Int = 0,
   // Those of them that are still inside, and so don't count again if they come back.
@@ -13,7 +15,14 @@ pub data Fill {
   is_handed_over: Bool = false,
 }
 
-pub fn Fill.is_due(self, now: Int) -> Bool { @asked_time is some(time) and time <= now }
+pub fn Fill.is_due(self, now: Int) -> Bool {
+  @is_used_up() or (@asked_time is some(time) and time <= now)
+}
+
+fn Fill.is_used_up(self) -> Bool { @life > 0 and @count >= @life }
+
+// Returns whether its life allows this rack to be set down in it.
+pub fn Fill.can_take(self, rack: RackId) -> Bool { not @is_used_up() or @racks.has(rack) }
 
 // Records that a rack has been set down in it.
 pub fn Fill.receive(edit self, rack: RackId) {

@@ -36,11 +36,13 @@ pub data Layout {
   rescue_rinse: Millis,
 }
 
-pub type BadLayout = no_rinse_bath | bad_speed
+pub type BadLayout = no_rinse_bath | bad_speed | water_with_life | too_many_lives
 
 export table describe_bad_layout(reason: BadLayout) -> Str {
-  :no_rinse_bath => "the line needs a bath of water, to rescue racks in"
-  :bad_speed     => "the loaded speed has to be above 0, and no higher than the empty speed"
+  :no_rinse_bath   => "the line needs a bath of water, to rescue racks in"
+  :bad_speed       => "the loaded speed has to be above 0, and no higher than the empty speed"
+  :water_with_life => "a bath of water can't have a life"
+  :too_many_lives  => "there are more lives than baths"
 }
 
 pub fn Layout.validate(self) fails BadLayout {
@@ -48,6 +50,13 @@ pub fn Layout.validate(self) fails BadLayout {
 
   // The planner counts on empty travel being the quickest way to get anywhere.
   if not 0 < @robot.loaded_speed <= @robot.empty_speed { fail :bad_speed }
+}
+
+pub fn Layout.validate_lives(self, lives: [u32]) fails BadLayout {
+  if lives.size > @baths.size { fail :too_many_lives }
+  for bath, life in lives {
+    if life > 0 and @baths[bath].chemistry == water { fail :water_with_life }
+  }
 }
 
 // The place is on this line.

@@ -72,11 +72,13 @@ pub type Line {
   claim every rack in @racks { is_rescued_if_harmed(@layout, rack) }
   claim if @trip is some(trip) { is_rescued_if_harmed(@layout, trip.rack) }
 
-pub fn Line.new(layout: Layout) -> Line {
+// `lives` has the life of each bath, by its number. Those past its end have none.
+pub fn Line.new(layout: Layout, lives: [u32] = []) -> Line {
   proved require layout.robot.empty_speed > 0 and layout.robot.loaded_speed > 0
 
   size = layout.baths.size
-  Line { layout, is_working: List.filled(size, true), fills: List.filled(size, Fill {}) }
+  fills = List.filled_by(size, bath => Fill { life: lives.get(bath) else 0 })
+  Line { layout, is_working: List.filled(size, true), fills }
 }
 
 pub fn Line.set_clock(edit self, now: Int) {
@@ -133,7 +135,9 @@ pub fn Line.start_trip(edit self, move: Move, take rack: Rack) {
   require @set_off_time(move) >= @now
   require @racks.all(other => other.id != rack.id and other.place != move.to)
   require if move.to is :bath(bath) { @is_working[bath] } else { move.to is :exit }
-  require if move.to is :bath(bath) { not @fills[bath].is_handed_over }
+  require if move.to is :bath(bath) {
+    not @fills[bath].is_handed_over and @fills[bath].can_take(rack.id)
+  }
 
   @trip = Trip { move, rack, started_at: @now }
 }
@@ -200,4 +204,4 @@ pub fn Line.hand_over(edit self, bath: Size) {
   @fills[bath].is_handed_over = true
 }
 
-pub fn Line.refill(edit self, bath: Size) { @fills[bath] = Fill {} }
+pub fn Line.refill(edit self, bath: Size) { @fills[bath] = Fill { life: @fills[bath].life } }

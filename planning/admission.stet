@@ -34,7 +34,9 @@ pub fn plan_with(line: Line, planned: [Move], newcomer: Rack, policy: Policy) ->
   goals.push(Goal {
     rack: newcomer,
     lift_by: last_chance_to_enter(line, planned),
-    leave_by: Map.of_pairs(Openings.new(line, policy.margin).deadlines(line, newcomer.recipe)),
+    leave_by: Map.of_pairs(
+      Openings.new(line, planned, policy.margin).deadlines(line, newcomer.recipe)
+    ),
   })
 
   var request = Request {
@@ -52,11 +54,12 @@ pub fn plan_with(line: Line, planned: [Move], newcomer: Rack, policy: Policy) ->
     moves = search.find_moves(line, request) else break
   }
 
-  if not safety.is_safe(line, line.racks + [newcomer], moves) {
+  racks = line.racks + [newcomer]
+  if not safety.is_safe(line, racks, moves) or not safety.keeps_lives(line, racks, moves) {
     panic("the search's plan is unsafe")
   }
 
-  proof safety_rules.safe_plan_has_exits(line, line.racks + [newcomer], moves)
+  proof safety_rules.safe_plan_has_exits(line, racks, moves)
 
   // The search was asked for this too, but isn't proved.
   if planned.first() is some(first) and line.set_off_time(moves[0]) > line.set_off_time(first) {

@@ -1,10 +1,11 @@
-// What the baths offer a new rack, leaving aside the moves of the racks inside.
+// What the baths offer a new rack, leaving aside when the racks inside are moved.
 
 import ../line/layout { Millis, Place }
 import ../line/line { Line }
-import ../line/rack { Step }
+import ../line/rack { Move, Step }
 import ./routes { Stay }
 import ./search
+import ./stock { Stock }
 
 const no_limit = Int.max_value()
 
@@ -17,10 +18,11 @@ pub type Openings {
 }
 
 // The robot has to be idle.
-pub fn Openings.new(line: Line, margin: Millis) -> Openings {
+pub fn Openings.new(line: Line, planned: [Move], margin: Millis) -> Openings {
+  stock = Stock.new(line, planned)
   var last_lifts = List<Int?>()
   for bath, fill in line.fills {
-    is_open = line.is_working[bath] and not fill.is_handed_over
+    is_open = line.is_working[bath] and not fill.is_handed_over and stock.has_room(bath)
     last_lifts.push(if is_open { fill.asked_time else no_limit } else { none })
   }
 

@@ -8,6 +8,7 @@ import ../line/rack { Move, Rack, RackId }
 import ./evacuation
 import ./policy { Policy }
 import ./routes { Care, Stay }
+import ./safety
 import ./safety_rules { has_exit }
 import ./search { Goal, Request }
 import ./shortening
@@ -35,7 +36,9 @@ pub fn replan(line: Line, previous: Plan, policy: Policy) -> Plan {
     way_out_rules.only_moves_reach_the_exit(line.racks, result.moves)
   }
 
-  if best_plan(line, previous, policy) is some(plan) and way_out.is_way_out(line, plan.moves) {
+  if best_plan(line, previous, policy) is some(plan)
+      and way_out.is_way_out(line, plan.moves)
+      and safety.keeps_lives(line, line.racks, plan.moves) {
     return plan
   }
 
@@ -81,7 +84,7 @@ fn by_priority(line: Line) -> List<Rack> {
 }
 
 fn can_complete(line: Line, rack: Rack) -> Bool {
-  rack.is_intact() and routes.has_baths_for(line, rack.recipe[rack.steps_done..])
+  rack.is_intact() and routes.has_baths_for(line, rack)
 }
 
 fn is_to_complete(line: Line, goal: Goal) -> Bool {

@@ -2,7 +2,7 @@
 
 import ../line/layout { Chemistry, Place, water }
 import ../line/line { Line }
-import ../line/rack { Move, Rack, Stage, Step }
+import ../line/rack { Move, Rack, Stage }
 
 // How much a plan does for a rack, from least to most.
 pub type Care =
@@ -12,7 +12,7 @@ pub type Care =
   | protect
   // It may be taken to water, but only at the end of a soak.
   | whole_soaks
-  // It follows its recipe, as far as there are working baths for it.
+  // It follows its recipe, as far as there are baths that could take it.
   | full
 
 pub fn Care.is_below(self, other: Care) -> Bool { Int(self) < Int(other) }
@@ -44,7 +44,7 @@ pub fn legs(line: Line, rack: Rack, care: Care, stay: Stay) -> List<Leg> {
   whole_soak = line.min_soak(rack, stay.stage)
   may_cut_short = care.is_below(:whole_soaks)
   if not stay.is_in_good_water(line) {
-    return onward + rescue_legs(line, if may_cut_short { 0 } else { whole_soak })
+    return onward + rescue_legs(line, rack, if may_cut_short { 0 } else { whole_soak })
   }
 
   // A rack in good water needs no rescue, and can leave once it's rinsed.
@@ -53,28 +53,30 @@ pub fn legs(line: Line, rack: Rack, care: Care, stay: Stay) -> List<Leg> {
   onward + [Leg { to: :exit, stage: :withdrawn, min_soak }]
 }
 
-// Returns whether there's a working bath for each of these steps.
-pub fn has_baths_for(line: Line, steps: [Step]) -> Bool {
-  steps.all(step => not baths_of(line, step.chemistry).is_empty())
+// Returns whether there's a bath that could take the rack for each of the steps that it has left.
+pub fn has_baths_for(line: Line, rack: Rack) -> Bool {
+  rack.recipe[rack.steps_done..].all(step => not baths_of(line, rack, step.chemistry).is_empty())
 }
 
 fn recipe_legs(line: Line, rack: Rack, stage: Stage) -> List<Leg> {
   next = rack.stage_after(stage) else return []
   min_soak = line.min_soak(rack, stage)
   :step(step) = next else return [Leg { to: :exit, stage: next, min_soak }]
-  baths_of(line, rack.recipe[step].chemistry).map(to => Leg { to, stage: next, min_soak })
+  baths_of(line, rack, rack.recipe[step].chemistry).map(to => Leg { to, stage: next, min_soak })
 }
 
-fn rescue_legs(line: Line, min_soak: Int) -> List<Leg> {
-  rinses = baths_of(line, water)
+fn rescue_legs(line: Line, rack: Rack, min_soak: Int) -> List<Leg> {
+  rinses = baths_of(line, rack, water)
   if rinses.is_empty() { return [Leg { to: :exit, stage: :withdrawn, min_soak }] }
   rinses.map(to => Leg { to, stage: :rescue, min_soak })
 }
 
-fn baths_of(line: Line, chemistry: Chemistry) -> List<Place> {
+fn baths_of(line: Line, rack: Rack, chemistry: Chemistry) -> List<Place> {
   var places = List<Place>()
   for bath in 0..line.layout.baths.size {
-    if line.offers(:bath(bath), chemistry) { places.push(:bath(bath)) }
+    if line.offers(:bath(bath), chemistry) and line.fills[bath].can_take(rack.id) {
+      places.push(:bath(bath))
+    }
   }
 
   places

@@ -101,3 +101,18 @@ pub fn is_within_limits(rack: Rack, stage: Stage, soak: Int) -> Bool {
   :step(step) = stage else return true
   rack.recipe[step].min_soak <= soak <= rack.recipe[step].max_soak
 }
+
+// Returns whether each fill's life is enough for the racks that the moves would add to it.
+pub fn keeps_lives(line: Line, racks: [Rack], moves: [Move]) -> Bool {
+  for bath, fill in line.fills {
+    if fill.life == 0 { continue }
+    added = racks.count(rack => {
+      not fill.racks.has(rack.id)
+        and moves.any(move => move.rack == rack.id and move.to == :bath(bath))
+    })
+
+    if fill.count + added > fill.life { return false }
+  }
+
+  true
+}

@@ -92,3 +92,11 @@ test "a rack's present bath has to work, whether or not the rack is marked" {
   case.line.fail_bath(0)
   expect not is_safe(case.line, case.racks[..1], case.moves.filter(move => move.rack == 1))
 }
+
+test "a life has to be enough for the racks that a fill has taken, and for those to come" {
+  (life, is_enough) = each((0, true), (1, false), (2, true))
+  var case = sound_case()
+  case.line = Line.new(case.line.layout, [u32(life)])
+  put(edit case.line, 1, case.racks[0].recipe, 0)
+  expect keeps_lives(case.line, case.racks, case.moves) == is_enough
+}

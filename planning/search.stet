@@ -5,6 +5,7 @@ import ../line/layout { Millis, Place }
 import ../line/line { Line }
 import ../line/rack { Move, Rack, Step }
 import ./routes { Care, Leg, Stay }
+import ./stock { Stock }
 import ./timetable { Bound, Timetable, origin }
 
 // What's asked for one rack.
@@ -84,6 +85,9 @@ type Draft {
   is_kept: List<Bool>,
   kept_count: Size = 0,
   chosen: List<Choice> = [],
+  // Whether each of those moves used up any of a life. The kept moves have theirs from the start.
+  used_life: List<Bool> = [],
+  stock: Stock,
   timetable: Timetable,
 }
 
@@ -94,7 +98,8 @@ fn Draft.new(line: Line, request: Request) -> Draft {
   })
 
   is_kept = request.goals.map(goal => request.kept.any(move => move.rack == goal.rack.id))
-  Draft { line, request, spots, is_kept, timetable: Timetable.new(line.now) }
+  stock = Stock.new(line, request.kept)
+  Draft { line, request, spots, is_kept, stock, timetable: Timetable.new(line.now) }
 }
 
 fn Draft.is_complete(self) -> Bool { @spots.all(spot => spot.stay.place is :exit) }
@@ -113,7 +118,7 @@ fn Draft.choices(self) -> List<Choice> {
       if @is_kept[goal] and not (next_kept is some(move) and leg.matches(move)) { continue }
       if leg.to != from.stay.place and not @has_room(leg.to) { continue }
       choice = Choice { goal, from, leg }
-      if not @is_too_late(choice) { choices.push(choice) }
+      if @stock.can_take(leg.to, rack.id) and not @is_too_late(choice) { choices.push(choice) }
     }
   }
 
@@ -226,6 +231,7 @@ fn Draft.at(self, time: Int) -> Bound { Bound { event: origin, offset: time - @l
 fn Draft.add(edit self, choice: Choice) -> Bool {
   if not @timetable.add(@lower_bounds(choice), @upper_bounds(choice)) { return false }
   @chosen.push(choice)
+  @used_life.push(@stock.promise(choice.leg.to, @request.goals[choice.goal].rack.id))
   since = Bound { event: @chosen.size, offset: @carry_time(choice) }
   @spots[choice.goal] = Spot { stay: Stay { place: choice.leg.to, stage: choice.leg.stage }, since }
   if @is_kept[choice.goal] { @kept_count += 1 }
@@ -235,6 +241,7 @@ fn Draft.add(edit self, choice: Choice) -> Bool {
 fn Draft.remove_last(edit self) {
   choice = @chosen.pop() else panic("the draft has a move")
   @timetable.remove_last()
+  if @used_life.pop() == true { @stock.take_back(choice.leg.to) }
   @spots[choice.goal] = choice.from
   if @is_kept[choice.goal] { @kept_count -= 1 }
 }

@@ -23,7 +23,7 @@ type Caller {
 }
 
 // The baths and the exit are 500 mm apart. The racks are numbered from 1, and arrive at time 0.
-fn Caller.new(chemistries: [Chemistry], recipes: [List<Step>]) -> Caller {
+fn Caller.new(chemistries: [Chemistry], recipes: [List<Step>], lives: [u32] = []) -> Caller {
   var baths = List<Bath>()
   for i, chemistry in chemistries { baths.push(Bath { chemistry, position: u32(500 * (i + 1)) }) }
 
@@ -35,7 +35,8 @@ fn Caller.new(chemistries: [Chemistry], recipes: [List<Step>]) -> Caller {
     rescue_rinse: minute,
   }
 
-  var hoist = Scheduler.new(layout, Policy { margin: 1000, search_limit: usual_search_limit })
+  var hoist =
+    Scheduler.with_lives(layout, lives, Policy { margin: 1000, search_limit: usual_search_limit })
   for i, recipe in recipes { hoist.arrive(0, i + 1, recipe) }
   Caller { hoist }
 }
@@ -217,4 +218,51 @@ test "another bath of the chemistry stands in for one that's soon to be changed"
   caller.hoist.request_change(0, 0, 53_999)
   caller.finish()
   expect caller.admitted() == [(1, 0)] and caller.moves[0].to == :bath(1)
+}
+
+test "a bath is handed over once its life is used" {
+  var caller = Caller.new([acid, water], [[dip, rinse], [dip, rinse], [dip, rinse]], lives: [2])
+  caller.run_until(20_000)
+  caller.hoist.cancel_change(20_000, 0)
+  caller.refill_at(900_000, 0)
+  expect caller.handed == [(140_000, 0, 2)] and caller.hoist.bath_status(0).count == 0
+  expect caller.moves.any(move => (move.rack, move.to, move.down_at) == (2, :bath(1), 140_000))
+  expect caller.left.map(it => (it.1, it.2)) == [(1, :completed), (2, :completed)]
+
+  caller.finish()
+  expect caller.admitted()[2] == (3, 901_500) and caller.left[2] == (1_032_500, 3, :completed, 2)
+  expect caller.hoist.bath_status(0).count == 1
+}
+
+test "a used bath isn't handed over while its rack has to come back to it" {
+  var caller = Caller.new([acid, water], [[dip, rinse, dip, rinse]], lives: [1])
+  caller.finish()
+  expect caller.handed == [(185_000, 0, 1)] and caller.left == [(254_000, 1, :completed, 4)]
+}
+
+test "a rack whose fill is promised to another lets others by, and keeps its place" {
+  var caller =
+    Caller.new([acid, etch, water], [[rinse, dip], [dip], [step(etch, 0, minute)]], lives: [1])
+  caller.run_until(60_000)
+  expect caller.admitted().map(it => it.0) == [1, 3] and caller.hoist.bath_status(0).count == 0
+
+  caller.hoist.arrive(60_000, 4, [dip])
+  caller.refill_at(900_000, 0)
+  caller.finish()
+  expect caller.admitted().map(it => it.0) == [1, 3, 2] and caller.hoist.waiting_racks() == [4]
+}
+
+test "a place that was promised to a rack that's rescued goes to the next, with no refill" {
+  var caller =
+    Caller.new([acid, etch, water], [[step(etch, minute, minute), dip], [dip]], lives: [1])
+  caller.run_until(20_000)
+  caller.hoist.bath_failed(20_000, 1)
+  caller.finish()
+  expect caller.left.map(it => (it.1, it.2)) == [(1, :rinsed), (2, :completed)]
+}
+
+test "a life for water is refused, and so is one for no bath" {
+  expect Caller.new([acid, water], [], lives: [0, 5]) fails :water_with_life
+  expect Caller.new([acid, water], [], lives: [1, 0, 0]) fails :too_many_lives
+  _ = Caller.new([acid, water], [], lives: [1, 0])
 }

@@ -95,6 +95,8 @@ pub inline fn Line.offers(self, place: Place, chemistry: Chemistry) -> Bool {
     and not @fills[bath].is_handed_over
 }
 
+pub fn Line.has_lives(self) -> Bool { @fills.any(fill => fill.life > 0) }
+
 // Returns the least time that a rack should spend at a stage.
 pub fn Line.min_soak(self, rack: Rack, stage: Stage) -> Int {
   match stage {

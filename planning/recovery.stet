@@ -12,6 +12,7 @@ import ./safety
 import ./safety_rules { has_exit }
 import ./search { Goal, Request }
 import ./shortening
+import ./stock { Stock }
 import ./way_out
 import ./way_out_rules { is_way_out }
 
@@ -69,6 +70,15 @@ fn best_plan(line: Line, previous: Plan, policy: Policy) -> Plan? {
     }
   }
 
+  // A rack whose fill went to another goes on as far as it can.
+  for i, goal in ideal {
+    care = care_within(line, goal, Stock.new(line, plan.moves))
+    if care is not :short_of(_) or not plan.care_of(goal.rack).is_below(care) { continue }
+    var goals = limited_by(ideal, plan)
+    goals[i].care = care
+    if attempt(line, plan, goals, policy) is some(better) { plan = better }
+  }
+
   var met = ideal.map(goal => goal_met(line, goal.rack, plan.moves))
   if met.any(goal => goal.care is :salvage) {
     plan.moves = shortening.shorten_overstays(line, met, plan.moves, policy.search_limit)
@@ -96,6 +106,29 @@ fn making_way(line: Line, goals: [Goal]) -> List<Goal> {
   goals.map(goal => if is_to_complete(line, goal) { goal } else { at_most(goal, :protect) })
 }
 
+// Gives the places in the fills to the racks that can be completed, in the order of their goals,
+// and then what's left to the others.
+fn rationed(line: Line, goals: [Goal]) -> List<Goal> {
+  var stock = Stock.new(line, []), shares = copy goals
+  for goal in goals {
+    if is_to_complete(line, goal) { _ = stock.reserve(goal.rack, goal.sure_steps(line)) }
+  }
+
+  for edit goal in shares {
+    goal.care = care_within(line, goal, stock)
+    _ = stock.reserve(goal.rack, goal.sure_steps(line))
+  }
+
+  shares
+}
+
+// Returns the goal's care, unless that leads to a step for which the stock has no place left.
+fn care_within(line: Line, goal: Goal, stock: Stock) -> Care {
+  if not line.has_lives() { return goal.care }
+  step = stock.shortage(goal.rack, goal.sure_steps(line)) else return goal.care
+  :short_of(step)
+}
+
 // Returns the most that could be done for a rack if it were alone.
 fn best_care(line: Line, rack: Rack) -> Care {
   if rack.overstay_at(line.reach_time(rack)) is not none { return :salvage }
@@ -120,6 +153,7 @@ fn first_plan(line: Line, previous: Plan, ideal: [Goal], policy: Policy) -> Plan
     offers.push_unique(ideal.map(goal => at_most(goal, care)))
   }
 
+  if line.has_lives() { offers = offers.map(goals => rationed(line, goals)) }
   offers.retain(goals => goals != ideal)
   offers.sort_by(goals => goals.count(goal => goal.care is :salvage))
   first_attempt(line, previous, offers, policy)
@@ -169,8 +203,9 @@ fn goal_met(line: Line, rack: Rack, moves: [Move]) -> Goal {
     return Goal { rack, care: :salvage }
   }
 
+  most = care_within(line, Goal { rack }, Stock.new(line, moves))
   for may_cut_rinse in [false, true] {
-    for care in [Care.full, :whole_soaks] {
+    for care in [most, :whole_soaks] {
       goal = Goal { rack, care, may_cut_rinse }
       if rack.is_intact() and is_met(line, goal, moves) { return goal }
     }

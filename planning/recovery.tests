@@ -200,13 +200,21 @@ test "a rinse isn't cut for an overstay in water" {
 }
 
 // Replans after each move on a random line, with failures and delays, and shows each plan to
-// `check` along with the one before it. No admission would crowd the line like this.
+// `check` along with the one before it. No admission would crowd the line like this. It then does
+// the same with short lives.
 fn run_crowded_line(seed: Int, check: fn(Line, Plan, Policy, Plan)) {
+  for longest_life in [0, 3] { run_with_lives(seed, longest_life, check) }
+}
+
+fn run_with_lives(seed: Int, longest_life: Int, check: fn(Line, Plan, Policy, Plan)) {
   var rng = random.new(seed)
   chemistries = List.filled_by(rng.between(1, 7), _ => u32(rng.below(3)))
   policy = Policy { margin: u32(rng.below(3) * 7), search_limit: u32(rng.below(3) * 20) }
 
-  var line = Line.new(row(chemistries)), plan = Plan {}
+  var life_rng = random.stream(seed, 1)
+  lives =
+    chemistries.map(it => if it == water { 0 } else { u32(life_rng.between(0, longest_life)) })
+  var line = Line.new(row(chemistries), lives), plan = Plan {}
   for bath, first in chemistries {
     later = List.filled_by(rng.below(3), _ => chemistries[rng.below(chemistries.size)])
     recipe = ([first] + later).map(chemistry => {
@@ -287,4 +295,52 @@ test "shortening an overstay adds none, lengthens none outside water and cuts on
 
 test "giving recipes back after a cut doesn't leave the overstay longer than it was" {
   judge_shortening(-5_654_888_439_958_764_544)
+}
+
+const long_rinse = step(water, 50, 5000)
+const last_etch = step(etch, 10, 5000)
+
+// Rack 1 is in acid, with water and etch to come. Rack 2 is in water, a step ahead of it. Each etch
+// has a life of 1.
+fn two_for_etch() -> Line {
+  var line = Line.new(row([acid, etch, etch, water, water]), [0, 1, 1])
+  put(edit line, 2, [step(acid, 0, 0), step(water, 900, 5000), last_etch], 0)
+  line.start(move(line, 2, :bath(0), :bath(4), :step(1), 0))
+  _ = line.finish_trip(0)
+  put(edit line, 1, [step(acid, 100, 5000), long_rinse, last_etch], 0)
+  line
+}
+
+fn Plan.stages(self, rack: RackId) -> List<Stage> { @route(rack).map(leg => leg.1) }
+
+test "a fill's last place goes to the rack with more steps done, and the other goes as far as it can" {
+  policy = Policy { margin: each(0, 8), search_limit: each(0, 1000) }
+  var line = two_for_etch()
+  plan = replan(line, Plan {}, policy)
+  expect plan.completed() == Set.of([1, 2])
+
+  line.fail_bath(each(1, 2))
+  short = replan(line, plan, policy)
+  expect short.stages(2) == [:step(2), :done] and short.stages(1) == [:step(1), :withdrawn]
+
+  line.repair_bath(1)
+  line.repair_bath(2)
+  expect replan(line, short, policy).completed() == Set.of([1, 2])
+}
+
+test "a rack that can't be completed doesn't take a fill's last place from one that can" {
+  var line = Line.new(row([acid, etch, water, water]), [0, 1])
+  put(edit line, 1, [long_rinse, last_etch, step(acid, 10, 20)], 2)
+  put(edit line, 2, [step(water, 900, 5000), last_etch], 3)
+  line.fail_bath(0)
+  plan = replan(line, Plan {}, usual)
+  expect plan.stages(1) == [:withdrawn] and plan.stages(2) == [:step(1), :done]
+}
+
+test "a rack keeps to the fill that has counted it, if another rack needs the only other place" {
+  // The other etch is nearer to rack 1's rinse.
+  var line = Line.new(row([etch, etch, water, acid]), [1, 1])
+  put(edit line, 1, [last_etch, long_rinse, last_etch], 0)
+  put(edit line, 2, [step(acid, 900, 5000), last_etch], 3)
+  expect replan(line, Plan {}, Policy { ..usual, search_limit: 0 }).completed() == Set.of([1, 2])
 }

@@ -12,10 +12,22 @@ pub type Care =
   | protect
   // It may be taken to water, but only at the end of a soak.
   | whole_soaks
+  // It follows its recipe, but stops short of this step, whose fills are promised to other racks.
+  | short_of(Size)
   // It follows its recipe, as far as there are baths that could take it.
   | full
 
-pub fn Care.is_below(self, other: Care) -> Bool { Int(self) < Int(other) }
+pub fn Care.is_below(self, other: Care) -> Bool { @rank() < other.rank() }
+
+fn Care.rank(self) -> (Int, Int) {
+  match self {
+    :salvage => (0, 0)
+    :protect => (1, 0)
+    :whole_soaks => (2, 0)
+    :short_of(step) => (3, step)
+    :full => (4, 0)
+  }
+}
 
 // A way on for a rack, once it has spent `min_soak` where it is.
 pub data Leg { to: Place, stage: Stage, min_soak: Int }
@@ -37,9 +49,10 @@ pub fn Stay.is_in_good_water(self, line: Line) -> Bool {
 
 // Returns the ways on from a stay, of which there's always at least one.
 pub fn legs(line: Line, rack: Rack, care: Care, stay: Stay) -> List<Leg> {
-  may_go_on = rack.is_intact() and care is not :salvage
+  is_stopped = care is :short_of(stop) and rack.stage_after(stay.stage) == :step(stop)
+  may_go_on = rack.is_intact() and care is not :salvage and not is_stopped
   onward = if may_go_on { recipe_legs(line, rack, stay.stage) } else { [] }
-  if care is :full and not onward.is_empty() { return onward }
+  if care is :full | :short_of(_) and not onward.is_empty() { return onward }
 
   whole_soak = line.min_soak(rack, stay.stage)
   may_cut_short = care.is_below(:whole_soaks)

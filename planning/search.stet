@@ -28,6 +28,18 @@ pub fn Goal.legs(self, line: Line, stay: Stay) -> List<Leg> {
   routes.legs(line, @rack, care, stay)
 }
 
+// Returns the steps still to come that this goal leaves the rack no way to miss.
+pub fn Goal.sure_steps(self, line: Line) -> List<Size> {
+  var steps = List<Size>(), stay = routes.present_stay(@rack)
+  loop {
+    legs = @legs(line, stay)
+    if legs.any(leg => leg.is_diversion()) { return steps }
+    :step(step) = legs[0].stage else return steps
+    steps.push(step)
+    stay = Stay { place: legs[0].to, stage: legs[0].stage }
+  }
+}
+
 pub data Request {
   // One for each rack inside, and for at most one at the entry, whose move then comes first.
   goals: List<Goal>,
@@ -43,6 +55,7 @@ pub data Request {
 // Returns the first plan that it finds. The robot has to be idle.
 pub fn find_moves(line: Line, request: Request) -> List<Move>? {
   var draft = Draft.new(line, request), dead_ends = 0
+  if not draft.reserve_places() { return none }
   var untried: List<List<Choice>> = [draft.choices()]
   while not draft.is_complete() {
     if untried[untried.size - 1].pop() is some(choice) {
@@ -100,6 +113,17 @@ fn Draft.new(line: Line, request: Request) -> Draft {
   is_kept = request.goals.map(goal => request.kept.any(move => move.rack == goal.rack.id))
   stock = Stock.new(line, request.kept)
   Draft { line, request, spots, is_kept, stock, timetable: Timetable.new(line.now) }
+}
+
+// Otherwise one rack could take a fill's last place from another, which would only show much later.
+// Returns false if there aren't enough for them all.
+fn Draft.reserve_places(edit self) -> Bool {
+  if not @line.has_lives() { return true }
+  for i, goal in @request.goals {
+    if not @is_kept[i] and not @stock.reserve(goal.rack, goal.sure_steps(@line)) { return false }
+  }
+
+  true
 }
 
 fn Draft.is_complete(self) -> Bool { @spots.all(spot => spot.stay.place is :exit) }

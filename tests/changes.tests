@@ -266,3 +266,28 @@ test "a life for water is refused, and so is one for no bath" {
   expect Caller.new([acid, water], [], lives: [1, 0, 0]) fails :too_many_lives
   _ = Caller.new([acid, water], [], lives: [1, 0])
 }
+
+test "after a fault, a rack with no fill left for a step goes as far as it can, and is rinsed" {
+  // This is the demo's bench.
+  (piranha, sc1, hf) = (u32(1), u32(2), u32(3))
+  bench = [piranha, piranha, water, sc1, water, hf, water, water]
+  recipe: List<Step> = [
+    step(sc1, 2 * minute, 3 * minute),
+    rinse,
+    step(piranha, 4 * minute, 5 * minute),
+    step(water, 2 * minute, 10 * minute),
+  ]
+
+  (life, outcome, steps_done) = each((u32(1), Outcome.rinsed, 2), (u32(0), Outcome.completed, 4))
+  var caller = Caller.new(bench, [recipe, recipe], lives: [life, life])
+  caller.run_until(240_000)
+  used = if caller.hoist.bath_status(0).count == 1 { 0 } else { 1 }
+  expect caller.hoist.bath_status(used).count == 1 and caller.hoist.waiting_racks() == []
+
+  caller.hoist.bath_failed(240_000, 1 - used)
+  caller.finish()
+  expect Set.of(caller.left.map(it => (it.1, it.2, it.3)))
+    == Set.of([(1, Outcome.completed, 4), (2, outcome, steps_done)])
+  expect caller.hoist.bath_status(used).count == if life == 1 { 1 } else { 2 }
+  expect caller.hoist.bath_status(1 - used).count == 0
+}

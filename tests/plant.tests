@@ -23,6 +23,9 @@ pub data Plant {
   failed: Set<Int> = Set(),
   // How many racks each bath's fill has taken, if any.
   counts: Map<Int, Int> = Map(),
+  lives: List<u32> = [],
+  asked_times: Map<Int, Int> = Map(),
+  handed_over: Set<Int> = Set(),
   loads: Map<Int, Load> = Map(),
   robot: Place = :entry,
   now: Int = 0,
@@ -45,15 +48,88 @@ pub fn Plant.carry(self, from: Place, to: Place) -> Int {
   @millis(from, to, robot.loaded_speed) + robot.lift_time + robot.lower_time
 }
 
-pub fn Plant.has_working(self, chemistry: Chemistry) -> Bool {
+pub fn Plant.baths_in_use(self, chemistry: Chemistry) -> List<Size> {
+  @working_baths(chemistry).filter(bath => not @handed_over.has(bath))
+}
+
+fn Plant.working_baths(self, chemistry: Chemistry) -> List<Size> {
+  var baths = List<Size>()
   for i, bath in @layout.baths {
-    if bath.chemistry == chemistry and not @failed.has(i) { return true }
+    if bath.chemistry == chemistry and not @failed.has(i) { baths.push(i) }
   }
 
-  false
+  baths
+}
+
+pub fn Plant.has_working(self, chemistry: Chemistry) -> Bool {
+  not @baths_in_use(chemistry).is_empty()
 }
 
 pub fn Plant.count(self, bath: Size) -> Int { @counts.get(bath) else 0 }
+
+fn Plant.is_used_up(self, bath: Size) -> Bool {
+  @lives.get(bath) is some(life) and life != 0 and @count(bath) == life
+}
+
+pub fn Plant.can_take(self, bath: Size, rack: Int) -> Bool {
+  not @is_used_up(bath) or @loads[rack].fills.has(bath)
+}
+
+fn Plant.is_due(self, bath: Size) -> Bool {
+  @is_used_up(bath) or (@asked_times.get(bath) is some(time) and time <= @now)
+}
+
+// Returns the bath that's to be handed over now, if the racks inside have these moves to come.
+pub fn Plant.bath_to_hand_over(self, planned: [Move]) -> Size? {
+  inside = @loads.values().filter(load => load.place is not :entry)
+  for bath in 0..@layout.baths.size {
+    is_needed = inside.any(load => load.place == :bath(bath))
+      or planned.any(move => move.to == :bath(bath))
+      or (@baths_in_use(water) == [bath] and not inside.is_empty())
+    if @is_due(bath) and not is_needed and not @handed_over.has(bath) { return bath }
+  }
+
+  none
+}
+
+pub fn Plant.refill(edit self, bath: Size) {
+  _ = @handed_over.swap_remove(bath)
+  _ = @asked_times.swap_remove(bath)
+  _ = @counts.swap_remove(bath)
+  for _, edit load in @loads { _ = load.fills.swap_remove(bath) }
+}
+
+// Returns the rack whose turn it is to be admitted, if the racks inside have these moves to come.
+// Racks are numbered in the order of their arrival.
+pub fn Plant.rack_in_turn(self, planned: [Move], margin: u32) -> Int? {
+  waters = @working_baths(water)
+  if not waters.is_empty() and waters.all(bath => @is_due(bath) or @handed_over.has(bath)) {
+    return none
+  }
+
+  var promised = copy self
+  for move in planned { _ = promised.make(move) }
+  waiting = @loads.keys().filter(id => @loads[id].place is :entry).sorted()
+  lift_at = @now + @travel(:entry)
+  waiting.first_where(id => promised.could_go_alone(@loads[id].recipe, :entry, lift_at, margin))
+}
+
+// Returns whether a new rack that's lifted at this time could do these steps on an empty line.
+fn Plant.could_go_alone(self, steps: [Step], from: Place, lift_at: Int, margin: u32) -> Bool {
+  step = steps.first() else return true
+  soak = step.min_soak + min(margin, (step.max_soak - step.min_soak) / 2)
+  @baths_in_use(step.chemistry).any(bath => {
+    next_lift = lift_at + @carry(from, :bath(bath)) + soak
+    not @is_used_up(bath)
+      and next_lift <= (@asked_times.get(bath) else next_lift)
+      and @could_go_alone(steps[1..], :bath(bath), next_lift, margin)
+  })
+}
+
+// Returns whether the move's lift is after the asked time of the bath that it's from.
+pub fn Plant.is_past_asked_time(self, move: Move) -> Bool {
+  move.from is :bath(bath) and @asked_times.get(bath) is some(time) and move.lift_at > time
+}
 
 pub fn Plant.fail_bath(edit self, bath: Size) {
   @failed.add(bath)
@@ -69,7 +145,7 @@ pub fn Plant.expect_possible(self, move: Move) {
   expect move.down_at - move.lift_at == @carry(move.from, move.to)
 
   if move.to is :bath(bath) {
-    expect not @failed.has(bath)
+    expect not @failed.has(bath) and not @handed_over.has(bath) and @can_take(bath, move.rack)
     expect @loads.all((id, other) => id == move.rack or other.place != move.to)
   }
 

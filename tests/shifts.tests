@@ -1,7 +1,7 @@
 // Runs the scheduler against the model, on random lines with random recipes and mishaps.
 
 import random { Rng }
-import ../hoist { BathStatus, Scheduler }
+import ../hoist { BathStatus, Instruction, Scheduler }
 import ../line/layout { Bath, Layout, Robot, water }
 import ../line/line { Report }
 import ../line/rack { Move, Step }
@@ -21,13 +21,15 @@ type Shift {
   rng: Rng,
   luck: Luck,
   margin: u32,
+  // Whether baths have lives, and the caller asks for changes.
+  has_changes: Bool,
   // How much of the margin a slow shift has used since its last move.
   lateness: Int = 0,
   reports: List<Report> = [],
 }
 
 // The places are in any order along the rail, and may coincide.
-fn Shift.new(seed: Int, luck: Luck) -> Shift {
+fn Shift.new(seed: Int, luck: Luck, has_changes: Bool = false) -> Shift {
   var rng = random.new(seed)
   var baths = List.filled_by(rng.between(1, 7), _ => {
     Bath { chemistry: u32(rng.below(4)), position: u32(rng.below(30)) }
@@ -51,12 +53,17 @@ fn Shift.new(seed: Int, luck: Luck) -> Shift {
   }
 
   policy = Policy { margin: u32(rng.below(3) * 7), search_limit: u32(rng.below(3) * 100) }
+  lives = baths.map(bath => {
+    if has_changes and bath.chemistry != water { u32(rng.below(4)) } else { 0 }
+  })
+
   Shift {
-    hoist: Scheduler.new(layout, policy),
-    plant: Plant { layout },
+    hoist: Scheduler.with_lives(layout, lives, policy),
+    plant: Plant { layout, lives },
     rng,
     luck,
     margin: policy.margin,
+    has_changes,
   }
 }
 
@@ -90,6 +97,28 @@ fn Shift.pass_time(edit self, due: Int) {
   }
 
   @plant.now = until
+  @perhaps_change()
+}
+
+// The caller may ask for a change, cancel one or report a refill.
+fn Shift.perhaps_change(edit self) {
+  if not @has_changes or not @rng.chance(0.15) { return }
+  bath = @rng.below(@plant.layout.baths.size)
+  if @plant.handed_over.has(bath) {
+    @refill(bath)
+  } else if @rng.chance(0.3) {
+    @hoist.cancel_change(@plant.now, bath)
+    _ = @plant.asked_times.swap_remove(bath)
+  } else {
+    time = max(0, @plant.now + @rng.between(-100, 1000))
+    @hoist.request_change(@plant.now, bath, time)
+    @plant.asked_times[bath] = time
+  }
+}
+
+fn Shift.refill(edit self, bath: Size) {
+  @hoist.bath_refilled(@plant.now, bath)
+  @plant.refill(bath)
 }
 
 fn Shift.repair(edit self, bath: Size) {
@@ -157,8 +186,36 @@ fn Shift.make(edit self, move: Move) {
 
 fn Shift.expect_statuses(self) {
   for bath in 0..@plant.layout.baths.size {
-    expect @hoist.bath_status(bath)
-      == BathStatus { count: @plant.count(bath), asked_time: none, is_handed_over: false }
+    expect @hoist.bath_status(bath) == BathStatus {
+      count: @plant.count(bath),
+      asked_time: @plant.asked_times.get(bath),
+      is_handed_over: @plant.handed_over.has(bath),
+    }
+  }
+}
+
+// Expects just the handover that's called for, and an admission only of the rack in turn. On an
+// empty line, that rack has to be admitted at once.
+fn Shift.expect_in_turn(self, instruction: Instruction) {
+  var moves = @hoist.planned_moves()
+  if instruction is :go(move) { moves.insert(0, move) }
+  planned = moves.filter(move => @plant.loads[move.rack].place is not :entry)
+  if @plant.bath_to_hand_over(planned) is some(bath) {
+    expect instruction == :hand_over(bath)
+    return
+  }
+
+  expect instruction is not :hand_over(_)
+  in_turn = @plant.rack_in_turn(planned, @margin)
+  if instruction is :go(move) and move.from is :entry {
+    expect in_turn == move.rack
+    expect not moves.any(it => it.rack == move.rack and @plant.is_past_asked_time(it))
+  } else if planned.is_empty() {
+    expect in_turn is none
+  }
+
+  for time in @plant.asked_times.values().filter(time => time > @plant.now) {
+    expect instruction is :go(_) or (instruction is :wait_until(end) and end <= time)
   }
 }
 
@@ -172,7 +229,9 @@ fn Shift.run(edit self, racks: Size) {
     }
 
     @expect_statuses()
-    match @hoist.next(@plant.now) {
+    instruction = @hoist.next(@plant.now)
+    @expect_in_turn(instruction)
+    match instruction {
       :go(move) => {
         @make(move)
         if @luck is :slow_caller or @rng.chance(0.3) { @wait_to_ask(@plant.now) }
@@ -180,15 +239,21 @@ fn Shift.run(edit self, racks: Size) {
       :wait_until(time) => {
         expect time > @plant.now
         if @luck.is_slow() { @expect_margin(@hoist.planned_moves()) }
-        @wait_to_ask(time)
+        is_cut_short = @has_changes and @rng.chance(0.2)
+        if is_cut_short { @pass_time(@rng.between(@plant.now, time)) } else { @wait_to_ask(time) }
+      }
+      :hand_over(bath) => {
+        @plant.handed_over.add(bath)
+        if @rng.chance(0.3) { @wait_to_ask(@plant.now) }
       }
       :idle => {
-        // Only a failed bath can keep a rack out of an empty line.
+        // Only a bath that's out of use can keep a rack out of an empty line.
         expect @plant.loads.all((_, load) => load.place is :entry)
-        expect @plant.loads.is_empty() or not @plant.failed.is_empty()
+        expect @plant.loads.is_empty() or @plant.failed.size + @plant.handed_over.size > 0
+        for bath in @plant.handed_over.keys() { @refill(bath) }
         for bath in @plant.failed.keys() { @repair(bath) }
       }
-      :busy | :hand_over(_) => expect false
+      :busy => expect false
     }
   }
 
@@ -218,5 +283,20 @@ test "whatever goes wrong, each move is possible, each report is exact and each 
   seed: Int,
 ) {
   var shift = Shift.new(seed, luck: :bad)
+  shift.run(12)
+}
+
+test "with no failure, and delays within the margin, changes cost no rack its recipe" (seed: Int) {
+  for luck in [Luck.perfect, :slow, :slow_caller] {
+    var shift = Shift.new(seed, luck, has_changes: true)
+    shift.run(12)
+    expect shift.reports.all(is_flawless)
+  }
+}
+
+test "whatever goes wrong, no life is exceeded and no rack is sent to a bath that's handed over" (
+  seed: Int,
+) {
+  var shift = Shift.new(seed, luck: :bad, has_changes: true)
   shift.run(12)
 }

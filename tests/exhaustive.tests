@@ -20,12 +20,15 @@ pub data Demand {
   // The latest times at which some racks may be lifted from where they are, and for the exit.
   lift_by: Map<Int, Int> = Map(),
   exit_by: Map<Int, Int> = Map(),
+  // Whether a lift may only be after its bath's asked time if it's a kept one that isn't put off.
+  keeps_asked_times: Bool = false,
 }
 
 // All that matters from here on: the robot's place, the time if there are times to keep to, and
-// each rack's id, place, step, time in that place, and whether it's spoiled or in a bad bath.
-type Position = (Place, Int, List<LoadPosition>)
-type LoadPosition = (Int, Place, Size?, Int, Bool, Bool)
+// each rack's id, place, step, time in that place, and whether it's spoiled or in a bad bath. For
+// each bath with a life, there's its count, and whether that includes each rack.
+type Position = (Place, Int, List<LoadPosition>, List<Int>)
+type LoadPosition = (Int, Place, Size?, Int, Bool, Bool, List<Bool>)
 
 // Returns moves that meet the demand, if there are any. Racks at the entry are left there.
 pub fn find_schedule(plant: Plant, demand: Demand) -> List<Move>? {
@@ -62,6 +65,9 @@ fn explore(
       for move in options(plant, rack) {
         is_kept = kept.any(other => other.rack == rack)
         if is_kept and (kept[0].rack, kept[0].to) != (rack, move.to) { continue }
+
+        is_new_time = not is_kept or move.lift_at > kept[0].lift_at
+        if demand.keeps_asked_times and is_new_time and plant.is_past_asked_time(move) { continue }
 
         var after = copy plant
         if not meets(demand, move, after.make(move)) { continue }
@@ -100,15 +106,22 @@ fn has_missed(plant: Plant, demand: Demand) -> Bool {
 }
 
 fn position(plant: Plant, demand: Demand) -> Position {
+  var limited = List<Size>()
+  for bath, life in plant.lives {
+    if life > 0 { limited.push(bath) }
+  }
+
   loads: List<LoadPosition> = plant.loads.map((rack, load) => {
     // Past this, it makes no difference how long the rack has been there.
     longest = load.step.map(step => load.recipe[step].max_soak + 1) else plant.layout.rescue_rinse
     age = min(plant.now - load.since, longest)
-    (rack, load.place, load.step, age, load.is_spoiled, load.is_in_bad_bath)
+    fills = limited.map(bath => load.fills.has(bath))
+    (rack, load.place, load.step, age, load.is_spoiled, load.is_in_bad_bath, fills)
   })
 
-  now = if demand.exit_by.is_empty() and demand.lift_by.is_empty() { 0 } else { plant.now }
-  (plant.robot, now, loads.sorted_by(load => load.0))
+  has_times = demand.keeps_asked_times or demand.exit_by.size + demand.lift_by.size > 0
+  now = if has_times { plant.now } else { 0 }
+  (plant.robot, now, loads.sorted_by(load => load.0), limited.map(bath => plant.count(bath)))
 }
 
 // Returns each move of this rack that the robot could set off for now.
@@ -152,9 +165,9 @@ fn diversions(plant: Plant, rack: Int, soak: Int) -> List<(Place, Stage)> {
 
 fn free_baths(plant: Plant, rack: Int, chemistry: Chemistry) -> List<Place> {
   var places = List<Place>()
-  for i, bath in plant.layout.baths {
-    is_free = plant.loads.all((id, load) => id == rack or load.place != :bath(i))
-    if is_free and bath.chemistry == chemistry and not plant.failed.has(i) { places.push(:bath(i)) }
+  for bath in plant.baths_in_use(chemistry) {
+    is_free = plant.loads.all((id, load) => id == rack or load.place != :bath(bath))
+    if is_free and plant.can_take(bath, rack) { places.push(:bath(bath)) }
   }
 
   places

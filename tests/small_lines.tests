@@ -19,11 +19,13 @@ type Shift {
   is_upset: Bool = false,
   // For each admitted rack, when it will have been inside for twice as long as was first planned.
   due: Map<Int, Int> = Map(),
+  // Whether baths have lives, and the caller asks for changes.
+  has_changes: Bool,
 }
 
 // Eight racks wait at the entry. A millimeter takes the robot a millisecond, and each step's limits
 // are at least `min_slack` apart.
-fn Shift.new(take rng: Rng, margin: u32, min_slack: u32 = 0) -> Shift {
+fn Shift.new(take rng: Rng, margin: u32, min_slack: u32 = 0, has_changes: Bool = false) -> Shift {
   var baths = List.filled_by(rng.between(3, 5), _ => {
     Bath { chemistry: u32(rng.below(3)), position: u32(rng.below(3)) }
   })
@@ -42,8 +44,12 @@ fn Shift.new(take rng: Rng, margin: u32, min_slack: u32 = 0) -> Shift {
     rescue_rinse: u32(rng.below(6)),
   }
 
-  hoist = Scheduler.new(layout, Policy { margin, search_limit: u32.max_value() })
-  var shift = Shift { hoist, plant: Plant { layout }, rng }
+  lives = baths.map(bath => {
+    if has_changes and bath.chemistry != water { u32(rng.below(3)) } else { 0 }
+  })
+
+  hoist = Scheduler.with_lives(layout, lives, Policy { margin, search_limit: u32.max_value() })
+  var shift = Shift { hoist, plant: Plant { layout, lives }, rng, has_changes }
   for id in 0..8 { shift.arrive(id, min_slack) }
   shift
 }
@@ -79,18 +85,33 @@ fn Shift.fail_or_repair(edit self, bath: Size) {
   @is_upset = true
 }
 
+fn Shift.request_or_refill(edit self, bath: Size) {
+  if @plant.handed_over.has(bath) {
+    @hoist.bath_refilled(@plant.now, bath)
+    @plant.refill(bath)
+    @is_upset = true
+  } else {
+    time = @plant.now + @rng.below(40)
+    @hoist.request_change(@plant.now, bath, time)
+    @plant.asked_times[bath] = time
+  }
+}
+
 // Does as the scheduler says, and goes on until it's time to ask again.
 fn Shift.follow(edit self, instruction: Instruction) {
   @is_upset = false
   match instruction {
     :go(move) => @make(move)
     :wait_until(time) => @plant.now = time
+    :hand_over(bath) => @plant.handed_over.add(bath)
+    :idle if @plant.handed_over.size > 0 => @request_or_refill(@plant.handed_over.keys()[0])
     :idle => @fail_or_repair(@plant.failed.keys()[0])
-    :busy | :hand_over(_) => expect false
+    :busy => expect false
   }
 
   @perhaps_dawdle()
   if @rng.chance(0.1) { @fail_or_repair(@rng.below(@plant.layout.baths.size)) }
+  if @has_changes and @rng.chance(0.2) { @request_or_refill(@rng.below(@plant.layout.baths.size)) }
 }
 
 fn Shift.make(edit self, move: Move) {
@@ -121,32 +142,40 @@ fn Shift.best_admission(self) -> (Int, Int)? {
   planned = @hoist.planned_moves()
   if planned.any(move => move.stage is :rescue | :withdrawn) { return none }
 
-  waiting = @plant.loads.keys().filter(id => @plant.loads[id].place is :entry).sorted()
-  rack = try waiting.first_where(
-    id => @plant.loads[id].recipe.all(step => @plant.has_working(step.chemistry))
-  )
-
+  rack = try @plant.rack_in_turn(planned, margin: 0)
   racks = Set.of(planned.map(move => move.rack) + [rack])
   exits = planned.filter(move => move.to is :exit)
   exit_by = Map.of(exits, move => (move.rack, max(move.lift_at, @due[move.rack])))
-  demand = Demand { protected: racks, completed: racks, kept: planned, exit_by }
+  demand = Demand {
+    protected: racks,
+    completed: racks,
+    kept: planned,
+    exit_by,
+    keeps_asked_times: @has_changes,
+  }
+
   last_chance = planned.first().map(move => @set_off_time(move)) else @plant.now
   (rack, try exhaustive.soonest_admission(@plant, rack, demand, last_chance))
 }
 
 // Asks for an instruction, and expects just the one that the rules of admission call for.
 fn Shift.ask_and_judge_admission(edit self) -> Instruction {
-  (best, first) = (@best_admission(), @hoist.planned_moves().first())
+  (best, planned) = (@best_admission(), @hoist.planned_moves())
+  asked_time = @plant.asked_times.values().filter(time => time > @plant.now).min()
   instruction = @hoist.next(@plant.now)
-  if best is some((rack, time)) {
+  if @plant.bath_to_hand_over(planned) is some(bath) {
+    expect instruction == :hand_over(bath)
+  } else if best is some((rack, time)) {
     if time > @plant.now {
-      expect instruction == :wait_until(time)
+      expect instruction == :wait_until(min(time, asked_time else time))
     } else {
       expect instruction is :go(move) and move.rack == rack
     }
-  } else if first is some(move) {
-    time = @set_off_time(move)
+  } else if planned.first() is some(move) {
+    time = min(@set_off_time(move), asked_time else @set_off_time(move))
     expect instruction == if time > @plant.now { :wait_until(time) } else { :go(move) }
+  } else if asked_time is some(time) {
+    expect instruction == :wait_until(time)
   } else {
     expect instruction is :idle
   }
@@ -154,9 +183,9 @@ fn Shift.ask_and_judge_admission(edit self) -> Instruction {
   instruction
 }
 
-test "a rack is admitted as soon as any schedule allows" (seed: Int) {
+fn judge_admissions(seed: Int, has_changes: Bool) {
   for index in 0..shifts_per_seed {
-    var shift = Shift.new(random.stream(seed, index), margin: 0)
+    var shift = Shift.new(random.stream(seed, index), margin: 0, has_changes: has_changes)
     while not shift.plant.loads.is_empty() {
       // After an upset, the moves that an admission has to keep are yet to be planned.
       instruction = if shift.is_upset {
@@ -168,6 +197,16 @@ test "a rack is admitted as soon as any schedule allows" (seed: Int) {
       shift.follow(instruction)
     }
   }
+}
+
+test "a rack is admitted as soon as any schedule allows" (seed: Int) {
+  judge_admissions(seed, has_changes: false)
+}
+
+test "a rack is admitted as soon as any schedule allows within the lives and asked times" (
+  seed: Int,
+) {
+  judge_admissions(seed, has_changes: true)
 }
 
 // What comes of a plan, if it's followed on time.
@@ -287,10 +326,10 @@ fn schedule_for(plant: Plant, protected: [Int], completed: [Int]) -> List<Move>?
   exhaustive.find_schedule(plant, demand)
 }
 
-fn judge_shifts(seed: Int) {
+fn judge_shifts(seed: Int, has_changes: Bool = false) {
   for index in 0..shifts_per_seed {
     margin = u32(index % 3)
-    var shift = Shift.new(random.stream(seed, index), margin)
+    var shift = Shift.new(random.stream(seed, index), margin, has_changes: has_changes)
     while not shift.plant.loads.is_empty() {
       withdrawals = shift.hoist.planned_moves().filter(move => move.stage is :withdrawn)
       given_up = withdrawals.map(move => move.rack)
@@ -303,6 +342,10 @@ fn judge_shifts(seed: Int) {
 
 test "no plan has a needless overstay or rescue, or gives up the wrong rack" (seed: Int) {
   judge_shifts(seed)
+}
+
+test "nor has any plan when baths have lives, and are changed" (seed: Int) {
+  judge_shifts(seed, has_changes: true)
 }
 
 test "a cut that another order makes needless isn't kept for a small gain to a second overstay" {

@@ -24,6 +24,9 @@ struct Layout {
   std::vector<hoist_Bath> baths;
   hoist_Robot robot;
   std::uint32_t rescue_rinse;
+  // How many racks one fill of each bath can take, by the bath's number. 0 means no limit, as for
+  // any bath past the end.
+  std::vector<std::uint32_t> lives = {};
 };
 
 class Scheduler {
@@ -36,7 +39,8 @@ class Scheduler {
         .robot = layout.robot,
         .rescue_rinse = layout.rescue_rinse,
     };
-    auto made = hoist_Scheduler_new(&borrowed, &policy);
+    auto made =
+        hoist_Scheduler_with_lives(&borrowed, {layout.lives.data(), layout.lives.size()}, &policy);
     if (made.kind == hoist_SchedulerOrBadLayout_failed) {
       refuse(hoist_describe_bad_layout(made.failed));
     }
@@ -63,6 +67,22 @@ class Scheduler {
 
   void bath_repaired(Time now, std::int64_t bath) {
     checked(hoist_Scheduler_bath_repaired(&handle_, now, bath));
+  }
+
+  void request_change(Time now, std::int64_t bath, Time from) {
+    checked(hoist_Scheduler_request_change(&handle_, now, bath, from));
+  }
+
+  void cancel_change(Time now, std::int64_t bath) {
+    checked(hoist_Scheduler_cancel_change(&handle_, now, bath));
+  }
+
+  void bath_refilled(Time now, std::int64_t bath) {
+    checked(hoist_Scheduler_bath_refilled(&handle_, now, bath));
+  }
+
+  hoist_BathStatus bath_status(std::int64_t bath) const {
+    return checked(hoist_Scheduler_bath_status(&handle_, bath)).ok;
   }
 
   std::vector<hoist_Move> planned_moves() const {

@@ -5,6 +5,7 @@
 #include <algorithm>
 #include <chrono>
 #include <cstdlib>
+#include <deque>
 #include <functional>
 #include <map>
 #include <optional>
@@ -14,9 +15,9 @@
 
 namespace hoist {
 
-// Something that happens to the line from outside.
+// Something that happens to the line from outside. A request is for a change from that time on.
 struct Event {
-  enum Kind { arrival, failure, repair } kind;
+  enum Kind { arrival, failure, repair, request, refill } kind;
   Time time;
   std::int64_t subject;  // a rack for an arrival, and otherwise a bath
   Recipe recipe = {};
@@ -39,13 +40,17 @@ class Simulator {
  public:
   // How long after the end of each wait it asks for the next move.
   Time ask_delay = 0;
+  // How long after it's handed a bath it reports the refill.
+  Time refill_time = 0;
   std::function<Delay(const hoist_Move&)> delay_of = [](const hoist_Move&) { return Delay{}; };
   std::function<void(const Event&)> on_event = [](const Event&) {};
   // This is given the move with the times at which it really happened.
   std::function<void(const hoist_Move&, const hoist_Report&)> on_move = [](auto&, auto&) {};
+  // This is given the time, the bath, and how many racks its fill took.
+  std::function<void(Time, std::int64_t, std::int64_t)> on_handover = [](auto, auto, auto) {};
 
   Simulator(const Layout& layout, hoist_Policy policy, std::vector<Event> events)
-      : layout_(layout), scheduler_(layout, policy), events_(std::move(events)) {
+      : layout_(layout), scheduler_(layout, policy), events_(events.begin(), events.end()) {
     std::ranges::stable_sort(events_, {}, &Event::time);
   }
 
@@ -54,13 +59,15 @@ class Simulator {
     for (;;) {
       hoist_Instruction instruction = timed_next();
       std::optional<Time> next_event;
-      if (events_done_ < events_.size()) next_event = events_[events_done_].time;
+      if (!events_.empty()) next_event = events_.front().time;
 
       if (instruction.kind == hoist_Instruction_go) {
         make_move(instruction.go);
       } else if (instruction.kind == hoist_Instruction_wait_until) {
         Time ask_at = instruction.wait_until + ask_delay;
         advance_to(std::min(ask_at, next_event.value_or(ask_at)));
+      } else if (instruction.kind == hoist_Instruction_hand_over) {
+        take_over(instruction.hand_over);
       } else if (next_event) {
         advance_to(*next_event);
       } else {
@@ -84,6 +91,11 @@ class Simulator {
     bool is_harmed = false;
   };
 
+  struct Fill {
+    std::int64_t count = 0;
+    std::set<RackId> racks;  // those that it has counted, and that are still inside
+  };
+
   static void require(bool condition, const char* otherwise) {
     if (!condition) throw std::logic_error(otherwise);
   }
@@ -98,11 +110,11 @@ class Simulator {
 
   // Moves the clock on, and reports the events on the way.
   void advance_to(Time time) {
-    for (; events_done_ < events_.size() && events_[events_done_].time <= time; ++events_done_) {
-      const Event& event = events_[events_done_];
+    for (; !events_.empty() && events_.front().time <= time; events_.pop_front()) {
+      const Event& event = events_.front();
       on_event(event);
       if (event.kind == Event::arrival) {
-        recipes_[event.subject] = &event.recipe;
+        recipes_[event.subject] = event.recipe;
         scheduler_.arrive(event.time, event.subject, event.recipe);
       } else if (event.kind == Event::failure) {
         failed_.insert(event.subject);
@@ -111,12 +123,30 @@ class Simulator {
           in_it->second.failed_at = event.time;
         }
         scheduler_.bath_failed(event.time, event.subject);
-      } else {
+      } else if (event.kind == Event::repair) {
         failed_.erase(event.subject);
         scheduler_.bath_repaired(event.time, event.subject);
+      } else if (event.kind == Event::request) {
+        if (handed_over_.contains(event.subject)) continue;
+        scheduler_.request_change(event.time, event.subject, event.time);
+      } else {
+        handed_over_.erase(event.subject);
+        fills_.erase(event.subject);
+        scheduler_.bath_refilled(event.time, event.subject);
       }
     }
     now_ = time;
+  }
+
+  void take_over(std::int64_t bath) {
+    require(!occupants_.contains(bath), "a bath was handed over with a rack in it");
+    require(handed_over_.insert(bath).second, "a bath was handed over twice");
+    std::int64_t count = scheduler_.bath_status(bath).count;
+    require(count == fills_[bath].count, "a fill's count is wrong");
+    on_handover(now_, bath, count);
+
+    Event refill{Event::refill, now_ + refill_time, bath};
+    events_.insert(std::ranges::upper_bound(events_, refill.time, {}, &Event::time), refill);
   }
 
   // Moves the robot along the rail, and returns how long that takes.
@@ -134,6 +164,8 @@ class Simulator {
     const Delay delay = delay_of(move);
     require(move.to.kind != hoist_Place_bath || !failed_.contains(move.to.bath),
             "a rack was sent to a failed bath");
+    require(move.to.kind != hoist_Place_bath || !handed_over_.contains(move.to.bath),
+            "a rack was sent to a bath that's handed over");
     require(now_ + drive_to(move.from, robot.empty_speed) <= move.lift_at,
             "the robot can't reach the lift in time");
 
@@ -172,11 +204,20 @@ class Simulator {
   }
 
   void lower(const hoist_Move& move, bool is_harmed) {
-    if (move.to.kind != hoist_Place_bath) return;
+    if (move.to.kind != hoist_Place_bath) {
+      for (auto& [bath, fill] : fills_) fill.racks.erase(move.rack);
+      return;
+    }
+
+    Fill& fill = fills_[move.to.bath];
+    fill.count += fill.racks.insert(move.rack).second;
+    std::uint32_t life = move.to.bath < std::ssize(layout_.lives) ? layout_.lives[move.to.bath] : 0;
+    require(life == 0 || fill.count <= life, "a fill took more racks than its life");
+
     Occupant occupant{move.rack, now_, std::nullopt, std::nullopt};
     if (failed_.contains(move.to.bath)) occupant.failed_at = now_;
     if (move.stage.kind == hoist_Stage_step) {
-      occupant.step = recipes_.at(move.rack)->at(move.stage.step);
+      occupant.step = recipes_.at(move.rack).at(move.stage.step);
     }
     std::uint32_t wanted = occupant.step ? occupant.step->chemistry : std::uint32_t{hoist_water};
     require(layout_.baths.at(move.to.bath).chemistry == wanted, "a rack is in the wrong chemistry");
@@ -197,13 +238,14 @@ class Simulator {
 
   Layout layout_;
   Scheduler scheduler_;
-  std::vector<Event> events_;
-  std::size_t events_done_ = 0;
+  std::deque<Event> events_;  // those that are still to come
   Time now_ = 0;
   Time robot_position_ = layout_.entry;
-  std::map<RackId, const Recipe*> recipes_;
+  std::map<RackId, Recipe> recipes_;
   std::map<std::int64_t, Occupant> occupants_;  // by bath
+  std::map<std::int64_t, Fill> fills_;          // by bath
   std::set<std::int64_t> failed_;
+  std::set<std::int64_t> handed_over_;
   Totals totals_;
 };
 

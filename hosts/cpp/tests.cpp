@@ -235,6 +235,74 @@ void jams_cause_overstays_but_every_rack_leaves_rinsed() {
   CHECK(totals.completed + totals.rinsed == 2000 && totals.overstays > 0);
 }
 
+void a_change_can_be_asked_for_and_looked_up() {
+  hoist::Layout line = small_line;
+  line.lives = {0, 5};
+  CHECK(refusal([&] { hoist::Scheduler(line, no_margin); }) == "a bath of water can't have a life");
+
+  hoist::Scheduler scheduler(small_line, no_margin);
+  CHECK(refusal([&] { scheduler.bath_refilled(0, 0); }) ==
+        "only a bath that's handed over can be refilled");
+  scheduler.request_change(0, 0, 5000);
+  CHECK(scheduler.next(0).wait_until == 5000 && scheduler.bath_status(0).asked_time.value == 5000);
+  scheduler.cancel_change(1000, 0);
+  CHECK(scheduler.next(1000).kind == hoist_Instruction_idle);
+
+  scheduler.request_change(2000, 0, 0);
+  hoist_Instruction next = scheduler.next(2000);
+  CHECK(next.kind == hoist_Instruction_hand_over && next.hand_over == 0);
+  CHECK(scheduler.bath_status(0).is_handed_over);
+  CHECK(refusal([&] { scheduler.cancel_change(2000, 0); }) == "that bath is already handed over");
+  scheduler.bath_refilled(5000, 0);
+  CHECK(!scheduler.bath_status(0).is_handed_over && !scheduler.bath_status(0).asked_time.is_some);
+}
+
+void changes_cost_no_rack_even_with_late_lifts() {
+  hoist::Layout line = foundry::bench;
+  line.lives = {15, 15, 0, 20};
+  std::vector<hoist::Event> events;
+  for (int rack = 1; rack <= 200; ++rack) {
+    events.push_back({hoist::Event::arrival, 0, rack, rack % 2 ? foundry::clean : foundry::etch});
+  }
+
+  hoist::Simulator simulator(line, foundry::policy, events);
+  simulator.refill_time = 15 * foundry::minute;
+  simulator.delay_of = [](const hoist_Move&) { return hoist::Delay{.lift = 900}; };
+  std::vector<std::int64_t> sc1_counts;
+  simulator.on_handover = [&](hoist::Time, std::int64_t bath, std::int64_t count) {
+    if (bath == 3) sc1_counts.push_back(count);
+  };
+
+  hoist::Totals totals = simulator.run();
+  CHECK(totals.completed == 200 && totals.overstays == 0);
+  CHECK(sc1_counts == std::vector<std::int64_t>(10, 20));
+}
+
+void decisions_with_changes_and_faults_are_quick_on_a_long_line() {
+  hoist::Layout line = long_line();
+  for (int bath = 0; bath < 40; ++bath) line.lives.push_back(bath % 2 ? 0 : 4 + bath % 7);
+
+  std::mt19937 random(4);
+  auto events = backlog(100, long_recipes(random));
+  for (int outage = 0; outage < 60; ++outage) {
+    hoist::Time time = hoist::Time{outage} * 23 * foundry::minute;
+    events.push_back({hoist::Event::failure, time, outage * 7 % 40});
+    events.push_back({hoist::Event::repair, time + 10 * foundry::minute, outage * 7 % 40});
+    events.push_back({hoist::Event::request, time, outage * 11 % 40});
+  }
+
+  hoist::Simulator simulator(line, foundry::policy, events);
+  simulator.refill_time = 15 * foundry::minute;
+  int moves = 0;
+  simulator.delay_of = [&](const hoist_Move&) {
+    return hoist::Delay{.lift = 900, .carry = ++moves % 211 == 0 ? 5 * foundry::minute : 0};
+  };
+
+  hoist::Totals totals = simulator.run();
+  CHECK(totals.completed + totals.rinsed == 100 && totals.most_inside >= 8);
+  CHECK(totals.slowest_decision < std::chrono::seconds(1));
+}
+
 }  // namespace
 
 int main() {
@@ -248,5 +316,8 @@ int main() {
   asking_far_too_late_brings_a_rescue();
   failed_baths_cause_rescues_but_no_overstays();
   jams_cause_overstays_but_every_rack_leaves_rinsed();
+  a_change_can_be_asked_for_and_looked_up();
+  changes_cost_no_rack_even_with_late_lifts();
+  decisions_with_changes_and_faults_are_quick_on_a_long_line();
   std::puts("The C++ tests passed.");
 }

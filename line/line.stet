@@ -97,6 +97,8 @@ pub inline fn Line.offers(self, place: Place, chemistry: Chemistry) -> Bool {
 
 pub fn Line.has_lives(self) -> Bool { @fills.any(fill => fill.life > 0) }
 
+pub fn Line.has_asked_times(self) -> Bool { @fills.any(fill => fill.asked_time is not none) }
+
 // Returns the least time that a rack should spend at a stage.
 pub fn Line.min_soak(self, rack: Rack, stage: Stage) -> Int {
   match stage {

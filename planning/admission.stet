@@ -25,20 +25,16 @@ pub fn plan_with(line: Line, planned: [Move], newcomer: Rack, policy: Policy) ->
   // A rescue has the robot and the rinse baths to itself.
   if planned.any(move => move.stage is :rescue | :withdrawn) { return none }
 
-  var goals = line.racks.map(rack => Goal {
-    rack,
-    exit_by: max(rack.due, exit_time(planned, rack)),
-    leave_by: asked_limits(line, planned, rack),
-  })
+  var goals =
+    line.racks.map(rack => Goal { rack, exit_by: max(rack.due, exit_time(planned, rack)) })
+  var new_goal = Goal { rack: newcomer, lift_by: last_chance_to_enter(line, planned) }
+  if line.has_asked_times() {
+    for edit goal in goals { goal.leave_by = asked_limits(line, planned, goal.rack) }
+    openings = Openings.new(line, planned, policy.margin)
+    new_goal.leave_by = Map.of_pairs(openings.deadlines(line, newcomer.recipe))
+  }
 
-  goals.push(Goal {
-    rack: newcomer,
-    lift_by: last_chance_to_enter(line, planned),
-    leave_by: Map.of_pairs(
-      Openings.new(line, planned, policy.margin).deadlines(line, newcomer.recipe)
-    ),
-  })
-
+  goals.push(new_goal)
   var request = Request {
     goals,
     kept: planned,

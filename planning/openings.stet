@@ -20,11 +20,11 @@ pub type Openings {
 // The robot has to be idle.
 pub fn Openings.new(line: Line, planned: [Move], margin: Millis) -> Openings {
   stock = Stock.new(line, planned)
-  var last_lifts = List<Int?>()
-  for bath, fill in line.fills {
+  last_lifts: List<Int?> = List.filled_by(line.fills.size, bath => {
+    fill = line.fills[bath]
     is_open = line.is_working[bath] and not fill.is_handed_over and stock.has_room(bath)
-    last_lifts.push(if is_open { fill.asked_time else no_limit } else { none })
-  }
+    if is_open { some(fill.asked_time else no_limit) } else { none }
+  })
 
   first_lift = line.now + line.layout.travel_time(line.robot, :entry)
   Openings { last_lifts, first_lift, margin }
@@ -32,7 +32,7 @@ pub fn Openings.new(line: Line, planned: [Move], margin: Millis) -> Openings {
 
 // Returns whether a rack could follow this recipe on an empty line, with no repair or refill.
 pub fn Openings.suit(self, line: Line, recipe: [Step]) -> Bool {
-  recipe.all(step => not @baths_for(line, step).is_empty())
+  recipe.all(step => @has_bath_for(line, step))
     and @deadlines(line, recipe)
       .all(((stay, time)) => stay.place is not :entry or time >= @first_lift)
 }
@@ -85,6 +85,14 @@ fn latest_lift(line: Line, from: Place, onward: [(Place, Int)]) -> Int? {
 
 fn Openings.has_limits(self) -> Bool {
   @last_lifts.any(it => it is some(time) and time != no_limit)
+}
+
+fn Openings.has_bath_for(self, line: Line, step: Step) -> Bool {
+  for bath, last_lift in @last_lifts {
+    if last_lift is not none and line.layout.baths[bath].chemistry == step.chemistry { return true }
+  }
+
+  false
 }
 
 // Returns the open baths of a step's chemistry, with their last lifts.

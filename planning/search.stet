@@ -22,6 +22,10 @@ pub data Goal {
   leave_by: Map<Stay, Int> = Map(),
 }
 
+inline fn Goal.last_lift(self, stay: Stay) -> Int? {
+  if @leave_by.is_empty() { none } else { @leave_by.get(stay) }
+}
+
 // Returns the ways on from a stay that this goal allows.
 pub fn Goal.legs(self, line: Line, stay: Stay) -> List<Leg> {
   care = if @may_cut_rinse and stay.is_in_good_water(line) { Care.protect } else { @care }
@@ -86,8 +90,9 @@ pub fn find_any_moves(line: Line, request: Request) -> List<Move>? {
 // Where a rack is after the draft's moves.
 data Spot { stay: Stay, since: Bound }
 
-// A possible next move, for the rack of `goals[goal]`.
-data Choice { goal: Size, from: Spot, leg: Leg }
+// A possible next move, for the rack of `goals[goal]`. Once it's made, `used_life` says whether it
+// used up any of a fill's life. A kept move never does, since it has its place from the start.
+data Choice { goal: Size, from: Spot, leg: Leg, used_life: Bool = false }
 
 // The start of a plan. The lift of `chosen[i]` is the timetable's event `i + 1`.
 type Draft {
@@ -98,8 +103,6 @@ type Draft {
   is_kept: List<Bool>,
   kept_count: Size = 0,
   chosen: List<Choice> = [],
-  // Whether each of those moves used up any of a life. The kept moves have theirs from the start.
-  used_life: List<Bool> = [],
   stock: Stock,
   timetable: Timetable,
 }
@@ -159,7 +162,7 @@ fn Draft.has_room(self, place: Place) -> Bool {
 fn Draft.is_too_late(self, choice: Choice) -> Bool {
   goal = @request.goals[choice.goal]
   :step(index) = choice.leg.stage else return false
-  time = goal.leave_by.get(Stay { place: choice.leg.to, stage: choice.leg.stage }) else return false
+  time = goal.last_lift(Stay { place: choice.leg.to, stage: choice.leg.stage }) else return false
   step = goal.rack.recipe[index]
   down_at = @timetable.earliest(@lower_bounds(choice)) + @carry_time(choice)
   down_at + step.min_soak + soak_margin(step, @request.margin) > time
@@ -209,7 +212,7 @@ fn Draft.upper_bounds(self, choice: Choice) -> List<Bound> {
   var bounds = List<Bound>()
   busy_for = @carry_time(choice) + @request.margin
   for goal, spot in @spots {
-    (deadline, leave_by) = (@deadline(goal), @request.goals[goal].leave_by.get(spot.stay))
+    (deadline, leave_by) = (@deadline(goal), @request.goals[goal].last_lift(spot.stay))
     if deadline is none and leave_by is none { continue }
     lead = if goal == choice.goal {
       0
@@ -254,8 +257,8 @@ fn Draft.at(self, time: Int) -> Bound { Bound { event: origin, offset: time - @l
 // Returns false, and changes nothing, if there's no time for this move.
 fn Draft.add(edit self, choice: Choice) -> Bool {
   if not @timetable.add(@lower_bounds(choice), @upper_bounds(choice)) { return false }
-  @chosen.push(choice)
-  @used_life.push(@stock.promise(choice.leg.to, @request.goals[choice.goal].rack.id))
+  used_life = @stock.promise(choice.leg.to, @request.goals[choice.goal].rack.id)
+  @chosen.push(Choice { ..choice, used_life })
   since = Bound { event: @chosen.size, offset: @carry_time(choice) }
   @spots[choice.goal] = Spot { stay: Stay { place: choice.leg.to, stage: choice.leg.stage }, since }
   if @is_kept[choice.goal] { @kept_count += 1 }
@@ -265,7 +268,7 @@ fn Draft.add(edit self, choice: Choice) -> Bool {
 fn Draft.remove_last(edit self) {
   choice = @chosen.pop() else panic("the draft has a move")
   @timetable.remove_last()
-  if @used_life.pop() == true { @stock.take_back(choice.leg.to) }
+  if choice.used_life { @stock.take_back(choice.leg.to) }
   @spots[choice.goal] = choice.from
   if @is_kept[choice.goal] { @kept_count -= 1 }
 }

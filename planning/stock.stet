@@ -6,7 +6,8 @@ import ../line/rack { Move, Rack, RackId }
 
 pub type Stock {
   line: read Line,
-  // For each bath, the racks that are planned into its fill, and that it hasn't counted yet.
+  // For each bath, the racks that are planned into its fill, and that it hasn't counted yet. It's
+  // empty if no bath has a life.
   promised: List<List<RackId>>,
   // The racks that are sure of a place in some fill of each chemistry, whichever that turns out to
   // be.
@@ -14,6 +15,7 @@ pub type Stock {
 }
 
 pub fn Stock.new(line: Line, planned: [Move]) -> Stock {
+  if not line.has_lives() { return Stock { line, promised: [] } }
   var stock = Stock { line, promised: List.filled(line.fills.size, List<RackId>()) }
   for move in planned { _ = stock.promise(move.to, move.rack) }
   stock
@@ -71,7 +73,7 @@ pub fn Stock.reserve(edit self, rack: Rack, steps: [Size]) -> Bool {
 }
 
 fn Stock.has_any_place(self, chemistry: Chemistry, rack: RackId) -> Bool {
-  for bath in 0..@promised.size {
+  for bath in 0..@line.fills.size {
     if @line.offers(:bath(bath), chemistry) and @has_place(bath, rack) { return true }
   }
 

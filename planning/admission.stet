@@ -31,7 +31,7 @@ pub fn plan_with(line: Line, planned: [Move], newcomer: Rack, policy: Policy) ->
   if line.has_asked_times() {
     for edit goal in goals { goal.leave_by = asked_limits(line, planned, goal.rack) }
     openings = Openings.new(line, planned, policy.margin)
-    new_goal.leave_by = Map.of_pairs(openings.deadlines(line, newcomer.recipe))
+    new_goal.leave_by = Map.of_pairs(try openings.deadlines(line, newcomer.recipe))
   }
 
   goals.push(new_goal)

@@ -32,9 +32,7 @@ pub fn Openings.new(line: Line, planned: [Move], margin: Millis) -> Openings {
 
 // Returns whether a rack could follow this recipe on an empty line, with no repair or refill.
 pub fn Openings.suit(self, line: Line, recipe: [Step]) -> Bool {
-  recipe.all(step => @has_bath_for(line, step))
-    and @deadlines(line, recipe)
-      .all(((stay, time)) => stay.place is not :entry or time >= @first_lift)
+  recipe.all(step => @has_bath_for(line, step)) and @deadlines(line, recipe) is not none
 }
 
 // Returns whether these might suit a recipe that the earlier ones didn't.
@@ -48,9 +46,10 @@ pub fn Openings.improve_on(self, earlier: Openings) -> Bool {
   @first_lift < earlier.first_lift and @has_limits()
 }
 
-// Returns the latest lift from each stay on a recipe's way, the entry included, that still lets it
-// meet every asked time. With these, the search needn't try a way that only fails many steps later.
-pub fn Openings.deadlines(self, line: Line, recipe: [Step]) -> List<(Stay, Int)> {
+// Returns the latest lift from each stay on a recipe's way that still lets it meet every asked
+// time, or none if it's too late for that. With these, the search needn't try a way that only fails
+// many steps later.
+pub fn Openings.deadlines(self, line: Line, recipe: [Step]) -> List<(Stay, Int)>? {
   var deadlines = List<(Stay, Int)>()
   if not @has_limits() { return deadlines }
 
@@ -60,27 +59,32 @@ pub fn Openings.deadlines(self, line: Line, recipe: [Step]) -> List<(Stay, Int)>
     soak = step.min_soak + search.soak_margin(step, @margin)
     var here = List<(Place, Int)>()
     for (place, last_lift) in @baths_for(line, step) {
-      lift_by = min(last_lift, latest_lift(line, place, onward) else return deadlines)
-      if lift_by != no_limit {
-        deadlines.push((Stay { place, stage: :step(index) }, lift_by))
+      lift_by = min(last_lift, try latest_lift(line, place, onward))
+      if lift_by == no_limit {
+        here.push((place, no_limit))
+        continue
       }
 
-      here.push((place, if lift_by == no_limit { no_limit } else { lift_by - soak }))
+      deadlines.push((Stay { place, stage: :step(index) }, lift_by))
+      if lift_by - soak >= @first_lift { here.push((place, lift_by - soak)) }
     }
 
     onward = here
   }
 
-  if latest_lift(line, :entry, onward) is some(time) and time != no_limit {
-    deadlines.push((Stay { place: :entry, stage: :waiting }, time))
-  }
-
+  if (try latest_lift(line, :entry, onward)) < @first_lift { return none }
   deadlines
 }
 
 fn latest_lift(line: Line, from: Place, onward: [(Place, Int)]) -> Int? {
-  if onward.any(((_, down_by)) => down_by == no_limit) { return no_limit }
-  onward.map(((to, down_by)) => down_by - line.layout.carry_time(from, to)).max()
+  var latest: Int? = none
+  for (to, down_by) in onward {
+    if down_by == no_limit { return no_limit }
+    time = down_by - line.layout.carry_time(from, to)
+    latest = max(time, latest else time)
+  }
+
+  latest
 }
 
 fn Openings.has_limits(self) -> Bool {

@@ -303,6 +303,21 @@ void decisions_with_changes_and_faults_are_quick_on_a_long_line() {
   CHECK(totals.slowest_decision < std::chrono::seconds(1));
 }
 
+void a_long_backlog_that_has_to_wait_is_passed_over_quickly() {
+  std::mt19937 random(5);
+  hoist::Scheduler scheduler(long_line(), foundry::policy);
+  for (const hoist::Event& event : backlog(20'000, long_recipes(random))) {
+    scheduler.arrive(0, event.subject, event.recipe);
+  }
+
+  for (int bath = 0; bath < 40; ++bath) scheduler.request_change(0, bath, 50 * foundry::minute);
+  scheduler.arrive(0, -1, {{hoist_water, foundry::minute, 10 * foundry::minute}});
+  auto began = std::chrono::steady_clock::now();
+  hoist_Instruction next = scheduler.next(0);
+  CHECK(std::chrono::steady_clock::now() - began < std::chrono::seconds(1));
+  CHECK(next.kind == hoist_Instruction_go && next.go.rack == -1);
+}
+
 }  // namespace
 
 int main() {
@@ -319,5 +334,6 @@ int main() {
   a_change_can_be_asked_for_and_looked_up();
   changes_cost_no_rack_even_with_late_lifts();
   decisions_with_changes_and_faults_are_quick_on_a_long_line();
+  a_long_backlog_that_has_to_wait_is_passed_over_quickly();
   std::puts("The C++ tests passed.");
 }

@@ -4,6 +4,10 @@
 // each report and at the end of each wait. Times are in milliseconds, and a call that fails changes
 // nothing.
 
+import ./line/change_rules {
+  has_water_to_admit, is_counted, is_handed_over, is_ready, keeps_asked_times, keeps_lives,
+}
+import ./line/fill { Fill }
 import ./line/layout { BadLayout, Layout }
 import ./line/line { Line, Report }
 import ./line/rack { Move, Overstay, Rack, RackId, Step }
@@ -102,6 +106,10 @@ pub type Scheduler {
   claim every pub method except [next, move_done, bath_failed] {
     @line.racks == old @line.racks and @line.trip == old @line.trip
   }
+  // So a failure or a repair is never a refill.
+  claim every pub method except [next, move_done, request_change, cancel_change, bath_refilled] {
+    @line.fills == old @line.fills
+  }
 
 // Begins at time 0, with every bath empty and working, and the robot at the entry.
 export fn Scheduler.new(layout: Layout, policy: Policy) -> Scheduler fails BadLayout {
@@ -110,6 +118,7 @@ export fn Scheduler.new(layout: Layout, policy: Policy) -> Scheduler fails BadLa
       and result.line.robot is :entry
       and result.line.racks.is_empty()
       and result.line.is_working.all(works => works)
+      and every fill in result.line.fills { fill == Fill { life: 0 } }
   }
 
   Scheduler.with_lives(layout, [], policy)
@@ -119,6 +128,14 @@ export fn Scheduler.new(layout: Layout, policy: Policy) -> Scheduler fails BadLa
 // can take. 0 means no limit, as for any bath past the end of the list. Water can't have one.
 export fn Scheduler.with_lives(layout: Layout, lives: [u32], policy: Policy) -> Scheduler
     fails BadLayout {
+  claim if succeeds {
+    result.line.layout == layout
+      and result.line.robot is :entry
+      and result.line.racks.is_empty()
+      and result.line.is_working.all(works => works)
+      and every i, fill in result.line.fills { fill == Fill { life: lives.get(i) else 0 } }
+  }
+
   // The lives aren't in the layout, since a new field there would make C callers fill it in.
   layout.validate()
   layout.validate_lives(lives)
@@ -190,6 +207,40 @@ export fn Scheduler.next(edit self, now: Int) -> Instruction fails Problem {
       and not (old self).stands_at(now)
       and not admits(result) {
     is_way_out(@line, old @line.racks, moves_from(result, @plan.moves))
+      and keeps_lives(old @line.fills, old @line.racks, moves_from(result, @plan.moves))
+  }
+
+  // The first bath that's ready is handed over, ahead of any move or wait. No other fill changes.
+  claim if succeeds and result is :hand_over(bath) {
+    is_ready(@line, old @line.fills, @line.racks, @plan.moves, bath)
+      and (old @line.fills).get(bath) is some(fill)
+      and @line.fills == (old @line.fills).with_item_at(bath, Fill { ..fill, is_handed_over: true })
+  } else {
+    @line.fills == old @line.fills
+  }
+
+  claim if succeeds and old @line.trip is none and not admits(result) {
+    every bath in 0..(if result is :hand_over(first) { first } else { @line.fills.size }) {
+      not is_ready(@line, old @line.fills, old @line.racks, moves_from(result, @plan.moves), bath)
+    }
+  }
+
+  // While an asked time lies ahead, no wait passes it, and it's never idle.
+  claim if succeeds {
+    every fill in @line.fills {
+      if fill.asked_time is some(time) and time > now {
+        result is not :idle and not (result is :wait_until(end) and end > time)
+      }
+    }
+  }
+
+  // An admission passes over no bath that's ready, and keeps to the asked times. After an upset,
+  // the same goes for the new plan that it's fitted into, which can't be named here.
+  claim if succeeds and admits(result) and (old self).stands_at(now) {
+    keeps_asked_times(@line.fills, old @plan.moves, moves_from(result, @plan.moves))
+      and every bath in 0..@line.fills.size {
+        not is_ready(@line, @line.fills, @line.racks, old @plan.moves, bath)
+      }
   }
 
   claim if succeeds and admits(result) {
@@ -273,8 +324,9 @@ spec fn Scheduler.has_taken_from(self, waiting: [Rack]) -> Bool {
   }
 }
 
-// The move is under way. The robot can reach its lift, and its bath works and is empty. If it
-// admits a rack, then it's the start of a safe plan for that rack and all those inside.
+// The move is under way. The robot can reach its lift, and its bath is in use and empty. If it
+// admits a rack, then it's the start of a safe plan for that rack and all those inside, within the
+// fills' lives, and the water isn't all about to be changed.
 spec fn Scheduler.has_issued(self, move: Move) -> Bool {
   trip = @line.trip else return false
   trip.move == move
@@ -285,8 +337,11 @@ spec fn Scheduler.has_issued(self, move: Move) -> Bool {
     and move.lift_at >= @line.now + @line.layout.travel_time(@line.robot, move.from)
     and (every rack in @line.racks { rack.place != move.to })
     and (if move.to is :bath(bath) { @line.is_working.get(bath) == true } else { move.to is :exit })
+    and not is_handed_over(@line.fills, move.to)
     and (move.from is not :entry
-      or is_safe_plan(@line, @line.racks + [trip.rack], [move] + @plan.moves))
+      or (is_safe_plan(@line, @line.racks + [trip.rack], [move] + @plan.moves)
+        and keeps_lives(@line.fills, @line.racks + [trip.rack], [move] + @plan.moves)
+        and has_water_to_admit(@line)))
 }
 
 fn Scheduler.next_handover(edit self) -> Instruction? {
@@ -300,6 +355,11 @@ fn Scheduler.next_handover(edit self) -> Instruction? {
 // A rack is only admitted as the robot sets off for it, so an admission never has to be undone.
 fn Scheduler.next_admission(edit self) -> Instruction? {
   claim if result is some(:go(move)) { @has_issued(move) and move.from is :entry }
+  claim if result is some(:go(move)) {
+    keeps_asked_times(@line.fills, old @plan.moves, [move] + @plan.moves)
+  }
+
+  claim @line.fills == old @line.fills
   claim @line.now == old @line.now
   claim if result is some(:wait_until(time)) { @line.now < time and @leaves_time(time) }
   claim if result is some(:go(_)) {
@@ -363,6 +423,10 @@ export fn Scheduler.move_done(edit self, now: Int, lifted_at: Int) -> Report fai
     @line.trip is none and @line.robot == was.move.to and @line.now == now
   } else {
     identical(self, old self)
+  }
+
+  claim if succeeds and old @line.trip is some(was) {
+    is_counted(@line.fills, old @line.fills, was.move)
   }
 
   // A move upsets the plan if it didn't keep to its times, and not otherwise.
@@ -435,13 +499,30 @@ export fn Scheduler.bath_repaired(edit self, now: Int, bath: Int) fails Problem 
 // Asks for a bath to be handed over from a given time, which may have passed. It replaces any time
 // that was asked before. The planned moves stay as they are, and the change waits for them.
 export fn Scheduler.request_change(edit self, now: Int, bath: Int, from: Int) fails Problem {
+  claim succeeds == ((old self).can_ask_for(now, bath) and 0 <= from <= max_time)
+  claim if succeeds { @has_only_asked(old self, bath, from) } else { identical(self, old self) }
+
   if not 0 <= from <= max_time { fail :bad_time }
   @set_asked_time(now, bath, from)
 }
 
 // Takes back the request for a change, if there is one. A bath whose life is used is still due.
 export fn Scheduler.cancel_change(edit self, now: Int, bath: Int) fails Problem {
+  claim succeeds == (old self).can_ask_for(now, bath)
+  claim if succeeds { @has_only_asked(old self, bath, none) } else { identical(self, old self) }
+
   @set_asked_time(now, bath, none)
+}
+
+spec fn Scheduler.can_ask_for(self, now: Int, bath: Int) -> Bool {
+  @line.now <= now <= max_time and @line.fills.get(bath)?.is_handed_over == false
+}
+
+// The bath has this asked time. The fills are otherwise as they were, and the plan still stands.
+spec fn Scheduler.has_only_asked(self, before: Scheduler, bath: Int, asked_time: Int?) -> Bool {
+  before.line.fills.get(bath) is some(fill)
+    and @line.fills == before.line.fills.with_item_at(bath, Fill { ..fill, asked_time })
+    and @is_upset == before.is_upset
 }
 
 fn Scheduler.set_asked_time(edit self, now: Int, bath: Int, time: Int?) fails Problem {
@@ -456,6 +537,16 @@ fn Scheduler.set_asked_time(edit self, now: Int, bath: Int, time: Int?) fails Pr
 // Reports that a bath that was handed over has a new fill. That clears its count and any request,
 // but doesn't repair it.
 export fn Scheduler.bath_refilled(edit self, now: Int, bath: Int) fails Problem {
+  claim succeeds
+    == (old @line.now <= now <= max_time and (old @line.fills).get(bath)?.is_handed_over == true)
+  claim if succeeds {
+    (old @line.fills).get(bath) is some(fill)
+      and @line.fills == (old @line.fills).with_item_at(bath, Fill { life: fill.life })
+      and @is_upset
+  } else {
+    identical(self, old self)
+  }
+
   @check_time(now)
   fill = @line.fills.get(bath) else fail :unknown_bath
   if not fill.is_handed_over { fail :not_handed_over }
@@ -487,6 +578,14 @@ export fn Scheduler.overstays(self, now: Int) -> List<Overstay> fails Problem {
 
 // Returns how things stand with a bath's chemistry.
 export fn Scheduler.bath_status(self, bath: Int) -> BathStatus fails Problem {
+  claim if @line.fills.get(bath) is some(fill) {
+    succeeds
+      and (result.count, result.asked_time, result.is_handed_over)
+        == (fill.count, fill.asked_time, fill.is_handed_over)
+  } else {
+    fails
+  }
+
   fill = @line.fills.get(bath) else fail :unknown_bath
   BathStatus { count: fill.count, asked_time: fill.asked_time, is_handed_over: fill.is_handed_over }
 }

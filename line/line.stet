@@ -2,9 +2,9 @@
 // holds no plans.
 
 import ./fill { Fill }
-import ./layout { Chemistry, Layout, Place }
+import ./layout { Chemistry, Layout, Place, water }
 import ./rack { Move, Overstay, Rack, RackId, Stage }
-import ./change_rules { is_handed_over }
+import ./change_rules { is_handed_over, is_within_life }
 import ./report_rules { is_rescued_if_harmed }
 
 // `completed` means that the rack was never diverted, and every soak of the recipe was within its
@@ -68,6 +68,11 @@ pub type Line {
   // One that's handed over is empty, and no rack is on its way there.
   claim every rack in @racks { not is_handed_over(@fills, rack.place) }
   claim if @trip is some(trip) { not is_handed_over(@fills, trip.move.to) }
+  // No fill has taken more racks than its life, nor will when the move under way ends.
+  claim every fill in @fills { fill.life == 0 or fill.count <= fill.life }
+  claim if @trip is some(trip) { is_within_life(@fills, trip.move.to, trip.move.rack) }
+  // Water can take any number, so a life never stands in the way of a rescue.
+  claim every i, fill in @fills { fill.life == 0 or @layout.baths.get(i)?.chemistry != water }
   // No step's limits apply to a rack that was harmed before it went into water.
   claim every rack in @racks { is_rescued_if_harmed(@layout, rack) }
   claim if @trip is some(trip) { is_rescued_if_harmed(@layout, trip.rack) }
@@ -75,6 +80,7 @@ pub type Line {
 // `lives` has the life of each bath, by its number. Those past its end have none.
 pub fn Line.new(layout: Layout, lives: [u32] = []) -> Line {
   proved require layout.robot.empty_speed > 0 and layout.robot.loaded_speed > 0
+  proved require every i, life in lives { life == 0 or layout.baths.get(i)?.chemistry != water }
 
   size = layout.baths.size
   fills = List.filled_by(size, bath => Fill { life: lives.get(bath) else 0 })

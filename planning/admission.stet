@@ -1,5 +1,6 @@
 // Fits a new rack among the robot's commitments.
 
+import ../line/change_rules { keeps_asked_times, keeps_lives }
 import ../line/line { Line }
 import ../line/rack { Move, Rack }
 import ./openings { Openings }
@@ -14,6 +15,11 @@ import ./search { Goal, Request }
 pub fn plan_with(line: Line, planned: [Move], newcomer: Rack, policy: Policy) -> List<Move>? {
   require newcomer.place is :entry
   claim if result is some(plan) { is_safe_plan(line, line.racks + [newcomer], plan) }
+  claim if result is some(plan) {
+    keeps_lives(line.fills, line.racks + [newcomer], plan)
+      and keeps_asked_times(line.fills, planned, plan)
+  }
+
   claim if result is some(plan) {
     has_exit(plan, newcomer.id) and every rack in line.racks { has_exit(plan, rack.id) }
   }
@@ -51,7 +57,9 @@ pub fn plan_with(line: Line, planned: [Move], newcomer: Rack, policy: Policy) ->
   }
 
   racks = line.racks + [newcomer]
-  if not safety.is_safe(line, racks, moves) or not safety.keeps_lives(line, racks, moves) {
+  if not safety.is_safe(line, racks, moves)
+      or not safety.keeps_lives(line, racks, moves)
+      or not safety.keeps_asked_times(line, planned, moves) {
     panic("the search's plan is unsafe")
   }
 

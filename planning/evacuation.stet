@@ -1,6 +1,7 @@
 // The plan of last resort. It gives up every recipe and takes the racks out one at a time, so it
 // needs no search, and is proved to work however things stand.
 
+import ../line/change_rules { keeps_lives }
 import ../line/layout { Place, water }
 import ../line/line { Line }
 import ../line/rack { Move, Rack, Stage }
@@ -11,6 +12,7 @@ import ./way_out_rules as rules
 // Returns moves that take every rack to the exit, by way of water if any works.
 pub fn evacuate(line: Line) -> List<Move> {
   claim rules.is_way_out(line, line.racks, result)
+  claim keeps_lives(line.fills, line.racks, result)
   claim terminates
   claim never panics except [later]
 
@@ -20,6 +22,7 @@ pub fn evacuate(line: Line) -> List<Move> {
     invariant rules.is_sound_start(line, line.racks, moves)
     invariant are_apart(line, racks)
     invariant if moves.last() is some(last) { line.layout.has(last.to) }
+    invariant every move in moves { move.to is :exit or rules.is_working_water(line, move.to) }
     decreases moves_left(line, racks)
 
     move = next_move(line, racks[index], moves.last())

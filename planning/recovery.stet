@@ -2,6 +2,7 @@
 // racks as it can find a way to. Then it shortens any overstays that are left, and last keeps what
 // it can of the margin.
 
+import ../line/change_rules { keeps_lives }
 import ../line/layout { Millis }
 import ../line/line { Line }
 import ../line/rack { Move, Rack, RackId }
@@ -33,6 +34,7 @@ fn Plan.care_of(self, rack: Rack) -> Care { @reduced.get(rack.id) else :full }
 // Returns a plan for every rack inside, however bad things are. The robot has to be idle.
 pub fn replan(line: Line, previous: Plan, policy: Policy) -> Plan {
   claim is_way_out(line, line.racks, result.moves)
+  claim keeps_lives(line.fills, line.racks, result.moves)
   claim every rack in line.racks { has_exit(result.moves, rack.id) } by {
     way_out_rules.only_moves_reach_the_exit(line.racks, result.moves)
   }

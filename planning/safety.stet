@@ -1,6 +1,7 @@
 // The check that a plan has to pass before a rack is admitted. It shares no timing code with the
 // search, which can therefore be changed freely.
 
+import ../line/change_rules
 import ../line/layout { Place }
 import ../line/line { Line }
 import ../line/rack { Move, Rack, Stage }
@@ -104,6 +105,8 @@ pub fn is_within_limits(rack: Rack, stage: Stage, soak: Int) -> Bool {
 
 // Returns whether each fill's life is enough for the racks that the moves would add to it.
 pub fn keeps_lives(line: Line, racks: [Rack], moves: [Move]) -> Bool {
+  claim if result { change_rules.keeps_lives(line.fills, racks, moves) }
+
   for bath, fill in line.fills {
     if fill.life == 0 { continue }
     added = racks.count(rack => {
@@ -115,4 +118,19 @@ pub fn keeps_lives(line: Line, racks: [Rack], moves: [Move]) -> Bool {
   }
 
   true
+}
+
+// Returns whether each lift that's after its bath's asked time was already planned, and isn't put
+// off.
+pub fn keeps_asked_times(line: Line, planned: [Move], moves: [Move]) -> Bool {
+  claim if result { change_rules.keeps_asked_times(line.fills, planned, moves) }
+
+  moves.all(move => {
+    :bath(bath) = move.from else return true
+    time = line.fills[bath].asked_time else return true
+    move.lift_at <= time or planned.any(was => {
+      (was.rack, was.from, was.stage) == (move.rack, move.from, move.stage)
+        and was.lift_at >= move.lift_at
+    })
+  })
 }

@@ -100,3 +100,12 @@ test "a life has to be enough for the racks that a fill has taken, and for those
   put(edit case.line, 1, case.racks[0].recipe, 0)
   expect keeps_lives(case.line, case.racks, case.moves) == is_enough
 }
+
+test "a lift may only be after an asked time if it was planned for then, or later" {
+  // The last lift from the acid is rack 2's, at 280.
+  (asked_time, planned_at, passes) = each((280, 0, true), (279, 279, false), (279, 280, true))
+  var case = sound_case()
+  case.line.set_asked_time(0, asked_time)
+  planned = [Move { ..case.moves[3], lift_at: planned_at }]
+  expect keeps_asked_times(case.line, planned, case.moves) == passes
+}

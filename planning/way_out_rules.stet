@@ -91,10 +91,21 @@ pub proof fn only_moves_reach_the_exit(racks: [Rack], moves: [Move]) {
   if not moves.is_empty() { only_moves_reach_the_exit(racks, moves[..moves.size - 1]) }
 }
 
-// A way out is still one after its first move has been issued.
+// A way out is still one after its first move has been issued, or a bath that it doesn't use has
+// been handed over.
 pub proof fn ignores_the_trip(before: Line, after: Line, racks: [Rack], moves: [Move]) {
   require after.layout == before.layout and after.is_working == before.is_working
   require after.robot == before.robot and after.now == before.now
+  require every i, fill in before.fills {
+    if fill.is_handed_over { after.fills.get(i)?.is_handed_over == true }
+  }
+
+  require every move in moves {
+    every place in [move.from, move.to] {
+      is_handed_over(after.fills, place) == is_handed_over(before.fills, place)
+    }
+  }
+
   require is_way_out(before, racks, moves)
   claim is_way_out(after, racks, moves)
 }

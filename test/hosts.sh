@@ -14,3 +14,4 @@ dist/tests
 compile demo
 dist/demo > dist/demo.txt
 tail -n 1 dist/demo.txt | grep -Fx 'Completed: 6. Rinsed: 2. Unrinsed: 0. Overstays: 1.'
+grep -F 'SC-1 #3 is HANDED OVER (racks: 5)' dist/demo.txt

@@ -1,5 +1,5 @@
-// Runs eight racks through the sample bench, with a failed bath and a jammed robot, and prints what
-// happens.
+// Runs eight racks through the sample bench, with a failed bath, a jammed robot and two changes of
+// chemistry, and prints what happens.
 #include <cinttypes>
 #include <cstdio>
 
@@ -31,9 +31,17 @@ void print_event(const Event& event) {
   if (event.kind == Event::arrival) {
     std::printf("rack %" PRId64 " arrives\n", event.subject);
   } else {
-    std::printf("%s %s\n", bath_name(event.subject).c_str(),
-                event.kind == Event::failure ? "FAILS" : "is repaired");
+    const char* what = event.kind == Event::failure   ? "FAILS"
+                       : event.kind == Event::repair  ? "is repaired"
+                       : event.kind == Event::request ? "is to be changed"
+                                                      : "is refilled";
+    std::printf("%s %s\n", bath_name(event.subject).c_str(), what);
   }
+}
+
+void print_handover(hoist::Time time, std::int64_t bath, std::int64_t count) {
+  print_time(time);
+  std::printf("%s is HANDED OVER (racks: %" PRId64 ")\n", bath_name(bath).c_str(), count);
 }
 
 void print_move(const hoist_Move& move, const hoist_Report& report) {
@@ -62,7 +70,14 @@ int main() {
     events.push_back({Event::arrival, time, rack, rack % 2 ? foundry::clean : foundry::etch});
   }
 
-  hoist::Simulator simulator(foundry::bench, foundry::policy, events);
+  // One fill of the SC-1 can take five racks, and the HF is changed on request.
+  hoist::Layout bench = foundry::bench;
+  bench.lives = {0, 0, 0, 5};
+  events.push_back({Event::request, 10 * minute, 5});
+
+  hoist::Simulator simulator(bench, foundry::policy, events);
+  simulator.refill_time = 3 * minute;
+  simulator.on_handover = print_handover;
   simulator.on_event = print_event;
   simulator.on_move = print_move;
 

@@ -2,7 +2,8 @@
 
 A library for C++ that directs one robot carrying wafer racks through timed baths. It admits a rack
 only when every rack inside can still be lifted on time. When a bath fails or a move runs late, it
-replans, sends endangered racks to rinse water, and reports any overstay to the millisecond.
+replans, sends endangered racks to rinse water, and reports any overstay to the millisecond. It also
+hands baths over to be drained and refilled, without losing racks.
 
 ## Build it, and run the demo
 
@@ -10,11 +11,16 @@ replans, sends endangered racks to rinse water, and reports any overstay to the 
     c++ -std=c++20 -O2 -isystem out hosts/cpp/demo.cpp out/libhoist.a -pthread -o out/demo
     out/demo
 
-The demo simulates a shift with a failed bath and a jammed robot. These are some of its lines:
+The demo simulates a shift with a failed bath, a jammed robot and two changes of chemistry. These
+are some of its lines:
 
      9:00  piranha #1 FAILS
      9:13  rack 3: piranha #1 -> water #4, RESCUE
-    20:08  rack 6: HF #5 -> water #4, OVERSTAYED by 11345 ms
+    10:00  HF #5 is to be changed
+    10:47  HF #5 is HANDED OVER (racks: 2)
+    13:47  HF #5 is refilled
+    19:27  rack 6: HF #5 -> water #4, OVERSTAYED by 8345 ms
+    22:54  SC-1 #3 is HANDED OVER (racks: 5)
     Completed: 6. Rinsed: 2. Unrinsed: 0. Overstays: 1.
 
 ## Call it
@@ -65,11 +71,59 @@ Faults are reported by `bath_failed` and `bath_repaired`. `planned_moves`, `wait
 throws, and changes nothing. If one of the library's own checks fails, that's a bug, and it aborts
 the process, unless "How sure you can be" says otherwise.
 
+## Changing a bath's chemistry
+
+A bath is due for a change once its life is used, or from a time that you ask for. A life is how
+many racks one fill can take. To give some, end the layout above with a list by bath number, where 0
+means no limit. Water can't have one. In C, pass that list to `hoist_Scheduler_with_lives`.
+
+```cpp
+       .rescue_rinse = 60'000,
+       .lives = {20, 0}},
+```
+
+You can ask for any bath to be changed, and `cancel_change` takes that back. This asks for the acid
+from 54 s on:
+
+```cpp
+  scheduler.request_change(now, 0, 54'000);
+```
+
+Once a due bath is empty and the plan doesn't need it, `next` hands it to you. Here that's at 62 s,
+when rack 7 is down in the water. It's said once, and you then ask again. Add this to the loop:
+
+```cpp
+    if (next.kind == hoist_Instruction_hand_over) {
+      std::cout << "Change bath " << next.hand_over << " at " << now << " ms, after "
+                << scheduler.bath_status(next.hand_over).count << " rack(s)\n";
+    }
+```
+
+Keep calling `next` while you drain it, since the other baths carry on. It's out of use until you
+report that it's ready:
+
+```cpp
+  scheduler.bath_refilled(now, 0);
+```
+
+`bath_status` gives a bath's count, its asked time and whether it's handed over.
+
+- Racks inside keep their soaks, and the change waits. After a fault or a delay, a new plan may use
+  a due bath that you haven't been handed, but never beyond its life. A rack with no fill left for a
+  step goes as far as it can, and is rinsed.
+- An admission never counts on a refill that you haven't reported, and plans no lift after a bath's
+  asked time. A rack that has to wait for a refill lets others by, and keeps its place.
+- While an asked time lies ahead, no wait passes it, and you're never told idle.
+- The last working water in use is only handed over when no rack is inside, and no rack is admitted
+  while all the working water is due or handed over. If one water is handed over and the rest then
+  fails, racks leave unrinsed, as when none works.
+- A refill doesn't repair a bath, and a repair doesn't refill it.
+
 ## Being late, and faults
 
-Asking late, after a wait or after a completed move, counts as lateness of the move that follows.
-No rack comes to harm so long as no bath fails, each step's limits are at least twice the margin
-apart, and for each move these add up to no more than the margin:
+Asking late, after a wait, a handover or a completed move, counts as lateness of the move that
+follows. No rack comes to harm so long as no bath fails, each step's limits are at least twice the
+margin apart, and for each move these add up to no more than the margin:
 - how late you asked,
 - how late its lift then was,
 - and how much longer its carry took.
@@ -101,18 +155,21 @@ that no move is issued without passing, and that passing means the following.
 - A rack is admitted only if it and every rack inside are unharmed so far, and those inside are in
   working baths. Its plan takes them all through each remaining step in order and within its limits,
   in working baths that no other rack is in, with time for the robot's empty travel.
-- A bath holds one rack at a time. No move goes to a bath that's in use or out of order, or has a
-  lift that the robot can't reach in time.
+- A bath holds one rack at a time. No move goes to a bath that's occupied, out of order or handed
+  over, or has a lift that the robot can't reach in time.
+- No fill takes more racks than its life. An admission's plan fits within every life, counting the
+  racks inside. It has no lift after a bath's asked time, except one that was already planned, and
+  that isn't put off.
 - A wait for an admission ends in time for the next planned move.
 
-**Proved,** for calls that return.
-- After a failure, a repair, a move that missed its times or an ask that's too late for the next
-  move, `next` makes a plan for every rack inside, once the robot is free. The robot can make its
-  moves, in working baths that no other rack is in. Only an unharmed rack goes on with its recipe,
-  and any other is planned to leave by way of water, if any works. How soon it gets there isn't
-  proved. Its rinse lasts at least `rescue_rinse`, or if it went into its recipe's rinse unharmed,
-  that step's minimum if it's shorter. A rack that's harmed once its move to the exit has been issued
-  can still leave unrinsed.
+**Proved,** for calls that return. Here a bath that's handed over doesn't count as working.
+- After a failure, a repair, a refill, a move that missed its times or an ask that's too late for
+  the next move, `next` makes a plan for every rack inside, once the robot is free. The robot can
+  make its moves, in working baths that no other rack is in, and within their lives. Only an
+  unharmed rack goes on with its recipe, and any other is planned to leave by way of water, if any
+  works. How soon it gets there isn't proved. Its rinse lasts at least `rescue_rinse`, or if it went
+  into its recipe's rinse unharmed, that step's minimum if it's shorter. A rack that's harmed once
+  its move to the exit has been issued can still leave unrinsed.
 - That holds even if the search finds no plan, or a bad one. The racks are then evacuated one at a
   time, which gives up their recipes and may let them overstay. Working out those moves always ends,
   and can only panic if they'd run millions of years past `max_time`.
@@ -132,6 +189,16 @@ that no move is issued without passing, and that passing means the following.
 - No rack is lost. One that arrives keeps its recipe, and waits until it's admitted. It then stays
   on record, with a move to the exit in the plan or under way, until `move_done` says that it has
   left.
+- A fill counts a rack when it's first set down there, and again only if it has left the line since.
+  Only `bath_refilled` clears a count, and `bath_status` gives it as it stands.
+- A bath is only handed over when it's due, empty and not in the plan, and the last working water
+  only when no rack is inside. The lowest such bath is handed over ahead of any move or wait. In a
+  call that both replans and admits a rack, that order is only tested.
+- While an asked time lies ahead, no wait passes it, and `next` isn't idle. No rack is admitted
+  while there's water that hasn't failed, and all of that is due or handed over.
+- Asking, canceling and refilling are refused exactly for a bad time, an unknown bath, or a bath
+  that is handed over (for a refill, one that isn't), and then change nothing. Asking and canceling
+  leave the plan as it is. A refill never repairs a bath, and a repair never refills one.
 - Travel and carry times follow from the positions and speeds, rounded up to a millisecond.
 
 The proofs stop at the search. It isn't proved to end, and its indexes and sums are checked as it
@@ -150,6 +217,8 @@ no `search_limit`:
 - A new plan keeps the whole margin if any schedule does, or else half, or a quarter. This is only
   compared for plans that have no overstay and give up no unharmed rack.
 
+The first two are also compared on lines with lives and changes.
+
 With a `search_limit`, the search can miss a plan that would have admitted a rack sooner, rescued
 fewer, kept more margin, or avoided or shortened an overstay after a fault.
 
@@ -157,21 +226,26 @@ fewer, kept more margin, or avoided or shortened an overstay after a fault.
 simulator:
 - That every rack gets in and out, and that lateness within the margin, yours or the robot's, harms
   none, on the terms above. The plans are tried with each move late by the whole margin.
+- That on those terms, changes cost no rack its recipe, however long they take.
+- Which racks have to wait for a refill, and that the rack in turn is admitted at once to an empty
+  line, whatever the `search_limit`.
+- That a rack whose fill went to another goes as far as it can. Only examples test this.
 - That keeping the margin never costs a recipe, and that neither it nor cutting a rinse adds an
   overstay, whatever the `search_limit`.
 - That the search passes its checks, so that the evacuation is never needed.
-- Which arrivals are refused, and a departure's count of steps.
+- Which arrivals and lives are refused, and a departure's count of steps.
 
-On the demo's 8 baths, a decision took up to about 1 ms. On 40 baths with 17 racks inside, it took up
-to 10 ms, or about 120 ms after a fault.
+On the demo's 8 baths, a decision took up to about 1 ms. On 40 baths with 17 racks inside, it took
+up to 10 ms, or about 130 ms after a fault, with or without changes. Passing over 100,000 waiting
+racks that can't meet the asked times took about 370 ms.
 
 ## Where things are
 
 | Path | What it has |
 |-|-|
 | hoist.stet | The calls that C++ makes |
-| line/ | The layout, the racks, and what has happened to them |
-| planning/ | The search, admission, recovery, the cutting of rinses, the evacuation, and the checks of their plans |
+| line/ | The layout, the racks, the fills, and what has happened to them |
+| planning/ | The search, admission, recovery, the cutting of rinses, handovers, the evacuation, and the checks of their plans |
 | tests/ | The model of the plant, random shifts on it, and the exhaustive search |
 | hosts/cpp/ | The C++ class, the simulator, the demo and their tests, which test/hosts.sh runs |
 | NOTES.md | Open questions, and the rules that the spec leaves out |

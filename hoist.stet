@@ -324,9 +324,9 @@ spec fn Scheduler.has_taken_from(self, waiting: [Rack]) -> Bool {
   }
 }
 
-// The move is under way. The robot can reach its lift, and its bath is in use and empty. If it
-// admits a rack, then it's the start of a safe plan for that rack and all those inside, within the
-// fills' lives, and the water isn't all about to be changed.
+// The move is under way. The robot can reach its lift, and its bath works, is empty and isn't
+// handed over. If it admits a rack, then it's the start of a safe plan for that rack and all those
+// inside, within the fills' lives, and the working water isn't all due or handed over.
 spec fn Scheduler.has_issued(self, move: Move) -> Bool {
   trip = @line.trip else return false
   trip.move == move

@@ -1,8 +1,10 @@
 # Notes
 
 ## Open questions
-- If one water has been handed over and the only other then fails, should a rack in acid wait for the
-  refill? Today it's unloaded, and reported as unrinsed, since the refill may take any time.
+- Should an extra be allowed at another rack's cost? Today it's refused if it would cost any rack its
+  recipe, its limits or its margin, since rule 7 and the spec promise those to every rack inside.
+- Should an extra be allowed once the rack is already past its upper limit? Today it's refused, since
+  it would wipe out an overstay that has happened, against rule 4.
 
 ## Rules that must always hold
 1. A rack is admitted only with a complete plan that keeps it, and every rack already inside,
@@ -27,6 +29,10 @@
 11. A bath is only handed over empty, and no rack is sent there until it's refilled.
 12. If no bath fails and lateness is within the margin, on the terms of rule 7, changes of chemistry
     cost no rack its recipe, however long they take.
+13. An extra changes the limits of that one soak, and of no other.
+14. If no bath fails and lateness is within the margin, a rack that was given an extra soaks for at
+    least its new minimum.
+15. A refused call changes nothing.
 
 ## Other rules
 - A soak lasts from when the rack is set down until its lift begins. Either limit is allowed.
@@ -79,7 +85,8 @@
   it finished, and the caller may send it in again with the rest.
 - An issued move can't be called back. If a bath fails while a rack is on its way there, the rack is
   lowered into it, and then rescued.
-- With no working rinse bath in use, an endangered rack is unloaded, and reported as unrinsed.
+- With no working rinse bath in use, an endangered rack is unloaded, and reported as unrinsed. It
+  doesn't wait for the refill of water that's handed over.
 - A line needs a bath of water, and its robot can't be faster loaded than empty.
 
 ### Changing a bath's chemistry
@@ -106,3 +113,22 @@
   off from where it is. That's judged at each call of `next`, and no wait is cut short for it.
 - The last working water in use is only handed over when no rack is inside. While some water works
   but all of that is due or handed over, no rack is admitted.
+
+### Leaving a rack in longer
+- An extra is added to both limits of the soak that the rack is in, which is still timed from its
+  set-down. Extras add up. The new minimum also counts for whether the rack is reported as rinsed.
+- It's refused for a bad time, a negative extra, a move under way, a rack that isn't in a bath on a
+  step of its recipe, or an upper limit beyond 4294967295, in that order. An extra of 0 is refused
+  for just those, and otherwise only moves the clock.
+- Any other is also refused for a rack that's harmed, or already past its upper limit.
+- It's only given with a plan that lifts the rack within its new limits, cuts none of its soaks
+  short, and is no worse than the plan without it. No recipe is lost, no overstay is added or made
+  longer, no harmed rack waits longer to be lifted for its rescue, and as much margin is kept.
+- If the plan has been upset, the extra is measured against the one that `next` would make then.
+- While the caller is late by no more than the margin, an extra needs the whole margin from then on.
+  So one may be refused while another rack's move is overdue, and given after that move.
+- A rack that was going to overstay or be cut short may be saved by an extra, even at the cost of
+  margin. A rack that had been given up gets its recipe back if the extra makes room for it.
+- The planned moves keep their order and their baths, and are put off, if that will do. Otherwise
+  they're planned again. Neither an asked time nor the doubling of a rack's time inside limits that.
+- After a fault or a delay beyond the margin, a longer soak may be cut short like any other.

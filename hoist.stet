@@ -8,7 +8,7 @@ import ./line/change_rules {
   has_water_to_admit, is_counted, is_handed_over, is_ready, keeps_asked_times, keeps_lives,
 }
 import ./line/fill { Fill }
-import ./line/layout { BadLayout, Layout }
+import ./line/layout { BadLayout, Layout, Millis }
 import ./line/line { Line, Report }
 import ./line/rack { Move, Overstay, Rack, RackId, Step }
 import ./line/report_rules {
@@ -16,6 +16,7 @@ import ./line/report_rules {
 }
 import ./planning/admission
 import ./planning/changes
+import ./planning/extras
 import ./planning/openings { Openings }
 import ./planning/policy { Policy }
 import ./planning/queue { Queue }
@@ -59,6 +60,11 @@ pub type Problem =
   | unknown_chemistry
   | handed_over
   | not_handed_over
+  | negative_extra
+  | move_under_way
+  | not_soaking
+  | soak_too_long
+  | no_plan
 
 export table describe_problem(problem: Problem) -> Str {
   :bad_time          => "the clock can't go back, or pass max_time"
@@ -71,6 +77,11 @@ export table describe_problem(problem: Problem) -> Str {
   :unknown_chemistry => "a step needs a chemistry that no bath has"
   :handed_over       => "that bath is already handed over"
   :not_handed_over   => "only a bath that's handed over can be refilled"
+  :negative_extra    => "an extra can't be negative"
+  :move_under_way    => "a soak can't be extended while a move is under way"
+  :not_soaking       => "that rack isn't in a bath on a step of its recipe"
+  :soak_too_long     => "that extra would make a limit larger than a recipe can have"
+  :no_plan           => "no plan was found that fits that extra in without putting a rack at risk"
 }
 
 pub type Scheduler {
@@ -83,7 +94,8 @@ pub type Scheduler {
   plan: Plan = Plan {},
   // Whether something has happened that the plan didn't expect.
   is_upset: Bool = false,
-  // When a caller that's on time asks for a move: at the end of the latest wait or move.
+  // When a caller that's on time asks for a move: at the end of the latest wait or move, or as
+  // soon as it has given an extra.
   ask_at: Int = 0,
 }
   // Only the caller's word takes a bath out of use, or puts it back.
@@ -98,14 +110,14 @@ pub type Scheduler {
   claim if @line.trip is some(trip) { trip.move.to is :exit or has_exit(@plan.moves, trip.rack.id) }
   // A rack keeps its place at the entry until it's admitted.
   claim every pub method except [arrive, next] { @queue.racks() == (old self).queue.racks() }
-  // Only `next` changes the plan, or forgets that it was upset.
-  claim every pub method except [next] {
-    @plan.moves == old @plan.moves and (@is_upset or not old @is_upset)
-  }
+  // Only `next` and an extra change the plan, and only `next` forgets that it was upset.
+  claim every pub method except [next, extend_soak] { @plan.moves == old @plan.moves }
+  claim every pub method except [next] { @is_upset or not old @is_upset }
   // Only these calls change the record of a rack inside, so no other can clear its marks.
-  claim every pub method except [next, move_done, bath_failed] {
-    @line.racks == old @line.racks and @line.trip == old @line.trip
+  claim every pub method except [next, move_done, bath_failed, extend_soak] {
+    @line.racks == old @line.racks
   }
+  claim every pub method except [next, move_done, bath_failed] { @line.trip == old @line.trip }
   // So a failure or a repair is never a refill.
   claim every pub method except [next, move_done, request_change, cancel_change, bath_refilled] {
     @line.fills == old @line.fills
@@ -556,7 +568,31 @@ export fn Scheduler.bath_refilled(edit self, now: Int, bath: Int) fails Problem 
   @is_upset = true
 }
 
-// Returns the moves that are yet to be issued, as `next` last planned them.
+// Adds `extra` to both limits of the soak that a rack is in now, and puts moves off as needed. It's
+// refused if that would put any rack at risk. Call `next` afterward, since a wait may end sooner.
+export fn Scheduler.extend_soak(edit self, now: Int, id: RackId, extra: Int) fails Problem {
+  @check_time(now)
+  if extra < 0 { fail :negative_extra }
+  if @line.trip is not none { fail :move_under_way }
+  index = @line.racks.find_where(rack => rack.id == id) else fail :not_soaking
+  rack = @line.racks[index]
+  :step(step) = rack.stage else fail :not_soaking
+  if extra > Millis.max_value() - rack.recipe[step].max_soak { fail :soak_too_long }
+  if extra == 0 {
+    @line.set_clock(now)
+    return
+  }
+
+  // This works on a copy, so that a refusal changes nothing.
+  var line = copy @line
+  line.set_clock(now)
+  line.extend_soak(index, Millis(extra))
+  @plan = extras.plan_with(line, @plan.moves, id, @policy) else fail :no_plan
+  @line = line
+  @ask_at = now
+}
+
+// Returns the moves that are yet to be issued, as they were last planned.
 export fn Scheduler.planned_moves(self) -> List<Move> { @plan.moves }
 
 // Returns the racks at the entry that haven't been admitted, in the order of their arrival.

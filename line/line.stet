@@ -2,7 +2,7 @@
 // holds no plans.
 
 import ./fill { Fill }
-import ./layout { Chemistry, Layout, Place, water }
+import ./layout { Chemistry, Layout, Millis, Place, water }
 import ./rack { Move, Overstay, Rack, RackId, Stage }
 import ./change_rules { is_handed_over, is_within_life }
 import ./report_rules { is_rescued_if_harmed }
@@ -190,6 +190,9 @@ fn Line.is_rinsed_by(self, rack: Rack, lifted_at: Int) -> Bool {
     and not rack.has_bath_failed
     and lifted_at - rack.since >= @min_rinse(rack, rack.stage)
 }
+
+// Adds to both limits of the soak that `racks[index]` is in.
+pub fn Line.extend_soak(edit self, index: Size, extra: Millis) { @racks[index].extend_soak(extra) }
 
 // Takes a bath out of use. A rack that's in it stays marked, even if the bath is soon repaired.
 pub fn Line.fail_bath(edit self, bath: Size) {

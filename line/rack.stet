@@ -68,6 +68,13 @@ pub fn Rack.next_move_in(self, moves: [Move]) -> Size {
   moves.find_where(move => move.rack == @id) else panic("each rack has a plan")
 }
 
+// Adds to both limits of the soak that the rack is in.
+pub fn Rack.extend_soak(edit self, extra: Millis) {
+  :step(step) = @stage else panic("the rack is on a step")
+  @recipe[step].min_soak += extra
+  @recipe[step].max_soak += extra
+}
+
 // Records a finished move, with the times at which it really happened.
 pub fn Rack.record(edit self, move: Move, lifted_at: Int, down_at: Int) {
   if @stage is :step(step) and not @is_off_recipe {

@@ -56,7 +56,7 @@ pub fn Caller.run_until(edit self, end: Int) {
   expect @now == end
 }
 
-fn Caller.make(edit self, move: Move) {
+pub fn Caller.make(edit self, move: Move) {
   @moves.push(move)
   @now = move.down_at
   report = @hoist.move_done(@now, move.lift_at)

@@ -1,0 +1,149 @@
+// Leaving a rack in its bath longer, with the robot and the policy of the README's example.
+
+import ../hoist { max_time }
+import ../line/layout { water }
+import ../line/line { Outcome }
+import ../line/rack { Overstay }
+import ../line/samples { acid, etch, step }
+import ./caller { Caller, dip, minute, rinse }
+
+fn Caller.extend_at(edit self, time: Int, rack: Int, extra: Int) {
+  @run_until(time)
+  @hoist.extend_soak(time, rack, extra)
+}
+
+// Returns when each of the rack's soaks ended, and how long it was.
+fn Caller.soaks(self, rack: Int) -> List<(Int, Int)> {
+  moves = @moves.filter(move => move.rack == rack)
+  List.filled_by(
+    moves.size - 1,
+    i => (moves[i + 1].lift_at, moves[i + 1].lift_at - moves[i].down_at),
+  )
+}
+
+// Returns each rack that has left, with its outcome and its steps done.
+fn Caller.outcomes(self) -> List<(Int, Outcome, Int)> { @left.map(it => (it.1, it.2, it.3)) }
+
+test "an extra puts the lift off, and extras add up" {
+  var caller = Caller.new([acid, water], [[dip, rinse]])
+  if each(true, false) {
+    caller.extend_at(30_000, 1, 10_000)
+  } else {
+    caller.extend_at(20_000, 1, 4000)
+    caller.extend_at(40_000, 1, 6000)
+    caller.extend_at(41_000, 1, 0)
+  }
+
+  caller.finish()
+  expect 63_000 <= caller.soaks(1)[0].0 <= 64_000 and caller.outcomes() == [(1, :completed, 2)]
+}
+
+test "a rinse can be given an extra" {
+  var caller = Caller.new([acid, water], [[dip, rinse]])
+  caller.extend_at(100_000, 1, 30_000)
+  caller.finish()
+  expect caller.moves[1].down_at == 62_000
+  expect 152_000 <= caller.soaks(1)[1].0 <= 153_000 and caller.outcomes() == [(1, :completed, 2)]
+}
+
+test "the soak is judged by its new limits" {
+  (lifted_at, overstay, outcome, steps_done) =
+    each((68_000, 0, Outcome.completed, 2), (70_000, 2000, Outcome.rinsed, 0))
+
+  var caller = Caller.new([acid, water], [[dip, rinse]])
+  caller.extend_at(30_000, 1, 10_000)
+  expect caller.hoist.overstays(68_000) == []
+  expect caller.hoist.overstays(68_001) == [Overstay { rack: 1, bath: 0, step: 0, length: 1 }]
+
+  caller.run_until(63_000)
+  expect caller.hoist.next(63_000) is :go(_)
+  caller.now = lifted_at + 8000
+  expect (caller.hoist.move_done(caller.now, lifted_at).overstay?.length else 0) == overstay
+  caller.finish()
+  expect caller.outcomes() == [(1, outcome, steps_done)]
+}
+
+test "later steps keep their limits, even in the same bath, and so does the next rack" {
+  var caller = Caller.new([acid, water], [[dip, rinse, dip, rinse], [dip, rinse]])
+  caller.extend_at(30_000, 1, 10_000)
+  caller.finish()
+  expect 55_000 <= caller.soaks(1)[0].1 <= 56_000 and 45_000 <= caller.soaks(1)[2].1 <= 46_000
+  expect 45_000 <= caller.soaks(2)[0].1 <= 50_000
+  expect caller.outcomes() == [(1, :completed, 4), (2, :completed, 2)]
+}
+
+test "a rack that needs the bath next waits in its water" {
+  var caller = Caller.new([acid, water], [[dip], [rinse, dip]])
+  caller.extend_at(30_000, 1, 60_000)
+  caller.finish()
+  expect caller.moves[1].rack == 2 and caller.moves[1].down_at == 17_500
+  expect 113_000 <= caller.soaks(1)[0].0 <= 114_000 and caller.soaks(2)[0].0 > 114_000
+  expect caller.outcomes() == [(1, :completed, 1), (2, :completed, 2)]
+}
+
+test "a change waits for the longer soak" {
+  var caller = Caller.new([acid, water], [[dip, rinse]])
+  caller.run_until(20_000)
+  caller.hoist.request_change(20_000, 0, 55_000)
+  caller.extend_at(30_000, 1, 10_000)
+  caller.finish()
+  expect caller.handed == [(caller.moves[1].down_at, 0, 1)]
+  expect 71_000 <= caller.handed[0].0 <= 72_000 and caller.outcomes() == [(1, :completed, 2)]
+}
+
+test "a refused extra changes no move, and nor does one of 0" {
+  var caller = Caller.new([acid, water], [[dip, rinse], [dip, rinse]]), plain = copy caller
+  :go(move) = caller.hoist.next(0) else panic("rack 1 is admitted")
+  expect caller.hoist.extend_soak(4000, 1, each(0, 1000)) fails :move_under_way
+  caller.make(move)
+
+  caller.run_until(30_000)
+  expect caller.hoist.extend_soak(30_000, each(2, 9), 1000) fails :not_soaking
+  expect caller.hoist.extend_soak(30_000, 1, 4_294_967_295) fails :soak_too_long
+  expect caller.hoist.extend_soak(40_000, 1, Int.max_value()) fails :soak_too_long
+  expect caller.hoist.extend_soak(40_000, 1, -1) fails :negative_extra
+  expect caller.hoist.extend_soak(each(7999, max_time + 1), 1, 1000) fails :bad_time
+  caller.extend_at(30_000, 1, 0)
+
+  caller.finish()
+  plain.finish()
+  expect caller.moves == plain.moves and caller.left[1] == (209_000, 2, :completed, 2)
+}
+
+test "a rescue's rinse can't be given an extra" {
+  var caller = Caller.new([acid, water], [[dip, rinse]])
+  caller.run_until(20_000)
+  caller.hoist.bath_failed(20_000, 0)
+  expect caller.extend_at(40_000, 1, 1000) fails :not_soaking
+  caller.finish()
+  expect caller.moves[1].down_at == 28_000 and caller.left == [(97_000, 1, :rinsed, 0)]
+}
+
+test "an upper limit can reach the largest that a recipe can have" {
+  var caller = Caller.new([acid, water], [[dip, rinse]])
+  caller.extend_at(30_000, 1, 4_294_917_295)
+  expect caller.extend_at(30_000, 1, 1) fails :soak_too_long
+  expect caller.hoist.next(30_000) == :wait_until(4_294_970_295)
+}
+
+test "another rack goes first if it can't wait" {
+  var caller = Caller.new([acid, etch, water], [[dip], [step(etch, minute, 70_000)]])
+  caller.extend_at(30_000, 1, 60_000)
+  caller.finish()
+  expect caller.soaks(1) == [(113_000, 105_000)] and caller.soaks(2)[0].1 == minute
+  expect caller.outcomes() == [(2, :completed, 1), (1, :completed, 1)]
+}
+
+test "an extra is refused if it would take another rack past its limit, or use up its margin" {
+  // Rack 2 has to be out of the water by 617500. Clearing the acid and coming back takes 9500.
+  var caller = Caller.new([acid, water], [[dip], [rinse, dip]])
+  caller.run_until(30_000)
+  planned = caller.hoist.planned_moves()
+  expect caller.extend_at(30_000, 1, each(553_001, 555_000, 3_000_000)) fails :no_plan
+  expect caller.hoist.planned_moves() == planned
+
+  caller.extend_at(30_000, 1, 553_000)
+  caller.finish()
+  expect caller.soaks(2)[0].0 == 616_500
+  expect caller.outcomes() == [(1, :completed, 1), (2, :completed, 2)]
+}

@@ -64,6 +64,7 @@ pub type Problem =
   | move_under_way
   | not_soaking
   | soak_too_long
+  | rack_harmed
   | no_plan
 
 export table describe_problem(problem: Problem) -> Str {
@@ -81,6 +82,7 @@ export table describe_problem(problem: Problem) -> Str {
   :move_under_way    => "a soak can't be extended while a move is under way"
   :not_soaking       => "that rack isn't in a bath on a step of its recipe"
   :soak_too_long     => "that extra would make a limit larger than a recipe can have"
+  :rack_harmed       => "that rack has already overstayed, or come to other harm"
   :no_plan           => "no plan was found that fits that extra in without putting a rack at risk"
 }
 
@@ -275,7 +277,7 @@ export fn Scheduler.next(edit self, now: Int) -> Instruction fails Problem {
   @line.set_clock(now)
   if @line.trip is not none { return :busy }
 
-  is_late = @plan.moves.first() is some(first) and @line.set_off_time(first) < now
+  is_late = @is_overdue(@line)
   if @is_upset or is_late {
     @plan = recovery.replan(@line, @plan, @policy)
 
@@ -283,7 +285,7 @@ export fn Scheduler.next(edit self, now: Int) -> Instruction fails Problem {
     // move's to match. So it stays upset, as after a late lift, and is made again when that move is
     // done. That gives the others their whole margin back. The caller's lateness counts even if the
     // move wasn't overdue, since the plan that it's measured by may itself have been put off.
-    @is_upset = not @plan.moves.is_empty() and 0 < now - @ask_at <= @policy.margin
+    @is_upset = not @plan.moves.is_empty() and @is_late_within_margin(now)
   }
 
   spec before = @line
@@ -301,6 +303,13 @@ export fn Scheduler.next(edit self, now: Int) -> Instruction fails Problem {
   if instruction is :wait_until(time) { @ask_at = time }
   instruction
 }
+
+// Returns whether it's too late, by this line's clock, to set off for the next planned move.
+fn Scheduler.is_overdue(self, line: Line) -> Bool {
+  @plan.moves.first() is some(first) and line.set_off_time(first) < line.now
+}
+
+fn Scheduler.is_late_within_margin(self, now: Int) -> Bool { 0 < now - @ask_at <= @policy.margin }
 
 // Has the caller ask again by the next asked time, when there may be a bath to hand over.
 fn Scheduler.until_asked_time(self, instruction: Instruction) -> Instruction {
@@ -583,13 +592,26 @@ export fn Scheduler.extend_soak(edit self, now: Int, id: RackId, extra: Int) fai
     return
   }
 
-  // This works on a copy, so that a refusal changes nothing.
-  var line = copy @line
-  line.set_clock(now)
-  line.extend_soak(index, Millis(extra))
-  @plan = extras.plan_with(line, @plan.moves, id, @policy) else fail :no_plan
-  @line = line
+  if not rack.is_intact() or rack.overstay_at(now) is not none { fail :rack_harmed }
+
+  // The extra is measured against the plan that `next` would follow now. This works on copies, so
+  // that a refusal changes nothing.
+  var before = copy @line
+  before.set_clock(now)
+  is_stale = @is_upset or @is_overdue(before)
+  planned = if is_stale { recovery.replan(before, @plan, @policy).moves } else { @plan.moves }
+  var after = copy before
+  after.extend_soak(index, Millis(extra))
+
+  // If asking late has cut that plan's margin, only its own order of moves is sure to get it back.
+  needs_whole_margin = @is_late_within_margin(now)
+  @plan =
+    extras.plan_with(before, after, index, planned, @policy, needs_whole_margin) else fail :no_plan
+  @line = after
   @ask_at = now
+
+  // The extra may have made room to do more for some rack, which `next` will look for.
+  if not @plan.reduced.is_empty() { @is_upset = true }
 }
 
 // Returns the moves that are yet to be issued, as they were last planned.

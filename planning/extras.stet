@@ -1,23 +1,71 @@
 // Fits a longer soak among the robot's commitments, if that costs no rack anything.
 
+import ../line/layout { Millis }
 import ../line/line { Line }
-import ../line/rack { Move, RackId }
+import ../line/rack { Move, Rack, RackId }
 import ./policy { Policy }
 import ./recovery { Plan }
+import ./routes
 import ./search { Goal, Request }
 
-// Returns a plan for a line on which one rack has just been given an extra. It has the whole
-// margin. The robot has to be idle.
-pub fn plan_with(line: Line, planned: [Move], extended: RackId, policy: Policy) -> Plan? {
-  goals = line.racks.map(rack => Goal { rack })
-  request = Request {
+// Returns a plan for `after`, which is `before` with an extra for `racks[index]`. It does as much
+// for each rack as the planned moves did, and keeps as much of the margin, or all of it if that's
+// needed. The robot has to be idle.
+pub fn plan_with(
+  before: Line,
+  after: Line,
+  index: Size,
+  planned: [Move],
+  policy: Policy,
+  needs_whole_margin: Bool,
+) -> Plan? {
+  met = before.racks.map(rack => goal_to_keep(before, rack, planned))
+  var goals = copy met
+  goals[index].rack = after.racks[index]
+
+  // The extra has to end any overstay of its own rack's, which is worth more than the margin.
+  is_saved = met[index].care is :salvage
+  if is_saved {
+    goals[index] = Goal { rack: after.racks[index], care: :protect }
+  }
+
+  // Nor may its soak be cut short.
+  if goals[index].care is :protect { goals[index].care = :whole_soaks }
+  goals[index].may_cut_rinse = false
+
+  var request = Request {
     goals,
     kept: planned,
     margin: policy.margin,
     search_limit: policy.search_limit,
   }
 
-  Plan { moves: try find_moves(line, request, extended) }
+  loop {
+    if find_moves(after, request, after.racks[index].id) is some(moves) {
+      return Plan.new(goals, moves)
+    }
+
+    if request.margin == 0 or needs_whole_margin { return none }
+    if not is_saved and has_margin(before, met, planned, request.margin) { return none }
+    request.margin /= 2
+  }
+}
+
+// Returns what the planned moves do for a rack. If it's being harmed, that includes how soon.
+fn goal_to_keep(line: Line, rack: Rack, planned: [Move]) -> Goal {
+  var goal = recovery.goal_met(line, rack, planned)
+  is_waiting_for_rescue =
+    not rack.is_intact() and not routes.present_stay(rack).is_in_good_water(line)
+  if goal.care is :salvage or is_waiting_for_rescue {
+    goal.lift_by = planned[rack.next_move_in(planned)].lift_at
+  }
+
+  goal
+}
+
+// Returns whether the moves can be timed to meet the goals with this margin.
+fn has_margin(line: Line, goals: [Goal], moves: [Move], margin: Millis) -> Bool {
+  search.find_moves(line, Request { goals, kept: moves, margin, search_limit: 0 }) is not none
 }
 
 // Tries putting the kept moves off, then fitting this rack's in between the others, and then any

@@ -23,7 +23,7 @@ pub data Plan {
   reduced: Map<RackId, Care> = Map(),
 }
 
-fn Plan.new(goals: [Goal], take moves: List<Move>) -> Plan {
+pub fn Plan.new(goals: [Goal], take moves: List<Move>) -> Plan {
   cares = goals.map(goal => if goal.may_cut_rinse { at_most(goal, :protect) } else { goal })
   reduced = cares.filter(goal => goal.care is not :full)
   Plan { moves, reduced: Map.of(reduced, goal => (goal.rack.id, goal.care)) }
@@ -200,7 +200,7 @@ fn is_settled(line: Line, plan: Plan, goal: Goal) -> Bool {
 
 // Returns the most that these moves do for a rack. A search limit may have made a plan ask for less
 // than it then got, and what it got mustn't be lost to a later search.
-fn goal_met(line: Line, rack: Rack, moves: [Move]) -> Goal {
+pub fn goal_met(line: Line, rack: Rack, moves: [Move]) -> Goal {
   if rack.overstay_at(moves[rack.next_move_in(moves)].lift_at) is not none {
     return Goal { rack, care: :salvage }
   }

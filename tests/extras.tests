@@ -3,7 +3,7 @@
 import ../hoist { max_time }
 import ../line/layout { water }
 import ../line/line { Outcome }
-import ../line/rack { Overstay }
+import ../line/rack { Overstay, Step }
 import ../line/samples { acid, etch, step }
 import ./caller { Caller, dip, minute, rinse }
 
@@ -146,4 +146,86 @@ test "an extra is refused if it would take another rack past its limit, or use u
   caller.finish()
   expect caller.soaks(2)[0].0 == 616_500
   expect caller.outcomes() == [(1, :completed, 1), (2, :completed, 2)]
+}
+
+test "an extra can't wipe out an overstay, but can prevent one" {
+  var caller = Caller.new([acid, water], [[dip, rinse]])
+  caller.run_until(30_000)
+  expect caller.hoist.extend_soak(58_001, 1, 10_000) fails :rack_harmed
+  expect caller.hoist.overstays(58_001) == [Overstay { rack: 1, bath: 0, step: 0, length: 1 }]
+
+  caller.now = 58_000
+  caller.extend_at(58_000, 1, 10_000)
+  caller.finish()
+  expect caller.soaks(1)[0].0 == 63_000 and caller.outcomes() == [(1, :completed, 2)]
+}
+
+test "a rack whose bath has failed can't be kept there, even after a repair" {
+  var caller = Caller.new([acid, water], [[dip, rinse]])
+  caller.run_until(20_000)
+  caller.hoist.bath_failed(20_000, 0)
+  if each(true, false) { caller.hoist.bath_repaired(20_000, 0) }
+  expect caller.extend_at(20_000, 1, 1000) fails :rack_harmed
+  caller.extend_at(20_000, 1, 0)
+  caller.finish()
+  expect caller.left == [(97_000, 1, :rinsed, 0)]
+}
+
+test "an extra can be given during another rack's rescue, before or after that's planned" {
+  var caller = Caller.new([acid, etch, water], [[step(etch, minute, 2 * minute), rinse], [dip]])
+  caller.run_until(30_000)
+  caller.hoist.bath_failed(30_000, 0)
+  caller.extend_at(each(30_000, 50_000), 1, 2 * minute)
+  caller.finish()
+  expect caller.soaks(2)[0].0 == 30_000 and caller.soaks(1)[0].1 == 3 * minute
+  expect caller.outcomes() == [(2, :rinsed, 0), (1, :completed, 2)]
+}
+
+test "an extra doesn't hold up a rescue" {
+  // Rack 2 could wait for 10 minutes in the failed acid, and rack 1 has the only water.
+  var caller = Caller.new([acid, water], [[rinse], [step(acid, minute, 10 * minute)]])
+  caller.run_until(30_000)
+  caller.hoist.bath_failed(30_000, 0)
+  expect caller.extend_at(each(30_000, 40_000), 1, 1) fails :no_plan
+  caller.finish()
+  expect caller.outcomes() == [(1, :completed, 1), (2, :rinsed, 0)]
+}
+
+test "a rack whose next bath has failed can be given an extra, and wait for the repair" {
+  var caller = Caller.new([acid, etch, water], [[dip, step(etch, minute, 2 * minute)]])
+  caller.run_until(20_000)
+  caller.hoist.bath_failed(20_000, 1)
+  caller.extend_at(30_000, 1, minute)
+  caller.run_until(100_000)
+  is_repaired = each(true, false)
+  if is_repaired { caller.hoist.bath_repaired(100_000, 1) }
+  caller.finish()
+  expect caller.soaks(1)[0].0 == 113_000
+  expect caller.outcomes() == if is_repaired { [(1, :completed, 2)] } else { [(1, :rinsed, 1)] }
+}
+
+// Rack 1 has a long etch. Rack 2 is down in the acid at 18000, and its lift is planned for 64000.
+fn with_tight_rack(max_soak: u32) -> Caller {
+  recipes: List<List<Step>> = [[step(etch, 5 * minute, 6 * minute)], [step(acid, 45_000, max_soak)]]
+  var caller = Caller.new([acid, etch, water], recipes)
+  caller.run_until(30_000)
+  expect caller.hoist.next(30_000) == :wait_until(64_000)
+  caller
+}
+
+test "a caller that's late within the margin may have to make the overdue move first" {
+  var caller = with_tight_rack(max_soak: 47_000)
+  caller.now = 64_600
+  expect caller.extend_at(64_600, 1, 1000) fails :no_plan
+  caller.extend_at(80_000, 1, 1000)
+  caller.finish()
+  expect caller.outcomes() == [(2, :completed, 1), (1, :completed, 1)]
+}
+
+test "if a delay has already cost the margin, an extra needn't win it back" {
+  var caller = with_tight_rack(max_soak: 48_000)
+  caller.now = 65_500
+  caller.extend_at(65_500, 1, 1000)
+  caller.finish()
+  expect caller.outcomes() == [(2, :completed, 1), (1, :completed, 1)]
 }

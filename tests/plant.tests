@@ -16,6 +16,8 @@ pub data Load {
   good_soaks: Size = 0,
   is_spoiled: Bool = false,
   is_in_bad_bath: Bool = false,
+  // Whether its present soak has been given an extra.
+  is_extended: Bool = false,
 }
 
 pub data Plant {
@@ -138,6 +140,31 @@ pub fn Plant.fail_bath(edit self, bath: Size) {
   }
 }
 
+// Returns whether the rack is on a step of its recipe, and has come to no harm by now.
+pub fn Plant.is_soaking_well(self, rack: Int) -> Bool {
+  load = @loads[rack]
+  load.step is some(step)
+    and not load.is_spoiled
+    and not load.is_in_bad_bath
+    and @now - load.since <= load.recipe[step].max_soak
+}
+
+pub fn Plant.extend_soak(edit self, rack: Int, extra: u32) {
+  edit load = @loads[rack]
+  step = load.step else panic("the rack is on a step")
+  Step { chemistry, min_soak, max_soak } = load.recipe[step]
+  load.recipe[step] = Step { chemistry, min_soak: min_soak + extra, max_soak: max_soak + extra }
+  if extra > 0 { load.is_extended = true }
+}
+
+// Returns whether the move ends a soak that was given an extra before its new minimum.
+pub fn Plant.cuts_extra_short(self, move: Move) -> Bool {
+  load = @loads[move.rack]
+  load.is_extended
+    and load.step is some(step)
+    and move.lift_at - load.since < load.recipe[step].min_soak
+}
+
 pub fn Plant.expect_possible(self, move: Move) {
   load = @loads[move.rack]
   expect load.place == move.from
@@ -213,6 +240,7 @@ pub fn Plant.lower(edit self, move: Move) {
     place: move.to,
     step,
     since: @now,
+    is_extended: false,
     is_in_bad_bath: @failed.has(bath),
   }
 }

@@ -23,6 +23,8 @@ type Shift {
   margin: u32,
   // Whether baths have lives, and the caller asks for changes.
   has_changes: Bool,
+  // Whether the caller asks for extras.
+  has_extras: Bool = false,
   // How much of the margin a slow shift has used since its last move.
   lateness: Int = 0,
   reports: List<Report> = [],
@@ -114,6 +116,37 @@ fn Shift.perhaps_change(edit self) {
     @hoist.request_change(@plant.now, bath, time)
     @plant.asked_times[bath] = time
   }
+}
+
+// The caller may ask for an extra for any rack, whatever it's doing. The robot has to be free.
+fn Shift.perhaps_extend(edit self) {
+  if not @has_extras or not @rng.chance(0.3) { return }
+  rack = @rng.choice(@plant.loads.keys()) else return
+  extra = @rng.below([3, 30, 300, 3000][@rng.below(4)])
+  before = copy @hoist
+  @hoist.extend_soak(@plant.now, rack, extra) catch problem {
+    expect problem
+      == if @plant.loads[rack].step is none {
+        :not_soaking
+      } else if @plant.is_soaking_well(rack) {
+        :no_plan
+      } else {
+        :rack_harmed
+      }
+
+    expect @hoist == before
+    return
+  }
+
+  @plant.extend_soak(rack, u32(extra))
+  if extra == 0 { return }
+  expect @plant.is_soaking_well(rack)
+
+  moves = @hoist.planned_moves()
+  first = moves.find_where(move => move.rack == rack) else panic("it has a plan")
+  expect @plant.rehearse(moves)[first].overstay is none
+    and not @plant.cuts_extra_short(moves[first])
+  if @luck.is_slow() { @expect_margin(moves) }
 }
 
 fn Shift.refill(edit self, bath: Size) {
@@ -228,6 +261,7 @@ fn Shift.run(edit self, racks: Size) {
       arrived += 1
     }
 
+    @perhaps_extend()
     @expect_statuses()
     instruction = @hoist.next(@plant.now)
     @expect_in_turn(instruction)
@@ -299,4 +333,21 @@ test "whatever goes wrong, no life is exceeded and no rack is sent to a bath tha
 ) {
   var shift = Shift.new(seed, luck: :bad, has_changes: true)
   shift.run(12)
+}
+
+test "with no failure, and delays within the margin, extras cost no rack its recipe" (seed: Int) {
+  for i, luck in [Luck.perfect, :slow, :slow_caller] {
+    var shift = Shift.new(seed, luck, has_changes: seed.floor_mod(2) == i % 2)
+    shift.has_extras = true
+    shift.run(12)
+    expect shift.reports.all(is_flawless)
+  }
+}
+
+test "whatever goes wrong, each soak is judged by the limits that its extras left it" (seed: Int) {
+  for has_changes in [false, true] {
+    var shift = Shift.new(seed, luck: :bad, has_changes: has_changes)
+    shift.has_extras = true
+    shift.run(12)
+  }
 }

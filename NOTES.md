@@ -5,6 +5,9 @@
   recipe, its limits or its margin, since rule 7 and the spec promise those to every rack inside.
 - Should an extra be allowed once the rack is already past its upper limit? Today it's refused, since
   it would wipe out an overstay that has happened, against rule 4.
+- Should an extra ever be cut short with no fault, and lateness within the margin? Such lateness can
+  harm a rack whose limits are less than twice the margin apart. Today rule 14 holds even then, so
+  that rack may overstay in acid until a longer rinse frees the water.
 
 ## Rules that must always hold
 1. A rack is admitted only with a complete plan that keeps it, and every rack already inside,
@@ -121,14 +124,15 @@
   step of its recipe, or an upper limit beyond 4294967295, in that order. An extra of 0 is refused
   for just those, and otherwise only moves the clock.
 - Any other is also refused for a rack that's harmed, or already past its upper limit.
-- It's only given with a plan that lifts the rack within its new limits, cuts none of its soaks
-  short, and is no worse than the plan without it. No recipe is lost, no overstay is added or made
-  longer, no harmed rack waits longer to be lifted for its rescue, and as much margin is kept.
+- It's only given with a plan that lifts the rack within its new limits, and is no worse than the
+  plan without it. No recipe is lost, no overstay is added or made longer, no harmed rack waits
+  longer to be lifted for its rescue, and as much margin is kept.
 - If the plan has been upset, the extra is measured against the one that `next` would make then.
 - While the caller is late by no more than the margin, an extra needs the whole margin from then on.
   So one may be refused while another rack's move is overdue, and given after that move.
-- A rack that was going to overstay or be cut short may be saved by an extra, even at the cost of
-  margin. A rack that had been given up gets its recipe back if the extra makes room for it.
+- A rack that was going to overstay may be saved by an extra, even at the cost of margin. A rack
+  that had been given up gets its recipe back if the extra makes room for it.
 - The planned moves keep their order and their baths, and are put off, if that will do. Otherwise
   they're planned again. Neither an asked time nor the doubling of a rack's time inside limits that.
-- After a fault or a delay beyond the margin, a longer soak may be cut short like any other.
+- A soak that's been given an extra is never cut short, even to prevent an overstay, until a working
+  bath fails or a move is late beyond the margin. From then on it may be, like any other.

@@ -277,6 +277,7 @@ export fn Scheduler.next(edit self, now: Int) -> Instruction fails Problem {
   @line.set_clock(now)
   if @line.trip is not none { return :busy }
 
+  if @is_late_beyond_margin(now) { @line.release_promises() }
   is_late = @is_overdue(@line)
   if @is_upset or is_late {
     @plan = recovery.replan(@line, @plan, @policy)
@@ -310,6 +311,8 @@ fn Scheduler.is_overdue(self, line: Line) -> Bool {
 }
 
 fn Scheduler.is_late_within_margin(self, now: Int) -> Bool { 0 < now - @ask_at <= @policy.margin }
+
+fn Scheduler.is_late_beyond_margin(self, now: Int) -> Bool { now - @ask_at > @policy.margin }
 
 // Has the caller ask again by the next asked time, when there may be a bath to hand over.
 fn Scheduler.until_asked_time(self, instruction: Instruction) -> Instruction {
@@ -473,6 +476,10 @@ export fn Scheduler.move_done(edit self, now: Int, lifted_at: Int) -> Report fai
   if not trip.started_at <= lifted_at <= now { fail :bad_lift_time }
 
   if lifted_at != trip.move.lift_at or now != trip.move.down_at { @is_upset = true }
+
+  // The robot's delay adds to the caller's, if the move was asked for late.
+  delay = max(lifted_at - trip.move.lift_at, now - trip.move.down_at)
+  if @is_late_beyond_margin(max(trip.started_at, @ask_at) + delay) { @line.release_promises() }
   @line.set_clock(now)
   @ask_at = now
   report = @line.finish_trip(lifted_at)
@@ -598,6 +605,7 @@ export fn Scheduler.extend_soak(edit self, now: Int, id: RackId, extra: Int) fai
   // that a refusal changes nothing.
   var before = copy @line
   before.set_clock(now)
+  if @is_late_beyond_margin(now) { before.release_promises() }
   is_stale = @is_upset or @is_overdue(before)
   planned = if is_stale { recovery.replan(before, @plan, @policy).moves } else { @plan.moves }
   var after = copy before

@@ -35,6 +35,9 @@ pub type Line {
   // The racks in the baths, apart from one that's on a trip.
   pub readonly racks: List<Rack> = [],
   pub readonly trip: Trip? = none,
+  // When the new minimum ends, for each rack whose soak has been given an extra. No plan may lift
+  // it sooner. A fault or a delay beyond the margin clears this, so that others can be rescued.
+  pub readonly promised_soaks: Map<RackId, Int> = Map(),
   // Where the last move ended.
   pub readonly robot: Place = :entry,
   pub readonly now: Int = 0,
@@ -129,6 +132,11 @@ pub fn Line.set_off_time(self, move: Move) -> Int {
 // Returns the soonest time at which the idle robot could lift a rack.
 pub fn Line.reach_time(self, rack: Rack) -> Int { @now + @layout.travel_time(@robot, rack.place) }
 
+// Returns whether a move leaves its rack for as long as any extra promised.
+pub fn Line.keeps_promise(self, move: Move) -> Bool {
+  move.lift_at >= (@promised_soaks.get(move.rack) else move.lift_at)
+}
+
 // Starts a move of a rack that's in a bath.
 pub fn Line.start(edit self, move: Move) {
   index = @racks.find_where(rack => rack.id == move.rack) else panic("a move's rack is inside")
@@ -142,7 +150,7 @@ pub fn Line.start(edit self, move: Move) {
 pub fn Line.start_trip(edit self, move: Move, take rack: Rack) {
   proved require is_rescued_if_harmed(@layout, rack)
   require @trip is none and rack.id == move.rack and rack.place == move.from
-  require @set_off_time(move) >= @now
+  require @set_off_time(move) >= @now and @keeps_promise(move)
   require @racks.all(other => other.id != rack.id and other.place != move.to)
   require if move.to is :bath(bath) { @is_working[bath] } else { move.to is :exit }
   require if move.to is :bath(bath) {
@@ -162,6 +170,7 @@ pub fn Line.finish_trip(edit self, lifted_at: Int) -> Report {
   is_rinsed = @is_rinsed_by(rack, lifted_at)
   rack.record(move, lifted_at, @now)
   @robot = move.to
+  _ = @promised_soaks.swap_remove(rack.id)
 
   if move.to is :bath(bath) {
     // The move may have been issued for the recipe's rinse, before the rack came to harm.
@@ -192,10 +201,18 @@ fn Line.is_rinsed_by(self, rack: Rack, lifted_at: Int) -> Bool {
 }
 
 // Adds to both limits of the soak that `racks[index]` is in.
-pub fn Line.extend_soak(edit self, index: Size, extra: Millis) { @racks[index].extend_soak(extra) }
+pub fn Line.extend_soak(edit self, index: Size, extra: Millis) {
+  @racks[index].extend_soak(extra)
+  rack = @racks[index]
+  @promised_soaks[rack.id] = rack.since + @min_soak(rack, rack.stage)
+}
+
+// Lets the soaks that were given extras be cut short like any other. They keep their new limits.
+pub fn Line.release_promises(edit self) { @promised_soaks.clear() }
 
 // Takes a bath out of use. A rack that's in it stays marked, even if the bath is soon repaired.
 pub fn Line.fail_bath(edit self, bath: Size) {
+  if @is_working[bath] { @release_promises() }
   @is_working[bath] = false
   for edit rack in @racks {
     if rack.place == :bath(bath) { rack.has_bath_failed = true }

@@ -60,6 +60,7 @@ inline fn next_move(line: Line, rack: Rack, previous: Move?) -> Move {
     lift_at = max(lift_at, later(rack.since, line.layout.rescue_rinse))
   }
 
+  if line.promised_soaks.get(rack.id) is some(time) { lift_at = max(lift_at, time) }
   down_at = later(lift_at, line.layout.carry_time(rack.place, to))
   Move { rack: rack.id, from: rack.place, to, stage, lift_at, down_at }
 }

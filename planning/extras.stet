@@ -29,10 +29,6 @@ pub fn plan_with(
     goals[index] = Goal { rack: after.racks[index], care: :protect }
   }
 
-  // Nor may its soak be cut short.
-  if goals[index].care is :protect { goals[index].care = :whole_soaks }
-  goals[index].may_cut_rinse = false
-
   var request = Request {
     goals,
     kept: planned,

@@ -41,7 +41,8 @@ pub fn replan(line: Line, previous: Plan, policy: Policy) -> Plan {
 
   if best_plan(line, previous, policy) is some(plan)
       and way_out.is_way_out(line, plan.moves)
-      and safety.keeps_lives(line, line.racks, plan.moves) {
+      and safety.keeps_lives(line, line.racks, plan.moves)
+      and plan.moves.all(move => line.keeps_promise(move)) {
     return plan
   }
 

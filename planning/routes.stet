@@ -55,7 +55,8 @@ pub fn legs(line: Line, rack: Rack, care: Care, stay: Stay) -> List<Leg> {
   if care is :full | :short_of(_) and not onward.is_empty() { return onward }
 
   whole_soak = line.min_soak(rack, stay.stage)
-  may_cut_short = care.is_below(:whole_soaks)
+  is_promised = stay.stage == rack.stage and line.promised_soaks.has(rack.id)
+  may_cut_short = care.is_below(:whole_soaks) and not is_promised
   if not stay.is_in_good_water(line) {
     return onward + rescue_legs(line, rack, if may_cut_short { 0 } else { whole_soak })
   }

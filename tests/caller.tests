@@ -16,6 +16,8 @@ pub data Caller {
   hoist: Scheduler,
   now: Int = 0,
   moves: List<Move> = [],
+  // The one rack that's expected to overstay, at its next move.
+  overstaying: Int? = none,
   // The time, the bath and its count.
   handed: List<(Int, Int, Int)> = [],
   // The time, the rack, its outcome and its steps done.
@@ -60,7 +62,8 @@ pub fn Caller.make(edit self, move: Move) {
   @moves.push(move)
   @now = move.down_at
   report = @hoist.move_done(@now, move.lift_at)
-  expect report.overstay is none
+  expect report.overstay?.rack == if move.rack == @overstaying { @overstaying } else { none }
+  if report.overstay is not none { @overstaying = none }
   if report.departure is some(it) { @left.push((@now, it.rack, it.outcome, it.steps_done)) }
 }
 

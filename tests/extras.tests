@@ -229,3 +229,45 @@ test "if a delay has already cost the margin, an extra needn't win it back" {
   caller.finish()
   expect caller.outcomes() == [(2, :completed, 1), (1, :completed, 1)]
 }
+
+// Rack 1 is down in the only water at 9000, and has been given until 369000. Rack 2 is down in the
+// acid at 18000, and has to be lifted at just 63000.
+fn with_long_rinse() -> Caller {
+  var caller = Caller.new([acid, water], [[rinse], [step(acid, 45_000, 45_000)]])
+  caller.extend_at(30_000, 1, 5 * minute)
+  expect caller.hoist.next(30_000) == :wait_until(63_000)
+  caller
+}
+
+test "an extra is only cut short for another rack's overstay after a delay beyond the margin" {
+  (lateness, lift_at, outcome) =
+    each((1000, 369_000, Outcome.completed), (1001, 69_000, Outcome.rinsed))
+  var caller = with_long_rinse()
+  (caller.now, caller.overstaying) = (63_000 + lateness, 2)
+  caller.finish()
+  expect caller.soaks(1)[0].0 == lift_at and caller.left.map(it => it.2) == [outcome, :rinsed]
+}
+
+test "the caller's delay and the robot's add up, in deciding that" {
+  (carry_delay, outcome) = each((400, Outcome.completed), (401, Outcome.rinsed))
+  tight = step(acid, 45_000, 45_000)
+  var caller = Caller.new([acid, water], [[rinse], [step(acid, 0, minute), tight]])
+  caller.extend_at(18_000, 1, 5 * minute)
+  :go(move) = caller.hoist.next(18_600) else panic("rack 2 begins its second step")
+  down_at = move.down_at + carry_delay
+  _ = caller.hoist.move_done(down_at, move.lift_at)
+
+  // That has harmed no rack, but asking 1 ms late for the next move does.
+  expect caller.hoist.next(down_at) == :wait_until(down_at + 45_000)
+  (caller.now, caller.overstaying) = (down_at + 45_001, 2)
+  caller.finish()
+  expect caller.left.map(it => it.2) == [outcome, :rinsed]
+}
+
+test "after a bath fails, an extra is cut short for a rescue" {
+  var caller = with_long_rinse()
+  caller.hoist.bath_failed(30_000, 0)
+  caller.overstaying = 2
+  caller.finish()
+  expect caller.soaks(1)[0].0 == 69_000 and caller.outcomes() == [(1, :rinsed, 0), (2, :rinsed, 0)]
+}

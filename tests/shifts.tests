@@ -10,8 +10,9 @@ import ./plant { Load, Plant }
 
 // In a `slow` shift, the caller and the robot together make each move late by up to the margin, and
 // no step's limits are closer than twice that. With a `slow_caller`, the robot has no part in that,
-// so it's never a late move that brings a new plan.
-type Luck = perfect | slow | slow_caller | bad
+// so it's never a late move that brings a new plan. A `slow_and_tight` shift has the same delays,
+// but its limits can be so close that those harm racks.
+type Luck = perfect | slow | slow_caller | slow_and_tight | bad
 
 fn Luck.is_slow(self) -> Bool { self is :slow | :slow_caller }
 
@@ -161,7 +162,7 @@ fn Shift.repair(edit self, bath: Size) {
 
 // Returns a slow shift's next delay, which is none, some or all of what's left of the margin.
 fn Shift.small_delay(edit self) -> Int {
-  if not @luck.is_slow() { return 0 }
+  if @luck is :perfect | :bad { return 0 }
   left = @margin - @lateness
   delay = [0, @rng.between(0, left), left][@rng.below(3)]
   @lateness += delay
@@ -201,6 +202,7 @@ fn Shift.expect_margin(self, moves: [Move]) {
 }
 
 fn Shift.make(edit self, move: Move) {
+  if @luck is not :bad { expect not @plant.cuts_extra_short(move) }
   moves = [move] + @hoist.planned_moves()
   rehearsal = @plant.rehearse(moves)
   if move.from is :entry { expect rehearsal.all(is_flawless) }
@@ -350,4 +352,18 @@ test "whatever goes wrong, each soak is judged by the limits that its extras lef
     shift.has_extras = true
     shift.run(12)
   }
+}
+
+fn run_tight_shift(seed: Int) {
+  var shift = Shift.new(seed, luck: :slow_and_tight)
+  shift.has_extras = true
+  shift.run(12)
+}
+
+test "delays within the margin never cut an extra short, however close the limits are" (seed: Int) {
+  run_tight_shift(seed)
+}
+
+test "a new plan doesn't cut an extra short for a rack that a small delay harmed" {
+  run_tight_shift(11)
 }

@@ -271,3 +271,19 @@ test "after a bath fails, an extra is cut short for a rescue" {
   caller.finish()
   expect caller.soaks(1)[0].0 == 69_000 and caller.outcomes() == [(1, :rinsed, 0), (2, :rinsed, 0)]
 }
+
+test "an extra can save a rack from an overstay, and give back the recipe that was cut for it" {
+  recipes: List<List<Step>> = [[step(water, 3 * minute, 10 * minute)], [dip, step(etch, 0, minute)]]
+  var caller = Caller.new([acid, etch, water], recipes)
+  caller.run_until(20_000)
+
+  // Rack 2 now needs the only water, and can't have it in time.
+  caller.hoist.bath_failed(20_000, 1)
+  caller.run_until(30_000)
+  expect caller.hoist.planned_moves()[0].stage is :withdrawn
+  expect caller.extend_at(30_000, 2, 1000) fails :no_plan
+
+  caller.extend_at(30_000, 2, 3 * minute)
+  caller.finish()
+  expect caller.outcomes() == [(1, :completed, 1), (2, :rinsed, 1)]
+}

@@ -428,3 +428,51 @@ test "no rack overstays for much longer than it would if another's rinse were cu
     }
   }
 }
+
+// Returns the demand that a schedule be no worse than these moves, for a rack that they complete,
+// keep from overstaying, or lift while it's being harmed.
+fn no_worse_than(plant: Plant, moves: [Move]) -> Demand {
+  result = result_of(plant, moves)
+  var demand = Demand { protected: Set.of(result.protected), completed: Set.of(result.completed) }
+  for move in reverse moves {
+    is_safe = result.unharmed.has(move.rack) or plant.is_in_water(plant.loads[move.rack])
+    if result.overstayed.has(move.rack) or not is_safe { demand.lift_by[move.rack] = move.lift_at }
+  }
+
+  demand
+}
+
+// Asks for an extra, and expects it to cost no rack anything. If the plan completes every unharmed
+// rack, it may only be refused if no schedule would do.
+fn Shift.ask_and_judge_extra(edit self, rack: Int, extra: u32) {
+  planned = @hoist.planned_moves()
+  (result, demand) = (result_of(@plant, planned), no_worse_than(@plant, planned))
+  var extended = copy @plant
+  extended.extend_soak(rack, extra)
+
+  @hoist.extend_soak(@plant.now, rack, extra) catch :no_plan {
+    if result.completed.size < result.unharmed.size { return }
+    expect exhaustive.find_schedule(extended, demand) is none
+    return
+  }
+
+  @plant = extended
+  kept = no_worse_than(@plant, @hoist.planned_moves())
+  expect kept.protected.has(rack) and kept.protected.has_all(demand.protected)
+  expect kept.completed.has_all(demand.completed)
+  expect kept.lift_by.all((id, time) => time <= demand.lift_by[id])
+}
+
+test "an extra costs no rack anything, and is given if any schedule allows" (seed: Int) {
+  for index in 0..shifts_per_seed {
+    var shift = Shift.new(random.stream(seed, index), margin: 0, has_changes: index % 2 == 0)
+    while not shift.plant.loads.is_empty() {
+      soaking = shift.plant.loads.keys().filter(rack => shift.plant.is_soaking_well(rack))
+      if not shift.is_upset and shift.rng.chance(0.3) and shift.rng.choice(soaking) is some(rack) {
+        shift.ask_and_judge_extra(rack, u32(shift.rng.between(1, 8)))
+      }
+
+      shift.follow(shift.hoist.next(shift.plant.now))
+    }
+  }
+}

@@ -81,6 +81,10 @@ class Scheduler {
     checked(hoist_Scheduler_bath_refilled(&handle_, now, bath));
   }
 
+  void extend_soak(Time now, RackId rack, Time extra) {
+    checked(hoist_Scheduler_extend_soak(&handle_, now, rack, extra));
+  }
+
   hoist_BathStatus bath_status(std::int64_t bath) const {
     return checked(hoist_Scheduler_bath_status(&handle_, bath)).ok;
   }

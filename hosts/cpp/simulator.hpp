@@ -31,6 +31,7 @@ struct Delay {
 
 struct Totals {
   int completed = 0, rinsed = 0, unrinsed = 0, overstays = 0;
+  int extras_given = 0, extras_refused = 0;
   std::size_t most_inside = 0;
   Time finished_at = 0;
   std::chrono::duration<double, std::milli> slowest_decision{};
@@ -43,6 +44,8 @@ class Simulator {
   // How long after it's handed a bath it reports the refill.
   Time refill_time = 0;
   std::function<Delay(const hoist_Move&)> delay_of = [](const hoist_Move&) { return Delay{}; };
+  // How much extra it asks for, if any, as soon as this move has set a rack down in a bath.
+  std::function<Time(const hoist_Move&)> extra_after = [](const hoist_Move&) { return Time{0}; };
   std::function<void(const Event&)> on_event = [](const Event&) {};
   // This is given the move with the times at which it really happened.
   std::function<void(const hoist_Move&, const hoist_Report&)> on_move = [](auto&, auto&) {};
@@ -103,9 +106,27 @@ class Simulator {
   hoist_Instruction timed_next() {
     auto began = std::chrono::steady_clock::now();
     hoist_Instruction instruction = scheduler_.next(now_);
+    note_decision(began);
+    return instruction;
+  }
+
+  void note_decision(std::chrono::steady_clock::time_point began) {
     decltype(totals_.slowest_decision) took = std::chrono::steady_clock::now() - began;
     totals_.slowest_decision = std::max(totals_.slowest_decision, took);
-    return instruction;
+  }
+
+  void ask_for_extra(Occupant& occupant, Time extra) {
+    auto began = std::chrono::steady_clock::now();
+    try {
+      scheduler_.extend_soak(now_, occupant.rack, extra);
+      require(occupant.step.has_value(), "a rescue's rinse was given an extra");
+      occupant.step->min_soak += extra;
+      occupant.step->max_soak += extra;
+      ++totals_.extras_given;
+    } catch (const std::invalid_argument&) {
+      ++totals_.extras_refused;
+    }
+    note_decision(began);
   }
 
   // Moves the clock on, and reports the events on the way.
@@ -183,6 +204,8 @@ class Simulator {
     require(overstay <= 0 || report.overstay.value.length == overstay, "an overstay is inexact");
     count(report);
     on_move(move, report);
+    if (move.to.kind != hoist_Place_bath) return;
+    if (Time extra = extra_after(move)) ask_for_extra(occupants_.at(move.to.bath), extra);
   }
 
   Lift lift(const hoist_Move& move) {

@@ -318,6 +318,36 @@ void a_long_backlog_that_has_to_wait_is_passed_over_quickly() {
   CHECK(next.kind == hoist_Instruction_go && next.go.rack == -1);
 }
 
+void a_soak_can_be_extended() {
+  hoist::Scheduler scheduler(small_line, no_margin);
+  scheduler.arrive(0, 7, {{1, 20'000, 25'000}, {hoist_water, 10'000, 60'000}});
+  CHECK(scheduler.next(0).go.down_at == 3000);
+  CHECK(refusal([&] { scheduler.extend_soak(1000, 7, 5000); }) ==
+        "a soak can't be extended while a move is under way");
+  CHECK(!scheduler.move_done(3000, 0).overstay.is_some);
+  CHECK(refusal([&] { scheduler.extend_soak(4000, 7, -1); }) == "an extra can't be negative");
+  CHECK(refusal([&] { scheduler.extend_soak(4000, 7, INT64_MAX); }) ==
+        "that extra would make a limit larger than a recipe can have");
+
+  scheduler.extend_soak(4000, 7, 5000);
+  CHECK(scheduler.next(4000).wait_until == 28'000);
+  CHECK(scheduler.overstays(33'000).empty() && scheduler.overstays(33'001).at(0).length == 1);
+}
+
+void extras_cost_no_rack_and_are_quick_on_a_long_line() {
+  std::mt19937 random(6);
+  hoist::Simulator simulator(long_line(), foundry::policy, backlog(60, long_recipes(random)));
+  simulator.delay_of = [](const hoist_Move&) { return hoist::Delay{.lift = 900}; };
+  simulator.extra_after = [&](const hoist_Move&) {
+    return random() % 4 ? 0 : hoist::Time{foundry::second} << random() % 11;
+  };
+
+  hoist::Totals totals = simulator.run();
+  CHECK(totals.completed == 60 && totals.overstays == 0 && totals.most_inside >= 10);
+  CHECK(totals.extras_given > totals.extras_refused && totals.extras_refused > 0);
+  CHECK(totals.slowest_decision < std::chrono::seconds(1));
+}
+
 }  // namespace
 
 int main() {
@@ -335,5 +365,7 @@ int main() {
   changes_cost_no_rack_even_with_late_lifts();
   decisions_with_changes_and_faults_are_quick_on_a_long_line();
   a_long_backlog_that_has_to_wait_is_passed_over_quickly();
+  a_soak_can_be_extended();
+  extras_cost_no_rack_and_are_quick_on_a_long_line();
   std::puts("The C++ tests passed.");
 }

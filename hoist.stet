@@ -7,6 +7,10 @@
 import ./line/change_rules {
   has_water_to_admit, is_counted, is_handed_over, is_ready, keeps_asked_times, keeps_lives,
 }
+import ./line/extra_rules {
+  has_room_for, has_same_promises, is_extended, is_lifted_in_time, is_no_worse, is_promised,
+  keeps_promise,
+}
 import ./line/fill { Fill }
 import ./line/layout { BadLayout, Layout, Millis }
 import ./line/line { Line, Report }
@@ -120,6 +124,10 @@ pub type Scheduler {
     @line.racks == old @line.racks
   }
   claim every pub method except [next, move_done, bath_failed] { @line.trip == old @line.trip }
+  // Only a move, a fault or a delay ends the promise of an extra.
+  claim every pub method except [next, move_done, bath_failed, extend_soak] {
+    @line.promised_soaks == old @line.promised_soaks
+  }
   // So a failure or a repair is never a refill.
   claim every pub method except [next, move_done, request_change, cancel_change, bath_refilled] {
     @line.fills == old @line.fills
@@ -273,6 +281,9 @@ export fn Scheduler.next(edit self, now: Int) -> Instruction fails Problem {
     @line.racks == old @line.racks
   }
 
+  // An extra's promise stands, unless this is asked later than the margin allows.
+  claim if now <= old @ask_at + @policy.margin { @line.promised_soaks == old @line.promised_soaks }
+
   @check_time(now)
   @line.set_clock(now)
   if @line.trip is not none { return :busy }
@@ -348,9 +359,10 @@ spec fn Scheduler.has_taken_from(self, waiting: [Rack]) -> Bool {
   }
 }
 
-// The move is under way. The robot can reach its lift, and its bath works, is empty and isn't
-// handed over. If it admits a rack, then it's the start of a safe plan for that rack and all those
-// inside, within the fills' lives, and the working water isn't all due or handed over.
+// The move is under way. The robot can reach its lift, which breaks no promise of an extra, and its
+// bath works, is empty and isn't handed over. If it admits a rack, then it's the start of a safe
+// plan for that rack and all those inside, within the fills' lives, and the working water isn't all
+// due or handed over.
 spec fn Scheduler.has_issued(self, move: Move) -> Bool {
   trip = @line.trip else return false
   trip.move == move
@@ -359,6 +371,7 @@ spec fn Scheduler.has_issued(self, move: Move) -> Bool {
     and trip.rack.id == move.rack
     and trip.rack.place == move.from
     and move.lift_at >= @line.now + @line.layout.travel_time(@line.robot, move.from)
+    and keeps_promise(@line.promised_soaks, move)
     and (every rack in @line.racks { rack.place != move.to })
     and (if move.to is :bath(bath) { @line.is_working.get(bath) == true } else { move.to is :exit })
     and not is_handed_over(@line.fills, move.to)
@@ -456,6 +469,14 @@ export fn Scheduler.move_done(edit self, now: Int, lifted_at: Int) -> Report fai
   // A move upsets the plan if it didn't keep to its times, and not otherwise.
   claim if succeeds and old @line.trip is some(was) {
     @is_upset == (old @is_upset or lifted_at != was.move.lift_at or now != was.move.down_at)
+  }
+
+  // The other racks' promises stand, if the caller and the robot together were within the margin.
+  claim if succeeds and old @line.trip is some(was) {
+    spare = @policy.margin - max(0, was.started_at - old @ask_at)
+    lifted_at > was.move.lift_at + spare
+      or now > was.move.down_at + spare
+      or has_same_promises(@line.promised_soaks, old @line.promised_soaks, was.rack.id)
   }
 
   // The rack is either reported as gone, or joins the others, which are left as they were.
@@ -587,6 +608,52 @@ export fn Scheduler.bath_refilled(edit self, now: Int, bath: Int) fails Problem 
 // Adds `extra` to both limits of the soak that a rack is in now, and puts moves off as needed. It's
 // refused if that would put any rack at risk. Call `next` afterward, since a wait may end sooner.
 export fn Scheduler.extend_soak(edit self, now: Int, id: RackId, extra: Int) fails Problem {
+  spec could_ask = old @line.now <= now <= max_time
+    and extra >= 0
+    and old @line.trip is none
+    and any rack in old @line.racks { rack.id == id and has_room_for(rack, extra) }
+
+  claim if succeeds {
+    could_ask and @line.now == now and is_extended(@line.racks, old @line.racks, id, extra)
+  } else {
+    identical(self, old self)
+  }
+
+  claim if could_ask and extra == 0 {
+    succeeds
+      and (@plan.moves, @is_upset, @ask_at) == old (@plan.moves, @is_upset, @ask_at)
+      and @line.promised_soaks == old @line.promised_soaks
+  }
+
+  // It never wipes out an overstay, or keeps a harmed rack from its rescue. Any other rack is only
+  // refused for want of a plan.
+  claim if could_ask and extra > 0 {
+    every rack in old @line.racks {
+      is_harmed = rack.is_off_recipe or rack.has_bath_failed or not is_exact(none, rack, now)
+      rack.id != id or if is_harmed { fails :rack_harmed } else { succeeds or fails :no_plan }
+    }
+  }
+
+  // There's a new plan for every rack, which lifts this one within its new limits.
+  claim if succeeds and extra > 0 {
+    is_way_out(@line, @line.racks, @plan.moves)
+      and keeps_lives(@line.fills, @line.racks, @plan.moves)
+      and (every move in @plan.moves { keeps_promise(@line.promised_soaks, move) })
+      and every rack in @line.racks {
+        rack.id != id
+          or (is_promised(@line.promised_soaks, rack) and is_lifted_in_time(rack, @plan.moves))
+      }
+  }
+
+  // No rack pays for it. After an upset, the plan that it's measured against can't be named here.
+  claim if succeeds and extra > 0 and (old self).stands_at(now) {
+    is_no_worse(@line.racks, old @plan.moves, @plan.moves)
+  }
+
+  claim if now <= old @ask_at + @policy.margin {
+    has_same_promises(@line.promised_soaks, old @line.promised_soaks, id)
+  }
+
   @check_time(now)
   if extra < 0 { fail :negative_extra }
   if @line.trip is not none { fail :move_under_way }

@@ -2,6 +2,7 @@
 // needs no search, and is proved to work however things stand.
 
 import ../line/change_rules { keeps_lives }
+import ../line/extra_rules { keeps_promise }
 import ../line/layout { Place, water }
 import ../line/line { Line }
 import ../line/rack { Move, Rack, Stage }
@@ -13,6 +14,7 @@ import ./way_out_rules as rules
 pub fn evacuate(line: Line) -> List<Move> {
   claim rules.is_way_out(line, line.racks, result)
   claim keeps_lives(line.fills, line.racks, result)
+  claim every move in result { keeps_promise(line.promised_soaks, move) }
   claim terminates
   claim never panics except [later]
 
@@ -23,6 +25,7 @@ pub fn evacuate(line: Line) -> List<Move> {
     invariant are_apart(line, racks)
     invariant if moves.last() is some(last) { line.layout.has(last.to) }
     invariant every move in moves { move.to is :exit or rules.is_working_water(line, move.to) }
+    invariant every move in moves { keeps_promise(line.promised_soaks, move) }
     decreases moves_left(line, racks)
 
     move = next_move(line, racks[index], moves.last())

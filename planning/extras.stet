@@ -1,17 +1,52 @@
 // Fits a longer soak among the robot's commitments, if that costs no rack anything.
 
+import ../line/change_rules { keeps_lives }
+import ../line/extra_rules { is_lifted_in_time, is_no_worse, keeps_promise }
 import ../line/layout { Millis }
 import ../line/line { Line }
 import ../line/rack { Move, Rack, RackId }
 import ./policy { Policy }
 import ./recovery { Plan }
 import ./routes
+import ./safety
+import ./safety_rules { has_exit }
 import ./search { Goal, Request }
+import ./way_out_rules { is_way_out }
 
 // Returns a plan for `after`, which is `before` with an extra for `racks[index]`. It does as much
 // for each rack as the planned moves did, and keeps as much of the margin, or all of it if that's
 // needed. The robot has to be idle.
 pub fn plan_with(
+  before: Line,
+  after: Line,
+  index: Size,
+  planned: [Move],
+  policy: Policy,
+  needs_whole_margin: Bool,
+) -> Plan? {
+  claim if result is some(plan) {
+    is_way_out(after, after.racks, plan.moves)
+      and keeps_lives(after.fills, after.racks, plan.moves)
+      and (every move in plan.moves { keeps_promise(after.promised_soaks, move) })
+      and is_no_worse(after.racks, planned, plan.moves)
+      and after.racks.get(index) is some(rack)
+      and is_lifted_in_time(rack, plan.moves)
+  }
+
+  claim if result is some(plan) {
+    every rack in after.racks { has_exit(plan.moves, rack.id) }
+  }
+
+  plan = try best_plan(before, after, index, planned, policy, needs_whole_margin)
+
+  // Only a bug in the search fails these. A refusal does less harm than a panic would.
+  if not recovery.is_sound(after, plan.moves) { return none }
+  if not safety.is_no_worse(after.racks, after.racks[index].id, planned, plan.moves) { return none }
+  proof way_out_rules.only_moves_reach_the_exit(after.racks, plan.moves)
+  plan
+}
+
+fn best_plan(
   before: Line,
   after: Line,
   index: Size,

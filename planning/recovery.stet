@@ -3,6 +3,7 @@
 // it can of the margin.
 
 import ../line/change_rules { keeps_lives }
+import ../line/extra_rules { keeps_promise }
 import ../line/layout { Millis }
 import ../line/line { Line }
 import ../line/rack { Move, Rack, RackId }
@@ -35,20 +36,29 @@ fn Plan.care_of(self, rack: Rack) -> Care { @reduced.get(rack.id) else :full }
 pub fn replan(line: Line, previous: Plan, policy: Policy) -> Plan {
   claim is_way_out(line, line.racks, result.moves)
   claim keeps_lives(line.fills, line.racks, result.moves)
+  claim every move in result.moves { keeps_promise(line.promised_soaks, move) }
   claim every rack in line.racks { has_exit(result.moves, rack.id) } by {
     way_out_rules.only_moves_reach_the_exit(line.racks, result.moves)
   }
 
-  if best_plan(line, previous, policy) is some(plan)
-      and way_out.is_way_out(line, plan.moves)
-      and safety.keeps_lives(line, line.racks, plan.moves)
-      and plan.moves.all(move => line.keeps_promise(move)) {
-    return plan
-  }
+  if best_plan(line, previous, policy) is some(plan) and is_sound(line, plan.moves) { return plan }
 
   // Only a bug in the search leads here. A panic would abort the caller with racks still in acid.
   reduced = Map.of(line.racks, rack => (rack.id, Care.salvage))
   Plan { moves: evacuation.evacuate(line), reduced }
+}
+
+// The checks that any new plan for the racks inside has to pass.
+pub fn is_sound(line: Line, moves: [Move]) -> Bool {
+  claim if result {
+    is_way_out(line, line.racks, moves)
+      and keeps_lives(line.fills, line.racks, moves)
+      and every move in moves { keeps_promise(line.promised_soaks, move) }
+  }
+
+  way_out.is_way_out(line, moves)
+    and safety.keeps_lives(line, line.racks, moves)
+    and moves.all(move => line.keeps_promise(move))
 }
 
 fn best_plan(line: Line, previous: Plan, policy: Policy) -> Plan? {

@@ -2,9 +2,10 @@
 // search, which can therefore be changed freely.
 
 import ../line/change_rules
+import ../line/extra_rules
 import ../line/layout { Place }
 import ../line/line { Line }
-import ../line/rack { Move, Rack, Stage }
+import ../line/rack { Move, Rack, RackId, Stage }
 import ./safety_rules as rules
 
 // Returns whether the moves take each of the racks through the rest of its recipe to the exit.
@@ -133,4 +134,25 @@ pub fn keeps_asked_times(line: Line, planned: [Move], moves: [Move]) -> Bool {
         and was.lift_at >= move.lift_at
     })
   })
+}
+
+// Returns whether the moves cost no rack its recipe, and add to no overstay, compared with the
+// planned ones. The rack that's been given an extra may not overstay at all.
+pub fn is_no_worse(racks: [Rack], extended: RackId, planned: [Move], moves: [Move]) -> Bool {
+  claim if result {
+    extra_rules.is_no_worse(racks, planned, moves) and every rack in racks {
+      rack.id != extended or extra_rules.is_lifted_in_time(rack, moves)
+    }
+  }
+
+  racks.all(rack => {
+    if completes(planned, rack) and not completes(moves, rack) { return false }
+    lift_at = moves[rack.next_move_in(moves)].lift_at
+    rack.overstay_at(lift_at) is none
+      or (rack.id != extended and lift_at <= planned[rack.next_move_in(planned)].lift_at)
+  })
+}
+
+fn completes(moves: [Move], rack: Rack) -> Bool {
+  moves.any(move => move.rack == rack.id and move.stage is :done)
 }

@@ -148,6 +148,7 @@ fn Shift.perhaps_extend(edit self) {
   expect @plant.rehearse(moves)[first].overstay is none
     and not @plant.cuts_extra_short(moves[first])
   if @luck.is_slow() { @expect_margin(moves) }
+  @wait_to_ask(@plant.now)
 }
 
 fn Shift.refill(edit self, bath: Size) {
@@ -275,7 +276,7 @@ fn Shift.run(edit self, racks: Size) {
       :wait_until(time) => {
         expect time > @plant.now
         if @luck.is_slow() { @expect_margin(@hoist.planned_moves()) }
-        is_cut_short = @has_changes and @rng.chance(0.2)
+        is_cut_short = (@has_changes or @has_extras) and @rng.chance(0.2)
         if is_cut_short { @pass_time(@rng.between(@plant.now, time)) } else { @wait_to_ask(time) }
       }
       :hand_over(bath) => {
@@ -365,5 +366,5 @@ test "delays within the margin never cut an extra short, however close the limit
 }
 
 test "a new plan doesn't cut an extra short for a rack that a small delay harmed" {
-  run_tight_shift(11)
+  run_tight_shift(-1)
 }

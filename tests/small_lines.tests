@@ -476,3 +476,50 @@ test "an extra costs no rack anything, and is given if any schedule allows" (see
     }
   }
 }
+
+// Returns the most margin with which any schedule completes all of the racks inside.
+fn best_margin(plant: Plant) -> u32? {
+  inside = plant.loads.keys().filter(rack => plant.loads[rack].place is not :entry)
+  margins: List<u32> = [4, 2, 1, 0]
+  margins.first_where(
+    margin => schedule_for(with_delays(plant, margin), inside, inside) is not none
+  )
+}
+
+// Asks for an extra while the plan is upset, and expects it to be given just if it costs no margin.
+fn Shift.ask_and_judge_extra_margin(edit self, rack: Int, extra: u32) {
+  margin = best_margin(@plant) else return
+  var extended = copy @plant
+  extended.extend_soak(rack, extra)
+
+  @hoist.bath_repaired(@plant.now, 0)
+  @hoist.extend_soak(@plant.now, rack, extra) catch :no_plan {
+    // If the caller may be late, the extra may need the whole margin.
+    needed = if @is_upset { 4 } else { margin }
+    expect not (best_margin(extended) is some(left) and left >= needed)
+    return
+  }
+
+  @plant = extended
+  moves = @hoist.planned_moves()
+  expect moves.all(move => move.stage is :step(_) | :done)
+  expect with_delays(@plant, margin)
+      .rehearse(moves.map(move => Move { ..move, down_at: move.down_at + margin }))
+    == @plant.rehearse(moves)
+}
+
+test "an extra keeps as much of the margin as a new plan would have had without it" (seed: Int) {
+  for index in 0..shifts_per_seed {
+    var shift = Shift.new(random.stream(seed, index), margin: 4, min_slack: 8)
+    while not shift.plant.loads.is_empty() {
+      soaking = shift.plant.loads.keys().filter(rack => shift.plant.is_soaking_well(rack))
+      if not shift.plant.failed.has(0)
+          and shift.rng.chance(0.3)
+          and shift.rng.choice(soaking) is some(rack) {
+        shift.ask_and_judge_extra_margin(rack, u32(shift.rng.between(1, 8)))
+      }
+
+      shift.follow(shift.hoist.next(shift.plant.now))
+    }
+  }
+}

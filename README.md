@@ -3,7 +3,8 @@
 A library for C++ that directs one robot carrying wafer racks through timed baths. It admits a rack
 only when every rack inside can still be lifted on time. When a bath fails or a move runs late, it
 replans, sends endangered racks to rinse water, and reports any overstay to the millisecond. It also
-hands baths over to be drained and refilled, without losing racks.
+hands baths over to be drained and refilled, without losing racks, and lets you leave a rack in its
+bath a little longer.
 
 ## Build it, and run the demo
 
@@ -119,11 +120,43 @@ report that it's ready:
   fails, racks leave unrinsed, as when none works.
 - A refill doesn't repair a bath, and a repair doesn't refill it.
 
+## Leaving a rack in longer
+
+`extend_soak` adds an extra to both limits of the soak that a rack is in now. In the example above,
+rack 7 is down in the acid at 8 s, and you're told to wait until 54 s. If at 30 s you want it to
+have 10 s more:
+
+```cpp
+  now = 30'000;
+  try {
+    scheduler.extend_soak(now, 7, 10'000);
+  } catch (const std::invalid_argument& refusal) {
+    std::cout << "No extra: " << refusal.what() << "\n";
+  }
+```
+
+Then call `next`, as after any report. The soak is now 55 to 60 s, still timed from 8 s, and the rack
+is lifted at 63 s. Extras add up, and one of 0 alters nothing. The rack's later steps keep their
+limits, even in the same bath. Other moves are put off, or reordered if they can't wait. A bath
+that's due for a change waits too, even past its asked time.
+
+An extra is given in full, or else refused, and then nothing changes. It's refused:
+- for a bad time, a negative extra, or a limit that would pass 4,294,967,295 ms,
+- for a rack that isn't in a bath on a step of its recipe,
+- while a move is under way, so try again when that's done,
+- for a rack that's already harmed, such as one that's past its upper limit or whose bath has failed,
+- or if no plan is found that fits it in at no cost. It may not cost any rack its recipe, cause or
+  lengthen an overstay, hold up a rescue or use up the margin. A smaller one may fit.
+
+Once it's given, the soak is never cut short unless a bath then fails, or a move is late beyond the
+margin. That holds even if a rack has to overstay for it, as one may whose limits are less than twice
+the margin apart.
+
 ## Being late, and faults
 
-Asking late, after a wait, a handover or a completed move, counts as lateness of the move that
-follows. No rack comes to harm so long as no bath fails, each step's limits are at least twice the
-margin apart, and for each move these add up to no more than the margin:
+Asking late, after a wait, a handover, an extra or a completed move, counts as lateness of the move
+that follows. No rack comes to harm so long as no bath fails, each step's limits are at least twice
+the margin apart, and for each move these add up to no more than the margin:
 - how late you asked,
 - how late its lift then was,
 - and how much longer its carry took.
@@ -142,7 +175,8 @@ overstay that can't be prevented may grow a little, as NOTES.md says.
 If a rack can't be kept from overstaying outside water, another rack's rinse is cut short when that
 gets it lifted more than `rescue_rinse` sooner. The other rack is withdrawn, with enough water to be
 reported as rinsed. For a smaller gain, its recipe is kept. This never causes another overstay or
-cuts a soak outside water short, and `search_limit` applies here too.
+cuts a soak outside water short, and `search_limit` applies here too. A rinse that's been given an
+extra is only cut on the terms above.
 
 A rack that's already harmed when it's set down in water stays for at least `rescue_rinse`, even if
 its move was issued for a rinse in its recipe. Harmed means that it overstayed, was lifted early or
@@ -161,6 +195,13 @@ that no move is issued without passing, and that passing means the following.
   racks inside. It has no lift after a bath's asked time, except one that was already planned, and
   that isn't put off.
 - A wait for an admission ends in time for the next planned move.
+- An extra is only given with a plan for every rack inside, as after a failure below, that lifts its
+  rack within the new limits. That plan completes each rack that the old one did, and adds to the
+  overstay of no soak that's under way. If the old plan was upset or overdue, the comparison is with
+  a new one made without the extra, and that's only tested.
+- No move is issued that would lift a rack before the new minimum that an extra gave it, unless a
+  bath has since failed, or a move or a call has been late beyond the margin. When a call was due is
+  only tested.
 
 **Proved,** for calls that return. Here a bath that's handed over doesn't count as working.
 - After a failure, a repair, a refill, a move that missed its times or an ask that's too late for
@@ -174,8 +215,8 @@ that no move is issued without passing, and that passing means the following.
   time, which gives up their recipes and may let them overstay. Working out those moves always ends,
   and can only panic if they'd run millions of years past `max_time`.
 - `next` is only busy during a move, and only idle when the baths are empty. It never waits past the
-  time to set off for the next planned move. Until something upsets a plan or a rack is admitted, it
-  issues that plan's moves in order.
+  time to set off for the next planned move. Until something upsets a plan, a rack is admitted or an
+  extra is given, it issues that plan's moves in order.
 - `move_done` reports an overstay exactly when the lift is past the step's limit, with its exact
   length. It times the rack's next soak from the reported set-down. `overstays` lists just the racks
   that are past their limits, with exact lengths, leaving out one whose move is under way.
@@ -186,9 +227,9 @@ that no move is issued without passing, and that passing means the following.
 - Any other is called rinsed exactly if it comes from water that didn't fail, after `rescue_rinse`
   there, or after its step's minimum if it went in unharmed. A rack that's already harmed when it's
   set down in water can't overstay there, even if the move was issued for its recipe's rinse.
-- No rack is lost. One that arrives keeps its recipe, and waits until it's admitted. It then stays
-  on record, with a move to the exit in the plan or under way, until `move_done` says that it has
-  left.
+- No rack is lost. One that arrives keeps its recipe, apart from its extras, and waits until it's
+  admitted. It then stays on record, with a move to the exit in the plan or under way, until
+  `move_done` says that it has left.
 - A fill counts a rack when it's first set down there, and again only if it has left the line since.
   Only `bath_refilled` clears a count, and `bath_status` gives it as it stands.
 - A bath is only handed over when it's due, empty and not in the plan, and the last working water
@@ -199,6 +240,9 @@ that no move is issued without passing, and that passing means the following.
 - Asking, canceling and refilling are refused exactly for a bad time, an unknown bath, or a bath
   that is handed over (for a refill, one that isn't), and then change nothing. Asking and canceling
   leave the plan as it is. A refill never repairs a bath, and a repair never refills one.
+- An extra adds to both limits of that one soak, and changes nothing else about any rack. One that's
+  refused changes nothing, and one of 0 only moves the clock. It's refused in each of the first four
+  cases above, except that a harmed rack may be given 0, and otherwise only for want of a plan.
 - Travel and carry times follow from the positions and speeds, rounded up to a millisecond.
 
 The proofs stop at the search. It isn't proved to end, and its indexes and sums are checked as it
@@ -216,17 +260,23 @@ no `search_limit`:
   this and for their rescues, and only with schedules that rescue no other unharmed rack.
 - A new plan keeps the whole margin if any schedule does, or else half, or a quarter. This is only
   compared for plans that have no overstay and give up no unharmed rack.
+- An extra is given if any schedule fits it in at no cost, and none holds up a rescue. This is only
+  compared with a margin of 0, and while the plan hasn't just been upset. Refusals are only compared
+  when the plan completes every unharmed rack.
+- An extra keeps as much margin as any schedule had without it, and is given if it can, unless the
+  caller may be late. This is only compared when every rack inside can be completed.
 
-The first two are also compared on lines with lives and changes.
+The first two, and the first on extras, are also compared on lines with lives and changes.
 
-With a `search_limit`, the search can miss a plan that would have admitted a rack sooner, rescued
-fewer, kept more margin, or avoided or shortened an overstay after a fault.
+With a `search_limit`, the search can miss a plan that would have admitted a rack sooner, fitted an
+extra in, rescued fewer, kept more margin, or avoided or shortened an overstay after a fault.
 
 **Only tested,** by examples, against a separate model of the plant on random lines, and by the C++
 simulator:
 - That every rack gets in and out, and that lateness within the margin, yours or the robot's, harms
   none, on the terms above. The plans are tried with each move late by the whole margin.
 - That on those terms, changes cost no rack its recipe, however long they take.
+- That on those terms, extras cost no rack its recipe, and their plans keep the whole margin.
 - Which racks have to wait for a refill, and that the rack in turn is admitted at once to an empty
   line, whatever the `search_limit`.
 - That a rack whose fill went to another goes as far as it can. Only examples test this.
@@ -237,7 +287,8 @@ simulator:
 
 On the demo's 8 baths, a decision took up to about 1 ms. On 40 baths with 17 racks inside, it took
 up to 10 ms, or about 130 ms after a fault, with or without changes. Passing over 100,000 waiting
-racks that can't meet the asked times took about 370 ms.
+racks that can't meet the asked times took about 370 ms. On the 40 baths, giving or refusing an extra
+took up to 10 ms, or about 80 ms after a fault.
 
 ## Where things are
 
@@ -245,7 +296,7 @@ racks that can't meet the asked times took about 370 ms.
 |-|-|
 | hoist.stet | The calls that C++ makes |
 | line/ | The layout, the racks, the fills, and what has happened to them |
-| planning/ | The search, admission, recovery, the cutting of rinses, handovers, the evacuation, and the checks of their plans |
+| planning/ | The search, admission, recovery, the cutting of rinses, handovers, extras, the evacuation, and the checks of their plans |
 | tests/ | The model of the plant, random shifts on it, and the exhaustive search |
 | hosts/cpp/ | The C++ class, the simulator, the demo and their tests, which test/hosts.sh runs |
 | NOTES.md | Open questions, and the rules that the spec leaves out |

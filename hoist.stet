@@ -281,8 +281,10 @@ export fn Scheduler.next(edit self, now: Int) -> Instruction fails Problem {
     @line.racks == old @line.racks
   }
 
-  // An extra's promise stands, unless this is asked later than the margin allows.
-  claim if now <= old @ask_at + @policy.margin { @line.promised_soaks == old @line.promised_soaks }
+  // An extra's promise stands, unless the free robot is asked for later than the margin allows.
+  claim if old @line.trip is not none or now <= old @ask_at + @policy.margin {
+    @line.promised_soaks == old @line.promised_soaks
+  }
 
   @check_time(now)
   @line.set_clock(now)

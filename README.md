@@ -195,13 +195,18 @@ that no move is issued without passing, and that passing means the following.
   racks inside. It has no lift after a bath's asked time, except one that was already planned, and
   that isn't put off.
 - A wait for an admission ends in time for the next planned move.
-- An extra is only given with a plan for every rack inside, as after a failure below, that lifts its
-  rack within the new limits. That plan completes each rack that the old one did, and adds to the
-  overstay of no soak that's under way. If the old plan was upset or overdue, the comparison is with
-  a new one made without the extra, and that's only tested.
+- An extra is only given with a plan that takes every rack out, and lifts its own rack within the
+  new limits. That plan completes each rack that the old one did, and adds to the overstay of no soak
+  that's under way. If a fault or a delay had already put the old plan out of date, that comparison
+  is only tested.
 - No move is issued that would lift a rack before the new minimum that an extra gave it, unless a
-  bath has since failed, or a move or a call has been late beyond the margin. When a call was due is
-  only tested.
+  bath has since failed, or a move or a call has been late beyond the margin. Working out how late a
+  call was is only tested.
+
+An extra's cost to the racks is only checked, or compared with the exhaustive search below, in the
+plan that it's given with. After a fault or a long delay, `next` may replace that plan at once. The
+extra can then cost a rack its recipe, lengthen an overstay or hold up a rescue. That's a known bug,
+and REVIEWS.md has examples.
 
 **Proved,** for calls that return. Here a bath that's handed over doesn't count as working.
 - After a failure, a repair, a refill, a move that missed its times or an ask that's too late for
@@ -220,8 +225,8 @@ that no move is issued without passing, and that passing means the following.
 - `move_done` reports an overstay exactly when the lift is past the step's limit, with its exact
   length. It times the rack's next soak from the reported set-down. `overstays` lists just the racks
   that are past their limits, with exact lengths, leaving out one whose move is under way.
-- A bath is out of use from `bath_failed` until `bath_repaired`. A rack that's in it meanwhile is
-  marked, even if its move had been issued, unless its lift had begun.
+- A bath is out of use from `bath_failed` until `bath_repaired`. A rack that's in it meanwhile
+  counts as harmed, even if its move had been issued, unless its lift had begun.
 - A rack that reaches the exit is called completed exactly if it was never diverted, and each of its
   soaks was within its limits, in a bath that didn't fail.
 - Any other is called rinsed exactly if it comes from water that didn't fail, after `rescue_rinse`
@@ -240,9 +245,11 @@ that no move is issued without passing, and that passing means the following.
 - Asking, canceling and refilling are refused exactly for a bad time, an unknown bath, or a bath
   that is handed over (for a refill, one that isn't), and then change nothing. Asking and canceling
   leave the plan as it is. A refill never repairs a bath, and a repair never refills one.
-- An extra adds to both limits of that one soak, and changes nothing else about any rack. One that's
-  refused changes nothing, and one of 0 only moves the clock. It's refused in each of the first four
-  cases above, except that a harmed rack may be given 0, and otherwise only for want of a plan.
+- An extra adds to both limits of that one soak, and to no other. The soak is still timed from its
+  set-down. An extra that's refused changes nothing, and one of 0 only moves the clock.
+- An extra is refused for a bad time or amount, during a move, or for a rack that isn't on a step of
+  its recipe. One above 0 is refused for a harmed rack too. The only other refusal is that no plan
+  was found. That a plan is found when there is one is only tested.
 - Travel and carry times follow from the positions and speeds, rounded up to a millisecond.
 
 The proofs stop at the search. It isn't proved to end, and its indexes and sums are checked as it

@@ -76,3 +76,73 @@ README.md or NOTES.md allows each of these, but they could hurt.
   allowed for that runs from each new plan. The baths are A, B, water. Rack 1 needs B 60–65, rack 2 A
   110–130, and rack 3 water 100–400. Bath 1 fails at 50000, and rack 1 is to overstay by 64000.
   Reporting at 110000 that bath 0 is repaired, though it never failed, makes that 75500.
+
+## 2027-01-09, a second review, of 81ddf3b
+
+One new bug was found. The two above are still open, since no code has changed.
+
+### What was tried
+A new C++ caller, with its own model of the plant, looked where the first review didn't. It gave no
+extras.
+- How soon an endangered rack is lifted, in about 450,000 shifts with failures, jams, repairs and
+  refills. At each wait, it looked for a rescue that would have put off no other rack's move. That
+  found the bug.
+- About 1.4 million shifts on odd lines: baths in any order along the rail or at one spot, moves that
+  take no time, extreme speeds, margins and rinses, and a `search_limit` as low as 0. No move was
+  impossible, no report was wrong, no rack was stuck and nothing aborted. In the 500,000 with no
+  fault and lateness within the margin, every rack was completed.
+- Jams of up to 10 minutes on 12 to 80 baths. The slowest call took 180 ms.
+- Calling `next` every second, and repeating `bath_failed` each time. From the same state, neither
+  cost a recipe or added an overstay.
+- The C++ class, with extreme arguments, passed between threads, and with four schedulers at once that
+  each took 250,000 racks. Memory didn't grow, and valgrind found nothing in a shorter run.
+
+The cases below are set up as in the first review.
+
+### Bug 3: an endangered rack is left in acid while rinse water stands empty and the robot waits
+SPEC.md says that the library "sends endangered racks to rinse water". NOTES.md lets such a rack wait
+for another's recipe, limits or margin, but in these cases no rack gains by the wait. It's mostly seen
+when a water is repaired or refilled while a rack awaits its rescue. Each case is the same with a
+`search_limit` of 4,000,000,000, and the first two are much the same with a margin of 0.
+
+**Overstays run on after a repair or a refill.** The baths are A, A, A, water, water. Bath 4 fails at
+0, before the racks arrive. Racks 1, 2 and 3 need A 100–105, 200–205 and 300–305, each followed by
+water 60–600. Rack 1's lift is issued for 108000, but the robot jams. Report it lifted at 348000 and
+down at 358000, and ask what's next. At 360000, report that bath 4 is repaired.
+- Right: rack 2 or 3 is taken to bath 4 at once. If the repair is reported at 350000, that's what
+  happens, and they overstay by 207500 and 25000.
+- Seen: the robot is told to wait until 418000, and bath 4 is never used. They overstay by 288000 and
+  96000. It's the same if bath 4 was handed over at 0, and is refilled at 360000.
+
+**A rack stays in a failed bath for five minutes more.** The baths are A, A, water, water. Bath 3
+fails at 0, before the racks arrive. Rack 1 needs A 60–65, then water 300–600. Rack 2 needs A 300–420,
+then water 60–600. Bath 1 fails at 50000, with rack 2 in it. Bath 3 is repaired at 70000.
+- Right: rack 2 is taken to bath 3 when the robot is free, at 77000, and rack 1 is still completed.
+  If the repair is reported at 49000, rack 2 is lifted at 50000.
+- Seen: the robot is told to wait from 77000 to 377000. Rack 2 is lifted at 388500, for bath 2.
+
+**One jam is enough, though that's rare.** The baths are A, A, water, water, A, A. Rack 1 needs A
+270–390, then water 90–690. Rack 2 needs A 240–360, then water 90–390. Rack 3 needs A 170–180, then
+water 240–840. Rack 3's lift is issued for 201500. Report it lifted at 361500 and down at 369500.
+- Right: bath 3 is empty and the robot is free at 439500, so rack 2 is lifted at about 442000. It
+  overstays by about 65000, and rack 1 still leaves on time.
+- Seen: the robot waits until 469000, and rack 2 is lifted at 485500, for bath 2. It overstays by
+  108000.
+
+### For the owner to decide
+README.md or NOTES.md allows each of these, but they could hurt.
+- **A good rack is given up for one that's already spoiled, and only in water.** The baths are water,
+  water. Rack 1 needs water 60–120, and rack 2 water 600–900. Bath 0 fails at 30000. Rack 2 is
+  withdrawn at 77500, so that rack 1 doesn't overstay in the failed water. Neither is completed.
+- **A rack in failed water is rescued ahead of one that's overstaying in acid.** The baths are water,
+  A, A, water. Rack 1 needs water 100–260. Racks 2 and 3 need A 100–105 and 30–35, each followed by
+  water 60–600. Rack 3's lift is issued for 59500, but begins at 159500 and is down at 167500. Bath 0
+  fails at 60000. Rack 1 gets the free water first, which leaves rack 2 in acid for about 80 s more.
+- **The usual `search_limit` can cost a recipe on a line of 10 or 12 baths.** After one failure or one
+  jam of up to a minute, 29 of about 23,000 shifts lost a rack that a limit of 300,000 completed from
+  the same state, and one of those had an overstay too. In the two that were timed, no call took over
+  4 ms with the higher limit. On the demo's 8 baths, the limit cost nothing in 60,000 shifts.
+- **A rack is given up as soon as its rinse has had its minimum, if its next bath is out.** The baths
+  are A, water, B. Rack 1 needs A 45–50, water 60–600, B 45–50 and water 60–600. Bath 2 fails at 20000,
+  and is repaired at 130000. The rack is withdrawn at 122000, though it could have waited in the water
+  until 661000, and no other rack needed that.

@@ -18,6 +18,10 @@ pub data Caller {
   moves: List<Move> = [],
   // The one rack that's expected to overstay, at its next move.
   overstaying: Int? = none,
+  // Whether any rack may overstay, for a test that looks at `overstays` itself.
+  allows_overstays: Bool = false,
+  // The length of each rack's overstay.
+  overstays: Map<Int, Int> = Map(),
   // The time, the bath and its count.
   handed: List<(Int, Int, Int)> = [],
   // The time, the rack, its outcome and its steps done.
@@ -25,7 +29,12 @@ pub data Caller {
 }
 
 // The baths and the exit are 500 mm apart. The racks are numbered from 1, and arrive at time 0.
-pub fn Caller.new(chemistries: [Chemistry], recipes: [List<Step>], lives: [u32] = []) -> Caller {
+pub fn Caller.new(
+  chemistries: [Chemistry],
+  recipes: [List<Step>],
+  lives: [u32] = [],
+  search_limit: u32 = usual_search_limit,
+) -> Caller {
   var baths = List<Bath>()
   for i, chemistry in chemistries { baths.push(Bath { chemistry, position: u32(500 * (i + 1)) }) }
 
@@ -37,8 +46,7 @@ pub fn Caller.new(chemistries: [Chemistry], recipes: [List<Step>], lives: [u32] 
     rescue_rinse: minute,
   }
 
-  var hoist =
-    Scheduler.with_lives(layout, lives, Policy { margin: 1000, search_limit: usual_search_limit })
+  var hoist = Scheduler.with_lives(layout, lives, Policy { margin: 1000, search_limit })
   for i, recipe in recipes { hoist.arrive(0, i + 1, recipe) }
   Caller { hoist }
 }
@@ -62,9 +70,28 @@ pub fn Caller.make(edit self, move: Move) {
   @moves.push(move)
   @now = move.down_at
   report = @hoist.move_done(@now, move.lift_at)
-  expect report.overstay?.rack == if move.rack == @overstaying { @overstaying } else { none }
-  if report.overstay is not none { @overstaying = none }
+  if not @allows_overstays {
+    expect report.overstay?.rack == if move.rack == @overstaying { @overstaying } else { none }
+  }
+
+  if report.overstay is some(it) {
+    @overstays[it.rack] = it.length
+    @overstaying = none
+  }
+
   if report.departure is some(it) { @left.push((@now, it.rack, it.outcome, it.steps_done)) }
+}
+
+// Does as it's told until a move is issued for this time, and returns it without making it.
+pub fn Caller.run_until_lift(edit self, lift_at: Int) -> Move {
+  loop {
+    match @hoist.next(@now) {
+      :go(move) if move.lift_at == lift_at => return move
+      :go(move) => @make(move)
+      :wait_until(time) => @now = time
+      :hand_over(_) | :idle | :busy => panic("a move is issued for that time")
+    }
+  }
 }
 
 pub fn Caller.finish(edit self) {

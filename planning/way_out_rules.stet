@@ -43,17 +43,19 @@ pub spec fn is_sound_move(line: Line, racks: [Rack], move: Move) -> Bool {
 }
 
 // Only an unharmed rack goes on with its recipe, and only from a soak that's within its limits. Any
-// other is taken to working water, and leaves once it's rinsed, unless no water works.
+// other is taken to working water, and leaves once it's rinsed, unless no water works. No rack is
+// withdrawn by a move that would complete it.
 pub spec fn is_right_move(line: Line, rack: Rack, move: Move) -> Bool {
   soak = move.lift_at - rack.since
-  goes_on = not rack.is_off_recipe
-    and not rack.has_bath_failed
-    and is_right_lift(rack, rack.stage, soak, move.stage)
+  is_unharmed = not rack.is_off_recipe and not rack.has_bath_failed
+  goes_on = is_unharmed and is_right_lift(rack, rack.stage, soak, move.stage)
   rack.place is :bath(_) and move.from == rack.place and match move.stage {
     :step(_) => goes_on and is_right_bath(line, rack, move.stage, move.to)
     :done => goes_on and move.to is :exit
     :rescue => is_working_water(line, move.to)
-    :withdrawn => move.to is :exit and (is_rinsed(line, rack, soak) or not has_working_water(line))
+    :withdrawn => move.to is :exit
+      and (is_rinsed(line, rack, soak) or not has_working_water(line))
+      and not (is_unharmed and is_right_lift(rack, rack.stage, soak, :done))
     :waiting => false
   }
 }

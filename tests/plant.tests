@@ -187,7 +187,13 @@ pub fn Plant.expect_possible(self, move: Move) {
   }
 
   // A rack that has come to harm goes no further with its recipe.
-  if load.is_spoiled or load.is_in_bad_bath { expect move.stage is :rescue | :withdrawn }
+  if load.is_spoiled or load.is_in_bad_bath {
+    expect move.stage is :rescue | :withdrawn
+  } else if move.stage is :withdrawn and next_step == load.recipe.size {
+    // One that has done all of it isn't withdrawn.
+    last = load.recipe[next_step - 1]
+    expect not last.min_soak <= move.lift_at - load.since <= last.max_soak
+  }
 }
 
 pub fn Plant.is_in_water(self, load: Load) -> Bool {

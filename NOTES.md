@@ -36,6 +36,7 @@
 14. If no bath fails and lateness is within the margin, a rack that was given an extra soaks for at
     least its new minimum.
 15. A refused call changes nothing.
+16. No rack is planned to be withdrawn by a move that would complete it, whatever the search limit.
 
 ## Other rules
 - A soak lasts from when the rack is set down until its lift begins. Either limit is allowed.

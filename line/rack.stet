@@ -50,6 +50,14 @@ pub fn Rack.stage_after(self, stage: Stage) -> Stage? {
   if next < @recipe.size { :step(next) } else { :done }
 }
 
+// Returns whether a soak between these times, at this stage, is the last that the recipe needs.
+pub fn Rack.is_finished_by(self, stage: Stage, since: Int, lift_at: Int) -> Bool {
+  :step(step) = stage else return false
+  @is_intact()
+    and step == @recipe.size - 1
+    and @recipe[step].min_soak <= i128(lift_at) - since <= @recipe[step].max_soak
+}
+
 // Returns the latest time at which the rack may be lifted, if its stay has a limit.
 pub fn Rack.deadline(self) -> Int? {
   :step(step) = @stage else return none

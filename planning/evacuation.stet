@@ -64,6 +64,7 @@ inline fn next_move(line: Line, rack: Rack, previous: Move?) -> Move {
   }
 
   if line.promised_soaks.get(rack.id) is some(time) { lift_at = max(lift_at, time) }
+  if to is :exit and rack.is_finished_by(rack.stage, rack.since, lift_at) { stage = :done }
   down_at = later(lift_at, line.layout.carry_time(rack.place, to))
   Move { rack: rack.id, from: rack.place, to, stage, lift_at, down_at }
 }

@@ -32,3 +32,10 @@ test "with no working water, the racks are unloaded at once" {
   line.fail_bath(2)
   expect routes(line) == [(1, :exit, 20), (2, :exit, 100)]
 }
+
+test "a rack whose recipe is done by the time of its move is completed" {
+  (max_soak, stage) = each((50, Stage.done), (49, Stage.withdrawn))
+  var line = Line.new(row([water]))
+  put(edit line, 1, [step(water, 5, u32(max_soak))], 0)
+  expect evacuate(line).map(move => (move.stage, move.lift_at)) == [(stage, 50)]
+}

@@ -98,7 +98,8 @@ fn best_plan(line: Line, previous: Plan, policy: Policy) -> Plan? {
     met = ideal.map(goal => goal_met(line, goal.rack, plan.moves))
   }
 
-  Plan.new(met, with_margin(line, previous, met, plan.moves, policy))
+  moves = with_margin(line, previous, met, plan.moves, policy)
+  Plan.new(ideal.map(goal => goal_met(line, goal.rack, moves)), moves)
 }
 
 // Racks that can still be completed come first, and of those, the ones with the most work in them.

@@ -276,12 +276,16 @@ fn Draft.remove_last(edit self) {
 fn Draft.moves(self) -> List<Move> {
   var moves = List<Move>()
   for i, choice in @chosen {
-    lift_at = @timetable.time_of(i + 1)
+    (rack, lift_at) = (@request.goals[choice.goal].rack, @timetable.time_of(i + 1))
+
+    // A rack that was to be withdrawn may have had to wait so long that its recipe is done.
+    since = @timetable.time_of(choice.from.since.event) + choice.from.since.offset
+    is_done = choice.leg.to is :exit and rack.is_finished_by(choice.from.stay.stage, since, lift_at)
     moves.push(Move {
-      rack: @request.goals[choice.goal].rack.id,
+      rack: rack.id,
       from: choice.from.stay.place,
       to: choice.leg.to,
-      stage: choice.leg.stage,
+      stage: if is_done { :done } else { choice.leg.stage },
       lift_at,
       down_at: lift_at + @carry_time(choice),
     })

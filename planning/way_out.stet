@@ -62,7 +62,9 @@ fn is_right_move(line: Line, rack: Rack, move: Move) -> Bool {
     :step(step) => goes_on and line.offers(move.to, rack.recipe[step].chemistry)
     :done => goes_on and move.to is :exit
     :rescue => line.offers(move.to, water)
-    :withdrawn => move.to is :exit and (is_rinsed(line, rack, soak) or find_water(line) is none)
+    :withdrawn => move.to is :exit
+      and (is_rinsed(line, rack, soak) or find_water(line) is none)
+      and not rack.is_finished_by(rack.stage, rack.since, move.lift_at)
     :waiting => false
   }
 }

@@ -55,7 +55,9 @@ pub spec fn is_right_move(line: Line, rack: Rack, move: Move) -> Bool {
     :rescue => is_working_water(line, move.to)
     :withdrawn => move.to is :exit
       and (is_rinsed(line, rack, soak) or not has_working_water(line))
-      and not (is_unharmed and is_right_lift(rack, rack.stage, soak, :done))
+      and not (is_unharmed
+        and rack.stage is :step(_)
+        and is_right_lift(rack, rack.stage, soak, :done))
     :waiting => false
   }
 }

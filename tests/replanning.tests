@@ -1,11 +1,11 @@
 // The plans that follow a fault or a long delay, with the robot and the policy of the README's
 // example.
 
-import ../line/layout { Chemistry, water }
+import ../line/layout { Chemistry, Place, water }
 import ../line/line { Outcome }
 import ../line/rack { Move, Step }
 import ../line/samples { acid, step }
-import ./caller { Caller }
+import ./caller { Caller, rinse }
 
 // The limits are in seconds.
 fn soak(chemistry: Chemistry, min_soak: u32, max_soak: u32) -> Step {
@@ -20,6 +20,68 @@ fn Caller.jam(edit self, issued_for: Int, lift_at: Int, down_at: Int) {
 
 // Returns the outcome of each rack that has left, in the order of their numbers.
 fn Caller.outcomes(self) -> List<Outcome> { @left.sorted_by(it => it.1).map(it => it.2) }
+
+// Returns when the rack was lifted for its rescue, and the bath that it was taken to.
+fn Caller.rescue(self, rack: Int) -> (Int, Place) {
+  move =
+    @moves.first_where(it => it.rack == rack and it.stage is :rescue) else panic("it was rescued")
+  (move.lift_at, move.to)
+}
+
+test "water that's repaired or refilled is used at once for a rack that's overstaying" {
+  is_refilled = each(false, true)
+  recipes: List<List<Step>> = [
+    [soak(acid, 100, 105), rinse],
+    [soak(acid, 200, 205), rinse],
+    [soak(acid, 300, 305), rinse],
+  ]
+
+  var caller = Caller.new([acid, acid, acid, water, water], recipes)
+  caller.allows_overstays = true
+  if is_refilled { caller.hoist.request_change(0, 4, 0) } else { caller.hoist.bath_failed(0, 4) }
+  caller.jam(108_000, 348_000, 358_000)
+  caller.run_until(360_000)
+  if is_refilled {
+    caller.hoist.bath_refilled(360_000, 4)
+  } else {
+    caller.hoist.bath_repaired(360_000, 4)
+  }
+
+  caller.finish()
+  rescues = [2, 3].map(rack => caller.rescue(rack)).sorted_by(it => it.0)
+  expect rescues[0].0 <= 362_000 and rescues[0].1 == :bath(4) and rescues[1].0 <= 444_000
+}
+
+test "a rack isn't left in a failed bath beside water that's been repaired" {
+  recipes: List<List<Step>> = [
+    [soak(acid, 60, 65), soak(water, 300, 600)],
+    [soak(acid, 300, 420), rinse],
+  ]
+  var caller = Caller.new([acid, acid, water, water], recipes)
+  caller.hoist.bath_failed(0, 3)
+  caller.run_until(50_000)
+  caller.hoist.bath_failed(50_000, 1)
+  move = caller.run_until_lift(68_000)
+  caller.hoist.bath_repaired(70_000, 3)
+  caller.make(move)
+  caller.finish()
+  expect caller.rescue(2).0 <= 79_000 and caller.rescue(2).1 == :bath(3)
+  expect caller.outcomes() == [:completed, :rinsed]
+}
+
+test "after a jam, a rack is rescued as soon as any water is free" {
+  recipes: List<List<Step>> = [
+    [soak(acid, 270, 390), soak(water, 90, 690)],
+    [soak(acid, 240, 360), soak(water, 90, 390)],
+    [soak(acid, 170, 180), soak(water, 240, 840)],
+  ]
+
+  var caller = Caller.new([acid, acid, water, water, acid, acid], recipes)
+  caller.allows_overstays = true
+  caller.jam(201_500, 361_500, 369_500)
+  caller.finish()
+  expect caller.rescue(2).0 <= 443_000 and caller.outcomes() == [:completed, :rinsed, :rinsed]
+}
 
 test "a rack that has done its whole recipe is completed, even with no search" {
   recipes: List<List<Step>> = [

@@ -17,6 +17,8 @@ pub data Demand {
   steps_done: Map<Int, Size> = Map(),
   // Moves that have to keep their order and their baths.
   kept: List<Move> = [],
+  // Moves that may not be put off, though their order and their baths may change.
+  due: List<Move> = [],
   // The latest times at which some racks may be lifted from where they are, and for the exit.
   lift_by: Map<Int, Int> = Map(),
   exit_by: Map<Int, Int> = Map(),
@@ -74,6 +76,11 @@ fn explore(
 
         // No rack is put into a soak that it's known to overstay.
         var rest = copy demand
+        if rest.due.find_where(other => other.rack == rack) is some(index) {
+          due = rest.due.remove(index)
+          if move.stage != due.stage or move.lift_at > due.lift_at { continue }
+        }
+
         _ = rest.lift_by.swap_remove(rack)
         if move.stage is :step(_) { rest.protected.add(rack) }
         left = if is_kept { kept[1..] } else { kept }
@@ -98,6 +105,7 @@ fn meets(demand: Demand, move: Move, report: Report) -> Bool {
 }
 
 fn has_missed(plant: Plant, demand: Demand) -> Bool {
+  if demand.due.any(move => plant.now > move.lift_at) { return true }
   demand.lift_by.any((_, latest) => plant.now > latest) or plant.loads.any((rack, load) => {
     demand.protected.has(rack)
       and load.step is some(step)
@@ -119,7 +127,8 @@ fn position(plant: Plant, demand: Demand) -> Position {
     (rack, load.place, load.step, age, load.is_spoiled, load.is_in_bad_bath, fills)
   })
 
-  has_times = demand.keeps_asked_times or demand.exit_by.size + demand.lift_by.size > 0
+  has_times =
+    demand.keeps_asked_times or demand.exit_by.size + demand.lift_by.size + demand.due.size > 0
   now = if has_times { plant.now } else { 0 }
   (plant.robot, now, loads.sorted_by(load => load.0), limited.map(bath => plant.count(bath)))
 }

@@ -149,6 +149,38 @@ pub fn Plant.is_soaking_well(self, rack: Int) -> Bool {
     and @now - load.since <= load.recipe[step].max_soak
 }
 
+// Returns the racks that have come to harm, and are yet to be taken to water.
+pub fn Plant.awaiting_rescue(self) -> List<Int> {
+  @loads.keys().filter(rack => {
+    load = @loads[rack]
+    load.place is not :entry and not @is_in_water(load) and not @is_soaking_well(rack)
+  })
+}
+
+// Returns whether the robot could set off now to take the rack to this water, and later unload it,
+// in the gaps between the other racks' moves and with the whole margin.
+pub fn Plant.could_rescue(self, rack: Int, bath: Size, others: [Move], margin: u32) -> Bool {
+  (from, rinse) = (@loads[rack].place, Place.bath(bath))
+  if @loads.any((id, load) => id != rack and load.place == rinse) { return false }
+
+  var robot = rinse, free_at = @now + @travel(from) + @carry(from, rinse) + margin
+  rinsed_at = free_at + @layout.rescue_rinse
+  speed = @layout.robot.empty_speed
+  for move in others {
+    out_at = max(rinsed_at, free_at + @millis(robot, rinse, speed)) + @carry(rinse, :exit)
+    if out_at + margin + @millis(:exit, move.from, speed) <= move.lift_at { return true }
+    is_first = robot == rinse
+    if move.to == rinse
+        or (is_first and free_at + @millis(rinse, move.from, speed) > move.lift_at) {
+      return false
+    }
+
+    (robot, free_at) = (move.to, move.down_at + margin)
+  }
+
+  true
+}
+
 pub fn Plant.extend_soak(edit self, rack: Int, extra: u32) {
   edit load = @loads[rack]
   step = load.step else panic("the rack is on a step")

@@ -255,6 +255,20 @@ fn Shift.expect_in_turn(self, instruction: Instruction) {
   }
 }
 
+// Expects the robot to have no rescue that it could make while it waits. The pause that a plan
+// leaves between two moves is its margin, so a rescue that's next may wait for that.
+fn Shift.expect_no_free_rescue(self) {
+  planned = @hoist.planned_moves()
+  for rack in @plant.awaiting_rescue() {
+    pause = planned[0].lift_at - @plant.travel(planned[0].from) - @plant.now
+    if planned[0].rack == rack and pause <= @margin { continue }
+    others = planned.filter(move => move.rack != rack)
+    for bath in @plant.baths_in_use(water) {
+      expect not @plant.could_rescue(rack, bath, others, @margin)
+    }
+  }
+}
+
 // Runs until all the racks have left.
 fn Shift.run(edit self, racks: Size) {
   var arrived = 0
@@ -275,6 +289,7 @@ fn Shift.run(edit self, racks: Size) {
       }
       :wait_until(time) => {
         expect time > @plant.now
+        @expect_no_free_rescue()
         if @luck.is_slow() { @expect_margin(@hoist.planned_moves()) }
         is_cut_short = (@has_changes or @has_extras) and @rng.chance(0.2)
         if is_cut_short { @pass_time(@rng.between(@plant.now, time)) } else { @wait_to_ask(time) }

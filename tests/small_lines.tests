@@ -429,6 +429,32 @@ test "no rack overstays for much longer than it would if another's rinse were cu
   }
 }
 
+// Expects that no schedule lifts a harmed rack sooner, unless it puts off another rack's move.
+fn judge_rescues(plant: Plant, moves: [Move]) {
+  result = result_of(plant, moves)
+  for rack in plant.awaiting_rescue() {
+    rescue = moves.first_where(move => move.rack == rack) else panic("it has a plan")
+    demand = Demand {
+      ..result.as_demand(),
+      due: moves.filter(move => move.rack != rack),
+      lift_by: Map.of_pairs([(rack, rescue.lift_at - 1)]),
+    }
+
+    expect exhaustive.find_schedule(plant, demand) is none
+  }
+}
+
+test "no rescue could be sooner without putting off another rack's move" (seed: Int) {
+  for index in 0..shifts_per_seed {
+    var shift = Shift.new(random.stream(seed, index), margin: 0, has_changes: index % 2 == 0)
+    while not shift.plant.loads.is_empty() {
+      instruction = shift.hoist.next(shift.plant.now)
+      judge_rescues(shift.plant, shift.moves_from(instruction))
+      shift.follow(instruction)
+    }
+  }
+}
+
 // Returns the demand that a schedule be no worse than these moves, for a rack that they complete,
 // keep from overstaying, or lift while it's being harmed.
 fn no_worse_than(plant: Plant, moves: [Move]) -> Demand {

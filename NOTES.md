@@ -8,6 +8,9 @@
 - Should an extra ever be cut short with no fault, and lateness within the margin? Such lateness can
   harm a rack whose limits are less than twice the margin apart. Today rule 14 holds even then, so
   that rack may overstay in acid until a longer rinse frees the water.
+- Does the pause between two moves count as a wait, for rule 17? Today it counts as margin, so a
+  rescue that's next in the plan still waits that long after a move that was on time. The ticket's
+  figures include that pause. Without it, such a rescue would be one margin sooner.
 
 ## Rules that must always hold
 1. A rack is admitted only with a complete plan that keeps it, and every rack already inside,
@@ -37,6 +40,8 @@
     least its new minimum.
 15. A refused call changes nothing.
 16. No rack is planned to be withdrawn by a move that would complete it, whatever the search limit.
+17. The robot is never told to wait while it could take a harmed rack to its rescue without putting
+    off another rack's move or costing margin.
 
 ## Other rules
 - A soak lasts from when the rack is set down until its lift begins. Either limit is allowed.
@@ -59,6 +64,9 @@
 - For the others' margin, a rack that can't be kept from overstaying may be left until
   `rescue_rinse` after the robot could first reach it, or for one margin more for each move that was
   already ahead of it. If the whole margin needs more than that, the plan keeps less.
+- Each rescue of a rack that's harmed, or is going to overstay, is as soon as it can be without
+  putting off another rack's move or costing margin. The others may change their order and their
+  baths for it, and the rescued rack may be unloaded later.
 - If an overstay outside water can't be prevented, another rack's rinse is cut short if that gets
   the first rack lifted more than `rescue_rinse` sooner. The gain is measured before margins are
   added, and without making another such overstay longer. No soak outside water is cut short for it.

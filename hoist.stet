@@ -25,7 +25,8 @@ import ./planning/openings { Openings }
 import ./planning/policy { Policy }
 import ./planning/queue { Queue }
 import ./planning/recovery { Plan }
-import ./planning/safety_rules { has_exit, is_safe_plan }
+import ./planning/rescues
+import ./planning/safety_rules { has_diversion, has_exit, is_safe_plan, puts_nothing_off }
 import ./planning/way_out_rules { is_way_out }
 
 // The clock runs from 0 to this, which leaves room to plan ahead without overflow.
@@ -215,19 +216,23 @@ export fn Scheduler.next(edit self, now: Int) -> Instruction fails Problem {
 
   claim if succeeds and result is not :go(_) { @line.trip == old @line.trip }
 
-  // A plan that still stands is followed, unless an admission takes its place.
+  // A plan that still stands is followed, unless an admission takes its place, or a rescue is
+  // brought forward and no other move is put off.
   claim if succeeds
       and old @line.trip is none
       and (old self).stands_at(now)
       and not admits(result) {
-    moves_from(result, @plan.moves) == old @plan.moves and not @is_upset
+    not @is_upset
+      and (moves_from(result, @plan.moves) == old @plan.moves
+        or (has_diversion(old @plan.moves)
+          and puts_nothing_off(old @plan.moves, moves_from(result, @plan.moves))))
   }
 
-  // Otherwise there's a new one, which takes every rack out.
+  // Otherwise there's a new one. Any new plan takes every rack out.
   claim if succeeds
       and old @line.trip is none
-      and not (old self).stands_at(now)
-      and not admits(result) {
+      and not admits(result)
+      and not ((old self).stands_at(now) and moves_from(result, @plan.moves) == old @plan.moves) {
     is_way_out(@line, old @line.racks, moves_from(result, @plan.moves))
       and keeps_lives(old @line.fills, old @line.racks, moves_from(result, @plan.moves))
   }
@@ -300,12 +305,15 @@ export fn Scheduler.next(edit self, now: Int) -> Instruction fails Problem {
     // done. That gives the others their whole margin back. The caller's lateness counts even if the
     // move wasn't overdue, since the plan that it's measured by may itself have been put off.
     @is_upset = not @plan.moves.is_empty() and @is_late_within_margin(now)
+  } else if rescues.instead_of_waiting(@line, @plan, @policy.search_limit) is some(sooner) {
+    @plan = sooner
   }
 
   spec before = @line
+  spec followed = @plan.moves
   var instruction = @next_handover() else @next_admission() else @next_planned()
   spec moves = moves_from(instruction, @plan.moves)
-  prove if (old self).is_upset or is_late {
+  prove if (old self).is_upset or is_late or followed != old @plan.moves {
     admits(instruction) or is_way_out(@line, before.racks, moves)
   } by {
     if not admits(instruction) {
@@ -398,6 +406,7 @@ fn Scheduler.next_admission(edit self) -> Instruction? {
     keeps_asked_times(@line.fills, old @plan.moves, [move] + @plan.moves)
   }
 
+  claim if has_diversion(old @plan.moves) { result is none }
   claim @line.fills == old @line.fills
   claim @line.now == old @line.now
   claim if result is some(:wait_until(time)) { @line.now < time and @leaves_time(time) }
@@ -419,7 +428,7 @@ fn Scheduler.next_admission(edit self) -> Instruction? {
   // allow(slow-guard): it's one pass over the racks inside, for each move.
   @line.start_trip(entering, newcomer)
   @queue.end_turn()
-  @plan = Plan { moves }
+  @plan = Plan { moves, margin: @policy.margin }
   :go(entering)
 }
 

@@ -16,6 +16,8 @@ pub type Stage = waiting | step(Size) | rescue | done | withdrawn
 // `to` by `down_at`. The rack is then at `stage`.
 pub data Move { rack: RackId, from: Place, to: Place, stage: Stage, lift_at: Int, down_at: Int }
 
+pub fn Move.is_diversion(self) -> Bool { @stage is :rescue | :withdrawn }
+
 // A rack stayed in a bath for `length` milliseconds more than that step of its recipe allows.
 pub data Overstay { rack: RackId, bath: Size, step: Size, length: Int }
 
@@ -75,6 +77,9 @@ pub fn Rack.overstay_at(self, time: Int) -> Overstay? {
 pub fn Rack.next_move_in(self, moves: [Move]) -> Size {
   moves.find_where(move => move.rack == @id) else panic("each rack has a plan")
 }
+
+// Returns when a plan next lifts the rack.
+pub fn Rack.next_lift_in(self, moves: [Move]) -> Int { moves[@next_move_in(moves)].lift_at }
 
 // Adds to both limits of the soak that the rack is in.
 pub fn Rack.extend_soak(edit self, extra: Millis) {

@@ -7,13 +7,14 @@ import ./openings { Openings }
 import ./policy { Policy }
 import ./routes { Stay }
 import ./safety
-import ./safety_rules { has_exit, is_safe_plan }
+import ./safety_rules { has_diversion, has_exit, is_safe_plan }
 import ./search { Goal, Request }
 
 // Returns a plan that begins by taking the newcomer from the entry as soon as it can, and that
 // keeps the order of the planned moves. The robot has to be idle.
 pub fn plan_with(line: Line, planned: [Move], newcomer: Rack, policy: Policy) -> List<Move>? {
   require newcomer.place is :entry
+  claim if has_diversion(planned) { result is none }
   claim if result is some(plan) { is_safe_plan(line, line.racks + [newcomer], plan) }
   claim if result is some(plan) {
     keeps_lives(line.fills, line.racks + [newcomer], plan)
@@ -29,7 +30,7 @@ pub fn plan_with(line: Line, planned: [Move], newcomer: Rack, policy: Policy) ->
   }
 
   // A rescue has the robot and the rinse baths to itself.
-  if planned.any(move => move.stage is :rescue | :withdrawn) { return none }
+  if planned.any(move => move.is_diversion()) { return none }
 
   var goals =
     line.racks.map(rack => Goal { rack, exit_by: max(rack.due, exit_time(planned, rack)) })

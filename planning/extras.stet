@@ -73,11 +73,11 @@ fn best_plan(
 
   loop {
     if find_moves(after, request, after.racks[index].id) is some(moves) {
-      return Plan.new(goals, moves)
+      return Plan.of(after, moves, request.margin)
     }
 
     if request.margin == 0 or needs_whole_margin { return none }
-    if not is_saved and has_margin(before, met, planned, request.margin) { return none }
+    if not is_saved and search.has_margin(before, met, planned, request.margin) { return none }
     request.margin /= 2
   }
 }
@@ -87,16 +87,9 @@ fn goal_to_keep(line: Line, rack: Rack, planned: [Move]) -> Goal {
   var goal = recovery.goal_met(line, rack, planned)
   is_waiting_for_rescue =
     not rack.is_intact() and not routes.present_stay(rack).is_in_good_water(line)
-  if goal.care is :salvage or is_waiting_for_rescue {
-    goal.lift_by = planned[rack.next_move_in(planned)].lift_at
-  }
+  if goal.care is :salvage or is_waiting_for_rescue { goal.lift_by = rack.next_lift_in(planned) }
 
   goal
-}
-
-// Returns whether the moves can be timed to meet the goals with this margin.
-fn has_margin(line: Line, goals: [Goal], moves: [Move], margin: Millis) -> Bool {
-  search.find_moves(line, Request { goals, kept: moves, margin, search_limit: 0 }) is not none
 }
 
 // Tries putting the kept moves off, then fitting this rack's in between the others, and then any

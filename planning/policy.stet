@@ -10,7 +10,7 @@ pub data Policy {
   margin: Millis,
   // How many dead ends one search may try. A lower limit answers sooner, but may keep a rack
   // waiting, rescue one, give up margin or leave an overstay long when there was no need. It never
-  // makes an unsafe admission.
+  // makes an unsafe admission, or keeps a rescue from a gap between the other moves.
   search_limit: u32,
 }
 

@@ -1,6 +1,6 @@
 // Makes a new plan when the old one has been upset. It first avoids overstays, then rescues as few
-// racks as it can find a way to. Then it shortens any overstays that are left, and last keeps what
-// it can of the margin.
+// racks as it can find a way to. Then it shortens any overstays that are left, and keeps what it
+// can of the margin. Last, it brings forward the rescues that can be sooner at no cost.
 
 import ../line/change_rules { keeps_lives }
 import ../line/extra_rules { keeps_promise }
@@ -9,6 +9,7 @@ import ../line/line { Line }
 import ../line/rack { Move, Rack, RackId }
 import ./evacuation
 import ./policy { Policy }
+import ./rescues
 import ./routes { Care, Stay }
 import ./safety
 import ./safety_rules { has_exit }
@@ -22,9 +23,17 @@ pub data Plan {
   moves: List<Move> = [],
   // The racks that get less than full care.
   reduced: Map<RackId, Care> = Map(),
+  // The margin that the moves were timed with.
+  margin: Millis = 0,
 }
 
-pub fn Plan.new(goals: [Goal], take moves: List<Move>) -> Plan {
+// Returns the plan that has these moves, going by what they really do for each rack.
+pub fn Plan.of(line: Line, take moves: List<Move>, margin: Millis) -> Plan {
+  goals = line.racks.map(rack => goal_met(line, rack, moves))
+  Plan { ..Plan.new(goals, moves), margin }
+}
+
+fn Plan.new(goals: [Goal], take moves: List<Move>) -> Plan {
   cares = goals.map(goal => if goal.may_cut_rinse { at_most(goal, :protect) } else { goal })
   reduced = cares.filter(goal => goal.care is not :full)
   Plan { moves, reduced: Map.of(reduced, goal => (goal.rack.id, goal.care)) }
@@ -98,8 +107,7 @@ fn best_plan(line: Line, previous: Plan, policy: Policy) -> Plan? {
     met = ideal.map(goal => goal_met(line, goal.rack, plan.moves))
   }
 
-  moves = with_margin(line, previous, met, plan.moves, policy)
-  Plan.new(ideal.map(goal => goal_met(line, goal.rack, moves)), moves)
+  rescues.hasten(line, with_margin(line, previous, met, plan.moves, policy), policy.search_limit)
 }
 
 // Racks that can still be completed come first, and of those, the ones with the most work in them.
@@ -213,9 +221,7 @@ fn is_settled(line: Line, plan: Plan, goal: Goal) -> Bool {
 // Returns the most that these moves do for a rack. A search limit may have made a plan ask for less
 // than it then got, and what it got mustn't be lost to a later search.
 pub fn goal_met(line: Line, rack: Rack, moves: [Move]) -> Goal {
-  if rack.overstay_at(moves[rack.next_move_in(moves)].lift_at) is not none {
-    return Goal { rack, care: :salvage }
-  }
+  if rack.overstay_at(rack.next_lift_in(moves)) is not none { return Goal { rack, care: :salvage } }
 
   most = care_within(line, Goal { rack }, Stock.new(line, moves))
   for may_cut_rinse in [false, true] {
@@ -244,30 +250,27 @@ fn is_met(line: Line, goal: Goal, moves: [Move]) -> Bool {
   true
 }
 
-// Returns moves that meet the same goals with the policy's margin, or else half of it, a quarter
-// and so on. They keep their order unless another has more.
+// Returns a plan that meets the same goals with the policy's margin, or else half of it, a quarter
+// and so on. The moves keep their order unless another has more.
 //
 // A caller that's late within the margin can count on the old order, which gets its whole margin
 // back after one move. Only an order with the whole margin can displace it, since until then it
 // still has half, or else all that its first lift's own limit allows.
-fn with_margin(
-  line: Line,
-  previous: Plan,
-  goals: [Goal],
-  moves: [Move],
-  policy: Policy,
-) -> List<Move> {
+fn with_margin(line: Line, previous: Plan, goals: [Goal], moves: [Move], policy: Policy) -> Plan {
   var request = Request { goals, kept: moves, margin: policy.margin, search_limit: 0 }
   while request.margin > 0 {
-    if search.find_moves(line, request) is some(retimed) { return retimed }
-
     margin = request.margin
+    if search.find_moves(line, request) is some(retimed) { return Plan.of(line, retimed, margin) }
+
     bounded = goals.map(goal => Goal { ..goal, lift_by: latest_lift(line, goal, moves, margin) })
-    if attempt(line, previous, bounded, policy, margin) is some(plan) { return plan.moves }
+    if attempt(line, previous, bounded, policy, margin) is some(plan) {
+      return Plan.of(line, plan.moves, margin)
+    }
+
     request.margin /= 2
   }
 
-  moves
+  Plan.of(line, moves, 0)
 }
 
 // Returns how long another order may leave a rack that overstays. It may wait for the margins of

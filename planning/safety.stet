@@ -136,6 +136,18 @@ pub fn keeps_asked_times(line: Line, planned: [Move], moves: [Move]) -> Bool {
   })
 }
 
+// Returns whether each planned move is still made, and no later unless it unloads a rescued rack.
+pub fn puts_nothing_off(planned: [Move], moves: [Move]) -> Bool {
+  claim if result { rules.puts_nothing_off(planned, moves) }
+
+  planned.all(was => {
+    move = moves.first_where(it => it.rack == was.rack and it.stage == was.stage) else return false
+    move.lift_at <= was.lift_at
+      or (was.stage is :withdrawn
+        and planned.any(it => it.rack == was.rack and it.stage is :rescue))
+  })
+}
+
 // Returns whether the moves cost no rack its recipe, and add to no overstay, compared with the
 // planned ones. The rack that's been given an extra may not overstay at all.
 pub fn is_no_worse(racks: [Rack], extended: RackId, planned: [Move], moves: [Move]) -> Bool {

@@ -103,6 +103,24 @@ pub spec fn has_exit(moves: [Move], rack: RackId) -> Bool {
   any move in moves { move.rack == rack and move.to is :exit }
 }
 
+// One of the moves rescues or withdraws a rack.
+pub spec fn has_diversion(moves: [Move]) -> Bool {
+  any move in moves { move.stage is :rescue | :withdrawn }
+}
+
+// Each planned move is still made, and no later. Only a rescued rack may be unloaded later.
+pub spec fn puts_nothing_off(planned: [Move], moves: [Move]) -> Bool {
+  every was in planned {
+    may_wait = was.stage is :withdrawn
+      and any rescue in planned { rescue.rack == was.rack and rescue.stage is :rescue }
+    any move in moves {
+      move.rack == was.rack
+        and move.stage == was.stage
+        and (move.lift_at <= was.lift_at or may_wait)
+    }
+  }
+}
+
 pub proof fn safe_plan_has_exits(line: Line, racks: [Rack], moves: [Move]) {
   require is_safe_plan(line, racks, moves)
   claim every rack in racks { has_exit(moves, rack.id) } by {

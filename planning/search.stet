@@ -20,6 +20,8 @@ pub data Goal {
   exit_by: Int? = none,
   // The latest times at which it may be lifted from some stays, besides any step's limit.
   leave_by: Map<Stay, Int> = Map(),
+  // Any moves that it has to match in their stages, and be lifted no later than. Baths may differ.
+  route: List<Move> = [],
 }
 
 inline fn Goal.last_lift(self, stay: Stay) -> Int? {
@@ -87,8 +89,13 @@ pub fn find_any_moves(line: Line, request: Request) -> List<Move>? {
   find_moves(line, Request { ..request, kept: [] })
 }
 
+// Returns whether the moves can be timed to meet the goals with this margin.
+pub fn has_margin(line: Line, goals: [Goal], moves: [Move], margin: Millis) -> Bool {
+  find_moves(line, Request { goals, kept: moves, margin, search_limit: 0 }) is not none
+}
+
 // Where a rack is after the draft's moves.
-data Spot { stay: Stay, since: Bound }
+data Spot { stay: Stay, since: Bound, moves_made: Size = 0 }
 
 // A possible next move, for the rack of `goals[goal]`. Once it's made, `used_life` says whether it
 // used up any of a fill's life. A kept move never does, since it has its place from the start.
@@ -142,6 +149,7 @@ fn Draft.choices(self) -> List<Choice> {
     if @is_kept[goal] and next_kept?.rack != rack.id { continue }
 
     for leg in @request.goals[goal].legs(@line, from.stay) {
+      if @next_on_route(goal) is some(move) and leg.stage != move.stage { continue }
       if @is_kept[goal] and not (next_kept is some(move) and leg.matches(move)) { continue }
       if leg.to != from.stay.place and not @has_room(leg.to) { continue }
       choice = Choice { goal, from, leg }
@@ -152,6 +160,10 @@ fn Draft.choices(self) -> List<Choice> {
   choices.sort_by(choice => @rank(choice))
   choices.reverse()
   choices
+}
+
+inline fn Draft.next_on_route(self, goal: Size) -> Move? {
+  @request.goals[goal].route.get(@spots[goal].moves_made)
 }
 
 fn Draft.has_room(self, place: Place) -> Bool {
@@ -212,7 +224,8 @@ fn Draft.upper_bounds(self, choice: Choice) -> List<Bound> {
   var bounds = List<Bound>()
   busy_for = @carry_time(choice) + @request.margin
   for goal, spot in @spots {
-    (deadline, leave_by) = (@deadline(goal), @request.goals[goal].last_lift(spot.stay))
+    deadline = @deadline(goal)
+    leave_by = @next_on_route(goal)?.lift_at else @request.goals[goal].last_lift(spot.stay)
     if deadline is none and leave_by is none { continue }
     lead = if goal == choice.goal {
       0
@@ -260,7 +273,8 @@ fn Draft.add(edit self, choice: Choice) -> Bool {
   used_life = @stock.promise(choice.leg.to, @request.goals[choice.goal].rack.id)
   @chosen.push(Choice { ..choice, used_life })
   since = Bound { event: @chosen.size, offset: @carry_time(choice) }
-  @spots[choice.goal] = Spot { stay: Stay { place: choice.leg.to, stage: choice.leg.stage }, since }
+  stay = Stay { place: choice.leg.to, stage: choice.leg.stage }
+  @spots[choice.goal] = Spot { stay, since, moves_made: choice.from.moves_made + 1 }
   if @is_kept[choice.goal] { @kept_count += 1 }
   true
 }

@@ -42,7 +42,7 @@ type Outline { goals: List<Goal>, moves: List<Move> }
 // No later cut may have a late rack lifted later than it is in these moves.
 fn Outline.new(line: Line, take goals: List<Goal>, take moves: List<Move>) -> Outline {
   for edit goal in goals {
-    if is_late(line, goal) { goal.lift_by = moves[goal.rack.next_move_in(moves)].lift_at }
+    if is_late(line, goal) { goal.lift_by = goal.rack.next_lift_in(moves) }
   }
 
   Outline { goals, moves }
@@ -80,9 +80,7 @@ fn Outline.give_back(self, line: Line, cut: Outline, late: Size, search_limit: u
   none
 }
 
-fn Outline.lift_time(self, late: Size) -> Int {
-  @moves[@goals[late].rack.next_move_in(@moves)].lift_at
-}
+fn Outline.lift_time(self, late: Size) -> Int { @goals[late].rack.next_lift_in(@moves) }
 
 // Returns the goals, with this much more time to lift the late rack.
 fn Outline.with_delay(self, late: Size, delay: Int) -> List<Goal> {
@@ -106,7 +104,7 @@ fn Outline.soonest(
   var request = Request { goals, kept, search_limit }
   var moves = try search.find_any_moves(line, request)
   loop {
-    lift_at = moves[goals[late].rack.next_move_in(moves)].lift_at
+    lift_at = goals[late].rack.next_lift_in(moves)
     goals[late].lift_by = lift_at
     request.goals[late].lift_by = lift_at - 1
     moves = search.find_any_moves(line, request) else return Outline { goals, moves }

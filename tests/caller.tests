@@ -57,13 +57,17 @@ pub fn Caller.run_until(edit self, end: Int) {
     match @hoist.next(@now) {
       :go(move) => @make(move)
       :wait_until(time) => @now = min(time, end)
-      :hand_over(bath) => @handed.push((@now, bath, @hoist.bath_status(bath).count))
+      :hand_over(bath) => @note_handover(bath)
       :idle => @now = end
       :busy => expect false
     }
   }
 
   expect @now == end
+}
+
+fn Caller.note_handover(edit self, bath: Size) {
+  @handed.push((@now, bath, @hoist.bath_status(bath).count))
 }
 
 pub fn Caller.make(edit self, move: Move) {
@@ -89,7 +93,8 @@ pub fn Caller.run_until_lift(edit self, lift_at: Int) -> Move {
       :go(move) if move.lift_at == lift_at => return move
       :go(move) => @make(move)
       :wait_until(time) => @now = time
-      :hand_over(_) | :idle | :busy => panic("a move is issued for that time")
+      :hand_over(bath) => @note_handover(bath)
+      :idle | :busy => panic("a move is issued for that time")
     }
   }
 }

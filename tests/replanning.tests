@@ -4,7 +4,7 @@
 import ../line/layout { Chemistry, Place, water }
 import ../line/line { Outcome }
 import ../line/rack { Move, Step }
-import ../line/samples { acid, step }
+import ../line/samples { acid, etch, step }
 import ./caller { Caller, rinse }
 
 // The limits are in seconds.
@@ -81,6 +81,36 @@ test "after a jam, a rack is rescued as soon as any water is free" {
   caller.jam(201_500, 361_500, 369_500)
   caller.finish()
   expect caller.rescue(2).0 <= 443_000 and caller.outcomes() == [:completed, :rinsed, :rinsed]
+}
+
+type Ripple = nothing | late_move | no_news | small_extra
+
+test "the choice of which rack to give up isn't reopened when that one finishes a step" {
+  ripple = each(Ripple.all)
+  recipes: List<List<Step>> = [
+    [soak(acid, 120, 125), soak(water, 240, 540)],
+    [soak(etch, 100, 110)],
+    [soak(acid, 70, 75), soak(water, 180, 480)],
+  ]
+
+  var caller = Caller.new([water, acid, acid, water, etch], recipes)
+  caller.allows_overstays = true
+  caller.run_until(100_000)
+  caller.hoist.bath_failed(100_000, 4)
+  caller.jam(113_500, 113_500, if ripple is :late_move { 121_501 } else { 121_500 })
+  if ripple is :no_news | :small_extra { caller.now = 121_501 }
+  if ripple is :no_news { caller.hoist.bath_repaired(121_501, 0) }
+  if ripple is :small_extra {
+    caller.hoist.extend_soak(121_501, 1, 1000) catch :no_plan {}
+  }
+
+  caller.finish()
+  expect caller.outcomes() == [:completed, :rinsed, :rinsed]
+  expect if ripple is :nothing {
+    caller.overstays[2] == 52_000
+  } else {
+    caller.overstays[2] <= 54_000
+  }
 }
 
 test "a rack that has done its whole recipe is completed, even with no search" {

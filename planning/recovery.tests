@@ -262,6 +262,36 @@ test "the margin never costs a recipe or an overstay, whatever the search limit"
   })
 }
 
+// Returns whether a plan completes more racks than an earlier one, avoids one of its overstays or
+// ends one more than a rescue's rinse sooner.
+fn Plan.gains_on(self, earlier: Plan, line: Line) -> Bool {
+  @completed().size > earlier.completed().size or line.racks.any(rack => {
+    (was, now) = (rack.next_lift_in(earlier.moves), rack.next_lift_in(@moves))
+    rack.overstay_at(was) is not none
+      and (rack.overstay_at(now) is none or was - now > line.layout.rescue_rinse)
+  })
+}
+
+// Makes each plan's moves on time, and after each shows `check` the rest of it and a new plan.
+fn run_without_news(seed: Int, check: fn(Line, Plan, Plan)) {
+  run_crowded_line(seed, (start, _, policy, first) => {
+    var line = copy start, plan = copy first
+    while not plan.moves.is_empty() {
+      next = plan.moves.remove(0)
+      line.start(next)
+      line.set_clock(next.down_at)
+      _ = line.finish_trip(next.lift_at)
+      check(line, plan, replan(line, plan, policy))
+    }
+  })
+}
+
+test "with no news, a rack that was to be completed is only given up for a gain" (seed: Int) {
+  run_without_news(seed, (line, plan, again) => {
+    expect again.completed().has_all(plan.completed()) or again.gains_on(plan, line)
+  })
+}
+
 fn judge_shortening(seed: Int) {
   run_crowded_line(seed, (line, previous, policy, _) => {
     ideal = by_priority(line).map(rack => Goal { rack, care: best_care(line, rack) })

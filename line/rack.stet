@@ -81,6 +81,10 @@ pub fn Rack.next_move_in(self, moves: [Move]) -> Size {
 // Returns when a plan next lifts the rack.
 pub fn Rack.next_lift_in(self, moves: [Move]) -> Int { moves[@next_move_in(moves)].lift_at }
 
+pub fn Rack.is_completed_by(self, moves: [Move]) -> Bool {
+  moves.any(move => move.rack == @id and move.stage is :done)
+}
+
 // Adds to both limits of the soak that the rack is in.
 pub fn Rack.extend_soak(edit self, extra: Millis) {
   :step(step) = @stage else panic("the rack is on a step")

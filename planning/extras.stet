@@ -77,7 +77,10 @@ fn best_plan(
     }
 
     if request.margin == 0 or needs_whole_margin { return none }
-    if not is_saved and search.has_margin(before, met, planned, request.margin) { return none }
+    if not is_saved and search.retimed(before, met, planned, request.margin) is not none {
+      return none
+    }
+
     request.margin /= 2
   }
 }

@@ -71,7 +71,7 @@ pub fn is_sound(line: Line, moves: [Move]) -> Bool {
 }
 
 fn best_plan(line: Line, previous: Plan, policy: Policy) -> Plan? {
-  ideal = by_priority(line).map(rack => Goal { rack, care: best_care(line, rack) })
+  ideal = by_priority(line, previous).map(rack => Goal { rack, care: best_care(line, rack) })
   var plan = try first_plan(line, previous, ideal, policy)
 
   // Every rack gets its chance to be protected before any gets more.
@@ -104,15 +104,46 @@ fn best_plan(line: Line, previous: Plan, policy: Policy) -> Plan? {
   var met = ideal.map(goal => goal_met(line, goal.rack, plan.moves))
   if met.any(goal => goal.care is :salvage) {
     plan.moves = shortening.shorten_overstays(line, met, plan.moves, policy.search_limit)
-    met = ideal.map(goal => goal_met(line, goal.rack, plan.moves))
   }
 
+  // If the old moves can still be made, no rack pays for a change that gains nothing.
+  if search.retimed(line, limited_by(ideal, previous), previous.moves, margin: 0) is some(held)
+      and is_needless_trade(line, held, plan.moves) {
+    plan.moves = held
+  }
+
+  met = ideal.map(goal => goal_met(line, goal.rack, plan.moves))
   rescues.hasten(line, with_margin(line, previous, met, plan.moves, policy), policy.search_limit)
 }
 
+// Returns whether the moves cost a rack its recipe or lengthen an overstay outside water, though
+// they complete no more racks than the held ones, avoid no overstay and end none much sooner.
+fn is_needless_trade(line: Line, held: [Move], moves: [Move]) -> Bool {
+  if moves.count(move => move.stage is :done) > held.count(move => move.stage is :done) {
+    return false
+  }
+
+  var has_cost = false
+  for rack in line.racks {
+    if rack.is_completed_by(held) and not rack.is_completed_by(moves) { has_cost = true }
+    (was, now) = (rack.next_lift_in(held), rack.next_lift_in(moves))
+    if rack.overstay_at(was) is none { continue }
+    if rack.overstay_at(now) is none { return false }
+    if line.layout.is_water(rack.place) { continue }
+    if was - now > line.layout.rescue_rinse { return false }
+    if now > was { has_cost = true }
+  }
+
+  has_cost
+}
+
 // Racks that can still be completed come first, and of those, the ones with the most work in them.
-fn by_priority(line: Line) -> List<Rack> {
-  line.racks.sorted_by(rack => (rack.is_off_recipe, not can_complete(line, rack), -rack.steps_done))
+// One that has been given up stays behind the others, whatever it has done since.
+fn by_priority(line: Line, previous: Plan) -> List<Rack> {
+  line.racks.sorted_by(rack => {
+    is_given_up = previous.reduced.has(rack.id)
+    (rack.is_off_recipe, not can_complete(line, rack), is_given_up, -rack.steps_done)
+  })
 }
 
 fn can_complete(line: Line, rack: Rack) -> Bool {
@@ -257,17 +288,18 @@ fn is_met(line: Line, goal: Goal, moves: [Move]) -> Bool {
 // back after one move. Only an order with the whole margin can displace it, since until then it
 // still has half, or else all that its first lift's own limit allows.
 fn with_margin(line: Line, previous: Plan, goals: [Goal], moves: [Move], policy: Policy) -> Plan {
-  var request = Request { goals, kept: moves, margin: policy.margin, search_limit: 0 }
-  while request.margin > 0 {
-    margin = request.margin
-    if search.find_moves(line, request) is some(retimed) { return Plan.of(line, retimed, margin) }
+  var margin = policy.margin
+  while margin > 0 {
+    if search.retimed(line, goals, moves, margin) is some(retimed) {
+      return Plan.of(line, retimed, margin)
+    }
 
     bounded = goals.map(goal => Goal { ..goal, lift_by: latest_lift(line, goal, moves, margin) })
     if attempt(line, previous, bounded, policy, margin) is some(plan) {
       return Plan.of(line, plan.moves, margin)
     }
 
-    request.margin /= 2
+    margin /= 2
   }
 
   Plan.of(line, moves, 0)

@@ -294,7 +294,7 @@ test "with no news, a rack that was to be completed is only given up for a gain"
 
 fn judge_shortening(seed: Int) {
   run_crowded_line(seed, (line, previous, policy, _) => {
-    ideal = by_priority(line).map(rack => Goal { rack, care: best_care(line, rack) })
+    ideal = by_priority(line, previous).map(rack => Goal { rack, care: best_care(line, rack) })
     before = first_plan(line, previous, ideal, policy) else panic("there's always a plan")
     goals = ideal.map(goal => goal_met(line, goal.rack, before.moves))
     after = Plan {

@@ -91,7 +91,7 @@ fn lifting_by(line: Line, plan: Plan, rack: Rack, time: Int, search_limit: u32) 
 
   // A rack that was completed by chance may have less margin than the plan was made with.
   var margin = plan.margin
-  while margin > 0 and not search.has_margin(line, goals, plan.moves, margin) { margin /= 2 }
+  while margin > 0 and search.retimed(line, goals, plan.moves, margin) is none { margin /= 2 }
 
   for edit goal in goals {
     if goal.rack.id == rack.id { (goal.lift_by, goal.route) = (time, []) }

@@ -158,13 +158,9 @@ pub fn is_no_worse(racks: [Rack], extended: RackId, planned: [Move], moves: [Mov
   }
 
   racks.all(rack => {
-    if completes(planned, rack) and not completes(moves, rack) { return false }
+    if rack.is_completed_by(planned) and not rack.is_completed_by(moves) { return false }
     lift_at = moves[rack.next_move_in(moves)].lift_at
     rack.overstay_at(lift_at) is none
       or (rack.id != extended and lift_at <= planned[rack.next_move_in(planned)].lift_at)
   })
-}
-
-fn completes(moves: [Move], rack: Rack) -> Bool {
-  moves.any(move => move.rack == rack.id and move.stage is :done)
 }

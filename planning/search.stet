@@ -89,9 +89,9 @@ pub fn find_any_moves(line: Line, request: Request) -> List<Move>? {
   find_moves(line, Request { ..request, kept: [] })
 }
 
-// Returns whether the moves can be timed to meet the goals with this margin.
-pub fn has_margin(line: Line, goals: [Goal], moves: [Move], margin: Millis) -> Bool {
-  find_moves(line, Request { goals, kept: moves, margin, search_limit: 0 }) is not none
+// Returns the same moves, timed to meet the goals with this margin, if they can be.
+pub fn retimed(line: Line, goals: [Goal], moves: [Move], margin: Millis) -> List<Move>? {
+  find_moves(line, Request { goals, kept: moves, margin, search_limit: 0 })
 }
 
 // Where a rack is after the draft's moves.

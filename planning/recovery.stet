@@ -112,8 +112,10 @@ fn best_plan(line: Line, previous: Plan, policy: Policy) -> Plan? {
     plan.moves = held
   }
 
-  met = ideal.map(goal => goal_met(line, goal.rack, plan.moves))
-  rescues.hasten(line, with_margin(line, previous, met, plan.moves, policy), policy.search_limit)
+  // This comes before the margin too, since a rescue that's sooner may avoid an overstay.
+  moves = rescues.hasten(line, Plan.of(line, plan.moves, 0), policy.search_limit).moves
+  met = ideal.map(goal => goal_met(line, goal.rack, moves))
+  rescues.hasten(line, with_margin(line, previous, met, moves, policy), policy.search_limit)
 }
 
 // Returns whether the moves cost a rack its recipe or lengthen an overstay outside water, though

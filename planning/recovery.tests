@@ -254,12 +254,20 @@ fn Plan.overstayed(self, line: Line) -> Set<RackId> {
   Set.of(late.map(rack => rack.id))
 }
 
-test "the margin never costs a recipe or an overstay, whatever the search limit" (seed: Int) {
+fn judge_cost_of_margin(seed: Int) {
   run_crowded_line(seed, (line, previous, policy, plan) => {
     tight = replan(line, previous, Policy { ..policy, margin: 0 })
     expect plan.completed().has_all(tight.completed())
     expect tight.overstayed(line).has_all(plan.overstayed(line))
   })
+}
+
+test "the margin never costs a recipe or an overstay, whatever the search limit" (seed: Int) {
+  judge_cost_of_margin(seed)
+}
+
+test "an overstay that a sooner rescue avoids isn't kept for the margin" {
+  judge_cost_of_margin(2_143_188_680_708)
 }
 
 // Returns whether a plan completes more racks than an earlier one, avoids one of its overstays or

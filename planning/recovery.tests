@@ -270,34 +270,41 @@ test "an overstay that a sooner rescue avoids isn't kept for the margin" {
   judge_cost_of_margin(2_143_188_680_708)
 }
 
-// Returns whether a plan completes more racks than an earlier one, avoids one of its overstays or
-// ends one more than a rescue's rinse sooner.
-fn Plan.gains_on(self, earlier: Plan, line: Line) -> Bool {
-  @completed().size > earlier.completed().size or line.racks.any(rack => {
-    (was, now) = (rack.next_lift_in(earlier.moves), rack.next_lift_in(@moves))
+// Returns whether a new plan would complete more racks than this one, avoid one of its overstays or
+// end one more than a rescue's rinse sooner. A gain is measured before margins are added.
+fn Plan.can_gain(self, line: Line, policy: Policy) -> Bool {
+  tight = replan(line, self, Policy { ..policy, margin: 0 })
+  tight.completed().size > @completed().size or line.racks.any(rack => {
+    (was, now) = (rack.next_lift_in(@moves), rack.next_lift_in(tight.moves))
     rack.overstay_at(was) is not none
       and (rack.overstay_at(now) is none or was - now > line.layout.rescue_rinse)
   })
 }
 
-// Makes each plan's moves on time, and after each shows `check` the rest of it and a new plan.
-fn run_without_news(seed: Int, check: fn(Line, Plan, Plan)) {
-  run_crowded_line(seed, (start, _, policy, first) => {
-    var line = copy start, plan = copy first
-    while not plan.moves.is_empty() {
-      next = plan.moves.remove(0)
-      line.start(next)
-      line.set_clock(next.down_at)
-      _ = line.finish_trip(next.lift_at)
-      check(line, plan, replan(line, plan, policy))
-    }
-  })
+// Makes a plan's moves on time, and after each shows `check` the line and the rest of the plan.
+fn follow(take line: Line, take plan: Plan, check: fn(Line, Plan)) {
+  while not plan.moves.is_empty() {
+    next = plan.moves.remove(0)
+    line.start(next)
+    line.set_clock(next.down_at)
+    _ = line.finish_trip(next.lift_at)
+    check(line, plan)
+  }
+}
+
+fn judge_choices(seed: Int) {
+  run_crowded_line(seed, (start, _, policy, first) => follow(start, first, (line, plan) => {
+    again = replan(line, plan, policy)
+    expect again.completed().has_all(plan.completed()) or plan.can_gain(line, policy)
+  }))
 }
 
 test "with no news, a rack that was to be completed is only given up for a gain" (seed: Int) {
-  run_without_news(seed, (line, plan, again) => {
-    expect again.completed().has_all(plan.completed()) or again.gains_on(plan, line)
-  })
+  judge_choices(seed)
+}
+
+test "that holds when a limited search comes on another trade, or the margin hides a cut's gain" {
+  judge_choices(each(4_294_967_296_050, -857_835_511))
 }
 
 fn judge_shortening(seed: Int) {

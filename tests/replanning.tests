@@ -113,6 +113,25 @@ test "the choice of which rack to give up isn't reopened when that one finishes 
   }
 }
 
+test "a repair doesn't make an overstay longer" {
+  is_repaired = each(false, true)
+  recipes: List<List<Step>> = [
+    [soak(etch, 60, 65)],
+    [soak(acid, 110, 130)],
+    [soak(water, 100, 400)],
+  ]
+  var caller = Caller.new([acid, etch, water], recipes)
+  caller.allows_overstays = true
+  caller.run_until(50_000)
+  caller.hoist.bath_failed(50_000, 1)
+  caller.run_until(110_000)
+  if is_repaired { caller.hoist.bath_repaired(110_000, 1) }
+
+  caller.finish()
+  expect caller.outcomes() == [:rinsed, :completed, :completed]
+  expect if is_repaired { caller.overstays[1] <= 65_000 } else { caller.overstays[1] == 64_000 }
+}
+
 test "a rack that has done its whole recipe is completed, even with no search" {
   recipes: List<List<Step>> = [
     [soak(water, 170, 470)],

@@ -203,10 +203,15 @@ test "a rinse isn't cut for an overstay in water" {
 // `check` along with the one before it. No admission would crowd the line like this. It then does
 // the same with short lives.
 fn run_crowded_line(seed: Int, check: fn(Line, Plan, Policy, Plan)) {
-  for longest_life in [0, 3] { run_with_lives(seed, longest_life, check) }
+  for longest_life in [0, 3] { run_with_lives(seed, longest_life, 50, check) }
 }
 
-fn run_with_lives(seed: Int, longest_life: Int, check: fn(Line, Plan, Policy, Plan)) {
+fn run_with_lives(
+  seed: Int,
+  longest_life: Int,
+  rescue_rinse: u32,
+  check: fn(Line, Plan, Policy, Plan),
+) {
   var rng = random.new(seed)
   chemistries = List.filled_by(rng.between(1, 7), _ => u32(rng.below(3)))
   policy = Policy { margin: u32(rng.below(3) * 7), search_limit: u32(rng.below(3) * 20) }
@@ -214,7 +219,7 @@ fn run_with_lives(seed: Int, longest_life: Int, check: fn(Line, Plan, Policy, Pl
   var life_rng = random.stream(seed, 1)
   lives =
     chemistries.map(it => if it == water { 0 } else { u32(life_rng.between(0, longest_life)) })
-  var line = Line.new(row(chemistries), lives), plan = Plan {}
+  var line = Line.new(Layout { ..row(chemistries), rescue_rinse }, lives), plan = Plan {}
   for bath, first in chemistries {
     later = List.filled_by(rng.below(3), _ => chemistries[rng.below(chemistries.size)])
     recipe = ([first] + later).map(chemistry => {
@@ -305,6 +310,31 @@ test "with no news, a rack that was to be completed is only given up for a gain"
 
 test "that holds when a limited search comes on another trade, or the margin hides a cut's gain" {
   judge_choices(each(4_294_967_296_050, -857_835_511))
+}
+
+fn judge_allowance(start: Line, policy: Policy, first: Plan) {
+  follow(start, first, (line, plan) => {
+    again = replan(line, plan, policy)
+    for rack in line.racks {
+      (was, now) = (rack.next_lift_in(plan.moves), rack.next_lift_in(again.moves))
+      if rack.overstay_at(was) is none or line.layout.is_water(rack.place) { continue }
+      expect now <= start.reach_time(rack) + line.layout.rescue_rinse
+        or now <= was + rack.next_move_in(plan.moves) * policy.margin
+        or plan.can_gain(line, policy)
+    }
+  })
+}
+
+test "with no news, an overstay is left for the others' margin only once" (seed: Int) {
+  // The longer a rescue's rinse is, the more there is to allow.
+  for rescue_rinse in [50, 100, 200, 400] {
+    run_with_lives(
+      seed,
+      0,
+      u32(rescue_rinse),
+      (line, _, policy, plan) => judge_allowance(line, policy, plan),
+    )
+  }
 }
 
 fn judge_shortening(seed: Int) {

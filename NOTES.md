@@ -65,8 +65,9 @@
 - A new plan keeps the whole margin if any order of moves can, or else half, a quarter and so on. A
   rack in a failed bath may wait longer for this, within its upper limit.
 - For the others' margin, a rack that can't be kept from overstaying may be left until
-  `rescue_rinse` after the robot could first reach it, or for one margin more for each move that was
-  already ahead of it. If the whole margin needs more than that, the plan keeps less.
+  `rescue_rinse` after the robot could first have reached it, or for one margin more for each move
+  that was already ahead of it. If the whole margin needs more than that, the plan keeps less. That
+  time is counted once, from the first plan in which the rack was harmed or was going to overstay.
 - Each rescue of a rack that's harmed, or is going to overstay, is as soon as it can be without
   putting off another rack's move or costing margin. The others may change their order and their
   baths for it, and the rescued rack may be unloaded later.

@@ -685,7 +685,7 @@ export fn Scheduler.extend_soak(edit self, now: Int, id: RackId, extra: Int) fai
   before.set_clock(now)
   if @is_late_beyond_margin(now) { before.release_promises() }
   is_stale = @is_upset or @is_overdue(before)
-  planned = if is_stale { recovery.replan(before, @plan, @policy).moves } else { @plan.moves }
+  planned = if is_stale { recovery.replan(before, @plan, @policy) } else { @plan }
   var after = copy before
   after.extend_soak(index, Millis(extra))
 

@@ -20,7 +20,7 @@ pub fn plan_with(
   before: Line,
   after: Line,
   index: Size,
-  planned: [Move],
+  planned: Plan,
   policy: Policy,
   needs_whole_margin: Bool,
 ) -> Plan? {
@@ -28,7 +28,7 @@ pub fn plan_with(
     is_way_out(after, after.racks, plan.moves)
       and keeps_lives(after.fills, after.racks, plan.moves)
       and (every move in plan.moves { keeps_promise(after.promised_soaks, move) })
-      and is_no_worse(after.racks, planned, plan.moves)
+      and is_no_worse(after.racks, planned.moves, plan.moves)
       and after.racks.get(index) is some(rack)
       and is_lifted_in_time(rack, plan.moves)
   }
@@ -41,7 +41,10 @@ pub fn plan_with(
 
   // Only a bug in the search fails these. A refusal does less harm than a panic would.
   if not recovery.is_sound(after, plan.moves) { return none }
-  if not safety.is_no_worse(after.racks, after.racks[index].id, planned, plan.moves) { return none }
+  if not safety.is_no_worse(after.racks, after.racks[index].id, planned.moves, plan.moves) {
+    return none
+  }
+
   proof way_out_rules.only_moves_reach_the_exit(after.racks, plan.moves)
   plan
 }
@@ -50,11 +53,11 @@ fn best_plan(
   before: Line,
   after: Line,
   index: Size,
-  planned: [Move],
+  planned: Plan,
   policy: Policy,
   needs_whole_margin: Bool,
 ) -> Plan? {
-  met = before.racks.map(rack => goal_to_keep(before, rack, planned))
+  met = before.racks.map(rack => goal_to_keep(before, rack, planned.moves))
   var goals = copy met
   goals[index].rack = after.racks[index]
 
@@ -66,18 +69,18 @@ fn best_plan(
 
   var request = Request {
     goals,
-    kept: planned,
+    kept: planned.moves,
     margin: policy.margin,
     search_limit: policy.search_limit,
   }
 
   loop {
     if find_moves(after, request, after.racks[index].id) is some(moves) {
-      return Plan.of(after, moves, request.margin)
+      return planned.revised(after, moves, request.margin)
     }
 
     if request.margin == 0 or needs_whole_margin { return none }
-    if not is_saved and search.retimed(before, met, planned, request.margin) is not none {
+    if not is_saved and search.retimed(before, met, planned.moves, request.margin) is not none {
       return none
     }
 

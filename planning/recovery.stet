@@ -25,12 +25,20 @@ pub data Plan {
   reduced: Map<RackId, Care> = Map(),
   // The margin that the moves were timed with.
   margin: Millis = 0,
+  // When the robot could first have reached each rack that's harmed, or is planned to overstay.
+  first_reach: Map<RackId, Int> = Map(),
 }
 
-// Returns the plan that has these moves, going by what they really do for each rack.
-pub fn Plan.of(line: Line, take moves: List<Move>, margin: Millis) -> Plan {
+// Returns the plan that replaces this one with these moves, going by what they do for each rack.
+pub fn Plan.revised(self, line: Line, take moves: List<Move>, margin: Millis) -> Plan {
   goals = line.racks.map(rack => goal_met(line, rack, moves))
-  Plan { ..Plan.new(goals, moves), margin }
+  harmed = goals.filter(goal => goal.care is :salvage or not goal.rack.is_intact())
+  first_reach = Map.of(harmed, goal => (goal.rack.id, @first_reach_of(line, goal.rack)))
+  Plan { ..Plan.new(goals, moves), margin, first_reach }
+}
+
+fn Plan.first_reach_of(self, line: Line, rack: Rack) -> Int {
+  @first_reach.get(rack.id) else line.reach_time(rack)
 }
 
 fn Plan.new(goals: [Goal], take moves: List<Move>) -> Plan {
@@ -113,7 +121,7 @@ fn best_plan(line: Line, previous: Plan, policy: Policy) -> Plan? {
   }
 
   // This comes before the margin too, since a rescue that's sooner may avoid an overstay.
-  moves = rescues.hasten(line, Plan.of(line, plan.moves, 0), policy.search_limit).moves
+  moves = rescues.hasten(line, previous.revised(line, plan.moves, 0), policy.search_limit).moves
   met = ideal.map(goal => goal_met(line, goal.rack, moves))
   rescues.hasten(line, with_margin(line, previous, met, moves, policy), policy.search_limit)
 }
@@ -292,25 +300,27 @@ fn is_met(line: Line, goal: Goal, moves: [Move]) -> Bool {
 fn with_margin(line: Line, previous: Plan, goals: [Goal], moves: [Move], policy: Policy) -> Plan {
   var margin = policy.margin
   while margin > 0 {
-    if search.retimed(line, goals, moves, margin) is some(retimed) {
-      return Plan.of(line, retimed, margin)
+    bounded =
+      goals.map(goal => Goal { ..goal, lift_by: latest_lift(line, previous, goal, moves, margin) })
+    if search.retimed(line, bounded, moves, margin) is some(retimed) {
+      return previous.revised(line, retimed, margin)
     }
 
-    bounded = goals.map(goal => Goal { ..goal, lift_by: latest_lift(line, goal, moves, margin) })
     if attempt(line, previous, bounded, policy, margin) is some(plan) {
-      return Plan.of(line, plan.moves, margin)
+      return previous.revised(line, plan.moves, margin)
     }
 
     margin /= 2
   }
 
-  Plan.of(line, moves, 0)
+  previous.revised(line, moves, 0)
 }
 
-// Returns how long another order may leave a rack that overstays. It may wait for the margins of
-// the moves that are ahead of it, or for as long as a rescue's rinse in all.
-fn latest_lift(line: Line, goal: Goal, moves: [Move], margin: Millis) -> Int? {
+// Returns how long a rack that overstays may be left. It may wait for the margins of the moves that
+// are ahead of it, or for as long as a rescue's rinse in all, however many plans are made.
+fn latest_lift(line: Line, previous: Plan, goal: Goal, moves: [Move], margin: Millis) -> Int? {
   if goal.care is not :salvage { return none }
   ahead = goal.rack.next_move_in(moves)
-  max(moves[ahead].lift_at + ahead * margin, line.reach_time(goal.rack) + line.layout.rescue_rinse)
+  first_reach = previous.first_reach_of(line, goal.rack)
+  max(moves[ahead].lift_at + ahead * margin, first_reach + line.layout.rescue_rinse)
 }

@@ -325,7 +325,7 @@ fn judge_allowance(start: Line, policy: Policy, first: Plan) {
   })
 }
 
-test "with no news, an overstay is left for the others' margin only once" (seed: Int) {
+fn judge_allowances(seed: Int) {
   // The longer a rescue's rinse is, the more there is to allow.
   for rescue_rinse in [50, 100, 200, 400] {
     run_with_lives(
@@ -335,6 +335,14 @@ test "with no news, an overstay is left for the others' margin only once" (seed:
       (line, _, policy, plan) => judge_allowance(line, policy, plan),
     )
   }
+}
+
+test "with no news, an overstay is left for the others' margin only once" (seed: Int) {
+  judge_allowances(seed)
+}
+
+test "the same order of moves can't leave an overstay longer than another order could" {
+  judge_allowances(1013)
 }
 
 fn judge_shortening(seed: Int) {

@@ -101,5 +101,5 @@ fn lifting_by(line: Line, plan: Plan, rack: Rack, time: Int, search_limit: u32) 
   kept = plan.moves.filter(move => move.rack != rack.id)
   moves = search.find_moves(line, Request { goals, kept, margin, search_limit: u32.max_value() })
     else search.find_moves(line, Request { goals, margin, search_limit })
-  Plan.of(line, try moves, margin)
+  plan.revised(line, try moves, margin)
 }

@@ -83,6 +83,64 @@ test "after a jam, a rack is rescued as soon as any water is free" {
   expect caller.rescue(2).0 <= 443_000 and caller.outcomes() == [:completed, :rinsed, :rinsed]
 }
 
+// It may be given or refused.
+fn Caller.ask_for_extra(edit self, time: Int, rack: Int, extra: Int) {
+  @run_until(time)
+  @hoist.extend_soak(time, rack, extra) catch :no_plan {}
+}
+
+// Returns a caller whose bath has just failed, and that expects overstays.
+fn after_failure(chemistries: [Chemistry], recipes: [List<Step>], bath: Size, time: Int) -> Caller {
+  var caller = Caller.new(chemistries, recipes)
+  caller.allows_overstays = true
+  caller.run_until(time)
+  caller.hoist.bath_failed(time, bath)
+  caller
+}
+
+test "an extra doesn't cost another rack its recipe" {
+  recipes: List<List<Step>> = [
+    [soak(acid, 100, 120)],
+    [soak(water, 100, 400)],
+    [soak(acid, 120, 125), soak(water, 30, 330)],
+  ]
+
+  var caller = after_failure([acid, acid, acid, water], recipes, 0, 60_000), plain = copy caller
+  caller.ask_for_extra(80_000, 3, 60_000)
+  caller.finish()
+  plain.finish()
+  expect plain.outcomes() == [:rinsed, :completed, :completed] and plain.overstays[1] == 73_500
+  expect caller.outcomes() == plain.outcomes() and (caller.overstays.get(1) else 0) <= 73_500
+}
+
+test "an extra doesn't lengthen another rack's overstay" {
+  recipes: List<List<Step>> = [
+    [soak(water, 40, 60)],
+    [soak(acid, 60, 65), soak(water, 90, 150)],
+    [soak(acid, 10, 30), soak(water, 200, 500)],
+  ]
+
+  var caller = after_failure([acid, acid, water, water], recipes, 2, 40_000), plain = copy caller
+  caller.ask_for_extra(60_000, 2, 60_000)
+  caller.finish()
+  plain.finish()
+  expect plain.overstays[3] == 132_000 and (caller.overstays.get(3) else 0) <= 132_000
+}
+
+test "an extra doesn't hold up another rack's rescue" {
+  recipes: List<List<Step>> = [
+    [soak(etch, 220, 225)],
+    [soak(water, 180, 200)],
+    [soak(acid, 240, 250), soak(water, 20, 320)],
+  ]
+
+  var caller = after_failure([water, acid, etch], recipes, 2, 40_000), plain = copy caller
+  caller.ask_for_extra(40_001, 3, 120_000)
+  caller.finish()
+  plain.finish()
+  expect plain.rescue(1).0 == 91_000 and caller.rescue(1).0 <= 91_000
+}
+
 type Ripple = nothing | late_move | no_news | small_extra
 
 test "the choice of which rack to give up isn't reopened when that one finishes a step" {
@@ -93,16 +151,11 @@ test "the choice of which rack to give up isn't reopened when that one finishes 
     [soak(acid, 70, 75), soak(water, 180, 480)],
   ]
 
-  var caller = Caller.new([water, acid, acid, water, etch], recipes)
-  caller.allows_overstays = true
-  caller.run_until(100_000)
-  caller.hoist.bath_failed(100_000, 4)
+  var caller = after_failure([water, acid, acid, water, etch], recipes, 4, 100_000)
   caller.jam(113_500, 113_500, if ripple is :late_move { 121_501 } else { 121_500 })
   if ripple is :no_news | :small_extra { caller.now = 121_501 }
   if ripple is :no_news { caller.hoist.bath_repaired(121_501, 0) }
-  if ripple is :small_extra {
-    caller.hoist.extend_soak(121_501, 1, 1000) catch :no_plan {}
-  }
+  if ripple is :small_extra { caller.ask_for_extra(121_501, 1, 1000) }
 
   caller.finish()
   expect caller.outcomes() == [:completed, :rinsed, :rinsed]
@@ -120,10 +173,7 @@ test "a repair doesn't make an overstay longer" {
     [soak(acid, 110, 130)],
     [soak(water, 100, 400)],
   ]
-  var caller = Caller.new([acid, etch, water], recipes)
-  caller.allows_overstays = true
-  caller.run_until(50_000)
-  caller.hoist.bath_failed(50_000, 1)
+  var caller = after_failure([acid, etch, water], recipes, 1, 50_000)
   caller.run_until(110_000)
   if is_repaired { caller.hoist.bath_repaired(110_000, 1) }
 

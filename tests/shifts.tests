@@ -124,7 +124,7 @@ fn Shift.perhaps_extend(edit self) {
   if not @has_extras or not @rng.chance(0.3) { return }
   rack = @rng.choice(@plant.loads.keys()) else return
   extra = @rng.below([3, 30, 300, 3000][@rng.below(4)])
-  before = copy @hoist
+  (before, plain) = (copy @hoist, copy @plant)
   @hoist.extend_soak(@plant.now, rack, extra) catch problem {
     expect problem
       == if @plant.loads[rack].step is none {
@@ -148,7 +148,48 @@ fn Shift.perhaps_extend(edit self) {
   expect @plant.rehearse(moves)[first].overstay is none
     and not @plant.cuts_extra_short(moves[first])
   if @luck.is_slow() { @expect_margin(moves) }
+  expect_no_cost(rack, fates(before, plain), fates(@hoist, @plant))
   @wait_to_ask(@plant.now)
+}
+
+// What becomes of a rack that's inside.
+data Fate { is_completed: Bool = false, overstay: Int = 0, rescued_at: Int? = none }
+
+// Does as the scheduler says, on time and with nothing more to report, until the racks that are
+// inside have left.
+fn fates(take hoist: Scheduler, take plant: Plant) -> Map<Int, Fate> {
+  inside = plant.loads.keys().filter(rack => plant.loads[rack].place is not :entry)
+  var fates = Map.of(inside, rack => (rack, Fate {}))
+  while inside.any(rack => plant.loads.has(rack)) {
+    match hoist.next(plant.now) {
+      :go(move) => {
+        is_rescue = move.stage is :rescue or plant.awaiting_rescue().has(move.rack)
+        report = plant.make(move)
+        expect hoist.move_done(move.down_at, move.lift_at) == report
+        edit fate = fates.get(move.rack) else continue
+        fate.is_completed = report.departure?.outcome == :completed
+        fate.overstay += report.overstay?.length else 0
+        if is_rescue { fate.rescued_at = move.lift_at }
+      }
+      :wait_until(time) => plant.now = time
+      :hand_over(bath) => plant.handed_over.add(bath)
+      :idle | :busy => expect false
+    }
+  }
+
+  fates
+}
+
+// The extended rack's own rescue has to wait for its longer soak.
+fn expect_no_cost(extended: Int, without: Map<Int, Fate>, with_extra: Map<Int, Fate>) {
+  for rack, was in without {
+    fate = with_extra[rack]
+    expect fate.is_completed or not was.is_completed
+    expect fate.overstay <= was.overstay
+    if rack != extended and was.rescued_at is some(time) {
+      expect (fate.rescued_at else time) <= time
+    }
+  }
 }
 
 fn Shift.refill(edit self, bath: Size) {

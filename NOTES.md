@@ -42,6 +42,9 @@
 16. No rack is planned to be withdrawn by a move that would complete it, whatever the search limit.
 17. The robot is never told to wait while it could take a harmed rack to its rescue without putting
     off another rack's move or costing margin.
+18. If nothing more is reported and moves are on time, no rack inside ends up worse for an extra than
+    it would have without it: no recipe is lost, no overstay is added or longer, and no other
+    rack's rescue is later.
 
 ## Other rules
 - A soak lasts from when the rack is set down until its lift begins. Either limit is allowed.
@@ -138,13 +141,13 @@
   for just those, and otherwise only moves the clock.
 - Any other is also refused for a rack that's harmed, or already past its upper limit.
 - It's only given with a plan that lifts the rack within its new limits, and is no worse than the
-  plan without it. No recipe is lost, no overstay is added or made longer, no harmed rack waits
-  longer to be lifted for its rescue, and as much margin is kept.
+  plan without it, by rule 18, even if some rack would gain. As much margin is kept, too. A rescue
+  that's planned for a rack that's still unharmed counts, apart from the extended rack's own.
 - If the plan has been upset, the extra is measured against the one that `next` would make then.
 - While the caller is late by no more than the margin, an extra needs the whole margin from then on.
   So one may be refused while another rack's move is overdue, and given after that move.
 - A rack that was going to overstay may be saved by an extra, even at the cost of margin. A rack
-  that had been given up gets its recipe back if the extra makes room for it.
+  that had been given up gets its recipe back if the extra makes room for it at no cost.
 - The planned moves keep their order and their baths, and are put off, if that will do. Otherwise
   they're planned again. Neither an asked time nor the doubling of a rack's time inside limits that.
 - A soak that's been given an extra is never cut short, even to prevent an overstay, until a working

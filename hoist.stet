@@ -8,8 +8,8 @@ import ./line/change_rules {
   has_water_to_admit, is_counted, is_handed_over, is_ready, keeps_asked_times, keeps_lives,
 }
 import ./line/extra_rules {
-  has_room_for, has_same_promises, is_extended, is_lifted_in_time, is_no_worse, is_promised,
-  keeps_promise,
+  has_room_for, has_same_promises, holds_up_no_rescue, is_extended, is_lifted_in_time, is_no_worse,
+  is_promised, keeps_promise,
 }
 import ./line/fill { Fill }
 import ./line/layout { BadLayout, Layout, Millis }
@@ -26,6 +26,7 @@ import ./planning/policy { Policy }
 import ./planning/queue { Queue }
 import ./planning/recovery { Plan }
 import ./planning/rescues
+import ./planning/safety
 import ./planning/safety_rules { has_diversion, has_exit, is_safe_plan, puts_nothing_off }
 import ./planning/way_out_rules { is_way_out }
 
@@ -117,9 +118,9 @@ pub type Scheduler {
   claim if @line.trip is some(trip) { trip.move.to is :exit or has_exit(@plan.moves, trip.rack.id) }
   // A rack keeps its place at the entry until it's admitted.
   claim every pub method except [arrive, next] { @queue.racks() == (old self).queue.racks() }
-  // Only `next` and an extra change the plan, and only `next` forgets that it was upset.
+  // Only `next` and an extra change the plan, or forget that it was upset.
   claim every pub method except [next, extend_soak] { @plan.moves == old @plan.moves }
-  claim every pub method except [next] { @is_upset or not old @is_upset }
+  claim every pub method except [next, extend_soak] { @is_upset or not old @is_upset }
   // Only these calls change the record of a rack inside, so no other can clear its marks.
   claim every pub method except [next, move_done, bath_failed, extend_soak] {
     @line.racks == old @line.racks
@@ -645,9 +646,11 @@ export fn Scheduler.extend_soak(edit self, now: Int, id: RackId, extra: Int) fai
     }
   }
 
-  // There's a new plan for every rack, which lifts this one within its new limits.
+  // There's a new plan for every rack, which lifts this one within its new limits. It stands, so
+  // `next` will follow it.
   claim if succeeds and extra > 0 {
     is_way_out(@line, @line.racks, @plan.moves)
+      and @stands_at(now)
       and keeps_lives(@line.fills, @line.racks, @plan.moves)
       and (every move in @plan.moves { keeps_promise(@line.promised_soaks, move) })
       and every rack in @line.racks {
@@ -659,6 +662,7 @@ export fn Scheduler.extend_soak(edit self, now: Int, id: RackId, extra: Int) fai
   // No rack pays for it. After an upset, the plan that it's measured against can't be named here.
   claim if succeeds and extra > 0 and (old self).stands_at(now) {
     is_no_worse(@line.racks, old @plan.moves, @plan.moves)
+      and holds_up_no_rescue(@line.racks, id, old @plan.moves, @plan.moves)
   }
 
   claim if now <= old @ask_at + @policy.margin {
@@ -691,13 +695,49 @@ export fn Scheduler.extend_soak(edit self, now: Int, id: RackId, extra: Int) fai
 
   // If asking late has cut that plan's margin, only its own order of moves is sure to get it back.
   needs_whole_margin = @is_late_within_margin(now)
-  @plan =
+  plan =
     extras.plan_with(before, after, index, planned, @policy, needs_whole_margin) else fail :no_plan
-  @line = after
-  @ask_at = now
 
-  // The extra may have made room to do more for some rack, which `next` will look for.
-  if not @plan.reduced.is_empty() { @is_upset = true }
+  // `next` may go on to better either plan, so what counts is the moves that it would really issue.
+  // A plan that completes every rack can't be bettered.
+  if plan.moves.any(move => move.is_diversion()) {
+    extended = Scheduler { line: after, policy: @policy, plan, ask_at: now }
+    if not safety.is_no_worse(after.racks, id, @forecast(now), extended.forecast(now)) {
+      fail :no_plan
+    }
+  }
+
+  (@line, @plan, @is_upset, @ask_at) = (after, plan, false, now)
+}
+
+// Returns the moves that the racks inside would be given, if the caller asked now, reported nothing
+// more and was on time from then on. It leaves out admissions, which wait for every rescue and cost
+// no rack its recipe. The robot has to be idle.
+fn Scheduler.forecast(self, now: Int) -> List<Move> {
+  var trial = Scheduler {
+    line: @line,
+    policy: @policy,
+    plan: @plan,
+    is_upset: @is_upset,
+    ask_at: @ask_at,
+  }
+
+  var issued = List<Move>(), time = now
+  while not trial.plan.moves.is_empty() {
+    // A call is only refused if the clock ends before the plan does.
+    match trial.next(time) catch _ { break } {
+      :go(move) => {
+        issued.push(move)
+        time = move.down_at
+        _ = trial.move_done(time, move.lift_at) catch _ { break }
+      }
+      :wait_until(end) => time = end
+      :hand_over(_) => {}
+      :idle | :busy => panic("the robot is free, and has a move to make")
+    }
+  }
+
+  issued + trial.plan.moves
 }
 
 // Returns the moves that are yet to be issued, as they were last planned.

@@ -56,6 +56,28 @@ pub spec fn is_no_worse(racks: [Rack], planned: [Move], moves: [Move]) -> Bool {
   }
 }
 
+// Apart from the extended one, no rack is rescued later than was planned. One that's in a failed
+// bath, or is harmed and not yet on a rescue's rinse, is lifted no later even if no water works.
+pub spec fn holds_up_no_rescue(
+  racks: [Rack],
+  extended: RackId,
+  planned: [Move],
+  moves: [Move],
+) -> Bool {
+  every rack in racks {
+    is_safe = not rack.has_bath_failed and (not rack.is_off_recipe or rack.stage is not :step(_))
+    is_held_up = rescue_time(rack, planned) is some(was)
+      and rescue_time(rack, moves) is some(time)
+      and time > was
+    rack.id == extended
+      or (not is_held_up and (is_safe or is_lifted_no_later(rack, planned, moves)))
+  }
+}
+
+spec fn rescue_time(rack: Rack, moves: [Move]) -> Int? {
+  moves[try moves.find_where(move => move.rack == rack.id and move.stage is :rescue)].lift_at
+}
+
 spec fn is_completed(rack: Rack, moves: [Move]) -> Bool {
   any move in moves { move.rack == rack.id and move.stage is :done }
 }

@@ -81,6 +81,11 @@ pub fn Rack.next_move_in(self, moves: [Move]) -> Size {
 // Returns when a plan next lifts the rack.
 pub fn Rack.next_lift_in(self, moves: [Move]) -> Int { moves[@next_move_in(moves)].lift_at }
 
+// Returns when a plan lifts the rack for a rescue, if it does.
+pub fn Rack.rescue_in(self, moves: [Move]) -> Int? {
+  moves.first_where(move => move.rack == @id and move.stage is :rescue)?.lift_at
+}
+
 pub fn Rack.is_completed_by(self, moves: [Move]) -> Bool {
   moves.any(move => move.rack == @id and move.stage is :done)
 }

@@ -1,12 +1,13 @@
 // Fits a longer soak among the robot's commitments, if that costs no rack anything.
 
 import ../line/change_rules { keeps_lives }
-import ../line/extra_rules { is_lifted_in_time, is_no_worse, keeps_promise }
+import ../line/extra_rules { holds_up_no_rescue, is_lifted_in_time, is_no_worse, keeps_promise }
 import ../line/layout { Millis }
 import ../line/line { Line }
 import ../line/rack { Move, Rack, RackId }
 import ./policy { Policy }
 import ./recovery { Plan }
+import ./rescues
 import ./routes
 import ./safety
 import ./safety_rules { has_exit }
@@ -31,6 +32,7 @@ pub fn plan_with(
       and is_no_worse(after.racks, planned.moves, plan.moves)
       and after.racks.get(index) is some(rack)
       and is_lifted_in_time(rack, plan.moves)
+      and holds_up_no_rescue(after.racks, rack.id, planned.moves, plan.moves)
   }
 
   claim if result is some(plan) {
@@ -59,7 +61,7 @@ fn best_plan(
 ) -> Plan? {
   met = before.racks.map(rack => goal_to_keep(before, rack, planned.moves))
   var goals = copy met
-  goals[index].rack = after.racks[index]
+  goals[index] = Goal { ..met[index], rack: after.racks[index], rescue_by: none }
 
   // The extra has to end any overstay of its own rack's, which is worth more than the margin.
   is_saved = met[index].care is :salvage
@@ -76,7 +78,8 @@ fn best_plan(
 
   loop {
     if find_moves(after, request, after.racks[index].id) is some(moves) {
-      return planned.revised(after, moves, request.margin)
+      plan = planned.revised(after, with_recipes_back(after, request, moves), request.margin)
+      return rescues.hasten(after, plan, policy.search_limit)
     }
 
     if request.margin == 0 or needs_whole_margin { return none }
@@ -88,14 +91,32 @@ fn best_plan(
   }
 }
 
-// Returns what the planned moves do for a rack. If it's being harmed, that includes how soon.
+// Returns what the planned moves do for a rack. If it overstays or is rescued, that includes when.
 fn goal_to_keep(line: Line, rack: Rack, planned: [Move]) -> Goal {
-  var goal = recovery.goal_met(line, rack, planned)
-  is_waiting_for_rescue =
-    not rack.is_intact() and not routes.present_stay(rack).is_in_good_water(line)
-  if goal.care is :salvage or is_waiting_for_rescue { goal.lift_by = rack.next_lift_in(planned) }
+  var goal = Goal { ..recovery.goal_met(line, rack, planned), rescue_by: rack.rescue_in(planned) }
+  if goal.care is :salvage or rescues.awaits_rescue(line, rack, planned) {
+    goal.lift_by = rack.next_lift_in(planned)
+  }
 
   goal
+}
+
+// The extra may have made room to complete racks that had been given up. Returns moves that do, and
+// that still meet the request for the others. Those with the most steps done are tried first.
+fn with_recipes_back(line: Line, take request: Request, take moves: List<Move>) -> List<Move> {
+  for i in List.filled_by(line.racks.size, i => i).sorted_by(i => -line.racks[i].steps_done) {
+    rack = line.racks[i]
+    if request.goals[i].care is :full and not request.goals[i].may_cut_rinse { continue }
+    if not recovery.can_complete(line, rack) { continue }
+
+    var offer = Request { ..request, kept: moves.filter(move => move.rack != rack.id) }
+    offer.goals[i] = Goal { rack }
+    if search.find_any_moves(line, offer) is some(better) and rack.is_completed_by(better) {
+      (request, moves) = (offer, better)
+    }
+  }
+
+  moves
 }
 
 // Tries putting the kept moves off, then fitting this rack's in between the others, and then any

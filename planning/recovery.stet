@@ -156,7 +156,7 @@ fn by_priority(line: Line, previous: Plan) -> List<Rack> {
   })
 }
 
-fn can_complete(line: Line, rack: Rack) -> Bool {
+pub fn can_complete(line: Line, rack: Rack) -> Bool {
   rack.is_intact() and routes.has_baths_for(line, rack)
 }
 

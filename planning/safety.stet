@@ -148,19 +148,28 @@ pub fn puts_nothing_off(planned: [Move], moves: [Move]) -> Bool {
   })
 }
 
-// Returns whether the moves cost no rack its recipe, and add to no overstay, compared with the
-// planned ones. The rack that's been given an extra may not overstay at all.
+// Returns whether the moves cost no rack its recipe, add to no overstay and hold up no rescue,
+// compared with the planned ones. The rack that's been given an extra may be rescued later, but may
+// not overstay at all.
 pub fn is_no_worse(racks: [Rack], extended: RackId, planned: [Move], moves: [Move]) -> Bool {
   claim if result {
-    extra_rules.is_no_worse(racks, planned, moves) and every rack in racks {
-      rack.id != extended or extra_rules.is_lifted_in_time(rack, moves)
-    }
+    extra_rules.is_no_worse(racks, planned, moves)
+      and extra_rules.holds_up_no_rescue(racks, extended, planned, moves)
+      and every rack in racks {
+        rack.id != extended or extra_rules.is_lifted_in_time(rack, moves)
+      }
   }
 
   racks.all(rack => {
     if rack.is_completed_by(planned) and not rack.is_completed_by(moves) { return false }
-    lift_at = moves[rack.next_move_in(moves)].lift_at
-    rack.overstay_at(lift_at) is none
-      or (rack.id != extended and lift_at <= planned[rack.next_move_in(planned)].lift_at)
+    lift_at = rack.next_lift_in(moves)
+    is_late = rack.overstay_at(lift_at) is not none
+    if rack.id == extended { return not is_late }
+
+    is_being_harmed = rack.has_bath_failed or (rack.is_off_recipe and rack.stage is :step(_))
+    if (is_late or is_being_harmed) and lift_at > rack.next_lift_in(planned) { return false }
+    not (rack.rescue_in(moves) is some(time)
+      and rack.rescue_in(planned) is some(was)
+      and time > was)
   })
 }

@@ -18,6 +18,8 @@ pub data Goal {
   lift_by: Int? = none,
   // The latest time at which it may be lifted for the exit.
   exit_by: Int? = none,
+  // The latest time at which it may be lifted for a rescue.
+  rescue_by: Int? = none,
   // The latest times at which it may be lifted from some stays, besides any step's limit.
   leave_by: Map<Stay, Int> = Map(),
   // Any moves that it has to match in their stages, and be lifted no later than. Baths may differ.
@@ -239,6 +241,7 @@ fn Draft.upper_bounds(self, choice: Choice) -> List<Bound> {
 
   goal = @request.goals[choice.goal]
   if choice.leg.to is :exit and goal.exit_by is some(time) { bounds.push(@at(time)) }
+  if choice.leg.stage is :rescue and goal.rescue_by is some(time) { bounds.push(@at(time)) }
   bounds
 }
 

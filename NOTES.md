@@ -62,9 +62,9 @@
   ahead of completing recipes, and then favors the racks with the most steps done.
 - One rack may be given up to complete several that have fewer steps done. A choice between two
   isn't reopened just because the one that lost has since done more steps.
-- If the old plan's moves can still be made, a new plan only costs a rack its recipe, or lengthens an
-  overstay outside water, for a gain. It has to complete more racks, avoid an overstay or end one
-  more than `rescue_rinse` sooner. That's judged before margins are added.
+- If the old plan's moves can still be made, a new plan only costs a rack its recipe, or lengthens
+  an overstay outside water, for a gain. It has to complete more racks, avoid an overstay, or take
+  more than `rescue_rinse` off those overstays in all. That's judged before margins are added.
 - A new plan keeps the whole margin if any order of moves can, or else half, a quarter and so on. A
   rack in a failed bath may wait longer for this, within its upper limit.
 - For the others' margin, a rack that can't be kept from overstaying may be left until

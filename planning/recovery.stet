@@ -127,24 +127,24 @@ fn best_plan(line: Line, previous: Plan, policy: Policy) -> Plan? {
 }
 
 // Returns whether the moves cost a rack its recipe or lengthen an overstay outside water, though
-// they complete no more racks than the held ones, avoid no overstay and end none much sooner.
+// they complete no more racks than the held ones, avoid no overstay and save little time in all.
 fn is_needless_trade(line: Line, held: [Move], moves: [Move]) -> Bool {
   if moves.count(move => move.stage is :done) > held.count(move => move.stage is :done) {
     return false
   }
 
-  var has_cost = false
+  var has_cost = false, time_saved = 0
   for rack in line.racks {
     if rack.is_completed_by(held) and not rack.is_completed_by(moves) { has_cost = true }
     (was, now) = (rack.next_lift_in(held), rack.next_lift_in(moves))
     if rack.overstay_at(was) is none { continue }
     if rack.overstay_at(now) is none { return false }
     if line.layout.is_water(rack.place) { continue }
-    if was - now > line.layout.rescue_rinse { return false }
+    time_saved += was - now
     if now > was { has_cost = true }
   }
 
-  has_cost
+  has_cost and time_saved <= line.layout.rescue_rinse
 }
 
 // Racks that can still be completed come first, and of those, the ones with the most work in them.

@@ -427,3 +427,16 @@ test "a rack keeps to the fill that has counted it, if another rack needs the on
   put(edit line, 2, [step(acid, 900, 5000), last_etch], 3)
   expect replan(line, Plan {}, Policy { ..usual, search_limit: 0 }).completed() == Set.of([1, 2])
 }
+
+test "one overstay isn't lengthened just to shorten another by as much" {
+  var line = Line.new(row([acid, acid, water]))
+  put(edit line, 1, [step(acid, 0, 0)], 0)
+  put(edit line, 2, [step(acid, 0, 0)], 1)
+  line.set_clock(100)
+  [one_first, two_first] = [(1, 2), (2, 1)].map(((first, second)) => [
+    move(line, first, :bath(Size(first - 1)), :bath(2), :rescue, 110),
+    move(line, second, :bath(Size(second - 1)), :bath(2), :rescue, 300),
+  ]) else panic("there are two orders")
+
+  expect is_needless_trade(line, one_first, two_first)
+}

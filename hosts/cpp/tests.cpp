@@ -218,8 +218,26 @@ void failed_baths_cause_rescues_but_no_overstays() {
     events.push_back({hoist::Event::repair, time + 10 * foundry::minute, outage % 8});
   }
 
-  hoist::Totals totals = hoist::Simulator(foundry::bench, foundry::policy, events).run();
-  CHECK(totals.completed + totals.rinsed == 2000 && totals.overstays == 0);
+  // A rack only leaves unrinsed if its bath fails once the robot has set off to unload it.
+  hoist::Simulator simulator(foundry::bench, foundry::policy, events);
+  hoist::Event failure{hoist::Event::failure, 0, -1};
+  std::int64_t robot = foundry::bench.entry;
+  int caught_leaving = 0;
+  simulator.on_event = [&](const hoist::Event& event) {
+    if (event.kind == hoist::Event::failure) failure = event;
+  };
+  simulator.on_move = [&](const hoist_Move& move, const hoist_Report&) {
+    bool is_leaving = move.to.kind == hoist_Place_exit;
+    if (is_leaving && move.from.bath == failure.subject) {
+      // The empty robot covers a millimeter in a millisecond.
+      hoist::Time travel = std::abs(robot - foundry::bench.baths[move.from.bath].position);
+      if (move.lift_at - travel < failure.time && failure.time < move.lift_at) ++caught_leaving;
+    }
+    robot = is_leaving ? foundry::bench.exit : foundry::bench.baths[move.to.bath].position;
+  };
+
+  hoist::Totals totals = simulator.run();
+  CHECK(totals.completed + totals.rinsed == 2000 - caught_leaving && totals.overstays == 0);
   CHECK(0 < totals.rinsed && totals.rinsed < 200);
 }
 

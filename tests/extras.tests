@@ -287,3 +287,13 @@ test "an extra can save a rack from an overstay, and give back the recipe that w
   caller.finish()
   expect caller.outcomes() == [(1, :completed, 1), (2, :rinsed, 1)]
 }
+
+test "an extra can be given during a rescue that runs past the end of the clock" {
+  var caller = Caller.new([acid, etch, water], [])
+  caller.now = max_time - 40_000
+  caller.hoist.arrive(caller.now, 1, [step(etch, minute, 2 * minute), rinse])
+  caller.hoist.arrive(caller.now, 2, [dip])
+  caller.run_until(max_time - 10_000)
+  caller.hoist.bath_failed(caller.now, 0)
+  expect caller.extend_at(caller.now, 1, 2 * minute) succeeds
+}

@@ -403,12 +403,25 @@ test "with no failure, and delays within the margin, extras cost no rack its rec
   }
 }
 
-test "whatever goes wrong, each soak is judged by the limits that its extras left it" (seed: Int) {
+fn run_bad_shifts_with_extras(seed: Int) {
   for has_changes in [false, true] {
     var shift = Shift.new(seed, luck: :bad, has_changes: has_changes)
     shift.has_extras = true
     shift.run(12)
   }
+}
+
+test "whatever goes wrong, each soak is judged by the limits that its extras left it" (seed: Int) {
+  run_bad_shifts_with_extras(seed)
+}
+
+test "a rescue that only fits once the last move is done is made then" {
+  run_bad_shifts_with_extras(124_554_051_587)
+}
+
+test "an extra is refused if the plan without it would have got better as it went on" {
+  run_bad_shifts_with_extras(-101)
+  run_tight_shift(65_540)
 }
 
 fn run_tight_shift(seed: Int) {

@@ -436,6 +436,13 @@ fn Scheduler.next_admission(edit self) -> Instruction? {
 fn Scheduler.next_planned(edit self) -> Instruction {
   claim if result is :go(move) { @has_issued(move) }
   claim moves_from(result, @plan.moves) == old @plan.moves and not admits(result)
+  claim if result is :go(_) {
+    @line.trip is some(trip)
+      and (old @line.racks).has(trip.rack)
+      and @line.racks.size == old @line.racks.size - 1
+      and every rack in old @line.racks { rack == trip.rack or @line.racks.has(rack) }
+  }
+
   claim @line.now == old @line.now
 
   move = @plan.moves.first() else return :idle

@@ -1,16 +1,12 @@
 # Notes
 
 ## Open questions
-- Should an extra be allowed at another rack's cost? Today it's refused if it would cost any rack its
-  recipe, its limits or its margin, since rule 7 and the spec promise those to every rack inside.
-- Should an extra be allowed once the rack is already past its upper limit? Today it's refused, since
-  it would wipe out an overstay that has happened, against rule 4.
-- Should an extra ever be cut short with no fault, and lateness within the margin? Such lateness can
-  harm a rack whose limits are less than twice the margin apart. Today rule 14 holds even then, so
-  that rack may overstay in acid until a longer rinse frees the water.
 - Does the pause between two moves count as a wait, for rule 17? Today it counts as margin, so a
   rescue that's next in the plan still waits that long after a move that was on time. The ticket's
   figures include that pause. Without it, such a rescue would be one margin sooner.
+- Should a rack be completed if its withdrawal was issued for a time that cut its last soak short,
+  but the lift was so late that the soak was within its limits? Today it leaves as rinsed, with every
+  step done, since rule 16 is about planned moves.
 
 ## Rules that must always hold
 1. A rack is admitted only with a complete plan that keeps it, and every rack already inside,
@@ -139,7 +135,8 @@
 - It's refused for a bad time, a negative extra, a move under way, a rack that isn't in a bath on a
   step of its recipe, or an upper limit beyond 4294967295, in that order. An extra of 0 is refused
   for just those, and otherwise only moves the clock.
-- Any other is also refused for a rack that's harmed, or already past its upper limit.
+- Any other is also refused for a rack that's harmed, or already past its upper limit, since it would
+  wipe out an overstay that has happened.
 - It's only given with a plan that lifts the rack within its new limits, and is no worse than the
   plan without it, by rule 18, even if some rack would gain. As much margin is kept, too. A rescue
   that's planned for a rack that's still unharmed counts, apart from the extended rack's own.
@@ -151,4 +148,5 @@
 - The planned moves keep their order and their baths, and are put off, if that will do. Otherwise
   they're planned again. Neither an asked time nor the doubling of a rack's time inside limits that.
 - A soak that's been given an extra is never cut short, even to prevent an overstay, until a working
-  bath fails or a move is late beyond the margin. From then on it may be, like any other.
+  bath fails or a move is late beyond the margin. From then on it may be, like any other. So a rack
+  whose limits are less than twice the margin apart may overstay until a longer rinse ends.

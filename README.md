@@ -146,7 +146,10 @@ An extra is given in full, or else refused, and then nothing changes. It's refus
 - while a move is under way, so try again when that's done,
 - for a rack that's already harmed, such as one that's past its upper limit or whose bath has failed,
 - or if no plan is found that fits it in at no cost. It may not cost any rack its recipe, cause or
-  lengthen an overstay, hold up a rescue or use up the margin. A smaller one may fit.
+  lengthen an overstay, hold up another rack's rescue or use up the margin, even if some rack would
+  gain. A smaller one may fit.
+
+A rack that had been given up gets its recipe back if the extra makes room for that at no cost.
 
 Once it's given, the soak is never cut short unless a bath then fails, or a move is late beyond the
 margin. That holds even if a rack has to overstay for it, as one may whose limits are less than twice
@@ -170,7 +173,17 @@ After a bath fails, or a delay beyond the margin, the new plan keeps the whole m
 of moves can, as far as `search_limit` lets it look. Otherwise it keeps half, a quarter and so on, or
 none, and then even a small delay can harm a rack. It never gives up a recipe or plans a new overstay
 to gain margin. A rack in a failed bath may wait longer for it, within its upper limit, and an
-overstay that can't be prevented may grow a little, as NOTES.md says.
+overstay that can't be prevented may grow a little, as NOTES.md says. That's counted once, however
+many plans are made.
+
+A line of ten baths or more may need a higher `search_limit` than the usual one, or a fault can cost
+a recipe that could have been kept. On 10 and 12 baths, 300,000 kept recipes that the usual 2,000
+lost. A higher limit can make a decision slower.
+
+You're never told to wait while the robot could take a harmed rack to empty working water without
+putting off another rack's move or costing margin. The pause that a plan leaves between two moves
+counts as margin. A rack that has been given up doesn't take another's place just because it has
+since done more steps.
 
 If a rack can't be kept from overstaying outside water, another rack's rinse is cut short when that
 gets it lifted more than `rescue_rinse` sooner. The other rack is withdrawn, with enough water to be
@@ -196,32 +209,33 @@ that no move is issued without passing, and that passing means the following.
   that isn't put off.
 - A wait for an admission ends in time for the next planned move.
 - An extra is only given with a plan that takes every rack out, and lifts its own rack within the
-  new limits. That plan completes each rack that the old one did, and adds to the overstay of no soak
-  that's under way. If a fault or a delay had already put the old plan out of date, that comparison
-  is only tested.
+  new limits. That plan completes each rack that the old one did, adds to the overstay of no soak
+  that's under way, and rescues no other rack later. If a fault or a delay had already put the old
+  plan out of date, that comparison is only tested. Giving the extra doesn't upset its plan.
+- No new plan withdraws a rack by a move that would complete it.
 - No move is issued that would lift a rack before the new minimum that an extra gave it, unless a
   bath has since failed, or a move or a call has been late beyond the margin. Working out how late a
   call was is only tested.
 
-An extra's cost to the racks is only checked, or compared with the exhaustive search below, in the
-plan that it's given with. After a fault or a long delay, `next` may replace that plan at once. The
-extra can then cost a rack its recipe, lengthen an overstay or hold up a rescue. That's a known bug,
-and REVIEWS.md has examples.
+If an extra's plan leaves any rack uncompleted, the same comparison is also made between two trial
+runs of `next`, with the extra and without. That those runs match the real ones is only tested.
 
 **Proved,** for calls that return. Here a bath that's handed over doesn't count as working.
 - After a failure, a repair, a refill, a move that missed its times or an ask that's too late for
-  the next move, `next` makes a plan for every rack inside, once the robot is free. The robot can
-  make its moves, in working baths that no other rack is in, and within their lives. Only an
-  unharmed rack goes on with its recipe, and any other is planned to leave by way of water, if any
-  works. How soon it gets there isn't proved. Its rinse lasts at least `rescue_rinse`, or if it went
-  into its recipe's rinse unharmed, that step's minimum if it's shorter. A rack that's harmed once
-  its move to the exit has been issued can still leave unrinsed.
+  the next move, `next` makes a plan for every rack inside, once the robot is free, unless an extra
+  has brought one first. The robot can make its moves, in working baths that no other rack is in,
+  and within their lives. Only an unharmed rack goes on with its recipe, and any other is planned to
+  leave by way of water, if any works. How soon it gets there isn't proved. Its rinse lasts at least
+  `rescue_rinse`, or if it went into its recipe's rinse unharmed, that step's minimum if it's
+  shorter. A rack that's harmed once its move to the exit has been issued can still leave unrinsed.
 - That holds even if the search finds no plan, or a bad one. The racks are then evacuated one at a
   time, which gives up their recipes and may let them overstay. Working out those moves always ends,
   and can only panic if they'd run millions of years past `max_time`.
 - `next` is only busy during a move, and only idle when the baths are empty. It never waits past the
   time to set off for the next planned move. Until something upsets a plan, a rack is admitted or an
-  extra is given, it issues that plan's moves in order.
+  extra is given, it issues that plan's moves in order. A plan that rescues or withdraws a rack may
+  still be changed, but it's then checked that each move is still made, and none is put off except
+  to unload a rescued rack.
 - `move_done` reports an overstay exactly when the lift is past the step's limit, with its exact
   length. It times the rack's next soak from the reported set-down. `overstays` lists just the racks
   that are past their limits, with exact lengths, leaving out one whose move is under way.
@@ -265,6 +279,8 @@ no `search_limit`:
 - Cutting one more rinse wouldn't end an overstay outside water more than `rescue_rinse` sooner, and
   no rinse is cut for less. Plans with such an overstay are only compared with a margin of 0, for
   this and for their rescues, and only with schedules that rescue no other unharmed rack.
+- No harmed rack could be lifted sooner without putting off another rack's move. This is only
+  compared with a margin of 0.
 - A new plan keeps the whole margin if any schedule does, or else half, or a quarter. This is only
   compared for plans that have no overstay and give up no unharmed rack.
 - An extra is given if any schedule fits it in at no cost, and none holds up a rescue. This is only
@@ -273,10 +289,13 @@ no `search_limit`:
 - An extra keeps as much margin as any schedule had without it, and is given if it can, unless the
   caller may be late. This is only compared when every rack inside can be completed.
 
-The first two, and the first on extras, are also compared on lines with lives and changes.
+The first two, the one on harmed racks and the first on extras are also compared on lines with lives
+and changes.
 
 With a `search_limit`, the search can miss a plan that would have admitted a rack sooner, fitted an
-extra in, rescued fewer, kept more margin, or avoided or shortened an overstay after a fault.
+extra in, rescued fewer, kept more margin, or avoided or shortened an overstay after a fault. It can
+miss a sooner rescue that needs other racks' moves reordered or sent to other baths, but not one that
+fits between those moves as they stand.
 
 **Only tested,** by examples, against a separate model of the plant on random lines, and by the C++
 simulator:
@@ -284,6 +303,10 @@ simulator:
   none, on the terms above. The plans are tried with each move late by the whole margin.
 - That on those terms, changes cost no rack its recipe, however long they take.
 - That on those terms, extras cost no rack its recipe, and their plans keep the whole margin.
+- That after faults too, no rack ends up worse for an extra. Each is played out with it and without.
+- That the robot never waits while a rescue fits between the other moves with the whole margin.
+- That a new plan with no news gives up no rack except for a gain, and doesn't leave an overstay for
+  the margin a second time.
 - Which racks have to wait for a refill, and that the rack in turn is admitted at once to an empty
   line, whatever the `search_limit`.
 - That a rack whose fill went to another goes as far as it can. Only examples test this.
@@ -295,7 +318,7 @@ simulator:
 On the demo's 8 baths, a decision took up to about 1 ms. On 40 baths with 17 racks inside, it took
 up to 10 ms, or about 130 ms after a fault, with or without changes. Passing over 100,000 waiting
 racks that can't meet the asked times took about 370 ms. On the 40 baths, giving or refusing an extra
-took up to 10 ms, or about 80 ms after a fault.
+took up to 10 ms, or about 220 ms after a fault.
 
 ## Where things are
 
@@ -303,7 +326,7 @@ took up to 10 ms, or about 80 ms after a fault.
 |-|-|
 | hoist.stet | The calls that C++ makes |
 | line/ | The layout, the racks, the fills, and what has happened to them |
-| planning/ | The search, admission, recovery, the cutting of rinses, handovers, extras, the evacuation, and the checks of their plans |
+| planning/ | The search, admission, recovery, the cutting of rinses, sooner rescues, handovers, extras, the evacuation, and the checks of their plans |
 | tests/ | The model of the plant, random shifts on it, and the exhaustive search |
 | hosts/cpp/ | The C++ class, the simulator, the demo and their tests, which test/hosts.sh runs |
 | NOTES.md | Open questions, and the rules that the spec leaves out |

@@ -1,5 +1,7 @@
 # Reviews
 
+Bugs 1 to 3 below have since been fixed, and so has the overstay that grew with each new plan.
+
 ## 2027-01-09, of 18795e5
 
 Two bugs were found. Both were only seen after a bath had failed or a move was late beyond the margin.

@@ -14,4 +14,5 @@ pub data Policy {
   search_limit: u32,
 }
 
+// A line of ten baths or more may need a higher one.
 export const usual_search_limit: u32 = 2000

@@ -162,6 +162,15 @@ test "a bath is handed over once its life is used" {
   expect caller.hoist.bath_status(0).count == 1
 }
 
+test "an asked time is waited for, even if the bath was handed over sooner for its life" {
+  var caller = Caller.new([acid, water], [[dip, rinse]], lives: [1])
+  caller.hoist.request_change(0, 0, 500_000)
+  caller.run_until(131_000)
+  expect caller.handed == [(62_000, 0, 1)] and caller.left == [(131_000, 1, :completed, 2)]
+  expect caller.hoist.next(131_000) == :wait_until(500_000)
+  expect caller.hoist.next(500_000) == :idle
+}
+
 test "a used bath isn't handed over while its rack has to come back to it" {
   var caller = Caller.new([acid, water], [[dip, rinse, dip, rinse]], lives: [1])
   caller.finish()

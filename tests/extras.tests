@@ -110,6 +110,21 @@ test "a refused extra changes no move, and nor does one of 0" {
   expect caller.moves == plain.moves and caller.left[1] == (209_000, 2, :completed, 2)
 }
 
+test "an extra is refused for the first reason that applies" {
+  largest = 4_294_967_295
+  var caller = Caller.new([acid, water], [[dip, rinse]])
+  move = caller.run_until_lift(0)
+  expect caller.hoist.extend_soak(-1, 9, -1) fails :bad_time
+  expect caller.hoist.extend_soak(4000, 9, -1) fails :negative_extra
+  expect caller.hoist.extend_soak(4000, 9, largest) fails :move_under_way
+
+  caller.make(move)
+  expect caller.hoist.extend_soak(8000, 9, largest) fails :not_soaking
+  expect caller.hoist.extend_soak(58_001, 1, largest) fails :soak_too_long
+  expect caller.hoist.extend_soak(58_001, 1, 1) fails :rack_harmed
+  expect caller.hoist.next(8000) == :wait_until(54_000)
+}
+
 test "a rescue's rinse can't be given an extra" {
   var caller = Caller.new([acid, water], [[dip, rinse]])
   caller.run_until(20_000)

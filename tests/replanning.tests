@@ -5,7 +5,7 @@ import ../line/layout { Chemistry, Place, water }
 import ../line/line { Outcome }
 import ../line/rack { Move, Step }
 import ../line/samples { acid, etch, step }
-import ./caller { Caller, rinse }
+import ./caller { Caller, dip, rinse }
 
 // The limits are in seconds.
 fn soak(chemistry: Chemistry, min_soak: u32, max_soak: u32) -> Step {
@@ -193,4 +193,58 @@ test "a rack that has done its whole recipe is completed, even with no search" {
   caller.jam(120_000, 180_000, 188_000)
   caller.finish()
   expect caller.outcomes() == [:completed, :completed, :completed]
+}
+
+test "a rescue that's next still waits out the margin between two moves" {
+  recipes: List<List<Step>> = [[dip, rinse], [soak(acid, 300, 420), rinse]]
+  var caller = Caller.new([acid, acid, water, water], recipes)
+  caller.run_until(50_000)
+  caller.hoist.bath_failed(50_000, 1)
+  move = caller.run_until_lift(53_000)
+  expect (move.rack, move.to, move.down_at) == (1, :bath(2), 62_000)
+  caller.make(move)
+  expect caller.hoist.next(62_000) == :wait_until(63_000)
+
+  caller.finish()
+  expect caller.rescue(2) == (63_500, :bath(3)) and caller.outcomes() == [:completed, :rinsed]
+}
+
+test "a withdrawal that's been issued stays one, however late its lift" {
+  var caller = after_failure([acid, water], [[soak(water, 300, 600)], [dip]], 0, 30_000)
+  caller.jam(69_000, 309_000, 317_000)
+  expect caller.left == [(317_000, 1, :rinsed, 1)]
+  caller.finish()
+  expect caller.overstays == Map.of_pairs([(2, 250_000)])
+}
+
+test "a rack leaves unrinsed if its water fails once its move to the exit is issued" {
+  var caller = Caller.new([acid, water], [[dip, rinse]])
+  move = caller.run_until_lift(123_000)
+  caller.hoist.bath_failed(123_200, 1)
+  caller.make(Move { ..move, lift_at: 123_500, down_at: 131_500 })
+  expect caller.left == [(131_500, 1, :unrinsed, 1)]
+}
+
+test "a rack is lowered into a bath that failed on its way there, and then rescued" {
+  var caller = Caller.new([acid, water, water], [[dip, rinse]])
+  move = caller.run_until_lift(54_000)
+  expect move.to == :bath(1) and move.down_at == 62_000
+  caller.hoist.bath_failed(58_000, 1)
+  caller.make(move)
+
+  caller.finish()
+  expect caller.rescue(1) == (62_000, :bath(2)) and caller.moves[2].down_at == 70_000
+  expect caller.moves[3].lift_at == 131_000 and caller.left == [(139_000, 1, :rinsed, 1)]
+}
+
+test "a good rack is given up to keep another from overstaying in failed water" {
+  var caller = Caller.new([water, water], [[soak(water, 60, 120)], [soak(water, 600, 900)]])
+  caller.run_until(30_000)
+  caller.hoist.bath_failed(30_000, 0)
+  move = caller.run_until_lift(77_500)
+  expect move.rack == 2 and move.stage is :withdrawn
+  caller.make(move)
+
+  caller.finish()
+  expect caller.left.map(it => (it.1, it.2, it.3)) == [(2, :rinsed, 0), (1, :rinsed, 0)]
 }

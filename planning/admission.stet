@@ -3,12 +3,13 @@
 import ../line/change_rules { keeps_asked_times, keeps_lives }
 import ../line/line { Line }
 import ../line/rack { Move, Rack }
+import ./goal { Goal }
 import ./openings { Openings }
 import ./policy { Policy }
 import ./routes { Stay }
 import ./safety
 import ./safety_rules { has_diversion, has_exit, is_safe_plan }
-import ./search { Goal, Request }
+import ./search { Request }
 
 // Returns a plan that begins by taking the newcomer from the entry as soon as it can, and that
 // keeps the order of the planned moves. The robot has to be idle.

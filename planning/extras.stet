@@ -5,13 +5,15 @@ import ../line/extra_rules { holds_up_no_rescue, is_lifted_in_time, is_no_worse,
 import ../line/layout { Millis }
 import ../line/line { Line }
 import ../line/rack { Move, Rack, RackId }
+import ./goal { Goal }
 import ./policy { Policy }
 import ./recovery { Plan }
 import ./rescues
 import ./routes
 import ./safety
 import ./safety_rules { has_exit }
-import ./search { Goal, Request }
+import ./search { Request }
+import ./way_out
 import ./way_out_rules { is_way_out }
 
 // Returns a plan for `after`, which is `before` with an extra for `racks[index]`. It does as much
@@ -42,7 +44,7 @@ pub fn plan_with(
   plan = try best_plan(before, after, index, planned, policy, needs_whole_margin)
 
   // Only a bug in the search fails these. A refusal does less harm than a panic would.
-  if not recovery.is_sound(after, plan.moves) { return none }
+  if not way_out.is_sound(after, plan.moves) { return none }
   if not safety.is_no_worse(after.racks, after.racks[index].id, planned.moves, plan.moves) {
     return none
   }
@@ -93,7 +95,7 @@ fn best_plan(
 
 // Returns what the planned moves do for a rack. If it overstays or is rescued, that includes when.
 fn goal_to_keep(line: Line, rack: Rack, planned: [Move]) -> Goal {
-  var goal = Goal { ..recovery.goal_met(line, rack, planned), rescue_by: rack.rescue_in(planned) }
+  var goal = Goal { ..Goal.met_by(line, rack, planned), rescue_by: rack.rescue_in(planned) }
   if goal.care is :salvage or rescues.awaits_rescue(line, rack, planned) {
     goal.lift_by = rack.next_lift_in(planned)
   }
@@ -107,7 +109,7 @@ fn with_recipes_back(line: Line, take request: Request, take moves: List<Move>) 
   for i in List.filled_by(line.racks.size, i => i).sorted_by(i => -line.racks[i].steps_done) {
     rack = line.racks[i]
     if request.goals[i].care is :full and not request.goals[i].may_cut_rinse { continue }
-    if not recovery.can_complete(line, rack) { continue }
+    if not routes.can_complete(line, rack) { continue }
 
     var offer = Request { ..request, kept: moves.filter(move => move.rack != rack.id) }
     offer.goals[i] = Goal { rack }

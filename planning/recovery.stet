@@ -8,12 +8,13 @@ import ../line/layout { Millis }
 import ../line/line { Line }
 import ../line/rack { Move, Rack, RackId }
 import ./evacuation
+import ./goal { Goal }
 import ./policy { Policy }
 import ./rescues
 import ./routes { Care, Stay }
 import ./safety
 import ./safety_rules { has_exit }
-import ./search { Goal, Request }
+import ./search { Request }
 import ./shortening
 import ./stock { Stock }
 import ./way_out
@@ -31,7 +32,7 @@ pub data Plan {
 
 // Returns the plan that replaces this one with these moves, going by what they do for each rack.
 pub fn Plan.revised(self, line: Line, take moves: List<Move>, margin: Millis) -> Plan {
-  goals = line.racks.map(rack => goal_met(line, rack, moves))
+  goals = line.racks.map(rack => Goal.met_by(line, rack, moves))
   harmed = goals.filter(goal => goal.care is :salvage or not goal.rack.is_intact())
   first_reach = Map.of(harmed, goal => (goal.rack.id, @first_reach_of(line, goal.rack)))
   Plan { ..Plan.new(goals, moves), margin, first_reach }
@@ -42,7 +43,7 @@ fn Plan.first_reach_of(self, line: Line, rack: Rack) -> Int {
 }
 
 fn Plan.new(goals: [Goal], take moves: List<Move>) -> Plan {
-  cares = goals.map(goal => if goal.may_cut_rinse { at_most(goal, :protect) } else { goal })
+  cares = goals.map(goal => if goal.may_cut_rinse { goal.at_most(:protect) } else { goal })
   reduced = cares.filter(goal => goal.care is not :full)
   Plan { moves, reduced: Map.of(reduced, goal => (goal.rack.id, goal.care)) }
 }
@@ -58,24 +59,13 @@ pub fn replan(line: Line, previous: Plan, policy: Policy) -> Plan {
     way_out_rules.only_moves_reach_the_exit(line.racks, result.moves)
   }
 
-  if best_plan(line, previous, policy) is some(plan) and is_sound(line, plan.moves) { return plan }
+  if best_plan(line, previous, policy) is some(plan) and way_out.is_sound(line, plan.moves) {
+    return plan
+  }
 
   // Only a bug in the search leads here. A panic would abort the caller with racks still in acid.
   reduced = Map.of(line.racks, rack => (rack.id, Care.salvage))
   Plan { moves: evacuation.evacuate(line), reduced }
-}
-
-// The checks that any new plan for the racks inside has to pass.
-pub fn is_sound(line: Line, moves: [Move]) -> Bool {
-  claim if result {
-    is_way_out(line, line.racks, moves)
-      and keeps_lives(line.fills, line.racks, moves)
-      and every move in moves { keeps_promise(line.promised_soaks, move) }
-  }
-
-  way_out.is_way_out(line, moves)
-    and safety.keeps_lives(line, line.racks, moves)
-    and moves.all(move => line.keeps_promise(move))
 }
 
 fn best_plan(line: Line, previous: Plan, policy: Policy) -> Plan? {
@@ -92,7 +82,7 @@ fn best_plan(line: Line, previous: Plan, policy: Policy) -> Plan? {
       // Others give way if they have less at stake, and a later pass gives back what it can.
       var offers: List<List<Goal>> = [copy goals]
       if care is :protect {
-        offers.push_unique(goals.map(other => at_most(other, :protect)))
+        offers.push_unique(goals.map(other => other.at_most(:protect)))
       }
 
       if is_to_complete(line, goals[i]) { offers.push_unique(making_way(line, goals)) }
@@ -102,14 +92,14 @@ fn best_plan(line: Line, previous: Plan, policy: Policy) -> Plan? {
 
   // A rack whose fill went to another goes on as far as it can.
   for i, goal in ideal {
-    care = care_within(line, goal, Stock.new(line, plan.moves))
+    care = goal.care_within(line, Stock.new(line, plan.moves))
     if care is not :short_of(_) or not plan.care_of(goal.rack).is_below(care) { continue }
     var goals = limited_by(ideal, plan)
     goals[i].care = care
     if attempt(line, plan, goals, policy) is some(better) { plan = better }
   }
 
-  var met = ideal.map(goal => goal_met(line, goal.rack, plan.moves))
+  var met = ideal.map(goal => Goal.met_by(line, goal.rack, plan.moves))
   if met.any(goal => goal.care is :salvage) {
     plan.moves = shortening.shorten_overstays(line, met, plan.moves, policy.search_limit)
   }
@@ -122,7 +112,7 @@ fn best_plan(line: Line, previous: Plan, policy: Policy) -> Plan? {
 
   // This comes before the margin too, since a rescue that's sooner may avoid an overstay.
   moves = rescues.hasten(line, previous.revised(line, plan.moves, 0), policy.search_limit).moves
-  met = ideal.map(goal => goal_met(line, goal.rack, moves))
+  met = ideal.map(goal => Goal.met_by(line, goal.rack, moves))
   rescues.hasten(line, with_margin(line, previous, met, moves, policy), policy.search_limit)
 }
 
@@ -152,21 +142,17 @@ fn is_needless_trade(line: Line, held: [Move], moves: [Move]) -> Bool {
 fn by_priority(line: Line, previous: Plan) -> List<Rack> {
   line.racks.sorted_by(rack => {
     is_given_up = previous.reduced.has(rack.id)
-    (rack.is_off_recipe, not can_complete(line, rack), is_given_up, -rack.steps_done)
+    (rack.is_off_recipe, not routes.can_complete(line, rack), is_given_up, -rack.steps_done)
   })
 }
 
-pub fn can_complete(line: Line, rack: Rack) -> Bool {
-  rack.is_intact() and routes.has_baths_for(line, rack)
-}
-
 fn is_to_complete(line: Line, goal: Goal) -> Bool {
-  goal.care is :full and can_complete(line, goal.rack)
+  goal.care is :full and routes.can_complete(line, goal.rack)
 }
 
 // A rack that won't be completed anyway may have its soak cut short, for one that could be.
 fn making_way(line: Line, goals: [Goal]) -> List<Goal> {
-  goals.map(goal => if is_to_complete(line, goal) { goal } else { at_most(goal, :protect) })
+  goals.map(goal => if is_to_complete(line, goal) { goal } else { goal.at_most(:protect) })
 }
 
 // Gives the places in the fills to the racks that can be completed, in the order of their goals,
@@ -178,18 +164,11 @@ fn rationed(line: Line, goals: [Goal]) -> List<Goal> {
   }
 
   for edit goal in shares {
-    goal.care = care_within(line, goal, stock)
+    goal.care = goal.care_within(line, stock)
     _ = stock.reserve(goal.rack, goal.sure_steps(line))
   }
 
   shares
-}
-
-// Returns the goal's care, unless that leads to a step for which the stock has no place left.
-fn care_within(line: Line, goal: Goal, stock: Stock) -> Care {
-  if not line.has_lives() { return goal.care }
-  step = stock.shortage(goal.rack, goal.sure_steps(line)) else return goal.care
-  :short_of(step)
 }
 
 // Returns the most that could be done for a rack if it were alone.
@@ -208,13 +187,11 @@ fn first_plan(line: Line, previous: Plan, ideal: [Goal], policy: Policy) -> Plan
   essential = making_way(line, as_before)
   for i in reverse 0..essential.size {
     var goals = copy essential
-    goals[i] = at_most(goals[i], :protect)
+    goals[i] = goals[i].at_most(:protect)
     offers.push_unique(goals)
   }
 
-  for care in [Care.protect, :salvage] {
-    offers.push_unique(ideal.map(goal => at_most(goal, care)))
-  }
+  for care in [Care.protect, :salvage] { offers.push_unique(ideal.map(goal => goal.at_most(care))) }
 
   if line.has_lives() { offers = offers.map(goals => rationed(line, goals)) }
   offers.retain(goals => goals != ideal)
@@ -230,12 +207,8 @@ fn first_attempt(line: Line, previous: Plan, offers: [List<Goal>], policy: Polic
   none
 }
 
-fn at_most(goal: Goal, care: Care) -> Goal {
-  Goal { ..goal, care: if care.is_below(goal.care) { care } else { goal.care } }
-}
-
 fn limited_by(goals: [Goal], plan: Plan) -> List<Goal> {
-  goals.map(goal => at_most(goal, plan.care_of(goal.rack)))
+  goals.map(goal => goal.at_most(plan.care_of(goal.rack)))
 }
 
 // Looks for a plan that meets the goals, and keeps what it can of the previous one.
@@ -257,38 +230,6 @@ fn is_settled(line: Line, plan: Plan, goal: Goal) -> Bool {
   }
 
   stay.place is :exit
-}
-
-// Returns the most that these moves do for a rack. A search limit may have made a plan ask for less
-// than it then got, and what it got mustn't be lost to a later search.
-pub fn goal_met(line: Line, rack: Rack, moves: [Move]) -> Goal {
-  if rack.overstay_at(rack.next_lift_in(moves)) is not none { return Goal { rack, care: :salvage } }
-
-  most = care_within(line, Goal { rack }, Stock.new(line, moves))
-  for may_cut_rinse in [false, true] {
-    for care in [most, :whole_soaks] {
-      goal = Goal { rack, care, may_cut_rinse }
-      if rack.is_intact() and is_met(line, goal, moves) { return goal }
-    }
-  }
-
-  Goal { rack, care: :protect }
-}
-
-// Returns whether the moves take the rack by a way that its goal allows, and lift it no sooner.
-fn is_met(line: Line, goal: Goal, moves: [Move]) -> Bool {
-  var stay = routes.present_stay(goal.rack), since = goal.rack.since
-  for move in moves {
-    if move.rack != goal.rack.id { continue }
-    if not goal.legs(line, stay)
-        .any(leg => leg.matches(move) and leg.min_soak <= move.lift_at - since) {
-      return false
-    }
-
-    (stay, since) = (Stay { place: move.to, stage: move.stage }, move.down_at)
-  }
-
-  true
 }
 
 // Returns a plan that meets the same goals with the policy's margin, or else half of it, a quarter

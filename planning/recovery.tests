@@ -349,7 +349,7 @@ fn judge_shortening(seed: Int) {
   run_crowded_line(seed, (line, previous, policy, _) => {
     ideal = by_priority(line, previous).map(rack => Goal { rack, care: best_care(line, rack) })
     before = first_plan(line, previous, ideal, policy) else panic("there's always a plan")
-    goals = ideal.map(goal => goal_met(line, goal.rack, before.moves))
+    goals = ideal.map(goal => Goal.met_by(line, goal.rack, before.moves))
     after = Plan {
       moves: shortening.shorten_overstays(line, goals, before.moves, policy.search_limit),
     }

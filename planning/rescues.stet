@@ -4,11 +4,13 @@ import ../line/change_rules { keeps_lives }
 import ../line/extra_rules { keeps_promise }
 import ../line/line { Line }
 import ../line/rack { Move, Rack }
+import ./goal { Goal }
 import ./recovery { Plan }
 import ./routes
 import ./safety
 import ./safety_rules { has_diversion, has_exit, puts_nothing_off }
-import ./search { Goal, Request }
+import ./search { Request }
+import ./way_out
 import ./way_out_rules { is_way_out }
 
 // Returns whether the rack has yet to reach water, and is harmed or is planned to overstay.
@@ -55,7 +57,7 @@ pub fn instead_of_waiting(line: Line, plan: Plan, search_limit: u32) -> Plan? {
   sooner = try with_rescue_now(line, plan, search_limit)
 
   // Only a bug in the search fails these, and the old plan is then still good.
-  if not recovery.is_sound(line, sooner.moves) { return none }
+  if not way_out.is_sound(line, sooner.moves) { return none }
   if not safety.puts_nothing_off(plan.moves, sooner.moves) { return none }
   proof way_out_rules.only_moves_reach_the_exit(line.racks, sooner.moves)
   sooner
@@ -84,7 +86,7 @@ fn lifting_by(line: Line, plan: Plan, rack: Rack, time: Int, search_limit: u32) 
   if time < line.reach_time(rack) { return none }
 
   var goals = line.racks.map(other => Goal {
-    ..recovery.goal_met(line, other, plan.moves),
+    ..Goal.met_by(line, other, plan.moves),
     lift_by: other.next_lift_in(plan.moves),
     route: plan.moves.filter(move => move.rack == other.id),
   })

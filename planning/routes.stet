@@ -67,8 +67,13 @@ pub fn legs(line: Line, rack: Rack, care: Care, stay: Stay) -> List<Leg> {
   onward + [Leg { to: :exit, stage: :withdrawn, min_soak }]
 }
 
+// Returns whether the rack could be completed if it were alone, and time were no object.
+pub fn can_complete(line: Line, rack: Rack) -> Bool {
+  rack.is_intact() and has_baths_for(line, rack)
+}
+
 // Returns whether there's a bath that could take the rack for each of the steps that it has left.
-pub fn has_baths_for(line: Line, rack: Rack) -> Bool {
+fn has_baths_for(line: Line, rack: Rack) -> Bool {
   rack.recipe[rack.steps_done..].all(step => not baths_of(line, rack, step.chemistry).is_empty())
 }
 

@@ -4,49 +4,10 @@
 import ../line/layout { Millis, Place }
 import ../line/line { Line }
 import ../line/rack { Move, Rack, Step }
+import ./goal { Goal }
 import ./routes { Care, Leg, Stay }
 import ./stock { Stock }
 import ./timetable { Bound, Timetable, origin }
-
-// What's asked for one rack.
-pub data Goal {
-  rack: Rack,
-  care: Care = :full,
-  // Whether it may also be withdrawn from any rinse, once it would count as rinsed.
-  may_cut_rinse: Bool = false,
-  // The latest time at which it may be lifted from where it is now, in place of any step's limit.
-  lift_by: Int? = none,
-  // The latest time at which it may be lifted for the exit.
-  exit_by: Int? = none,
-  // The latest time at which it may be lifted for a rescue.
-  rescue_by: Int? = none,
-  // The latest times at which it may be lifted from some stays, besides any step's limit.
-  leave_by: Map<Stay, Int> = Map(),
-  // Any moves that it has to match in their stages, and be lifted no later than. Baths may differ.
-  route: List<Move> = [],
-}
-
-inline fn Goal.last_lift(self, stay: Stay) -> Int? {
-  if @leave_by.is_empty() { none } else { @leave_by.get(stay) }
-}
-
-// Returns the ways on from a stay that this goal allows.
-pub fn Goal.legs(self, line: Line, stay: Stay) -> List<Leg> {
-  care = if @may_cut_rinse and stay.is_in_good_water(line) { Care.protect } else { @care }
-  routes.legs(line, @rack, care, stay)
-}
-
-// Returns the steps still to come that this goal leaves the rack no way to miss.
-pub fn Goal.sure_steps(self, line: Line) -> List<Size> {
-  var steps = List<Size>(), stay = routes.present_stay(@rack)
-  loop {
-    legs = @legs(line, stay)
-    if legs.any(leg => leg.is_diversion()) { return steps }
-    :step(step) = legs[0].stage else return steps
-    steps.push(step)
-    stay = Stay { place: legs[0].to, stage: legs[0].stage }
-  }
-}
 
 pub data Request {
   // One for each rack inside, and for at most one at the entry, whose move then comes first.

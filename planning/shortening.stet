@@ -3,8 +3,9 @@
 
 import ../line/line { Line }
 import ../line/rack { Move }
+import ./goal { Goal }
 import ./routes { Care }
-import ./search { Goal, Request }
+import ./search { Request }
 
 // Returns moves that meet the same goals, apart from the rinses that are cut. The goals have to be
 // in order of priority, and only a rack that overstays may be down for salvage.

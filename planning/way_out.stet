@@ -1,11 +1,27 @@
-// The check that a plan has to pass after a fault. It plays the moves through on a copy of the
-// racks.
+// The check that any new plan for the racks inside has to pass. It plays the moves through on a
+// copy of the racks.
 
+import ../line/change_rules { keeps_lives }
+import ../line/extra_rules { keeps_promise }
 import ../line/layout { Place, water }
 import ../line/line { Line }
 import ../line/rack { Move, Rack }
 import ./way_out_rules as rules
 import ./safety
+
+// Returns whether the moves are a way out that keeps within each fill's life, and cuts no extra
+// short.
+pub fn is_sound(line: Line, moves: [Move]) -> Bool {
+  claim if result {
+    rules.is_way_out(line, line.racks, moves)
+      and keeps_lives(line.fills, line.racks, moves)
+      and every move in moves { keeps_promise(line.promised_soaks, move) }
+  }
+
+  is_way_out(line, moves)
+    and safety.keeps_lives(line, line.racks, moves)
+    and moves.all(move => line.keeps_promise(move))
+}
 
 // Returns whether the moves take every rack to the exit, by its recipe or else by way of water.
 pub fn is_way_out(line: Line, moves: [Move]) -> Bool {

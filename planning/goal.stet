@@ -1,0 +1,90 @@
+// What a search is asked to do for one rack, and what a plan's moves do for it.
+
+import ../line/line { Line }
+import ../line/rack { Move, Rack }
+import ./routes { Care, Leg, Stay }
+import ./stock { Stock }
+
+// What's asked for one rack.
+pub data Goal {
+  rack: Rack,
+  care: Care = :full,
+  // Whether it may also be withdrawn from any rinse, once it would count as rinsed.
+  may_cut_rinse: Bool = false,
+  // The latest time at which it may be lifted from where it is now, in place of any step's limit.
+  lift_by: Int? = none,
+  // The latest time at which it may be lifted for the exit.
+  exit_by: Int? = none,
+  // The latest time at which it may be lifted for a rescue.
+  rescue_by: Int? = none,
+  // The latest times at which it may be lifted from some stays, besides any step's limit.
+  leave_by: Map<Stay, Int> = Map(),
+  // Any moves that it has to match in their stages, and be lifted no later than. Baths may differ.
+  route: List<Move> = [],
+}
+
+pub inline fn Goal.last_lift(self, stay: Stay) -> Int? {
+  if @leave_by.is_empty() { none } else { @leave_by.get(stay) }
+}
+
+// Returns the ways on from a stay that this goal allows.
+pub fn Goal.legs(self, line: Line, stay: Stay) -> List<Leg> {
+  care = if @may_cut_rinse and stay.is_in_good_water(line) { Care.protect } else { @care }
+  routes.legs(line, @rack, care, stay)
+}
+
+// Returns the steps still to come that this goal leaves the rack no way to miss.
+pub fn Goal.sure_steps(self, line: Line) -> List<Size> {
+  var steps = List<Size>(), stay = routes.present_stay(@rack)
+  loop {
+    legs = @legs(line, stay)
+    if legs.any(leg => leg.is_diversion()) { return steps }
+    :step(step) = legs[0].stage else return steps
+    steps.push(step)
+    stay = Stay { place: legs[0].to, stage: legs[0].stage }
+  }
+}
+
+// Returns this goal with no more than the given care.
+pub fn Goal.at_most(self, care: Care) -> Goal {
+  Goal { ..self, care: if care.is_below(@care) { care } else { @care } }
+}
+
+// Returns the goal's care, unless that leads to a step for which the stock has no place left.
+pub fn Goal.care_within(self, line: Line, stock: Stock) -> Care {
+  if not line.has_lives() { return @care }
+  step = stock.shortage(@rack, @sure_steps(line)) else return @care
+  :short_of(step)
+}
+
+// Returns the most that these moves do for a rack. A search limit may have made a plan ask for less
+// than it then got, and what it got mustn't be lost to a later search.
+pub fn Goal.met_by(line: Line, rack: Rack, moves: [Move]) -> Goal {
+  if rack.overstay_at(rack.next_lift_in(moves)) is not none { return Goal { rack, care: :salvage } }
+
+  most = Goal { rack }.care_within(line, Stock.new(line, moves))
+  for may_cut_rinse in [false, true] {
+    for care in [most, :whole_soaks] {
+      goal = Goal { rack, care, may_cut_rinse }
+      if rack.is_intact() and goal.is_met(line, moves) { return goal }
+    }
+  }
+
+  Goal { rack, care: :protect }
+}
+
+// Returns whether the moves take the rack by a way that this goal allows, and lift it no sooner.
+fn Goal.is_met(self, line: Line, moves: [Move]) -> Bool {
+  var stay = routes.present_stay(@rack), since = @rack.since
+  for move in moves {
+    if move.rack != @rack.id { continue }
+    if not @legs(line, stay)
+        .any(leg => leg.matches(move) and leg.min_soak <= move.lift_at - since) {
+      return false
+    }
+
+    (stay, since) = (Stay { place: move.to, stage: move.stage }, move.down_at)
+  }
+
+  true
+}

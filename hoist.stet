@@ -22,9 +22,10 @@ import ./planning/admission
 import ./planning/changes
 import ./planning/extras
 import ./planning/openings { Openings }
+import ./planning/plan { Plan }
 import ./planning/policy { Policy }
 import ./planning/queue { Queue }
-import ./planning/recovery { Plan }
+import ./planning/recovery
 import ./planning/rescues
 import ./planning/safety
 import ./planning/safety_rules { has_diversion, has_exit, is_safe_plan, puts_nothing_off }
@@ -99,7 +100,7 @@ pub type Scheduler {
   // The racks that have arrived and not yet left.
   present: Set<RackId> = Set(),
   // The moves that haven't been issued.
-  plan: Plan = Plan {},
+  plan: Plan = Plan.empty(),
   // Whether something has happened that the plan didn't expect.
   is_upset: Bool = false,
   // When a caller that's on time asks for a move: at the end of the latest wait or move, or as
@@ -429,7 +430,7 @@ fn Scheduler.next_admission(edit self) -> Instruction? {
   // allow(slow-guard): it's one pass over the racks inside, for each move.
   @line.start_trip(entering, newcomer)
   @queue.end_turn()
-  @plan = Plan { moves, margin: @policy.margin }
+  @plan = Plan.completing(moves, @policy.margin)
   :go(entering)
 }
 
@@ -450,7 +451,7 @@ fn Scheduler.next_planned(edit self) -> Instruction {
   if set_off > @line.now { return :wait_until(set_off) }
 
   @line.start(move)
-  :go(@plan.moves.remove(0))
+  :go(@plan.take_first())
 }
 
 // Reports that the move's rack has just been set down, and when its lift really began. A rack that

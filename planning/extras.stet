@@ -6,8 +6,8 @@ import ../line/layout { Millis }
 import ../line/line { Line }
 import ../line/rack { Move, Rack, RackId }
 import ./goal { Goal }
+import ./plan { Plan }
 import ./policy { Policy }
-import ./recovery { Plan }
 import ./rescues
 import ./routes
 import ./safety

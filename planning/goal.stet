@@ -1,7 +1,7 @@
 // What a search is asked to do for one rack, and what a plan's moves do for it.
 
 import ../line/line { Line }
-import ../line/rack { Move, Rack }
+import ../line/rack { Move, Rack, RackId }
 import ./routes { Care, Leg, Stay }
 import ./stock { Stock }
 
@@ -87,4 +87,30 @@ fn Goal.is_met(self, line: Line, moves: [Move]) -> Bool {
   }
 
   true
+}
+
+// How much care each rack gets.
+pub type Cares {
+  // The racks that get less than full care.
+  reduced: Map<RackId, Care>,
+}
+
+pub fn Cares.full() -> Cares { Cares { reduced: Map() } }
+
+// A rack whose rinse may be cut is only sure of being protected.
+pub fn Cares.new(goals: [Goal]) -> Cares {
+  var reduced = Map<RackId, Care>()
+  for goal in goals {
+    care = if goal.may_cut_rinse { goal.at_most(:protect).care } else { goal.care }
+    if care is not :full { reduced[goal.rack.id] = care }
+  }
+
+  Cares { reduced }
+}
+
+pub fn Cares.of(self, rack: Rack) -> Care { @reduced.get(rack.id) else :full }
+
+// Returns the goals, each with no more care than its rack gets here.
+pub fn Cares.limit(self, goals: [Goal]) -> List<Goal> {
+  goals.map(goal => goal.at_most(@of(goal.rack)))
 }

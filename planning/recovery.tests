@@ -1,6 +1,6 @@
 import random
 import ../line/layout { Layout, Place, water }
-import ../line/rack { Stage }
+import ../line/rack { RackId, Stage }
 import ../line/samples { acid, etch, move, put, row, step }
 
 const usual = Policy { margin: 0, search_limit: 1000 }
@@ -13,7 +13,7 @@ fn Plan.route(self, rack: RackId) -> List<(Place, Stage, Int)> {
 fn one_rack(chemistries: [u32]) -> (Line, Plan) {
   var line = Line.new(row(chemistries))
   put(edit line, 1, [step(acid, 100, 120), step(etch, 10, 20), step(water, 70, 90)], 0)
-  plan = replan(line, Plan {}, usual)
+  plan = replan(line, Plan.empty(), usual)
   (line, plan)
 }
 
@@ -53,7 +53,7 @@ test "of two racks that are due together, one is lifted early so that neither ov
   var line = Line.new(row([acid, etch, water, water]))
   put(edit line, 1, [step(acid, 500, 500), step(water, 50, 900)], 0)
   put(edit line, 2, [step(etch, 500, 500), step(water, 50, 900)], 1)
-  plan = replan(line, Plan {}, usual)
+  plan = replan(line, Plan.empty(), usual)
   expect plan.route(1) == [(:bath(2), :step(1), 500), (:exit, :done, 600)]
   expect plan.route(2) == [(:bath(2), :rescue, 0), (:exit, :withdrawn, 80)]
 }
@@ -63,7 +63,7 @@ test "a rack that can still be saved goes before one that can't" {
   put(edit line, 1, [step(acid, 100, 210), step(water, 50, 900)], 0)
   put(edit line, 2, [step(etch, 100, 150), step(water, 50, 900)], 1)
   line.set_clock(200)
-  plan = replan(line, Plan {}, usual)
+  plan = replan(line, Plan.empty(), usual)
   expect plan.route(1)[0] == (:bath(2), :step(1), 210)
   expect plan.route(2)[0] == (:bath(3), :rescue, 270)
 }
@@ -73,7 +73,7 @@ test "the rinse bath is cleared for a rescue" {
   put(edit line, 1, [step(acid, 100, 300), step(water, 50, 900)], 0)
   put(edit line, 2, [step(water, 40, 900)], 1)
   line.fail_bath(0)
-  plan = replan(line, Plan {}, usual)
+  plan = replan(line, Plan.empty(), usual)
   expect plan.route(2) == [(:exit, :done, 40)]
   expect plan.route(1) == [(:bath(1), :rescue, 90), (:exit, :withdrawn, 170)]
 }
@@ -84,7 +84,7 @@ test "a long rinse is cut short only if another rack would overstay" {
   put(edit line, 1, [step(acid, 100, u32(limit)), step(water, 50, 900)], 0)
   put(edit line, 2, [step(water, 900, 2000)], 1)
   line.fail_bath(0)
-  expect replan(line, Plan {}, usual).route(2) == [(:exit, way_out.0, way_out.1)]
+  expect replan(line, Plan.empty(), usual).route(2) == [(:exit, way_out.0, way_out.1)]
 }
 
 test "as much of the margin is kept as the racks allow" {
@@ -94,14 +94,15 @@ test "as much of the margin is kept as the racks allow" {
   var line = Line.new(row([acid, etch, water]))
   put(edit line, 1, [step(acid, 0, 430), step(etch, 100, 140), step(water, 0, 900)], 0)
   put(edit line, 2, [step(water, 500, 900)], 2)
-  expect replan(line, Plan {}, Policy { ..usual, margin: u32(margin) }).route(1)[0].2 == lift_at
+  expect replan(line, Plan.empty(), Policy { ..usual, margin: u32(margin) }).route(1)[0].2
+    == lift_at
 }
 
 test "a rack that can't be completed gives way to one that an earlier plan gave up" {
   var line = Line.new(row([acid, etch, water, water]))
   put(edit line, 1, [step(water, 500, 500), step(acid, 10, 20)], 2)
   put(edit line, 2, [step(water, 500, 500)], 3)
-  earlier = replan(line, Plan {}, usual)
+  earlier = replan(line, Plan.empty(), usual)
   expect earlier.route(2) == [(:exit, :withdrawn, 50)]
 
   line.fail_bath(0)
@@ -120,7 +121,7 @@ test "a rack that can't be completed doesn't decide which of two others is" {
   put(edit line, 2, [step(water, 500, 500)], 3)
   put(edit line, 3, [step(water, 630, 630), step(acid, 10, 20)], 4)
   line.fail_bath(0)
-  done = replan(line, Plan {}, usual).moves.filter(move => move.stage is :done)
+  done = replan(line, Plan.empty(), usual).moves.filter(move => move.stage is :done)
   expect done.map(move => move.rack) == [1]
 }
 
@@ -129,9 +130,9 @@ test "a recipe is given up to prevent an overstay that an earlier plan had accep
   var line = Line.new(row([acid, etch, acid, water, water]))
   put(edit line, 1, [step(acid, 0, 160)], 0)
   put(edit line, 2, [step(etch, 0, 160)], 1)
+  earlier = Plan.evacuating(line, [])
   put(edit line, 3, [step(acid, 165, 165)], 2)
   line.set_clock(100)
-  earlier = Plan { reduced: Map.of_pairs([(1, Care.salvage), (2, Care.salvage)]) }
   plan = replan(line, earlier, usual)
   expect plan.route(3)[0] == (:bath(3), :rescue, 100)
   expect plan.route(1)[0].2 == 160
@@ -144,7 +145,7 @@ test "the order changes if another keeps more of the margin" {
   put(edit line, 1, [step(acid, 0, 900)], 0)
   put(edit line, 2, [step(etch, 0, 70)], 1)
   line.fail_bath(0)
-  plan = replan(line, Plan {}, Policy { ..usual, margin: u32(margin) })
+  plan = replan(line, Plan.empty(), Policy { ..usual, margin: u32(margin) })
   expect plan.moves[0].rack == first and plan.route(2).last()?.1 == Stage.done
 }
 
@@ -156,7 +157,7 @@ test "another order may only leave a rack that overstays for as long as a rescue
   put(edit line, 1, [step(acid, 0, 0)], 0)
   put(edit line, 2, [step(etch, 0, 80)], 1)
   line.set_clock(10)
-  expect replan(line, Plan {}, Policy { ..usual, margin: 8 }).route(1)[0].2 == lift_at
+  expect replan(line, Plan.empty(), Policy { ..usual, margin: 8 }).route(1)[0].2 == lift_at
 }
 
 // Racks 1 and 2 have the two baths of water until these times, and rack 3 is over its limit in
@@ -175,7 +176,7 @@ test "only one rinse is cut for an overstay, and only if waiting for another cos
   // lifted.
   (first, completed, lift_at) =
     each((5000, List.filled(1, 1), 180), (151, [1], 180), (150, [1, 2], 230))
-  plan = replan(behind_rinses(u32(first), 5000), Plan {}, usual)
+  plan = replan(behind_rinses(u32(first), 5000), Plan.empty(), usual)
   expect plan.completed() == Set.of(completed) and plan.route(3)[0].2 == lift_at
 }
 
@@ -185,7 +186,7 @@ test "a rinse that's still to come is cut for an overstay, but not the soak befo
   put(edit line, 1, [step(acid, 150, 160), step(water, 5000, 9000)], 0)
   put(edit line, 2, [step(etch, 0, 0)], 1)
   line.set_clock(100)
-  plan = replan(line, Plan {}, usual)
+  plan = replan(line, Plan.empty(), usual)
   expect plan.route(1) == [(:bath(2), :step(1), 150), (:exit, :withdrawn, 250)]
   expect plan.route(2)[0] == (:bath(2), :rescue, 300)
 }
@@ -196,7 +197,7 @@ test "a rinse isn't cut for an overstay in water" {
   put(edit line, 2, [step(water, 0, 0)], 1)
   line.set_clock(100)
   line.fail_bath(1)
-  expect replan(line, Plan {}, usual).completed() == Set.of([1])
+  expect replan(line, Plan.empty(), usual).completed() == Set.of([1])
 }
 
 // Replans after each move on a random line, with failures and delays, and shows each plan to
@@ -219,7 +220,7 @@ fn run_with_lives(
   var life_rng = random.stream(seed, 1)
   lives =
     chemistries.map(it => if it == water { 0 } else { u32(life_rng.between(0, longest_life)) })
-  var line = Line.new(Layout { ..row(chemistries), rescue_rinse }, lives), plan = Plan {}
+  var line = Line.new(Layout { ..row(chemistries), rescue_rinse }, lives), plan = Plan.empty()
   for bath, first in chemistries {
     later = List.filled_by(rng.below(3), _ => chemistries[rng.below(chemistries.size)])
     recipe = ([first] + later).map(chemistry => {
@@ -237,7 +238,7 @@ fn run_with_lives(
     plan = replan(line, previous, policy)
     check(line, previous, policy, plan)
 
-    next = plan.moves.remove(0)
+    next = plan.take_first()
     line.start(next)
     line.set_clock(next.down_at + rng.below(2) * 100)
     _ = line.finish_trip(next.lift_at)
@@ -289,7 +290,7 @@ fn Plan.can_gain(self, line: Line, policy: Policy) -> Bool {
 // Makes a plan's moves on time, and after each shows `check` the line and the rest of the plan.
 fn follow(take line: Line, take plan: Plan, check: fn(Line, Plan)) {
   while not plan.moves.is_empty() {
-    next = plan.moves.remove(0)
+    next = plan.take_first()
     line.start(next)
     line.set_clock(next.down_at)
     _ = line.finish_trip(next.lift_at)
@@ -347,12 +348,12 @@ test "the same order of moves can't leave an overstay longer than another order 
 
 fn judge_shortening(seed: Int) {
   run_crowded_line(seed, (line, previous, policy, _) => {
-    ideal = by_priority(line, previous).map(rack => Goal { rack, care: best_care(line, rack) })
-    before = first_plan(line, previous, ideal, policy) else panic("there's always a plan")
-    goals = ideal.map(goal => Goal.met_by(line, goal.rack, before.moves))
-    after = Plan {
-      moves: shortening.shorten_overstays(line, goals, before.moves, policy.search_limit),
-    }
+    ideal = triage.ideal_goals(line, previous)
+    first = triage.first_proposal(line, previous, ideal, policy.search_limit)
+      else panic("there's always one")
+    goals = ideal.map(goal => Goal.met_by(line, goal.rack, first.moves))
+    shortened = shortening.shorten_overstays(line, goals, first.moves, policy.search_limit)
+    (before, after) = (previous.revised(line, first.moves, 0), previous.revised(line, shortened, 0))
 
     expect way_out.is_way_out(line, after.moves)
     expect before.overstayed(line).has_all(after.overstayed(line))
@@ -399,7 +400,7 @@ fn Plan.stages(self, rack: RackId) -> List<Stage> { @route(rack).map(leg => leg.
 test "a fill's last place goes to the rack with more steps done, and the other goes as far as it can" {
   policy = Policy { margin: each(0, 8), search_limit: each(0, 1000) }
   var line = two_for_etch()
-  plan = replan(line, Plan {}, policy)
+  plan = replan(line, Plan.empty(), policy)
   expect plan.completed() == Set.of([1, 2])
 
   line.fail_bath(each(1, 2))
@@ -416,7 +417,7 @@ test "a rack that can't be completed doesn't take a fill's last place from one t
   put(edit line, 1, [long_rinse, last_etch, step(acid, 10, 20)], 2)
   put(edit line, 2, [step(water, 900, 5000), last_etch], 3)
   line.fail_bath(0)
-  plan = replan(line, Plan {}, usual)
+  plan = replan(line, Plan.empty(), usual)
   expect plan.stages(1) == [:withdrawn] and plan.stages(2) == [:step(1), :done]
 }
 
@@ -425,7 +426,8 @@ test "a rack keeps to the fill that has counted it, if another rack needs the on
   var line = Line.new(row([etch, etch, water, acid]), [1, 1])
   put(edit line, 1, [last_etch, long_rinse, last_etch], 0)
   put(edit line, 2, [step(acid, 900, 5000), last_etch], 3)
-  expect replan(line, Plan {}, Policy { ..usual, search_limit: 0 }).completed() == Set.of([1, 2])
+  expect replan(line, Plan.empty(), Policy { ..usual, search_limit: 0 }).completed()
+    == Set.of([1, 2])
 }
 
 test "one overstay isn't lengthened just to shorten another by as much" {

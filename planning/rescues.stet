@@ -5,7 +5,7 @@ import ../line/extra_rules { keeps_promise }
 import ../line/line { Line }
 import ../line/rack { Move, Rack }
 import ./goal { Goal }
-import ./recovery { Plan }
+import ./plan { Plan }
 import ./routes
 import ./safety
 import ./safety_rules { has_diversion, has_exit, puts_nothing_off }

@@ -73,6 +73,11 @@ pub fn Goal.met_by(line: Line, rack: Rack, moves: [Move]) -> Goal {
   Goal { rack, care: :protect }
 }
 
+// Returns what the moves really do for the racks of these goals, in the same order.
+pub fn as_met_by(line: Line, goals: [Goal], moves: [Move]) -> List<Goal> {
+  goals.map(goal => Goal.met_by(line, goal.rack, moves))
+}
+
 // Returns whether the moves take the rack by a way that this goal allows, and lift it no sooner.
 fn Goal.is_met(self, line: Line, moves: [Move]) -> Bool {
   var stay = routes.present_stay(@rack), since = @rack.since

@@ -1,6 +1,4 @@
-// Makes a new plan when the old one has been upset. It first avoids overstays, then rescues as few
-// racks as it can find a way to. Then it shortens any overstays that are left, and keeps what it
-// can of the margin. Last, it brings forward the rescues that can be sooner at no cost.
+// Makes a new plan when the old one has been upset. `best_plan` lists the passes that go into it.
 
 import ../line/change_rules { keeps_lives }
 import ../line/extra_rules { keeps_promise }
@@ -8,7 +6,7 @@ import ../line/layout { Millis }
 import ../line/line { Line }
 import ../line/rack { Move }
 import ./evacuation
-import ./goal { Goal }
+import ./goal { Goal, as_met_by }
 import ./plan { Plan }
 import ./policy { Policy }
 import ./rescues
@@ -37,24 +35,31 @@ pub fn replan(line: Line, previous: Plan, policy: Policy) -> Plan {
 }
 
 fn best_plan(line: Line, previous: Plan, policy: Policy) -> Plan? {
+  limit = policy.search_limit
   ideal = triage.ideal_goals(line, previous)
-  var moves = try triage.best_moves(line, previous, ideal, policy.search_limit)
 
-  var met = ideal.map(goal => Goal.met_by(line, goal.rack, moves))
-  if met.any(goal => goal.care is :salvage) {
-    moves = shortening.shorten_overstays(line, met, moves, policy.search_limit)
-  }
+  // Which racks are completed, and which overstay, is settled with no margin. That takes in sooner
+  // rescues, since one may avoid an overstay.
+  var moves = try triage.best_moves(line, previous, ideal, limit)
+  moves = shortening.shorten_overstays(line, ideal, moves, limit)
+  moves = without_needless_trade(line, previous, ideal, moves)
+  tight = rescues.hasten(line, previous.revised(line, moves, 0), limit)
 
-  // If the old moves can still be made, no rack pays for a change that gains nothing.
-  if search.retimed(line, previous.cares.limit(ideal), previous.moves, margin: 0) is some(held)
-      and is_needless_trade(line, held, moves) {
-    moves = held
-  }
+  // The margin changes the times, and perhaps the order, so the rescues are looked at again.
+  roomy = with_margin(line, previous, ideal, tight.moves, policy)
+  rescues.hasten(line, roomy, limit)
+}
 
-  // This comes before the margin too, since a rescue that's sooner may avoid an overstay.
-  moves = rescues.hasten(line, previous.revised(line, moves, 0), policy.search_limit).moves
-  met = ideal.map(goal => Goal.met_by(line, goal.rack, moves))
-  rescues.hasten(line, with_margin(line, previous, met, moves, policy), policy.search_limit)
+// If the previous moves can still be made, no rack pays for a change that gains nothing.
+fn without_needless_trade(
+  line: Line,
+  previous: Plan,
+  ideal: [Goal],
+  take moves: List<Move>,
+) -> List<Move> {
+  held =
+    search.retimed(line, previous.cares.limit(ideal), previous.moves, margin: 0) else return moves
+  if is_needless_trade(line, held, moves) { held } else { moves }
 }
 
 // Returns whether the moves cost a rack its recipe or lengthen an overstay outside water, though
@@ -78,13 +83,14 @@ fn is_needless_trade(line: Line, held: [Move], moves: [Move]) -> Bool {
   has_cost and time_saved <= line.layout.rescue_rinse
 }
 
-// Returns a plan that meets the same goals with the policy's margin, or else half of it, a quarter
-// and so on. The moves keep their order unless another has more.
+// Returns a plan that does as much for each rack as the moves do, with the policy's margin, or else
+// half of it, a quarter and so on. The moves keep their order unless another has more.
 //
 // A caller that's late within the margin can count on the old order, which gets its whole margin
 // back after one move. Only an order with the whole margin can displace it, since until then it
 // still has half, or else all that its first lift's own limit allows.
-fn with_margin(line: Line, previous: Plan, goals: [Goal], moves: [Move], policy: Policy) -> Plan {
+fn with_margin(line: Line, previous: Plan, ideal: [Goal], moves: [Move], policy: Policy) -> Plan {
+  goals = as_met_by(line, ideal, moves)
   var margin = policy.margin
   while margin > 0 {
     bounded =

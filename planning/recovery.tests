@@ -351,8 +351,7 @@ fn judge_shortening(seed: Int) {
     ideal = triage.ideal_goals(line, previous)
     first = triage.first_proposal(line, previous, ideal, policy.search_limit)
       else panic("there's always one")
-    goals = ideal.map(goal => Goal.met_by(line, goal.rack, first.moves))
-    shortened = shortening.shorten_overstays(line, goals, first.moves, policy.search_limit)
+    shortened = shortening.shorten_overstays(line, ideal, first.moves, policy.search_limit)
     (before, after) = (previous.revised(line, first.moves, 0), previous.revised(line, shortened, 0))
 
     expect way_out.is_way_out(line, after.moves)

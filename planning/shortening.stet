@@ -3,18 +3,20 @@
 
 import ../line/line { Line }
 import ../line/rack { Move }
-import ./goal { Goal }
+import ./goal { Goal, as_met_by }
 import ./routes { Care }
 import ./search { Request }
 
-// Returns moves that meet the same goals, apart from the rinses that are cut. The goals have to be
-// in order of priority, and only a rack that overstays may be down for salvage.
+// Returns moves that do as much for each rack, apart from the rinses that are cut. The ideal goals
+// give the racks' order of priority.
 pub fn shorten_overstays(
   line: Line,
-  goals: [Goal],
-  moves: [Move],
+  ideal: [Goal],
+  take moves: List<Move>,
   search_limit: u32,
 ) -> List<Move> {
+  goals = as_met_by(line, ideal, moves)
+  if not goals.any(goal => is_late(line, goal)) { return moves }
   var best = Outline.new(line, goals, moves)
 
   // This ends, since each cut gains more than giving it back can lose.

@@ -1,6 +1,7 @@
 // Fits a new rack among the robot's commitments.
 
 import ../line/change_rules { keeps_asked_times, keeps_lives }
+import ../line/layout { Millis }
 import ../line/line { Line }
 import ../line/rack { Move, Rack }
 import ./goal { Goal }
@@ -33,30 +34,9 @@ pub fn plan_with(line: Line, planned: [Move], newcomer: Rack, policy: Policy) ->
   // A rescue has the robot and the rinse baths to itself.
   if planned.any(move => move.is_diversion()) { return none }
 
-  var goals =
-    line.racks.map(rack => Goal { rack, exit_by: max(rack.due, exit_time(planned, rack)) })
-  var new_goal = Goal { rack: newcomer, lift_by: last_chance_to_enter(line, planned) }
-  if line.has_asked_times() {
-    for edit goal in goals { goal.leave_by = asked_limits(line, planned, goal.rack) }
-    openings = Openings.new(line, planned, policy.margin)
-    new_goal.leave_by = Map.of_pairs(try openings.deadlines(line, newcomer.recipe))
-  }
-
-  goals.push(new_goal)
-  var request = Request {
-    goals,
-    kept: planned,
-    margin: policy.margin,
-    search_limit: policy.search_limit,
-  }
-
-  var moves = try search.find_moves(line, request)
-
-  // The first plan that's found may hold the newcomer back, when another order of moves wouldn't.
-  while line.set_off_time(moves[0]) > line.now {
-    request.goals[line.racks.size].lift_by = moves[0].lift_at - 1
-    moves = search.find_moves(line, request) else break
-  }
+  var goals = line.racks.map(rack => goal_inside(line, planned, rack))
+  goals.push(try goal_to_enter(line, planned, newcomer, policy.margin))
+  moves = try soonest_entry(line, goals, planned, policy)
 
   racks = line.racks + [newcomer]
   if not safety.is_safe(line, racks, moves)
@@ -88,22 +68,51 @@ fn exit_time(planned: [Move], rack: Rack) -> Int {
   last.lift_at
 }
 
-// A planned lift may only be put off as far as its bath's asked time.
-fn asked_limits(line: Line, planned: [Move], rack: Rack) -> Map<Stay, Int> {
-  var limits = Map<Stay, Int>(), stage = rack.stage
+// Looks for the moves that begin soonest. The newcomer's goal is the last.
+fn soonest_entry(line: Line, take goals: List<Goal>, kept: [Move], policy: Policy) -> List<Move>? {
+  Policy { margin, search_limit } = policy
+  var moves = try search.find_moves(line, Request { goals, kept, margin, search_limit })
+
+  // The first plan that's found may hold the newcomer back, when another order of moves wouldn't.
+  while line.set_off_time(moves[0]) > line.now {
+    goals[goals.size - 1].deadlines[:next] = moves[0].lift_at - 1
+    moves = search.find_moves(line, Request { goals, kept, margin, search_limit }) else break
+  }
+
+  moves
+}
+
+// A rack's exit may only be put off until it's due, and any lift until its bath's asked time.
+fn goal_inside(line: Line, planned: [Move], rack: Rack) -> Goal {
+  var goal = Goal { rack }, stage = rack.stage
+  goal.deadlines[:to(:done)] = max(rack.due, exit_time(planned, rack))
+  if not line.has_asked_times() { return goal }
+
   for move in planned {
     if move.rack != rack.id { continue }
     if move.from is :bath(bath) and line.fills[bath].asked_time is some(time) {
-      limits[Stay { place: move.from, stage }] = max(time, move.lift_at)
+      goal.deadlines[:from(Stay { place: move.from, stage })] = max(time, move.lift_at)
     }
 
     stage = move.stage
   }
 
-  limits
+  goal
 }
 
-// The robot doesn't stand idle for a newcomer when it has a move to make.
-fn last_chance_to_enter(line: Line, planned: [Move]) -> Int? {
-  line.set_off_time(try planned.first()) + line.layout.travel_time(line.robot, :entry)
+// Returns none if it's too late for the newcomer to meet the asked times.
+fn goal_to_enter(line: Line, planned: [Move], newcomer: Rack, margin: Millis) -> Goal? {
+  var goal = Goal { rack: newcomer }
+
+  // The robot doesn't stand idle for a newcomer when it has a move to make.
+  if planned.first() is some(first) {
+    goal.deadlines[:next] = line.set_off_time(first) + line.layout.travel_time(line.robot, :entry)
+  }
+
+  if not line.has_asked_times() { return goal }
+  for (stay, time) in try Openings.new(line, planned, margin).deadlines(line, newcomer.recipe) {
+    goal.deadlines[:from(stay)] = time
+  }
+
+  goal
 }

@@ -63,7 +63,8 @@ fn best_plan(
 ) -> Plan? {
   met = before.racks.map(rack => goal_to_keep(before, rack, planned.moves))
   var goals = copy met
-  goals[index] = Goal { ..met[index], rack: after.racks[index], rescue_by: none }
+  goals[index].rack = after.racks[index]
+  _ = goals[index].deadlines.swap_remove(:to(:rescue))
 
   // The extra has to end any overstay of its own rack's, which is worth more than the margin.
   is_saved = met[index].care is :salvage
@@ -95,9 +96,10 @@ fn best_plan(
 
 // Returns what the planned moves do for a rack. If it overstays or is rescued, that includes when.
 fn goal_to_keep(line: Line, rack: Rack, planned: [Move]) -> Goal {
-  var goal = Goal { ..Goal.met_by(line, rack, planned), rescue_by: rack.rescue_in(planned) }
+  var goal = Goal.met_by(line, rack, planned)
+  if rack.rescue_in(planned) is some(time) { goal.deadlines[:to(:rescue)] = time }
   if goal.care is :salvage or rescues.awaits_rescue(line, rack, planned) {
-    goal.lift_by = rack.next_lift_in(planned)
+    goal.deadlines[:next] = rack.next_lift_in(planned)
   }
 
   goal
@@ -105,16 +107,20 @@ fn goal_to_keep(line: Line, rack: Rack, planned: [Move]) -> Goal {
 
 // The extra may have made room to complete racks that had been given up. Returns moves that do, and
 // that still meet the request for the others. Those with the most steps done are tried first.
-fn with_recipes_back(line: Line, take request: Request, take moves: List<Move>) -> List<Move> {
+fn with_recipes_back(line: Line, request: Request, take moves: List<Move>) -> List<Move> {
+  var goals = copy request.goals
   for i in List.filled_by(line.racks.size, i => i).sorted_by(i => -line.racks[i].steps_done) {
     rack = line.racks[i]
-    if request.goals[i].care is :full and not request.goals[i].may_cut_rinse { continue }
+    if goals[i].care is :full and not goals[i].may_cut_rinse { continue }
     if not routes.can_complete(line, rack) { continue }
 
-    var offer = Request { ..request, kept: moves.filter(move => move.rack != rack.id) }
-    offer.goals[i] = Goal { rack }
-    if search.find_any_moves(line, offer) is some(better) and rack.is_completed_by(better) {
-      (request, moves) = (offer, better)
+    lesser = replace(edit goals[i], Goal { rack })
+    kept = moves.filter(move => move.rack != rack.id)
+    if search.find_any_moves(line, Request { ..request, goals, kept }) is some(better)
+        and rack.is_completed_by(better) {
+      moves = better
+    } else {
+      goals[i] = lesser
     }
   }
 

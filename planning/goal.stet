@@ -1,7 +1,7 @@
 // What a search is asked to do for one rack, and what a plan's moves do for it.
 
 import ../line/line { Line }
-import ../line/rack { Move, Rack, RackId }
+import ../line/rack { Move, Rack, RackId, Stage }
 import ./routes { Care, Leg, Stay }
 import ./stock { Stock }
 
@@ -11,20 +11,42 @@ pub data Goal {
   care: Care = :full,
   // Whether it may also be withdrawn from any rinse, once it would count as rinsed.
   may_cut_rinse: Bool = false,
-  // The latest time at which it may be lifted from where it is now, in place of any step's limit.
-  lift_by: Int? = none,
-  // The latest time at which it may be lifted for the exit.
-  exit_by: Int? = none,
-  // The latest time at which it may be lifted for a rescue.
-  rescue_by: Int? = none,
-  // The latest times at which it may be lifted from some stays, besides any step's limit.
-  leave_by: Map<Stay, Int> = Map(),
-  // Any moves that it has to match in their stages, and be lifted no later than. Baths may differ.
-  route: List<Move> = [],
+  // The stages that its moves have to take it to, in order. If there are none, its care decides.
+  stages: List<Stage> = [],
+  // The latest times for some of its lifts.
+  deadlines: Map<Lift, Int> = Map(),
 }
 
-pub inline fn Goal.last_lift(self, stay: Stay) -> Int? {
-  if @leave_by.is_empty() { none } else { @leave_by.get(stay) }
+// Picks out one of a rack's lifts, if it has such a lift.
+pub type Lift =
+  // The one from where it is now.
+  | next
+  // The one that ends this stay.
+  | from(Stay)
+  // The one that takes it to this stage.
+  | to(Stage)
+
+pub inline fn Goal.deadline(self, lift: Lift) -> Int? {
+  if @deadlines.is_empty() { none } else { @deadlines.get(lift) }
+}
+
+// Returns the soonest deadline that's sure to apply to the lift that ends a stay, whichever way the
+// rack then goes. It gets to that stay by this many moves.
+pub fn Goal.deadline_to_leave(self, stay: Stay, moves_made: Size) -> Int? {
+  var soonest = @deadline(:from(stay))
+  if moves_made == 0 and @deadline(:next) is some(time) { soonest = min(time, soonest else time) }
+  if @stages.get(moves_made) is some(stage) and @deadline(:to(stage)) is some(time) {
+    soonest = min(time, soonest else time)
+  }
+
+  soonest
+}
+
+// Returns whether the soak that follows this many moves has to end inside its step's upper limit,
+// with the margin to spare. A deadline for the next lift takes the place of that, since it may
+// hold a rack to a time that was planned with less.
+pub fn Goal.keeps_upper_limit(self, moves_made: Size) -> Bool {
+  @care is not :salvage and (moves_made > 0 or @deadline(:next) is none)
 }
 
 // Returns the ways on from a stay that this goal allows.
@@ -41,7 +63,7 @@ pub fn Goal.sure_steps(self, line: Line) -> List<Size> {
     if legs.any(leg => leg.is_diversion()) { return steps }
     :step(step) = legs[0].stage else return steps
     steps.push(step)
-    stay = Stay { place: legs[0].to, stage: legs[0].stage }
+    stay = legs[0].stay()
   }
 }
 

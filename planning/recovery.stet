@@ -4,7 +4,7 @@ import ../line/change_rules { keeps_lives }
 import ../line/extra_rules { keeps_promise }
 import ../line/layout { Millis }
 import ../line/line { Line }
-import ../line/rack { Move }
+import ../line/rack { Move, Rack }
 import ./evacuation
 import ./goal { Goal, as_met_by }
 import ./plan { Plan }
@@ -90,17 +90,21 @@ fn is_needless_trade(line: Line, held: [Move], moves: [Move]) -> Bool {
 // back after one move. Only an order with the whole margin can displace it, since until then it
 // still has half, or else all that its first lift's own limit allows.
 fn with_margin(line: Line, previous: Plan, ideal: [Goal], moves: [Move], policy: Policy) -> Plan {
-  goals = as_met_by(line, ideal, moves)
+  var goals = as_met_by(line, ideal, moves)
   var margin = policy.margin
   while margin > 0 {
-    bounded =
-      goals.map(goal => Goal { ..goal, lift_by: latest_lift(line, previous, goal, moves, margin) })
-    if search.retimed(line, bounded, moves, margin) is some(retimed) {
+    for edit goal in goals {
+      if goal.care is :salvage {
+        goal.deadlines[:next] = latest_lift(line, previous, goal.rack, moves, margin)
+      }
+    }
+
+    if search.retimed(line, goals, moves, margin) is some(retimed) {
       return previous.revised(line, retimed, margin)
     }
 
-    kept = triage.settled_moves(line, previous.moves, previous.cares, bounded)
-    request = Request { goals: bounded, kept, margin, search_limit: policy.search_limit }
+    kept = triage.settled_moves(line, previous.moves, previous.cares, goals)
+    request = Request { goals, kept, margin, search_limit: policy.search_limit }
     if search.find_any_moves(line, request) is some(reordered) {
       return previous.revised(line, reordered, margin)
     }
@@ -113,9 +117,8 @@ fn with_margin(line: Line, previous: Plan, ideal: [Goal], moves: [Move], policy:
 
 // Returns how long a rack that overstays may be left. It may wait for the margins of the moves that
 // are ahead of it, or for as long as a rescue's rinse in all, however many plans are made.
-fn latest_lift(line: Line, previous: Plan, goal: Goal, moves: [Move], margin: Millis) -> Int? {
-  if goal.care is not :salvage { return none }
-  ahead = goal.rack.next_move_in(moves)
-  first_reach = previous.first_reach_of(line, goal.rack)
+fn latest_lift(line: Line, previous: Plan, rack: Rack, moves: [Move], margin: Millis) -> Int {
+  ahead = rack.next_move_in(moves)
+  first_reach = previous.first_reach_of(line, rack)
   max(moves[ahead].lift_at + ahead * margin, first_reach + line.layout.rescue_rinse)
 }

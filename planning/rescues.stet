@@ -4,7 +4,7 @@ import ../line/change_rules { keeps_lives }
 import ../line/extra_rules { keeps_promise }
 import ../line/line { Line }
 import ../line/rack { Move, Rack }
-import ./goal { Goal }
+import ./goal { Goal, Lift }
 import ./plan { Plan }
 import ./routes
 import ./safety
@@ -85,18 +85,16 @@ fn with_rescue_now(line: Line, plan: Plan, search_limit: u32) -> Plan? {
 fn lifting_by(line: Line, plan: Plan, rack: Rack, time: Int, search_limit: u32) -> Plan? {
   if time < line.reach_time(rack) { return none }
 
-  var goals = line.racks.map(other => Goal {
-    ..Goal.met_by(line, other, plan.moves),
-    lift_by: other.next_lift_in(plan.moves),
-    route: plan.moves.filter(move => move.rack == other.id),
-  })
+  var goals = line.racks.map(other => no_later_than(line, other, plan.moves))
 
   // A rack that was completed by chance may have less margin than the plan was made with.
   var margin = plan.margin
   while margin > 0 and search.retimed(line, goals, plan.moves, margin) is none { margin /= 2 }
 
   for edit goal in goals {
-    if goal.rack.id == rack.id { (goal.lift_by, goal.route) = (time, []) }
+    if goal.rack.id == rack.id {
+      (goal.stages, goal.deadlines) = ([], Map.of_pairs([(Lift.next, time)]))
+    }
   }
 
   // There are few ways to fit one rescue between the other moves, so all of those are tried.
@@ -104,4 +102,17 @@ fn lifting_by(line: Line, plan: Plan, rack: Rack, time: Int, search_limit: u32) 
   moves = search.find_moves(line, Request { goals, kept, margin, search_limit: u32.max_value() })
     else search.find_moves(line, Request { goals, margin, search_limit })
   plan.revised(line, try moves, margin)
+}
+
+// Returns the goal of taking a rack through the same stages as these moves do, and no later.
+fn no_later_than(line: Line, rack: Rack, moves: [Move]) -> Goal {
+  var goal = Goal.met_by(line, rack, moves)
+  goal.deadlines[:next] = rack.next_lift_in(moves)
+  for move in moves {
+    if move.rack != rack.id { continue }
+    goal.stages.push(move.stage)
+    goal.deadlines[:to(move.stage)] = move.lift_at
+  }
+
+  goal
 }

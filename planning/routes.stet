@@ -36,6 +36,9 @@ pub fn Leg.matches(self, move: Move) -> Bool { @to == move.to and @stage == move
 
 pub fn Leg.is_diversion(self) -> Bool { @stage is :rescue | :withdrawn }
 
+// Returns the stay that it leads to.
+pub fn Leg.stay(self) -> Stay { Stay { place: @to, stage: @stage } }
+
 // A rack's present stay, or one that's planned. `has_failed` says that the bath failed during it.
 pub data Stay { place: Place, stage: Stage, has_failed: Bool = false }
 

@@ -11,10 +11,10 @@ import ./timetable { Bound, Timetable, origin }
 
 pub data Request {
   // One for each rack inside, and for at most one at the entry, whose move then comes first.
-  goals: List<Goal>,
+  goals: [Goal],
   // Moves that keep their order and their baths, but not their times. A rack has all of its moves
   // here or none, and those that have none are fitted in between.
-  kept: List<Move> = [],
+  kept: [Move] = [],
   // How late each move may be without upsetting the ones that follow.
   margin: Millis = 0,
   // How many dead ends to try before giving up.
@@ -60,6 +60,9 @@ pub fn retimed(line: Line, goals: [Goal], moves: [Move], margin: Millis) -> List
 // Where a rack is after the draft's moves.
 data Spot { stay: Stay, since: Bound, moves_made: Size = 0 }
 
+// The latest that a rack may be lifted from its spot, by its step's limit and by its goal.
+data Latest { by_limit: Bound?, by_goal: Bound? }
+
 // A possible next move, for the rack of `goals[goal]`. Once it's made, `used_life` says whether it
 // used up any of a fill's life. A kept move never does, since it has its place from the start.
 data Choice { goal: Size, from: Spot, leg: Leg, used_life: Bool = false }
@@ -68,8 +71,9 @@ data Choice { goal: Size, from: Spot, leg: Leg, used_life: Bool = false }
 type Draft {
   line: read Line,
   request: read Request,
-  // These two are indexed as the goals are.
+  // These three are indexed as the goals are.
   spots: List<Spot>,
+  latest: List<Latest> = [],
   is_kept: List<Bool>,
   kept_count: Size = 0,
   chosen: List<Choice> = [],
@@ -85,7 +89,9 @@ fn Draft.new(line: Line, request: Request) -> Draft {
 
   is_kept = request.goals.map(goal => request.kept.any(move => move.rack == goal.rack.id))
   stock = Stock.new(line, request.kept)
-  Draft { line, request, spots, is_kept, stock, timetable: Timetable.new(line.now) }
+  var draft = Draft { line, request, spots, is_kept, stock, timetable: Timetable.new(line.now) }
+  draft.latest = List.filled_by(spots.size, goal => draft.latest_lift(goal))
+  draft
 }
 
 // Otherwise one rack could take a fill's last place from another, which would only show much later.
@@ -112,7 +118,10 @@ fn Draft.choices(self) -> List<Choice> {
     if @is_kept[goal] and next_kept?.rack != rack.id { continue }
 
     for leg in @request.goals[goal].legs(@line, from.stay) {
-      if @next_on_route(goal) is some(move) and leg.stage != move.stage { continue }
+      if @request.goals[goal].stages.get(from.moves_made) is some(stage) and leg.stage != stage {
+        continue
+      }
+
       if @is_kept[goal] and not (next_kept is some(move) and leg.matches(move)) { continue }
       if leg.to != from.stay.place and not @has_room(leg.to) { continue }
       choice = Choice { goal, from, leg }
@@ -125,10 +134,6 @@ fn Draft.choices(self) -> List<Choice> {
   choices
 }
 
-inline fn Draft.next_on_route(self, goal: Size) -> Move? {
-  @request.goals[goal].route.get(@spots[goal].moves_made)
-}
-
 fn Draft.has_room(self, place: Place) -> Bool {
   place is :exit or @spots.all(spot => spot.stay.place != place)
 }
@@ -137,7 +142,7 @@ fn Draft.has_room(self, place: Place) -> Bool {
 fn Draft.is_too_late(self, choice: Choice) -> Bool {
   goal = @request.goals[choice.goal]
   :step(index) = choice.leg.stage else return false
-  time = goal.last_lift(Stay { place: choice.leg.to, stage: choice.leg.stage }) else return false
+  time = goal.deadline(:from(choice.leg.stay())) else return false
   step = goal.rack.recipe[index]
   down_at = @timetable.earliest(@lower_bounds(choice)) + @carry_time(choice)
   down_at + step.min_soak + soak_margin(step, @request.margin) > time
@@ -187,31 +192,34 @@ fn Draft.upper_bounds(self, choice: Choice) -> List<Bound> {
   var bounds = List<Bound>()
   busy_for = @carry_time(choice) + @request.margin
   for goal, spot in @spots {
-    deadline = @deadline(goal)
-    leave_by = @next_on_route(goal)?.lift_at else @request.goals[goal].last_lift(spot.stay)
-    if deadline is none and leave_by is none { continue }
+    Latest { by_limit, by_goal } = @latest[goal]
+    if by_limit is none and by_goal is none { continue }
     lead = if goal == choice.goal {
       0
     } else {
       busy_for + @line.layout.travel_time(choice.leg.to, spot.stay.place)
     }
 
-    if deadline is some(bound) { bounds.push(bound.plus(-lead)) }
-    if leave_by is some(time) { bounds.push(@at(time - lead)) }
+    if by_limit is some(bound) { bounds.push(bound.plus(-lead)) }
+    if by_goal is some(bound) { bounds.push(bound.plus(-lead)) }
   }
 
-  goal = @request.goals[choice.goal]
-  if choice.leg.to is :exit and goal.exit_by is some(time) { bounds.push(@at(time)) }
-  if choice.leg.stage is :rescue and goal.rescue_by is some(time) { bounds.push(@at(time)) }
+  if @request.goals[choice.goal].deadline(:to(choice.leg.stage)) is some(time) {
+    bounds.push(@at(time))
+  }
+
   bounds
 }
 
-fn Draft.deadline(self, goal: Size) -> Bound? {
-  is_unmoved = @spots[goal].since.event == origin
-  if is_unmoved and @request.goals[goal].lift_by is some(time) { return @at(time) }
-  if @request.goals[goal].care is :salvage { return none }
-  step = try @step_of(goal)
-  @spots[goal].since.plus(step.max_soak - @soak_margin(goal))
+fn Draft.latest_lift(self, index: Size) -> Latest {
+  (goal, spot) = (@request.goals[index], @spots[index])
+  var by_limit: Bound? = none
+  if goal.keeps_upper_limit(spot.moves_made) and @step_of(index) is some(step) {
+    by_limit = spot.since.plus(step.max_soak - soak_margin(step, @request.margin))
+  }
+
+  by_goal = goal.deadline_to_leave(spot.stay, spot.moves_made).map(time => @at(time))
+  Latest { by_limit, by_goal }
 }
 
 fn Draft.soak_margin(self, goal: Size) -> Int {
@@ -237,8 +245,13 @@ fn Draft.add(edit self, choice: Choice) -> Bool {
   used_life = @stock.promise(choice.leg.to, @request.goals[choice.goal].rack.id)
   @chosen.push(Choice { ..choice, used_life })
   since = Bound { event: @chosen.size, offset: @carry_time(choice) }
-  stay = Stay { place: choice.leg.to, stage: choice.leg.stage }
-  @spots[choice.goal] = Spot { stay, since, moves_made: choice.from.moves_made + 1 }
+  @spots[choice.goal] = Spot {
+    stay: choice.leg.stay(),
+    since,
+    moves_made: choice.from.moves_made + 1,
+  }
+
+  @latest[choice.goal] = @latest_lift(choice.goal)
   if @is_kept[choice.goal] { @kept_count += 1 }
   true
 }
@@ -248,6 +261,7 @@ fn Draft.remove_last(edit self) {
   @timetable.remove_last()
   if choice.used_life { @stock.take_back(choice.leg.to) }
   @spots[choice.goal] = choice.from
+  @latest[choice.goal] = @latest_lift(choice.goal)
   if @is_kept[choice.goal] { @kept_count -= 1 }
 }
 

@@ -7,7 +7,7 @@ import ../line/line { Line }
 import ../line/rack { Move, Rack, RackId }
 import ./goal { Goal }
 import ./plan { Plan }
-import ./policy { Policy }
+import ./policy { Policy, halvings }
 import ./rescues
 import ./routes
 import ./safety
@@ -17,8 +17,8 @@ import ./way_out
 import ./way_out_rules { is_way_out }
 
 // Returns a plan for `after`, which is `before` with an extra for `racks[index]`. It does as much
-// for each rack as the planned moves did, and keeps as much of the margin, or all of it if that's
-// needed. The robot has to be idle.
+// for each rack as the planned moves did. It keeps the whole margin if that's needed, and otherwise
+// as much as they did, unless it saves its own rack from an overstay. The robot has to be idle.
 pub fn plan_with(
   before: Line,
   after: Line,
@@ -62,6 +62,8 @@ fn best_plan(
   needs_whole_margin: Bool,
 ) -> Plan? {
   met = before.racks.map(rack => goal_to_keep(before, rack, planned.moves))
+
+  // The extended rack's own rescue has to wait for its longer soak.
   var goals = copy met
   goals[index].rack = after.racks[index]
   _ = goals[index].deadlines.swap_remove(:to(:rescue))
@@ -72,26 +74,32 @@ fn best_plan(
     goals[index] = Goal { rack: after.racks[index], care: :protect }
   }
 
-  var request = Request {
-    goals,
-    kept: planned.moves,
-    margin: policy.margin,
-    search_limit: policy.search_limit,
-  }
+  id = after.racks[index].id
+  request = Request { goals, kept: planned.moves, search_limit: policy.search_limit }
+  for margin in halvings(policy.margin) {
+    if fitted_in(after, planned, Request { ..request, margin }, id) is some(plan) { return plan }
+    if needs_whole_margin { return none }
 
-  loop {
-    if find_moves(after, request, after.racks[index].id) is some(moves) {
-      plan = planned.revised(after, with_recipes_back(after, request, moves), request.margin)
-      return rescues.hasten(after, plan, policy.search_limit)
-    }
-
-    if request.margin == 0 or needs_whole_margin { return none }
-    if not is_saved and search.retimed(before, met, planned.moves, request.margin) is not none {
+    // If the planned moves can have this much without the extra, settling for less would let the
+    // extra use it up.
+    if not is_saved and search.retimed(before, met, planned.moves, margin) is not none {
       return none
     }
-
-    request.margin /= 2
   }
+
+  fitted_in(after, planned, request, id)
+}
+
+// Looks for a plan that meets the request. It tries putting the kept moves off, then fitting the
+// extended rack's in between the others, and then any order at all.
+fn fitted_in(line: Line, planned: Plan, request: Request, extended: RackId) -> Plan? {
+  moves = search.find_moves(line, request) else {
+    others = request.kept.filter(move => move.rack != extended)
+    try search.find_any_moves(line, Request { ..request, kept: others })
+  }
+
+  plan = planned.revised(line, with_recipes_back(line, request, moves), request.margin)
+  rescues.hasten(line, plan, request.search_limit)
 }
 
 // Returns what the planned moves do for a rack. If it overstays or is rescued, that includes when.
@@ -125,12 +133,4 @@ fn with_recipes_back(line: Line, request: Request, take moves: List<Move>) -> Li
   }
 
   moves
-}
-
-// Tries putting the kept moves off, then fitting this rack's in between the others, and then any
-// order at all.
-fn find_moves(line: Line, request: Request, extended: RackId) -> List<Move>? {
-  others = request.kept.filter(move => move.rack != extended)
-  search.find_moves(line, request)
-    else search.find_any_moves(line, Request { ..request, kept: others })
 }

@@ -16,3 +16,18 @@ pub data Policy {
 
 // A line of ten baths or more may need a higher one.
 export const usual_search_limit: u32 = 2000
+
+// Returns the margins to try, in turn, before making do with none: this one, half of it, a quarter
+// and so on.
+pub fn halvings(margin: Millis) -> Halvings { Halvings { margin } }
+
+pub type Halvings { margin: Millis }
+
+pub Halvings is Iterator {
+  fn next(edit self) -> Millis? {
+    if @margin == 0 { none } else { replace(edit @margin, @margin / 2) }
+  }
+}
+
+expect halvings(11).list() == [11, 5, 2, 1]
+expect halvings(0).list() == []

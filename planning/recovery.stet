@@ -8,7 +8,7 @@ import ../line/rack { Move, Rack }
 import ./evacuation
 import ./goal { Goal, as_met_by }
 import ./plan { Plan }
-import ./policy { Policy }
+import ./policy { Policy, halvings }
 import ./rescues
 import ./safety_rules { has_exit }
 import ./search { Request }
@@ -91,8 +91,7 @@ fn is_needless_trade(line: Line, held: [Move], moves: [Move]) -> Bool {
 // still has half, or else all that its first lift's own limit allows.
 fn with_margin(line: Line, previous: Plan, ideal: [Goal], moves: [Move], policy: Policy) -> Plan {
   var goals = as_met_by(line, ideal, moves)
-  var margin = policy.margin
-  while margin > 0 {
+  for margin in halvings(policy.margin) {
     for edit goal in goals {
       if goal.care is :salvage {
         goal.deadlines[:next] = latest_lift(line, previous, goal.rack, moves, margin)
@@ -108,8 +107,6 @@ fn with_margin(line: Line, previous: Plan, ideal: [Goal], moves: [Move], policy:
     if search.find_any_moves(line, request) is some(reordered) {
       return previous.revised(line, reordered, margin)
     }
-
-    margin /= 2
   }
 
   previous.revised(line, moves, 0)

@@ -6,6 +6,7 @@ import ../line/line { Line }
 import ../line/rack { Move, Rack }
 import ./goal { Goal, Lift }
 import ./plan { Plan }
+import ./policy { halvings }
 import ./routes
 import ./safety
 import ./safety_rules { has_diversion, has_exit, puts_nothing_off }
@@ -88,8 +89,9 @@ fn lifting_by(line: Line, plan: Plan, rack: Rack, time: Int, search_limit: u32) 
   var goals = line.racks.map(other => no_later_than(line, other, plan.moves))
 
   // A rack that was completed by chance may have less margin than the plan was made with.
-  var margin = plan.margin
-  while margin > 0 and search.retimed(line, goals, plan.moves, margin) is none { margin /= 2 }
+  margin = halvings(plan.margin)
+      .first_where(it => search.retimed(line, goals, plan.moves, it) is not none)
+    else 0
 
   for edit goal in goals {
     if goal.rack.id == rack.id {

@@ -101,8 +101,9 @@ pub type Scheduler {
   present: Set<RackId> = Set(),
   // The moves that haven't been issued.
   plan: Plan = Plan.empty(),
-  // Whether something has happened that the plan didn't expect.
-  is_upset: Bool = false,
+  // Whether `next` has to replace the plan, once the robot is free. Either a report has upset it,
+  // or it was made for a caller that was late, and may be short of margin.
+  needs_new_plan: Bool = false,
   // When a caller that's on time asks for a move: at the end of the latest wait or move, or as
   // soon as it has given an extra.
   ask_at: Int = 0,
@@ -119,9 +120,9 @@ pub type Scheduler {
   claim if @line.trip is some(trip) { trip.move.to is :exit or has_exit(@plan.moves, trip.rack.id) }
   // A rack keeps its place at the entry until it's admitted.
   claim every pub method except [arrive, next] { @queue.racks() == (old self).queue.racks() }
-  // Only `next` and an extra change the plan, or forget that it was upset.
+  // Only `next` and an extra change the plan, or forget that a new one is needed.
   claim every pub method except [next, extend_soak] { @plan.moves == old @plan.moves }
-  claim every pub method except [next, extend_soak] { @is_upset or not old @is_upset }
+  claim every pub method except [next, extend_soak] { @needs_new_plan or not old @needs_new_plan }
   // Only these calls change the record of a rack inside, so no other can clear its marks.
   claim every pub method except [next, move_done, bath_failed, extend_soak] {
     @line.racks == old @line.racks
@@ -175,7 +176,7 @@ export fn Scheduler.arrive(edit self, now: Int, id: RackId, recipe: [Step]) fail
       and rack.id == id
       and rack.recipe == recipe
       and rack.stage is :waiting
-      and @is_upset == old @is_upset
+      and @needs_new_plan == old @needs_new_plan
   } else {
     identical(self, old self)
   }
@@ -213,7 +214,7 @@ export fn Scheduler.next(edit self, now: Int) -> Instruction fails Problem {
   }
 
   claim if succeeds and old @line.trip is not none {
-    result is :busy and @plan.moves == old @plan.moves and @is_upset == old @is_upset
+    result is :busy and @plan.moves == old @plan.moves and @needs_new_plan == old @needs_new_plan
   }
 
   claim if succeeds and result is not :go(_) { @line.trip == old @line.trip }
@@ -224,7 +225,7 @@ export fn Scheduler.next(edit self, now: Int) -> Instruction fails Problem {
       and old @line.trip is none
       and (old self).stands_at(now)
       and not admits(result) {
-    not @is_upset
+    not @needs_new_plan
       and (moves_from(result, @plan.moves) == old @plan.moves
         or (has_diversion(old @plan.moves)
           and puts_nothing_off(old @plan.moves, moves_from(result, @plan.moves))))
@@ -299,14 +300,14 @@ export fn Scheduler.next(edit self, now: Int) -> Instruction fails Problem {
 
   if @is_late_beyond_margin(now) { @line.release_promises() }
   is_late = @is_overdue(@line)
-  if @is_upset or is_late {
+  if @needs_new_plan or is_late {
     @plan = recovery.replan(@line, @plan, @policy)
 
     // Asking late uses up some of the next move's margin, and the new plan may have cut every later
-    // move's to match. So it stays upset, as after a late lift, and is made again when that move is
-    // done. That gives the others their whole margin back. The caller's lateness counts even if the
-    // move wasn't overdue, since the plan that it's measured by may itself have been put off.
-    @is_upset = not @plan.moves.is_empty() and @is_late_within_margin(now)
+    // move's to match. So it's only good for this call, and the one that follows the move gives
+    // the others their whole margin back. The caller's lateness counts even if the move wasn't
+    // overdue, since the plan that it's measured by may itself have been put off.
+    @needs_new_plan = not @plan.moves.is_empty() and @is_late_within_margin(now)
   } else if rescues.instead_of_waiting(@line, @plan, @policy.search_limit) is some(sooner) {
     @plan = sooner
   }
@@ -315,7 +316,7 @@ export fn Scheduler.next(edit self, now: Int) -> Instruction fails Problem {
   spec followed = @plan.moves
   var instruction = @next_handover() else @next_admission() else @next_planned()
   spec moves = moves_from(instruction, @plan.moves)
-  prove if (old self).is_upset or is_late or followed != old @plan.moves {
+  prove if (old self).needs_new_plan or is_late or followed != old @plan.moves {
     admits(instruction) or is_way_out(@line, before.racks, moves)
   } by {
     if not admits(instruction) {
@@ -353,7 +354,7 @@ spec fn Scheduler.leaves_time(self, time: Int) -> Bool {
   time + @line.layout.travel_time(@line.robot, move.from) <= move.lift_at
 }
 
-spec fn Scheduler.stands_at(self, time: Int) -> Bool { not @is_upset and @leaves_time(time) }
+spec fn Scheduler.stands_at(self, time: Int) -> Bool { not @needs_new_plan and @leaves_time(time) }
 
 spec fn admits(instruction: Instruction) -> Bool {
   instruction is :go(move) and move.from is :entry
@@ -488,7 +489,8 @@ export fn Scheduler.move_done(edit self, now: Int, lifted_at: Int) -> Report fai
 
   // A move upsets the plan if it didn't keep to its times, and not otherwise.
   claim if succeeds and old @line.trip is some(was) {
-    @is_upset == (old @is_upset or lifted_at != was.move.lift_at or now != was.move.down_at)
+    @needs_new_plan
+      == (old @needs_new_plan or lifted_at != was.move.lift_at or now != was.move.down_at)
   }
 
   // The other racks' promises stand, if the caller and the robot together were within the margin.
@@ -516,7 +518,7 @@ export fn Scheduler.move_done(edit self, now: Int, lifted_at: Int) -> Report fai
   trip = @line.trip else fail :no_move_under_way
   if not trip.started_at <= lifted_at <= now { fail :bad_lift_time }
 
-  if lifted_at != trip.move.lift_at or now != trip.move.down_at { @is_upset = true }
+  if lifted_at != trip.move.lift_at or now != trip.move.down_at { @needs_new_plan = true }
 
   // The robot's delay adds to the caller's, if the move was asked for late.
   delay = max(lifted_at - trip.move.lift_at, now - trip.move.down_at)
@@ -533,7 +535,7 @@ export fn Scheduler.bath_failed(edit self, now: Int, bath: Int) fails Problem {
   claim succeeds == (old @line.now <= now <= max_time and 0 <= bath < @line.layout.baths.size)
   claim if succeeds {
     @line.is_working == (old @line.is_working).with_item_at(bath, false)
-      and @is_upset
+      and @needs_new_plan
       and are_marked(@line.racks, old @line.racks, bath)
       and is_noted(@line.trip, old @line.trip, bath, now)
   } else {
@@ -545,14 +547,14 @@ export fn Scheduler.bath_failed(edit self, now: Int, bath: Int) fails Problem {
 
   @line.set_clock(now)
   @line.fail_bath(bath)
-  @is_upset = true
+  @needs_new_plan = true
 }
 
 // Reports that a bath can be used again.
 export fn Scheduler.bath_repaired(edit self, now: Int, bath: Int) fails Problem {
   claim succeeds == (old @line.now <= now <= max_time and 0 <= bath < @line.layout.baths.size)
   claim if succeeds {
-    @line.is_working == (old @line.is_working).with_item_at(bath, true) and @is_upset
+    @line.is_working == (old @line.is_working).with_item_at(bath, true) and @needs_new_plan
   } else {
     identical(self, old self)
   }
@@ -562,7 +564,7 @@ export fn Scheduler.bath_repaired(edit self, now: Int, bath: Int) fails Problem 
 
   @line.set_clock(now)
   @line.repair_bath(bath)
-  @is_upset = true
+  @needs_new_plan = true
 }
 
 // Asks for a bath to be handed over from a given time, which may have passed. It replaces any time
@@ -591,7 +593,7 @@ spec fn Scheduler.can_ask_for(self, now: Int, bath: Int) -> Bool {
 spec fn Scheduler.has_only_asked(self, before: Scheduler, bath: Int, asked_time: Int?) -> Bool {
   before.line.fills.get(bath) is some(fill)
     and @line.fills == before.line.fills.with_item_at(bath, Fill { ..fill, asked_time })
-    and @is_upset == before.is_upset
+    and @needs_new_plan == before.needs_new_plan
 }
 
 fn Scheduler.set_asked_time(edit self, now: Int, bath: Int, time: Int?) fails Problem {
@@ -611,7 +613,7 @@ export fn Scheduler.bath_refilled(edit self, now: Int, bath: Int) fails Problem 
   claim if succeeds {
     (old @line.fills).get(bath) is some(fill)
       and @line.fills == (old @line.fills).with_item_at(bath, Fill { life: fill.life })
-      and @is_upset
+      and @needs_new_plan
   } else {
     identical(self, old self)
   }
@@ -622,7 +624,7 @@ export fn Scheduler.bath_refilled(edit self, now: Int, bath: Int) fails Problem 
 
   @line.set_clock(now)
   @line.refill(bath)
-  @is_upset = true
+  @needs_new_plan = true
 }
 
 // Adds `extra` to both limits of the soak that a rack is in now, and puts moves off as needed. It's
@@ -641,7 +643,7 @@ export fn Scheduler.extend_soak(edit self, now: Int, id: RackId, extra: Int) fai
 
   claim if could_ask and extra == 0 {
     succeeds
-      and (@plan.moves, @is_upset, @ask_at) == old (@plan.moves, @is_upset, @ask_at)
+      and (@plan.moves, @needs_new_plan, @ask_at) == old (@plan.moves, @needs_new_plan, @ask_at)
       and @line.promised_soaks == old @line.promised_soaks
   }
 
@@ -696,7 +698,7 @@ export fn Scheduler.extend_soak(edit self, now: Int, id: RackId, extra: Int) fai
   var before = copy @line
   before.set_clock(now)
   if @is_late_beyond_margin(now) { before.release_promises() }
-  is_stale = @is_upset or @is_overdue(before)
+  is_stale = @needs_new_plan or @is_overdue(before)
   planned = if is_stale { recovery.replan(before, @plan, @policy) } else { @plan }
   var after = copy before
   after.extend_soak(index, Millis(extra))
@@ -715,7 +717,7 @@ export fn Scheduler.extend_soak(edit self, now: Int, id: RackId, extra: Int) fai
     }
   }
 
-  (@line, @plan, @is_upset, @ask_at) = (after, plan, false, now)
+  (@line, @plan, @needs_new_plan, @ask_at) = (after, plan, false, now)
 }
 
 // Returns the moves that the racks inside would be given, if the caller asked now, reported nothing
@@ -726,7 +728,7 @@ fn Scheduler.forecast(self, now: Int) -> List<Move> {
     line: @line,
     policy: @policy,
     plan: @plan,
-    is_upset: @is_upset,
+    needs_new_plan: @needs_new_plan,
     ask_at: @ask_at,
   }
 

@@ -298,17 +298,8 @@ export fn Scheduler.next(edit self, now: Int) -> Instruction fails Problem {
   @line.set_clock(now)
   if @line.trip is not none { return :busy }
 
-  if @is_late_beyond_margin(now) { @line.release_promises() }
-  is_late = @is_overdue(@line)
-  if @needs_new_plan or is_late {
-    @plan = recovery.replan(@line, @plan, @policy)
-
-    // Asking late uses up some of the next move's margin, and the new plan may have cut every later
-    // move's to match. So it's only good for this call, and the one that follows the move gives
-    // the others their whole margin back. The caller's lateness counts even if the move wasn't
-    // overdue, since the plan that it's measured by may itself have been put off.
-    @needs_new_plan = not @plan.moves.is_empty() and @is_late_within_margin(now)
-  } else if rescues.instead_of_waiting(@line, @plan, @policy.search_limit) is some(sooner) {
+  is_new = @catch_up()
+  if not is_new and rescues.instead_of_waiting(@line, @plan, @policy.search_limit) is some(sooner) {
     @plan = sooner
   }
 
@@ -316,7 +307,7 @@ export fn Scheduler.next(edit self, now: Int) -> Instruction fails Problem {
   spec followed = @plan.moves
   var instruction = @next_handover() else @next_admission() else @next_planned()
   spec moves = moves_from(instruction, @plan.moves)
-  prove if (old self).needs_new_plan or is_late or followed != old @plan.moves {
+  prove if is_new or followed != old @plan.moves {
     admits(instruction) or is_way_out(@line, before.racks, moves)
   } by {
     if not admits(instruction) {
@@ -329,9 +320,26 @@ export fn Scheduler.next(edit self, now: Int) -> Instruction fails Problem {
   instruction
 }
 
-// Returns whether it's too late, by this line's clock, to set off for the next planned move.
-fn Scheduler.is_overdue(self, line: Line) -> Bool {
-  @plan.moves.first() is some(first) and line.set_off_time(first) < line.now
+// Allows for how late the caller is asking, by the line's clock, and replaces a plan that no longer
+// stands. Returns whether it did.
+fn Scheduler.catch_up(edit self) -> Bool {
+  proved require @line.trip is none
+
+  if @is_late_beyond_margin(@line.now) { @line.release_promises() }
+  if not @needs_new_plan and not @is_overdue() { return false }
+  @plan = recovery.replan(@line, @plan, @policy)
+
+  // Asking late uses up some of the next move's margin, and the new plan may have cut every later
+  // move's to match. So it's only good for this call, and the plan that's made after that move
+  // gives the others their whole margin back. The caller's lateness counts even if the move wasn't
+  // overdue, since the plan that it's measured by may itself have been put off.
+  @needs_new_plan = not @plan.moves.is_empty() and @is_late_within_margin(@line.now)
+  true
+}
+
+// Returns whether it's too late to set off for the next planned move.
+fn Scheduler.is_overdue(self) -> Bool {
+  @plan.moves.first() is some(first) and @line.set_off_time(first) < @line.now
 }
 
 fn Scheduler.is_late_within_margin(self, now: Int) -> Bool { 0 < now - @ask_at <= @policy.margin }
@@ -679,6 +687,20 @@ export fn Scheduler.extend_soak(edit self, now: Int, id: RackId, extra: Int) fai
     has_same_promises(@line.promised_soaks, old @line.promised_soaks, id)
   }
 
+  index = @find_soak_to_extend(now, id, extra)
+  if extra == 0 {
+    @line.set_clock(now)
+    return
+  }
+
+  extended = @with_extra(now, index, Millis(extra)) else fail :no_plan
+  if not @passes_trial(extended, id) { fail :no_plan }
+  (@line, @plan, @needs_new_plan, @ask_at) = (extended.line, extended.plan, false, now)
+}
+
+// Returns where the rack is in the line's list, or fails with the first reason to refuse the extra
+// that needs no planning.
+fn Scheduler.find_soak_to_extend(self, now: Int, id: RackId, extra: Int) -> Size fails Problem {
   @check_time(now)
   if extra < 0 { fail :negative_extra }
   if @line.trip is not none { fail :move_under_way }
@@ -686,53 +708,52 @@ export fn Scheduler.extend_soak(edit self, now: Int, id: RackId, extra: Int) fai
   rack = @line.racks[index]
   :step(step) = rack.stage else fail :not_soaking
   if extra > Millis.max_value() - rack.recipe[step].max_soak { fail :soak_too_long }
-  if extra == 0 {
-    @line.set_clock(now)
-    return
-  }
+  is_harmed = not rack.is_intact() or rack.overstay_at(now) is not none
+  if extra > 0 and is_harmed { fail :rack_harmed }
+  index
+}
 
-  if not rack.is_intact() or rack.overstay_at(now) is not none { fail :rack_harmed }
+// Returns a trial copy that has been given the extra now, if there's a plan for it that's no worse
+// than the one that `next` would follow.
+fn Scheduler.with_extra(self, now: Int, index: Size, extra: Millis) -> Scheduler? {
+  proved require @line.trip is none
 
-  // The extra is measured against the plan that `next` would follow now. This works on copies, so
-  // that a refusal changes nothing.
-  var before = copy @line
-  before.set_clock(now)
-  if @is_late_beyond_margin(now) { before.release_promises() }
-  is_stale = @needs_new_plan or @is_overdue(before)
-  planned = if is_stale { recovery.replan(before, @plan, @policy) } else { @plan }
-  var after = copy before
-  after.extend_soak(index, Millis(extra))
+  var before = @trial_copy()
+  before.line.set_clock(now)
+  _ = before.catch_up()
+  var line = copy before.line
+  line.extend_soak(index, extra)
 
   // If asking late has cut that plan's margin, only its own order of moves is sure to get it back.
   needs_whole_margin = @is_late_within_margin(now)
-  plan =
-    extras.plan_with(before, after, index, planned, @policy, needs_whole_margin) else fail :no_plan
-
-  // `next` may go on to better either plan, so what counts is the moves that it would really issue.
-  // A plan that completes every rack can't be bettered.
-  if plan.moves.any(move => move.is_diversion()) {
-    extended = Scheduler { line: after, policy: @policy, plan, ask_at: now }
-    if not safety.is_no_worse(after.racks, id, @forecast(now), extended.forecast(now)) {
-      fail :no_plan
-    }
-  }
-
-  (@line, @plan, @needs_new_plan, @ask_at) = (after, plan, false, now)
+  plan = try extras.plan_with(before.line, line, index, before.plan, @policy, needs_whole_margin)
+  Scheduler { line, policy: @policy, plan, ask_at: now }
 }
 
-// Returns the moves that the racks inside would be given, if the caller asked now, reported nothing
-// more and was on time from then on. It leaves out admissions, which wait for every rescue and cost
-// no rack its recipe. The robot has to be idle.
-fn Scheduler.forecast(self, now: Int) -> List<Move> {
-  var trial = Scheduler {
+// Returns whether an extra costs nothing in the moves that would really be issued, since `next` may
+// go on to better either plan. One that completes every rack can't be bettered.
+fn Scheduler.passes_trial(self, extended: Scheduler, id: RackId) -> Bool {
+  if not extended.plan.moves.any(move => move.is_diversion()) { return true }
+  now = extended.line.now
+  safety.is_no_worse(extended.line.racks, id, @forecast(now), extended.forecast(now))
+}
+
+// Returns a copy to try things on, which has no racks waiting at the entry.
+fn Scheduler.trial_copy(self) -> Scheduler {
+  Scheduler {
     line: @line,
     policy: @policy,
     plan: @plan,
     needs_new_plan: @needs_new_plan,
     ask_at: @ask_at,
   }
+}
 
-  var issued = List<Move>(), time = now
+// Returns the moves that the racks inside would be given, if the caller asked now, reported nothing
+// more and was on time from then on. It leaves out admissions, which wait for every rescue and cost
+// no rack its recipe. The robot has to be idle.
+fn Scheduler.forecast(self, now: Int) -> List<Move> {
+  var trial = @trial_copy(), issued = List<Move>(), time = now
   while not trial.plan.moves.is_empty() {
     // A call is only refused if the clock ends before the plan does.
     match trial.next(time) catch _ { break } {

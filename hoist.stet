@@ -8,8 +8,8 @@ import ./line/change_rules {
   has_water_to_admit, is_counted, is_handed_over, is_ready, keeps_asked_times, keeps_lives,
 }
 import ./line/extra_rules {
-  has_room_for, has_same_promises, holds_up_no_rescue, is_extended, is_lifted_in_time, is_no_worse,
-  is_promised, keeps_promise,
+  has_room_for, has_same_promises, holds_up_no_rescue, is_extended, is_lifted_in_time,
+  costs_no_recipe_or_overstay, is_promised, keeps_promise,
 }
 import ./line/fill { Fill }
 import ./line/layout { BadLayout, Layout, Millis }
@@ -679,7 +679,7 @@ export fn Scheduler.extend_soak(edit self, now: Int, id: RackId, extra: Int) fai
 
   // No rack pays for it. After an upset, the plan that it's measured against can't be named here.
   claim if succeeds and extra > 0 and (old self).stands_at(now) {
-    is_no_worse(@line.racks, old @plan.moves, @plan.moves)
+    costs_no_recipe_or_overstay(@line.racks, old @plan.moves, @plan.moves)
       and holds_up_no_rescue(@line.racks, id, old @plan.moves, @plan.moves)
   }
 
@@ -735,7 +735,7 @@ fn Scheduler.with_extra(self, now: Int, index: Size, extra: Millis) -> Scheduler
 fn Scheduler.passes_trial(self, extended: Scheduler, id: RackId) -> Bool {
   if not extended.plan.moves.any(move => move.is_diversion()) { return true }
   now = extended.line.now
-  safety.is_no_worse(extended.line.racks, id, @forecast(now), extended.forecast(now))
+  safety.is_harmless_extra(extended.line.racks, id, @forecast(now), extended.forecast(now))
 }
 
 // Returns a copy to try things on, which has no racks waiting at the entry.

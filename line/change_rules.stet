@@ -1,5 +1,5 @@
-// What the changing of a bath's chemistry has to keep to, in the ticket's terms. These are only
-// used in claims.
+// What the changing of a bath's chemistry has to keep to, stated apart from the code that does
+// it. These are only used in claims.
 
 import ./fill { Fill }
 import ./layout { Place, water }

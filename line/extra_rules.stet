@@ -1,4 +1,5 @@
-// What an extra has to keep to, in the ticket's terms. These are only used in claims.
+// What an extra, which is more time for a rack's present soak, has to keep to. It's stated apart
+// from the code that gives one, and these are only used in claims.
 
 import ./rack { Move, Rack, RackId }
 import ./report_rules { is_exact }
@@ -49,7 +50,7 @@ pub spec fn keeps_promise(promises: Map<RackId, Int>, move: Move) -> Bool {
 
 // The moves complete each rack that the planned ones did, and end no present soak later past its
 // limit than those did.
-pub spec fn is_no_worse(racks: [Rack], planned: [Move], moves: [Move]) -> Bool {
+pub spec fn costs_no_recipe_or_overstay(racks: [Rack], planned: [Move], moves: [Move]) -> Bool {
   every rack in racks {
     (is_completed(rack, moves) or not is_completed(rack, planned))
       and (is_lifted_in_time(rack, moves) or is_lifted_no_later(rack, planned, moves))

@@ -1,7 +1,9 @@
 // Fits a longer soak among the robot's commitments, if that costs no rack anything.
 
 import ../line/change_rules { keeps_lives }
-import ../line/extra_rules { holds_up_no_rescue, is_lifted_in_time, is_no_worse, keeps_promise }
+import ../line/extra_rules {
+  holds_up_no_rescue, is_lifted_in_time, costs_no_recipe_or_overstay, keeps_promise,
+}
 import ../line/layout { Millis }
 import ../line/line { Line }
 import ../line/rack { Move, Rack, RackId }
@@ -31,7 +33,7 @@ pub fn plan_with(
     is_way_out(after, after.racks, plan.moves)
       and keeps_lives(after.fills, after.racks, plan.moves)
       and (every move in plan.moves { keeps_promise(after.promised_soaks, move) })
-      and is_no_worse(after.racks, planned.moves, plan.moves)
+      and costs_no_recipe_or_overstay(after.racks, planned.moves, plan.moves)
       and after.racks.get(index) is some(rack)
       and is_lifted_in_time(rack, plan.moves)
       and holds_up_no_rescue(after.racks, rack.id, planned.moves, plan.moves)
@@ -45,7 +47,7 @@ pub fn plan_with(
 
   // Only a bug in the search fails these. A refusal does less harm than a panic would.
   if not way_out.is_sound(after, plan.moves) { return none }
-  if not safety.is_no_worse(after.racks, after.racks[index].id, planned.moves, plan.moves) {
+  if not safety.is_harmless_extra(after.racks, after.racks[index].id, planned.moves, plan.moves) {
     return none
   }
 

@@ -12,7 +12,7 @@ pub type Care =
   | protect
   // It may be taken to water, but only at the end of a soak.
   | whole_soaks
-  // It follows its recipe, but stops short of this step, whose fills are promised to other racks.
+  // It follows its recipe, but stops short of this step, whose fills are booked for other racks.
   | short_of(Size)
   // It follows its recipe, as far as there are baths that could take it.
   | full

@@ -1,5 +1,7 @@
-// The check that a plan has to pass before a rack is admitted. It shares no timing code with the
-// search, which can therefore be changed freely.
+// Checks on the search's answers: that an admission's plan is safe, that any plan keeps within the
+// fills' lives, and that neither an extra nor a sooner rescue costs another rack anything. They
+// share no timing code with the search, which can therefore be changed freely. way_out.stet has the
+// check of the plans that aren't for an admission.
 
 import ../line/change_rules
 import ../line/extra_rules
@@ -151,9 +153,9 @@ pub fn puts_nothing_off(planned: [Move], moves: [Move]) -> Bool {
 // Returns whether the moves cost no rack its recipe, add to no overstay and hold up no rescue,
 // compared with the planned ones. The rack that's been given an extra may be rescued later, but may
 // not overstay at all.
-pub fn is_no_worse(racks: [Rack], extended: RackId, planned: [Move], moves: [Move]) -> Bool {
+pub fn is_harmless_extra(racks: [Rack], extended: RackId, planned: [Move], moves: [Move]) -> Bool {
   claim if result {
-    extra_rules.is_no_worse(racks, planned, moves)
+    extra_rules.costs_no_recipe_or_overstay(racks, planned, moves)
       and extra_rules.holds_up_no_rescue(racks, extended, planned, moves)
       and every rack in racks {
         rack.id != extended or extra_rules.is_lifted_in_time(rack, moves)

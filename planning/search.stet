@@ -242,7 +242,7 @@ fn Draft.at(self, time: Int) -> Bound { Bound { event: origin, offset: time - @l
 // Returns false, and changes nothing, if there's no time for this move.
 fn Draft.add(edit self, choice: Choice) -> Bool {
   if not @timetable.add(@lower_bounds(choice), @upper_bounds(choice)) { return false }
-  used_life = @stock.promise(choice.leg.to, @request.goals[choice.goal].rack.id)
+  used_life = @stock.book(choice.leg.to, @request.goals[choice.goal].rack.id)
   @chosen.push(Choice { ..choice, used_life })
   since = Bound { event: @chosen.size, offset: @carry_time(choice) }
   @spots[choice.goal] = Spot {

@@ -8,23 +8,23 @@ pub type Stock {
   line: read Line,
   // For each bath, the racks that are planned into its fill, and that it hasn't counted yet. It's
   // empty if no bath has a life.
-  promised: List<List<RackId>>,
+  booked: List<List<RackId>>,
   // The racks that are sure of a place in some fill of each chemistry, whichever that turns out to
   // be.
   reserved: Map<Chemistry, List<RackId>> = Map(),
 }
 
 pub fn Stock.new(line: Line, planned: [Move]) -> Stock {
-  if not line.has_lives() { return Stock { line, promised: [] } }
-  var stock = Stock { line, promised: List.filled(line.fills.size, List<RackId>()) }
-  for move in planned { _ = stock.promise(move.to, move.rack) }
+  if not line.has_lives() { return Stock { line, booked: [] } }
+  var stock = Stock { line, booked: List.filled(line.fills.size, List<RackId>()) }
+  for move in planned { _ = stock.book(move.to, move.rack) }
   stock
 }
 
 // Returns whether a fill could take one more rack.
 pub fn Stock.has_room(self, bath: Size) -> Bool {
   fill = @line.fills[bath]
-  fill.life == 0 or fill.count + @promised[bath].size < fill.life
+  fill.life == 0 or fill.count + @booked[bath].size < fill.life
 }
 
 // Returns whether a rack may be planned into a place, and still leave what's reserved for the
@@ -38,20 +38,20 @@ pub fn Stock.can_take(self, place: Place, rack: RackId) -> Bool {
 // Returns whether the rack could go into a bath without using up any more of its life.
 fn Stock.has_place(self, bath: Size, rack: RackId) -> Bool {
   fill = @line.fills[bath]
-  fill.life == 0 or fill.racks.has(rack) or @promised[bath].has(rack)
+  fill.life == 0 or fill.racks.has(rack) or @booked[bath].has(rack)
 }
 
 // Plans a rack into a place. Returns whether that used up any of a life.
-pub fn Stock.promise(edit self, place: Place, rack: RackId) -> Bool {
+pub fn Stock.book(edit self, place: Place, rack: RackId) -> Bool {
   :bath(bath) = place else return false
   if @has_place(bath, rack) { return false }
-  @promised[bath].push(rack)
+  @booked[bath].push(rack)
   true
 }
 
-// Takes back the latest promise that used up some of this place's life.
+// Takes back the latest booking that used up some of this place's life.
 pub fn Stock.take_back(edit self, place: Place) {
-  if place is :bath(bath) { _ = @promised[bath].pop() }
+  if place is :bath(bath) { _ = @booked[bath].pop() }
 }
 
 // Returns the first of these steps of a rack's for which no place is left.
@@ -86,7 +86,7 @@ fn Stock.can_spare(self, chemistry: Chemistry, rack: RackId) -> Bool {
   for bath, fill in @line.fills {
     if not @line.offers(:bath(bath), chemistry) { continue }
     if fill.life == 0 { return true }
-    left += fill.life - fill.count - @promised[bath].size
+    left += fill.life - fill.count - @booked[bath].size
   }
 
   racks = @reserved.get(chemistry) else return left > 0

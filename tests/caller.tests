@@ -1,4 +1,4 @@
-// A caller for the tickets' cases, with the robot and the policy of the README's example.
+// A caller for the tests of worked examples, with the robot and the policy of the README's example.
 
 import ../hoist { Scheduler }
 import ../line/layout { Bath, Chemistry, Layout, Robot, water }

@@ -177,7 +177,7 @@ test "a used bath isn't handed over while its rack has to come back to it" {
   expect caller.handed == [(185_000, 0, 1)] and caller.left == [(254_000, 1, :completed, 4)]
 }
 
-test "a rack whose fill is promised to another lets others by, and keeps its place" {
+test "a rack whose fill is booked for another lets others by, and keeps its place" {
   var caller =
     Caller.new([acid, etch, water], [[rinse, dip], [dip], [step(etch, 0, minute)]], lives: [1])
   caller.run_until(60_000)
@@ -189,7 +189,7 @@ test "a rack whose fill is promised to another lets others by, and keeps its pla
   expect caller.admitted().map(it => it.0) == [1, 3, 2] and caller.hoist.waiting_racks() == [4]
 }
 
-test "a place that was promised to a rack that's rescued goes to the next, with no refill" {
+test "a place that was booked for a rack that's rescued goes to the next, with no refill" {
   var caller =
     Caller.new([acid, etch, water], [[step(etch, minute, minute), dip], [dip]], lives: [1])
   caller.run_until(20_000)

@@ -109,11 +109,11 @@ pub fn Plant.rack_in_turn(self, planned: [Move], margin: u32) -> Int? {
     return none
   }
 
-  var promised = copy self
-  for move in planned { _ = promised.make(move) }
+  var booked = copy self
+  for move in planned { _ = booked.make(move) }
   waiting = @loads.keys().filter(id => @loads[id].place is :entry).sorted()
   lift_at = @now + @travel(:entry)
-  waiting.first_where(id => promised.could_go_alone(@loads[id].recipe, :entry, lift_at, margin))
+  waiting.first_where(id => booked.could_go_alone(@loads[id].recipe, :entry, lift_at, margin))
 }
 
 // Returns whether a new rack that's lifted at this time could do these steps on an empty line.

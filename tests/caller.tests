@@ -2,8 +2,8 @@
 
 import ../hoist { Scheduler }
 import ../line/layout { Bath, Chemistry, Layout, Robot, water }
-import ../line/line { Outcome }
-import ../line/rack { Move, Step }
+import ../line/line { Departure, Outcome }
+import ../line/rack { Move, Overstay, RackId, Step }
 import ../line/samples { acid, step }
 import ../planning/policy { Policy, usual_search_limit }
 
@@ -11,21 +11,33 @@ pub const minute: u32 = 60_000
 pub const dip = step(acid, 45_000, 50_000)
 pub const rinse = step(water, minute, 10 * minute)
 
+// Returns a step whose limits are given in seconds.
+pub fn soak(chemistry: Chemistry, min_soak: u32, max_soak: u32) -> Step {
+  step(chemistry, 1000 * min_soak, 1000 * max_soak)
+}
+
+pub fn completed(rack: RackId, steps_done: Size) -> Departure {
+  Departure { rack, outcome: :completed, steps_done }
+}
+
+pub fn rinsed(rack: RackId, steps_done: Size) -> Departure {
+  Departure { rack, outcome: :rinsed, steps_done }
+}
+
+// A bath was handed over, after its fill had taken `count` racks.
+pub data Handover { time: Int, bath: Size, count: Int }
+
 // A caller that asks at once after each report and wait, and makes each move on time.
 pub data Caller {
   hoist: Scheduler,
   now: Int = 0,
-  moves: List<Move> = [],
-  // The one rack that's expected to overstay, at its next move.
-  overstaying: Int? = none,
-  // Whether any rack may overstay, for a test that looks at `overstays` itself.
+  // Unless a test sets this, any overstay fails it.
   allows_overstays: Bool = false,
-  // The length of each rack's overstay.
-  overstays: Map<Int, Int> = Map(),
-  // The time, the bath and its count.
-  handed: List<(Int, Int, Int)> = [],
-  // The time, the rack, its outcome and its steps done.
-  left: List<(Int, Int, Outcome, Int)> = [],
+  // What has happened so far, in order.
+  moves: List<Move> = [],
+  overstays: List<Overstay> = [],
+  handovers: List<Handover> = [],
+  departures: List<Departure> = [],
 }
 
 // The baths and the exit are 500 mm apart. The racks are numbered from 1, and arrive at time 0.
@@ -67,23 +79,16 @@ pub fn Caller.run_until(edit self, end: Int) {
 }
 
 fn Caller.note_handover(edit self, bath: Size) {
-  @handed.push((@now, bath, @hoist.bath_status(bath).count))
+  @handovers.push(Handover { time: @now, bath, count: @hoist.bath_status(bath).count })
 }
 
 pub fn Caller.make(edit self, move: Move) {
   @moves.push(move)
   @now = move.down_at
   report = @hoist.move_done(@now, move.lift_at)
-  if not @allows_overstays {
-    expect report.overstay?.rack == if move.rack == @overstaying { @overstaying } else { none }
-  }
-
-  if report.overstay is some(it) {
-    @overstays[it.rack] = it.length
-    @overstaying = none
-  }
-
-  if report.departure is some(it) { @left.push((@now, it.rack, it.outcome, it.steps_done)) }
+  expect @allows_overstays or report.overstay is none
+  if report.overstay is some(overstay) { @overstays.push(overstay) }
+  if report.departure is some(departure) { @departures.push(departure) }
 }
 
 // Does as it's told until a move is issued for this time, and returns it without making it.
@@ -99,6 +104,12 @@ pub fn Caller.run_until_lift(edit self, lift_at: Int) -> Move {
   }
 }
 
+// The lift that's issued for one time begins at another, and its rack is down at a third.
+pub fn Caller.jam(edit self, issued_for: Int, lift_at: Int, down_at: Int) {
+  move = @run_until_lift(issued_for)
+  @make(Move { ..move, lift_at, down_at })
+}
+
 pub fn Caller.finish(edit self) {
   @run_until(@now + 100 * minute)
   expect @hoist.next(@now) == :idle
@@ -109,7 +120,43 @@ pub fn Caller.refill_at(edit self, time: Int, bath: Size) {
   @hoist.bath_refilled(time, bath)
 }
 
-// Returns each rack that was admitted, with the time of its first lift.
-pub fn Caller.admitted(self) -> List<(Int, Int)> {
-  @moves.filter(move => move.from is :entry).map(move => (move.rack, move.lift_at))
+pub fn Caller.fail_at(edit self, time: Int, bath: Size) {
+  @run_until(time)
+  @hoist.bath_failed(time, bath)
+}
+
+pub fn Caller.extend_at(edit self, time: Int, rack: RackId, extra: Int) {
+  @run_until(time)
+  @hoist.extend_soak(time, rack, extra)
+}
+
+// Returns the racks that have been admitted, in that order.
+pub fn Caller.admitted(self) -> List<RackId> {
+  @moves.filter(move => move.from is :entry).map(move => move.rack)
+}
+
+// Returns when the rack was lifted from the entry.
+pub fn Caller.entered_at(self, rack: RackId) -> Int? {
+  @moves.first_where(move => move.rack == rack)?.lift_at
+}
+
+// Returns when the rack was set down at the exit.
+pub fn Caller.left_at(self, rack: RackId) -> Int? {
+  @moves.first_where(move => move.rack == rack and move.to is :exit)?.down_at
+}
+
+// Returns the outcome of each rack that has left, in the order of their numbers.
+pub fn Caller.outcomes(self) -> List<Outcome> {
+  @departures.sorted_by(it => it.rack).map(it => it.outcome)
+}
+
+// Returns the move that took the rack to its rescue.
+pub fn Caller.rescue(self, rack: RackId) -> Move {
+  @moves.first_where(move => move.rack == rack and move.stage is :rescue)
+    else panic("it was rescued")
+}
+
+// Returns how long the rack has overstayed in all.
+pub fn Caller.overstay(self, rack: RackId) -> Int {
+  @overstays.filter(it => it.rack == rack).sum(it => it.length)
 }

@@ -5,7 +5,7 @@ import ../line/layout { water }
 import ../line/line { Outcome }
 import ../line/rack { Step }
 import ../line/samples { acid, etch, step }
-import ./caller { Caller, dip, minute, rinse }
+import ./caller { Caller, Handover, completed, dip, minute, rinse, rinsed }
 
 test "a change waits for the rack inside, and the next rack waits for the refill" {
   var caller = Caller.new([acid, water], [[dip, rinse], [dip, rinse]])
@@ -16,18 +16,20 @@ test "a change waits for the rack inside, and the next rack waits for the refill
 
   caller.run_until(131_000)
   expect caller.moves[1].lift_at == 54_000 and caller.moves[1].down_at == 62_000
-  expect caller.handed == [(62_000, 0, 1)] and caller.left == [(131_000, 1, :completed, 2)]
+  expect caller.handovers == [Handover { time: 62_000, bath: 0, count: 1 }]
+  expect caller.departures == [completed(1, steps_done: 2)] and caller.left_at(1) == 131_000
   expect caller.hoist.next(131_000) == :idle and caller.hoist.waiting_racks() == [2]
 
   // The robot sets off at 900000, from the exit.
   caller.refill_at(900_000, 0)
   caller.finish()
-  expect caller.admitted()[1] == (2, 901_500) and caller.left[1] == (1_032_500, 2, :completed, 2)
+  expect caller.admitted()[1] == 2 and caller.entered_at(2) == 901_500
+  expect caller.departures[1] == completed(2, steps_done: 2) and caller.left_at(2) == 1_032_500
 }
 
 test "the last water is kept until no rack is inside, and none is admitted meanwhile" {
-  (acid_fails, time, outcome, steps_done, count) =
-    each((false, 133_000, Outcome.completed, 2, 1), (true, 177_000, Outcome.rinsed, 1, 1))
+  (acid_fails, time, departure) =
+    each((false, 133_000, completed(1, steps_done: 2)), (true, 177_000, rinsed(1, steps_done: 1)))
   var caller = Caller.new([acid, water], [[rinse, dip]])
   caller.run_until(20_000)
   caller.hoist.request_change(20_000, 1, 20_000)
@@ -38,7 +40,8 @@ test "the last water is kept until no rack is inside, and none is admitted meanw
   if acid_fails { caller.hoist.bath_failed(100_000, 0) }
 
   caller.refill_at(300_000, 1)
-  expect caller.handed == [(time, 1, count)] and caller.left == [(time, 1, outcome, steps_done)]
+  expect caller.handovers == [Handover { time, bath: 1, count: 1 }]
+  expect caller.departures == [departure] and caller.left_at(1) == time
   expect caller.hoist.waiting_racks() == [2]
   expect (caller.hoist.next(300_000) is :go(_)) == not acid_fails
 }
@@ -103,33 +106,36 @@ test "baths are handed over lowest first, even failed ones, and only once the ro
 test "water that's handed over isn't used, even for a rescue when the rest has failed" {
   var caller = Caller.new([acid, water, water], [[dip, rinse]])
   caller.hoist.request_change(0, 1, 0)
-  caller.run_until(20_000)
-  caller.hoist.bath_failed(20_000, 2)
+  caller.fail_at(20_000, 2)
   caller.run_until(30_000)
 
   is_refilled = each(false, true)
   if is_refilled { caller.hoist.bath_refilled(30_000, 1) }
   caller.finish()
-  expect caller.left[0].2 == if is_refilled { Outcome.completed } else { Outcome.unrinsed }
+  expect caller.departures[0].outcome
+    == if is_refilled { Outcome.completed } else { Outcome.unrinsed }
 }
 
 test "a rack is admitted if its lift is no later than the asked time" {
   var caller = Caller.new([acid, water], [[dip, rinse], [rinse]])
   caller.hoist.request_change(0, 0, 54_000)
   caller.finish()
-  expect caller.admitted()[0] == (1, 0) and caller.handed == [(62_000, 0, 1)]
+  expect caller.admitted()[0] == 1 and caller.entered_at(1) == 0
+  expect caller.handovers == [Handover { time: 62_000, bath: 0, count: 1 }]
 }
 
 test "a rack that can't meet an asked time lets others by" {
   var caller = Caller.new([acid, water], [[dip, rinse], [rinse]])
   caller.hoist.request_change(0, 0, 53_999)
   caller.run_until(9000)
-  expect caller.admitted() == [(2, 0)] and caller.hoist.next(9000) == :wait_until(53_999)
+  expect caller.admitted() == [2] and caller.entered_at(2) == 0
+  expect caller.hoist.next(9000) == :wait_until(53_999)
 
   caller.refill_at(300_000, 0)
   caller.finish()
-  expect caller.handed == [(53_999, 0, 0)]
-  expect caller.left == [(78_000, 2, :completed, 1), (432_500, 1, :completed, 2)]
+  expect caller.handovers == [Handover { time: 53_999, bath: 0, count: 0 }]
+  expect caller.departures == [completed(2, steps_done: 1), completed(1, steps_done: 2)]
+  expect caller.left_at(2) == 78_000 and caller.left_at(1) == 432_500
 }
 
 test "a rack gets its turn back if the change is canceled or put off" {
@@ -145,7 +151,8 @@ test "another bath of the chemistry stands in for one that's soon to be changed"
   var caller = Caller.new([acid, acid, water], [[dip, rinse]])
   caller.hoist.request_change(0, 0, 53_999)
   caller.finish()
-  expect caller.admitted() == [(1, 0)] and caller.moves[0].to == :bath(1)
+  expect caller.admitted() == [1] and caller.entered_at(1) == 0
+  expect caller.moves[0].to == :bath(1)
 }
 
 test "a bath is handed over once its life is used" {
@@ -153,12 +160,14 @@ test "a bath is handed over once its life is used" {
   caller.run_until(20_000)
   caller.hoist.cancel_change(20_000, 0)
   caller.refill_at(900_000, 0)
-  expect caller.handed == [(140_000, 0, 2)] and caller.hoist.bath_status(0).count == 0
+  expect caller.handovers == [Handover { time: 140_000, bath: 0, count: 2 }]
+    and caller.hoist.bath_status(0).count == 0
   expect caller.moves.any(move => (move.rack, move.to, move.down_at) == (2, :bath(1), 140_000))
-  expect caller.left.map(it => (it.1, it.2)) == [(1, :completed), (2, :completed)]
+  expect caller.departures == [completed(1, steps_done: 2), completed(2, steps_done: 2)]
 
   caller.finish()
-  expect caller.admitted()[2] == (3, 901_500) and caller.left[2] == (1_032_500, 3, :completed, 2)
+  expect caller.admitted()[2] == 3 and caller.entered_at(3) == 901_500
+  expect caller.departures[2] == completed(3, steps_done: 2) and caller.left_at(3) == 1_032_500
   expect caller.hoist.bath_status(0).count == 1
 }
 
@@ -166,7 +175,8 @@ test "an asked time is waited for, even if the bath was handed over sooner for i
   var caller = Caller.new([acid, water], [[dip, rinse]], lives: [1])
   caller.hoist.request_change(0, 0, 500_000)
   caller.run_until(131_000)
-  expect caller.handed == [(62_000, 0, 1)] and caller.left == [(131_000, 1, :completed, 2)]
+  expect caller.handovers == [Handover { time: 62_000, bath: 0, count: 1 }]
+  expect caller.departures == [completed(1, steps_done: 2)] and caller.left_at(1) == 131_000
   expect caller.hoist.next(131_000) == :wait_until(500_000)
   expect caller.hoist.next(500_000) == :idle
 }
@@ -174,28 +184,28 @@ test "an asked time is waited for, even if the bath was handed over sooner for i
 test "a used bath isn't handed over while its rack has to come back to it" {
   var caller = Caller.new([acid, water], [[dip, rinse, dip, rinse]], lives: [1])
   caller.finish()
-  expect caller.handed == [(185_000, 0, 1)] and caller.left == [(254_000, 1, :completed, 4)]
+  expect caller.handovers == [Handover { time: 185_000, bath: 0, count: 1 }]
+  expect caller.departures == [completed(1, steps_done: 4)] and caller.left_at(1) == 254_000
 }
 
 test "a rack whose fill is booked for another lets others by, and keeps its place" {
   var caller =
     Caller.new([acid, etch, water], [[rinse, dip], [dip], [step(etch, 0, minute)]], lives: [1])
   caller.run_until(60_000)
-  expect caller.admitted().map(it => it.0) == [1, 3] and caller.hoist.bath_status(0).count == 0
+  expect caller.admitted() == [1, 3] and caller.hoist.bath_status(0).count == 0
 
   caller.hoist.arrive(60_000, 4, [dip])
   caller.refill_at(900_000, 0)
   caller.finish()
-  expect caller.admitted().map(it => it.0) == [1, 3, 2] and caller.hoist.waiting_racks() == [4]
+  expect caller.admitted() == [1, 3, 2] and caller.hoist.waiting_racks() == [4]
 }
 
 test "a place that was booked for a rack that's rescued goes to the next, with no refill" {
   var caller =
     Caller.new([acid, etch, water], [[step(etch, minute, minute), dip], [dip]], lives: [1])
-  caller.run_until(20_000)
-  caller.hoist.bath_failed(20_000, 1)
+  caller.fail_at(20_000, 1)
   caller.finish()
-  expect caller.left.map(it => (it.1, it.2)) == [(1, :rinsed), (2, :completed)]
+  expect caller.departures == [rinsed(1, steps_done: 0), completed(2, steps_done: 1)]
 }
 
 test "a life for water is refused, and so is one for no bath" {
@@ -215,7 +225,7 @@ test "after a fault, a rack with no fill left for a step goes as far as it can, 
     step(water, 2 * minute, 10 * minute),
   ]
 
-  (life, outcome, steps_done) = each((u32(1), Outcome.rinsed, 2), (u32(0), Outcome.completed, 4))
+  (life, second) = each((u32(1), rinsed(2, steps_done: 2)), (u32(0), completed(2, steps_done: 4)))
   var caller = Caller.new(bench, [recipe, recipe], lives: [life, life])
   caller.run_until(240_000)
   used = if caller.hoist.bath_status(0).count == 1 { 0 } else { 1 }
@@ -223,8 +233,7 @@ test "after a fault, a rack with no fill left for a step goes as far as it can, 
 
   caller.hoist.bath_failed(240_000, 1 - used)
   caller.finish()
-  expect Set.of(caller.left.map(it => (it.1, it.2, it.3)))
-    == Set.of([(1, Outcome.completed, 4), (2, outcome, steps_done)])
+  expect caller.departures.sorted_by(it => it.rack) == [completed(1, steps_done: 4), second]
   expect caller.hoist.bath_status(used).count == if life == 1 { 1 } else { 2 }
   expect caller.hoist.bath_status(1 - used).count == 0
 }

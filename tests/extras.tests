@@ -5,24 +5,18 @@ import ../line/layout { water }
 import ../line/line { Outcome }
 import ../line/rack { Overstay, Step }
 import ../line/samples { acid, etch, step }
-import ./caller { Caller, dip, minute, rinse }
+import ./caller { Caller, Handover, completed, dip, minute, rinse, rinsed }
 
-fn Caller.extend_at(edit self, time: Int, rack: Int, extra: Int) {
-  @run_until(time)
-  @hoist.extend_soak(time, rack, extra)
-}
+data Soak { lift_at: Int, length: Int }
 
-// Returns when each of the rack's soaks ended, and how long it was.
-fn Caller.soaks(self, rack: Int) -> List<(Int, Int)> {
+// Returns the soaks that the rack has had.
+fn Caller.soaks(self, rack: Int) -> List<Soak> {
   moves = @moves.filter(move => move.rack == rack)
-  List.filled_by(
-    moves.size - 1,
-    i => (moves[i + 1].lift_at, moves[i + 1].lift_at - moves[i].down_at),
-  )
+  List.filled_by(moves.size - 1, i => {
+    lift_at = moves[i + 1].lift_at
+    Soak { lift_at, length: lift_at - moves[i].down_at }
+  })
 }
-
-// Returns each rack that has left, with its outcome and its steps done.
-fn Caller.outcomes(self) -> List<(Int, Outcome, Int)> { @left.map(it => (it.1, it.2, it.3)) }
 
 test "an extra puts the lift off, and extras add up" {
   var caller = Caller.new([acid, water], [[dip, rinse]])
@@ -35,7 +29,8 @@ test "an extra puts the lift off, and extras add up" {
   }
 
   caller.finish()
-  expect 63_000 <= caller.soaks(1)[0].0 <= 64_000 and caller.outcomes() == [(1, :completed, 2)]
+  expect 63_000 <= caller.soaks(1)[0].lift_at <= 64_000
+  expect caller.departures == [completed(1, steps_done: 2)]
 }
 
 test "a rinse can be given an extra" {
@@ -43,12 +38,13 @@ test "a rinse can be given an extra" {
   caller.extend_at(100_000, 1, 30_000)
   caller.finish()
   expect caller.moves[1].down_at == 62_000
-  expect 152_000 <= caller.soaks(1)[1].0 <= 153_000 and caller.outcomes() == [(1, :completed, 2)]
+  expect 152_000 <= caller.soaks(1)[1].lift_at <= 153_000
+  expect caller.departures == [completed(1, steps_done: 2)]
 }
 
 test "the soak is judged by its new limits" {
-  (lifted_at, overstay, outcome, steps_done) =
-    each((68_000, 0, Outcome.completed, 2), (70_000, 2000, Outcome.rinsed, 0))
+  (lifted_at, overstay, departure) =
+    each((68_000, 0, completed(1, steps_done: 2)), (70_000, 2000, rinsed(1, steps_done: 0)))
 
   var caller = Caller.new([acid, water], [[dip, rinse]])
   caller.extend_at(30_000, 1, 10_000)
@@ -60,16 +56,17 @@ test "the soak is judged by its new limits" {
   caller.now = lifted_at + 8000
   expect (caller.hoist.move_done(caller.now, lifted_at).overstay?.length else 0) == overstay
   caller.finish()
-  expect caller.outcomes() == [(1, outcome, steps_done)]
+  expect caller.departures == [departure]
 }
 
 test "later steps keep their limits, even in the same bath, and so does the next rack" {
   var caller = Caller.new([acid, water], [[dip, rinse, dip, rinse], [dip, rinse]])
   caller.extend_at(30_000, 1, 10_000)
   caller.finish()
-  expect 55_000 <= caller.soaks(1)[0].1 <= 56_000 and 45_000 <= caller.soaks(1)[2].1 <= 46_000
-  expect 45_000 <= caller.soaks(2)[0].1 <= 50_000
-  expect caller.outcomes() == [(1, :completed, 4), (2, :completed, 2)]
+  expect 55_000 <= caller.soaks(1)[0].length <= 56_000
+    and 45_000 <= caller.soaks(1)[2].length <= 46_000
+  expect 45_000 <= caller.soaks(2)[0].length <= 50_000
+  expect caller.departures == [completed(1, steps_done: 4), completed(2, steps_done: 2)]
 }
 
 test "a rack that needs the bath next waits in its water" {
@@ -77,8 +74,8 @@ test "a rack that needs the bath next waits in its water" {
   caller.extend_at(30_000, 1, 60_000)
   caller.finish()
   expect caller.moves[1].rack == 2 and caller.moves[1].down_at == 17_500
-  expect 113_000 <= caller.soaks(1)[0].0 <= 114_000 and caller.soaks(2)[0].0 > 114_000
-  expect caller.outcomes() == [(1, :completed, 1), (2, :completed, 2)]
+  expect 113_000 <= caller.soaks(1)[0].lift_at <= 114_000 and caller.soaks(2)[0].lift_at > 114_000
+  expect caller.departures == [completed(1, steps_done: 1), completed(2, steps_done: 2)]
 }
 
 test "a change waits for the longer soak" {
@@ -87,8 +84,9 @@ test "a change waits for the longer soak" {
   caller.hoist.request_change(20_000, 0, 55_000)
   caller.extend_at(30_000, 1, 10_000)
   caller.finish()
-  expect caller.handed == [(caller.moves[1].down_at, 0, 1)]
-  expect 71_000 <= caller.handed[0].0 <= 72_000 and caller.outcomes() == [(1, :completed, 2)]
+  expect caller.handovers == [Handover { time: caller.moves[1].down_at, bath: 0, count: 1 }]
+  expect 71_000 <= caller.handovers[0].time <= 72_000
+  expect caller.departures == [completed(1, steps_done: 2)]
 }
 
 test "a refused extra changes no move, and nor does one of 0" {
@@ -107,7 +105,8 @@ test "a refused extra changes no move, and nor does one of 0" {
 
   caller.finish()
   plain.finish()
-  expect caller.moves == plain.moves and caller.left[1] == (209_000, 2, :completed, 2)
+  expect caller.moves == plain.moves
+  expect caller.departures[1] == completed(2, steps_done: 2) and caller.left_at(2) == 209_000
 }
 
 test "an extra is refused for the first reason that applies" {
@@ -127,11 +126,11 @@ test "an extra is refused for the first reason that applies" {
 
 test "a rescue's rinse can't be given an extra" {
   var caller = Caller.new([acid, water], [[dip, rinse]])
-  caller.run_until(20_000)
-  caller.hoist.bath_failed(20_000, 0)
+  caller.fail_at(20_000, 0)
   expect caller.extend_at(40_000, 1, 1000) fails :not_soaking
   caller.finish()
-  expect caller.moves[1].down_at == 28_000 and caller.left == [(97_000, 1, :rinsed, 0)]
+  expect caller.moves[1].down_at == 28_000
+  expect caller.departures == [rinsed(1, steps_done: 0)] and caller.left_at(1) == 97_000
 }
 
 test "an upper limit can reach the largest that a recipe can have" {
@@ -145,8 +144,9 @@ test "another rack goes first if it can't wait" {
   var caller = Caller.new([acid, etch, water], [[dip], [step(etch, minute, 70_000)]])
   caller.extend_at(30_000, 1, 60_000)
   caller.finish()
-  expect caller.soaks(1) == [(113_000, 105_000)] and caller.soaks(2)[0].1 == minute
-  expect caller.outcomes() == [(2, :completed, 1), (1, :completed, 1)]
+  expect caller.soaks(1) == [Soak { lift_at: 113_000, length: 105_000 }]
+    and caller.soaks(2)[0].length == minute
+  expect caller.departures == [completed(2, steps_done: 1), completed(1, steps_done: 1)]
 }
 
 test "an extra is refused if it would take another rack past its limit, or use up its margin" {
@@ -159,8 +159,8 @@ test "an extra is refused if it would take another rack past its limit, or use u
 
   caller.extend_at(30_000, 1, 553_000)
   caller.finish()
-  expect caller.soaks(2)[0].0 == 616_500
-  expect caller.outcomes() == [(1, :completed, 1), (2, :completed, 2)]
+  expect caller.soaks(2)[0].lift_at == 616_500
+  expect caller.departures == [completed(1, steps_done: 1), completed(2, steps_done: 2)]
 }
 
 test "an extra can't wipe out an overstay, but can prevent one" {
@@ -172,51 +172,49 @@ test "an extra can't wipe out an overstay, but can prevent one" {
   caller.now = 58_000
   caller.extend_at(58_000, 1, 10_000)
   caller.finish()
-  expect caller.soaks(1)[0].0 == 63_000 and caller.outcomes() == [(1, :completed, 2)]
+  expect caller.soaks(1)[0].lift_at == 63_000
+  expect caller.departures == [completed(1, steps_done: 2)]
 }
 
 test "a rack whose bath has failed can't be kept there, even after a repair" {
   var caller = Caller.new([acid, water], [[dip, rinse]])
-  caller.run_until(20_000)
-  caller.hoist.bath_failed(20_000, 0)
+  caller.fail_at(20_000, 0)
   if each(true, false) { caller.hoist.bath_repaired(20_000, 0) }
   expect caller.extend_at(20_000, 1, 1000) fails :rack_harmed
   caller.extend_at(20_000, 1, 0)
   caller.finish()
-  expect caller.left == [(97_000, 1, :rinsed, 0)]
+  expect caller.departures == [rinsed(1, steps_done: 0)] and caller.left_at(1) == 97_000
 }
 
 test "an extra can be given during another rack's rescue, before or after that's planned" {
   var caller = Caller.new([acid, etch, water], [[step(etch, minute, 2 * minute), rinse], [dip]])
-  caller.run_until(30_000)
-  caller.hoist.bath_failed(30_000, 0)
+  caller.fail_at(30_000, 0)
   caller.extend_at(each(30_000, 50_000), 1, 2 * minute)
   caller.finish()
-  expect caller.soaks(2)[0].0 == 30_000 and caller.soaks(1)[0].1 == 3 * minute
-  expect caller.outcomes() == [(2, :rinsed, 0), (1, :completed, 2)]
+  expect caller.soaks(2)[0].lift_at == 30_000 and caller.soaks(1)[0].length == 3 * minute
+  expect caller.departures == [rinsed(2, steps_done: 0), completed(1, steps_done: 2)]
 }
 
 test "an extra doesn't hold up a rescue" {
   // Rack 2 could wait for 10 minutes in the failed acid, and rack 1 has the only water.
   var caller = Caller.new([acid, water], [[rinse], [step(acid, minute, 10 * minute)]])
-  caller.run_until(30_000)
-  caller.hoist.bath_failed(30_000, 0)
+  caller.fail_at(30_000, 0)
   expect caller.extend_at(each(30_000, 40_000), 1, 1) fails :no_plan
   caller.finish()
-  expect caller.outcomes() == [(1, :completed, 1), (2, :rinsed, 0)]
+  expect caller.departures == [completed(1, steps_done: 1), rinsed(2, steps_done: 0)]
 }
 
 test "a rack whose next bath has failed can be given an extra, and wait for the repair" {
   var caller = Caller.new([acid, etch, water], [[dip, step(etch, minute, 2 * minute)]])
-  caller.run_until(20_000)
-  caller.hoist.bath_failed(20_000, 1)
+  caller.fail_at(20_000, 1)
   caller.extend_at(30_000, 1, minute)
   caller.run_until(100_000)
   is_repaired = each(true, false)
   if is_repaired { caller.hoist.bath_repaired(100_000, 1) }
   caller.finish()
-  expect caller.soaks(1)[0].0 == 113_000
-  expect caller.outcomes() == if is_repaired { [(1, :completed, 2)] } else { [(1, :rinsed, 1)] }
+  expect caller.soaks(1)[0].lift_at == 113_000
+  expect caller.departures
+    == if is_repaired { [completed(1, steps_done: 2)] } else { [rinsed(1, steps_done: 1)] }
 }
 
 // Rack 1 has a long etch. Rack 2 is down in the acid at 18000, and its lift is planned for 64000.
@@ -234,7 +232,7 @@ test "a caller that's late within the margin may have to make the overdue move f
   expect caller.extend_at(64_600, 1, 1000) fails :no_plan
   caller.extend_at(80_000, 1, 1000)
   caller.finish()
-  expect caller.outcomes() == [(2, :completed, 1), (1, :completed, 1)]
+  expect caller.departures == [completed(2, steps_done: 1), completed(1, steps_done: 1)]
 }
 
 test "if a delay has already cost the margin, an extra needn't win it back" {
@@ -242,7 +240,7 @@ test "if a delay has already cost the margin, an extra needn't win it back" {
   caller.now = 65_500
   caller.extend_at(65_500, 1, 1000)
   caller.finish()
-  expect caller.outcomes() == [(2, :completed, 1), (1, :completed, 1)]
+  expect caller.departures == [completed(2, steps_done: 1), completed(1, steps_done: 1)]
 }
 
 // Rack 1 is down in the only water at 9000, and has been given until 369000. Rack 2 is down in the
@@ -258,9 +256,11 @@ test "an extra is only cut short for another rack's overstay after a delay beyon
   (lateness, lift_at, outcome) =
     each((1000, 369_000, Outcome.completed), (1001, 69_000, Outcome.rinsed))
   var caller = with_long_rinse()
-  (caller.now, caller.overstaying) = (63_000 + lateness, 2)
+  (caller.now, caller.allows_overstays) = (63_000 + lateness, true)
   caller.finish()
-  expect caller.soaks(1)[0].0 == lift_at and caller.left.map(it => it.2) == [outcome, :rinsed]
+  expect caller.soaks(1)[0].lift_at == lift_at
+  expect caller.departures.map(it => (it.rack, it.outcome)) == [(1, outcome), (2, :rinsed)]
+  expect caller.overstays.map(it => (it.rack, it.step)) == [(2, 0)]
 }
 
 test "the caller's delay and the robot's add up, in deciding that" {
@@ -274,17 +274,20 @@ test "the caller's delay and the robot's add up, in deciding that" {
 
   // That has harmed no rack, but asking 1 ms late for the next move does.
   expect caller.hoist.next(down_at) == :wait_until(down_at + 45_000)
-  (caller.now, caller.overstaying) = (down_at + 45_001, 2)
+  (caller.now, caller.allows_overstays) = (down_at + 45_001, true)
   caller.finish()
-  expect caller.left.map(it => it.2) == [outcome, :rinsed]
+  expect caller.departures.map(it => (it.rack, it.outcome)) == [(1, outcome), (2, :rinsed)]
+  expect caller.overstays.map(it => (it.rack, it.step)) == [(2, 1)]
 }
 
 test "after a bath fails, an extra is cut short for a rescue" {
   var caller = with_long_rinse()
   caller.hoist.bath_failed(30_000, 0)
-  caller.overstaying = 2
+  caller.allows_overstays = true
   caller.finish()
-  expect caller.soaks(1)[0].0 == 69_000 and caller.outcomes() == [(1, :rinsed, 0), (2, :rinsed, 0)]
+  expect caller.soaks(1)[0].lift_at == 69_000
+  expect caller.departures == [rinsed(1, steps_done: 0), rinsed(2, steps_done: 0)]
+  expect caller.overstays.map(it => (it.rack, it.step)) == [(2, 0)]
 }
 
 test "an extra can save a rack from an overstay, and give back the recipe that was cut for it" {
@@ -300,7 +303,7 @@ test "an extra can save a rack from an overstay, and give back the recipe that w
 
   caller.extend_at(30_000, 2, 3 * minute)
   caller.finish()
-  expect caller.outcomes() == [(1, :completed, 1), (2, :rinsed, 1)]
+  expect caller.departures == [completed(1, steps_done: 1), rinsed(2, steps_done: 1)]
 }
 
 test "an extra can be given during a rescue that runs past the end of the clock" {

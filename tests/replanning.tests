@@ -1,32 +1,11 @@
 // The plans that follow a fault or a long delay, with the robot and the policy of the README's
 // example.
 
-import ../line/layout { Chemistry, Place, water }
-import ../line/line { Outcome }
-import ../line/rack { Move, Step }
-import ../line/samples { acid, etch, step }
-import ./caller { Caller, dip, rinse }
-
-// The limits are in seconds.
-fn soak(chemistry: Chemistry, min_soak: u32, max_soak: u32) -> Step {
-  step(chemistry, 1000 * min_soak, 1000 * max_soak)
-}
-
-// The lift that's issued for one time begins at another, and its rack is down at a third.
-fn Caller.jam(edit self, issued_for: Int, lift_at: Int, down_at: Int) {
-  move = @run_until_lift(issued_for)
-  @make(Move { ..move, lift_at, down_at })
-}
-
-// Returns the outcome of each rack that has left, in the order of their numbers.
-fn Caller.outcomes(self) -> List<Outcome> { @left.sorted_by(it => it.1).map(it => it.2) }
-
-// Returns when the rack was lifted for its rescue, and the bath that it was taken to.
-fn Caller.rescue(self, rack: Int) -> (Int, Place) {
-  move =
-    @moves.first_where(it => it.rack == rack and it.stage is :rescue) else panic("it was rescued")
-  (move.lift_at, move.to)
-}
+import ../line/layout { Chemistry, water }
+import ../line/line { Departure }
+import ../line/rack { Move, Overstay, Step }
+import ../line/samples { acid, etch }
+import ./caller { Caller, dip, rinse, rinsed, soak }
 
 test "water that's repaired or refilled is used at once for a rack that's overstaying" {
   is_refilled = each(false, true)
@@ -48,8 +27,10 @@ test "water that's repaired or refilled is used at once for a rack that's overst
   }
 
   caller.finish()
-  rescues = [2, 3].map(rack => caller.rescue(rack)).sorted_by(it => it.0)
-  expect rescues[0].0 <= 362_000 and rescues[0].1 == :bath(4) and rescues[1].0 <= 444_000
+  rescues = [2, 3].map(rack => caller.rescue(rack)).sorted_by(it => it.lift_at)
+  expect rescues[0].lift_at <= 362_000
+    and rescues[0].to == :bath(4)
+    and rescues[1].lift_at <= 444_000
 }
 
 test "a rack isn't left in a failed bath beside water that's been repaired" {
@@ -59,13 +40,12 @@ test "a rack isn't left in a failed bath beside water that's been repaired" {
   ]
   var caller = Caller.new([acid, acid, water, water], recipes)
   caller.hoist.bath_failed(0, 3)
-  caller.run_until(50_000)
-  caller.hoist.bath_failed(50_000, 1)
+  caller.fail_at(50_000, 1)
   move = caller.run_until_lift(68_000)
   caller.hoist.bath_repaired(70_000, 3)
   caller.make(move)
   caller.finish()
-  expect caller.rescue(2).0 <= 79_000 and caller.rescue(2).1 == :bath(3)
+  expect caller.rescue(2).lift_at <= 79_000 and caller.rescue(2).to == :bath(3)
   expect caller.outcomes() == [:completed, :rinsed]
 }
 
@@ -80,21 +60,19 @@ test "after a jam, a rack is rescued as soon as any water is free" {
   caller.allows_overstays = true
   caller.jam(201_500, 361_500, 369_500)
   caller.finish()
-  expect caller.rescue(2).0 <= 443_000 and caller.outcomes() == [:completed, :rinsed, :rinsed]
+  expect caller.rescue(2).lift_at <= 443_000 and caller.outcomes() == [:completed, :rinsed, :rinsed]
 }
 
 // It may be given or refused.
 fn Caller.ask_for_extra(edit self, time: Int, rack: Int, extra: Int) {
-  @run_until(time)
-  @hoist.extend_soak(time, rack, extra) catch :no_plan {}
+  @extend_at(time, rack, extra) catch :no_plan {}
 }
 
 // Returns a caller whose bath has just failed, and that expects overstays.
 fn after_failure(chemistries: [Chemistry], recipes: [List<Step>], bath: Size, time: Int) -> Caller {
   var caller = Caller.new(chemistries, recipes)
   caller.allows_overstays = true
-  caller.run_until(time)
-  caller.hoist.bath_failed(time, bath)
+  caller.fail_at(time, bath)
   caller
 }
 
@@ -109,8 +87,8 @@ test "an extra doesn't cost another rack its recipe" {
   caller.ask_for_extra(80_000, 3, 60_000)
   caller.finish()
   plain.finish()
-  expect plain.outcomes() == [:rinsed, :completed, :completed] and plain.overstays[1] == 73_500
-  expect caller.outcomes() == plain.outcomes() and (caller.overstays.get(1) else 0) <= 73_500
+  expect plain.outcomes() == [:rinsed, :completed, :completed] and plain.overstay(1) == 73_500
+  expect caller.outcomes() == plain.outcomes() and caller.overstay(1) <= 73_500
 }
 
 test "an extra doesn't lengthen another rack's overstay" {
@@ -124,7 +102,7 @@ test "an extra doesn't lengthen another rack's overstay" {
   caller.ask_for_extra(60_000, 2, 60_000)
   caller.finish()
   plain.finish()
-  expect plain.overstays[3] == 132_000 and (caller.overstays.get(3) else 0) <= 132_000
+  expect plain.overstay(3) == 132_000 and caller.overstay(3) <= 132_000
 }
 
 test "an extra doesn't hold up another rack's rescue" {
@@ -138,7 +116,7 @@ test "an extra doesn't hold up another rack's rescue" {
   caller.ask_for_extra(40_001, 3, 120_000)
   caller.finish()
   plain.finish()
-  expect plain.rescue(1).0 == 91_000 and caller.rescue(1).0 <= 91_000
+  expect plain.rescue(1).lift_at == 91_000 and caller.rescue(1).lift_at <= 91_000
 }
 
 type Ripple = nothing | late_move | no_news | small_extra
@@ -160,9 +138,9 @@ test "the choice of which rack to give up isn't reopened when that one finishes 
   caller.finish()
   expect caller.outcomes() == [:completed, :rinsed, :rinsed]
   expect if ripple is :nothing {
-    caller.overstays[2] == 52_000
+    caller.overstay(2) == 52_000
   } else {
-    caller.overstays[2] <= 54_000
+    0 < caller.overstay(2) <= 54_000
   }
 }
 
@@ -179,7 +157,7 @@ test "a repair doesn't make an overstay longer" {
 
   caller.finish()
   expect caller.outcomes() == [:rinsed, :completed, :completed]
-  expect if is_repaired { caller.overstays[1] <= 65_000 } else { caller.overstays[1] == 64_000 }
+  expect if is_repaired { 0 < caller.overstay(1) <= 65_000 } else { caller.overstay(1) == 64_000 }
 }
 
 test "a rack that has done its whole recipe is completed, even with no search" {
@@ -198,23 +176,23 @@ test "a rack that has done its whole recipe is completed, even with no search" {
 test "a rescue that's next still waits out the margin between two moves" {
   recipes: List<List<Step>> = [[dip, rinse], [soak(acid, 300, 420), rinse]]
   var caller = Caller.new([acid, acid, water, water], recipes)
-  caller.run_until(50_000)
-  caller.hoist.bath_failed(50_000, 1)
+  caller.fail_at(50_000, 1)
   move = caller.run_until_lift(53_000)
   expect (move.rack, move.to, move.down_at) == (1, :bath(2), 62_000)
   caller.make(move)
   expect caller.hoist.next(62_000) == :wait_until(63_000)
 
   caller.finish()
-  expect caller.rescue(2) == (63_500, :bath(3)) and caller.outcomes() == [:completed, :rinsed]
+  expect caller.rescue(2).lift_at == 63_500 and caller.rescue(2).to == :bath(3)
+  expect caller.outcomes() == [:completed, :rinsed]
 }
 
 test "a withdrawal that's been issued stays one, however late its lift" {
   var caller = after_failure([acid, water], [[soak(water, 300, 600)], [dip]], 0, 30_000)
   caller.jam(69_000, 309_000, 317_000)
-  expect caller.left == [(317_000, 1, :rinsed, 1)]
+  expect caller.departures == [rinsed(1, steps_done: 1)] and caller.left_at(1) == 317_000
   caller.finish()
-  expect caller.overstays == Map.of_pairs([(2, 250_000)])
+  expect caller.overstays == [Overstay { rack: 2, bath: 0, step: 0, length: 250_000 }]
 }
 
 test "a rack leaves unrinsed if its water fails once its move to the exit is issued" {
@@ -222,7 +200,8 @@ test "a rack leaves unrinsed if its water fails once its move to the exit is iss
   move = caller.run_until_lift(123_000)
   caller.hoist.bath_failed(123_200, 1)
   caller.make(Move { ..move, lift_at: 123_500, down_at: 131_500 })
-  expect caller.left == [(131_500, 1, :unrinsed, 1)]
+  expect caller.departures == [Departure { rack: 1, outcome: :unrinsed, steps_done: 1 }]
+    and caller.left_at(1) == 131_500
 }
 
 test "a rack is lowered into a bath that failed on its way there, and then rescued" {
@@ -233,18 +212,19 @@ test "a rack is lowered into a bath that failed on its way there, and then rescu
   caller.make(move)
 
   caller.finish()
-  expect caller.rescue(1) == (62_000, :bath(2)) and caller.moves[2].down_at == 70_000
-  expect caller.moves[3].lift_at == 131_000 and caller.left == [(139_000, 1, :rinsed, 1)]
+  expect caller.rescue(1).lift_at == 62_000 and caller.rescue(1).to == :bath(2)
+  expect caller.moves[2].down_at == 70_000
+  expect caller.moves[3].lift_at == 131_000
+  expect caller.departures == [rinsed(1, steps_done: 1)] and caller.left_at(1) == 139_000
 }
 
 test "a good rack is given up to keep another from overstaying in failed water" {
   var caller = Caller.new([water, water], [[soak(water, 60, 120)], [soak(water, 600, 900)]])
-  caller.run_until(30_000)
-  caller.hoist.bath_failed(30_000, 0)
+  caller.fail_at(30_000, 0)
   move = caller.run_until_lift(77_500)
   expect move.rack == 2 and move.stage is :withdrawn
   caller.make(move)
 
   caller.finish()
-  expect caller.left.map(it => (it.1, it.2, it.3)) == [(2, :rinsed, 0), (1, :rinsed, 0)]
+  expect caller.departures == [rinsed(2, steps_done: 0), rinsed(1, steps_done: 0)]
 }

@@ -63,6 +63,19 @@ pub fn Caller.new(
   Caller { hoist }
 }
 
+// Returns a caller whose bath has just failed, and that allows overstays.
+pub fn Caller.after_failure(
+  chemistries: [Chemistry],
+  recipes: [List<Step>],
+  bath: Size,
+  time: Int,
+) -> Caller {
+  var caller = Caller.new(chemistries, recipes)
+  caller.allows_overstays = true
+  caller.fail_at(time, bath)
+  caller
+}
+
 // Does as it's told until this time, at which no move may be under way.
 pub fn Caller.run_until(edit self, end: Int) {
   while @now < end {
@@ -128,6 +141,11 @@ pub fn Caller.fail_at(edit self, time: Int, bath: Size) {
 pub fn Caller.extend_at(edit self, time: Int, rack: RackId, extra: Int) {
   @run_until(time)
   @hoist.extend_soak(time, rack, extra)
+}
+
+// Asks for an extra that may be either given or refused.
+pub fn Caller.ask_for_extra(edit self, time: Int, rack: RackId, extra: Int) {
+  @extend_at(time, rack, extra) catch :no_plan {}
 }
 
 // Returns the racks that have been admitted, in that order.

@@ -5,7 +5,7 @@ import ../line/layout { water }
 import ../line/line { Outcome }
 import ../line/rack { Overstay, Step }
 import ../line/samples { acid, etch, step }
-import ./caller { Caller, Handover, completed, dip, minute, rinse, rinsed }
+import ./caller { Caller, Handover, completed, dip, minute, rinse, rinsed, soak }
 
 data Soak { lift_at: Int, length: Int }
 
@@ -314,4 +314,49 @@ test "an extra can be given during a rescue that runs past the end of the clock"
   caller.run_until(max_time - 10_000)
   caller.hoist.bath_failed(caller.now, 0)
   expect caller.extend_at(caller.now, 1, 2 * minute) succeeds
+}
+
+test "an extra doesn't cost another rack its recipe" {
+  recipes: List<List<Step>> = [
+    [soak(acid, 100, 120)],
+    [soak(water, 100, 400)],
+    [soak(acid, 120, 125), soak(water, 30, 330)],
+  ]
+
+  var caller = Caller.after_failure([acid, acid, acid, water], recipes, 0, 60_000)
+  var plain = copy caller
+  caller.ask_for_extra(80_000, 3, 60_000)
+  caller.finish()
+  plain.finish()
+  expect plain.outcomes() == [:rinsed, :completed, :completed] and plain.overstay(1) == 73_500
+  expect caller.outcomes() == plain.outcomes() and caller.overstay(1) <= 73_500
+}
+
+test "an extra doesn't lengthen another rack's overstay" {
+  recipes: List<List<Step>> = [
+    [soak(water, 40, 60)],
+    [soak(acid, 60, 65), soak(water, 90, 150)],
+    [soak(acid, 10, 30), soak(water, 200, 500)],
+  ]
+
+  var caller = Caller.after_failure([acid, acid, water, water], recipes, 2, 40_000)
+  var plain = copy caller
+  caller.ask_for_extra(60_000, 2, 60_000)
+  caller.finish()
+  plain.finish()
+  expect plain.overstay(3) == 132_000 and caller.overstay(3) <= 132_000
+}
+
+test "an extra doesn't hold up another rack's rescue" {
+  recipes: List<List<Step>> = [
+    [soak(etch, 220, 225)],
+    [soak(water, 180, 200)],
+    [soak(acid, 240, 250), soak(water, 20, 320)],
+  ]
+
+  var caller = Caller.after_failure([water, acid, etch], recipes, 2, 40_000), plain = copy caller
+  caller.ask_for_extra(40_001, 3, 120_000)
+  caller.finish()
+  plain.finish()
+  expect plain.rescue(1).lift_at == 91_000 and caller.rescue(1).lift_at <= 91_000
 }

@@ -35,6 +35,8 @@ struct Totals {
   std::size_t most_inside = 0;
   Time finished_at = 0;
   std::chrono::duration<double, std::milli> slowest_decision{};
+  // The racks whose bath failed after their move to the exit was issued, and before its lift.
+  int caught_leaving = 0;
 };
 
 class Simulator {
@@ -190,8 +192,12 @@ class Simulator {
     require(now_ + drive_to(move.from, robot.empty_speed) <= move.lift_at,
             "the robot can't reach the lift in time");
 
+    const bool had_failed = has_source_failed(move, now_);
     move.lift_at += delay.lift;
     advance_to(move.lift_at);
+    if (move.to.kind == hoist_Place_exit && !had_failed && has_source_failed(move, now_ - 1)) {
+      ++totals_.caught_leaving;
+    }
     Lift lifted = lift(move);
     move.down_at = now_ + robot.lift_time + drive_to(move.to, robot.loaded_speed) +
                    robot.lower_time + delay.carry;
@@ -206,6 +212,13 @@ class Simulator {
     on_move(move, report);
     if (move.to.kind != hoist_Place_bath) return;
     if (Time extra = extra_after(move)) ask_for_extra(occupants_.at(move.to.bath), extra);
+  }
+
+  // Returns whether the bath that the move's rack is in had failed during its stay, by this time.
+  bool has_source_failed(const hoist_Move& move, Time time) const {
+    if (move.from.kind != hoist_Place_bath) return false;
+    const std::optional<Time>& failed_at = occupants_.at(move.from.bath).failed_at;
+    return failed_at && *failed_at <= time;
   }
 
   Lift lift(const hoist_Move& move) {

@@ -76,6 +76,23 @@ std::vector<hoist::Event> backlog(int racks, const std::vector<hoist::Recipe>& r
   return events;
 }
 
+// Failures at even intervals from time 0, each of which is repaired after 10 minutes. The first is
+// of bath 0, and each of the others is `stride` baths further around the line.
+struct Outages {
+  int count;
+  hoist::Time interval;
+  int stride;
+};
+
+void add_outages(std::vector<hoist::Event>& events, const hoist::Layout& line, Outages outages) {
+  for (int i = 0; i < outages.count; ++i) {
+    hoist::Time time = i * outages.interval;
+    std::int64_t bath = i * outages.stride % std::ssize(line.baths);
+    events.push_back({hoist::Event::failure, time, bath});
+    events.push_back({hoist::Event::repair, time + 10 * foundry::minute, bath});
+  }
+}
+
 void a_long_backlog_is_completed_with_many_racks_inside() {
   auto events = backlog(100'000, {foundry::clean, foundry::etch});
   hoist::Totals totals = hoist::Simulator(foundry::bench, foundry::policy, events).run();
@@ -124,11 +141,7 @@ void delays_within_the_margin_harm_no_rack_on_a_long_line() {
 void decisions_after_faults_are_quick_on_a_long_line() {
   std::mt19937 random(3);
   auto events = backlog(60, long_recipes(random));
-  for (int outage = 0; outage < 40; ++outage) {
-    hoist::Time time = hoist::Time{outage} * 23 * foundry::minute;
-    events.push_back({hoist::Event::failure, time, outage * 7 % 40});
-    events.push_back({hoist::Event::repair, time + 10 * foundry::minute, outage * 7 % 40});
-  }
+  add_outages(events, long_line(), {.count = 40, .interval = 23 * foundry::minute, .stride = 7});
 
   hoist::Simulator simulator(long_line(), foundry::policy, events);
   int moves = 0;
@@ -212,32 +225,12 @@ void asking_far_too_late_brings_a_rescue() {
 
 void failed_baths_cause_rescues_but_no_overstays() {
   auto events = backlog(2000, {foundry::clean, foundry::etch});
-  for (int outage = 0; outage < 200; ++outage) {
-    hoist::Time time = hoist::Time{outage} * 31 * foundry::minute;
-    events.push_back({hoist::Event::failure, time, outage % 8});
-    events.push_back({hoist::Event::repair, time + 10 * foundry::minute, outage % 8});
-  }
+  add_outages(events, foundry::bench,
+              {.count = 200, .interval = 31 * foundry::minute, .stride = 1});
 
   // A rack only leaves unrinsed if its bath fails once the robot has set off to unload it.
-  hoist::Simulator simulator(foundry::bench, foundry::policy, events);
-  hoist::Event failure{hoist::Event::failure, 0, -1};
-  std::int64_t robot = foundry::bench.entry;
-  int caught_leaving = 0;
-  simulator.on_event = [&](const hoist::Event& event) {
-    if (event.kind == hoist::Event::failure) failure = event;
-  };
-  simulator.on_move = [&](const hoist_Move& move, const hoist_Report&) {
-    bool is_leaving = move.to.kind == hoist_Place_exit;
-    if (is_leaving && move.from.bath == failure.subject) {
-      // The empty robot covers a millimeter in a millisecond.
-      hoist::Time travel = std::abs(robot - foundry::bench.baths[move.from.bath].position);
-      if (move.lift_at - travel < failure.time && failure.time < move.lift_at) ++caught_leaving;
-    }
-    robot = is_leaving ? foundry::bench.exit : foundry::bench.baths[move.to.bath].position;
-  };
-
-  hoist::Totals totals = simulator.run();
-  CHECK(totals.completed + totals.rinsed == 2000 - caught_leaving && totals.overstays == 0);
+  hoist::Totals totals = hoist::Simulator(foundry::bench, foundry::policy, events).run();
+  CHECK(totals.completed + totals.rinsed == 2000 - totals.caught_leaving && totals.overstays == 0);
   CHECK(0 < totals.rinsed && totals.rinsed < 200);
 }
 
@@ -302,11 +295,10 @@ void decisions_with_changes_and_faults_are_quick_on_a_long_line() {
 
   std::mt19937 random(4);
   auto events = backlog(100, long_recipes(random));
-  for (int outage = 0; outage < 60; ++outage) {
-    hoist::Time time = hoist::Time{outage} * 23 * foundry::minute;
-    events.push_back({hoist::Event::failure, time, outage * 7 % 40});
-    events.push_back({hoist::Event::repair, time + 10 * foundry::minute, outage * 7 % 40});
-    events.push_back({hoist::Event::request, time, outage * 11 % 40});
+  const Outages outages{.count = 60, .interval = 23 * foundry::minute, .stride = 7};
+  add_outages(events, line, outages);
+  for (int i = 0; i < outages.count; ++i) {
+    events.push_back({hoist::Event::request, i * outages.interval, i * 11 % 40});
   }
 
   hoist::Simulator simulator(line, foundry::policy, events);

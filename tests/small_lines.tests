@@ -1,19 +1,22 @@
 // Runs the scheduler on lines so small that every schedule can be tried, and expects it to do as
 // well as the best of them. Its search has no limit here.
+//
+// The tests with a fixed seed keep shifts that once found a bug. Adding, dropping or reordering a
+// draw from `rng` would have those seeds draw other shifts, and the tests would still pass.
 
 import random { Rng }
-import ../hoist { Instruction, Scheduler }
+import ../hoist { Instruction }
 import ../line/layout { Bath, Layout, Robot, water }
 import ../line/rack { Move, Step }
 import ../planning/policy { Policy }
 import ./exhaustive { Demand }
-import ./plant { Load, Plant }
+import ./plant { Plant }
+import ./rig { Rig }
 
 const shifts_per_seed = 10
 
-type Shift {
-  hoist: Scheduler,
-  plant: Plant,
+type SmallShift {
+  rig: Rig,
   rng: Rng,
   // Whether anything has gone wrong, or been repaired, since the last call of `next`.
   is_upset: Bool = false,
@@ -25,7 +28,12 @@ type Shift {
 
 // Eight racks wait at the entry. A millimeter takes the robot a millisecond, and each step's limits
 // are at least `min_slack` apart.
-fn Shift.new(take rng: Rng, margin: u32, min_slack: u32 = 0, has_changes: Bool = false) -> Shift {
+fn SmallShift.new(
+  take rng: Rng,
+  margin: u32,
+  min_slack: u32 = 0,
+  has_changes: Bool = false,
+) -> SmallShift {
   var baths = List.filled_by(rng.between(3, 5), _ => {
     Bath { chemistry: u32(rng.below(3)), position: u32(rng.below(3)) }
   })
@@ -48,101 +56,86 @@ fn Shift.new(take rng: Rng, margin: u32, min_slack: u32 = 0, has_changes: Bool =
     if has_changes and bath.chemistry != water { u32(rng.below(3)) } else { 0 }
   })
 
-  hoist = Scheduler.with_lives(layout, lives, Policy { margin, search_limit: u32.max_value() })
-  var shift = Shift { hoist, plant: Plant { layout, lives }, rng, has_changes }
+  rig = Rig.new(layout, lives, Policy { margin, search_limit: u32.max_value() })
+  var shift = SmallShift { rig, rng, has_changes }
   for id in 0..8 { shift.arrive(id, min_slack) }
   shift
 }
 
-fn Shift.arrive(edit self, id: Int, min_slack: u32) {
+fn SmallShift.arrive(edit self, id: Int, min_slack: u32) {
   var recipe = List<Step>()
   for _ in 0..@rng.between(1, 3) {
-    bath = @plant.layout.baths[@rng.below(@plant.layout.baths.size)]
+    bath = @rig.plant.layout.baths[@rng.below(@rig.plant.layout.baths.size)]
     min_soak = u32(@rng.below(14))
     slack = [0, 2, 6][@rng.below(3)] + min_slack
     recipe.push(Step { chemistry: bath.chemistry, min_soak, max_soak: u32(min_soak + slack) })
   }
 
-  @hoist.arrive(0, id, recipe)
-  @plant.loads[id] = Load { recipe }
+  @rig.arrive(id, recipe)
 }
 
-fn Shift.perhaps_dawdle(edit self) {
+fn SmallShift.perhaps_dawdle(edit self) {
   if not @rng.chance(0.1) { return }
-  @plant.now += @rng.between(1, 8)
+  @rig.plant.now += @rng.between(1, 8)
   @is_upset = true
 }
 
-fn Shift.fail_or_repair(edit self, bath: Size) {
-  if @plant.failed.has(bath) {
-    @hoist.bath_repaired(@plant.now, bath)
-    _ = @plant.failed.swap_remove(bath)
-  } else {
-    @hoist.bath_failed(@plant.now, bath)
-    @plant.fail_bath(bath)
-  }
-
+fn SmallShift.fail_or_repair(edit self, bath: Size) {
+  if @rig.plant.failed.has(bath) { @rig.repair(bath) } else { @rig.fail_bath(bath) }
   @is_upset = true
 }
 
-fn Shift.request_or_refill(edit self, bath: Size) {
-  if @plant.handed_over.has(bath) {
-    @hoist.bath_refilled(@plant.now, bath)
-    @plant.refill(bath)
+fn SmallShift.request_or_refill(edit self, bath: Size) {
+  if @rig.plant.handed_over.has(bath) {
+    @rig.refill(bath)
     @is_upset = true
   } else {
-    time = @plant.now + @rng.below(40)
-    @hoist.request_change(@plant.now, bath, time)
-    @plant.asked_times[bath] = time
+    @rig.request_change(bath, @rig.plant.now + @rng.below(40))
   }
 }
 
 // Does as the scheduler says, and goes on until it's time to ask again.
-fn Shift.follow(edit self, instruction: Instruction) {
+fn SmallShift.follow(edit self, instruction: Instruction) {
   @is_upset = false
   match instruction {
     :go(move) => @make(move)
-    :wait_until(time) => @plant.now = time
-    :hand_over(bath) => @plant.handed_over.add(bath)
-    :idle if @plant.handed_over.size > 0 => @request_or_refill(@plant.handed_over.keys()[0])
-    :idle => @fail_or_repair(@plant.failed.keys()[0])
+    :wait_until(time) => @rig.plant.now = time
+    :hand_over(bath) => @rig.plant.handed_over.add(bath)
+    :idle if @rig.plant.handed_over.size > 0 => @request_or_refill(@rig.plant.handed_over.keys()[0])
+    :idle => @fail_or_repair(@rig.plant.failed.keys()[0])
     :busy => expect false
   }
 
   @perhaps_dawdle()
-  if @rng.chance(0.1) { @fail_or_repair(@rng.below(@plant.layout.baths.size)) }
-  if @has_changes and @rng.chance(0.2) { @request_or_refill(@rng.below(@plant.layout.baths.size)) }
+  if @rng.chance(0.1) { @fail_or_repair(@rng.below(@rig.plant.layout.baths.size)) }
+  if @has_changes and @rng.chance(0.2) {
+    @request_or_refill(@rng.below(@rig.plant.layout.baths.size))
+  }
 }
 
-fn Shift.make(edit self, move: Move) {
+fn SmallShift.make(edit self, move: Move) {
   if move.from is :entry {
     [.., last] =
-      @hoist.planned_moves().filter(it => it.rack == move.rack) else panic("it has a plan")
-    @due[move.rack] = @plant.now + 2 * (last.lift_at - @plant.now)
+      @rig.hoist.planned_moves().filter(it => it.rack == move.rack) else panic("it has a plan")
+    @due[move.rack] = @rig.plant.now + 2 * (last.lift_at - @rig.plant.now)
   }
 
-  @plant.now = move.lift_at
-  report = @plant.lift(move)
-  @plant.now = move.down_at
+  @rig.plant.now = move.lift_at
+  report = @rig.plant.lift(move)
+  @rig.plant.now = move.down_at
   @perhaps_dawdle()
-  @plant.lower(move)
-  expect @hoist.move_done(@plant.now, move.lift_at) == report
+  @rig.finish_move(move, move.lift_at, report)
 }
 
-fn Shift.set_off_time(self, move: Move) -> Int { move.lift_at - @plant.travel(move.from) }
-
-fn Shift.moves_from(self, instruction: Instruction) -> List<Move> {
-  planned = @hoist.planned_moves()
-  if instruction is :go(move) { [move] + planned } else { planned }
-}
+fn SmallShift.set_off_time(self, move: Move) -> Int { move.lift_at - @rig.plant.travel(move.from) }
 
 // Returns the rack whose turn it is, and the soonest time to set off for it, if it can be admitted
 // before the next planned move.
-fn Shift.best_admission(self) -> (Int, Int)? {
-  planned = @hoist.planned_moves()
+fn SmallShift.best_admission(self) -> (Int, Int)? {
+  planned = @rig.hoist.planned_moves()
   if planned.any(move => move.stage is :rescue | :withdrawn) { return none }
 
-  rack = try @plant.rack_in_turn(planned, margin: 0)
+  rack = try @rig.plant.rack_in_turn(planned, margin: 0)
   racks = Set.of(planned.map(move => move.rack) + [rack])
   exits = planned.filter(move => move.to is :exit)
   exit_by = Map.of(exits, move => (move.rack, max(move.lift_at, @due[move.rack])))
@@ -154,26 +147,26 @@ fn Shift.best_admission(self) -> (Int, Int)? {
     keeps_asked_times: @has_changes,
   }
 
-  last_chance = planned.first().map(move => @set_off_time(move)) else @plant.now
-  (rack, try exhaustive.soonest_admission(@plant, rack, demand, last_chance))
+  last_chance = planned.first().map(move => @set_off_time(move)) else @rig.plant.now
+  (rack, try exhaustive.soonest_admission(@rig.plant, rack, demand, last_chance))
 }
 
 // Asks for an instruction, and expects just the one that the rules of admission call for.
-fn Shift.ask_and_judge_admission(edit self) -> Instruction {
-  (best, planned) = (@best_admission(), @hoist.planned_moves())
-  asked_time = @plant.asked_times.values().filter(time => time > @plant.now).min()
-  instruction = @hoist.next(@plant.now)
-  if @plant.bath_to_hand_over(planned) is some(bath) {
+fn SmallShift.ask_and_judge_admission(edit self) -> Instruction {
+  (best, planned) = (@best_admission(), @rig.hoist.planned_moves())
+  asked_time = @rig.plant.asked_times.values().filter(time => time > @rig.plant.now).min()
+  instruction = @rig.next()
+  if @rig.plant.bath_to_hand_over(planned) is some(bath) {
     expect instruction == :hand_over(bath)
   } else if best is some((rack, time)) {
-    if time > @plant.now {
+    if time > @rig.plant.now {
       expect instruction == :wait_until(min(time, asked_time else time))
     } else {
       expect instruction is :go(move) and move.rack == rack
     }
   } else if planned.first() is some(move) {
     time = min(@set_off_time(move), asked_time else @set_off_time(move))
-    expect instruction == if time > @plant.now { :wait_until(time) } else { :go(move) }
+    expect instruction == if time > @rig.plant.now { :wait_until(time) } else { :go(move) }
   } else if asked_time is some(time) {
     expect instruction == :wait_until(time)
   } else {
@@ -185,14 +178,10 @@ fn Shift.ask_and_judge_admission(edit self) -> Instruction {
 
 fn judge_admissions(seed: Int, has_changes: Bool) {
   for index in 0..shifts_per_seed {
-    var shift = Shift.new(random.stream(seed, index), margin: 0, has_changes: has_changes)
-    while not shift.plant.loads.is_empty() {
+    var shift = SmallShift.new(random.stream(seed, index), margin: 0, has_changes: has_changes)
+    while not shift.rig.plant.loads.is_empty() {
       // After an upset, the moves that an admission has to keep are yet to be planned.
-      instruction = if shift.is_upset {
-        shift.hoist.next(shift.plant.now)
-      } else {
-        shift.ask_and_judge_admission()
-      }
+      instruction = if shift.is_upset { shift.rig.next() } else { shift.ask_and_judge_admission() }
 
       shift.follow(instruction)
     }
@@ -329,12 +318,12 @@ fn schedule_for(plant: Plant, protected: [Int], completed: [Int]) -> List<Move>?
 fn judge_shifts(seed: Int, has_changes: Bool = false) {
   for index in 0..shifts_per_seed {
     margin = u32(index % 3)
-    var shift = Shift.new(random.stream(seed, index), margin, has_changes: has_changes)
-    while not shift.plant.loads.is_empty() {
-      withdrawals = shift.hoist.planned_moves().filter(move => move.stage is :withdrawn)
+    var shift = SmallShift.new(random.stream(seed, index), margin, has_changes: has_changes)
+    while not shift.rig.plant.loads.is_empty() {
+      withdrawals = shift.rig.hoist.planned_moves().filter(move => move.stage is :withdrawn)
       given_up = withdrawals.map(move => move.rack)
-      instruction = shift.hoist.next(shift.plant.now)
-      judge_plan(shift.plant, shift.moves_from(instruction), given_up, margin)
+      instruction = shift.rig.next()
+      judge_plan(shift.rig.plant, shift.rig.moves_from(instruction), given_up, margin)
       shift.follow(instruction)
     }
   }
@@ -387,14 +376,14 @@ fn judge_margin(plant: Plant, moves: [Move], margins: [u32]) {
 
 test "a new plan keeps as much of the margin as any order of moves can" (seed: Int) {
   for index in 0..shifts_per_seed {
-    var shift = Shift.new(random.stream(seed, index), margin: 4, min_slack: 8)
-    while not shift.plant.loads.is_empty() {
+    var shift = SmallShift.new(random.stream(seed, index), margin: 4, min_slack: 8)
+    while not shift.rig.plant.loads.is_empty() {
       // Any report about a bath brings a new plan, even if it's no news.
-      if not shift.plant.failed.has(0) { shift.hoist.bath_repaired(shift.plant.now, 0) }
-      instruction = shift.hoist.next(shift.plant.now)
+      if not shift.rig.plant.failed.has(0) { shift.rig.repair(0) }
+      instruction = shift.rig.next()
       is_admission = instruction is :go(move) and move.from is :entry
-      if not shift.plant.failed.has(0) and not is_admission {
-        judge_margin(shift.plant, shift.moves_from(instruction), [4, 2, 1])
+      if not shift.rig.plant.failed.has(0) and not is_admission {
+        judge_margin(shift.rig.plant, shift.rig.moves_from(instruction), [4, 2, 1])
       }
 
       shift.follow(instruction)
@@ -417,11 +406,11 @@ fn judge_overstays(plant: Plant, moves: [Move]) {
 
 test "no rack overstays for much longer than it would if another's rinse were cut" (seed: Int) {
   for index in 0..shifts_per_seed {
-    var shift = Shift.new(random.stream(seed, index), margin: 0)
-    while not shift.plant.loads.is_empty() {
-      instruction = shift.hoist.next(shift.plant.now)
-      if shift.plant.has_working(water) {
-        judge_overstays(shift.plant, shift.moves_from(instruction))
+    var shift = SmallShift.new(random.stream(seed, index), margin: 0)
+    while not shift.rig.plant.loads.is_empty() {
+      instruction = shift.rig.next()
+      if shift.rig.plant.has_working(water) {
+        judge_overstays(shift.rig.plant, shift.rig.moves_from(instruction))
       }
 
       shift.follow(instruction)
@@ -446,10 +435,10 @@ fn judge_rescues(plant: Plant, moves: [Move]) {
 
 test "no rescue could be sooner without putting off another rack's move" (seed: Int) {
   for index in 0..shifts_per_seed {
-    var shift = Shift.new(random.stream(seed, index), margin: 0, has_changes: index % 2 == 0)
-    while not shift.plant.loads.is_empty() {
-      instruction = shift.hoist.next(shift.plant.now)
-      judge_rescues(shift.plant, shift.moves_from(instruction))
+    var shift = SmallShift.new(random.stream(seed, index), margin: 0, has_changes: index % 2 == 0)
+    while not shift.rig.plant.loads.is_empty() {
+      instruction = shift.rig.next()
+      judge_rescues(shift.rig.plant, shift.rig.moves_from(instruction))
       shift.follow(instruction)
     }
   }
@@ -470,20 +459,19 @@ fn no_worse_than(plant: Plant, moves: [Move]) -> Demand {
 
 // Asks for an extra, and expects it to cost no rack anything. If the plan completes every unharmed
 // rack, it may only be refused if no schedule would do.
-fn Shift.ask_and_judge_extra(edit self, rack: Int, extra: u32) {
-  planned = @hoist.planned_moves()
-  (result, demand) = (result_of(@plant, planned), no_worse_than(@plant, planned))
-  var extended = copy @plant
+fn SmallShift.ask_and_judge_extra(edit self, rack: Int, extra: u32) {
+  planned = @rig.hoist.planned_moves()
+  (result, demand) = (result_of(@rig.plant, planned), no_worse_than(@rig.plant, planned))
+  var extended = copy @rig.plant
   extended.extend_soak(rack, extra)
 
-  @hoist.extend_soak(@plant.now, rack, extra) catch :no_plan {
+  @rig.extend_soak(rack, extra) catch :no_plan {
     if result.completed.size < result.unharmed.size { return }
     expect exhaustive.find_schedule(extended, demand) is none
     return
   }
 
-  @plant = extended
-  kept = no_worse_than(@plant, @hoist.planned_moves())
+  kept = no_worse_than(@rig.plant, @rig.hoist.planned_moves())
   expect kept.protected.has(rack) and kept.protected.has_all(demand.protected)
   expect kept.completed.has_all(demand.completed)
   expect kept.lift_by.all((id, time) => time <= demand.lift_by[id])
@@ -491,14 +479,14 @@ fn Shift.ask_and_judge_extra(edit self, rack: Int, extra: u32) {
 
 test "an extra costs no rack anything, and is given if any schedule allows" (seed: Int) {
   for index in 0..shifts_per_seed {
-    var shift = Shift.new(random.stream(seed, index), margin: 0, has_changes: index % 2 == 0)
-    while not shift.plant.loads.is_empty() {
-      soaking = shift.plant.loads.keys().filter(rack => shift.plant.is_soaking_well(rack))
+    var shift = SmallShift.new(random.stream(seed, index), margin: 0, has_changes: index % 2 == 0)
+    while not shift.rig.plant.loads.is_empty() {
+      soaking = shift.rig.plant.loads.keys().filter(rack => shift.rig.plant.is_soaking_well(rack))
       if not shift.is_upset and shift.rng.chance(0.3) and shift.rng.choice(soaking) is some(rack) {
         shift.ask_and_judge_extra(rack, u32(shift.rng.between(1, 8)))
       }
 
-      shift.follow(shift.hoist.next(shift.plant.now))
+      shift.follow(shift.rig.next())
     }
   }
 }
@@ -513,39 +501,38 @@ fn best_margin(plant: Plant) -> u32? {
 }
 
 // Asks for an extra while the plan is upset, and expects it to be given just if it costs no margin.
-fn Shift.ask_and_judge_extra_margin(edit self, rack: Int, extra: u32) {
-  margin = best_margin(@plant) else return
-  var extended = copy @plant
+fn SmallShift.ask_and_judge_extra_margin(edit self, rack: Int, extra: u32) {
+  margin = best_margin(@rig.plant) else return
+  var extended = copy @rig.plant
   extended.extend_soak(rack, extra)
 
-  @hoist.bath_repaired(@plant.now, 0)
-  @hoist.extend_soak(@plant.now, rack, extra) catch :no_plan {
+  @rig.repair(0)
+  @rig.extend_soak(rack, extra) catch :no_plan {
     // If the caller may be late, the extra may need the whole margin.
     needed = if @is_upset { 4 } else { margin }
     expect not (best_margin(extended) is some(left) and left >= needed)
     return
   }
 
-  @plant = extended
-  moves = @hoist.planned_moves()
+  moves = @rig.hoist.planned_moves()
   expect moves.all(move => move.stage is :step(_) | :done)
-  expect with_delays(@plant, margin)
+  expect with_delays(@rig.plant, margin)
       .rehearse(moves.map(move => Move { ..move, down_at: move.down_at + margin }))
-    == @plant.rehearse(moves)
+    == @rig.plant.rehearse(moves)
 }
 
 test "an extra keeps as much of the margin as a new plan would have had without it" (seed: Int) {
   for index in 0..shifts_per_seed {
-    var shift = Shift.new(random.stream(seed, index), margin: 4, min_slack: 8)
-    while not shift.plant.loads.is_empty() {
-      soaking = shift.plant.loads.keys().filter(rack => shift.plant.is_soaking_well(rack))
-      if not shift.plant.failed.has(0)
+    var shift = SmallShift.new(random.stream(seed, index), margin: 4, min_slack: 8)
+    while not shift.rig.plant.loads.is_empty() {
+      soaking = shift.rig.plant.loads.keys().filter(rack => shift.rig.plant.is_soaking_well(rack))
+      if not shift.rig.plant.failed.has(0)
           and shift.rng.chance(0.3)
           and shift.rng.choice(soaking) is some(rack) {
         shift.ask_and_judge_extra_margin(rack, u32(shift.rng.between(1, 8)))
       }
 
-      shift.follow(shift.hoist.next(shift.plant.now))
+      shift.follow(shift.rig.next())
     }
   }
 }

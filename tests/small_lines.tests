@@ -15,25 +15,42 @@ import ./rig { Rig }
 
 const shifts_per_seed = 10
 
+// What kind of shift to draw.
+data Setup {
+  margin: u32 = 0,
+  // How far apart each step's limits are, at least.
+  min_slack: u32 = 0,
+  // Whether baths have lives, and the caller asks for changes.
+  has_changes: Bool = false,
+}
+
+const roomy = Setup { margin: 4, min_slack: 8 }
+const with_and_without_changes: List<Setup> = [Setup { has_changes: true }, Setup {}]
+
+// Draws a seed's shifts, taking the setups in turn, and runs each until its racks have left. `ask`
+// gets each instruction from the scheduler, and judges it.
+fn run_shifts(seed: Int, setups: [Setup], ask: fn(edit SmallShift) -> Instruction) {
+  for index in 0..shifts_per_seed {
+    var shift = SmallShift.new(random.stream(seed, index), setups[index % setups.size])
+    while not shift.rig.plant.loads.is_empty() {
+      instruction = ask(edit shift)
+      shift.follow(instruction)
+    }
+  }
+}
+
 type SmallShift {
   rig: Rig,
   rng: Rng,
+  setup: Setup,
   // Whether anything has gone wrong, or been repaired, since the last call of `next`.
   is_upset: Bool = false,
   // For each admitted rack, when it will have been inside for twice as long as was first planned.
   due: Map<Int, Int> = Map(),
-  // Whether baths have lives, and the caller asks for changes.
-  has_changes: Bool,
 }
 
-// Eight racks wait at the entry. A millimeter takes the robot a millisecond, and each step's limits
-// are at least `min_slack` apart.
-fn SmallShift.new(
-  take rng: Rng,
-  margin: u32,
-  min_slack: u32 = 0,
-  has_changes: Bool = false,
-) -> SmallShift {
+// Eight racks wait at the entry. A millimeter takes the robot a millisecond.
+fn SmallShift.new(take rng: Rng, setup: Setup) -> SmallShift {
   var baths = List.filled_by(rng.between(3, 5), _ => {
     Bath { chemistry: u32(rng.below(3)), position: u32(rng.below(3)) }
   })
@@ -53,21 +70,21 @@ fn SmallShift.new(
   }
 
   lives = baths.map(bath => {
-    if has_changes and bath.chemistry != water { u32(rng.below(3)) } else { 0 }
+    if setup.has_changes and bath.chemistry != water { u32(rng.below(3)) } else { 0 }
   })
 
-  rig = Rig.new(layout, lives, Policy { margin, search_limit: u32.max_value() })
-  var shift = SmallShift { rig, rng, has_changes }
-  for id in 0..8 { shift.arrive(id, min_slack) }
+  rig = Rig.new(layout, lives, Policy { margin: setup.margin, search_limit: u32.max_value() })
+  var shift = SmallShift { rig, rng, setup }
+  for id in 0..8 { shift.arrive(id) }
   shift
 }
 
-fn SmallShift.arrive(edit self, id: Int, min_slack: u32) {
+fn SmallShift.arrive(edit self, id: Int) {
   var recipe = List<Step>()
   for _ in 0..@rng.between(1, 3) {
     bath = @rig.plant.layout.baths[@rng.below(@rig.plant.layout.baths.size)]
     min_soak = u32(@rng.below(14))
-    slack = [0, 2, 6][@rng.below(3)] + min_slack
+    slack = [0, 2, 6][@rng.below(3)] + @setup.min_slack
     recipe.push(Step { chemistry: bath.chemistry, min_soak, max_soak: u32(min_soak + slack) })
   }
 
@@ -108,7 +125,7 @@ fn SmallShift.follow(edit self, instruction: Instruction) {
 
   @perhaps_dawdle()
   if @rng.chance(0.1) { @fail_or_repair(@rng.below(@rig.plant.layout.baths.size)) }
-  if @has_changes and @rng.chance(0.2) {
+  if @setup.has_changes and @rng.chance(0.2) {
     @request_or_refill(@rng.below(@rig.plant.layout.baths.size))
   }
 }
@@ -144,7 +161,7 @@ fn SmallShift.best_admission(self) -> (Int, Int)? {
     completed: racks,
     kept: planned,
     exit_by,
-    keeps_asked_times: @has_changes,
+    keeps_asked_times: @setup.has_changes,
   }
 
   last_chance = planned.first().map(move => @set_off_time(move)) else @rig.plant.now
@@ -153,6 +170,9 @@ fn SmallShift.best_admission(self) -> (Int, Int)? {
 
 // Asks for an instruction, and expects just the one that the rules of admission call for.
 fn SmallShift.ask_and_judge_admission(edit self) -> Instruction {
+  // After an upset, the moves that an admission has to keep are yet to be planned.
+  if @is_upset { return @rig.next() }
+
   (best, planned) = (@best_admission(), @rig.hoist.planned_moves())
   asked_time = @rig.plant.asked_times.values().filter(time => time > @rig.plant.now).min()
   instruction = @rig.next()
@@ -176,26 +196,14 @@ fn SmallShift.ask_and_judge_admission(edit self) -> Instruction {
   instruction
 }
 
-fn judge_admissions(seed: Int, has_changes: Bool) {
-  for index in 0..shifts_per_seed {
-    var shift = SmallShift.new(random.stream(seed, index), margin: 0, has_changes: has_changes)
-    while not shift.rig.plant.loads.is_empty() {
-      // After an upset, the moves that an admission has to keep are yet to be planned.
-      instruction = if shift.is_upset { shift.rig.next() } else { shift.ask_and_judge_admission() }
-
-      shift.follow(instruction)
-    }
-  }
-}
-
 test "a rack is admitted as soon as any schedule allows" (seed: Int) {
-  judge_admissions(seed, has_changes: false)
+  run_shifts(seed, [Setup {}], shift => shift.ask_and_judge_admission())
 }
 
 test "a rack is admitted as soon as any schedule allows within the lives and asked times" (
   seed: Int,
 ) {
-  judge_admissions(seed, has_changes: true)
+  run_shifts(seed, [Setup { has_changes: true }], shift => shift.ask_and_judge_admission())
 }
 
 // What comes of a plan, if it's followed on time.
@@ -316,17 +324,14 @@ fn schedule_for(plant: Plant, protected: [Int], completed: [Int]) -> List<Move>?
 }
 
 fn judge_shifts(seed: Int, has_changes: Bool = false) {
-  for index in 0..shifts_per_seed {
-    margin = u32(index % 3)
-    var shift = SmallShift.new(random.stream(seed, index), margin, has_changes: has_changes)
-    while not shift.rig.plant.loads.is_empty() {
-      withdrawals = shift.rig.hoist.planned_moves().filter(move => move.stage is :withdrawn)
-      given_up = withdrawals.map(move => move.rack)
-      instruction = shift.rig.next()
-      judge_plan(shift.rig.plant, shift.rig.moves_from(instruction), given_up, margin)
-      shift.follow(instruction)
-    }
-  }
+  setups = List.filled_by(3, margin => Setup { margin: u32(margin), has_changes })
+  run_shifts(seed, setups, shift => {
+    withdrawals = shift.rig.hoist.planned_moves().filter(move => move.stage is :withdrawn)
+    given_up = withdrawals.map(move => move.rack)
+    instruction = shift.rig.next()
+    judge_plan(shift.rig.plant, shift.rig.moves_from(instruction), given_up, shift.setup.margin)
+    instruction
+  })
 }
 
 test "no plan has a needless overstay or rescue, or gives up the wrong rack" (seed: Int) {
@@ -375,20 +380,18 @@ fn judge_margin(plant: Plant, moves: [Move], margins: [u32]) {
 }
 
 test "a new plan keeps as much of the margin as any order of moves can" (seed: Int) {
-  for index in 0..shifts_per_seed {
-    var shift = SmallShift.new(random.stream(seed, index), margin: 4, min_slack: 8)
-    while not shift.rig.plant.loads.is_empty() {
-      // Any report about a bath brings a new plan, even if it's no news.
-      if not shift.rig.plant.failed.has(0) { shift.rig.repair(0) }
-      instruction = shift.rig.next()
-      is_admission = instruction is :go(move) and move.from is :entry
-      if not shift.rig.plant.failed.has(0) and not is_admission {
-        judge_margin(shift.rig.plant, shift.rig.moves_from(instruction), [4, 2, 1])
-      }
-
-      shift.follow(instruction)
+  run_shifts(seed, [roomy], shift => {
+    // Any report about a bath brings a new plan, even if it's no news.
+    is_replanned = not shift.rig.plant.failed.has(0)
+    if is_replanned { shift.rig.repair(0) }
+    instruction = shift.rig.next()
+    is_admission = instruction is :go(move) and move.from is :entry
+    if is_replanned and not is_admission {
+      judge_margin(shift.rig.plant, shift.rig.moves_from(instruction), [4, 2, 1])
     }
-  }
+
+    instruction
+  })
 }
 
 // Expects that cutting one more rinse short wouldn't end an overstay outside water more than a
@@ -405,17 +408,14 @@ fn judge_overstays(plant: Plant, moves: [Move]) {
 }
 
 test "no rack overstays for much longer than it would if another's rinse were cut" (seed: Int) {
-  for index in 0..shifts_per_seed {
-    var shift = SmallShift.new(random.stream(seed, index), margin: 0)
-    while not shift.rig.plant.loads.is_empty() {
-      instruction = shift.rig.next()
-      if shift.rig.plant.has_working(water) {
-        judge_overstays(shift.rig.plant, shift.rig.moves_from(instruction))
-      }
-
-      shift.follow(instruction)
+  run_shifts(seed, [Setup {}], shift => {
+    instruction = shift.rig.next()
+    if shift.rig.plant.has_working(water) {
+      judge_overstays(shift.rig.plant, shift.rig.moves_from(instruction))
     }
-  }
+
+    instruction
+  })
 }
 
 // Expects that no schedule lifts a harmed rack sooner, unless it puts off another rack's move.
@@ -434,14 +434,11 @@ fn judge_rescues(plant: Plant, moves: [Move]) {
 }
 
 test "no rescue could be sooner without putting off another rack's move" (seed: Int) {
-  for index in 0..shifts_per_seed {
-    var shift = SmallShift.new(random.stream(seed, index), margin: 0, has_changes: index % 2 == 0)
-    while not shift.rig.plant.loads.is_empty() {
-      instruction = shift.rig.next()
-      judge_rescues(shift.rig.plant, shift.rig.moves_from(instruction))
-      shift.follow(instruction)
-    }
-  }
+  run_shifts(seed, with_and_without_changes, shift => {
+    instruction = shift.rig.next()
+    judge_rescues(shift.rig.plant, shift.rig.moves_from(instruction))
+    instruction
+  })
 }
 
 // Returns the demand that a schedule be no worse than these moves, for a rack that they complete,
@@ -455,6 +452,14 @@ fn no_worse_than(plant: Plant, moves: [Move]) -> Demand {
   }
 
   demand
+}
+
+// Now and then, returns a rack that's soaking well, and an extra to ask for it.
+fn SmallShift.perhaps_draw_extra(edit self) -> (Int, u32)? {
+  if not @rng.chance(0.3) { return none }
+  soaking = @rig.plant.loads.keys().filter(rack => @rig.plant.is_soaking_well(rack))
+  rack = try @rng.choice(soaking)
+  (rack, u32(@rng.between(1, 8)))
 }
 
 // Asks for an extra, and expects it to cost no rack anything. If the plan completes every unharmed
@@ -478,17 +483,13 @@ fn SmallShift.ask_and_judge_extra(edit self, rack: Int, extra: u32) {
 }
 
 test "an extra costs no rack anything, and is given if any schedule allows" (seed: Int) {
-  for index in 0..shifts_per_seed {
-    var shift = SmallShift.new(random.stream(seed, index), margin: 0, has_changes: index % 2 == 0)
-    while not shift.rig.plant.loads.is_empty() {
-      soaking = shift.rig.plant.loads.keys().filter(rack => shift.rig.plant.is_soaking_well(rack))
-      if not shift.is_upset and shift.rng.chance(0.3) and shift.rng.choice(soaking) is some(rack) {
-        shift.ask_and_judge_extra(rack, u32(shift.rng.between(1, 8)))
-      }
-
-      shift.follow(shift.rig.next())
+  run_shifts(seed, with_and_without_changes, shift => {
+    if not shift.is_upset and shift.perhaps_draw_extra() is some((rack, extra)) {
+      shift.ask_and_judge_extra(rack, extra)
     }
-  }
+
+    shift.rig.next()
+  })
 }
 
 // Returns the most margin with which any schedule completes all of the racks inside.
@@ -522,17 +523,11 @@ fn SmallShift.ask_and_judge_extra_margin(edit self, rack: Int, extra: u32) {
 }
 
 test "an extra keeps as much of the margin as a new plan would have had without it" (seed: Int) {
-  for index in 0..shifts_per_seed {
-    var shift = SmallShift.new(random.stream(seed, index), margin: 4, min_slack: 8)
-    while not shift.rig.plant.loads.is_empty() {
-      soaking = shift.rig.plant.loads.keys().filter(rack => shift.rig.plant.is_soaking_well(rack))
-      if not shift.rig.plant.failed.has(0)
-          and shift.rng.chance(0.3)
-          and shift.rng.choice(soaking) is some(rack) {
-        shift.ask_and_judge_extra_margin(rack, u32(shift.rng.between(1, 8)))
-      }
-
-      shift.follow(shift.rig.next())
+  run_shifts(seed, [roomy], shift => {
+    if not shift.rig.plant.failed.has(0) and shift.perhaps_draw_extra() is some((rack, extra)) {
+      shift.ask_and_judge_extra_margin(rack, extra)
     }
-  }
+
+    shift.rig.next()
+  })
 }

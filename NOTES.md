@@ -13,12 +13,13 @@ A rack is *harmed* once it has overstayed, been lifted early or been in a bath t
 5. Every overstay is reported, with its exact length. No rack is called completed unless each of its
    soaks was within its limits. One that was harmed before it went into water is never called rinsed
    after less than `rescue_rinse` there.
-6. No rack is lost. After a fault or a late move there's still a plan for every rack inside. One that
-   can't finish its recipe leaves by way of rinse water, if any works and isn't handed over, unless
-   its move to the exit had already been issued.
+6. No rack is lost. After a fault or a late move there's still a plan for every rack inside. One
+   that can't finish its recipe leaves by way of rinse water, if any works and isn't handed over,
+   unless its move to the exit had already been issued.
 7. While no bath fails and lateness is within the margin, as README.md adds it up, a rack that was
    given an extra soaks for at least its new minimum. If each step's limits are also at least twice
-   the margin apart, no rack is harmed or loses its recipe, however long a change of chemistry takes.
+   the margin apart, no rack is harmed or loses its recipe, however long a change of chemistry
+   takes.
 8. Keeping the margin never costs a recipe, and neither that nor shortening an overstay puts a new
    overstay in the plan.
 9. No rack is planned to be withdrawn by a move that would complete it, whatever the search limit.
@@ -45,15 +46,15 @@ A rack is *harmed* once it has overstayed, been lifted early or been in a bath t
 - A rack is admitted when the move that takes it from the entry is issued.
 - An admission keeps the order and the baths of the planned moves. It may put them off, but never so
   far as to more than double the time that a rack was first planned to be inside.
-- The robot sets off for a rack at the soonest time that the search finds a plan for. It never stands
-  idle for one when a planned move is due.
+- The robot sets off for a rack at the soonest time that the search finds a plan for. It never
+  stands idle for one when a planned move is due.
 - No rack is admitted while a plan has any rack to rescue or withdraw.
 
 ### Harmed racks
 - A harmed rack goes no further with its recipe, even if its bath is repaired. Its stay there keeps
   its upper limit.
-- A bath that fails in the very millisecond of a lift does the rack no harm, if that move was already
-  under way. If the failure is reported before the move is issued, the rack is rescued.
+- A bath that fails in the very millisecond of a lift does the rack no harm, if that move was
+  already under way. If the failure is reported before the move is issued, the rack is rescued.
 - An issued move can't be called back. If a bath fails while a rack is on its way there, the rack is
   lowered into it, and then rescued.
 - A withdrawal that's been issued stays one, however late its lift. So the rack leaves as rinsed,
@@ -101,8 +102,8 @@ A rack is *harmed* once it has overstayed, been lifted early or been in a bath t
   unless that would make the overstay more than `rescue_rinse` longer, or undo the cut's gain.
 
 ### Changes of chemistry
-- A rack counts against a fill when it's first set down there, even in a rescue or a failed bath. One
-  that's sent in again counts again. Baths with no life are counted too.
+- A rack counts against a fill when it's first set down there, even in a rescue or a failed bath.
+  One that's sent in again counts again. Baths with no life are counted too.
 - An asked time has to be from 0 to `max_time`. It's kept as it was given, even if it had passed.
   Asking again replaces it.
 - When the robot is free, `next` first makes any new plan. A handover then comes ahead of any move
@@ -130,4 +131,3 @@ A rack is *harmed* once it has overstayed, been lifted early or been in a bath t
   So one may be refused while another rack's move is overdue, and given after that move.
 - The planned moves keep their order and their baths if that will do. The doubling of a rack's time
   inside doesn't limit how far they're put off.
-- Reporting the failure of a bath that's already out of order doesn't let an extra be cut short.

@@ -75,7 +75,7 @@ fn soonest_entry(line: Line, take goals: List<Goal>, kept: [Move], policy: Polic
 
   // The first plan that's found may hold the newcomer back, when another order of moves wouldn't.
   while line.set_off_time(moves[0]) > line.now {
-    goals[goals.size - 1].deadlines[:next] = moves[0].lift_at - 1
+    goals[goals.size - 1].deadlines.set(:next, moves[0].lift_at - 1)
     moves = search.find_moves(line, Request { goals, kept, margin, search_limit }) else break
   }
 
@@ -85,13 +85,13 @@ fn soonest_entry(line: Line, take goals: List<Goal>, kept: [Move], policy: Polic
 // A rack's exit may only be put off until it's due, and any lift until its bath's asked time.
 fn goal_inside(line: Line, planned: [Move], rack: Rack) -> Goal {
   var goal = Goal { rack }, stage = rack.stage
-  goal.deadlines[:to(:done)] = max(rack.due, exit_time(planned, rack))
+  goal.deadlines.set(:to(:done), max(rack.due, exit_time(planned, rack)))
   if not line.has_asked_times() { return goal }
 
   for move in planned {
     if move.rack != rack.id { continue }
     if move.from is :bath(bath) and line.fills[bath].asked_time is some(time) {
-      goal.deadlines[:from(Stay { place: move.from, stage })] = max(time, move.lift_at)
+      goal.deadlines.set(:from(Stay { place: move.from, stage }), max(time, move.lift_at))
     }
 
     stage = move.stage
@@ -106,12 +106,13 @@ fn goal_to_enter(line: Line, planned: [Move], newcomer: Rack, margin: Millis) ->
 
   // The robot doesn't stand idle for a newcomer when it has a move to make.
   if planned.first() is some(first) {
-    goal.deadlines[:next] = line.set_off_time(first) + line.layout.travel_time(line.robot, :entry)
+    travel = line.layout.travel_time(line.robot, :entry)
+    goal.deadlines.set(:next, line.set_off_time(first) + travel)
   }
 
   if not line.has_asked_times() { return goal }
   for (stay, time) in try Openings.new(line, planned, margin).deadlines(line, newcomer.recipe) {
-    goal.deadlines[:from(stay)] = time
+    goal.deadlines.set(:from(stay), time)
   }
 
   goal

@@ -68,7 +68,7 @@ fn best_plan(
   // The extended rack's own rescue has to wait for its longer soak.
   var goals = copy met
   goals[index].rack = after.racks[index]
-  _ = goals[index].deadlines.swap_remove(:to(:rescue))
+  goals[index].deadlines.remove(:to(:rescue))
 
   // The extra has to end any overstay of its own rack's, which is worth more than the margin.
   is_saved = met[index].care is :salvage
@@ -107,9 +107,9 @@ fn fitted_in(line: Line, planned: Plan, request: Request, extended: RackId) -> P
 // Returns what the planned moves do for a rack. If it overstays or is rescued, that includes when.
 fn goal_to_keep(line: Line, rack: Rack, planned: [Move]) -> Goal {
   var goal = Goal.met_by(line, rack, planned)
-  if rack.rescue_in(planned) is some(time) { goal.deadlines[:to(:rescue)] = time }
+  if rack.rescue_in(planned) is some(time) { goal.deadlines.set(:to(:rescue), time) }
   if goal.care is :salvage or rescues.awaits_rescue(line, rack, planned) {
-    goal.deadlines[:next] = rack.next_lift_in(planned)
+    goal.deadlines.set(:next, rack.next_lift_in(planned))
   }
 
   goal

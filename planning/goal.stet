@@ -2,6 +2,7 @@
 
 import ../line/line { Line }
 import ../line/rack { Move, Rack, RackId, Stage }
+import ./deadlines { Deadlines }
 import ./routes { Care, Leg, Stay }
 import ./stock { Stock }
 
@@ -13,29 +14,18 @@ pub data Goal {
   may_cut_rinse: Bool = false,
   // The stages that its moves have to take it to, in order. If there are none, its care decides.
   stages: List<Stage> = [],
-  // The latest times for some of its lifts.
-  deadlines: Map<Lift, Int> = Map(),
-}
-
-// Picks out one of a rack's lifts, if it has such a lift.
-pub type Lift =
-  // The one from where it is now.
-  | next
-  // The one that ends this stay.
-  | from(Stay)
-  // The one that takes it to this stage.
-  | to(Stage)
-
-pub inline fn Goal.deadline(self, lift: Lift) -> Int? {
-  if @deadlines.is_empty() { none } else { @deadlines.get(lift) }
+  deadlines: Deadlines = Deadlines.new(),
 }
 
 // Returns the soonest deadline that's sure to apply to the lift that ends a stay, whichever way the
 // rack then goes. It gets to that stay by this many moves.
 pub fn Goal.deadline_to_leave(self, stay: Stay, moves_made: Size) -> Int? {
-  var soonest = @deadline(:from(stay))
-  if moves_made == 0 and @deadline(:next) is some(time) { soonest = min(time, soonest else time) }
-  if @stages.get(moves_made) is some(stage) and @deadline(:to(stage)) is some(time) {
+  var soonest = @deadlines.get(:from(stay))
+  if moves_made == 0 and @deadlines.get(:next) is some(time) {
+    soonest = min(time, soonest else time)
+  }
+
+  if @stages.get(moves_made) is some(stage) and @deadlines.get(:to(stage)) is some(time) {
     soonest = min(time, soonest else time)
   }
 
@@ -46,7 +36,7 @@ pub fn Goal.deadline_to_leave(self, stay: Stay, moves_made: Size) -> Int? {
 // with the margin to spare. A deadline for the next lift takes the place of that, since it may
 // hold a rack to a time that was planned with less.
 pub fn Goal.keeps_upper_limit(self, moves_made: Size) -> Bool {
-  @care is not :salvage and (moves_made > 0 or @deadline(:next) is none)
+  @care is not :salvage and (moves_made > 0 or @deadlines.get(:next) is none)
 }
 
 // Returns the ways on from a stay that this goal allows.

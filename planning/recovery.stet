@@ -94,7 +94,7 @@ fn with_margin(line: Line, previous: Plan, ideal: [Goal], moves: [Move], policy:
   for margin in halvings(policy.margin) {
     for edit goal in goals {
       if goal.care is :salvage {
-        goal.deadlines[:next] = latest_lift(line, previous, goal.rack, moves, margin)
+        goal.deadlines.set(:next, latest_lift(line, previous, goal.rack, moves, margin))
       }
     }
 

@@ -4,7 +4,7 @@ import ../line/change_rules { keeps_lives }
 import ../line/extra_rules { keeps_promise }
 import ../line/line { Line }
 import ../line/rack { Move, Rack }
-import ./goal { Goal, Lift }
+import ./goal { Goal }
 import ./plan { Plan }
 import ./policy { halvings }
 import ./routes
@@ -94,9 +94,9 @@ fn lifting_by(line: Line, plan: Plan, rack: Rack, time: Int, search_limit: u32) 
     else 0
 
   for edit goal in goals {
-    if goal.rack.id == rack.id {
-      (goal.stages, goal.deadlines) = ([], Map.of_pairs([(Lift.next, time)]))
-    }
+    if goal.rack.id != rack.id { continue }
+    goal = Goal { rack, care: goal.care, may_cut_rinse: goal.may_cut_rinse }
+    goal.deadlines.set(:next, time)
   }
 
   // There are few ways to fit one rescue between the other moves, so all of those are tried.
@@ -109,11 +109,11 @@ fn lifting_by(line: Line, plan: Plan, rack: Rack, time: Int, search_limit: u32) 
 // Returns the goal of taking a rack through the same stages as these moves do, and no later.
 fn no_later_than(line: Line, rack: Rack, moves: [Move]) -> Goal {
   var goal = Goal.met_by(line, rack, moves)
-  goal.deadlines[:next] = rack.next_lift_in(moves)
+  goal.deadlines.set(:next, rack.next_lift_in(moves))
   for move in moves {
     if move.rack != rack.id { continue }
     goal.stages.push(move.stage)
-    goal.deadlines[:to(move.stage)] = move.lift_at
+    goal.deadlines.set(:to(move.stage), move.lift_at)
   }
 
   goal

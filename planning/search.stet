@@ -142,7 +142,7 @@ fn Draft.has_room(self, place: Place) -> Bool {
 fn Draft.is_too_late(self, choice: Choice) -> Bool {
   goal = @request.goals[choice.goal]
   :step(index) = choice.leg.stage else return false
-  time = goal.deadline(:from(choice.leg.stay())) else return false
+  time = goal.deadlines.get(:from(choice.leg.stay())) else return false
   step = goal.rack.recipe[index]
   down_at = @timetable.earliest(@lower_bounds(choice)) + @carry_time(choice)
   down_at + step.min_soak + soak_margin(step, @request.margin) > time
@@ -190,6 +190,7 @@ fn Draft.lower_bounds(self, choice: Choice) -> [Bound; 2] {
 // others.
 fn Draft.upper_bounds(self, choice: Choice) -> List<Bound> {
   var bounds = List<Bound>()
+  bounds.reserve(@spots.size + 1)
   busy_for = @carry_time(choice) + @request.margin
   for goal, spot in @spots {
     Latest { by_limit, by_goal } = @latest[goal]
@@ -204,7 +205,7 @@ fn Draft.upper_bounds(self, choice: Choice) -> List<Bound> {
     if by_goal is some(bound) { bounds.push(bound.plus(-lead)) }
   }
 
-  if @request.goals[choice.goal].deadline(:to(choice.leg.stage)) is some(time) {
+  if @request.goals[choice.goal].deadlines.get(:to(choice.leg.stage)) is some(time) {
     bounds.push(@at(time))
   }
 

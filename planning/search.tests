@@ -34,7 +34,7 @@ test "a rack enters later so that its next bath is free in time" {
   expect lifts(line, Request { goals, margin: 4, search_limit })
     == [(9, 408), (1, 500), (9, 554), (9, 638)]
 
-  goals[1].deadlines[:next] = 407
+  goals[1].deadlines.set(:next, 407)
   expect lifts(line, Request { goals, margin: 4, search_limit }) is none
 }
 

@@ -45,7 +45,7 @@ type Outline { goals: List<Goal>, moves: List<Move> }
 // No later cut may have a late rack lifted later than it is in these moves.
 fn Outline.new(line: Line, take goals: List<Goal>, take moves: List<Move>) -> Outline {
   for edit goal in goals {
-    if is_late(line, goal) { goal.deadlines[:next] = goal.rack.next_lift_in(moves) }
+    if is_late(line, goal) { goal.deadlines.set(:next, goal.rack.next_lift_in(moves)) }
   }
 
   Outline { goals, moves }
@@ -88,7 +88,7 @@ fn Outline.lift_time(self, late: Size) -> Int { @goals[late].rack.next_lift_in(@
 // Returns the goals, with this much more time to lift the late rack.
 fn Outline.with_delay(self, late: Size, delay: Int) -> List<Goal> {
   var goals = copy @goals
-  goals[late].deadlines[:next] = @lift_time(late) + delay
+  goals[late].deadlines.set(:next, @lift_time(late) + delay)
   goals
 }
 
@@ -106,10 +106,10 @@ fn Outline.soonest(
   kept = @moves.filter(move => settled.has(move.rack))
   var moves = try search.find_any_moves(line, Request { goals, kept, search_limit })
   loop {
-    goals[late].deadlines[:next] = goals[late].rack.next_lift_in(moves) - 1
+    goals[late].deadlines.set(:next, goals[late].rack.next_lift_in(moves) - 1)
     moves = search.find_any_moves(line, Request { goals, kept, search_limit }) else break
   }
 
-  goals[late].deadlines[:next] = goals[late].rack.next_lift_in(moves)
+  goals[late].deadlines.set(:next, goals[late].rack.next_lift_in(moves))
   Outline { goals, moves }
 }
